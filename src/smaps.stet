@@ -111,6 +111,7 @@ fn Draft.get(self, counter: Counter) -> Size { @counters[Int(counter)] else fail
 
 fn Draft.finish(self) -> Mapping {
   private = to_kib(@get(:private_clean) + @get(:private_dirty))
+  if @get(:swap_pss) > @get(:swap) { fail Garbled {} }
   Mapping {
     ..@header,
     size: @get(:size),

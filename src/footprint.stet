@@ -1,0 +1,117 @@
+// Sorts one process's memory into what's surely its own, and what depends on who else maps it.
+// Every amount is in KiB.
+import ./smaps { Backing, Mapping }
+import ./units { Kib }
+
+// A process's view of one file or segment.
+pub data Region {
+  backing: Backing,
+  offset: Text,  // Where its first mapping of the object starts.
+  size: Int = 0,
+  lone: Int = 0,     // The object's pages that nobody else has touched so far.
+  share: Int = 0,    // Its proportional share of the pages that others use too.
+  seen: Int = 0,     // Those same pages, counted in full.
+  swapped: Int = 0,  // The object's pages in swap, which each of its users reports in full.
+}
+
+pub data Footprint {
+  resident: Int = 0,         // What ps and top would show.
+  own: Int = 0,              // Its private pages, wherever they are, and its page tables.
+  swapped: Int = 0,          // The part of `own` that's in swap.
+  inherited_share: Int = 0,  // Anonymous pages that a fork left shared, as in a Region.
+  inherited_seen: Int = 0,
+  regions: Map<Text, Region> = Map(),
+}
+
+// Returns the part of a mapping that another worker would need its own copy of.
+pub fn own_part(mapping: Mapping) -> Int {
+  // Anonymous memory costs the same whether it's resident or swapped out.
+  claim if mapping.backing is :anonymous {
+    result == mapping.private + mapping.private_huge + mapping.swap_share
+  }
+
+  claim result >= mapping.swap_share
+
+  // No resident page that another process uses is in it.
+  claim result <= mapping.private + mapping.private_huge + mapping.swap_share
+
+  mapping.private + mapping.private_huge - lone_part(mapping) + mapping.swap_share
+}
+
+// The kernel calls a page private if just one process has touched it, even in a file or a segment
+// that the whole family maps. Returns those pages, which still belong to the object.
+fn lone_part(mapping: Mapping) -> Int {
+  if mapping.backing is :anonymous { return 0 }
+  if mapping.is_shared { return mapping.private + mapping.private_huge }
+
+  // The kernel doesn't say how many of the written copies are private, so all may be.
+  mapping.private - min(mapping.private, mapping.anonymous)
+}
+
+pub fn of_process(mappings: [Mapping], page_tables: Kib) -> Footprint {
+  var footprint = Footprint { own: page_tables }
+  for mapping in mappings { footprint.add(mapping) }
+  footprint
+}
+
+fn Footprint.add(edit self, mapping: Mapping) {
+  @resident += mapping.private + mapping.shared
+  @own += own_part(mapping)
+  @swapped += mapping.swap_share
+  seen = mapping.shared + mapping.shared_huge
+  if mapping.backing is :anonymous {
+    @inherited_share += mapping.share
+    @inherited_seen += seen
+    return
+  }
+
+  edit region = @regions.get_or_insert_by(mapping.object, () => Region {
+    backing: mapping.backing,
+    offset: mapping.offset,
+  })
+
+  if mapping.backing is :segment { region.backing = :segment }
+  region.size += mapping.size
+  region.lone += lone_part(mapping)
+  region.share += mapping.share
+  region.seen += seen
+  region.swapped += mapping.swap - mapping.swap_share
+}
+
+// Returns the footprint of a worker together with the helpers that it has started.
+pub fn with_helpers(take worker: Footprint, helpers: [Footprint]) -> Footprint {
+  var whole = worker
+
+  // A worker that forks makes its whole heap look shared, though each new worker will need such a
+  // heap. /proc doesn't say who shares a page, so this charges the most that the worker and its
+  // helpers could be keeping among themselves.
+  helpers_share = helpers.sum(helper => helper.inherited_share)
+  workers_share = min(whole.inherited_share, helpers_share)
+  whole.own += helpers_share + workers_share
+  whole.inherited_share -= workers_share
+
+  for helper in helpers {
+    whole.resident += helper.resident
+    whole.own += helper.own
+    whole.swapped += helper.swapped
+    for object, region in helper.regions {
+      blank = Region { backing: region.backing, offset: region.offset }
+      whole.regions.get_or_insert(object, blank).merge(region)
+    }
+  }
+
+  // What's charged above is no longer part of what the family pays for once.
+  if helpers_share > 0 { whole.inherited_seen = 0 }
+  whole
+}
+
+// Adds another process's view of the same object. Only lone pages and shares add up, since the
+// other amounts count the same pages again.
+pub fn Region.merge(edit self, other: Region) {
+  if other.backing is :segment { @backing = :segment }
+  @lone += other.lone
+  @share += other.share
+  @size = max(@size, other.size)
+  @seen = max(@seen, other.seen)
+  @swapped = max(@swapped, other.swapped)
+}

@@ -1,0 +1,36 @@
+test "a process's own memory is its private pages, its swap and its page tables" {
+  heap = Mapping { private: 100, shared: 900, share: 300, swap: 50, swap_share: 50 }
+  expect of_process([heap], page_tables: 8) == Footprint {
+    resident: 1000,
+    own: 158,
+    swapped: 50,
+    inherited_share: 300,
+    inherited_seen: 900,
+  }
+}
+
+test "pages written in a private copy of a file are the process's own, and the rest the file's" {
+  data_section = Mapping { backing: :file, object: "lib", size: 64, private: 40, anonymous: 12 }
+  footprint = of_process([data_section], page_tables: 0)
+  expect footprint.own == 12
+  expect footprint.regions.get("lib")?.lone == 28
+}
+
+test "huge pages count, though they aren't in the resident size" {
+  huge_heap = Mapping { backing: :file, object: "heap", private_huge: 4096 }
+  buffers = Mapping { backing: :segment, object: "buffers", is_shared: true, shared_huge: 2048 }
+  footprint = of_process([huge_heap, buffers], page_tables: 0)
+  expect footprint.own == 4096
+  expect footprint.regions.get("buffers")?.seen == 2048
+}
+
+test "a worker can't hide its heap by forking a helper" {
+  half = of_process([Mapping { private: 10, shared: 1000, share: 500 }], page_tables: 0)
+  expect with_helpers(half, [half]) == Footprint { resident: 2020, own: 1020 }
+}
+
+test "a helper that shares nothing adds only its own memory" {
+  worker = of_process([Mapping { private: 10, shared: 1000, share: 250 }], page_tables: 0)
+  helper = of_process([Mapping { private: 30 }], page_tables: 0)
+  expect with_helpers(worker, [helper]) == Footprint { ..worker, resident: 1040, own: 40 }
+}
