@@ -1,0 +1,90 @@
+// The only module that reads /proc. Any process may exit between two reads, or during one.
+import io
+import ./footprint { Footprint }
+import ./process { Stat }
+import ./smaps
+import ./units { Pid }
+
+// Why a process's memory wasn't measured.
+pub table GapReason | text: Str {
+  exited            | "exited before it could be read to the end"
+  denied            | "can't be inspected: permission denied"
+  hidden            | "can't be inspected: /proc hides it"
+  unreadable        | "can't be inspected: its memory map is empty or unreadable"
+}
+
+pub type Inspection = measured(Footprint) | gap(GapReason)
+
+// A helper is often caught between its fork and its exec, and then it's worth another look.
+const max_attempts = 3
+
+// Returns none if there's no such process.
+pub fn stat(pid: Pid) -> Stat? {
+  text = io.read("/proc/{pid}/stat") catch e {
+    // A process that goes after the open gives another error than one that goes before it.
+    if e.reason is :missing or not io.exists("/proc/{pid}") { return none }
+    fail e
+  }
+
+  process.parse_stat(text)
+}
+
+// Lists every process that this user can see.
+pub fn all_processes() -> List<Stat> {
+  var found = List<Stat>()
+  for pid in pids_in(io.list_names("/proc")) {
+    listed = stat(pid) catch io.Error { reason: :denied, .. } { none }
+    if listed is some(visible) { found.push(visible) }
+  }
+
+  found
+}
+
+// Lists a process's children, even those that a /proc mounted with hidepid leaves out. The list
+// may be incomplete: it's racy, and some kernels don't have it.
+pub fn children(parent: Pid) -> List<Pid> {
+  var found = List<Pid>()
+  threads = io.list_names("/proc/{parent}/task") catch io.Error(_) { return found }
+  for thread in pids_in(threads) {
+    text = io.read_text("/proc/{parent}/task/{thread}/children") catch io.Error(_) { continue }
+    found.append(pids_in(text.words().map(word => copy word)))
+  }
+
+  found
+}
+
+fn pids_in(names: [Text]) -> List<Pid> { names.filter_map(name => Pid.of(try name.to_int())) }
+
+// The kernel ends a memory map early, with no error, when its process exits or calls exec. So a
+// reading counts only if the same program is still running after it.
+pub fn inspect(listed: Stat) -> Inspection {
+  var before = listed
+  for _ in 0..max_attempts {
+    reading = read_memory(listed.pid)
+    after = stat(listed.pid) catch e {
+      return :gap(reason_for(e is io.Error { reason: :denied, .. }))
+    }
+
+    now = after else return :gap(:exited)
+    if now.has_exited or now.started != listed.started { return :gap(:exited) }
+    if now.image == before.image { return reading }
+    before = now
+  }
+
+  :gap(:unreadable)
+}
+
+fn read_memory(pid: Pid) -> Inspection {
+  {
+    mappings = smaps.parse(io.read("/proc/{pid}/smaps"))
+    if mappings.is_empty() { return :gap(:unreadable) }
+    page_tables = process.parse_page_tables(io.read("/proc/{pid}/status"))
+    :measured(footprint.of_process(mappings, page_tables))
+  } catch e {
+    :gap(reason_for(e is io.Error { reason: :denied, .. }))
+  }
+}
+
+fn reason_for(is_denied: Bool) -> GapReason {
+  if is_denied { :denied } else { :unreadable }
+}

@@ -1,0 +1,53 @@
+import ./fake_proc { Fake, disk_with }
+
+const worker = Fake { pid: 101 }
+
+with Fs, Disk, FileInfo, FileControl = disk_with([worker, Fake { pid: 102 }])
+
+// Inspects the worker as it was listed, whatever has become of it since.
+fn inspect_worker() -> Inspection { inspect(process.parse_stat(worker.stat())) }
+
+fn set_file(name: Str, text: Str) { Fs.files["/proc/101/{name}"] = copy text.bytes }
+
+test "a living process is measured" {
+  expect inspect_worker() == :measured(Footprint { resident: 1000, own: 1000 })
+}
+
+test "a map that reads well is thrown away if its process has exited or been replaced" {
+  set_file("stat", each(Fake { ..worker, is_zombie: true }, Fake { ..worker, started: 9 }).stat())
+  expect inspect_worker() == :gap(:exited)
+}
+
+test "a process that's gone is a gap" {
+  _ = Fs.files.swap_remove("/proc/101/stat")
+  expect inspect_worker() == :gap(:exited)
+}
+
+test "a map that was cut short by an exec is read again" {
+  set_file("stat", Fake { ..worker, stack: 8000 }.stat())
+  Fs.read.answer_next(:ok(copy Fake { ..worker, private: 5 }.smaps().bytes))
+  expect inspect_worker() == :measured(Footprint { resident: 1000, own: 1000 })
+}
+
+test "a map that may not be read is a gap" {
+  Fs.denied = [each("/proc/101/smaps", "/proc/101/status", "/proc/101/stat")]
+  expect inspect_worker() == :gap(:denied)
+}
+
+test "an empty or garbled map is a gap, and not a small worker" {
+  set_file("smaps", each("", worker.smaps().first_bytes(90)))
+  expect inspect_worker() == :gap(:unreadable)
+}
+
+test "the list has each process that can be seen" {
+  Fs.files["/proc/meminfo"] = []
+  Fs.denied = ["/proc/102/stat"]
+  expect all_processes().map(listed => listed.pid) == [101]
+}
+
+test "children are listed for every thread" {
+  set_file("task/101/children", "7 8 ")
+  set_file("task/105/children", "9 ")
+  expect children(101) == [7, 8, 9]
+  expect children(102) == []
+}
