@@ -1,0 +1,126 @@
+// Finds a parent's family, and takes one sample of its memory.
+import unix
+import ./accounts { Charge }
+import ./footprint { Footprint }
+import ./process { Stat }
+import ./procfs
+import ./recording { Gap, Member, Sample, Shared }
+import ./units { Kib, Pid }
+
+pub data TooLarge {}
+
+TooLarge is Shown {
+  fn text(self) -> LogLine { "the family maps more than a pebibyte of memory" }
+}
+
+// A member whose maps have been read, but not yet set beside the others'.
+type Survey { stat: Stat, age: Duration, footprint: Footprint, gaps: List<Gap> }
+
+// Returns none if the parent has exited. Its workers are orphans then, and what they shared with it
+// looks private.
+pub fn take_sample(parent: Stat, at: Duration) -> Sample? {
+  named_children = procfs.children(parent.pid)
+  children = children_by_parent(procfs.all_processes())
+  workers: [Stat] = children.get(parent.pid) else []
+  hidden = hidden_children(parent.pid, named_children, workers)
+  var surveys = workers.map(worker => survey(worker, descendants(worker.pid, children)))
+
+  // The parent comes last, so that if it's still there, it was there for the whole sample.
+  surveys.push(survey(parent, []))
+  divided = accounts.divide(surveys.map(each_survey => copy each_survey.footprint))
+  var members = List<Member>()
+  for index, surveyed in surveys { members.push(surveyed.member(divided.charges[index])) }
+  parent_member = members.pop() else panic("the parent was added last")
+  if parent_member.has_exited() { return none }
+
+  Sample {
+    at_ms: at,
+    resident_kib: Size(surveys.sum(surveyed => surveyed.footprint.resident)),
+    shared: Shared {
+      inherited_kib: to_kib(divided.inherited),
+      files_kib: to_kib(divided.files),
+      segments_kib: to_kib(divided.segments),
+      unfilled_kib: to_kib(divided.unfilled),
+    },
+    parent: parent_member,
+    workers: (members + hidden).sorted_by(member => member.pid),
+  }
+}
+
+// Leaves out the census itself, which is one of the family if the parent has started it.
+fn children_by_parent(processes: [Stat]) -> Map<Int, List<Stat>> {
+  own_pid = Process.pid()
+  var children = Map<Int, List<Stat>>()
+  for listed in processes {
+    if listed.pid != own_pid { children.get_or_insert(listed.parent, []).push(listed) }
+  }
+
+  children
+}
+
+fn descendants(worker: Pid, children: Map<Int, List<Stat>>) -> List<Stat> {
+  var found = List<Stat>(), waiting: List<Pid> = [worker], seen = Set.of([worker])
+  while waiting.pop() is some(pid) {
+    for child in children.get(pid) else continue {
+      // The list wasn't read in one instant, so a reused pid could close a loop.
+      if seen.has(child.pid) { continue }
+      seen.add(child.pid)
+      waiting.push(child.pid)
+      found.push(child)
+    }
+  }
+
+  found
+}
+
+// A child that the parent named both before and after the processes were listed was alive all that
+// time. So if it wasn't listed, /proc is hiding it.
+fn hidden_children(parent: Pid, named_before: [Pid], listed: [Stat]) -> List<Member> {
+  unlisted = Set.of(named_before).difference(Set.of(listed.map(worker => worker.pid)))
+  own_pid = Process.pid()
+  pids = Set.of(procfs.children(parent)).filter(pid => unlisted.has(pid) and pid != own_pid)
+  pids.map(pid => Member {
+    pid,
+    started: 0,
+    name: "?",
+    age_ms: 0s,
+    private_kib: 0,
+    gaps: [Gap { pid, reason: :hidden }],
+  })
+}
+
+fn survey(leader: Stat, helpers: [Stat]) -> Survey {
+  // The age is taken first, so that a slow read can't make a newborn pass for warm.
+  age = leader.age(since_boot: Duration.from_ms(Process.read_clock(:since_boot) / 1_000_000))
+  var gaps = List<Gap>(), helper_footprints = List<Footprint>()
+  own = measure(leader, edit gaps) else Footprint {}
+  for helper in helpers {
+    if measure(helper, edit gaps) is some(measured) { helper_footprints.push(measured) }
+  }
+
+  Survey { stat: leader, age, footprint: footprint.with_helpers(own, helper_footprints), gaps }
+}
+
+fn measure(stat: Stat, edit gaps: List<Gap>) -> Footprint? {
+  match procfs.inspect(stat) {
+    :measured(measured) => measured
+    :gap(reason) => {
+      gaps.push(Gap { pid: stat.pid, reason })
+      none
+    }
+  }
+}
+
+fn Survey.member(self, charge: Charge) -> Member {
+  Member {
+    pid: @stat.pid,
+    started: @stat.started,
+    name: @stat.name,
+    age_ms: @age,
+    private_kib: to_kib(charge.private),
+    swapped_kib: to_kib(charge.swapped),
+    gaps: @gaps,
+  }
+}
+
+fn to_kib(amount: Int) -> Kib { Kib.of(amount) else fail TooLarge {} }

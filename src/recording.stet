@@ -1,0 +1,43 @@
+// What a census has seen. It holds no budget and no verdict, so it can be reconsidered later.
+import time
+import ./procfs { GapReason }
+import ./units { Kib, Pid }
+
+pub data Gap { pid: Pid, reason: GapReason }
+
+// The parent, or a worker together with the helpers that it has started.
+pub data Member {
+  pid: Pid,
+  started: Size,  // Tells it from another process that has had the same pid.
+  name: Text,
+  age_ms: time.Milliseconds,
+  private_kib: Kib,      // What it adds, as far as that could be read. It includes swap.
+  swapped_kib: Kib = 0,  // The part of that which is in swap.
+  gaps: List<Gap> = [],
+}
+
+// What the family's members share, with each page counted once.
+pub data Shared {
+  inherited_kib: Kib = 0,
+  files_kib: Kib = 0,
+  segments_kib: Kib = 0,
+  unfilled_kib: Kib = 0,  // The part of the segments that nobody has touched yet.
+}
+
+pub type Workers = List<Member> where it.size <= units.max_pid
+
+pub data Sample {
+  at_ms: time.Milliseconds,  // Since the census began.
+  resident_kib: Size,        // The sum of resident sizes, which is only shown for comparison.
+  shared: Shared,
+  parent: Member,
+  workers: Workers,
+}
+
+pub fn Member.has_exited(self) -> Bool { @gaps.has(Gap { pid: @pid, reason: :exited }) }
+
+// Says whether `private_kib` is all that the member uses. A helper that has exited is reported as
+// a gap too, but it holds no memory, so the rest of the reading stands.
+pub fn Member.is_measured(self) -> Bool {
+  @gaps.all(gap => gap.reason is :exited and gap.pid != @pid)
+}
