@@ -1,0 +1,40 @@
+// Decides whether a run of private memory readings is still climbing.
+
+// With fewer than this, a process's memory isn't judged either way.
+pub const min_readings = 5
+
+// Growth up to this much is taken for an allocator's fidgeting: 0.2%, or at least 64 KiB.
+pub fn tolerance(size: Int) -> Int { max(size / 500, 64) }
+
+pub fn is_climbing(readings: [Int]) -> Bool {
+  require readings.size >= min_readings
+
+  later = readings[(readings.size - 1) / 2..]
+  slack = tolerance(later[0])
+  if highest(later) - lowest(later) <= slack { return false }
+
+  // It has lately gone up far more than it has come down.
+  if later[later.size - 1] - later[0] > slack + 2 * total_falls(later) { return true }
+
+  // It goes up and down, as under a garbage collector, so a rise has to stand out from that. Noise
+  // is measured by the falls alone, so that a leak can't raise the bar that it has to clear.
+  allowance = slack + 4 * total_falls(readings) / (readings.size - 1)
+  third = readings.size / 3
+  (opening, closing) = (readings[..third], readings[readings.size - third..])
+  middle_rise = median(closing) - median(opening)
+  floor_rise = lowest(closing) - lowest(opening)
+  new_high = readings[readings.size - 1] - highest(readings[..readings.size - third])
+  middle_rise > allowance or floor_rise > allowance or new_high > allowance
+}
+
+fn total_falls(readings: [Int]) -> Int {
+  var total = 0
+  for at in 1..readings.size { total += max(readings[at - 1] - readings[at], 0) }
+  total
+}
+
+fn highest(readings: [Int]) -> Int { readings.max() else panic("there are readings") }
+
+fn lowest(readings: [Int]) -> Int { readings.min() else panic("there are readings") }
+
+fn median(readings: [Int]) -> Int { readings.sorted()[readings.size / 2] }

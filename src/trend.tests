@@ -1,0 +1,59 @@
+import random
+
+// A minute of readings, two seconds apart, of a worker of about 100 MiB.
+fn minute(extra: fn(Int) -> Int) -> List<Int> { List.filled_by(31, at => 100_000 + extra(at)) }
+
+test "memory that's flat, shrinking or fidgeting is steady" {
+  expect not is_climbing(minute(_ => 0))
+  expect not is_climbing(minute(at => -500 * at))
+  expect not is_climbing(minute(at => at % 7 * 20))
+}
+
+test "memory that grew and then stopped is steady" {
+  expect not is_climbing(minute(at => 3000 * min(at, 12)))
+}
+
+test "a garbage collector's sawtooth is steady, wherever the census catches it" {
+  (period, phase) = (each(2..=10), each(0..10))
+  expect not is_climbing(minute(at => (at + phase) % period * 2000))
+}
+
+test "a slow leak, a staircase and a late jump are climbing" {
+  expect is_climbing(minute(at => 16 * at))
+  expect is_climbing(minute(at => at / 12 * 1024))
+  expect is_climbing(minute(at => if at == 30 { 1024 } else { 0 }))
+  expect is_climbing([1000, 1040, 1080, 1120, 1160])
+}
+
+test "a leak is seen under a sawtooth" {
+  (period, phase) = (each(2..=10), each(0..10))
+  expect is_climbing(minute(at => (at + phase) % period * 2000 + 500 * at))
+}
+
+test "a new high is seen after a sawtooth" {
+  expect is_climbing(minute(at => if at == 30 { 12_000 } else { at % 3 * 2000 }))
+}
+
+test "a large release of memory doesn't hide the leak that follows it" {
+  expect is_climbing(minute(at => if at < 3 { 900_000 } else { 100 * at - at % 2 * 104 }))
+}
+
+test "the tolerance is 0.2%, or at least 64 KiB" {
+  expect not is_climbing([1000, 1000, 1000, 1000, 1064])
+  expect is_climbing([1000, 1000, 1000, 1000, 1065])
+  expect not is_climbing([100_000, 100_000, 100_000, 100_000, 100_200])
+  expect is_climbing([100_000, 100_000, 100_000, 100_000, 100_201])
+}
+
+// One false alarm withholds a whole family's forecast, so they have to be rare.
+test "noise alone seldom passes for a leak, and a leak seldom for noise" {
+  var rng = random.new(1), false_alarms = 0, misses = 0
+  for _ in 0..1000 {
+    noise = List.filled_by(31, _ => rng.below(5000))
+    if is_climbing(minute(at => noise[at])) { false_alarms += 1 }
+    if not is_climbing(minute(at => noise[at] + 350 * at)) { misses += 1 }
+  }
+
+  expect false_alarms <= 5
+  expect misses <= 5
+}
