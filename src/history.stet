@@ -1,0 +1,104 @@
+// Follows each member through the samples, and decides how far its readings can be trusted.
+import ./recording { Member, Sample }
+import ./trend
+import ./units { Kib, Pid }
+
+pub type Standing =
+  | settled  // Warm, steady and never missed. Only these go into the average.
+  | climbing
+  | warming  // Too few readings since its warm-up to judge it by.
+  | gap      // It was missed at least once.
+
+pub data Track {
+  pid: Pid,
+  name: Text = "",
+  peak: Kib = 0,  // The most that it was seen to add, even as a newborn or in a partial reading.
+  swapped_at_peak: Kib = 0,
+  readings: List<Int> = [],       // Only the complete ones.
+  warm_readings: List<Int> = [],  // Those of them that were taken after its warm-up.
+  has_gap: Bool = false,
+  is_running: Bool = false,  // As of the last sample.
+}
+
+pub data Worker { track: Track, standing: Standing }
+
+// Returns every worker that was seen, in the order that they appeared.
+pub fn workers(samples: [Sample], warm_up: Duration) -> List<Worker> {
+  var tracks = Map<(Pid, Size), Track>()
+  for index, sample in samples {
+    for member in sample.workers {
+      edit track = tracks.get_or_insert((member.pid, member.started), Track { pid: member.pid })
+      track.observe(member, member.private_kib, warm_up)
+      track.is_running = index == samples.size - 1 and not member.has_exited()
+    }
+  }
+
+  all = tracks.values()
+  settled_peak = all.filter(track => track.standing() is :settled).map(track => track.peak).max()
+  all.map(track => {
+    has_outgrown = settled_peak is some(peak) and track.is_outgrowing(peak)
+    Worker { track, standing: if has_outgrown { :climbing } else { track.standing() } }
+  })
+}
+
+// Each fork turns the parent's private pages into inherited ones, so its readings count both. A
+// parent that keeps forking would otherwise never be seen to leak.
+pub fn parent(samples: [Sample], warm_up: Duration) -> Track {
+  require samples.size > 0
+
+  var track = Track { pid: samples[0].parent.pid }
+  for sample in samples {
+    track.observe(sample.parent, sample.parent.private_kib + sample.shared.inherited_kib, warm_up)
+  }
+
+  track
+}
+
+fn Track.observe(edit self, member: Member, reading: Int, warm_up: Duration) {
+  // A reading from a newborn, or one with a gap in it, is never taken for a warm one.
+  claim @warm_readings
+    == if member.is_measured() and member.age_ms >= warm_up {
+      old @warm_readings + [reading]
+    } else {
+      old @warm_readings
+    }
+
+  claim @has_gap == (old @has_gap or not member.is_measured())
+  claim @peak == max(old @peak, member.private_kib)
+
+  @name = member.name
+  if member.private_kib >= @peak {
+    (@peak, @swapped_at_peak) = (member.private_kib, member.swapped_kib)
+  }
+
+  if not member.is_measured() {
+    @has_gap = true
+    return
+  }
+
+  @readings.push(reading)
+  if member.age_ms >= warm_up { @warm_readings.push(reading) }
+}
+
+pub fn Track.can_be_judged(self) -> Bool { @warm_readings.size >= trend.min_readings }
+
+pub fn Track.is_climbing(self) -> Bool { @can_be_judged() and trend.is_climbing(@warm_readings) }
+
+fn Track.standing(self) -> Standing {
+  claim (result is :settled)
+    == (not @has_gap and @warm_readings.size >= 5 and not trend.is_climbing(@warm_readings))
+
+  if @is_climbing() { return :climbing }
+  if @has_gap { return :gap }
+  if @can_be_judged() { :settled } else { :warming }
+}
+
+// A newborn is expected to grow. But once it has passed every settled worker and is still growing,
+// they no longer say what a worker costs.
+fn Track.is_outgrowing(self, settled_peak: Kib) -> Bool {
+  latest = @readings.last() else return false
+  if @can_be_judged() or not @is_running { return false }
+  if latest <= settled_peak + trend.tolerance(settled_peak) { return false }
+  if @readings.size >= trend.min_readings { return trend.is_climbing(@readings) }
+  latest - @readings[0] > trend.tolerance(@readings[0])
+}

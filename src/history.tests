@@ -1,0 +1,57 @@
+import ./made_up { family, missed, worker }
+
+fn standings(workers_at: fn(Int) -> List<Member>) -> List<Standing> {
+  workers(family(workers_at), warm_up: 1m).map(judged => judged.standing)
+}
+
+test "a worker settles after five steady readings past its warm-up" {
+  expect standings(at => [worker(1, 500, age: 50s + 2s * at)]) == [:settled]
+  expect standings(at => [worker(1, 500, age: 49s + 2s * at)]) == [:warming]
+}
+
+test "one climbing worker is found among steady ones, even if it has had a gap" {
+  has_gap = each(false, true)
+  found = standings(at => [
+    worker(1, 50_000),
+    if has_gap and at == 1 { missed(2, :denied) } else { worker(2, 1000 + 100 * at) },
+  ])
+  expect found == [:settled, :climbing]
+}
+
+test "a newborn may grow, but not past every settled worker" {
+  expect standings(at => [worker(1, 9000), worker(2, 1000 * at, age: 1s)]) == [:settled, :warming]
+  expect standings(at => [worker(1, 8000), worker(2, 1000 * at, age: 1s)]) == [:settled, :climbing]
+  expect standings(_ => [worker(1, 8000), worker(2, 9000, age: 1s)]) == [:settled, :warming]
+}
+
+test "a newborn that has only just appeared can outgrow the others too" {
+  found = standings(at => if at < 8 {
+    [worker(1, 8000)]
+  } else {
+    [worker(1, 8000), worker(2, 1000 * at, age: 1s)]
+  })
+
+  expect found == [:settled, :climbing]
+}
+
+test "a worker with one gap isn't settled, and its missed reading isn't a zero" {
+  samples = family(at => [if at == 9 { missed(1, :exited) } else { worker(1, 500) }])
+  [judged] = workers(samples, warm_up: 1m) else panic("there's one worker")
+  expect judged.standing == :gap and not judged.track.is_running
+  expect judged.track.warm_readings == List.filled(9, 500)
+}
+
+test "a new process with an old pid is another worker" {
+  samples = family(at => [
+    if at < 5 { worker(1, 500) } else { Member { ..worker(1, 90, age: 1s), started: 2 } },
+  ])
+  found = workers(samples, warm_up: 1m).map(judged => (judged.standing, judged.track.is_running))
+  expect found == [(:settled, false), (:warming, true)]
+}
+
+test "a parent's leak is seen, even if forks keep turning it into inherited memory" {
+  var samples = family(_ => [])
+  expect not parent(samples, warm_up: 1m).is_climbing()
+  for at in 0..samples.size { samples[at].shared.inherited_kib += 1000 * at }
+  expect parent(samples, warm_up: 1m).is_climbing()
+}
