@@ -1,0 +1,86 @@
+import ./made_up { family, missed, worker }
+import ./recording { Member }
+import ./units { Pid }
+
+fn answer_for(samples: [Sample], budget: Kib = 1_000_000) -> Answer {
+  of(samples, budget, warm_up: 1m).answer
+}
+
+fn more(samples: [Sample], budget: Kib = 1_000_000) -> (Int, Int) {
+  :steady(found) = answer_for(samples, budget) else panic("expected a steady answer")
+  (found.cautious.more, found.hopeful.more)
+}
+
+const pair: List<Member> = [worker(1, 10_000), worker(2, 20_000)]
+
+test "both ends of the range show their arithmetic" {
+  once = Once { parent: 10_000, inherited: 70_000, files: 20_000, segments: 0, unfilled: 0 }
+  expect answer_for(family(_ => pair)) == :steady(Range {
+    cautious: Estimate { once, running: 44_000, room: 856_000, each: 22_000, more: 38 },
+    hopeful: Estimate { once, running: 35_000, room: 865_000, each: 15_000, more: 57 },
+  })
+}
+
+test "a worker fits only if all of it does" {
+  samples = family(_ => pair)
+  expect more(samples, budget: 166_000).0 == 1
+  expect more(samples, budget: 165_999).0 == 0
+  expect more(samples, budget: 1) == (0, 0)
+}
+
+test "a newborn or a gap is charged as a grown worker, and is in no average" {
+  small = each(worker(3, 10, age: 1s), missed(3, :denied), missed(3, :hidden))
+  expect more(family(_ => pair + [small])) == (37, 56)
+}
+
+test "a worker that has exited is in no average, and needs no room" {
+  last = missed(3, :exited)
+  expect more(family(at => pair + [if at == 9 { last } else { worker(3, 10) }])) == (38, 57)
+}
+
+test "a worker costs what it did at its peak" {
+  expect more(family(at => [worker(1, if at == 2 { 100_000 } else { 1000 })])) == (7, 8)
+}
+
+test "the heaviest sample says what's paid once, and the cautious end lets segments fill" {
+  var samples = family(_ => pair)
+  samples[3].shared.files_kib += 150_000
+  samples[5].shared.unfilled_kib = 440_000
+  expect more(samples) == (18, 47)
+}
+
+test "there's no number while a worker or the parent is climbing" {
+  expect answer_for(family(at => pair + [worker(3, 1000 + 100 * at)])) == :climbing
+
+  var samples = family(_ => pair)
+  for at in 0..samples.size { samples[at].parent.private_kib += 1000 * at }
+  expect answer_for(samples) == :climbing
+}
+
+test "there's no number without a settled worker, or without the parent" {
+  expect answer_for(family(_ => [])) == :no_settled_worker
+  expect answer_for(family(_ => [worker(1, 10, age: 1s), missed(2, :denied)])) == :no_settled_worker
+  expect answer_for(family(_ => pair)[..4]) == :no_settled_worker
+
+  var samples = family(_ => pair)
+  for edit sample in samples { sample.parent = missed(100, :denied) }
+  expect answer_for(samples) == :parent_unmeasured
+}
+
+test "the largest sizes don't overflow" {
+  samples = family(_ => List.filled_by(100, at => worker(Pid(at + 1), units.max_kib)))
+  expect more(samples, budget: units.max_kib) == (0, 0)
+}
+
+test "no newborn or gap improves either end" (sizes: [u16; 3], extra: u16, is_gap: Bool) {
+  grown = List.filled_by(3, at => worker(Pid(at + 1), sizes[at]))
+  unsettled = if is_gap {
+    Member { ..missed(9, :denied), private_kib: extra }
+  } else {
+    worker(9, extra, age: 59s)
+  }
+
+  (cautious_before, hopeful_before) = more(family(_ => grown))
+  (cautious, hopeful) = more(family(_ => grown + [unsettled]))
+  expect cautious <= cautious_before and hopeful <= hopeful_before and cautious <= hopeful
+}
