@@ -1,0 +1,170 @@
+// Puts a forecast into words, with its evidence first and its answer last.
+import printf
+import unicode
+import ./forecast { Estimate, Forecast, Range }
+import ./history { Standing, Track, Worker }
+import ./recording { Gap, Sample }
+import ./trend
+import ./units { Kib }
+
+pub fn text(samples: [Sample], found: Forecast, budget: Kib, warm_up: Duration) -> Text {
+  require samples.size > 0
+
+  sections: List<Text> = [
+    overview(samples, found.parent),
+    worker_table(found.workers),
+    gap_list(samples),
+    match found.answer {
+      :steady(range) =>
+        "{arithmetic(range, found.workers, budget)}\n{verdict(range, found.workers)}"
+      :climbing => climbers(found)
+      :no_settled_worker => why_none_settled(found.workers, warm_up)
+      :parent_unmeasured =>
+        "No answer: the parent wasn't measured {trend.min_readings} times after its warm-up, so "
+          + "what the family pays once isn't known.\n"
+    },
+  ]
+  sections.filter(section => not section.is_empty()).join("\n")
+}
+
+fn overview(samples: [Sample], parent: Track) -> Text {
+  last = samples[samples.size - 1]
+  shared = last.shared.inherited_kib + last.shared.files_kib + last.shared.segments_kib
+  private = last.parent.private_kib + last.workers.sum(worker => worker.private_kib)
+  count = samples.size.with_noun("sample", "samples")
+  """
+    The family of {label(parent)}: {count} over {last.at_ms.float_seconds().to_fixed(1)}s.
+    At the end, its resident sizes added up to {size(last.resident_kib)}.
+    It was using {size(shared)} of shared memory and {size(private)} of private, swap included.
+
+    """
+}
+
+table standing_text(standing: Standing) -> Str {
+  :settled  => "settled"
+  :climbing => "still climbing"
+  :warming  => "not warmed up, so not averaged"
+  :gap      => "gap, so not averaged"
+}
+
+fn worker_table(workers: [Worker]) -> Text {
+  if workers.is_empty() { return "" }
+
+  var rows: List<List<Text>> = [["PID", "Worker", "Private peak", "Of it in swap", "Standing"]]
+  for Worker { track, standing } in workers {
+    was_read = not track.readings.is_empty()
+    rows.push([
+      "{track.pid}",
+      track.name,
+      if was_read { size(track.peak) } else { "unknown" },
+      if was_read { size(track.swapped_at_peak) } else { "unknown" },
+      "{standing_text(standing)}{if track.is_running { "" } else { " (gone)" }}",
+    ])
+  }
+
+  unicode.format_table(rows, [:right, :left, :right, :right])
+}
+
+fn gap_list(samples: [Sample]) -> Text {
+  var counts = Map<Text, Int>()
+  for sample in samples {
+    for gap in sample.parent.gaps { counts.increment("parent {gap.pid} {gap.reason.text}") }
+    for worker in sample.workers {
+      for gap in worker.gaps { counts.increment(describe_gap(gap, worker.pid)) }
+    }
+  }
+
+  counts.map((gap, count) => "Gap in {count} of {samples.size} samples: {gap}.\n").join("")
+}
+
+fn describe_gap(gap: Gap, worker: Int) -> Text {
+  who = if gap.pid == worker { "worker {worker}" } else { "helper {gap.pid} of worker {worker}" }
+  "{who} {gap.reason.text}"
+}
+
+fn arithmetic(range: Range, workers: [Worker], budget: Kib) -> Text {
+  running = running_count(workers).with_noun("running worker", "running workers")
+  rows: List<List<Text>> = [
+    ["In KiB", "Cautious", "Hopeful"],
+    row(range, "  Budget", _ => budget),
+    row(range, "- Once: the parent's private memory", end => end.once.parent),
+    row(range, "- Once: pages shared since a fork", end => end.once.inherited),
+    row(range, "- Once: programs, libraries and files", end => end.once.files),
+    row(range, "- Once: shared memory segments", end => end.once.segments),
+    row(range, "- Once: room for those segments to fill", end => end.once.unfilled),
+    row(range, "- {running}", end => end.running),
+    row(range, "= Room left", end => end.room),
+    row(range, "/ What each worker adds", end => end.each),
+    row(range, "= More workers, rounded down", end => end.more),
+  ]
+  largest = forecast.largest_peak(workers).with_commas()
+  settled = workers.count(worker => worker.standing is :settled)
+  unicode.format_table(rows, [:left, :right, :right]) + """
+
+    Cautious: each adds the largest peak seen, {largest} KiB, plus {forecast.margin_percent}%.
+    Hopeful: each adds the average peak of {settled.with_noun("settled worker", "settled workers")}.
+    A running worker is charged that much, or its own peak if that's more.
+
+    """
+}
+
+fn row(range: Range, title: Str, amount: fn(Estimate) -> Int) -> List<Text> {
+  [title, amount(range.cautious).with_commas(), amount(range.hopeful).with_commas()]
+}
+
+fn verdict(range: Range, workers: [Worker]) -> Text {
+  Range { cautious, hopeful } = range
+  if hopeful.room < 0 {
+    return "No room for more workers: the budget is already {size(-hopeful.room)} short.\n"
+  }
+
+  if hopeful.more == 0 { return "No room for more workers.\n" }
+
+  noun = if hopeful.more == 1 { "worker" } else { "workers" }
+  room = "Room for {span(cautious.more, hopeful.more)} more {noun}"
+  running = running_count(workers)
+  if cautious.room < 0 {
+    "{room}, but at the cautious end the budget is already {size(-cautious.room)} short.\n"
+  } else {
+    "{room}, which makes {span(running + cautious.more, running + hopeful.more)} in all.\n"
+  }
+}
+
+fn climbers(found: Forecast) -> Text {
+  var lines = ""
+  if found.parent.is_climbing() { lines += growth("Parent", found.parent) }
+  for worker in found.workers {
+    if worker.standing is :climbing { lines += growth("Worker", worker.track) }
+  }
+
+  "{lines}No steady answer exists yet: private memory is still climbing.\n"
+}
+
+fn growth(role: Str, track: Track) -> Text {
+  readings = if track.can_be_judged() { track.warm_readings } else { track.readings }
+  (first, last) = (readings[0].with_commas(), readings[readings.size - 1].with_commas())
+  "{role} {label(track)} went from {first} KiB to {last} KiB.\n"
+}
+
+fn why_none_settled(workers: [Worker], warm_up: Duration) -> Text {
+  if workers.is_empty() { return "No answer: the parent has no workers to measure.\n" }
+  if workers.all(worker => worker.standing is :gap) {
+    return "No answer: no worker could be measured without a gap.\n"
+  }
+
+  "No steady answer exists yet: no worker has had {trend.min_readings} readings since its "
+    + "warm-up of {warm_up}.\n"
+}
+
+fn running_count(workers: [Worker]) -> Int { workers.count(worker => worker.track.is_running) }
+
+// A process chooses its own name, which may hold escape codes.
+fn label(track: Track) -> Text {
+  "{printf.replace_control_chars(track.name)} (pid {track.pid})"
+}
+
+fn span(low: Int, high: Int) -> Text {
+  if low == high { low.with_commas() } else { "{low.with_commas()} to {high.with_commas()}" }
+}
+
+fn size(kib: Int) -> Text { "{(F64(kib) / 1024.0).to_fixed(1).with_commas()} MiB" }

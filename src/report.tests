@@ -1,0 +1,100 @@
+import ./made_up { family, missed, worker }
+import ./recording { Member }
+
+fn report(samples: [Sample], budget: Kib = 1_000_000) -> Text {
+  text(samples, forecast.of(samples, budget, warm_up: 1m), budget, warm_up: 1m)
+}
+
+fn last_line(samples: [Sample], budget: Kib = 1_000_000) -> Text {
+  report(samples, budget).lines().last() else panic("a report is never empty")
+}
+
+const pair: List<Member> = [worker(1, 10_000), worker(2, 20_000)]
+
+test "a report has the workers, the gaps, the arithmetic and the answer" {
+  var samples = family(at => [
+    worker(1, 10_000),
+    Member { ..worker(2, 20_000), swapped_kib: 5120, gaps: [Gap { pid: 9, reason: :exited }] },
+    worker(3, 100, age: 1s),
+    missed(4, :denied),
+    if at == 9 { missed(5, :exited) } else { worker(5, 1024) },
+  ])
+  samples[9].resident_kib = 512_000
+  samples[9].shared.segments_kib = 3000
+  samples[9].shared.unfilled_kib = 7000
+  samples[0].parent = missed(100, :unreadable)
+  expect report(samples) == """
+    The family of server (pid 100): 10 samples over 18.0s.
+    At the end, its resident sizes added up to 500.0 MiB.
+    It was using 90.8 MiB of shared memory and 39.2 MiB of private, swap included.
+
+    PID  Worker  Private peak  Of it in swap  Standing
+      1  worker       9.8 MiB        0.0 MiB  settled
+      2  worker      19.5 MiB        5.0 MiB  settled
+      3  worker       0.1 MiB        0.0 MiB  not warmed up, so not averaged
+      4  worker       unknown        unknown  gap, so not averaged
+      5  worker       1.0 MiB        0.0 MiB  gap, so not averaged (gone)
+
+    Gap in 1 of 10 samples: parent 100 can't be inspected: its memory map is empty or unreadable.
+    Gap in 10 of 10 samples: helper 9 of worker 2 exited before it could be read to the end.
+    Gap in 10 of 10 samples: worker 4 can't be inspected: permission denied.
+    Gap in 1 of 10 samples: worker 5 exited before it could be read to the end.
+
+    In KiB                                    Cautious    Hopeful
+      Budget                                 1,000,000  1,000,000
+    - Once: the parent's private memory         10,000     10,000
+    - Once: pages shared since a fork           70,000     70,000
+    - Once: programs, libraries and files       20,000     20,000
+    - Once: shared memory segments               3,000      3,000
+    - Once: room for those segments to fill      7,000          0
+    - 4 running workers                         88,000     65,000
+    = Room left                                802,000    832,000
+    / What each worker adds                     22,000     15,000
+    = More workers, rounded down                    36         55
+
+    Cautious: each adds the largest peak seen, 20,000 KiB, plus 10%.
+    Hopeful: each adds the average peak of 2 settled workers.
+    A running worker is charged that much, or its own peak if that's more.
+
+    Room for 36 to 55 more workers, which makes 40 to 59 in all.
+
+    """
+}
+
+test "a tight budget is put plainly" {
+  samples = family(_ => pair)
+  expect last_line(samples, 100_000)
+    == "No room for more workers: the budget is already 34.2 MiB short."
+  expect last_line(samples, 140_000) == "No room for more workers."
+  expect last_line(samples, 150_000) == "Room for 0 to 1 more worker, which makes 2 to 3 in all."
+  expect last_line(family(_ => List.filled_by(20, at => worker(units.Pid(at + 1), 1000))), 121_000)
+    == "Room for 0 to 1 more worker, but at the cautious end the budget is already 1.0 MiB short."
+}
+
+test "a climbing family gets names, and no arithmetic" {
+  printed = report(family(at => pair + [worker(3, 1000 + 100 * at)]))
+  expect printed.ends_with("""
+    Worker worker (pid 3) went from 1,000 KiB to 1,900 KiB.
+    No steady answer exists yet: private memory is still climbing.
+
+    """)
+  expect not printed.contains("Room")
+}
+
+test "each lack of evidence has its own words" {
+  expect last_line(family(_ => [])) == "No answer: the parent has no workers to measure."
+  expect last_line(family(_ => [missed(1, :denied)]))
+    == "No answer: no worker could be measured without a gap."
+  expect last_line(family(_ => [worker(1, 10, age: 1s)]))
+    == "No steady answer exists yet: no worker has had 5 readings since its warm-up of 60s."
+
+  var samples = family(_ => pair)
+  for edit sample in samples { sample.parent = missed(100, :denied) }
+  expect last_line(samples).starts_with("No answer: the parent wasn't measured 5 times")
+}
+
+test "a process's name can't reach the terminal as an escape code" {
+  var samples = family(at => [Member { ..worker(1, 1000 * at), name: "\u{1b}[2J" }])
+  for edit sample in samples { sample.parent.name = "\u{1b}[2J" }
+  expect not report(samples).contains("\u{1b}")
+}
