@@ -34,6 +34,13 @@ pub data Sample {
   workers: Workers,
 }
 
+pub type Samples = List<Sample> where it.size > 0, "needs at least one sample"
+
+// Why the census stopped.
+pub type Ending = finished | interrupted | parent_exited
+
+pub data Recording { ending: Ending, samples: Samples }
+
 pub fn Member.has_exited(self) -> Bool { @gaps.has(Gap { pid: @pid, reason: :exited }) }
 
 // Says whether `private_kib` is all that the member uses. A helper that has exited is reported as

@@ -3,15 +3,14 @@ import printf
 import unicode
 import ./forecast { Estimate, Forecast, Range }
 import ./history { Standing, Track, Worker }
-import ./recording { Gap, Sample }
+import ./recording { Ending, Gap, Recording, Sample }
 import ./trend
 import ./units { Kib }
 
-pub fn text(samples: [Sample], found: Forecast, budget: Kib, warm_up: Duration) -> Text {
-  require samples.size > 0
-
+pub fn text(recorded: Recording, found: Forecast, budget: Kib, warm_up: Duration) -> Text {
+  samples = recorded.samples
   sections: List<Text> = [
-    overview(samples, found.parent),
+    overview(samples, found.parent) + ending_text(recorded.ending),
     worker_table(found.workers),
     gap_list(samples),
     match found.answer {
@@ -38,6 +37,12 @@ fn overview(samples: [Sample], parent: Track) -> Text {
     It was using {size(shared)} of shared memory and {size(private)} of private, swap included.
 
     """
+}
+
+table ending_text(ending: Ending) -> Str {
+  :finished      => ""
+  :interrupted   => "The census was interrupted, so it ended early.\n"
+  :parent_exited => "The parent exited, so the census ended early.\n"
 }
 
 table standing_text(standing: Standing) -> Str {

@@ -2,7 +2,8 @@ import ./made_up { family, missed, worker }
 import ./recording { Member }
 
 fn report(samples: [Sample], budget: Kib = 1_000_000) -> Text {
-  text(samples, forecast.of(samples, budget, warm_up: 1m), budget, warm_up: 1m)
+  recorded = Recording { ending: :finished, samples }
+  text(recorded, forecast.of(samples, budget, warm_up: 1m), budget, warm_up: 1m)
 }
 
 fn last_line(samples: [Sample], budget: Kib = 1_000_000) -> Text {

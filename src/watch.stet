@@ -1,0 +1,48 @@
+// Follows a family for a while, on a schedule.
+import sockets
+import ./census
+import ./process { Stat }
+import ./procfs
+import ./recording { Ending, Recording, Sample }
+import ./trend
+import ./units { Pid }
+
+pub data Schedule { length: Duration, interval: Duration }
+
+pub data NoSuchParent { pid: Pid }
+
+NoSuchParent is Shown {
+  fn text(self) -> LogLine { "no running process has the pid {@pid}" }
+}
+
+// A signal ends the census after the sample in hand, and keeps what it has seen.
+pub fn follow(pid: Pid, schedule: Schedule) -> Recording {
+  parent = procfs.stat(pid) else fail NoSuchParent { pid }
+  var samples = List<Sample>()
+  ending = sockets.receive_signals(
+    [:int, :term, :hup],
+    signals => take_samples(parent, schedule, signals, edit samples),
+  )
+  if samples.is_empty() { fail NoSuchParent { pid } }
+  Recording { ending, samples }
+}
+
+fn take_samples(
+  parent: Stat,
+  schedule: Schedule,
+  signals: sockets.SignalQueue,
+  edit samples: List<Sample>,
+) -> Ending {
+  began = Clock.monotonic()
+  loop {
+    now = Clock.monotonic()
+    samples.push(census.take_sample(parent, at: now - began) else return :parent_exited)
+
+    // A family that's slow to read still gets enough samples to be judged by.
+    if now - began >= schedule.length and samples.size >= trend.min_readings { return :finished }
+
+    // A late sample puts off the next one. A burst to catch up would make any family look flat.
+    pause = max(now + schedule.interval - Clock.monotonic(), 0s)
+    if signals.next(wait: pause) is not none { return :interrupted }
+  }
+}
