@@ -1,6 +1,7 @@
 // The command line, and the exit codes.
 import cli
 import io
+import json
 import settings
 import ./forecast
 import ./recording { Recording }
@@ -9,13 +10,23 @@ import ./units { Kib, Pid }
 import ./watch { Schedule }
 
 // Measures a family of worker processes, and says how many more fit in a memory budget.
-type Command = watch(pid: Pid, WatchOptions)  // follow the family of this parent through /proc
+type Command =
+  | watch(pid: Pid, WatchOptions)          // follow the family of this parent through /proc
+  | replay(file: cli.File, ReplayOptions)  // reconsider saved samples under another budget
+
+const default_warm_up = 60s
 
 data WatchOptions {
-  budget: Budget,           // memory for the whole family, such as 512M or 8G
-  warm_up: WarmUp = 60s,    // how old a worker must be before its readings count
-  length: Interval = 60s,   // how long to watch
-  interval: Interval = 2s,  // the time between samples
+  budget: Budget,                     // memory for the whole family, such as 512M or 8G
+  warm_up: WarmUp = default_warm_up,  // how old a worker must be before its readings count
+  length: Interval = 60s,             // how long to watch
+  interval: Interval = 2s,            // the time between samples
+  save: cli.File?,                    // save the samples here
+}
+
+data ReplayOptions {
+  budget: Budget,                     // memory for the whole family, such as 512M or 8G
+  warm_up: WarmUp = default_warm_up,  // how old a worker must be before its readings count
 }
 
 type WarmUp = Duration where it >= 0s, "can't be negative"
@@ -54,11 +65,37 @@ fn main() -> u8 {
 
 fn run(command: Command) -> u8 {
   match command {
-    :watch(pid, options) => {
-      recorded = watch.follow(pid, Schedule { length: options.length, interval: options.interval })
-      print_forecast(recorded, options.budget, options.warm_up)
-    }
+    :watch(pid, options) => run_watch(pid, options, options.save?.path())
+    :replay(file, options) => run_replay(file.path(), options)
   }
+}
+
+fn run_watch(pid: Pid, options: WatchOptions, save_to: Path?) -> u8 {
+  schedule = Schedule { length: options.length, interval: options.interval }
+  path =
+    save_to else return print_forecast(watch.follow(pid, schedule), options.budget, options.warm_up)
+
+  // The save begins before the census, so that a wrong path is found at once and not an hour
+  // later. The file itself is replaced only at the end.
+  var recorded: Recording? = none
+  io.save_with(path, add => {
+    seen = watch.follow(pid, schedule)
+    recorded = seen
+    add("{seen.encode()}\n")
+  }) catch e {
+    if recorded is some(unsaved) { _ = print_forecast(unsaved, options.budget, options.warm_up) }
+    fail e
+  }
+
+  print_forecast(recorded else panic("the save ran the census"), options.budget, options.warm_up)
+}
+
+fn run_replay(path: Path, options: ReplayOptions) -> u8 {
+  recorded = recording.decode(io.read(path)) catch json.Error(e) {
+    return io.report(exit_failed, "room: {path} isn't a file of saved samples: {e}")
+  }
+
+  print_forecast(recorded, options.budget, options.warm_up)
 }
 
 fn print_forecast(recorded: Recording, budget: Budget, warm_up: Duration) -> u8 {

@@ -1,4 +1,5 @@
 // What a census has seen. It holds no budget and no verdict, so it can be reconsidered later.
+import json { Json }
 import time
 import ./procfs { GapReason }
 import ./units { Kib, Pid }
@@ -40,6 +41,12 @@ pub type Samples = List<Sample> where it.size > 0, "needs at least one sample"
 pub type Ending = finished | interrupted | parent_exited
 
 pub data Recording { ending: Ending, samples: Samples }
+
+pub Recording is Json { is_saved = true }
+
+pub fn Recording.encode(self) -> Text { json.encode(self) }
+
+pub fn decode(saved: [u8]) -> Recording { json.decode_saved<Recording>(saved) }
 
 pub fn Member.has_exited(self) -> Bool { @gaps.has(Gap { pid: @pid, reason: :exited }) }
 
