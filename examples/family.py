@@ -1,0 +1,84 @@
+#!/usr/bin/env python3
+"""Runs a made-up family of workers to take a census of, and prints the parent's pid.
+
+The parent holds 200 MiB that its workers inherit, and each worker adds 20 MiB of its own.
+The whole family ends by itself after --seconds, or as soon as the parent is killed.
+"""
+import argparse
+import mmap
+import os
+import signal
+import time
+
+MIB = 1 << 20
+KINDS = {
+    "steady": "the workers stay as they are",
+    "leaking": "one worker grows by 2 MiB a second",
+    "helpers": "each worker forks a helper, which makes its 20 MiB look shared",
+    "segment": "one worker fills half of a 100 MiB segment that they all map",
+    "churning": "short-lived workers keep coming and going beside the others",
+}
+
+
+def filled(size):
+    memory = mmap.mmap(-1, size, flags=mmap.MAP_PRIVATE)
+    touch(memory, size)
+    return memory
+
+
+def touch(memory, size):
+    for at in range(0, size, mmap.PAGESIZE):
+        memory[at] = 1
+
+
+def fork(work):
+    if os.fork() == 0:
+        try:
+            work()
+        finally:
+            os._exit(0)
+
+
+def main():
+    parser = argparse.ArgumentParser(description=__doc__)
+    parser.add_argument("kind", choices=KINDS, help="; ".join(f"{k}: {v}" for k, v in KINDS.items()))
+    parser.add_argument("--workers", type=int, default=4)
+    parser.add_argument("--seconds", type=float, default=120)
+    options = parser.parse_args()
+
+    deadline = time.monotonic() + options.seconds
+    inherited = filled(200 * MIB)
+    segment = mmap.mmap(-1, 100 * MIB) if options.kind == "segment" else None
+    ready_reader, ready_writer = os.pipe()
+    # Nothing is written to this pipe. Reading it ends when the parent does.
+    life_reader, life_writer = os.pipe()
+
+    def work(index):
+        os.close(life_writer)
+        own = [filled(20 * MIB)]
+        if options.kind == "segment" and index == 0:
+            touch(segment, 50 * MIB)
+        if options.kind == "helpers":
+            fork(lambda: os.read(life_reader, 1))
+        os.write(ready_writer, b".")
+        parent = os.getppid()
+        while options.kind == "leaking" and index == 0 and os.getppid() == parent:
+            own.append(filled(MIB // 4))
+            time.sleep(0.125)
+        os.read(life_reader, 1)
+
+    for index in range(options.workers):
+        fork(lambda: work(index))
+    for _ in range(options.workers):
+        os.read(ready_reader, 1)
+    print(os.getpid(), flush=True)
+
+    signal.signal(signal.SIGCHLD, signal.SIG_IGN)
+    while time.monotonic() < deadline:
+        if options.kind == "churning":
+            fork(lambda: time.sleep(0.005))
+        time.sleep(0.002 if options.kind == "churning" else 0.2)
+    inherited.close()
+
+
+main()

@@ -1,0 +1,66 @@
+#!/usr/bin/env python3
+"""Runs the built program, $PROGRAM, on real families whose memory is known."""
+import contextlib
+import os
+import re
+import subprocess
+import sys
+
+FAMILY = os.path.join(os.path.dirname(os.path.abspath(__file__)), "..", "examples", "family.py")
+MIB = 1024  # The arithmetic is in KiB.
+
+
+@contextlib.contextmanager
+def family(kind):
+    with subprocess.Popen([sys.executable, FAMILY, kind], stdout=subprocess.PIPE, text=True) as parent:
+        try:
+            yield parent.stdout.readline().strip()
+        finally:
+            parent.kill()
+
+
+def room(*arguments, expected_code=0):
+    done = subprocess.run([os.environ["PROGRAM"], *arguments], capture_output=True, text=True)
+    print(done.stdout[-3000:], done.stderr)
+    assert (done.returncode, done.stderr) == (expected_code, "")
+    return done.stdout
+
+
+def census(kind, *options, expected_code=0):
+    with family(kind) as pid:
+        schedule = ["--for", "2s", "--every", "100ms", "--warm-up", "1s"]
+        return room("watch", pid, "--budget", "1G", *schedule, *options, expected_code=expected_code)
+
+
+def row(report, title):
+    """Returns the cautious and the hopeful figure on one line of the arithmetic."""
+    found = re.search(re.escape(title) + r" +([\d,]+) +([\d,]+)\n", report)
+    return [int(figure.replace(",", "")) for figure in found.groups()]
+
+
+# Each worker is resident for over 220 MiB, but adds 20 MiB and what the interpreter writes.
+report = census("steady", "--save", "steady.json")
+assert "4 running workers" in report
+assert 20 * MIB <= row(report, "What each worker adds")[1] <= 24 * MIB
+assert 200 * MIB <= row(report, "pages shared since a fork")[1] <= 220 * MIB
+assert room("replay", "steady.json", "--budget", "1G", "--warm-up", "1s") == report
+
+report = census("leaking", expected_code=3)
+assert report.count("went from") == 1 and report.endswith("private memory is still climbing.\n")
+
+# A worker and its helper may be charged their two ninths of the inherited 200 MiB, but no more.
+report = census("helpers")
+assert "4 running workers" in report
+assert 20 * MIB <= row(report, "What each worker adds")[1] <= 74 * MIB
+
+report = census("segment")
+assert 20 * MIB <= row(report, "What each worker adds")[1] <= 24 * MIB
+assert row(report, "shared memory segments") == [50 * MIB, 50 * MIB]
+assert row(report, "room for those segments to fill") == [50 * MIB, 0]
+
+# Here workers really do exit while they're being read.
+report = census("churning", "--every", "5ms")
+assert "exited before it could be read to the end" in report
+assert "can't be inspected" not in report
+assert "average peak of 4 settled workers" in report
+assert 20 * MIB <= row(report, "What each worker adds")[1] <= 24 * MIB
