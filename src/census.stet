@@ -23,10 +23,13 @@ pub fn take_sample(parent: Stat, at: Duration) -> Sample? {
   children = children_by_parent(procfs.all_processes())
   workers: [Stat] = children.get(parent.pid) else []
   hidden = hidden_children(parent.pid, named_children, workers)
-  var surveys = workers.map(worker => survey(worker, descendants(worker.pid, children)))
+  helpers = workers.map(worker => descendants(worker.pid, children))
+  family_size = Size(1 + workers.size + hidden.size + helpers.sum(group => group.size))
+  var surveys =
+    List.filled_by(workers.size, index => survey(workers[index], helpers[index], family_size))
 
   // The parent comes last, so that if it's still there, it was there for the whole sample.
-  surveys.push(survey(parent, []))
+  surveys.push(survey(parent, [], family_size))
   divided = accounts.divide(surveys.map(each_survey => copy each_survey.footprint))
   var members = List<Member>()
   for index, surveyed in surveys { members.push(surveyed.member(divided.charges[index])) }
@@ -43,6 +46,7 @@ pub fn take_sample(parent: Stat, at: Duration) -> Sample? {
       unfilled_kib: to_kib(divided.unfilled),
     },
     parent: parent_member,
+    parent_inherited_kib: to_kib(surveys[surveys.size - 1].footprint.inherited_seen),
     workers: (members + hidden).sorted_by(member => member.pid),
   }
 }
@@ -89,7 +93,7 @@ fn hidden_children(parent: Pid, named_before: [Pid], listed: [Stat]) -> List<Mem
   })
 }
 
-fn survey(leader: Stat, helpers: [Stat]) -> Survey {
+fn survey(leader: Stat, helpers: [Stat], family_size: Size) -> Survey {
   // The age is taken first, so that a slow read can't make a newborn pass for warm.
   age = leader.age(since_boot: Duration.from_ms(Process.read_clock(:since_boot) / 1_000_000))
   var gaps = List<Gap>(), helper_footprints = List<Footprint>()
@@ -98,7 +102,13 @@ fn survey(leader: Stat, helpers: [Stat]) -> Survey {
     if measure(helper, edit gaps) is some(measured) { helper_footprints.push(measured) }
   }
 
-  Survey { stat: leader, age, footprint: footprint.with_helpers(own, helper_footprints), gaps }
+  whole = if helpers.is_empty() {
+    own
+  } else {
+    footprint.with_helpers(own, helper_footprints, family_size)
+  }
+
+  Survey { stat: leader, age, footprint: whole, gaps }
 }
 
 fn measure(stat: Stat, edit gaps: List<Gap>) -> Footprint? {

@@ -26,7 +26,7 @@ fn costs() -> List<(Pid, Kib, Bool)> {
 
 test "each child is a worker, and pays for its descendants" {
   expect costs() == [(101, 1000, true), (102, 1300, true), (103, 1042, true)]
-  expect sample().parent.private_kib == 500
+  expect (sample().parent.private_kib, sample().parent_inherited_kib) == (500, 8000)
   expect sample().shared == Shared { inherited_kib: 8000 }
   expect sample().resident_kib == 35_542
 }

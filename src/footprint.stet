@@ -78,31 +78,46 @@ fn Footprint.add(edit self, mapping: Mapping) {
   region.swapped += mapping.swap - mapping.swap_share
 }
 
-// Returns the footprint of a worker together with the helpers that it has started.
-pub fn with_helpers(take worker: Footprint, helpers: [Footprint]) -> Footprint {
+// Returns the footprint of a worker together with the helpers that it has started. `family_size`
+// counts every process in the family, including these and the parent.
+pub fn with_helpers(take worker: Footprint, helpers: [Footprint], family_size: Size) -> Footprint {
+  require family_size > helpers.size + 1
+
+  kept = kept_among_themselves(worker, helpers, family_size)
   var whole = worker
-
-  // A worker that forks makes its whole heap look shared, though each new worker will need such a
-  // heap. /proc doesn't say who shares a page, so this charges the most that the worker and its
-  // helpers could be keeping among themselves.
-  helpers_share = helpers.sum(helper => helper.inherited_share)
-  workers_share = min(whole.inherited_share, helpers_share)
-  whole.own += helpers_share + workers_share
-  whole.inherited_share -= workers_share
-
   for helper in helpers {
     whole.resident += helper.resident
     whole.own += helper.own
     whole.swapped += helper.swapped
+    whole.inherited_share += helper.inherited_share
     for object, region in helper.regions {
       blank = Region { backing: region.backing, offset: region.offset }
       whole.regions.get_or_insert(object, blank).merge(region)
     }
   }
 
-  // What's charged above is no longer part of what the family pays for once.
-  if helpers_share > 0 { whole.inherited_seen = 0 }
+  whole.own += kept
+  whole.inherited_share -= kept
+  whole.inherited_seen = max(whole.inherited_seen - kept, 0)
   whole
+}
+
+// A worker that forks makes its whole heap look shared, though each new worker will need such a
+// heap. /proc doesn't say who shares a page, so this returns the most that only the worker and its
+// helpers could be sharing. It's exact if the rest is shared by the whole family.
+fn kept_among_themselves(worker: Footprint, helpers: [Footprint], family_size: Size) -> Int {
+  require family_size > helpers.size + 1
+
+  // Some helper uses each such page, and has as large a share of it as the worker has.
+  helpers_share = helpers.sum(helper => helper.inherited_share)
+  by_helpers = helpers_share + min(worker.inherited_share, helpers_share)
+
+  // No page has more than `family_size` users, so none lowers `excess`. A page that they keep among
+  // themselves raises it by at least the number of the other processes.
+  share = worker.inherited_share + helpers_share
+  seen = worker.inherited_seen + helpers.sum(helper => helper.inherited_seen)
+  excess = max(share * family_size - seen, 0)
+  min(by_helpers, excess.ceil_div(family_size - helpers.size - 1))
 }
 
 // Adds another process's view of the same object. Only lone pages and shares add up, since the

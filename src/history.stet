@@ -48,7 +48,7 @@ pub fn parent(samples: [Sample], warm_up: Duration) -> Track {
 
   var track = Track { pid: samples[0].parent.pid }
   for sample in samples {
-    track.observe(sample.parent, sample.parent.private_kib + sample.shared.inherited_kib, warm_up)
+    track.observe(sample.parent, sample.parent.private_kib + sample.parent_inherited_kib, warm_up)
   }
 
   track

@@ -52,6 +52,12 @@ test "a new process with an old pid is another worker" {
 test "a parent's leak is seen, even if forks keep turning it into inherited memory" {
   var samples = family(_ => [])
   expect not parent(samples, warm_up: 1m).is_climbing()
-  for at in 0..samples.size { samples[at].shared.inherited_kib += 1000 * at }
+  for at in 0..samples.size { samples[at].parent_inherited_kib += 1000 * at }
   expect parent(samples, warm_up: 1m).is_climbing()
+}
+
+test "shares that jump as workers come and go aren't the parent's leak" {
+  var samples = family(_ => [])
+  samples[9].shared.inherited_kib += 10_000
+  expect not parent(samples, warm_up: 1m).is_climbing()
 }

@@ -32,6 +32,7 @@ pub data Sample {
   resident_kib: Size,        // The sum of resident sizes, which is only shown for comparison.
   shared: Shared,
   parent: Member,
+  parent_inherited_kib: Kib = 0,  // The parent's pages that a fork has left shared, in full.
   workers: Workers,
 }
 

@@ -48,10 +48,10 @@ assert room("replay", "steady.json", "--budget", "1G", "--warm-up", "1s") == rep
 report = census("leaking", expected_code=3)
 assert report.count("went from") == 1 and report.endswith("private memory is still climbing.\n")
 
-# A worker and its helper may be charged their two ninths of the inherited 200 MiB, but no more.
+# A worker pays for the 20 MiB that it shares with its helper, and not for the inherited 200 MiB.
 report = census("helpers")
 assert "4 running workers" in report
-assert 20 * MIB <= row(report, "What each worker adds")[1] <= 74 * MIB
+assert 20 * MIB <= row(report, "What each worker adds")[1] <= 26 * MIB
 
 report = census("segment")
 assert 20 * MIB <= row(report, "What each worker adds")[1] <= 24 * MIB
