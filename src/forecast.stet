@@ -34,6 +34,16 @@ pub data Forecast { parent: Track, workers: List<Worker>, answer: Answer }
 pub fn of(samples: [Sample], budget: Kib, warm_up: Duration) -> Forecast {
   require samples.size > 0
 
+  // There's a number just when nobody is climbing, and the parent and some worker can vouch for it.
+  spec is_climbing =
+    result.parent.is_climbing() or result.workers.any(worker => worker.standing is :climbing)
+  claim (result.answer is :climbing) == is_climbing
+  claim (result.answer is :steady(_))
+    == (not is_climbing
+      and result.parent.warm_readings.size >= 5
+      and result.workers.any(worker => worker.standing is :settled))
+  claim if result.answer is :steady(found) { found == range(samples, result.workers, budget) }
+
   parent = history.parent(samples, warm_up)
   workers = history.workers(samples, warm_up)
   answer: Answer = if parent.is_climbing() or workers.any(worker => worker.standing is :climbing) {
@@ -52,6 +62,37 @@ pub fn of(samples: [Sample], budget: Kib, warm_up: Duration) -> Forecast {
 fn range(samples: [Sample], workers: [Worker], budget: Kib) -> Range {
   require samples.size > 0, workers.any(worker => worker.standing is :settled)
 
+  claim 0 <= result.cautious.more <= result.hopeful.more
+
+  // The promised workers fit beside what any sample paid once, with its segments full, even if they
+  // and all the running ones grow as large as any worker that was seen.
+  claim every sample in samples {
+    every worker in workers {
+      if result.cautious.more > 0 {
+        paid_once(sample)
+            + sample.shared.unfilled_kib
+            + (running_count(workers) + result.cautious.more) * worker.track.peak
+          <= budget
+      }
+    }
+  }
+
+  // At the hopeful end they fit too, if each is as large as the average settled worker.
+  claim every sample in samples {
+    if result.hopeful.more > 0 {
+      paid_once(sample)
+          + set_aside(workers, result.hopeful.each)
+          + result.hopeful.more * result.hopeful.each
+        <= budget
+    }
+  }
+
+  claim result.hopeful.each * settled_count(workers) >= settled_total(workers)
+
+  claim result.cautious
+    == estimate(budget, heaviest(samples, true), cautious_cost(workers), workers)
+  claim result.hopeful == estimate(budget, heaviest(samples, false), hopeful_cost(workers), workers)
+
   with_segments_full = heaviest(samples, fills_segments: true)
   as_seen = heaviest(samples, fills_segments: false)
   Range {
@@ -63,6 +104,13 @@ fn range(samples: [Sample], workers: [Worker], budget: Kib) -> Range {
 // Returns what was paid once in the sample where that was most.
 fn heaviest(samples: [Sample], fills_segments: Bool) -> Once {
   require samples.size > 0
+
+  claim every sample in samples {
+    result.total()
+      >= paid_once(sample) + if fills_segments { sample.shared.unfilled_kib } else { 0 }
+  }
+
+  claim any sample in samples { result == once_in(sample, fills_segments) }
 
   var most = once_in(samples[0], fills_segments)
   for sample in samples {
@@ -85,6 +133,9 @@ fn once_in(sample: Sample, fills_segments: Bool) -> Once {
 
 // Any worker can raise this, even a newborn or one that has exited, and none can lower it.
 pub fn largest_peak(workers: [Worker]) -> Kib {
+  claim every worker in workers { worker.track.peak <= result }
+  claim result == 0 or any worker in workers { worker.track.peak == result }
+
   var largest: Kib = 0
   for worker in workers { largest = max(largest, worker.track.peak) }
   largest
@@ -98,8 +149,15 @@ fn cautious_cost(workers: [Worker]) -> Int {
 fn hopeful_cost(workers: [Worker]) -> Int {
   require workers.any(worker => worker.standing is :settled)
 
+  claim result == max(settled_total(workers).ceil_div(settled_count(workers)), 1)
+  claim result <= max(largest_peak(workers), 1)
+
+  spec largest = largest_peak(workers)
   var total = 0, count = 0
-  for worker in workers {
+  for at, worker in workers {
+    invariant total == settled_total(workers[..at]) and count == settled_count(workers[..at])
+    invariant total <= count * largest
+
     if worker.standing is :settled {
       total += worker.track.peak
       count += 1
@@ -112,12 +170,80 @@ fn hopeful_cost(workers: [Worker]) -> Int {
 fn estimate(budget: Kib, once: Once, each_worker: Int, workers: [Worker]) -> Estimate {
   require each_worker >= 1
 
+  claim result.once == once and result.each == each_worker
+  claim result.running == set_aside(workers, each_worker)
+  claim result.running >= running_count(workers) * each_worker
+  claim result.room == budget - once.total() - result.running
+
+  // As many as fit, and no more.
+  claim result.more >= 0 and (result.more + 1) * each_worker > result.room
+  claim result.more == 0 or result.more * each_worker <= result.room
+
   // A small worker may be young, idle or unreadable, so it's charged as if it had grown.
   var running = 0
-  for worker in workers {
+  for at, worker in workers {
+    invariant running == set_aside(workers[..at], each_worker)
+    invariant running >= running_count(workers[..at]) * each_worker
+
     if worker.track.is_running { running += max(worker.track.peak, each_worker) }
   }
 
   room = budget - once.total() - running
   Estimate { once, running, room, each: each_worker, more: max(room, 0) / each_worker }
+}
+
+// One more worker that hasn't settled, such as a newborn or a gap, improves neither end.
+pub proof fn unsettled_worker_never_helps(
+  samples: [Sample],
+  workers: [Worker],
+  with_extra: [Worker],
+  at: Size,
+  budget: Kib,
+) {
+  require samples.size > 0, workers.any(worker => worker.standing is :settled)
+  require at < with_extra.size, with_extra[at].standing is not :settled
+  require workers == with_extra[..at] + with_extra[at + 1..]
+
+  claim range(samples, with_extra, budget).cautious.more
+    <= range(samples, workers, budget).cautious.more
+  claim range(samples, with_extra, budget).hopeful.more
+    <= range(samples, workers, budget).hopeful.more
+
+  prove with_extra == with_extra[..at] + [with_extra[at]] + with_extra[at + 1..]
+  prove settled_count(with_extra) == settled_count(workers)
+  prove settled_total(with_extra) == settled_total(workers)
+  prove hopeful_cost(with_extra) == hopeful_cost(workers)
+  prove every worker in workers { with_extra.has(worker) }
+  prove largest_peak(with_extra) >= largest_peak(workers)
+  prove cautious_cost(with_extra) >= cautious_cost(workers)
+
+  spec (before, after) = (range(samples, workers, budget), range(samples, with_extra, budget))
+  prove set_aside(with_extra, after.hopeful.each) >= set_aside(workers, after.hopeful.each)
+  prove set_aside(with_extra, after.cautious.each) >= set_aside(workers, after.cautious.each)
+  prove set_aside(workers, after.cautious.each) >= set_aside(workers, before.cautious.each)
+  prove after.hopeful.room <= before.hopeful.room
+  prove after.cautious.room <= before.cautious.room
+}
+
+spec fn paid_once(sample: Sample) -> Int {
+  shared = sample.shared
+  sample.parent.private_kib + shared.inherited_kib + shared.files_kib + shared.segments_kib
+}
+
+spec fn running_count(workers: [Worker]) -> Int { workers.count(worker => worker.track.is_running) }
+
+spec fn set_aside(workers: [Worker], each_worker: Int) -> Int {
+  workers.sum(worker => if worker.track.is_running {
+    max(worker.track.peak, each_worker)
+  } else {
+    0
+  })
+}
+
+spec fn settled_count(workers: [Worker]) -> Int {
+  workers.count(worker => worker.standing is :settled)
+}
+
+spec fn settled_total(workers: [Worker]) -> Int {
+  workers.sum(worker => if worker.standing is :settled { Int(worker.track.peak) } else { 0 })
 }

@@ -24,6 +24,16 @@ pub data Worker { track: Track, standing: Standing }
 
 // Returns every worker that was seen, in the order that they appeared.
 pub fn workers(samples: [Sample], warm_up: Duration) -> List<Worker> {
+  claim every worker in result {
+    if worker.standing is :settled {
+      not worker.track.has_gap and worker.track.warm_readings.size >= 5
+    }
+  }
+
+  claim every worker in result {
+    if worker.track.is_climbing() { worker.standing is :climbing }
+  }
+
   var tracks = Map<(Pid, Size), Track>()
   for index, sample in samples {
     for member in sample.workers {

@@ -49,6 +49,8 @@ pub fn Recording.encode(self) -> Text { json.encode(self) }
 
 pub fn decode(saved: [u8]) -> Recording { json.decode_saved<Recording>(saved) }
 
+pub proof fn reads_back(recorded: Recording) { claim decode(recorded.encode()) == recorded }
+
 pub fn Member.has_exited(self) -> Bool { @gaps.has(Gap { pid: @pid, reason: :exited }) }
 
 // Says whether `private_kib` is all that the member uses. A helper that has exited is reported as

@@ -9,6 +9,13 @@ pub fn tolerance(size: Int) -> Int { max(size / 500, 64) }
 pub fn is_climbing(readings: [Int]) -> Bool {
   require readings.size >= min_readings
 
+  // Memory that hasn't fallen since the middle reading is climbing just if it has grown since then
+  // by more than 0.2% and more than 64 KiB.
+  spec middle = (readings.size - 1) / 2
+  claim if every at in middle + 1..readings.size { readings[at - 1] <= readings[at] } {
+    result == (readings[readings.size - 1] - readings[middle] > max(readings[middle] / 500, 64))
+  }
+
   later = readings[(readings.size - 1) / 2..]
   slack = tolerance(later[0])
   if highest(later) - lowest(later) <= slack { return false }
@@ -28,6 +35,8 @@ pub fn is_climbing(readings: [Int]) -> Bool {
 }
 
 fn total_falls(readings: [Int]) -> Int {
+  claim if every at in 1..readings.size { readings[at - 1] <= readings[at] } { result == 0 }
+
   var total = 0
   for at in 1..readings.size { total += max(readings[at - 1] - readings[at], 0) }
   total
