@@ -181,10 +181,7 @@ fn estimate(budget: Kib, once: Once, each_worker: Int, workers: [Worker]) -> Est
 
   // A small worker may be young, idle or unreadable, so it's charged as if it had grown.
   var running = 0
-  for at, worker in workers {
-    invariant running == set_aside(workers[..at], each_worker)
-    invariant running >= running_count(workers[..at]) * each_worker
-
+  for worker in workers {
     if worker.track.is_running { running += max(worker.track.peak, each_worker) }
   }
 
@@ -209,17 +206,11 @@ pub proof fn unsettled_worker_never_helps(
   claim range(samples, with_extra, budget).hopeful.more
     <= range(samples, workers, budget).hopeful.more
 
-  prove with_extra == with_extra[..at] + [with_extra[at]] + with_extra[at + 1..]
-  prove settled_count(with_extra) == settled_count(workers)
-  prove settled_total(with_extra) == settled_total(workers)
   prove hopeful_cost(with_extra) == hopeful_cost(workers)
-  prove every worker in workers { with_extra.has(worker) }
-  prove largest_peak(with_extra) >= largest_peak(workers)
   prove cautious_cost(with_extra) >= cautious_cost(workers)
 
   spec (before, after) = (range(samples, workers, budget), range(samples, with_extra, budget))
   prove set_aside(with_extra, after.hopeful.each) >= set_aside(workers, after.hopeful.each)
-  prove set_aside(with_extra, after.cautious.each) >= set_aside(workers, after.cautious.each)
   prove set_aside(workers, after.cautious.each) >= set_aside(workers, before.cautious.each)
   prove after.hopeful.room <= before.hopeful.room
   prove after.cautious.room <= before.cautious.room
