@@ -2,7 +2,9 @@
 
 ## Open questions
 - **Which processes are the workers?** The spec names only the parent. Each direct child counts as
-  a worker, and whatever a worker starts is part of that worker's cost.
+  a worker, and whatever a worker starts is part of that worker's cost. So a small child that isn't
+  a worker, such as a logger, raises the hopeful end, and a large one lowers the cautious end. If
+  the workers come from a fork server, that's the parent to name.
 - **What does the budget cover?** It's taken to be for the whole family, with the parent and the
   workers that already run, and not for the new workers alone.
 
@@ -14,3 +16,30 @@
 5. While private memory is still climbing, I'm told that no steady answer exists, and get no number.
 6. A worker that exits mid-read or can't be inspected is reported as a gap, and is in no average.
 7. Saved samples give me the answer that the live census would have given for that budget.
+
+## Other rules
+- A running worker that can't be inspected is charged as a grown one. One that has exited by the
+  last sample is charged nothing, but its peak and its climbing still count.
+- A helper that has exited is listed as a gap, but doesn't keep its worker out of the average. One
+  that can't be inspected does. A helper whose worker has died has left the family.
+- A process that calls exec while it's read is read again, up to three times in all.
+- Where /proc hides processes, the parent's hidden children are gaps, if the kernel lists children.
+  Their hidden helpers go unnoticed.
+- A newborn counts as climbing once it has passed every settled worker and is still growing.
+- A parent with fewer than five readings after its warm-up gives no answer.
+- /proc doesn't say exactly which swapped pages are private, so a worker is charged its whole
+  proportional share of anonymous swap, even of pages that it inherited.
+- A file or a segment that only one member maps is that member's own, apart from the share that
+  processes outside the family pay. A library that several map is charged in full, once.
+- A worker with forked helpers is charged the most that they could be sharing among themselves,
+  supposing that no process outside the family shares their anonymous pages.
+- Segments are known by name: /dev/shm, /dev/hugepages, System V, memfd and shared anonymous maps.
+  A file on another tmpfs counts as a file, and gets no room to fill.
+- The census never counts itself.
+- A watch takes at least five samples, even if that outlasts `--for`. A late sample puts off the
+  next one.
+- If the parent exits, the watch ends, and the forecast uses the samples from before that. SIGTERM
+  and SIGHUP end it as Ctrl-C does.
+- `--save` replaces its file when the watch ends, and a path that can't be written is refused before
+  it begins. If the save fails at the end, the forecast is still printed, and the exit code is 1.
+- A budget is from 1K to 1P, and is rounded down to a whole KiB.

@@ -191,7 +191,7 @@ test "a file that isn't saved samples is refused" with scenarios {
 
 const shop: [u8] = embed "../examples/shop.json"
 
-test "the made-up shop gives the answers that the README shows" with scenarios {
+test "the made-up shop gives the answer that the README shows" with scenarios {
   scenarios.run(main, autostart: false, files: [("shop.json", shop)], () => {
     expect run_command("replay shop.json --budget 4G").stdout
       .ends_with("Room for 26 to 31 more workers, which makes 30 to 35 in all.\n")
