@@ -2,6 +2,7 @@
 """Runs a made-up family of workers to take a census of, and prints the parent's pid.
 
 The parent holds 200 MiB that its workers inherit, and each worker adds 20 MiB of its own.
+In the families with buffers, those are 150 MiB and 10 MiB.
 The whole family ends by itself after --seconds, or as soon as the parent is killed.
 """
 import argparse
@@ -17,11 +18,14 @@ KINDS = {
     "helpers": "each worker forks a helper, which makes its 20 MiB look shared",
     "segment": "one worker fills half of a 100 MiB segment that they all map",
     "churning": "short-lived workers keep coming and going beside the others",
+    "buffers": "each worker has a full 32 MiB segment that only it and the parent map",
+    "early-buffers": "the parent makes all those buffers first, so every worker maps them all",
+    "buffers-and-table": "beside its buffer, every worker reads one 64 MiB segment",
 }
 
 
-def filled(size):
-    memory = mmap.mmap(-1, size, flags=mmap.MAP_PRIVATE)
+def filled(size, flags=mmap.MAP_PRIVATE):
+    memory = mmap.mmap(-1, size, flags=flags)
     touch(memory, size)
     return memory
 
@@ -47,7 +51,10 @@ def main():
     options = parser.parse_args()
 
     deadline = time.monotonic() + options.seconds
-    inherited = filled(200 * MIB)
+    has_buffers = "buffers" in options.kind
+    inherited = filled((150 if has_buffers else 200) * MIB)
+    buffers = [filled(32 * MIB, mmap.MAP_SHARED) for _ in range(options.workers) if has_buffers]
+    table = filled(64 * MIB, mmap.MAP_SHARED) if options.kind == "buffers-and-table" else None
     segment = mmap.mmap(-1, 100 * MIB) if options.kind == "segment" else None
     ready_reader, ready_writer = os.pipe()
     # Nothing is written to this pipe. Reading it ends when the parent does.
@@ -55,7 +62,14 @@ def main():
 
     def work(index):
         os.close(life_writer)
-        own = [filled(20 * MIB)]
+        own = [filled((10 if has_buffers else 20) * MIB)]
+        for owner, buffer in enumerate(buffers):
+            if owner == index:
+                touch(buffer, len(buffer))
+            elif options.kind != "early-buffers":
+                buffer.close()
+        if table is not None:
+            table.find(b"not there")  # Reads all of it.
         if options.kind == "segment" and index == 0:
             touch(segment, 50 * MIB)
         if options.kind == "helpers":

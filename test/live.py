@@ -11,8 +11,9 @@ MIB = 1024  # The arithmetic is in KiB.
 
 
 @contextlib.contextmanager
-def family(kind):
-    with subprocess.Popen([sys.executable, FAMILY, kind], stdout=subprocess.PIPE, text=True) as parent:
+def family(kind, workers):
+    command = [sys.executable, FAMILY, kind, "--workers", str(workers)]
+    with subprocess.Popen(command, stdout=subprocess.PIPE, text=True) as parent:
         try:
             yield parent.stdout.readline().strip()
         finally:
@@ -26,8 +27,8 @@ def room(*arguments, expected_code=0):
     return done.stdout
 
 
-def census(kind, *options, expected_code=0):
-    with family(kind) as pid:
+def census(kind, *options, workers=4, expected_code=0):
+    with family(kind, workers) as pid:
         schedule = ["--for", "2s", "--every", "100ms", "--warm-up", "1s"]
         return room("watch", pid, "--budget", "1G", *schedule, *options, expected_code=expected_code)
 
@@ -57,6 +58,13 @@ report = census("segment")
 assert 20 * MIB <= row(report, "What each worker adds")[1] <= 24 * MIB
 assert row(report, "shared memory segments") == [50 * MIB, 50 * MIB]
 assert row(report, "room for those segments to fill") == [50 * MIB, 0]
+
+# A worker adds 10 MiB and its whole 32 MiB buffer, though the parent uses that too.
+for kind, once in [("buffers", 0), ("early-buffers", 0), ("buffers-and-table", 64 * MIB)]:
+    report = census(kind, workers=6)
+    assert 42 * MIB <= row(report, "What each worker adds")[1] <= 46 * MIB
+    assert row(report, "shared memory segments") == [once, once]
+    assert row(report, "room for those segments to fill") == [0, 0]
 
 # Here workers really do exit while they're being read.
 report = census("churning", "--every", "5ms")
