@@ -1,4 +1,4 @@
-import ./fake_proc { Fake, disk_with }
+import ./fake_proc { Fake, Run, Segment, disk_with, segment_maps }
 
 const parent = Fake { pid: 100, parent: 1, name: "server", private: 500, inherited: 8000 }
 
@@ -70,4 +70,85 @@ test "the census doesn't count itself" {
 test "there's no sample once the parent has exited, even if its pid is in use again" {
   replace_stat(each(Fake { ..parent, is_zombie: true }, Fake { ..parent, started: 9 }))
   expect try_sample() is none
+}
+
+// Gives the family these segments, and any more processes.
+fn map_segments(segments: [Segment], more: [Fake] = []) {
+  for fake in family + more {
+    for (path, text) in fake.files() { Fs.files[path] = copy text.bytes }
+    Fs.files["/proc/{fake.pid}/smaps"] = concat([fake.smaps(), segment_maps(segments, fake.pid)])
+  }
+}
+
+// Returns what the segments add to each of the three workers, and to what's paid once.
+fn segment_costs() -> (List<Int>, Int) {
+  Sample { workers, shared, parent: server, .. } = sample()
+  three = workers.filter(worker => 101 <= worker.pid <= 103)
+  added = List.filled_by(3, at => three[at].private_kib - [1000, 1300, 1042][at])
+  (added, server.private_kib - parent.private + shared.segments_kib + shared.unfilled_kib)
+}
+
+const everyone: List<Int> = [100, 101, 102, 103, 201]
+
+// Which of the other workers map a worker's buffer, which they never touch.
+type Onlookers = nobody | later_workers | all_workers
+
+// Who has touched one part of a worker's buffer.
+type Touch = worker_alone | parent_alone | both | with_stranger
+data Part { touch: Touch, is_swapped: Bool }
+data Buffer { parts: [Part; 2], is_used_by_helper: Bool }
+
+const part_size = 600
+
+// A buffer for each of the three workers, and perhaps a table that they all read.
+data Plan { onlookers: Onlookers, buffers: [Buffer; 3], has_table: Bool, latecomer: Latecomer }
+type Latecomer = absent | newborn | newborn_after_exec | denied
+
+fn Plan.buffer_of(self, worker: Int) -> Segment {
+  buffer = @buffers[worker - 101]
+  team: List<Int> = if worker == 103 and buffer.is_used_by_helper { [103, 201] } else { [worker] }
+  others: List<Int> = match @onlookers {
+    :nobody => []
+    :later_workers => everyone.filter(pid => pid > worker)
+    :all_workers => everyone
+  }
+
+  runs = buffer.parts.map(part => Run {
+    size: part_size,
+    is_swapped: part.is_swapped,
+    users: match part.touch {
+      :worker_alone => team
+      :parent_alone => [100]
+      :both => team + [100]
+      :with_stranger => team + [300]
+    },
+  })
+
+  Segment { mappers: [100] + team + others, runs }
+}
+
+// Nothing tells a buffer from the parent's own segment if all map it and only the parent uses it.
+fn Plan.has_idle_worker(self) -> Bool {
+  @buffers.any(buffer => buffer.parts.all(part => part.touch is :parent_alone))
+}
+
+test "each worker pays for its own buffer, and the family once for its table" (plan: Plan) {
+  if plan.has_idle_worker() and (plan.onlookers is not :nobody or plan.latecomer is :newborn) {
+    return
+  }
+
+  var segments = [101, 102, 103].map(worker => plan.buffer_of(worker))
+  if plan.has_table {
+    segments.push(Segment { mappers: everyone, runs: [Run { size: 6000, users: everyone }] })
+  }
+
+  // The latecomer's pid is the lowest, as after the pids have wrapped around.
+  latecomer = Fake { pid: 10, started: 50 }
+  if plan.latecomer is :newborn | :denied {
+    for edit segment in segments { segment.mappers.push(latecomer.pid) }
+  }
+
+  map_segments(segments, if plan.latecomer is :absent { [] } else { [latecomer] })
+  if plan.latecomer is :denied { Fs.denied = ["/proc/10/smaps"] }
+  expect segment_costs() == (List.filled(3, 2 * part_size), if plan.has_table { 6000 } else { 0 })
 }

@@ -53,3 +53,39 @@ pub fn disk_with(processes: [Fake]) -> FakeDisk {
 
   disk
 }
+
+// A stretch of a segment whose pages have all been touched by the same processes.
+pub data Run { size: Int, users: List<Int> = [], is_swapped: Bool = false }
+
+// A shared memory segment, which is its runs end to end.
+pub data Segment { mappers: List<Int>, runs: List<Run> }
+
+// Returns what the kernel would add to a process's smaps for these segments.
+pub fn segment_maps(segments: [Segment], pid: Int) -> Text {
+  var text = ""
+  for inode, segment in segments {
+    if segment.mappers.has(pid) { text += mapping_of(segment.runs, inode, pid) }
+  }
+
+  text
+}
+
+// A segment's swap shows in full to all who map it, with no trace of who had touched it.
+fn mapping_of(runs: [Run], inode: Int, pid: Int) -> Text {
+  resident = runs.filter(run => run.users.has(pid) and not run.is_swapped)
+  """
+    a000-b000 rw-s 00000000 00:01 {inode}    /dev/zero (deleted)
+    Size: {runs.sum(run => run.size)} kB
+    Pss: {resident.sum(run => run.size / run.users.size)} kB
+    Shared_Clean: 0 kB
+    Shared_Dirty: {resident.sum(run => if run.users.size > 1 { run.size } else { 0 })} kB
+    Private_Clean: 0 kB
+    Private_Dirty: {resident.sum(run => if run.users.size == 1 { run.size } else { 0 })} kB
+    Anonymous: 0 kB
+    Shared_Hugetlb: 0 kB
+    Private_Hugetlb: 0 kB
+    Swap: {runs.sum(run => if run.is_swapped { run.size } else { 0 })} kB
+    SwapPss: 0 kB
+
+    """
+}
