@@ -7,14 +7,25 @@
   the workers come from a fork server, that's the parent to name.
 - **What does the budget cover?** It's taken to be for the whole family, with the parent and the
   workers that already run, and not for the new workers alone.
+- **Does a worker's segment count by its size, or by what's filled?** The ticket says "whole, in
+  memory or in swap", which is taken as all that's filled, whoever filled it. As with a heap, no room
+  is left for the rest, so a segment that becomes one worker's loses its room to fill under "Once".
+- **Should the exception hold when other workers are gaps or newborns?** It's applied as the ticket
+  words it. So with two workers, of which one can't be inspected or hasn't touched the buffers that
+  both map, the other's buffer is paid for once. That's the answer for a single worker, but it's
+  better than the two would get later. A newborn's maps are evidence like any other worker's.
+- **Whose is a segment that several workers map, when all that they touched is in swap?** /proc
+  doesn't say, and rules 1 and 4 pull opposite ways. Its size decides, as README.md says.
 
 ## Rules that must always hold
-1. Shared pages are never charged in full to every worker. My family pays for them once.
+1. Shared pages are never charged in full to every worker. Memory that my workers use together is
+   paid for once, and memory that each new worker needs for itself is charged to each worker.
 2. The workers that I'm told will fit do fit in my budget, by the arithmetic that I'm shown.
 3. A newborn worker never makes the forecast look better.
 4. Memory that's been swapped out never makes the forecast look better.
 5. While private memory is still climbing, I'm told that no steady answer exists, and get no number.
-6. A worker that exits mid-read or can't be inspected is reported as a gap, and is in no average.
+6. A worker that exits mid-read or can't be inspected is reported as a gap, is in no average, and
+   never makes the forecast look better.
 7. Saved samples give me the answer that the live census would have given for that budget.
 
 ## Other rules
@@ -29,8 +40,11 @@
 - A parent with fewer than five readings after its warm-up gives no answer.
 - /proc doesn't say exactly which swapped pages are private, so a worker is charged its whole
   proportional share of anonymous swap, even of pages that it inherited.
-- A file or a segment that only one member maps is that member's own, apart from the share that
-  processes outside the family pay. A library that several map is charged in full, once.
+- A file that only one member maps, or a segment that only the parent maps, is that member's own,
+  apart from the share that processes outside the family pay. A worker's segment is charged whole,
+  even if they use it too. A library that several map is charged in full, once.
+- Whose a segment is gets decided anew in each sample. One that changes hands during a watch can be
+  in both a worker's peak and what's paid once.
 - A worker with forked helpers is charged the most that they could be sharing among themselves,
   supposing that no process outside the family shares their anonymous pages.
 - Segments are known by name: /dev/shm, /dev/hugepages, System V, memfd and shared anonymous maps.

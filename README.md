@@ -48,7 +48,7 @@ that's being swapped out, one that can't be inspected and a newborn:
     Room for 26 to 31 more workers, which makes 30 to 35 in all.
 
 This watches a real one, and reconsiders it. In place of `steady`, try `leaking`, `helpers`,
-`segment` or `churning`.
+`segment`, `buffers` or `churning`.
 
     python3 examples/family.py steady --seconds 15 &
     sleep 2
@@ -56,10 +56,14 @@ This watches a real one, and reconsiders it. In place of `steady`, try `leaking`
     tmp/main replay tmp/family.json --budget 4G --warm-up 2s
 
 ## The method
-- **Each worker adds** its private pages, in memory or in swap, its page tables, and the same for
-  any helpers that it has started.
+- **Each worker adds** its private pages, in memory or in swap, its page tables, its own segments,
+  and the same for any helpers that it has started.
+- **A segment is a worker's own** if no other worker maps it, or if it's the only worker that has
+  touched it. The worker pays for all that's in it, in memory or in swap, even if the parent uses it
+  too. But if every inspected worker maps it and no other worker has a segment of its own, it's paid
+  for once, unless that worker is the only member that maps it.
 - **The family pays once** for the parent, for pages that a fork left shared, and for the files and
-  segments that several members map. The forecast uses the sample where that came to most.
+  other segments that several members map. The forecast uses the sample where that came to most.
 - **A worker is settled** if it has five readings from after its warm-up, isn't climbing, and has
   had no gap. Only settled workers are averaged. The rest are charged as if they had grown.
 - **The hopeful end** takes the settled workers' average peak. **The cautious end** takes the
@@ -70,6 +74,18 @@ This watches a real one, and reconsiders it. In place of `steady`, try `leaking`
 
 The forecast is only as good as the time that was watched, so watch under real load. /proc doesn't
 show socket buffers and most other kernel memory, GPU memory, or file pages that aren't mapped in.
+
+/proc shows who maps a segment and who has its pages in memory, but not what it's for. So it can't
+settle every family:
+- **With a single worker,** or just one that can be inspected, a buffer that it shares with the
+  parent is paid for once, and the forecast is too high. Watch at least two workers.
+- A buffer that several workers map is paid for once, too, if none of them has touched it or if two
+  have. So is one segment that all the workers map whole, and each uses a part of.
+- A common segment that only one worker has touched so far is taken for that worker's, if another
+  worker doesn't map it or has a segment of its own.
+- Swap hides who had touched a page. If several workers map a segment that's in swap, and none has a
+  page of it in memory, it's taken for a worker's if another segment of the same size is a worker's
+  or is hidden in the same way. Otherwise it's paid for once.
 
 ## How it's checked
 Proved, from each worker's peak, standing and readings:
@@ -95,5 +111,7 @@ Only tested:
   only on made-up files.
 - Adding mappings up across the family so that each page is paid for once, against a page-by-page
   model and on real families.
+- Telling a worker's segments from the family's, on drawn families with swap, newborns and gaps,
+  and on real ones.
 - Gathering each worker's readings from the samples, and telling a leak from noise or a sawtooth.
 - The printed report, the schedule, signals and saving.

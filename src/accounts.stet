@@ -1,6 +1,7 @@
 // Divides a family's memory into what it pays for once and what each member adds. Every amount is
 // in KiB.
-import ./footprint { Footprint, Region }
+import ./footprint { Region }
+import ./owners { Holder }
 
 // What one member adds to the family.
 pub data Charge { private: Int, swapped: Int }
@@ -13,16 +14,17 @@ pub data Accounts {
   unfilled: Int = 0,  // The part of the shared segments that nobody has touched yet.
 }
 
-// Each member is the parent, or a worker with its helpers.
-pub fn divide(members: [Footprint]) -> Accounts {
+// The workers have to be in order of age, oldest first.
+pub fn divide(members: [Holder]) -> Accounts {
   users = count_users(members)
+  segment_owners = owners.of_segments(members)
   var accounts = Accounts {}, pool = Map<Text, Region>()
-  for member in members {
+  for Holder { footprint: member, .. } in members {
     var charge = Charge { private: member.own, swapped: member.swapped }
     for object, region in member.regions {
       blank = Region { backing: region.backing, offset: region.offset }
       edit pooled = pool.get_or_insert(object, blank)
-      if users.get((object, region.offset)) == 1 {
+      if users.get((object, region.offset)) == 1 and not segment_owners.has(object) {
         // Nobody else in the family maps this, so a new worker may well need one of its own. What
         // is left for the pool is the part that strangers pay for today.
         charge.private += region.lone + region.share + region.swapped
@@ -36,9 +38,12 @@ pub fn divide(members: [Footprint]) -> Accounts {
     accounts.charges.push(charge)
   }
 
-  for _, region in pool {
+  for object, region in pool {
     cost = region.lone + region.swapped + cost_of_shared(region.share, region.seen)
-    if region.backing is :segment {
+    if segment_owners.get(object) is some(worker) {
+      accounts.charges[worker].private += cost
+      accounts.charges[worker].swapped += region.swapped
+    } else if region.backing is :segment {
       accounts.segments += cost
       accounts.unfilled += max(region.size - cost, 0)
     } else {
@@ -47,18 +52,18 @@ pub fn divide(members: [Footprint]) -> Accounts {
   }
 
   accounts.inherited = cost_of_shared(
-    members.sum(member => member.inherited_share),
-    members.map(member => member.inherited_seen).max() else 0,
+    members.sum(member => member.footprint.inherited_share),
+    members.map(member => member.footprint.inherited_seen).max() else 0,
   )
   accounts
 }
 
 // Counts the members that map each object from each offset. Workers that each map a slice of their
 // own don't share it, though it's one file.
-fn count_users(members: [Footprint]) -> Map<(Text, Text), Int> {
+fn count_users(members: [Holder]) -> Map<(Text, Text), Int> {
   var users = Map<(Text, Text), Int>()
   for member in members {
-    for object, region in member.regions { users.increment((object, region.offset)) }
+    for object, region in member.footprint.regions { users.increment((object, region.offset)) }
   }
 
   users

@@ -1,7 +1,11 @@
 import ./smaps { Backing, Mapping }
 
+// The first member is the parent.
 fn accounts_of(members: [List<Mapping>]) -> Accounts {
-  divide(members.map(mappings => footprint.of_process(mappings, page_tables: 0)))
+  divide(List.filled_by(members.size, at => Holder {
+    role: if at == 0 { :parent } else { :worker },
+    footprint: footprint.of_process(members[at], page_tables: 0),
+  }))
 }
 
 fn privates(accounts: Accounts) -> List<Int> { accounts.charges.map(charge => charge.private) }
@@ -29,8 +33,9 @@ test "a segment that only one worker maps is its own, in memory or in swap" {
 
 test "workers that each map their own slice of a segment each pay for it" {
   slice = Mapping { ..buffers, private: 300 }
-  accounts = accounts_of([[Mapping { ..slice, offset: "0" }], [Mapping { ..slice, offset: "1" }]])
-  expect privates(accounts) == [300, 300]
+  accounts =
+    accounts_of([[], [Mapping { ..slice, offset: "0" }], [Mapping { ..slice, offset: "1" }]])
+  expect privates(accounts) == [0, 300, 300]
   expect accounts.segments == 0
 }
 
@@ -39,6 +44,14 @@ test "a shared segment's swap is paid once, and its untouched part is noted" {
   accounts = accounts_of([[view], [view], [view]])
   expect privates(accounts) == [0, 0, 0]
   expect (accounts.segments, accounts.unfilled) == (1500, 3500)
+}
+
+test "a segment that one worker writes and another reads through a private copy is paid once" {
+  writer = Mapping { ..buffers, shared: 900, share: 450 }
+  reader = Mapping { ..writer, backing: :file, is_shared: false }
+  accounts = accounts_of([[], [reader], [writer]])
+  expect privates(accounts) == [0, 0, 0]
+  expect accounts.segments == 900
 }
 
 // A model of the kernel: a page, which of three members have touched it, and where it is. It's

@@ -2,6 +2,7 @@
 import unix
 import ./accounts { Charge }
 import ./footprint { Footprint }
+import ./owners { Holder, Role }
 import ./process { Stat }
 import ./procfs
 import ./recording { Gap, Member, Sample, Shared }
@@ -21,7 +22,8 @@ type Survey { stat: Stat, age: Duration, footprint: Footprint, gaps: List<Gap> }
 pub fn take_sample(parent: Stat, at: Duration) -> Sample? {
   named_children = procfs.children(parent.pid)
   children = children_by_parent(procfs.all_processes())
-  workers: [Stat] = children.get(parent.pid) else []
+  listed: [Stat] = children.get(parent.pid) else []
+  workers = listed.sorted_by(worker => (worker.started, worker.pid))
   hidden = hidden_children(parent.pid, named_children, workers)
   helpers = workers.map(worker => descendants(worker.pid, children))
   family_size = Size(1 + workers.size + hidden.size + helpers.sum(group => group.size))
@@ -30,7 +32,11 @@ pub fn take_sample(parent: Stat, at: Duration) -> Sample? {
 
   // The parent comes last, so that if it's still there, it was there for the whole sample.
   surveys.push(survey(parent, [], family_size))
-  divided = accounts.divide(surveys.map(each_survey => copy each_survey.footprint))
+  divided = accounts.divide(surveys.map(surveyed => Holder {
+    role: surveyed.role(parent.pid),
+    footprint: surveyed.footprint,
+  }))
+
   var members = List<Member>()
   for index, surveyed in surveys { members.push(surveyed.member(divided.charges[index])) }
   parent_member = members.pop() else panic("the parent was added last")
@@ -119,6 +125,11 @@ fn measure(stat: Stat, edit gaps: List<Gap>) -> Footprint? {
       none
     }
   }
+}
+
+fn Survey.role(self, parent: Pid) -> Role {
+  if @stat.pid == parent { return :parent }
+  if @gaps.all(gap => gap.is_harmless_to(@stat.pid)) { :worker } else { :gap }
 }
 
 fn Survey.member(self, charge: Charge) -> Member {

@@ -152,3 +152,56 @@ test "each worker pays for its own buffer, and the family once for its table" (p
   if plan.latecomer is :denied { Fs.denied = ["/proc/10/smaps"] }
   expect segment_costs() == (List.filled(3, 2 * part_size), if plan.has_table { 6000 } else { 0 })
 }
+
+fn filled_by(users: List<Int>, mappers: List<Int> = everyone, size: Int = 600) -> Segment {
+  Segment { mappers, runs: [Run { size, users }] }
+}
+
+fn swapped_out(size: Int) -> Segment {
+  Segment { mappers: everyone, runs: [Run { size, is_swapped: true }] }
+}
+
+test "a segment that every inspected worker maps is paid once, if only one worker has any" {
+  map_segments([
+    Segment { mappers: everyone, runs: [Run { size: 500, users: [101] }, Run { size: 500 }] },
+    filled_by([101], mappers: [100, 101], size: 60),
+  ])
+  if each(false, true) { Fs.denied = ["/proc/201/smaps"] }
+  expect sample().shared == Shared { inherited_kib: 8000, segments_kib: 500, unfilled_kib: 500 }
+  expect costs()[0] == (101, 1060, true)
+
+  Fs.denied = ["/proc/102/smaps"]
+  expect sample().shared == Shared { inherited_kib: 8000, segments_kib: 500, unfilled_kib: 500 }
+}
+
+test "it's the worker's if another worker doesn't map it, or has a segment too" {
+  map_segments([filled_by([101], mappers: [100, 101, 102])])
+  expect segment_costs() == ([600, 0, 0], 0)
+
+  map_segments([filled_by([101]), filled_by([102], mappers: [102], size: 60)])
+  expect segment_costs() == ([600, 60, 0], 0)
+}
+
+test "a segment that two workers have touched is paid once" {
+  map_segments([filled_by([101, 201], mappers: [101, 103, 201]), filled_by([102], mappers: [102])])
+  expect segment_costs() == ([0, 600, 0], 600)
+}
+
+test "a lone worker pays for a segment just if the parent doesn't map it" {
+  map_segments([filled_by([100, 101]), filled_by([101], mappers: [101], size: 60)])
+  for pid in [102, 103] { replace_stat(Fake { pid, parent: 1 }) }
+  expect costs() == [(101, 1060, true)]
+  expect sample().shared.segments_kib == 600
+}
+
+test "a worker's buffer is charged as far as it's filled, and its swap is shown" {
+  runs: List<Run> = [Run { size: 60, users: [100, 101] }, Run { size: 7, is_swapped: true }]
+  map_segments([Segment { mappers: [100, 101], runs: runs + [Run { size: 900 }] }])
+  expect segment_costs() == ([67, 0, 0], 0)
+  expect sample().workers[0].swapped_kib == 7
+}
+
+test "segments that are all in swap are workers' if they make a set, and otherwise paid once" {
+  map_segments([600, 60, 600, 60, 6000, 600, 60].map(size => swapped_out(size)))
+  expect segment_costs() == ([660, 660, 660], 6000)
+}

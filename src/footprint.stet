@@ -14,6 +14,9 @@ pub data Region {
   swapped: Int = 0,  // The object's pages in swap, which each of its users reports in full.
 }
 
+// Says whether the process has any of the object's pages in memory.
+pub fn Region.is_touched(self) -> Bool { @lone + @seen > 0 }
+
 pub data Footprint {
   resident: Int = 0,         // What ps and top would show.
   own: Int = 0,              // Its private pages, wherever they are, and its page tables.

@@ -53,8 +53,9 @@ pub proof fn reads_back(recorded: Recording) { claim decode(recorded.encode()) =
 
 pub fn Member.has_exited(self) -> Bool { @gaps.has(Gap { pid: @pid, reason: :exited }) }
 
-// Says whether `private_kib` is all that the member uses. A helper that has exited is reported as
-// a gap too, but it holds no memory, so the rest of the reading stands.
-pub fn Member.is_measured(self) -> Bool {
-  @gaps.all(gap => gap.reason is :exited and gap.pid != @pid)
-}
+// Says whether `private_kib` is all that the member uses.
+pub fn Member.is_measured(self) -> Bool { @gaps.all(gap => gap.is_harmless_to(@pid)) }
+
+// A helper that has exited is reported as a gap too, but it holds no memory, so the rest of the
+// reading stands.
+pub fn Gap.is_harmless_to(self, member: Pid) -> Bool { @reason is :exited and @pid != member }
