@@ -1,4 +1,4 @@
-import ./fake_proc { Fake, Run, Segment, disk_with, segment_maps }
+import ./fake_proc { Fake, Run, Segment, Window, disk_with, segment_maps }
 
 const parent = Fake { pid: 100, parent: 1, name: "server", private: 500, inherited: 8000 }
 
@@ -204,4 +204,15 @@ test "a worker's buffer is charged as far as it's filled, and its swap is shown"
 test "segments that are all in swap are workers' if they make a set, and otherwise paid once" {
   map_segments([600, 60, 600, 60, 6000, 600, 60].map(size => swapped_out(size)))
   expect segment_costs() == ([660, 660, 660], 6000)
+}
+
+test "a worker pays for all of its slice of a segment, though the parent maps the whole" {
+  map_segments([
+    Segment {
+      mappers: [100],
+      runs: [101, 102, 103].map(worker => Run { size: 600, users: [100, worker] }),
+      windows: List.filled_by(3, at => Window { pid: 101 + at, from: at, until: at + 1 }),
+    },
+  ])
+  expect segment_costs() == ([600, 600, 600], 0)
 }

@@ -57,24 +57,31 @@ pub fn disk_with(processes: [Fake]) -> FakeDisk {
 // A stretch of a segment whose pages have all been touched by the same processes.
 pub data Run { size: Int, users: List<Int> = [], is_swapped: Bool = false }
 
-// A shared memory segment, which is its runs end to end.
-pub data Segment { mappers: List<Int>, runs: List<Run> }
+// A process that maps only these runs of a segment.
+pub data Window { pid: Int, from: Size, until: Size }
+
+// A shared memory segment, which is its runs end to end. Its `mappers` map all of it.
+pub data Segment { mappers: List<Int>, runs: List<Run>, windows: List<Window> = [] }
 
 // Returns what the kernel would add to a process's smaps for these segments.
 pub fn segment_maps(segments: [Segment], pid: Int) -> Text {
   var text = ""
   for inode, segment in segments {
     if segment.mappers.has(pid) { text += mapping_of(segment.runs, inode, pid) }
+    for window in segment.windows.filter(window => window.pid == pid) {
+      offset = segment.runs[..window.from].sum(run => run.size)
+      text += mapping_of(segment.runs[window.from..window.until], inode, pid, offset)
+    }
   }
 
   text
 }
 
 // A segment's swap shows in full to all who map it, with no trace of who had touched it.
-fn mapping_of(runs: [Run], inode: Int, pid: Int) -> Text {
+fn mapping_of(runs: [Run], inode: Int, pid: Int, offset: Int = 0) -> Text {
   resident = runs.filter(run => run.users.has(pid) and not run.is_swapped)
   """
-    a000-b000 rw-s 00000000 00:01 {inode}    /dev/zero (deleted)
+    a000-b000 rw-s {(offset * 1024).hex(8)} 00:01 {inode}    /dev/zero (deleted)
     Size: {runs.sum(run => run.size)} kB
     Pss: {resident.sum(run => run.size / run.users.size)} kB
     Shared_Clean: 0 kB
