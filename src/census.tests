@@ -90,8 +90,9 @@ fn segment_costs() -> (List<Int>, Int) {
 
 const everyone: List<Int> = [100, 101, 102, 103, 201]
 
-// Which of the other workers map a worker's buffer, which they never touch.
-type Onlookers = nobody | later_workers | all_workers
+// Which of the other workers map a worker's buffer, which they never touch. As `slices`, none do,
+// and the buffers lie end to end in one segment.
+type Layout = unseen | seen_by_later_workers | seen_by_all | slices
 
 // Who has touched one part of a worker's buffer.
 type Touch = worker_alone | parent_alone | both | with_stranger
@@ -101,16 +102,16 @@ data Buffer { parts: [Part; 2], is_used_by_helper: Bool }
 const part_size = 600
 
 // A buffer for each of the three workers, and perhaps a table that they all read.
-data Plan { onlookers: Onlookers, buffers: [Buffer; 3], has_table: Bool, latecomer: Latecomer }
+data Plan { layout: Layout, buffers: [Buffer; 3], has_table: Bool, latecomer: Latecomer }
 type Latecomer = absent | newborn | newborn_after_exec | denied
 
 fn Plan.buffer_of(self, worker: Int) -> Segment {
   buffer = @buffers[worker - 101]
   team: List<Int> = if worker == 103 and buffer.is_used_by_helper { [103, 201] } else { [worker] }
-  others: List<Int> = match @onlookers {
-    :nobody => []
-    :later_workers => everyone.filter(pid => pid > worker)
-    :all_workers => everyone
+  others: List<Int> = match @layout {
+    :unseen | :slices => []
+    :seen_by_later_workers => everyone.filter(pid => pid > worker)
+    :seen_by_all => everyone
   }
 
   runs = buffer.parts.map(part => Run {
@@ -127,17 +128,30 @@ fn Plan.buffer_of(self, worker: Int) -> Segment {
   Segment { mappers: [100] + team + others, runs }
 }
 
-// Nothing tells a buffer from the parent's own segment if all map it and only the parent uses it.
+fn end_to_end(buffers: [Segment]) -> Segment {
+  var whole = Segment { mappers: [100], runs: [] }
+  for buffer in buffers {
+    from = whole.runs.size
+    whole.runs += buffer.runs
+    for pid in buffer.mappers.filter(pid => pid != 100) {
+      whole.windows.push(Window { pid, from, until: whole.runs.size })
+    }
+  }
+
+  whole
+}
+
+// Nothing tells a buffer from the parent's own segment if several workers map it and none uses it.
 fn Plan.has_idle_worker(self) -> Bool {
   @buffers.any(buffer => buffer.parts.all(part => part.touch is :parent_alone))
 }
 
 test "each worker pays for its own buffer, and the family once for its table" (plan: Plan) {
-  if plan.has_idle_worker() and (plan.onlookers is not :nobody or plan.latecomer is :newborn) {
-    return
-  }
+  has_onlookers = plan.layout is :seen_by_later_workers | :seen_by_all
+  if plan.has_idle_worker() and (has_onlookers or plan.latecomer is :newborn) { return }
 
   var segments = [101, 102, 103].map(worker => plan.buffer_of(worker))
+  if plan.layout is :slices { segments = [end_to_end(segments)] }
   if plan.has_table {
     segments.push(Segment { mappers: everyone, runs: [Run { size: 6000, users: everyone }] })
   }
