@@ -43,6 +43,9 @@
 - A file that only one member maps, or a segment that only the parent maps, is that member's own,
   apart from the share that processes outside the family pay. A worker's segment is charged whole,
   even if they use it too. A library that several map is charged in full, once.
+- /proc doesn't say where in a sliced segment the pages are that only the parent has touched. The
+  workers' slices are charged as many of them as they have room for. Workers whose slices overlap
+  pay their proportional shares.
 - Whose a segment is gets decided anew in each sample. One that changes hands during a watch can be
   in both a worker's peak and what's paid once.
 - A worker with forked helpers is charged the most that they could be sharing among themselves,

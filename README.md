@@ -61,7 +61,8 @@ This watches a real one, and reconsiders it. In place of `steady`, try `leaking`
 - **A segment is a worker's own** if no other worker maps it, or if it's the only worker that has
   touched it. The worker pays for all that's in it, in memory or in swap, even if the parent uses it
   too. But if every inspected worker maps it and no other worker has a segment of its own, it's paid
-  for once, unless that worker is the only member that maps it.
+  for once, unless that worker is the only member that maps it. Where workers map separate slices
+  of one segment, each slice counts as a segment.
 - **The family pays once** for the parent, for pages that a fork left shared, and for the files and
   other segments that several members map. The forecast uses the sample where that came to most.
 - **A worker is settled** if it has five readings from after its warm-up, isn't climbing, and has

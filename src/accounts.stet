@@ -2,6 +2,7 @@
 // in KiB.
 import ./footprint { Region }
 import ./owners { Holder }
+import ./slices
 
 // What one member adds to the family.
 pub data Charge { private: Int, swapped: Int }
@@ -15,7 +16,9 @@ pub data Accounts {
 }
 
 // The workers have to be in order of age, oldest first.
-pub fn divide(members: [Holder]) -> Accounts {
+pub fn divide(take family: List<Holder>) -> Accounts {
+  var members = family
+  slices.separate(edit members)
   users = count_users(members)
   segment_owners = owners.of_segments(members)
   var accounts = Accounts {}, pool = Map<Text, Region>()
@@ -60,8 +63,8 @@ pub fn divide(members: [Holder]) -> Accounts {
 
 // Counts the members that map each object from each offset. Workers that each map a slice of their
 // own don't share it, though it's one file.
-fn count_users(members: [Holder]) -> Map<(Text, Text), Int> {
-  var users = Map<(Text, Text), Int>()
+fn count_users(members: [Holder]) -> Map<(Text, Size), Int> {
+  var users = Map<(Text, Size), Int>()
   for member in members {
     for object, region in member.footprint.regions { users.increment((object, region.offset)) }
   }

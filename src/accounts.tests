@@ -34,9 +34,15 @@ test "a segment that only one worker maps is its own, in memory or in swap" {
 test "workers that each map their own slice of a segment each pay for it" {
   slice = Mapping { ..buffers, private: 300 }
   accounts =
-    accounts_of([[], [Mapping { ..slice, offset: "0" }], [Mapping { ..slice, offset: "1" }]])
+    accounts_of([[], [Mapping { ..slice, offset: 0 }], [Mapping { ..slice, offset: 5000 }]])
   expect privates(accounts) == [0, 300, 300]
   expect accounts.segments == 0
+}
+
+test "workers whose views of a segment overlap don't each pay for it in full" {
+  view = Mapping { ..buffers, shared: 900, share: 450 }
+  accounts = accounts_of([[], [Mapping { ..view, offset: 0 }], [Mapping { ..view, offset: 4 }]])
+  expect privates(accounts) == [0, 450, 450]
 }
 
 test "a shared segment's swap is paid once, and its untouched part is noted" {
@@ -66,6 +72,7 @@ fn Page.user_count(self) -> Int { @users.count(is_user => is_user) }
 fn kernel_view(pages: [Page], backing: Backing, member: Size) -> Mapping {
   var mapping = Mapping { backing, object: backing.name, is_shared: backing is :segment }
   for page in pages.filter(page => page.backing == backing) {
+    mapping.size += page_size
     if page.is_swapped and backing is :segment {
       mapping.swap += page_size
     } else if not page.users[member] {

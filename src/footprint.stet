@@ -6,7 +6,7 @@ import ./units { Kib }
 // A process's view of one file or segment.
 pub data Region {
   backing: Backing,
-  offset: Text,  // Where its first mapping of the object starts.
+  offset: Size,  // Where its first mapping of the object starts.
   size: Int = 0,
   lone: Int = 0,     // The object's pages that nobody else has touched so far.
   share: Int = 0,    // Its proportional share of the pages that others use too.

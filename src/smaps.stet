@@ -13,7 +13,7 @@ pub type Backing =
 pub data Mapping {
   backing: Backing = :anonymous,
   object: Text = "",        // Names the file or segment, and is the same in every process.
-  offset: Text = "",        // Where in the object the mapping starts, in hex.
+  offset: Size = 0,         // Where in the object the mapping starts, in KiB.
   is_shared: Bool = false,  // Writes go to the object, and not to a copy.
   size: Size = 0,           // Address space in KiB, which may be more than any machine's memory.
   private: Kib = 0,         // Resident, and no other process has it mapped in.
@@ -89,7 +89,15 @@ fn parse_header(line: [u8]) -> Mapping {
 
   // A System V segment's inode is its id, which a memfd's may equal, so the name is needed too.
   object = concat([device, " ", inode, " ", name]).utf8_lossy()
-  Mapping { backing, object, offset: offset.utf8_lossy(), is_shared }
+  Mapping { backing, object, offset: parse_offset(offset), is_shared }
+}
+
+// Reads a count of bytes in hex, and returns it in KiB. A device's may be too large for an Int, so
+// the last two digits, which are zeros in a whole number of pages, are left off.
+fn parse_offset(digits: [u8]) -> Size {
+  if digits.size <= 2 { return 0 }
+  quarters = digits[..digits.size - 2].parse_digits(16) else fail Garbled {}
+  Size.of(quarters / 4) else fail Garbled {}
 }
 
 // Kernel objects such as "anon_inode:[io_uring]" have one inode for all of their users, though

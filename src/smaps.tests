@@ -29,7 +29,7 @@ test "every counter of a mapping is read" {
   expected = Mapping {
     backing: :file,
     object: "fe:00 247026 /usr/lib/a b.so",
-    offset: "00002000",
+    offset: 8,
     size: 9000,
     private: 300,
     shared: 1200,
@@ -75,4 +75,9 @@ test "damaged text is read or refused, and never panics" (position: u16, new_byt
   index = Int(position) % text.size
   if new_byte is some(byte) { text[index] = byte } else { text.truncate(index) }
   _ = parse(text) catch Garbled {} { [] }
+}
+
+test "a device's offset may take all of 64 bits" {
+  device = "7f00-7f20 rw-s fffffffffffff000 00:05 9    /dev/dri/card0\n"
+  expect parse("{device}{counters}")[0].offset == (1 << 54) - 4
 }
