@@ -11,9 +11,9 @@ pub fn missed(pid: Pid, reason: GapReason) -> Member {
   Member { ..worker(pid, 0), gaps: [Gap { pid, reason }] }
 }
 
-// Returns ten samples, two seconds apart, of a family that pays 100,000 KiB once.
-pub fn family(workers_at: fn(Int) -> List<Member>) -> List<Sample> {
-  List.filled_by(10, at => Sample {
+// Returns samples, two seconds apart, of a family that pays 100,000 KiB once.
+pub fn family(workers_at: fn(Int) -> List<Member>, count: Size = 10) -> List<Sample> {
+  List.filled_by(count, at => Sample {
     at_ms: 2s * at,
     resident_kib: 0,
     shared: Shared { inherited_kib: 70_000, files_kib: 20_000 },

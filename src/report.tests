@@ -99,3 +99,41 @@ test "a process's name can't reach the terminal as an escape code" {
   for edit sample in samples { sample.parent.name = "\u{1b}[2J" }
   expect not report(samples).contains("\u{1b}")
 }
+
+fn mib(amounts: [Int]) -> List<Int> { amounts.map(amount => amount * 1024) }
+
+// Reports on a family whose one worker has these readings.
+fn report_on(readings: [Int]) -> Text {
+  report(family(at => [worker(1, readings[at])], count: readings.size))
+}
+
+// It's busy twice, and in between comes back to this many KiB above where it began.
+fn back_to(above: Int) -> List<Int> {
+  mib([100, 110]) + List.filled(6, 102_400 + above) + mib([110])
+}
+
+test "a worker that comes and goes from its resting size is settled, at its peak" {
+  busy: List<List<Int>> = [
+    mib([100, 110, 100, 100, 100, 100, 100, 100, 110]),
+    mib([100, 100, 100, 100, 110, 100, 100, 100, 110, 110, 110, 100]),
+    back_to(204),
+  ]
+  printed = report_on(busy[each(0..3)])
+  expect printed.contains("  1  worker     110.0 MiB        0.0 MiB  settled\n")
+  expect printed.ends_with("Room for 6 more workers, which makes 7 in all.\n")
+}
+
+fn climbed(from: Str, to: Str) -> Text {
+  "\nWorker worker (pid 1) went from {from} KiB to {to} KiB.\n"
+    + "No steady answer exists yet: private memory is still climbing.\n"
+}
+
+test "a worker is climbing if it has never come back, has stayed away or keeps rising" {
+  to_110 = climbed("102,400", "112,640")
+  expect report_on(back_to(205)).ends_with(to_110)
+  expect report_on(mib([100, 100, 100, 100, 100, 100, 100, 100, 110])).ends_with(to_110)
+  expect report_on(mib([100, 110, 100, 100, 100, 100, 100, 110, 110, 110, 110, 110]))
+    .ends_with(to_110)
+  expect report_on(mib([100, 103, 100, 100, 100, 100, 102, 104, 106]))
+    .ends_with(climbed("102,400", "108,544"))
+}
