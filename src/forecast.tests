@@ -1,3 +1,4 @@
+import random
 import ./made_up { family, missed, worker }
 import ./recording { Member }
 import ./units { Pid }
@@ -83,4 +84,43 @@ test "no newborn or gap improves either end" (sizes: [u16; 3], extra: u16, is_ga
   (cautious_before, hopeful_before) = more(family(_ => grown))
   (cautious, hopeful) = more(family(_ => grown + [unsettled]))
   expect cautious <= cautious_before and hopeful <= hopeful_before and cautious <= hopeful
+}
+
+// Whatever it was doing before, it's seen to rest, serve a request and rest again near the end.
+fn busy_readings(requests: [u16], last_requests: [u16]) -> List<Int> {
+  extras: List<Int> =
+    requests.map(size => Int(size)) + [0, 9000, 0] + last_requests.map(size => Int(size))
+  extras.map(extra => 100_000 + extra)
+}
+
+test "no member's requests cost the family its answer" (requests: [u16], last: [u16; 2]) {
+  readings = busy_readings(requests, last)
+  samples = match each(0..3) {
+    0 => family(at => [worker(1, readings[at])], count: readings.size)
+    1 => family(at => pair + [worker(3, readings[at], age: 1s)], count: readings.size)
+    else => family(_ => pair, count: readings.size)
+      .map(sample => Sample { ..sample, parent: worker(100, readings[sample.at_ms.seconds() / 2]) })
+  }
+
+  expect answer_for(samples) is :steady(_)
+}
+
+test "a newborn may come and go before it has five readings" {
+  readings = [30_000, 40_000, 30_000, 40_000]
+  samples = family(at => if at < 6 { pair } else { pair + [worker(3, readings[at - 6], age: 1s)] })
+  expect answer_for(samples) is :steady(_)
+}
+
+// A worker that's busy for all of its last five readings can still look as if it has grown.
+test "sixteen workers that are each busy 30% of the time nearly always get an answer" {
+  var rng = random.new(1), refusals = 0
+  for _ in 0..100 {
+    samples = family(count: 31, workers_at: _ => List.filled_by(16, at => {
+      worker(Pid(at + 1), if rng.below(10) < 3 { 112_640 } else { 102_400 })
+    }))
+
+    if answer_for(samples) is :climbing { refusals += 1 }
+  }
+
+  expect refusals <= 8
 }

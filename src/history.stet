@@ -34,6 +34,11 @@ pub fn workers(samples: [Sample], warm_up: Duration) -> List<Worker> {
     if worker.track.is_climbing() { worker.standing is :climbing }
   }
 
+  // No worker that comes and goes from its resting size is climbing, not even a newborn.
+  claim every worker in result {
+    if trend.comes_and_goes(worker.track.judged_readings()) { worker.standing is not :climbing }
+  }
+
   var tracks = Map<(Pid, Size), Track>()
   for index, sample in samples {
     for member in sample.workers {
@@ -91,6 +96,11 @@ fn Track.observe(edit self, member: Member, reading: Int, warm_up: Duration) {
 }
 
 pub fn Track.can_be_judged(self) -> Bool { @warm_readings.size >= trend.min_readings }
+
+// Those since its warm-up, or all of them until it has enough of those.
+pub fn Track.judged_readings(self) -> [Int] {
+  if @can_be_judged() { @warm_readings } else { @readings }
+}
 
 pub fn Track.is_climbing(self) -> Bool { @can_be_judged() and trend.is_climbing(@warm_readings) }
 

@@ -146,7 +146,7 @@ fn climbers(found: Forecast) -> Text {
 }
 
 fn growth(role: Str, track: Track) -> Text {
-  readings = if track.can_be_judged() { track.warm_readings } else { track.readings }
+  readings = track.judged_readings()
   (first, last) = (readings[0].with_commas(), readings[readings.size - 1].with_commas())
   "{role} {label(track)} went from {first} KiB to {last} KiB.\n"
 }

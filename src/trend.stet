@@ -9,10 +9,13 @@ pub fn tolerance(size: Int) -> Int { max(size / 500, 64) }
 pub fn is_climbing(readings: [Int]) -> Bool {
   require readings.size >= min_readings
 
-  // Memory that hasn't fallen since the middle reading is climbing just if it has grown since then
-  // by more than 0.2% and more than 64 KiB.
+  claim if comes_and_goes(readings) { not result }
+
+  // Other memory that hasn't fallen since the middle reading is climbing just if it has grown since
+  // then by more than 0.2% and more than 64 KiB.
   spec middle = (readings.size - 1) / 2
-  claim if every at in middle + 1..readings.size { readings[at - 1] <= readings[at] } {
+  spec has_not_fallen = every at in middle + 1..readings.size { readings[at - 1] <= readings[at] }
+  claim if has_not_fallen and not comes_and_goes(readings) {
     result == (readings[readings.size - 1] - readings[middle] > max(readings[middle] / 500, 64))
   }
 
@@ -47,3 +50,23 @@ fn highest(readings: [Int]) -> Int { readings.max() else panic("there are readin
 fn lowest(readings: [Int]) -> Int { readings.min() else panic("there are readings") }
 
 fn median(readings: [Int]) -> Int { readings.sorted()[readings.size / 2] }
+
+// It has been at rest, left and come back. One of its last five readings is at rest, and one of its
+// last three is no higher than the one before.
+pub spec fn comes_and_goes(readings: [Int]) -> Bool {
+  size = readings.size
+  has_come_back = any away in 0..size {
+    not is_at_rest(readings, away)
+      and (any before in 0..away { is_at_rest(readings, before) })
+      and (any after in away + 1..size { is_at_rest(readings, after) })
+  }
+
+  has_come_back
+    and (any at in max(size - 5, 0)..size { is_at_rest(readings, at) })
+    and (any at in max(size - 3, 1)..size { readings[at] <= readings[at - 1] })
+}
+
+spec fn is_at_rest(readings: [Int], at: Int) -> Bool {
+  floor = readings.min() else 0
+  (readings.get(at) else 0) <= floor + max(floor / 500, 64)
+}
