@@ -16,6 +16,8 @@
   better than the two would get later. A newborn's maps are evidence like any other worker's.
 - **Whose is a segment that several workers map, when all that they touched is in swap?** /proc
   doesn't say, and rules 1 and 4 pull opposite ways. Its size decides, as README.md says.
+- **Are ever larger requests a leak?** By the ticket's rule, memory that keeps coming back to rest
+  isn't climbing even if each peak is higher than the last. The forecast uses the highest so far.
 
 ## Rules that must always hold
 1. Shared pages are never charged in full to every worker. Memory that my workers use together is
@@ -24,6 +26,7 @@
 3. A newborn worker never makes the forecast look better.
 4. Memory that's been swapped out never makes the forecast look better.
 5. While private memory is still climbing, I'm told that no steady answer exists, and get no number.
+   Memory that only comes and goes from its resting size doesn't cost me my answer.
 6. A worker that exits mid-read or can't be inspected is reported as a gap, is in no average, and
    never makes the forecast look better.
 7. Saved samples give me the answer that the live census would have given for that budget.
@@ -36,7 +39,8 @@
 - A process that calls exec while it's read is read again, up to three times in all.
 - Where /proc hides processes, the parent's hidden children are gaps, if the kernel lists children.
   Their hidden helpers go unnoticed.
-- A newborn counts as climbing once it has passed every settled worker and is still growing.
+- A newborn counts as climbing once it has passed every settled worker and is still growing,
+  unless it comes and goes. It's judged by all of its readings, even if it has fewer than five.
 - A parent with fewer than five readings after its warm-up gives no answer.
 - /proc doesn't say exactly which swapped pages are private, so a worker is charged its whole
   proportional share of anonymous swap, even of pages that it inherited.

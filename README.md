@@ -69,7 +69,10 @@ This watches a real one, and reconsiders it. In place of `steady`, try `leaking`
   had no gap. Only settled workers are averaged. The rest are charged as if they had grown.
 - **The hopeful end** takes the settled workers' average peak. **The cautious end** takes the
   largest peak of any worker plus 10%, and leaves room for the shared segments to fill.
-- **Memory is climbing** if over the later half of its readings it grew by more than 0.2% and
+- **Memory that comes and goes isn't climbing.** A reading is at rest if it's within 0.2% or 64 KiB
+  of the lowest. Memory comes and goes if it has been at rest, left and come back, one of its last
+  five readings is at rest, and one of its last three is no higher than the one before.
+- **Other memory is climbing** if over the later half of its readings it grew by more than 0.2% and
   64 KiB, and by more than its ups and downs explain. If any worker or the parent is climbing,
   there's no number. A slower leak goes unseen, so watch for longer to find a smaller one.
 
@@ -98,8 +101,9 @@ Proved, from each worker's peak, standing and readings:
 - A reading from a newborn, or one that missed live memory, isn't taken for a warm one. A worker
   marked as having had a gap is never settled.
 - There's a number just when nobody is found climbing, a worker is settled and the parent has five
-  warm readings. Memory that hasn't fallen since its middle reading is found climbing just if it
-  has grown since then by more than 0.2% and 64 KiB.
+  warm readings. Memory that comes and goes is never found climbing, even a newborn's. Other memory
+  that hasn't fallen since its middle reading is found climbing just if it has grown since then by
+  more than 0.2% and 64 KiB.
 
 Also proved:
 - Of one mapping, the part that's surely a process's own has no resident page that the kernel calls

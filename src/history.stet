@@ -120,5 +120,5 @@ fn Track.is_outgrowing(self, settled_peak: Kib) -> Bool {
   if @can_be_judged() or not @is_running { return false }
   if latest <= settled_peak + trend.tolerance(settled_peak) { return false }
   if @readings.size >= trend.min_readings { return trend.is_climbing(@readings) }
-  latest - @readings[0] > trend.tolerance(@readings[0])
+  latest - @readings[0] > trend.tolerance(@readings[0]) and not trend.returns_to_rest(@readings)
 }

@@ -19,6 +19,8 @@ pub fn is_climbing(readings: [Int]) -> Bool {
     result == (readings[readings.size - 1] - readings[middle] > max(readings[middle] / 500, 64))
   }
 
+  if returns_to_rest(readings) { return false }
+
   later = readings[(readings.size - 1) / 2..]
   slack = tolerance(later[0])
   if highest(later) - lowest(later) <= slack { return false }
@@ -35,6 +37,29 @@ pub fn is_climbing(readings: [Int]) -> Bool {
   floor_rise = lowest(closing) - lowest(opening)
   new_high = readings[readings.size - 1] - highest(readings[..readings.size - third])
   middle_rise > allowance or floor_rise > allowance or new_high > allowance
+}
+
+// Says whether memory only leaves its resting size for a while, as it does to serve a request.
+pub fn returns_to_rest(readings: [Int]) -> Bool {
+  require readings.size > 0
+
+  claim result == comes_and_goes(readings)
+
+  floor = lowest(readings)
+  ceiling = floor + tolerance(floor)
+  first_rest =
+    readings.find_where(reading => reading <= ceiling) else panic("the lowest is at rest")
+  last_rest =
+    readings.find_last_where(reading => reading <= ceiling) else panic("the lowest is at rest")
+  if readings.size - last_rest > 5 { return false }
+  if readings[first_rest..last_rest].all(reading => reading <= ceiling) { return false }
+
+  // Three rises in a row may be the start of a leak.
+  for at in max(readings.size - 3, 1)..readings.size {
+    if readings[at] <= readings[at - 1] { return true }
+  }
+
+  false
 }
 
 fn total_falls(readings: [Int]) -> Int {

@@ -45,6 +45,19 @@ test "the tolerance is 0.2%, or at least 64 KiB" {
   expect is_climbing([100_000, 100_000, 100_000, 100_000, 100_201])
 }
 
+test "memory has to have been at rest in one of its last five readings" {
+  expect not is_climbing([1000, 1100, 1000, 1000, 1000, 5000, 5000, 5000, 5000])
+  expect is_climbing([1000, 1100, 1000, 1000, 1000, 5000, 5000, 5000, 5000, 5000])
+}
+
+test "memory that leaks under its requests never counts as coming back to rest" (
+  is_busy: [Bool; 31],
+) {
+  expect not returns_to_rest(
+    minute(at => 500 * at + if at > 0 and is_busy[at] { 10_000 } else { 0 })
+  )
+}
+
 // One false alarm withholds a whole family's forecast, so they have to be rare.
 test "noise alone seldom passes for a leak, and a leak seldom for noise" {
   var rng = random.new(1), false_alarms = 0, misses = 0
