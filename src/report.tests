@@ -137,3 +137,8 @@ test "a worker is climbing if it has never come back, has stayed away or keeps r
   expect report_on(mib([100, 103, 100, 100, 100, 100, 102, 104, 106]))
     .ends_with(climbed("102,400", "108,544"))
 }
+
+test "the evidence for climbing isn't a fall, though the first reading was the highest" {
+  expect report_on(mib([900, 100, 101, 102, 103, 104, 105, 106, 107]))
+    .ends_with(climbed("102,400", "109,568"))
+}
