@@ -147,8 +147,9 @@ fn climbers(found: Forecast) -> Text {
 
 fn growth(role: Str, track: Track) -> Text {
   readings = track.judged_readings()
-  (first, last) = (readings[0].with_commas(), readings[readings.size - 1].with_commas())
-  "{role} {label(track)} went from {first} KiB to {last} KiB.\n"
+  (from, to) = trend.largest_rise(readings)
+  (low, high) = (readings[from].with_commas(), readings[to].with_commas())
+  "{role} {label(track)} went from {low} KiB to {high} KiB.\n"
 }
 
 fn why_none_settled(workers: [Worker], warm_up: Duration) -> Text {

@@ -142,3 +142,29 @@ test "the evidence for climbing isn't a fall, though the first reading was the h
   expect report_on(mib([900, 100, 101, 102, 103, 104, 105, 106, 107]))
     .ends_with(climbed("102,400", "109,568"))
 }
+
+test "of equal rises, the one that ends first is given" {
+  expect report_on(mib([200, 207, 100, 101, 102, 103, 104, 105, 107]))
+    .ends_with(climbed("204,800", "211,968"))
+}
+
+test "a rise during the warm-up isn't given, unless it's a newborn that's climbing" {
+  readings = mib([1, 900, 100, 101, 102, 103, 104, 105, 106, 107])
+  expect report(family(at => [worker(1, readings[at], age: 56s + 2s * at)]))
+    .ends_with(climbed("102,400", "109,568"))
+  expect report(family(at => [worker(1, readings[at], age: 2s * at), worker(2, 1000)]))
+    .ends_with(climbed("1,024", "921,600"))
+}
+
+test "whoever is called climbing is shown to have risen" (readings: [u16; 9], is_parent: Bool) {
+  var samples = family(at => [worker(1, if is_parent { 1000 } else { readings[at] })], count: 9)
+  if is_parent {
+    for at in 0..9 { samples[at].parent.private_kib = readings[at] }
+  }
+
+  for line in report(samples).lines().filter(line => line.contains("went from")) {
+    [from, to] = line.replace(",", "").words().filter_map(word => word.to_int())
+      else panic("it has two amounts")
+    expect to - from > 64
+  }
+}

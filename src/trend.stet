@@ -62,6 +62,23 @@ pub fn returns_to_rest(readings: [Int]) -> Bool {
   false
 }
 
+// Returns where the largest rise from one reading to a later one starts and ends.
+pub fn largest_rise(readings: [Int]) -> (Size, Size) {
+  require readings.size >= 2
+
+  claim result.0 < result.1 < readings.size
+
+  // No rise is larger, and none that ends sooner is as large.
+  claim every end in 0..readings.size {
+    every start in 0..end {
+      readings[end] - readings[start] + (if end < result.1 { 1 } else { 0 })
+        <= readings[result.1] - readings[result.0]
+    }
+  }
+
+  (0, readings.size - 1)
+}
+
 fn total_falls(readings: [Int]) -> Int {
   claim if every at in 1..readings.size { readings[at - 1] <= readings[at] } { result == 0 }
 
