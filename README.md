@@ -74,7 +74,8 @@ This watches a real one, and reconsiders it. In place of `steady`, try `leaking`
   five readings is at rest, and one of its last three is no higher than the one before.
 - **Other memory is climbing** if over the later half of its readings it grew by more than 0.2% and
   64 KiB, and by more than its ups and downs explain. If any worker or the parent is climbing,
-  there's no number. A slower leak goes unseen, so watch for longer to find a smaller one.
+  there's no number, and the report gives its largest rise from one judged reading to a later one.
+  A slower leak goes unseen, so watch for longer to find a smaller one.
 
 The forecast is only as good as the time that was watched, so watch under real load. /proc doesn't
 show socket buffers and most other kernel memory, GPU memory, or file pages that aren't mapped in.
@@ -108,6 +109,8 @@ Proved, from each worker's peak, standing and readings:
 Also proved:
 - Of one mapping, the part that's surely a process's own has no resident page that the kernel calls
   shared, and has all of the process's share of anonymous swap.
+- The two readings that are picked as evidence of climbing make the largest rise, and of equal
+  rises the one that ends first. Printing them is only tested.
 - Saved samples decode to just what was encoded.
 
 Only tested:
