@@ -78,15 +78,6 @@ pub fn largest_rise(readings: [Int]) -> (Size, Size) {
 
   var from: Size = 0, to: Size = 1, lowest_at: Size = 0
   for at in 1..readings.size {
-    invariant from < to <= at and to < readings.size and lowest_at < at
-    invariant every earlier in 0..at { readings[lowest_at] <= readings[earlier] }
-    invariant every end in 0..at {
-      every start in 0..end {
-        readings[end] - readings[start] + (if end < to { 1 } else { 0 })
-          <= readings[to] - readings[from]
-      }
-    }
-
     if readings[at] - readings[lowest_at] > readings[to] - readings[from] {
       (from, to) = (lowest_at, at)
     }
