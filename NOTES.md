@@ -8,8 +8,8 @@
 - **What does the budget cover?** It's taken to be for the whole family, with the parent and the
   workers that already run, and not for the new workers alone.
 - **Does a worker's segment count by its size, or by what's filled?** The ticket says "whole, in
-  memory or in swap", which is taken as all that's filled, whoever filled it. As with a heap, no room
-  is left for the rest, so a segment that becomes one worker's loses its room to fill under "Once".
+  memory or in swap", which is taken as all that's filled, whoever filled it. As with a heap, no
+  room is left for the rest, so a worker's segment has no room to fill under "Once".
 - **Should the exception hold when other workers are gaps or newborns?** It's applied as the ticket
   words it. So with two workers, of which one can't be inspected or hasn't touched the buffers that
   both map, the other's buffer is paid for once. That's the answer for a single worker, but it's

@@ -88,6 +88,8 @@ settle every family:
   have. So is one segment that all the workers map whole, and each uses a part of.
 - A common segment that only one worker has touched so far is taken for that worker's, if another
   worker doesn't map it or has a segment of its own.
+- What a newborn maps and touches counts as any worker's does, and a gap's can't be seen. So either
+  can change whose a segment is taken to be, for the samples that it's in.
 - Swap hides who had touched a page. If several workers map a segment that's in swap, and none has a
   page of it in memory, it's taken for a worker's if another segment of the same size is a worker's
   or is hidden in the same way. Otherwise it's paid for once.
@@ -98,7 +100,8 @@ Proved, from each worker's peak, standing and readings:
   if they and all the running ones grow as large as the largest seen. Those at the hopeful end fit
   if each adds the settled average. Each end is as many as its arithmetic allows, and the cautious
   one is never the higher.
-- One more worker that isn't settled, such as a newborn or a gap, improves neither end.
+- One more worker that isn't settled, such as a newborn or a gap, improves neither end, given
+  the same figures for the rest. Its effect on whose a segment is isn't covered.
 - A reading from a newborn, or one that missed live memory, isn't taken for a warm one. A worker
   marked as having had a gap is never settled.
 - There's a number just when nobody is found climbing, a worker is settled and the parent has five
