@@ -38,6 +38,22 @@ pub fn own_part(mapping: Mapping) -> Int {
   // No resident page that another process uses is in it.
   claim result <= mapping.private + mapping.private_huge + mapping.swap_share
 
+  // A page that the process alone has written in its copy of a file is both private and anonymous.
+  // However many of those there are, all are in it.
+  spec is_copy = mapping.backing is not :anonymous and not mapping.is_shared
+  claim every written: Kib {
+    if is_copy and written <= mapping.private and written <= mapping.anonymous {
+      result >= written + mapping.private_huge + mapping.swap_share
+    }
+  }
+
+  // Being the first to read a file, or to touch a segment, doesn't make its pages a process's own.
+  claim if is_copy {
+    result <= mapping.anonymous + mapping.private_huge + mapping.swap_share
+  }
+
+  claim if mapping.backing is not :anonymous and mapping.is_shared { result == mapping.swap_share }
+
   mapping.private + mapping.private_huge - lone_part(mapping) + mapping.swap_share
 }
 

@@ -16,6 +16,30 @@ test "pages written in a private copy of a file are the process's own, and the r
   expect footprint.regions.get("lib")?.lone == 28
 }
 
+// A page of a private copy of a file. A written one that's shared was written before a fork.
+data CopiedPage { is_written: Bool, is_shared: Bool, is_swapped: Bool }
+
+test "a process pays for each page that it alone has written in a copy" (pages: List<CopiedPage>) {
+  var mapping = Mapping { backing: :file, object: "lib" }
+  for page in pages {
+    share = if page.is_shared { 2 } else { 4 }
+    if page.is_written and page.is_swapped {
+      mapping.swap += 4
+      mapping.swap_share += share
+      continue
+    }
+
+    if page.is_written { mapping.anonymous += 4 }
+    if page.is_shared { mapping.shared += 4 } else { mapping.private += 4 }
+    if page.is_shared { mapping.share += share }
+  }
+
+  own = of_process([mapping], page_tables: 0).own
+  written = 4 * pages.count(page => page.is_written and not page.is_shared)
+  inherited = 4 * pages.count(page => page.is_written and page.is_shared)
+  expect written <= own <= written + inherited
+}
+
 test "huge pages count, though they aren't in the resident size" {
   huge_heap = Mapping { backing: :file, object: "heap", private_huge: 4096 }
   buffers = Mapping { backing: :segment, object: "buffers", is_shared: true, shared_huge: 2048 }
