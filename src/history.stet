@@ -1,5 +1,6 @@
 // Follows each member through the samples, and decides how far its readings can be trusted.
-import ./recording { Member, Sample }
+import ./evidence
+import ./recording { Identity, Member, Sample }
 import ./trend
 import ./units { Kib, Pid }
 
@@ -11,6 +12,7 @@ pub type Standing =
 
 pub data Track {
   pid: Pid,
+  started: Size,
   name: Text = "",
   peak: Kib = 0,  // The most that it was seen to add, even as a newborn or in a partial reading.
   swapped_at_peak: Kib = 0,
@@ -24,6 +26,8 @@ pub data Worker { track: Track, standing: Standing }
 
 // Returns every worker that was seen, in the order that they appeared.
 pub fn workers(samples: [Sample], warm_up: Duration) -> List<Worker> {
+  claim are_tracks_of(result.map(worker => worker.track), samples, warm_up)
+
   claim every worker in result {
     if worker.standing is :settled {
       not worker.track.has_gap and worker.track.warm_readings.size >= 5
@@ -39,16 +43,7 @@ pub fn workers(samples: [Sample], warm_up: Duration) -> List<Worker> {
     if trend.comes_and_goes(worker.track.judged_readings()) { worker.standing is not :climbing }
   }
 
-  var tracks = Map<(Pid, Size), Track>()
-  for index, sample in samples {
-    for member in sample.workers {
-      edit track = tracks.get_or_insert((member.pid, member.started), Track { pid: member.pid })
-      track.observe(member, member.private_kib, warm_up)
-      track.is_running = index == samples.size - 1 and not member.has_exited()
-    }
-  }
-
-  all = tracks.values()
+  all = tracks_in(samples, warm_up)
   settled_peak = all.filter(track => track.standing() is :settled).map(track => track.peak).max()
   all.map(track => {
     has_outgrown = settled_peak is some(peak) and track.is_outgrowing(peak)
@@ -56,12 +51,56 @@ pub fn workers(samples: [Sample], warm_up: Duration) -> List<Worker> {
   })
 }
 
+fn tracks_in(samples: [Sample], warm_up: Duration) -> List<Track> {
+  claim are_tracks_of(result, samples, warm_up)
+
+  var tracks = Map<Identity, Track>()
+  for index, sample in samples {
+    invariant keeps_up(tracks, evidence.all_sightings(samples[..index]), warm_up)
+    invariant every who, track in tracks {
+      track.is_running == (index == samples.size and evidence.is_running(samples, who))
+    }
+
+    is_last = index == samples.size - 1
+    for at, member in sample.workers {
+      invariant keeps_up(
+        tracks,
+        evidence.all_sightings(samples[..index]) + sample.workers[..at],
+        warm_up,
+      )
+      invariant every who, track in tracks {
+        track.is_running == (is_last and evidence.is_alive_in(sample.workers[..at], who))
+      }
+
+      spec seen = evidence.all_sightings(samples[..index]) + sample.workers[..at]
+      spec before = tracks
+      blank = Track { pid: member.pid, started: member.started }
+      edit track = tracks.get_or_insert((member.pid, member.started), blank)
+      spec was = track
+      prove follows(was, evidence.sightings(seen, (member.pid, member.started)), warm_up)
+      track.observe(member, member.private_kib, warm_up)
+      if is_last and not member.has_exited() { track.is_running = true }
+      prove follows(
+        track,
+        evidence.sightings(seen, (member.pid, member.started)) + [member],
+        warm_up,
+      )
+      prove keeps_up(tracks, seen + [member], warm_up)
+      prove seen + [member] == evidence.all_sightings(samples[..index]) + sample.workers[..at + 1]
+    }
+  }
+
+  tracks.values()
+}
+
 // Each fork turns the parent's private pages into inherited ones, so its readings count both. A
 // parent that keeps forking would otherwise never be seen to leak.
 pub fn parent(samples: [Sample], warm_up: Duration) -> Track {
   require samples.size > 0
 
-  var track = Track { pid: samples[0].parent.pid }
+  claim result.warm_readings == evidence.parent_readings(samples, warm_up)
+
+  var track = Track { pid: samples[0].parent.pid, started: samples[0].parent.started }
   for sample in samples {
     track.observe(sample.parent, sample.parent.private_kib + sample.parent_inherited_kib, warm_up)
   }
@@ -72,14 +111,19 @@ pub fn parent(samples: [Sample], warm_up: Duration) -> Track {
 fn Track.observe(edit self, member: Member, reading: Int, warm_up: Duration) {
   // A reading from a newborn, or one with a gap in it, is never taken for a warm one.
   claim @warm_readings
-    == if member.is_measured() and member.age_ms >= warm_up {
+    == if evidence.is_warm(member, warm_up) {
       old @warm_readings + [reading]
     } else {
       old @warm_readings
     }
 
-  claim @has_gap == (old @has_gap or not member.is_measured())
+  claim @has_gap == (old @has_gap or not evidence.is_complete(member))
   claim @peak == max(old @peak, member.private_kib)
+  claim @readings
+    == if evidence.is_complete(member) { old @readings + [reading] } else { old @readings }
+  claim @swapped_at_peak
+    == if member.private_kib == @peak { member.swapped_kib } else { old @swapped_at_peak }
+  claim @name == member.name
 
   @name = member.name
   if member.private_kib >= @peak {
@@ -121,4 +165,32 @@ fn Track.is_outgrowing(self, settled_peak: Kib) -> Bool {
   if latest <= settled_peak + trend.tolerance(settled_peak) { return false }
   if @readings.size >= trend.min_readings { return trend.is_climbing(@readings) }
   latest - @readings[0] > trend.tolerance(@readings[0]) and not trend.returns_to_rest(@readings)
+}
+
+// There's one track for each worker in the samples, and it has just what they say of that worker.
+pub spec fn are_tracks_of(tracks: [Track], samples: [Sample], warm_up: Duration) -> Bool {
+  seen = evidence.all_sightings(samples)
+  tracks.map(track => (track.pid, track.started)) == evidence.roster(seen)
+    and every track in tracks {
+      follows(track, evidence.sightings(seen, (track.pid, track.started)), warm_up)
+        and track.is_running == evidence.is_running(samples, (track.pid, track.started))
+    }
+}
+
+pub spec fn follows(track: Track, seen: [Member], warm_up: Duration) -> Bool {
+  opaque
+
+  track.peak == evidence.peak(seen)
+    and track.swapped_at_peak == evidence.swapped_at_peak(seen)
+    and track.readings == evidence.readings(seen)
+    and track.warm_readings == evidence.warm_readings(seen, warm_up)
+    and track.has_gap == evidence.has_gap(seen)
+    and (seen.size == 0 or track.name == seen[seen.size - 1].name)
+}
+
+spec fn keeps_up(tracks: Map<Identity, Track>, seen: [Member], warm_up: Duration) -> Bool {
+  tracks.entry_list().map(entry => entry.key) == evidence.roster(seen)
+    and every who, track in tracks {
+      (track.pid, track.started) == who and follows(track, evidence.sightings(seen, who), warm_up)
+    }
 }

@@ -6,6 +6,9 @@ import ./units { Kib, Pid }
 
 pub data Gap { pid: Pid, reason: GapReason }
 
+// A process's pid, and when it started.
+pub type Identity = (Pid, Size)
+
 // The parent, or a worker together with the helpers that it has started.
 pub data Member {
   pid: Pid,

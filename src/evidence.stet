@@ -1,0 +1,87 @@
+// What a recording says of each worker, in plain terms. Only claims use these, and they share no
+// helper with the code that they check.
+import ./recording { Identity, Member, Sample }
+import ./units { Kib }
+
+// Every reading of every worker, oldest first.
+pub spec fn all_sightings(samples: [Sample]) -> [Member] {
+  samples.flat_map(sample => sample.workers)
+}
+
+// The readings of one worker. Another process with the same pid is another worker.
+pub spec fn sightings(seen: [Member], who: Identity) -> [Member] {
+  seen.filter(member => (member.pid, member.started) == who)
+}
+
+// Each worker that was seen, once, in the order that they appeared.
+pub spec fn roster(seen: [Member]) -> [Identity] {
+  claim every member in seen { result.has((member.pid, member.started)) }
+  claim every who in result {
+    any member in seen { (member.pid, member.started) == who }
+  }
+
+  claim result.all_distinct(who => who)
+
+  last = seen.last() else return []
+  earlier = roster(seen[..seen.size - 1])
+  if earlier.has((last.pid, last.started)) { earlier } else { earlier + [(last.pid, last.started)] }
+}
+
+pub spec fn peak(seen: [Member]) -> Kib {
+  claim every member in seen { member.private_kib <= result }
+  claim seen.size == 0 or any member in seen { member.private_kib == result }
+
+  last = seen.last() else return 0
+  max(peak(seen[..seen.size - 1]), last.private_kib)
+}
+
+// How much was in swap when it was last at its peak.
+pub spec fn swapped_at_peak(seen: [Member]) -> Kib {
+  last = seen.last() else return 0
+  if last.private_kib == peak(seen) {
+    last.swapped_kib
+  } else {
+    swapped_at_peak(seen[..seen.size - 1])
+  }
+}
+
+// Nothing was missed, apart from helpers that had exited and so held no memory.
+pub spec fn is_complete(member: Member) -> Bool {
+  every gap in member.gaps { gap.reason is :exited and gap.pid != member.pid }
+}
+
+pub spec fn is_warm(member: Member, warm_up: Duration) -> Bool {
+  is_complete(member) and member.age_ms >= warm_up
+}
+
+pub spec fn has_gap(seen: [Member]) -> Bool {
+  any member in seen { not is_complete(member) }
+}
+
+pub spec fn readings(seen: [Member]) -> [Int] {
+  seen.filter(member => is_complete(member)).map(member => Int(member.private_kib))
+}
+
+pub spec fn warm_readings(seen: [Member], warm_up: Duration) -> [Int] {
+  seen.filter(member => is_warm(member, warm_up)).map(member => Int(member.private_kib))
+}
+
+// Even a worker that can't be inspected is alive, unless it was itself found to have exited.
+pub spec fn is_alive(member: Member) -> Bool {
+  not any gap in member.gaps { gap.reason is :exited and gap.pid == member.pid }
+}
+
+pub spec fn is_alive_in(seen: [Member], who: Identity) -> Bool {
+  any member in seen { (member.pid, member.started) == who and is_alive(member) }
+}
+
+pub spec fn is_running(samples: [Sample], who: Identity) -> Bool {
+  samples.size > 0 and is_alive_in(samples[samples.size - 1].workers, who)
+}
+
+// The parent's warm readings, which count what it shares with its forks as well.
+pub spec fn parent_readings(samples: [Sample], warm_up: Duration) -> [Int] {
+  samples
+    .filter(sample => is_warm(sample.parent, warm_up))
+    .map(sample => sample.parent.private_kib + sample.parent_inherited_kib)
+}
