@@ -85,3 +85,21 @@ pub spec fn parent_readings(samples: [Sample], warm_up: Duration) -> [Int] {
     .filter(sample => is_warm(sample.parent, warm_up))
     .map(sample => sample.parent.private_kib + sample.parent_inherited_kib)
 }
+
+// The workers that were alive at the last sample.
+pub spec fn running_count(samples: [Sample]) -> Int {
+  roster(all_sightings(samples)).count(who => is_running(samples, who))
+}
+
+// It was never missed, and has five warm readings. If nobody is climbing, it's settled.
+pub spec fn is_grown(seen: [Member], warm_up: Duration) -> Bool {
+  not has_gap(seen) and warm_readings(seen, warm_up).size >= 5
+}
+
+// The peak of each such worker.
+pub spec fn grown_peaks(samples: [Sample], warm_up: Duration) -> [Int] {
+  seen = all_sightings(samples)
+  roster(seen)
+    .filter(who => is_grown(sightings(seen, who), warm_up))
+    .map(who => Int(peak(sightings(seen, who))))
+}

@@ -1,7 +1,10 @@
 // Works out how many more workers fit in a budget, or why that can't be said yet. Every amount is
 // in KiB.
+part proofs/forecast
+
+import ./evidence
 import ./history { Track, Worker }
-import ./recording { Sample }
+import ./recording { Identity, Member, Sample }
 import ./units { Kib }
 
 // Added to the largest worker, for kernel memory that /proc doesn't show and for a busier day.
@@ -43,6 +46,27 @@ pub fn of(samples: [Sample], budget: Kib, warm_up: Duration) -> Forecast {
       and result.parent.warm_readings.size >= 5
       and result.workers.any(worker => worker.standing is :settled))
   claim if result.answer is :steady(found) { found == range(samples, result.workers, budget) }
+  claim result.workers == history.workers(samples, warm_up)
+  claim result.parent == history.parent(samples, warm_up)
+
+  // The promised workers fit beside what any sample paid once, with its segments full, even if they
+  // and all the running ones grow as large as any reading of any worker.
+  claim if result.answer is :steady(found) and found.cautious.more > 0 {
+    every sample in samples {
+      every member in evidence.all_sightings(samples) {
+        paid_once(sample)
+            + sample.shared.unfilled_kib
+            + (evidence.running_count(samples) + found.cautious.more) * member.private_kib
+          <= budget
+      }
+    }
+  }
+
+  // The hopeful end takes the average peak of the workers that were warm and never missed.
+  spec peaks = evidence.grown_peaks(samples, warm_up)
+  claim if result.answer is :steady(found) {
+    peaks.size > 0 and found.hopeful.each == max(peaks.sum().ceil_div(peaks.size), 1)
+  }
 
   parent = history.parent(samples, warm_up)
   workers = history.workers(samples, warm_up)
@@ -56,6 +80,7 @@ pub fn of(samples: [Sample], budget: Kib, warm_up: Duration) -> Forecast {
     :steady(range(samples, workers, budget))
   }
 
+  proof figures_are_from_samples(workers, samples, warm_up)
   Forecast { parent, workers, answer }
 }
 
@@ -143,6 +168,8 @@ pub fn largest_peak(workers: [Worker]) -> Kib {
 
 // Both costs are at least 1 KiB, since no process is free and the room is divided by them.
 fn cautious_cost(workers: [Worker]) -> Int {
+  claim result == max(largest_peak(workers) + largest_peak(workers).ceil_div(10), 1)
+
   max((largest_peak(workers) * (100 + margin_percent)).ceil_div(100), 1)
 }
 

@@ -29,9 +29,19 @@ pub fn workers(samples: [Sample], warm_up: Duration) -> List<Worker> {
   claim are_tracks_of(result.map(worker => worker.track), samples, warm_up)
 
   claim every worker in result {
-    if worker.standing is :settled {
-      not worker.track.has_gap and worker.track.warm_readings.size >= 5
-    }
+    (worker.standing is :settled)
+      == (not worker.track.has_gap
+        and worker.track.warm_readings.size >= 5
+        and not worker.track.is_climbing())
+  }
+
+  // Only a newborn's standing depends on the others, and then only on the settled ones.
+  claim every worker in result {
+    (worker.standing is :climbing)
+      == (worker.track.is_climbing()
+        or (any other in result {
+          is_largest_settled(other, result) and worker.track.is_outgrowing(other.track.peak)
+        }))
   }
 
   claim every worker in result {
@@ -45,10 +55,34 @@ pub fn workers(samples: [Sample], warm_up: Duration) -> List<Worker> {
 
   all = tracks_in(samples, warm_up)
   settled_peak = all.filter(track => track.standing() is :settled).map(track => track.peak).max()
-  all.map(track => {
+  judged = all.map(track => {
     has_outgrown = settled_peak is some(peak) and track.is_outgrowing(peak)
     Worker { track, standing: if has_outgrown { :climbing } else { track.standing() } }
   })
+
+  prove every at, worker in judged {
+    worker.track == all[at] and (worker.standing is :settled) == (all[at].standing() is :settled)
+  }
+
+  prove every other in judged {
+    if other.standing is :settled { settled_peak is some(peak) and other.track.peak <= peak }
+  }
+
+  prove if settled_peak is some(peak) {
+    any other in judged { other.standing is :settled and other.track.peak == peak }
+  }
+
+  prove every other in judged {
+    if is_largest_settled(other, judged) { settled_peak == other.track.peak }
+  }
+
+  prove if settled_peak is some(peak) {
+    any other in judged {
+      is_largest_settled(other, judged) and other.track.peak == peak
+    }
+  }
+
+  judged
 }
 
 fn tracks_in(samples: [Sample], warm_up: Duration) -> List<Track> {
@@ -159,7 +193,21 @@ fn Track.standing(self) -> Standing {
 
 // A newborn is expected to grow. But once it has passed every settled worker and is still growing,
 // they no longer say what a worker costs.
-fn Track.is_outgrowing(self, settled_peak: Kib) -> Bool {
+pub fn Track.is_outgrowing(self, settled_peak: Kib) -> Bool {
+  spec size = @readings.size
+  spec is_larger_newborn = @is_running
+    and @warm_readings.size < 5
+    and size > 0
+    and @readings[size - 1] > settled_peak + max(settled_peak / 500, 64)
+  claim result
+    == (is_larger_newborn
+      and if size >= 5 {
+        trend.is_climbing(@readings)
+      } else {
+        @readings[size - 1] - @readings[0] > max(@readings[0] / 500, 64)
+          and not trend.comes_and_goes(@readings)
+      })
+
   latest = @readings.last() else return false
   if @can_be_judged() or not @is_running { return false }
   if latest <= settled_peak + trend.tolerance(settled_peak) { return false }
@@ -193,4 +241,10 @@ spec fn keeps_up(tracks: Map<Identity, Track>, seen: [Member], warm_up: Duration
     and every who, track in tracks {
       (track.pid, track.started) == who and follows(track, evidence.sightings(seen, who), warm_up)
     }
+}
+
+pub spec fn is_largest_settled(worker: Worker, workers: [Worker]) -> Bool {
+  worker.standing is :settled and every other in workers {
+    other.standing is not :settled or other.track.peak <= worker.track.peak
+  }
 }
