@@ -1,6 +1,6 @@
 // Works out how many more workers fit in a budget, or why that can't be said yet. Every amount is
 // in KiB.
-part proofs/forecast
+part flattery, proofs/forecast
 
 import ./evidence
 import ./history { Track, Worker }

@@ -67,3 +67,152 @@ proof fn settled_are_grown(
     settled_are_grown(workers[..workers.size - 1], roster[..workers.size - 1], seen, warm_up)
   }
 }
+
+spec fn others_than(workers: [Worker], extras: [Identity]) -> [Worker] {
+  workers.filter(worker => not extras.has((worker.track.pid, worker.track.started)))
+}
+
+// Leaving some workers out of the samples changes no other worker's track.
+proof fn same_tracks(
+  samples: [Sample],
+  with_extras: [Sample],
+  extras: [Identity],
+  before: [Worker],
+  after: [Worker],
+  warm_up: Duration,
+) {
+  require samples.size > 0, with_extras.size == samples.size
+  require every at, sample in samples {
+    sample.workers == leaving_out(with_extras[at].workers, extras)
+  }
+
+  require history.are_tracks_of(before.map(worker => worker.track), samples, warm_up)
+  require history.are_tracks_of(after.map(worker => worker.track), with_extras, warm_up)
+
+  spec kept = others_than(after, extras)
+  claim kept.size == before.size and every at, worker in before { worker.track == kept[at].track }
+
+  spec (seen, all_seen) = (evidence.all_sightings(samples), evidence.all_sightings(with_extras))
+  sightings_leaving_out(samples, with_extras, extras)
+  roster_leaving_out(all_seen, extras)
+  identities_leaving_out(after, evidence.roster(all_seen), extras)
+  prove kept.size == before.size
+  prove every at, worker in before { worker.track == kept[at].track } by {
+    spec who = (worker.track.pid, worker.track.started)
+    prove who == evidence.roster(seen)[at]
+    prove who == (kept[at].track.pid, kept[at].track.started)
+    prove not extras.has(who)
+    others_are_untouched(all_seen, extras, who)
+    others_are_untouched(with_extras[samples.size - 1].workers, extras, who)
+    prove history.follows(worker.track, evidence.sightings(seen, who), warm_up)
+    prove history.follows(kept[at].track, evidence.sightings(seen, who), warm_up)
+    prove evidence.sightings(seen, who).size > 0
+    prove worker.track.is_running == kept[at].track.is_running
+  }
+}
+
+proof fn sightings_leaving_out(samples: [Sample], with_extras: [Sample], extras: [Identity]) {
+  require with_extras.size == samples.size
+  require every at, sample in samples {
+    sample.workers == leaving_out(with_extras[at].workers, extras)
+  }
+
+  claim evidence.all_sightings(samples) == leaving_out(evidence.all_sightings(with_extras), extras)
+
+  if samples.size > 0 {
+    sightings_leaving_out(samples[..samples.size - 1], with_extras[..samples.size - 1], extras)
+  }
+}
+
+proof fn roster_leaving_out(seen: [Member], extras: [Identity]) {
+  claim evidence.roster(leaving_out(seen, extras))
+    == evidence.roster(seen).filter(who => not extras.has(who))
+
+  if seen.size > 0 { roster_leaving_out(seen[..seen.size - 1], extras) }
+}
+
+proof fn identities_leaving_out(workers: [Worker], roster: [Identity], extras: [Identity]) {
+  require roster.size == workers.size
+  require every at, worker in workers { roster[at] == (worker.track.pid, worker.track.started) }
+
+  claim others_than(workers, extras).map(worker => (worker.track.pid, worker.track.started))
+    == roster.filter(who => not extras.has(who))
+
+  if workers.size > 0 {
+    identities_leaving_out(workers[..workers.size - 1], roster[..workers.size - 1], extras)
+  }
+}
+
+proof fn others_are_untouched(seen: [Member], extras: [Identity], who: Identity) {
+  require not extras.has(who)
+
+  claim evidence.sightings(leaving_out(seen, extras), who) == evidence.sightings(seen, who)
+  claim evidence.is_alive_in(leaving_out(seen, extras), who) == evidence.is_alive_in(seen, who)
+}
+
+proof fn extras_add_to_costs(workers: [Worker], extras: [Identity], each_worker: Int) {
+  require every worker in workers {
+    if extras.has((worker.track.pid, worker.track.started)) { worker.standing is not :settled }
+  }
+
+  spec kept = others_than(workers, extras)
+  claim settled_count(kept) == settled_count(workers)
+    and settled_total(kept) == settled_total(workers)
+  claim set_aside(kept, each_worker) <= set_aside(workers, each_worker)
+}
+
+proof fn larger_workers_cost_more(before: [Worker], after: [Worker], each_worker: Int) {
+  require before.size == after.size
+  require every at, worker in before {
+    worker.track.peak <= after[at].track.peak
+      and worker.track.is_running == after[at].track.is_running
+      and (worker.standing is :settled) == (after[at].standing is :settled)
+  }
+
+  claim settled_count(before) == settled_count(after)
+    and settled_total(before) <= settled_total(after)
+  claim set_aside(before, each_worker) <= set_aside(after, each_worker)
+
+  if before.size > 0 {
+    larger_workers_cost_more(before[..before.size - 1], after[..before.size - 1], each_worker)
+  }
+}
+
+proof fn higher_costs_never_help(
+  samples: [Sample],
+  before: [Worker],
+  heavier: [Sample],
+  after: [Worker],
+  budget: Kib,
+) {
+  require samples.size > 0, heavier.size == samples.size
+  require every at, sample in samples { pays_as_much_once(heavier[at], sample) }
+  require before.any(worker => worker.standing is :settled),
+    after.any(worker => worker.standing is :settled)
+  require settled_count(before) == settled_count(after),
+    settled_total(before) <= settled_total(after)
+  require largest_peak(before) <= largest_peak(after)
+  require set_aside(before, cautious_cost(before)) <= set_aside(after, cautious_cost(before))
+  require set_aside(before, hopeful_cost(before)) <= set_aside(after, hopeful_cost(before))
+
+  claim is_no_better(range(heavier, after, budget), range(samples, before, budget))
+
+  prove heaviest(heavier, true).total() >= heaviest(samples, true).total()
+  prove heaviest(heavier, false).total() >= heaviest(samples, false).total()
+  prove hopeful_cost(after) >= hopeful_cost(before)
+  prove cautious_cost(after) >= cautious_cost(before)
+
+  spec (found, other) = (range(heavier, after, budget), range(samples, before, budget))
+  prove set_aside(after, found.cautious.each) >= set_aside(after, other.cautious.each)
+  prove set_aside(after, found.hopeful.each) >= set_aside(after, other.hopeful.each)
+  fewer_fit(found.cautious, other.cautious)
+  fewer_fit(found.hopeful, other.hopeful)
+}
+
+proof fn fewer_fit(found: Estimate, other: Estimate) {
+  require found.room <= other.room, found.each >= other.each >= 1
+  require found.more == 0 or found.more * found.each <= found.room
+  require other.more >= 0, (other.more + 1) * other.each > other.room
+
+  claim found.more <= other.more
+}
