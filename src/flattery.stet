@@ -69,6 +69,93 @@ pub proof fn newborns_and_gaps_never_help(
   }
 }
 
+// If no reading is lower and no sample pays less once, neither end is higher. It makes no
+// difference how much of any of it is in swap, or what the resident sizes are.
+pub proof fn more_memory_never_helps(
+  samples: [Sample],
+  heavier: [Sample],
+  budget: Kib,
+  warm_up: Duration,
+) {
+  require samples.size > 0, heavier.size == samples.size
+  require every at, sample in samples {
+    are_no_smaller(heavier[at].workers, sample.workers) and pays_as_much_once(heavier[at], sample)
+  }
+
+  claim if of(heavier, budget, warm_up).answer is :steady(found)
+      and of(samples, budget, warm_up).answer is :steady(other) {
+    is_no_better(found, other)
+  }
+
+  spec (after, before) = (of(heavier, budget, warm_up), of(samples, budget, warm_up))
+  if after.answer is :steady(_) and before.answer is :steady(_) {
+    larger_tracks(samples, heavier, before.workers, after.workers, warm_up)
+    larger_workers_cost_more(before.workers, after.workers, cautious_cost(before.workers))
+    larger_workers_cost_more(before.workers, after.workers, hopeful_cost(before.workers))
+    higher_costs_never_help(samples, before.workers, heavier, after.workers, budget)
+  }
+}
+
+// Moving members' private memory into swap or out of it changes nothing in the answer, whether
+// that's a range or a refusal.
+pub proof fn private_swap_changes_nothing(
+  samples: [Sample],
+  swapped: [Sample],
+  budget: Kib,
+  warm_up: Duration,
+) {
+  require samples.size > 0, swapped.size == samples.size
+  require every at, sample in samples { differs_only_in_swap(swapped[at], sample) }
+
+  claim of(swapped, budget, warm_up).answer == of(samples, budget, warm_up).answer
+
+  spec (after, before) = (of(swapped, budget, warm_up), of(samples, budget, warm_up))
+  same_parent_readings(samples, swapped, warm_up)
+  larger_tracks(samples, swapped, before.workers, after.workers, warm_up)
+  larger_tracks(swapped, samples, after.workers, before.workers, warm_up)
+  prove every at, worker in before.workers {
+    worker.track.readings == after.workers[at].track.readings
+  }
+
+  prove every at, worker in before.workers {
+    worker.track.warm_readings == after.workers[at].track.warm_readings
+  }
+
+  prove every at, worker in before.workers {
+    (worker.standing is :settled) == (after.workers[at].standing is :settled)
+  }
+
+  prove every at, worker in before.workers {
+    history.is_largest_settled(worker, before.workers)
+      == history.is_largest_settled(after.workers[at], after.workers)
+  }
+
+  prove every at, worker in before.workers {
+    (worker.standing is :climbing) == (after.workers[at].standing is :climbing)
+  }
+
+  prove (after.answer is :steady(_)) == (before.answer is :steady(_))
+  if before.answer is :steady(_) {
+    larger_workers_cost_more(before.workers, after.workers, cautious_cost(before.workers))
+    larger_workers_cost_more(before.workers, after.workers, hopeful_cost(before.workers))
+    larger_workers_cost_more(after.workers, before.workers, cautious_cost(before.workers))
+    larger_workers_cost_more(after.workers, before.workers, hopeful_cost(before.workers))
+    prove largest_peak(before.workers) == largest_peak(after.workers)
+    same_heaviest(samples, swapped, true)
+    same_heaviest(samples, swapped, false)
+    prove hopeful_cost(before.workers) == hopeful_cost(after.workers)
+    spec (found, other) =
+      (range(swapped, after.workers, budget), range(samples, before.workers, budget))
+    prove found.cautious.room == other.cautious.room and found.cautious.each == other.cautious.each
+    prove found.hopeful.room == other.hopeful.room and found.hopeful.each == other.hopeful.each
+    fewer_fit(found.cautious, other.cautious)
+    fewer_fit(other.cautious, found.cautious)
+    fewer_fit(found.hopeful, other.hopeful)
+    fewer_fit(other.hopeful, found.hopeful)
+    prove found == other
+  }
+}
+
 spec fn is_no_better(found: Range, other: Range) -> Bool {
   found.cautious.more <= other.cautious.more and found.hopeful.more <= other.hopeful.more
 }
@@ -82,4 +169,25 @@ spec fn pays_as_much_once(sample: Sample, other: Sample) -> Bool {
 
 spec fn leaving_out(members: [Member], extras: [Identity]) -> [Member] {
   members.filter(member => not extras.has((member.pid, member.started)))
+}
+
+// They're the same workers, with the same ages and gaps.
+spec fn are_no_smaller(members: [Member], others: [Member]) -> Bool {
+  members.size == others.size and every at, member in members {
+    is_same_process(member, others[at]) and member.private_kib >= others[at].private_kib
+  }
+}
+
+spec fn is_same_process(member: Member, other: Member) -> Bool {
+  (member.pid, member.started, member.age_ms) == (other.pid, other.started, other.age_ms)
+    and member.gaps == other.gaps
+}
+
+spec fn differs_only_in_swap(sample: Sample, other: Sample) -> Bool {
+  sample.shared == other.shared
+    and is_same_process(sample.parent, other.parent)
+    and sample.parent.private_kib == other.parent.private_kib
+    and sample.parent_inherited_kib == other.parent_inherited_kib
+    and are_no_smaller(sample.workers, other.workers)
+    and are_no_smaller(other.workers, sample.workers)
 }

@@ -45,6 +45,8 @@ pub fn of(samples: [Sample], budget: Kib, warm_up: Duration) -> Forecast {
     == (not is_climbing
       and result.parent.warm_readings.size >= 5
       and result.workers.any(worker => worker.standing is :settled))
+  claim (result.answer is :no_settled_worker)
+    == (not is_climbing and not result.workers.any(worker => worker.standing is :settled))
   claim if result.answer is :steady(found) { found == range(samples, result.workers, budget) }
   claim result.workers == history.workers(samples, warm_up)
   claim result.parent == history.parent(samples, warm_up)
@@ -135,7 +137,12 @@ fn heaviest(samples: [Sample], fills_segments: Bool) -> Once {
       >= paid_once(sample) + if fills_segments { sample.shared.unfilled_kib } else { 0 }
   }
 
-  claim any sample in samples { result == once_in(sample, fills_segments) }
+  // In a tie, that's the first.
+  claim any at, sample in samples {
+    result == once_in(sample, fills_segments) and every earlier in 0..at {
+      once_in(samples[earlier], fills_segments).total() < result.total()
+    }
+  }
 
   var most = once_in(samples[0], fills_segments)
   for sample in samples {

@@ -216,3 +216,122 @@ proof fn fewer_fit(found: Estimate, other: Estimate) {
 
   claim found.more <= other.more
 }
+
+proof fn same_parent_readings(samples: [Sample], swapped: [Sample], warm_up: Duration) {
+  require swapped.size == samples.size
+  require every at, sample in samples { differs_only_in_swap(swapped[at], sample) }
+
+  claim evidence.parent_readings(swapped, warm_up) == evidence.parent_readings(samples, warm_up)
+
+  if samples.size > 0 {
+    same_parent_readings(samples[..samples.size - 1], swapped[..samples.size - 1], warm_up)
+  }
+}
+
+spec fn are_no_lower(readings: [Int], others: [Int]) -> Bool {
+  readings.size == others.size and every at, reading in readings { reading >= others[at] }
+}
+
+proof fn larger_tracks(
+  samples: [Sample],
+  heavier: [Sample],
+  before: [Worker],
+  after: [Worker],
+  warm_up: Duration,
+) {
+  require samples.size > 0, heavier.size == samples.size
+  require every at, sample in samples { are_no_smaller(heavier[at].workers, sample.workers) }
+  require history.are_tracks_of(before.map(worker => worker.track), samples, warm_up)
+  require history.are_tracks_of(after.map(worker => worker.track), heavier, warm_up)
+
+  claim after.size == before.size and every at, worker in before {
+    worker.track.peak <= after[at].track.peak
+      and worker.track.is_running == after[at].track.is_running
+      and worker.track.has_gap == after[at].track.has_gap
+      and are_no_lower(after[at].track.readings, worker.track.readings)
+      and are_no_lower(after[at].track.warm_readings, worker.track.warm_readings)
+  }
+
+  spec (seen, larger) = (evidence.all_sightings(samples), evidence.all_sightings(heavier))
+  larger_sightings(samples, heavier)
+  same_roster(seen, larger)
+  prove after.size == before.size
+  prove every at, worker in before {
+    worker.track.peak <= after[at].track.peak
+      and worker.track.is_running == after[at].track.is_running
+      and worker.track.has_gap == after[at].track.has_gap
+      and are_no_lower(after[at].track.readings, worker.track.readings)
+      and are_no_lower(after[at].track.warm_readings, worker.track.warm_readings)
+  } by {
+    spec who = evidence.roster(seen)[at]
+    prove who == (worker.track.pid, worker.track.started)
+    prove who == (after[at].track.pid, after[at].track.started)
+    prove history.follows(worker.track, evidence.sightings(seen, who), warm_up)
+    prove history.follows(after[at].track, evidence.sightings(larger, who), warm_up)
+    larger_sightings_of(seen, larger, who)
+    larger_readings(evidence.sightings(seen, who), evidence.sightings(larger, who), warm_up)
+    larger_sightings_of(samples[samples.size - 1].workers, heavier[samples.size - 1].workers, who)
+  }
+}
+
+proof fn larger_sightings(samples: [Sample], heavier: [Sample]) {
+  require heavier.size == samples.size
+  require every at, sample in samples { are_no_smaller(heavier[at].workers, sample.workers) }
+
+  claim are_no_smaller(evidence.all_sightings(heavier), evidence.all_sightings(samples))
+
+  if samples.size > 0 {
+    larger_sightings(samples[..samples.size - 1], heavier[..samples.size - 1])
+  }
+}
+
+proof fn same_roster(seen: [Member], larger: [Member]) {
+  require are_no_smaller(larger, seen)
+
+  claim evidence.roster(larger) == evidence.roster(seen)
+
+  if seen.size > 0 { same_roster(seen[..seen.size - 1], larger[..seen.size - 1]) }
+}
+
+proof fn larger_sightings_of(seen: [Member], larger: [Member], who: Identity) {
+  require are_no_smaller(larger, seen)
+
+  claim are_no_smaller(evidence.sightings(larger, who), evidence.sightings(seen, who))
+  claim evidence.is_alive_in(larger, who) == evidence.is_alive_in(seen, who)
+
+  if seen.size > 0 {
+    larger_sightings_of(seen[..seen.size - 1], larger[..seen.size - 1], who)
+  }
+}
+
+proof fn larger_readings(seen: [Member], larger: [Member], warm_up: Duration) {
+  require are_no_smaller(larger, seen)
+
+  claim evidence.peak(larger) >= evidence.peak(seen)
+  claim evidence.has_gap(larger) == evidence.has_gap(seen)
+  claim are_no_lower(evidence.readings(larger), evidence.readings(seen))
+  claim are_no_lower(evidence.warm_readings(larger, warm_up), evidence.warm_readings(seen, warm_up))
+
+  if seen.size > 0 {
+    larger_readings(seen[..seen.size - 1], larger[..seen.size - 1], warm_up)
+  }
+}
+
+proof fn same_heaviest(samples: [Sample], swapped: [Sample], fills_segments: Bool) {
+  require samples.size > 0, swapped.size == samples.size
+  require every at, sample in samples {
+    once_in(swapped[at], fills_segments) == once_in(sample, fills_segments)
+  }
+
+  claim heaviest(swapped, fills_segments) == heaviest(samples, fills_segments)
+
+  prove every sample in samples {
+    once_in(sample, fills_segments).total() <= heaviest(samples, fills_segments).total()
+  }
+
+  prove every sample in swapped {
+    once_in(sample, fills_segments).total() <= heaviest(swapped, fills_segments).total()
+  }
+
+  prove heaviest(swapped, fills_segments).total() == heaviest(samples, fills_segments).total()
+}
