@@ -16,6 +16,10 @@
   better than the two would get later. A newborn's maps are evidence like any other worker's.
 - **Whose is a segment that several workers map, when all that they touched is in swap?** /proc
   doesn't say, and rules 1 and 4 pull opposite ways. Its size decides, as README.md says.
+- **How much of the swap is shared?** /proc doesn't say that either, and again rules 1 and 4 pull
+  opposite ways. The family pays once for the most that any one member could be sharing. That keeps
+  rule 4 so long as some member, usually the parent, uses all the shared pages that are in swap.
+  Covering separate groups of workers too would count every worker's private swap twice.
 - **Are ever larger requests a leak?** By the ticket's rule, memory that keeps coming back to rest
   isn't climbing even if each peak is higher than the last. The forecast uses the highest so far.
 
@@ -43,7 +47,9 @@
   unless it comes and goes. It's judged by all of its readings, even if it has fewer than five.
 - A parent with fewer than five readings after its warm-up gives no answer.
 - /proc doesn't say exactly which swapped pages are private, so a worker is charged its whole
-  proportional share of anonymous swap, even of pages that it inherited.
+  proportional share of anonymous swap, even of pages that it inherited. Those also stay in "pages
+  shared since a fork", so they count twice, and so may some of one member's private swap.
+- A parent's readings count all of its anonymous pages in full, in memory or in swap.
 - A file that only one member maps, or a segment that only the parent maps, is that member's own,
   apart from the share that processes outside the family pay. A worker's segment is charged whole,
   even if they use it too. A library that several map is charged in full, once.

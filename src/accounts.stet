@@ -13,6 +13,10 @@ pub data Accounts {
   files: Int = 0,
   segments: Int = 0,
   unfilled: Int = 0,  // The part of the shared segments that nobody has touched yet.
+
+  // Room for inherited pages that are in swap. The members' shares of those are in their charges
+  // too, but the forecast rounds a small worker up to a grown one, which would lose its share.
+  inherited_swap: Int = 0,
 }
 
 // The workers have to be in order of age, oldest first.
@@ -58,6 +62,7 @@ pub fn divide(take family: List<Holder>) -> Accounts {
     members.sum(member => member.footprint.inherited_share),
     members.map(member => member.footprint.inherited_seen).max() else 0,
   )
+  accounts.inherited_swap = members.map(member => member.footprint.most_shared_swap()).max() else 0
   accounts
 }
 

@@ -42,17 +42,18 @@ pub fn take_sample(parent: Stat, at: Duration) -> Sample? {
   parent_member = members.pop() else panic("the parent was added last")
   if parent_member.has_exited() { return none }
 
+  parent_footprint = surveys[surveys.size - 1].footprint
   Sample {
     at_ms: at,
     resident_kib: Size(surveys.sum(surveyed => surveyed.footprint.resident)),
     shared: Shared {
-      inherited_kib: to_kib(divided.inherited),
+      inherited_kib: to_kib(divided.inherited + divided.inherited_swap),
       files_kib: to_kib(divided.files),
       segments_kib: to_kib(divided.segments),
       unfilled_kib: to_kib(divided.unfilled),
     },
     parent: parent_member,
-    parent_inherited_kib: to_kib(surveys[surveys.size - 1].footprint.inherited_seen),
+    parent_inherited_kib: to_kib(parent_footprint.inherited_seen + parent_footprint.others_swap),
     workers: (members + hidden).sorted_by(member => member.pid),
   }
 }

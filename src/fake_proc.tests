@@ -54,7 +54,7 @@ pub fn disk_with(processes: [Fake]) -> FakeDisk {
   disk
 }
 
-// A stretch of a segment whose pages have all been touched by the same processes.
+// A stretch of a segment or a heap, whose pages have all been touched by the same processes.
 pub data Run { size: Int, users: List<Int> = [], is_swapped: Bool = false }
 
 // A process that maps only these runs of a segment.
@@ -93,6 +93,28 @@ fn mapping_of(runs: [Run], inode: Int, pid: Int, offset: Int = 0) -> Text {
     Private_Hugetlb: 0 kB
     Swap: {runs.sum(run => if run.is_swapped { run.size } else { 0 })} kB
     SwapPss: 0 kB
+
+    """
+}
+
+// Returns a process's map of a heap that forks have left shared. Unlike a segment's, a page that's
+// in swap still shows only to its users, who each get a share of it.
+pub fn heap_map(runs: [Run], pid: Int) -> Text {
+  resident = runs.filter(run => run.users.has(pid) and not run.is_swapped)
+  swapped = runs.filter(run => run.users.has(pid) and run.is_swapped)
+  """
+    c000-d000 rw-p 00000000 00:00 0
+    Size: {runs.sum(run => run.size)} kB
+    Pss: {resident.sum(run => run.size / run.users.size)} kB
+    Shared_Clean: 0 kB
+    Shared_Dirty: {resident.sum(run => if run.users.size > 1 { run.size } else { 0 })} kB
+    Private_Clean: 0 kB
+    Private_Dirty: {resident.sum(run => if run.users.size == 1 { run.size } else { 0 })} kB
+    Anonymous: {resident.sum(run => run.size)} kB
+    Shared_Hugetlb: 0 kB
+    Private_Hugetlb: 0 kB
+    Swap: {swapped.sum(run => run.size)} kB
+    SwapPss: {swapped.sum(run => run.size / run.users.size)} kB
 
     """
 }

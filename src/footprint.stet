@@ -23,8 +23,13 @@ pub data Footprint {
   swapped: Int = 0,          // The part of `own` that's in swap.
   inherited_share: Int = 0,  // Anonymous pages that a fork left shared, as in a Region.
   inherited_seen: Int = 0,
+  others_swap: Int = 0,  // Other processes' shares of its anonymous pages in swap.
   regions: Map<Text, Region> = Map(),
 }
+
+// /proc doesn't say which swapped pages are shared, so this returns the most that could be. Its own
+// share of one is never more than all the others' shares.
+pub fn Footprint.most_shared_swap(self) -> Int { @others_swap + min(@others_swap, @swapped) }
 
 // Returns the part of a mapping that another worker would need its own copy of.
 pub fn own_part(mapping: Mapping) -> Int {
@@ -81,6 +86,7 @@ fn Footprint.add(edit self, mapping: Mapping) {
   if mapping.backing is :anonymous {
     @inherited_share += mapping.share
     @inherited_seen += seen
+    @others_swap += mapping.swap - mapping.swap_share
     return
   }
 
@@ -109,6 +115,7 @@ pub fn with_helpers(take worker: Footprint, helpers: [Footprint], family_size: S
     whole.own += helper.own
     whole.swapped += helper.swapped
     whole.inherited_share += helper.inherited_share
+    whole.others_swap = max(whole.others_swap, helper.others_swap)
     for object, region in helper.regions {
       blank = Region { backing: region.backing, offset: region.offset }
       whole.regions.get_or_insert(object, blank).merge(region)

@@ -22,7 +22,7 @@ pub data Member {
 
 // What the family's members share, with each page counted once.
 pub data Shared {
-  inherited_kib: Kib = 0,
+  inherited_kib: Kib = 0,  // It includes room for those in swap.
   files_kib: Kib = 0,
   segments_kib: Kib = 0,
   unfilled_kib: Kib = 0,  // The part of the segments that nobody has touched yet.
@@ -35,7 +35,7 @@ pub data Sample {
   resident_kib: Size,        // The sum of resident sizes, which is only shown for comparison.
   shared: Shared,
   parent: Member,
-  parent_inherited_kib: Kib = 0,  // The parent's pages that a fork has left shared, in full.
+  parent_inherited_kib: Kib = 0,  // The rest of its anonymous pages, which a fork has left shared.
   workers: Workers,
 }
 
