@@ -1,27 +1,30 @@
 // Sorts one process's memory into what's surely its own, and what depends on who else maps it.
 // Every amount is in KiB.
+part proofs/footprint
+
 import ./smaps { Backing, Mapping }
-import ./units { Kib }
+import ./tally
+import ./units { Kib, Total }
 
 // A process's view of one file or segment.
 pub data Region {
   backing: Backing,
   offset: Size,  // Where its first mapping of the object starts.
-  size: Int = 0,
-  lone: Int = 0,     // The object's pages that nobody else has touched so far.
-  share: Int = 0,    // Its proportional share of the pages that others use too.
-  seen: Int = 0,     // Those same pages, counted in full.
-  swapped: Int = 0,  // The object's pages in swap, which each of its users reports in full.
+  size: Total = 0,
+  lone: Total = 0,     // The object's pages that nobody else has touched so far.
+  share: Total = 0,    // Its proportional share of the pages that others use too.
+  seen: Total = 0,     // Those same pages, counted in full.
+  swapped: Total = 0,  // The object's pages in swap, which each of its users reports in full.
 }
 
 // Says whether the process has any of the object's pages in memory.
 pub fn Region.is_touched(self) -> Bool { @lone + @seen > 0 }
 
 pub data Footprint {
-  resident: Int = 0,         // What ps and top would show.
-  own: Int = 0,              // Its private pages, wherever they are, and its page tables.
-  swapped: Int = 0,          // The part of `own` that's in swap.
-  inherited_share: Int = 0,  // Anonymous pages that a fork left shared, as in a Region.
+  resident: Int = 0,           // What ps and top would show.
+  own: Int = 0,                // Its private pages, wherever they are, and its page tables.
+  swapped: Int = 0,            // The part of `own` that's in swap.
+  inherited_share: Total = 0,  // Anonymous pages that a fork left shared, as in a Region.
   inherited_seen: Int = 0,
   others_swap: Int = 0,  // Other processes' shares of its anonymous pages in swap.
   regions: Map<Text, Region> = Map(),
@@ -29,7 +32,17 @@ pub data Footprint {
 
 // /proc doesn't say which swapped pages are shared, so this returns the most that could be. Its own
 // share of one is never more than all the others' shares.
-pub fn Footprint.most_shared_swap(self) -> Int { @others_swap + min(@others_swap, @swapped) }
+pub fn Footprint.most_shared_swap(self) -> Int {
+  claim every shared_part: Total {
+    if shared_part <= @swapped and shared_part <= @others_swap {
+      result >= shared_part + @others_swap
+    }
+  }
+
+  claim result <= @swapped + @others_swap and result <= 2 * @others_swap
+
+  @others_swap + min(@others_swap, @swapped)
+}
 
 // Returns the part of a mapping that another worker would need its own copy of.
 pub fn own_part(mapping: Mapping) -> Int {
@@ -73,12 +86,30 @@ fn lone_part(mapping: Mapping) -> Int {
 }
 
 pub fn of_process(mappings: [Mapping], page_tables: Kib) -> Footprint {
+  claim accounts_for(result, mappings, page_tables)
+  claim every object: Text {
+    is_made_of(result.regions.get(object), mappings_of(mappings, object))
+  }
+
   var footprint = Footprint { own: page_tables }
-  for mapping in mappings { footprint.add(mapping) }
+  for at, mapping in mappings {
+    invariant accounts_for(footprint, mappings[..at], page_tables)
+    invariant every object: Text {
+      is_made_of(footprint.regions.get(object), mappings_of(mappings[..at], object))
+    }
+
+    spec before = footprint
+    footprint.add(mapping)
+    proof one_more_mapping(before, footprint, mappings[..at], mapping, page_tables)
+    prove mappings[..at] + [mapping] == mappings[..at + 1]
+  }
+
   footprint
 }
 
 fn Footprint.add(edit self, mapping: Mapping) {
+  claim has_added(self, old self, mapping)
+
   @resident += mapping.private + mapping.shared
   @own += own_part(mapping)
   @swapped += mapping.swap_share
@@ -108,24 +139,54 @@ fn Footprint.add(edit self, mapping: Mapping) {
 pub fn with_helpers(take worker: Footprint, helpers: [Footprint], family_size: Size) -> Footprint {
   require family_size > helpers.size + 1
 
+  // No page is lost or counted twice, and the worker pays for all that's a helper's own.
+  claim tally.fair_share(result)
+    == tally.fair_share(worker) + helpers.sum(helper => tally.fair_share(helper))
+  claim result.own >= worker.own + helpers.sum(helper => helper.own)
+  claim result.swapped == worker.swapped + helpers.sum(helper => helper.swapped)
+  claim every object: Text {
+    tally.sums_up(result.regions.get(object), tally.views_of([worker] + helpers, object))
+  }
+
   kept = kept_among_themselves(worker, helpers, family_size)
+  spec leader = worker
   var whole = worker
-  for helper in helpers {
+  for at, helper in helpers {
+    invariant every object: Text {
+      tally.sums_up(whole.regions.get(object), tally.views_of([leader] + helpers[..at], object))
+    }
+
+    invariant tally.fair_share(whole)
+      == tally.fair_share(leader) + helpers[..at].sum(done => tally.fair_share(done))
+
     whole.resident += helper.resident
     whole.own += helper.own
     whole.swapped += helper.swapped
     whole.inherited_share += helper.inherited_share
     whole.others_swap = max(whole.others_swap, helper.others_swap)
-    for object, region in helper.regions {
-      blank = Region { backing: region.backing, offset: region.offset }
-      whole.regions.get_or_insert(object, blank).merge(region)
-    }
+    merge_regions(edit whole.regions, helper.regions)
   }
 
   whole.own += kept
   whole.inherited_share -= kept
   whole.inherited_seen = max(whole.inherited_seen - kept, 0)
   whole
+}
+
+fn merge_regions(edit regions: Map<Text, Region>, others: Map<Text, Region>) {
+  claim tally.shares_in(regions) == tally.shares_in(old regions) + tally.shares_in(others)
+  claim every object: Text {
+    if others.get(object) is some(view) {
+      regions.get(object) is some(merged) and is_merge_of(merged, (old regions).get(object), view)
+    } else {
+      regions.get(object) == (old regions).get(object)
+    }
+  }
+
+  for object, region in others {
+    blank = Region { backing: region.backing, offset: region.offset }
+    regions.get_or_insert(object, blank).merge(region)
+  }
 }
 
 // A worker that forks makes its whole heap look shared, though each new worker will need such a
@@ -155,4 +216,37 @@ pub fn Region.merge(edit self, other: Region) {
   @size = max(@size, other.size)
   @seen = max(@seen, other.seen)
   @swapped = max(@swapped, other.swapped)
+}
+
+// No page is lost or counted twice, and what a fork left shared is noted in full.
+spec fn accounts_for(footprint: Footprint, mappings: [Mapping], page_tables: Kib) -> Bool {
+  heaps = mappings.filter(mapping => mapping.backing is :anonymous)
+  tally.fair_share(footprint)
+      == page_tables + mappings.sum(
+        mapping => mapping.private + mapping.private_huge + mapping.share + mapping.swap_share
+      )
+    and footprint.own == page_tables + mappings.sum(mapping => own_part(mapping))
+    and footprint.swapped == mappings.sum(mapping => mapping.swap_share)
+    and footprint.inherited_share == heaps.sum(heap => heap.share)
+    and footprint.inherited_seen == heaps.sum(heap => heap.shared + heap.shared_huge)
+    and footprint.others_swap == heaps.sum(heap => heap.swap - heap.swap_share)
+}
+
+spec fn mappings_of(mappings: [Mapping], object: Text) -> [Mapping] {
+  mappings.filter(mapping => mapping.backing is not :anonymous and mapping.object == object)
+}
+
+// A region has all that its mappings hold, apart from what's the process's own.
+spec fn is_made_of(region: Region?, mappings: [Mapping]) -> Bool {
+  found = region else return mappings.size == 0
+  mappings.size > 0
+    and found.offset == mappings[0].offset
+    and (found.backing is :segment) == mappings.any(mapping => mapping.backing is :segment)
+    and found.size == mappings.sum(mapping => mapping.size)
+    and found.lone == mappings.sum(
+      mapping => mapping.private + mapping.private_huge + mapping.swap_share - own_part(mapping)
+    )
+    and found.share == mappings.sum(mapping => mapping.share)
+    and found.seen == mappings.sum(mapping => mapping.shared + mapping.shared_huge)
+    and found.swapped == mappings.sum(mapping => mapping.swap - mapping.swap_share)
 }

@@ -24,7 +24,7 @@ pub data Mapping {
   swap_share: Kib = 0,    // The anonymous part of `swap`, divided as `share` is.
   private_huge: Kib = 0,  // Hugetlb pages, which the kernel leaves out of all the others.
   shared_huge: Kib = 0,
-}
+} where swap_share <= swap
 
 // The lines that are read. Every kernel since 4.4 writes all of them for each mapping.
 table Counter   | label: Str {

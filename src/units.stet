@@ -10,3 +10,6 @@ pub type Pid = Int where 1 <= it <= max_pid
 
 // An amount of memory in KiB, which is the unit that /proc uses.
 pub type Kib = Int where 0 <= it <= max_kib
+
+// A sum of such amounts.
+pub type Total = Int where it >= 0
