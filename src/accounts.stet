@@ -21,8 +21,7 @@ pub data Accounts {
 
 // The workers have to be in order of age, oldest first.
 pub fn divide(take family: List<Holder>) -> Accounts {
-  var members = family
-  slices.separate(edit members)
+  members = slices.separate(family)
   users = count_users(members)
   segment_owners = owners.of_segments(members)
   var accounts = Accounts {}, pool = Map<Text, Region>()
