@@ -1,8 +1,11 @@
 // Divides a family's memory into what it pays for once and what each member adds. Every amount is
 // in KiB.
-import ./footprint { Region }
+part division, proofs/accounts
+
+import ./footprint { Footprint, Region }
 import ./owners { Holder }
 import ./slices
+import ./tally
 
 // What one member adds to the family.
 pub data Charge { private: Int, swapped: Int }
@@ -19,32 +22,103 @@ pub data Accounts {
   inherited_swap: Int = 0,
 }
 
+type Users = Map<(Text, Size), Int>
+
 // The workers have to be in order of age, oldest first.
 pub fn divide(take family: List<Holder>) -> Accounts {
+  claim is_division_of(result, slices.separate(family), owners.of_segments(slices.separate(family)))
+  claim covers_inherited(result, slices.separate(family))
+
   members = slices.separate(family)
+  share_out(members, owners.of_segments(members))
+}
+
+fn share_out(members: [Holder], segment_owners: Map<Text, Size>) -> Accounts {
+  claim is_division_of(result, members, segment_owners) and covers_inherited(result, members)
+
   users = count_users(members)
-  segment_owners = owners.of_segments(members)
-  var accounts = Accounts {}, pool = Map<Text, Region>()
-  for Holder { footprint: member, .. } in members {
-    var charge = Charge { private: member.own, swapped: member.swapped }
-    for object, region in member.regions {
-      blank = Region { backing: region.backing, offset: region.offset }
-      edit pooled = pool.get_or_insert(object, blank)
-      if users.get((object, region.offset)) == 1 and not segment_owners.has(object) {
-        // Nobody else in the family maps this, so a new worker may well need one of its own. What
-        // is left for the pool is the part that strangers pay for today.
-        charge.private += region.lone + region.share + region.swapped
-        charge.swapped += region.swapped
-        pooled.seen = max(pooled.seen, region.seen - region.share)
+  var charges = List<Charge>(), pool = Map<Text, Region>()
+  for at, member in members {
+    invariant charges.size == at
+    invariant every done, charge in charges {
+      is_kept_by(charge, members[done].footprint, users, segment_owners)
+    }
+
+    invariant is_pool_of(pool, members[..at], users, segment_owners)
+
+    spec before = pool
+    charges.push(keep_or_pool(member.footprint, users, segment_owners, edit pool))
+    proof one_more_member(before, pool, members[..at], member, users, segment_owners)
+    prove members[..at] + [member] == members[..at + 1]
+  }
+
+  spec kept = charges
+  var accounts = pay_for_pool(pool, segment_owners, charges)
+  accounts.inherited = cost_of_shared(
+    members.sum(member => member.footprint.inherited_share),
+    members.map(member => member.footprint.inherited_seen).max() else 0,
+  )
+  accounts.inherited_swap = members.map(member => member.footprint.most_shared_swap()).max() else 0
+  proof pool_is_paid(accounts, kept, pool, members, users, segment_owners)
+  accounts
+}
+
+// Charges a member for its own pages and for the objects that only it maps, and pools the rest.
+fn keep_or_pool(
+  member: Footprint,
+  users: Users,
+  segment_owners: Map<Text, Size>,
+  edit pool: Map<Text, Region>,
+) -> Charge {
+  claim is_kept_by(result, member, users, segment_owners)
+  claim has_pooled(pool, old pool, member, users, segment_owners)
+
+  var charge = Charge { private: member.own, swapped: member.swapped }
+  for object, region in member.regions {
+    invariant every name: Text {
+      if not _rest.has(name) and member.regions.get(name) is some(view) {
+        pool.get(name) is some(merged)
+          and tally.is_merge_of(
+            merged,
+            (old pool).get(name),
+            pooled_part(name, view, users, segment_owners),
+          )
       } else {
-        pooled.merge(region)
+        pool.get(name) == (old pool).get(name)
       }
     }
 
-    accounts.charges.push(charge)
+    blank = Region { backing: region.backing, offset: region.offset }
+    edit pooled = pool.get_or_insert(object, blank)
+    if users.get((object, region.offset)) == 1 and not segment_owners.has(object) {
+      // Nobody else in the family maps this, so a new worker may well need one of its own. What is
+      // left for the pool is the part that strangers pay for today.
+      charge.private += region.lone + region.share + region.swapped
+      charge.swapped += region.swapped
+      pooled.merge(Region { ..blank, seen: max(region.seen - region.share, 0) })
+    } else {
+      pooled.merge(region)
+    }
   }
 
+  charge
+}
+
+// Adds each pooled object to its owner's charge, or else to what's paid once.
+fn pay_for_pool(
+  pool: Map<Text, Region>,
+  segment_owners: Map<Text, Size>,
+  take charges: List<Charge>,
+) -> Accounts {
+  claim has_paid_for(result, charges, pool.entry_list(), segment_owners)
+
+  spec kept = charges
+  spec var done = 0
+  var accounts = Accounts { charges }
   for object, region in pool {
+    invariant done == pool.size - _rest.size()
+    invariant has_paid_for(accounts, kept, pool.entry_list()[..done], segment_owners)
+
     cost = region.lone + region.swapped + cost_of_shared(region.share, region.seen)
     if segment_owners.get(object) is some(worker) {
       accounts.charges[worker].private += cost
@@ -55,22 +129,32 @@ pub fn divide(take family: List<Holder>) -> Accounts {
     } else {
       accounts.files += cost
     }
+
+    spec done += 1
   }
 
-  accounts.inherited = cost_of_shared(
-    members.sum(member => member.footprint.inherited_share),
-    members.map(member => member.footprint.inherited_seen).max() else 0,
-  )
-  accounts.inherited_swap = members.map(member => member.footprint.most_shared_swap()).max() else 0
   accounts
 }
 
 // Counts the members that map each object from each offset. Workers that each map a slice of their
 // own don't share it, though it's one file.
-fn count_users(members: [Holder]) -> Map<(Text, Size), Int> {
-  var users = Map<(Text, Size), Int>()
-  for member in members {
-    for object, region in member.footprint.regions { users.increment((object, region.offset)) }
+fn count_users(members: [Holder]) -> Users {
+  claim are_users_of(result, members)
+
+  var users = Users()
+  for at, member in members {
+    invariant are_users_of(users, members[..at])
+
+    spec before = users
+    for object, region in member.footprint.regions {
+      invariant every key: (Text, Size) {
+        (users.get(key) else 0)
+          == (before.get(key) else 0)
+            + Int(not _rest.has(key.0) and member.footprint.regions.get(key.0)?.offset == key.1)
+      }
+
+      users.increment((object, region.offset))
+    }
   }
 
   users

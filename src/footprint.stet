@@ -22,11 +22,11 @@ pub fn Region.is_touched(self) -> Bool { @lone + @seen > 0 }
 
 pub data Footprint {
   resident: Int = 0,           // What ps and top would show.
-  own: Int = 0,                // Its private pages, wherever they are, and its page tables.
-  swapped: Int = 0,            // The part of `own` that's in swap.
+  own: Total = 0,              // Its private pages, wherever they are, and its page tables.
+  swapped: Total = 0,          // The part of `own` that's in swap.
   inherited_share: Total = 0,  // Anonymous pages that a fork left shared, as in a Region.
-  inherited_seen: Int = 0,
-  others_swap: Int = 0,  // Other processes' shares of its anonymous pages in swap.
+  inherited_seen: Total = 0,
+  others_swap: Total = 0,  // Other processes' shares of its anonymous pages in swap.
   regions: Map<Text, Region> = Map(),
 }
 
@@ -177,7 +177,8 @@ fn merge_regions(edit regions: Map<Text, Region>, others: Map<Text, Region>) {
   claim tally.shares_in(regions) == tally.shares_in(old regions) + tally.shares_in(others)
   claim every object: Text {
     if others.get(object) is some(view) {
-      regions.get(object) is some(merged) and is_merge_of(merged, (old regions).get(object), view)
+      regions.get(object) is some(merged)
+        and tally.is_merge_of(merged, (old regions).get(object), view)
     } else {
       regions.get(object) == (old regions).get(object)
     }

@@ -38,3 +38,14 @@ pub spec fn stands_for(region: Region, views: [Region]) -> Bool {
 pub spec fn sums_up(region: Region?, views: [Region]) -> Bool {
   if region is some(found) { views.size > 0 and stands_for(found, views) } else { views.size == 0 }
 }
+
+// It's the earlier region, if there was one, with one more view added.
+pub spec fn is_merge_of(merged: Region, earlier: Region?, view: Region) -> Bool {
+  was = earlier else return merged == view
+  merged.lone == was.lone + view.lone
+    and merged.share == was.share + view.share
+    and merged.seen == max(was.seen, view.seen)
+    and merged.swapped == max(was.swapped, view.swapped)
+    and merged.size == max(was.size, view.size)
+    and (merged.backing is :segment) == (was.backing is :segment or view.backing is :segment)
+}

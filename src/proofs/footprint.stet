@@ -1,15 +1,5 @@
-// The steps from one more mapping, or one more helper, to a whole footprint.
+// The steps from one more mapping to a whole footprint.
 part of footprint
-
-spec fn is_merge_of(merged: Region, earlier: Region?, view: Region) -> Bool {
-  was = earlier else return merged == view
-  merged.lone == was.lone + view.lone
-    and merged.share == was.share + view.share
-    and merged.seen == max(was.seen, view.seen)
-    and merged.swapped == max(was.swapped, view.swapped)
-    and merged.size == max(was.size, view.size)
-    and (merged.backing is :segment) == (was.backing is :segment or view.backing is :segment)
-}
 
 spec fn has_added(after: Footprint, before: Footprint, mapping: Mapping) -> Bool {
   is_heap = mapping.backing is :anonymous
