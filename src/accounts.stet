@@ -1,6 +1,6 @@
 // Divides a family's memory into what it pays for once and what each member adds. Every amount is
 // in KiB.
-part division, proofs/accounts
+part division, fairness, proofs/accounts, proofs/fairness
 
 import ./footprint { Footprint, Region }
 import ./owners { Holder }
@@ -26,11 +26,29 @@ type Users = Map<(Text, Size), Int>
 
 // The workers have to be in order of age, oldest first.
 pub fn divide(take family: List<Holder>) -> Accounts {
-  claim is_division_of(result, slices.separate(family), owners.of_segments(slices.separate(family)))
-  claim covers_inherited(result, slices.separate(family))
+  spec separated = slices.separate(old family)
+  claim is_division_of(result, separated, owners.of_segments(separated))
+  claim covers_inherited(result, separated)
+  claim pays_each_page_once(result, separated)
+  claim every at, charge in result.charges { charges_nothing_shared(charge, separated, at) }
+  claim every at, charge in result.charges { charges_own_buffers(charge, separated, at) }
+  claim if slices.has_plain_names(family) {
+    every at, charge in result.charges { charges_slices(charge, family, at) }
+  }
 
+  spec whole = family
   members = slices.separate(family)
-  share_out(members, owners.of_segments(members))
+  segment_owners = owners.of_segments(members)
+  accounts = share_out(members, segment_owners)
+  proof totals_agree(accounts, members, segment_owners)
+  proof charges_are_fair(accounts, members, segment_owners)
+  prove if slices.has_plain_names(whole) {
+    every at, charge in accounts.charges { charges_slices(charge, whole, at) }
+  } by {
+    slices_are_charged(accounts, members, whole)
+  }
+
+  accounts
 }
 
 fn share_out(members: [Holder], segment_owners: Map<Text, Size>) -> Accounts {

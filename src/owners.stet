@@ -345,13 +345,13 @@ pub spec fn is_sole_user(family: [Holder], worker: Int, object: Text) -> Bool {
 }
 
 // Every inspected worker maps it, and it has more than one member.
-spec fn looks_common(family: [Holder], object: Text) -> Bool {
+pub spec fn looks_common(family: [Holder], object: Text) -> Bool {
   (every holder in family {
     holder.role is not :worker or holder.footprint.regions.has(object)
   }) and family.count(holder => holder.footprint.regions.has(object)) > 1
 }
 
-spec fn has_other_sole_user(family: [Holder], worker: Int) -> Bool {
+pub spec fn has_other_sole_user(family: [Holder], worker: Int) -> Bool {
   any other in 0..family.size {
     other != worker and any object: Text { is_sole_user(family, other, object) }
   }
