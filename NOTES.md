@@ -55,7 +55,9 @@
   even if they use it too. A library that several map is charged in full, once.
 - /proc doesn't say where in a sliced segment the pages are that only the parent has touched. The
   workers' slices are charged as many of them as they have room for. Workers whose slices overlap
-  pay their proportional shares.
+  pay their proportional shares of what's in memory, and each pays for all the swap in its slice.
+- A process's mappings of one object are taken for one stretch of it. That's exact if they adjoin
+  in order or in reverse.
 - Whose a segment is gets decided anew in each sample. One that changes hands during a watch can be
   in both a worker's peak and what's paid once.
 - A worker with forked helpers is charged the most that they could be sharing among themselves,

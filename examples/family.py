@@ -20,6 +20,7 @@ KINDS = {
     "churning": "short-lived workers keep coming and going beside the others",
     "buffers": "each worker has a full 32 MiB segment that only it and the parent map",
     "early-buffers": "the parent makes all those buffers first, so every worker maps them all",
+    "sliced-buffers": "the buffers are slices of one segment, which the parent maps one by one",
     "buffers-and-table": "beside its buffer, every worker reads one 64 MiB segment",
 }
 
@@ -28,6 +29,15 @@ def filled(size, flags=mmap.MAP_PRIVATE):
     memory = mmap.mmap(-1, size, flags=flags)
     touch(memory, size)
     return memory
+
+
+def slices(count, size):
+    segment = os.memfd_create("buffers")
+    os.ftruncate(segment, count * size)
+    views = [mmap.mmap(segment, size, offset=index * size) for index in range(count)]
+    for view in views:
+        touch(view, size)
+    return views
 
 
 def touch(memory, size):
@@ -53,7 +63,10 @@ def main():
     deadline = time.monotonic() + options.seconds
     has_buffers = "buffers" in options.kind
     inherited = filled((150 if has_buffers else 200) * MIB)
-    buffers = [filled(32 * MIB, mmap.MAP_SHARED) for _ in range(options.workers) if has_buffers]
+    if options.kind == "sliced-buffers":
+        buffers = slices(options.workers, 32 * MIB)
+    else:
+        buffers = [filled(32 * MIB, mmap.MAP_SHARED) for _ in range(options.workers) if has_buffers]
     table = filled(64 * MIB, mmap.MAP_SHARED) if options.kind == "buffers-and-table" else None
     segment = mmap.mmap(-1, 100 * MIB) if options.kind == "segment" else None
     ready_reader, ready_writer = os.pipe()

@@ -106,7 +106,7 @@ fn keep_or_pool(
       }
     }
 
-    blank = Region { backing: region.backing, offset: region.offset }
+    blank = region.blank()
     edit pooled = pool.get_or_insert(object, blank)
     if users.get((object, region.offset)) == 1 and not segment_owners.has(object) {
       // Nobody else in the family maps this, so a new worker may well need one of its own. What is

@@ -230,3 +230,16 @@ test "a worker pays for all of its slice of a segment, though the parent maps th
   ])
   expect segment_costs() == ([600, 600, 600], 0)
 }
+
+test "a slice is paid for once if the parent maps the slices one by one, in either order" {
+  windows = List.filled_by(3, at => Window { pid: 101 + at, from: at, until: at + 1 })
+  in_parent = windows.map(window => Window { ..window, pid: 100 })
+  map_segments([
+    Segment {
+      mappers: [],
+      runs: [101, 102, 103].map(worker => Run { size: 600, users: [100, worker] }),
+      windows: windows + if each(false, true) { in_parent } else { in_parent.reversed() },
+    },
+  ])
+  expect segment_costs() == ([600, 600, 600], 0)
+}

@@ -9,13 +9,17 @@ import ./units { Kib, Total }
 // A process's view of one file or segment.
 pub data Region {
   backing: Backing,
-  offset: Size,  // Where its first mapping of the object starts.
+  offset: Size,      // Where its first mapping of the object starts.
+  below: Total = 0,  // How far below that it reaches, by mappings that adjoin one another.
   size: Total = 0,
   lone: Total = 0,     // The object's pages that nobody else has touched so far.
   share: Total = 0,    // Its proportional share of the pages that others use too.
   seen: Total = 0,     // Those same pages, counted in full.
   swapped: Total = 0,  // The object's pages in swap, which each of its users reports in full.
 }
+
+// Returns where the process's view of the object starts.
+pub fn Region.start(self) -> Int { @offset - @below }
 
 // Says whether the process has any of the object's pages in memory.
 pub fn Region.is_touched(self) -> Bool { @lone + @seen > 0 }
@@ -126,6 +130,9 @@ fn Footprint.add(edit self, mapping: Mapping) {
     offset: mapping.offset,
   })
 
+  // The kernel puts each new mapping below the last, so slices that were mapped in order are listed
+  // in reverse.
+  if mapping.offset + mapping.size == region.start() { region.below += mapping.size }
   if mapping.backing is :segment { region.backing = :segment }
   region.size += mapping.size
   region.lone += lone_part(mapping)
@@ -185,7 +192,7 @@ fn merge_regions(edit regions: Map<Text, Region>, others: Map<Text, Region>) {
   }
 
   for object, region in others {
-    blank = Region { backing: region.backing, offset: region.offset }
+    blank = region.blank()
     regions.get_or_insert(object, blank).merge(region)
   }
 }
@@ -207,6 +214,9 @@ fn kept_among_themselves(worker: Footprint, helpers: [Footprint], family_size: S
   excess = max(share * family_size - seen, 0)
   min(by_helpers, excess.ceil_div(family_size - helpers.size - 1))
 }
+
+// Returns a view of the same place, with nothing in it.
+pub fn Region.blank(self) -> Region { Region { backing: @backing, offset: @offset, below: @below } }
 
 // Adds another process's view of the same object. Only lone pages and shares add up, since the
 // other amounts count the same pages again.
@@ -242,6 +252,7 @@ spec fn is_made_of(region: Region?, mappings: [Mapping]) -> Bool {
   found = region else return mappings.size == 0
   mappings.size > 0
     and found.offset == mappings[0].offset
+    and found.offset - found.below == start_of(mappings)
     and (found.backing is :segment) == mappings.any(mapping => mapping.backing is :segment)
     and found.size == mappings.sum(mapping => mapping.size)
     and found.lone == mappings.sum(
@@ -250,4 +261,10 @@ spec fn is_made_of(region: Region?, mappings: [Mapping]) -> Bool {
     and found.share == mappings.sum(mapping => mapping.share)
     and found.seen == mappings.sum(mapping => mapping.shared + mapping.shared_huge)
     and found.swapped == mappings.sum(mapping => mapping.swap - mapping.swap_share)
+}
+
+spec fn start_of(mappings: [Mapping]) -> Int {
+  last = mappings.last() else return 0
+  earlier = start_of(mappings[..mappings.size - 1])
+  if mappings.size == 1 or last.offset + last.size == earlier { last.offset } else { earlier }
 }

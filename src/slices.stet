@@ -184,8 +184,8 @@ fn View.is_slice(self, views: [View], family: [Holder]) -> Bool {
 
 fn View.overlaps(self, other: View) -> Bool {
   @at != other.at
-    and @region.offset < other.region.offset + other.region.size
-    and other.region.offset < @region.offset + @region.size
+    and @region.start() < other.region.start() + other.region.size
+    and other.region.start() < @region.start() + @region.size
 }
 
 // Takes a slice out of a wider view. /proc doesn't say where in that view its pages are, so the
@@ -241,8 +241,8 @@ spec fn meet(family: [Holder], one: Int, other: Int, object: Text) -> Bool {
   one != other
     and segment_view(family, one, object) is some(first)
     and segment_view(family, other, object) is some(second)
-    and first.offset < second.offset + second.size
-    and second.offset < first.offset + first.size
+    and first.offset - first.below < second.offset - second.below + second.size
+    and second.offset - second.below < first.offset - first.below + first.size
 }
 
 // It's a worker's view of a segment, and any other worker's that meets it is larger and untouched.

@@ -60,9 +60,11 @@ assert row(report, "shared memory segments") == [50 * MIB, 50 * MIB]
 assert row(report, "room for those segments to fill") == [50 * MIB, 0]
 
 # A worker adds 10 MiB and its whole 32 MiB buffer, though the parent uses that too.
-for kind, once in [("buffers", 0), ("early-buffers", 0), ("buffers-and-table", 64 * MIB)]:
+kinds = [("buffers", 0), ("early-buffers", 0), ("sliced-buffers", 0), ("buffers-and-table", 64 * MIB)]
+for kind, once in kinds:
     report = census(kind, workers=6)
     assert 42 * MIB <= row(report, "What each worker adds")[1] <= 46 * MIB
+    assert row(report, "the parent's private memory")[1] <= 4 * MIB
     assert row(report, "shared memory segments") == [once, once]
     assert row(report, "room for those segments to fill") == [0, 0]
 
