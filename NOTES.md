@@ -42,7 +42,7 @@
   that can't be inspected does. A helper whose worker has died has left the family.
 - A process that calls exec while it's read is read again, up to three times in all.
 - Where /proc hides processes, the parent's hidden children are gaps, if the kernel lists children.
-  Their hidden helpers go unnoticed.
+  Their hidden helpers go unnoticed. One that's visible just before or after is the same worker.
 - A newborn counts as climbing once it has passed every settled worker and is still growing,
   unless it comes and goes. It's judged by all of its readings, even if it has fewer than five.
 - A parent with fewer than five readings after its warm-up gives no answer.

@@ -100,6 +100,32 @@ fn hidden_children(parent: Pid, named_before: [Pid], listed: [Stat]) -> List<Mem
   })
 }
 
+// A hidden child shows only its pid, so it would pass for another worker, and its visible self for
+// one that had never been missed. It's the worker that has its pid in the sample before or after.
+pub fn recognize_hidden(edit samples: [Sample]) {
+  for at in 1..samples.size {
+    recognize_from(samples[at - 1].workers, edit samples[at].workers)
+  }
+
+  for at in reverse 1..samples.size {
+    recognize_from(samples[at].workers, edit samples[at - 1].workers)
+  }
+}
+
+fn recognize_from(neighbors: [Member], edit workers: [Member]) {
+  if not workers.any(is_unknown) { return }
+  known = Map.of(neighbors, neighbor => (neighbor.pid, (neighbor.started, copy neighbor.name)))
+  for edit worker in workers {
+    if is_unknown(worker) and known.get(worker.pid) is some((started, name)) {
+      (worker.started, worker.name) = (started, name)
+    }
+  }
+}
+
+fn is_unknown(worker: Member) -> Bool {
+  worker.started == 0 and worker.gaps.has(Gap { pid: worker.pid, reason: :hidden })
+}
+
 fn survey(leader: Stat, helpers: [Stat], family_size: Size) -> Survey {
   // The age is taken first, so that a slow read can't make a newborn pass for warm.
   age = leader.age(since_boot: Duration.from_ms(Process.read_clock(:since_boot) / 1_000_000))

@@ -64,6 +64,25 @@ test "a leak into swap is still a leak" with scenarios {
   })
 }
 
+test "a worker that /proc hides for a while is one worker, with a gap" with scenarios {
+  with_family(() => {
+    shy = Fake { ..family[2], started: 7 }
+    (from, until) = each((0s, 11s), (21s, 31s), (41s, 61s))
+    write_file("/proc/500/task/500/children", "501 502 ")
+    put(shy)
+    if from == 0s { remove_file("/proc/502/stat") }
+    room = start_command("watch 500 --budget 1G")
+    wait(from)
+    if from > 0s { remove_file("/proc/502/stat") }
+    wait(until - from)
+    put(shy)
+    expect room.wait_for_exit(1m) == 0
+    expect room.stdout().lines().filter(line => line.starts_with("502"))
+      == ["502  worker      19.5 MiB        0.0 MiB  gap, so not averaged"]
+    expect room.stdout().contains("the average peak of 1 settled worker.")
+  })
+}
+
 test "workers younger than the warm-up give no answer" with scenarios {
   with_family(() => {
     result = run_command("watch 500 --budget 1G --warm-up 1h")

@@ -24,6 +24,7 @@ pub fn follow(pid: Pid, schedule: Schedule) -> Recording {
     signals => take_samples(parent, schedule, signals, edit samples),
   )
   if samples.is_empty() { fail NoSuchParent { pid } }
+  census.recognize_hidden(edit samples)
   Recording { ending, samples }
 }
 
