@@ -168,3 +168,52 @@ test "whoever is called climbing is shown to have risen" (readings: [u16; 9], is
     expect to - from > 64
   }
 }
+
+// Returns the whole numbers in a line.
+fn figures_in(line: Str) -> List<Int> {
+  line.replace(",", "").words().filter_map(word => word.to_int())
+}
+
+// Returns one end's column of the arithmetic, from the budget down to the answer.
+fn column(printed: Str, end: Size) -> List<Int> {
+  rows = printed.lines()
+    .filter(line => ["  Budget", "- ", "= ", "/ "].any(sign => line.starts_with(sign)))
+  rows.map(line => figures_in(line).last_items(2)[end])
+}
+
+test "the printed arithmetic works out, and gives the printed answer" (
+  peaks: [u16; 3],
+  once: [u16; 4],
+  budget: u32,
+) {
+  var samples =
+    family(_ => [worker(1, peaks[0]), worker(2, peaks[1]), worker(3, peaks[2], age: 1s)])
+  samples[4].shared = recording.Shared {
+    inherited_kib: 70_000 + Int(once[0]),
+    files_kib: 20_000 + Int(once[1]),
+    segments_kib: once[2],
+    unfilled_kib: once[3],
+  }
+
+  kib = Kib(Int(budget) % 1_000_000 + 100_000)
+  printed = report(samples, kib)
+  more = [0, 1].map(end => {
+    [shown_budget, parent, inherited, files, segments, unfilled, running, room, cost, fit] =
+      column(printed, end) else panic("it has ten rows")
+    expect (shown_budget, parent, inherited, files, segments)
+      == (kib, 10_000, 70_000 + Int(once[0]), 20_000 + Int(once[1]), Int(once[2]))
+    expect unfilled == if end == 0 { Int(once[3]) } else { 0 }
+    expect running >= 3 * cost
+    expect room == kib - parent - inherited - files - segments - unfilled - running
+    expect fit == max(room, 0) / cost
+    fit
+  })
+
+  answer = last_line(samples, kib)
+  if more[1] == 0 {
+    expect answer.starts_with("No room for more workers")
+  } else {
+    expect figures_in(answer.cut_text(" more ").0)
+      == if more[0] == more[1] { more[..1] } else { more[..] }
+  }
+}
