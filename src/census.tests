@@ -1,4 +1,5 @@
-import ./fake_proc { Fake, Run, Segment, Window, disk_with, segment_maps }
+import sim
+import ./fake_proc { Fake, Run, Segment, Window, disk_with, heap_map, segment_maps }
 
 const parent = Fake { pid: 100, parent: 1, name: "server", private: 500, inherited: 8000 }
 
@@ -29,6 +30,56 @@ test "each child is a worker, and pays for its descendants" {
   expect (sample().parent.private_kib, sample().parent_inherited_kib) == (500, 8000)
   expect sample().shared == Shared { inherited_kib: 8000 }
   expect sample().resident_kib == 35_542
+}
+
+fn put(fake: Fake, more_maps: Str = "") {
+  for (path, text) in fake.files() { Fs.files[path] = copy text.bytes }
+  Fs.files["/proc/{fake.pid}/smaps"] = concat([fake.smaps(), more_maps])
+}
+
+test "a worker pays for its page tables, and for helpers however many or deep" {
+  put(Fake { pid: 101, page_tables: 24 })
+  for at in 0..20 {
+    put(Fake {
+      pid: 400 + at,
+      parent: if at < 5 { 101 } else { 399 + at },
+      private: 1,
+      page_tables: 8,
+    })
+  }
+
+  expect costs()[0] == (101, 1000 + 24 + 20 * 9, true)
+}
+
+test "a member has its process's name, start time and age" {
+  sim.set_max_delay(0ms)  // So that no time passes while it reads.
+  put(Fake { pid: 101, name: "young", started: 700 })
+  Process.time_asleep = 1h
+  since_boot = Duration.from_ms(Process.read_clock(:since_boot) / 1_000_000)
+  young = sample().workers[0]
+  expect (young.name, young.started, young.age_ms) == ("young", 700, since_boot - 7s)
+  expect sample().parent.age_ms == since_boot
+}
+
+test "a file that the family maps is paid once, and not as a segment" {
+  pages = filled_by([100, 101, 102, 103])
+  for fake in family {
+    put(fake, segment_maps([pages], fake.pid).replace("/dev/zero (deleted)", "/srv/model"))
+  }
+
+  expect costs() == [(101, 1000, true), (102, 1300, true), (103, 1042, true)]
+  expect sample().shared == Shared { inherited_kib: 8000, files_kib: 600 }
+}
+
+test "a worker pays for just the heap that it keeps with its helpers, even beside a hidden one" {
+  Fs.files["/proc/100/task/100/children"] = copy "101 102 103 104 ".bytes
+  heap: List<Run> = [
+    Run { size: 8400, users: [100, 101, 102, 103, 104, 201, 202] },
+    Run { size: 600, users: [103, 201, 202] },
+  ]
+  for fake in family { put(Fake { ..fake, inherited: 0 }, heap_map(heap, fake.pid)) }
+  expect costs()[..3] == [(101, 1000, true), (102, 1300, true), (103, 1642, true)]
+  expect sample().shared == Shared { inherited_kib: 8400 }
 }
 
 test "a worker that can't be inspected is a gap, and takes nothing from the shared total" {
@@ -74,10 +125,7 @@ test "there's no sample once the parent has exited, even if its pid is in use ag
 
 // Gives the family these segments, and any more processes.
 fn map_segments(segments: [Segment], more: [Fake] = []) {
-  for fake in family + more {
-    for (path, text) in fake.files() { Fs.files[path] = copy text.bytes }
-    Fs.files["/proc/{fake.pid}/smaps"] = concat([fake.smaps(), segment_maps(segments, fake.pid)])
-  }
+  for fake in family + more { put(fake, segment_maps(segments, fake.pid)) }
 }
 
 // Returns what the segments add to each of the three workers, and to what's paid once.
@@ -194,6 +242,12 @@ test "it's the worker's if another worker doesn't map it, or has a segment too" 
 
   map_segments([filled_by([101]), filled_by([102], mappers: [102], size: 60)])
   expect segment_costs() == ([600, 60, 0], 0)
+}
+
+test "a worker whose helper has exited still shows that a segment isn't common" {
+  map_segments([filled_by([101], mappers: [100, 101, 102])])
+  replace_stat(Fake { pid: 202, parent: 201, is_zombie: true })
+  expect costs()[0] == (101, 1600, true)
 }
 
 test "a segment that two workers have touched is paid once" {

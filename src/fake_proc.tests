@@ -9,6 +9,7 @@ pub data Fake {
   private: Int = 1000,
   inherited: Int = 0,  // Shared among four processes.
   swap: Int = 0,
+  page_tables: Int = 0,
   is_zombie: Bool = false,
   stack: Int = 7000,
 }
@@ -41,7 +42,7 @@ pub fn Fake.files(self) -> List<(Text, Text)> {
   [
     ("/proc/{@pid}/stat", @stat()),
     ("/proc/{@pid}/smaps", @smaps()),
-    ("/proc/{@pid}/status", "VmPTE:\t 0 kB\n"),
+    ("/proc/{@pid}/status", "VmPTE:\t {@page_tables} kB\n"),
   ]
 }
 

@@ -151,6 +151,7 @@ pub fn with_helpers(take worker: Footprint, helpers: [Footprint], family_size: S
     == tally.fair_share(worker) + helpers.sum(helper => tally.fair_share(helper))
   claim result.own >= worker.own + helpers.sum(helper => helper.own)
   claim result.swapped == worker.swapped + helpers.sum(helper => helper.swapped)
+  claim every member in [worker] + helpers { result.others_swap >= member.others_swap }
   claim every object: Text {
     tally.sums_up(result.regions.get(object), tally.views_of([worker] + helpers, object))
   }
@@ -159,6 +160,7 @@ pub fn with_helpers(take worker: Footprint, helpers: [Footprint], family_size: S
   spec leader = worker
   var whole = worker
   for at, helper in helpers {
+    invariant every member in [leader] + helpers[..at] { whole.others_swap >= member.others_swap }
     invariant every object: Text {
       tally.sums_up(whole.regions.get(object), tally.views_of([leader] + helpers[..at], object))
     }

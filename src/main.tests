@@ -1,7 +1,7 @@
 // These tests run the real main on a simulated machine, whose /proc is made up.
 import server/scenarios {
-  CommandResult, read_file, remove_file, run_command, set_disk_fault, start_command, wait,
-  write_file,
+  CommandResult, main_host, read_file, remove_file, run_command, set_disk_fault, start_command,
+  wait, write_file,
 }
 import ./fake_proc { Fake }
 
@@ -37,6 +37,19 @@ test "a steady family is watched for a minute, and gets a range" with scenarios 
 test "a short watch still takes five samples" with scenarios {
   with_family(() => {
     expect run_command("watch 500 --budget 1G --for 1s").stdout.contains("5 samples over 8.0s")
+  })
+}
+
+test "a slow sample puts off the next ones, with no burst to catch up" with scenarios {
+  with_family(() => {
+    room = start_command("watch 500 --budget 1G --for 20s --save day.json")
+    wait(3s)
+    main_host().edit_disk(disk => { _ = disk.stall("/proc/501/smaps") })
+    wait(10s)
+    main_host().edit_disk(disk => { _ = disk.stall(none) })
+    expect room.wait_for_exit(1m) == 0
+    saved = recording.decode(read_file("day.json") else panic("it was saved"))
+    expect saved.samples.map(sample => sample.at_ms.seconds()) == [0, 2, 4, 13, 15, 17, 19, 21]
   })
 }
 
@@ -88,6 +101,15 @@ test "workers younger than the warm-up give no answer" with scenarios {
     result = run_command("watch 500 --budget 1G --warm-up 1h")
     expect result.exit_code == 3
     expect result.stdout.contains("No steady answer exists yet")
+  })
+}
+
+test "the warm-up is a minute, both live and in a replay" with scenarios {
+  with_family(() => {
+    for fake in family[1..] { put(Fake { ..fake, started: 11_000 }) }
+    live = run_command("watch 500 --budget 1G --for 8s --save day.json")
+    expect live.exit_code == 3 and live.stdout.ends_with("since its warm-up of 60s.\n")
+    expect run_command("replay day.json --budget 1G") == live
   })
 }
 

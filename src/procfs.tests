@@ -29,6 +29,24 @@ test "a map that was cut short by an exec is read again" {
   expect inspect_worker() == :measured(Footprint { resident: 1000, own: 1000 })
 }
 
+test "a process that keeps calling exec is read three times, and then is a gap" {
+  execs = each(2, 3)
+  for count in 1..=execs {
+    replaced = Fake { ..worker, stack: 8000 + count }
+    for text in [worker.smaps(), "VmPTE: 0 kB\n", replaced.stat()] {
+      Fs.read.answer_next(:ok(copy text.bytes))
+    }
+  }
+
+  set_file("stat", Fake { ..worker, stack: 8000 + execs }.stat())
+  expect inspect_worker()
+    == if execs == 3 {
+      :gap(:unreadable)
+    } else {
+      :measured(Footprint { resident: 1000, own: 1000 })
+    }
+}
+
 test "a map that may not be read is a gap" {
   Fs.denied = [each("/proc/101/smaps", "/proc/101/status", "/proc/101/stat")]
   expect inspect_worker() == :gap(:denied)

@@ -82,6 +82,12 @@ test "a climbing family gets names, and no arithmetic" {
   expect not printed.contains("Room")
 }
 
+test "a climbing parent is named" {
+  var samples = family(_ => pair)
+  for at in 0..samples.size { samples[at].parent.private_kib += 100 * at }
+  expect report(samples).contains("\nParent server (pid 100) went from 10,000 KiB to 10,900 KiB.\n")
+}
+
 test "each lack of evidence has its own words" {
   expect last_line(family(_ => [])) == "No answer: the parent has no workers to measure."
   expect last_line(family(_ => [missed(1, :denied)]))

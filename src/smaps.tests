@@ -56,6 +56,10 @@ test "a mapping's name says what's behind it" {
   expect backing("rw-s 00000000 00:01 12  /dev/zero (deleted)") == :segment
   expect backing("rw-s 00000000 00:01 0   /SYSV00000000 (deleted)") == :segment
   expect backing("rw-s 00000000 00:01 12  /memfd:cache (deleted)") == :segment
+  expect backing("rw-s 00000000 00:1a 12  /dev/shm/cache") == :segment
+  expect backing("rw-s 00000000 00:27 12  /dev/hugepages/cache") == :segment
+  expect backing("rw-s 00000000 00:0f 12  /anon_hugepage (deleted)") == :segment
+  expect backing("rw-s 00000000 00:01 12  [anon_shmem:cache]") == :segment
 }
 
 test "a file's name may be any bytes" {

@@ -38,6 +38,20 @@ test "a large release of memory doesn't hide the leak that follows it" {
   expect is_climbing(minute(at => if at < 3 { 900_000 } else { 100 * at - at % 2 * 104 }))
 }
 
+test "a large release doesn't hide a leak that falls back a little at every other reading" {
+  expect is_climbing(minute(at => if at < 3 { 900_000 } else { 200 * at - at % 2 * 250 }))
+}
+
+test "a step up is seen, though an early spike was higher and one late dip is as low" {
+  expect is_climbing(minute(at => if at == 2 {
+    9000
+  } else if at < 12 or at == 22 {
+    0
+  } else {
+    5000
+  }))
+}
+
 test "the tolerance is 0.2%, or at least 64 KiB" {
   expect not is_climbing([1000, 1000, 1000, 1000, 1064])
   expect is_climbing([1000, 1000, 1000, 1000, 1065])
