@@ -58,16 +58,10 @@ fn share_out(members: [Holder], segment_owners: Map<Text, Size>) -> Accounts {
   var charges = List<Charge>(), pool = Map<Text, Region>()
   for at, member in members {
     invariant charges.size == at
-    invariant every done, charge in charges {
-      is_kept_by(charge, members[done].footprint, users, segment_owners)
-    }
-
-    invariant is_pool_of(pool, members[..at], users, segment_owners)
 
     spec before = pool
     charges.push(keep_or_pool(member.footprint, users, segment_owners, edit pool))
     proof one_more_member(before, pool, members[..at], member, users, segment_owners)
-    prove members[..at] + [member] == members[..at + 1]
   }
 
   spec kept = charges

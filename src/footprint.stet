@@ -97,15 +97,9 @@ pub fn of_process(mappings: [Mapping], page_tables: Kib) -> Footprint {
 
   var footprint = Footprint { own: page_tables }
   for at, mapping in mappings {
-    invariant accounts_for(footprint, mappings[..at], page_tables)
-    invariant every object: Text {
-      is_made_of(footprint.regions.get(object), mappings_of(mappings[..at], object))
-    }
-
     spec before = footprint
     footprint.add(mapping)
     proof one_more_mapping(before, footprint, mappings[..at], mapping, page_tables)
-    prove mappings[..at] + [mapping] == mappings[..at + 1]
   }
 
   footprint

@@ -245,8 +245,6 @@ pub proof fn unsettled_worker_never_helps(
 
   spec (before, after) = (range(samples, workers, budget), range(samples, with_extra, budget))
   prove set_aside(with_extra, after.hopeful.each) >= set_aside(workers, after.hopeful.each)
-  prove set_aside(workers, after.cautious.each) >= set_aside(workers, before.cautious.each)
-  prove after.hopeful.room <= before.hopeful.room
   prove after.cautious.room <= before.cautious.room
 }
 

@@ -72,16 +72,6 @@ pub fn workers(samples: [Sample], warm_up: Duration) -> List<Worker> {
     any other in judged { other.standing is :settled and other.track.peak == peak }
   }
 
-  prove every other in judged {
-    if is_largest_settled(other, judged) { settled_peak == other.track.peak }
-  }
-
-  prove if settled_peak is some(peak) {
-    any other in judged {
-      is_largest_settled(other, judged) and other.track.peak == peak
-    }
-  }
-
   judged
 }
 

@@ -20,11 +20,6 @@ pub fn separate(take family: List<Holder>) -> List<Holder> {
   spec whole = family
   var members = family
   for index, cut in cuts {
-    invariant differ_only_in_regions(members, whole)
-    invariant if has_plain_names(whole) {
-      total_lone(members) == total_lone(whole) and has_made(members, whole, cuts[..index])
-    }
-
     spec before = members
     cut.apply(edit members)
     prove if has_plain_names(whole) {
@@ -135,9 +130,6 @@ fn cuts_in(object: Text, views: [View], family: [Holder]) -> List<Cut> {
   }
 
   prove slices.all_distinct(slice => slice.at)
-  prove every at in 0..family.size {
-    is_apart(family, at, object) == slices.any(slice => slice.at == at)
-  }
 
   if slices.size < 2 { return [] }
   prove slices[0].at != slices[1].at
@@ -146,11 +138,6 @@ fn cuts_in(object: Text, views: [View], family: [Holder]) -> List<Cut> {
   prove every index, cut in cuts { is_cut_of(cut, family) } by {
     prove every view in views {
       view.overlaps(slices[index]) == meet(family, view.at, cut.worker, object)
-    }
-
-    prove every at in cut.onlookers { meet(family, at, cut.worker, object) }
-    prove every at in 0..family.size {
-      if meet(family, at, cut.worker, object) { cut.onlookers.has(at) }
     }
   }
 

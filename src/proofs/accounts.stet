@@ -200,8 +200,6 @@ proof fn sum_by_names(
   claim entries.sum(of_entry) == objects.sum(of_object)
 
   if entries.last() is some(last) and objects.find(last.key) is some(at) {
-    distinct_without(objects, at, object => object)
-    sum_without(objects, at, of_object)
     sum_by_names(entries[..entries.size - 1], objects.without(at), of_entry, of_object)
   }
 }

@@ -1,12 +1,6 @@
 // Shows that the division in division.stet does none of the harms in fairness.stet.
 part of accounts
 
-proof fn only_one_maps(members: [Holder], at: Int, object: Text) {
-  require every other, member in members { other == at or not member.footprint.regions.has(object) }
-
-  claim members.count(member => member.footprint.regions.has(object)) <= 1
-}
-
 proof fn part_is_within_whole(
   at: Int,
   object: Text,
@@ -21,12 +15,7 @@ proof fn part_is_within_whole(
     view.lone + view.swapped + max(view.share, view.seen) <= whole_cost(views)
   }
 
-  prove views.sum(view => view.lone) >= 0
-  if members[at].footprint.regions.get(object) is some(view) {
-    prove views.has(view)
-    prove view.lone <= views.sum(other => other.lone)
-      and view.share <= views.sum(other => other.share)
-  }
+  if members[at].footprint.regions.get(object) is some(view) { prove views.has(view) }
 }
 
 spec fn alone_cost(view: Region, views: [Region]) -> Int {
@@ -204,7 +193,6 @@ proof fn slices_are_charged(accounts: Accounts, members: [Holder], family: [Hold
           charge.private >= family[at].footprint.own + view.lone + view.seen + view.swapped
         }
       } by {
-        prove view.backing is :segment and members[at].role is not :parent
         slice_is_charged(members, at, name)
       }
     }
@@ -220,11 +208,8 @@ proof fn slice_is_charged(members: [Holder], at: Size, name: Text) {
     and objects_in(members).sum(object => least_for(at, object, members))
       >= slice.lone + slice.seen + slice.swapped
 
-  only_one_maps(members, at, name)
   prove is_buffer_of(members, at, name)
-  prove every object in objects_in(members) { least_for(at, object, members) >= 0 } by {
-    part_is_within_whole(at, object, members, Map())
-  }
+  prove every object in objects_in(members) { least_for(at, object, members) >= 0 }
 
   part_is_within_whole(at, name, members, Map())
   prove objects_in(members).has(name)

@@ -99,14 +99,11 @@ proof fn same_tracks(
   prove kept.size == before.size
   prove every at, worker in before { worker.track == kept[at].track } by {
     spec who = (worker.track.pid, worker.track.started)
-    prove who == evidence.roster(seen)[at]
     prove who == (kept[at].track.pid, kept[at].track.started)
-    prove not extras.has(who)
     others_are_untouched(all_seen, extras, who)
     others_are_untouched(with_extras[samples.size - 1].workers, extras, who)
     prove history.follows(worker.track, evidence.sightings(seen, who), warm_up)
     prove history.follows(kept[at].track, evidence.sightings(seen, who), warm_up)
-    prove evidence.sightings(seen, who).size > 0
     prove worker.track.is_running == kept[at].track.is_running
   }
 }
@@ -200,11 +197,9 @@ proof fn higher_costs_never_help(
   prove heaviest(heavier, true).total() >= heaviest(samples, true).total()
   prove heaviest(heavier, false).total() >= heaviest(samples, false).total()
   prove hopeful_cost(after) >= hopeful_cost(before)
-  prove cautious_cost(after) >= cautious_cost(before)
 
   spec (found, other) = (range(heavier, after, budget), range(samples, before, budget))
   prove set_aside(after, found.cautious.each) >= set_aside(after, other.cautious.each)
-  prove set_aside(after, found.hopeful.each) >= set_aside(after, other.hopeful.each)
   fewer_fit(found.cautious, other.cautious)
   fewer_fit(found.hopeful, other.hopeful)
 }
@@ -255,7 +250,6 @@ proof fn larger_tracks(
   spec (seen, larger) = (evidence.all_sightings(samples), evidence.all_sightings(heavier))
   larger_sightings(samples, heavier)
   same_roster(seen, larger)
-  prove after.size == before.size
   prove every at, worker in before {
     worker.track.peak <= after[at].track.peak
       and worker.track.is_running == after[at].track.is_running
@@ -264,8 +258,6 @@ proof fn larger_tracks(
       and are_no_lower(after[at].track.warm_readings, worker.track.warm_readings)
   } by {
     spec who = evidence.roster(seen)[at]
-    prove who == (worker.track.pid, worker.track.started)
-    prove who == (after[at].track.pid, after[at].track.started)
     prove history.follows(worker.track, evidence.sightings(seen, who), warm_up)
     prove history.follows(after[at].track, evidence.sightings(larger, who), warm_up)
     larger_sightings_of(seen, larger, who)
@@ -324,14 +316,4 @@ proof fn same_heaviest(samples: [Sample], swapped: [Sample], fills_segments: Boo
   }
 
   claim heaviest(swapped, fills_segments) == heaviest(samples, fills_segments)
-
-  prove every sample in samples {
-    once_in(sample, fills_segments).total() <= heaviest(samples, fills_segments).total()
-  }
-
-  prove every sample in swapped {
-    once_in(sample, fills_segments).total() <= heaviest(swapped, fills_segments).total()
-  }
-
-  prove heaviest(swapped, fills_segments).total() == heaviest(samples, fills_segments).total()
 }

@@ -90,9 +90,6 @@ proof fn usage_tells(usage: Usage, family: [Holder], object: Text) {
   prove if usage.mappers.size > 1 { usage.mappers[0] != usage.mappers[1] }
   prove if usage.touchers.size > 1 { usage.touchers[0] != usage.touchers[1] }
   prove if usage.sole_worker() is some(worker) { is_sole_user(family, worker, object) }
-  prove every worker in 0..family.size {
-    if is_sole_user(family, worker, object) { usage.sole_worker() == worker }
-  }
 
   prove usage.is_hidden_by_swap() == is_hidden(family, object)
 
@@ -123,14 +120,6 @@ proof fn usages_tell(usages: Map<Text, Usage>, family: [Holder]) {
 
   prove every object, usage in usages { tells(usage, family, object) } by {
     usage_tells(usage, family, object)
-  }
-
-  prove every object: Text {
-    if is_dealt(usages, object) { is_in_hidden_set(family, object) }
-  }
-
-  prove every object: Text {
-    if is_in_hidden_set(family, object) { is_dealt(usages, object) }
   }
 }
 

@@ -85,8 +85,6 @@ proof fn names_differ(cut: Cut, other: Cut) {
 
   claim cut.name.has('\n')
   claim if cut.name == other.name { cut.worker == other.worker and cut.object == other.object }
-
-  distinct_ints_print_differently(cut.worker, other.worker)
 }
 
 proof fn one_more_cut(
@@ -113,7 +111,6 @@ proof fn one_more_cut(
     names_differ(done, cut)
   }
 
-  prove every member in before { not member.footprint.regions.has(name) }
   prove not takes_in_a_slice(family, cut.worker, cut.object)
   prove segment_view(family, cut.worker, cut.object) is some(view)
     and has_own_slice(after, cut.worker, cut.object, view, cut.name)
