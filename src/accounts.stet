@@ -27,8 +27,12 @@ type Users = Map<(Text, Size), Int>
 // The workers have to be in order of age, oldest first.
 pub fn divide(take family: List<Holder>) -> Accounts {
   spec separated = slices.separate(old family)
+
+  // It's just as division.stet says.
   claim is_division_of(result, separated, owners.of_segments(separated))
   claim covers_inherited(result, separated)
+
+  // It does none of the harms in fairness.stet.
   claim pays_each_page_once(result, separated)
   claim every at, charge in result.charges { charges_nothing_shared(charge, separated, at) }
   claim every at, charge in result.charges { charges_own_buffers(charge, separated, at) }

@@ -97,7 +97,6 @@ fn tracks_in(samples: [Sample], warm_up: Duration) -> List<Track> {
       }
 
       spec seen = evidence.all_sightings(samples[..index]) + sample.workers[..at]
-      spec before = tracks
       blank = Track { pid: member.pid, started: member.started }
       edit track = tracks.get_or_insert((member.pid, member.started), blank)
       spec was = track
@@ -170,7 +169,12 @@ pub fn Track.judged_readings(self) -> [Int] {
   if @can_be_judged() { @warm_readings } else { @readings }
 }
 
-pub fn Track.is_climbing(self) -> Bool { @can_be_judged() and trend.is_climbing(@warm_readings) }
+pub fn Track.is_climbing(self) -> Bool {
+  // A gap or an exit doesn't excuse it.
+  claim result == (@warm_readings.size >= 5 and trend.is_climbing(@warm_readings))
+
+  @can_be_judged() and trend.is_climbing(@warm_readings)
+}
 
 fn Track.standing(self) -> Standing {
   claim (result is :settled)

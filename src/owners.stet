@@ -65,7 +65,6 @@ pub fn of_segments(family: [Holder]) -> Map<Text, Size> {
   usages = usages_in(family)
   var owners = sole_workers(usages)
   proof usages_tell(usages, family)
-  spec sole = owners
   deal_out_swapped(usages, edit owners)
   spec all = owners
   prove every object: Text {

@@ -15,8 +15,13 @@ pub fn separate(take family: List<Holder>) -> List<Holder> {
 
   claim if has_plain_names(family) { total_lone(result) == total_lone(family) }
   claim if has_plain_names(family) { has_separated(result, family) }
+  claim if not has_slices(family) { identical(result, family) }
 
   cuts = find_cuts(family)
+  prove if cuts.size > 0 {
+    is_sliced(family, cuts[0].worker, cuts[0].object) and has_slices(family)
+  }
+
   spec whole = family
   var members = family
   for index, cut in cuts {
@@ -249,6 +254,12 @@ spec fn is_apart(family: [Holder], at: Int, object: Text) -> Bool {
 pub spec fn is_sliced(family: [Holder], at: Int, object: Text) -> Bool {
   is_apart(family, at, object)
     and any other in 0..family.size { other != at and is_apart(family, other, object) }
+}
+
+spec fn has_slices(family: [Holder]) -> Bool {
+  any at in 0..family.size {
+    any object: Text { is_sliced(family, at, object) }
+  }
 }
 
 spec fn takes_in_a_slice(family: [Holder], at: Int, object: Text) -> Bool {
