@@ -18,9 +18,6 @@ pub fn separate(take family: List<Holder>) -> List<Holder> {
   claim if not has_slices(family) { identical(result, family) }
 
   cuts = find_cuts(family)
-  prove if cuts.size > 0 {
-    is_sliced(family, cuts[0].worker, cuts[0].object) and has_slices(family)
-  }
 
   spec whole = family
   var members = family

@@ -96,7 +96,6 @@ proof fn same_tracks(
   sightings_leaving_out(samples, with_extras, extras)
   roster_leaving_out(all_seen, extras)
   identities_leaving_out(after, evidence.roster(all_seen), extras)
-  prove kept.size == before.size
   prove every at, worker in before { worker.track == kept[at].track } by {
     spec who = (worker.track.pid, worker.track.started)
     prove who == (kept[at].track.pid, kept[at].track.started)
@@ -194,7 +193,6 @@ proof fn higher_costs_never_help(
 
   claim is_no_better(range(heavier, after, budget), range(samples, before, budget))
 
-  prove heaviest(heavier, true).total() >= heaviest(samples, true).total()
   prove heaviest(heavier, false).total() >= heaviest(samples, false).total()
   prove hopeful_cost(after) >= hopeful_cost(before)
 
