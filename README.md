@@ -48,7 +48,7 @@ that's being swapped out, one that can't be inspected and a newborn:
     Room for 26 to 31 more workers, which makes 30 to 35 in all.
 
 This watches a real one, and reconsiders it. In place of `steady`, try `leaking`, `helpers`,
-`segment`, `buffers` or `churning`.
+`segment`, `buffers`, `sliced-buffers` or `churning`.
 
     python3 examples/family.py steady --seconds 15 &
     sleep 2
@@ -63,8 +63,9 @@ This watches a real one, and reconsiders it. In place of `steady`, try `leaking`
   too. But if every inspected worker maps it and no other worker has a segment of its own, it's paid
   for once, unless that worker is the only member that maps it. Where workers map separate slices
   of one segment, each slice counts as a segment.
-- **The family pays once** for the parent, for pages that a fork left shared, and for the files and
-  other segments that several members map. The forecast uses the sample where that came to most.
+- **The family pays once** for the parent, for pages that a fork left shared, in memory or in swap,
+  and for the files and other segments that several members map. The forecast uses the sample where
+  that came to most.
 - **A worker is settled** if it has five readings from after its warm-up, isn't climbing, and has
   had no gap. Only settled workers are averaged. The rest are charged as if they had grown.
 - **The hopeful end** takes the settled workers' average peak. **The cautious end** takes the
@@ -93,36 +94,68 @@ settle every family:
 - Swap hides who had touched a page. If several workers map a segment that's in swap, and none has a
   page of it in memory, it's taken for a worker's if another segment of the same size is a worker's
   or is hidden in the same way. Otherwise it's paid for once.
+- Nor does /proc say which swapped pages are shared. Those that a fork left shared are paid for
+  once, and the members pay their shares too. If no one member maps all the shared pages that are in
+  swap, as when pairs of workers each share their own, some can still drop out of the forecast.
 
 ## How it's checked
-Proved, from each worker's peak, standing and readings:
+The proofs are in two stretches: from the mappings to what each member is charged, and from a
+recording to the range. They're about calls that return, so they don't rule out a panic.
+
+**Proved of how pages are divided,** taking the kernel's counts as given:
+- A process pays for its private anonymous pages, its share of anonymous swap, and every page that
+  it alone has written in a copy of a file. No resident page that the kernel calls shared is in that
+  part. Adding up its mappings, and then a worker's helpers, loses no page and counts none twice.
+- Each file, segment and slice is paid for in full, and just once if all the family's users of each
+  map it from the same place. "In full" is the members' shares added up, or all that one of them
+  sees if that's more, and the most swap that one of them reports.
+- A member pays nothing for a file that another maps from the same place, beyond its written copies,
+  or for such a segment if two workers have touched it.
+- What a fork left shared is paid for once: the members' shares, or all that one of them has if
+  that's more. So is the most of it that one member could have in swap.
+- A segment is a worker's own just as "The method" says, or if it's one of a set that swap hides.
+  The worker then pays for all of it. Which worker gets a hidden one is only tested, though it's
+  one that maps it.
+- A worker pays for all that it sees in its slice of a segment, supposing that no name in /proc has
+  a line break. That the parent's wider view gives up just as much is proved for one slice, and only
+  tested for a family.
+
+**Proved of the forecast that main calls,** from the samples:
+- Each worker is listed once. Its peak, its readings, whether it has had a gap and whether it still
+  runs are just what the samples say. A newborn's reading, or one that missed live memory, is never
+  taken for a warm one.
 - The workers promised at the cautious end fit in the budget beside what any sample paid once, even
-  if they and all the running ones grow as large as the largest seen. Those at the hopeful end fit
-  if each adds the settled average. Each end is as many as its arithmetic allows, and the cautious
-  one is never the higher.
-- One more worker that isn't settled, such as a newborn or a gap, improves neither end, given
-  the same figures for the rest. Its effect on whose a segment is isn't covered.
-- A reading from a newborn, or one that missed live memory, isn't taken for a warm one. A worker
-  marked as having had a gap is never settled.
+  if they and all the running ones grow as large as any reading. Those at the hopeful end fit if
+  each adds the average peak of the settled workers, which have five warm readings and no gap. Each
+  end is as many as its arithmetic allows, and the cautious one is never the higher.
+- Adding any number of newborns and gaps to a recording raises neither end, and gets no number where
+  there was none. That's if the others' readings stay the same and no sample pays less once. What a
+  newborn or a gap does to those, such as changing whose a segment is, isn't covered.
+- Moving private memory into swap changes nothing in the answer. If two recordings of the same
+  workers both get a range, and one is nowhere lighter than the other, neither of its ends is
+  higher. That swapping shared pages out makes no sample lighter is only tested.
 - There's a number just when nobody is found climbing, a worker is settled and the parent has five
   warm readings. Memory that comes and goes is never found climbing, even a newborn's. Other memory
-  that hasn't fallen since its middle reading is found climbing just if it has grown since then by
-  more than 0.2% and 64 KiB.
+  that has five warm readings, and hasn't fallen since the middle one, is found climbing just if it
+  has grown since then by more than 0.2% and 64 KiB.
 
-Also proved:
-- Of one mapping, the part that's surely a process's own has no resident page that the kernel calls
-  shared, and has all of the process's share of anonymous swap.
+**Also proved:**
 - The two readings that are picked as evidence of climbing make the largest rise, and of equal
   rises the one that ends first. Printing them is only tested.
 - Saved samples decode to just what was encoded.
 
-Only tested:
-- Reading /proc, finding the family, and noticing gaps: on made-up files, and on real families,
-  one with workers that exit mid-read. Swap, huge pages and denied or hidden workers are tested
-  only on made-up files.
-- Adding mappings up across the family so that each page is paid for once, against a page-by-page
-  model and on real families.
-- Telling a worker's segments from the family's, on drawn families with swap, newborns and gaps,
-  and on real ones.
-- Gathering each worker's readings from the samples, and telling a leak from noise or a sawtooth.
-- The printed report, the schedule, signals and saving.
+**Only tested:**
+- Reading /proc, finding the family, noticing gaps, and putting the charges into a sample: on
+  made-up files, and on real families, one with workers that exit mid-read. Swap, huge pages and
+  denied or hidden workers are tested only on made-up files.
+- That the kernel's counts mean what the proofs take them to, against a page-by-page model and on
+  real families. The same goes for how much of a heap a worker keeps among its helpers.
+- That swapping pages out raises neither end, from /proc to the range. It's tried on drawn families
+  with strangers, a newborn or a gap, where one member uses all the shared swap, no segment changes
+  hands and no worker has helpers.
+- What newborns and gaps do to whose a segment is, on drawn families.
+- Telling a leak from noise or a sawtooth.
+- The schedule, signals, saving and the printed report, whose arithmetic is redone from its text.
+
+**Checked at run time:** a figure in /proc or in a saved file that's out of range is refused, and an
+overflow stops the program. Neither is ever wrapped into an answer.

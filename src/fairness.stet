@@ -1,8 +1,8 @@
 // What must never happen when a family's memory is divided. Each slice counts as a segment here.
 part of accounts
 
-// No page of a member's own, of a file or of a segment goes unpaid. None is paid for twice either,
-// if each object's users all map it from the same place.
+// The members' own pages and each object's whole cost are paid for. Nothing is paid for twice
+// either, if each object's users all map it from the same place.
 spec fn pays_each_page_once(accounts: Accounts, members: [Holder]) -> Bool {
   objects = objects_in(members)
   paid = accounts.charges.sum(charge => charge.private) + accounts.files + accounts.segments
