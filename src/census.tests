@@ -10,7 +10,7 @@ const family: List<Fake> = [
   Fake { pid: 103, inherited: 8000 },
   Fake { pid: 201, parent: 103, name: "helper", private: 40 },
   Fake { pid: 202, parent: 201, name: "helper", private: 2 },
-  Fake { pid: 300, parent: 1, name: "stranger" },
+  Fake { pid: 300, parent: 1, name: "stranger", stack: 9000 },
 ]
 
 with Fs, Disk, FileInfo, FileControl = disk_with(family), Process = unix.FakeProcess.new()
@@ -80,6 +80,19 @@ test "a worker pays for just the heap that it keeps with its helpers, even besid
   for fake in family { put(Fake { ..fake, inherited: 0 }, heap_map(heap, fake.pid)) }
   expect costs()[..3] == [(101, 1000, true), (102, 1300, true), (103, 1642, true)]
   expect sample().shared == Shared { inherited_kib: 8400 }
+}
+
+// The parent is a fork of 50, and so is 51. Neither is in the family.
+const relatives: List<Fake> = [Fake { pid: 50, parent: 1 }, Fake { pid: 51, parent: 50 }]
+
+test "a worker pays for the heap that it keeps with its helpers, though the parent is a fork" {
+  heap: List<Run> = [
+    Run { size: 84_000, users: [50, 51, 100, 101, 102, 103, 201, 202] },
+    Run { size: 600, users: [103, 201, 202] },
+  ]
+  for fake in family + relatives { put(Fake { ..fake, inherited: 0 }, heap_map(heap, fake.pid)) }
+  expect costs() == [(101, 1000, true), (102, 1300, true), (103, 1642, true)]
+  expect sample().shared == Shared { inherited_kib: 84_000 }
 }
 
 test "a worker that can't be inspected is a gap, and takes nothing from the shared total" {
