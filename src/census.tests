@@ -95,6 +95,21 @@ test "a worker pays for the heap that it keeps with its helpers, though the pare
   expect sample().shared == Shared { inherited_kib: 84_000 }
 }
 
+// Each page is 840 KiB, which divides evenly among up to eight processes.
+test "a worker pays for all that only it and its helpers use, whoever shares the rest" (
+  pages: [[Bool; 8]],
+) {
+  pids = [103, 201, 202, 100, 101, 102, 50, 51]
+  heap = pages.map(is_user => Run {
+    size: 840,
+    users: List.filled_by(8, at => at).filter(at => is_user[at]).map(at => pids[at]),
+  }) + [Run { size: each(0, 840_000), users: pids }]
+
+  for fake in family + relatives { put(Fake { ..fake, inherited: 0 }, heap_map(heap, fake.pid)) }
+  theirs = pages.count(is_user => is_user[..3].has(true) and not is_user[3..].has(true))
+  expect costs()[2].1 >= 1042 + 840 * theirs
+}
+
 test "a worker that can't be inspected is a gap, and takes nothing from the shared total" {
   Fs.denied = ["/proc/102/smaps"]
   expect costs() == [(101, 1000, true), (102, 0, false), (103, 1042, true)]
