@@ -60,8 +60,9 @@
   in order or in reverse.
 - Whose a segment is gets decided anew in each sample. One that changes hands during a watch can be
   in both a worker's peak and what's paid once.
-- A worker with forked helpers is charged the most that they could be sharing among themselves,
-  supposing that no process outside the family shares their anonymous pages.
+- A worker with forked helpers is charged the most that they could be sharing among themselves.
+  That allows for forks of the same program outside the family, unless /proc hides them or they
+  can't be inspected. If those share less than they could, the worker is charged too much.
 - Segments are known by name: /dev/shm, /dev/hugepages, System V, memfd and shared anonymous maps.
   A file on another tmpfs counts as a file, and gets no room to fill.
 - The census never counts itself.

@@ -21,14 +21,18 @@ type Survey { stat: Stat, age: Duration, footprint: Footprint, gaps: List<Gap> }
 // looks private.
 pub fn take_sample(parent: Stat, at: Duration) -> Sample? {
   named_children = procfs.children(parent.pid)
-  children = children_by_parent(procfs.all_processes())
+  processes = procfs.all_processes()
+  children = children_by_parent(processes)
   listed: [Stat] = children.get(parent.pid) else []
   workers = listed.sorted_by(worker => (worker.started, worker.pid))
   hidden = hidden_children(parent.pid, named_children, workers)
   helpers = workers.map(worker => descendants(worker.pid, children))
   family_size = Size(1 + workers.size + hidden.size + helpers.sum(group => group.size))
-  var surveys =
-    List.filled_by(workers.size, index => survey(workers[index], helpers[index], family_size))
+  outsiders = outsiders_by_image(processes, [parent] + workers + helpers.join([]))
+  var surveys = List.filled_by(workers.size, index => {
+    relatives = outsiders.get(workers[index].image) else 0
+    survey(workers[index], helpers[index], Size(family_size + relatives))
+  })
 
   // The parent comes last, so that if it's still there, it was there for the whole sample.
   surveys.push(survey(parent, [], family_size))
@@ -84,6 +88,18 @@ fn descendants(worker: Pid, children: Map<Int, List<Stat>>) -> List<Stat> {
   found
 }
 
+// A fork keeps its image. So an outsider with a worker's image may share its anonymous pages, as
+// the process that forked the parent does.
+fn outsiders_by_image(processes: [Stat], family: [Stat]) -> Map<Text, Int> {
+  pids = Set.of(family.map(member => member.pid))
+  var counts = Map<Text, Int>()
+  for listed in processes {
+    if not pids.has(listed.pid) { counts.increment(listed.image) }
+  }
+
+  counts
+}
+
 // A child that the parent named both before and after the processes were listed was alive all that
 // time. So if it wasn't listed, /proc is hiding it.
 fn hidden_children(parent: Pid, named_before: [Pid], listed: [Stat]) -> List<Member> {
@@ -126,7 +142,7 @@ fn is_unknown(worker: Member) -> Bool {
   worker.started == 0 and worker.gaps.has(Gap { pid: worker.pid, reason: :hidden })
 }
 
-fn survey(leader: Stat, helpers: [Stat], family_size: Size) -> Survey {
+fn survey(leader: Stat, helpers: [Stat], most_users: Size) -> Survey {
   // The age is taken first, so that a slow read can't make a newborn pass for warm.
   age = leader.age(since_boot: Duration.from_ms(Process.read_clock(:since_boot) / 1_000_000))
   var gaps = List<Gap>(), helper_footprints = List<Footprint>()
@@ -138,7 +154,7 @@ fn survey(leader: Stat, helpers: [Stat], family_size: Size) -> Survey {
   whole = if helpers.is_empty() {
     own
   } else {
-    footprint.with_helpers(own, helper_footprints, family_size)
+    footprint.with_helpers(own, helper_footprints, most_users)
   }
 
   Survey { stat: leader, age, footprint: whole, gaps }

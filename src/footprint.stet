@@ -135,10 +135,10 @@ fn Footprint.add(edit self, mapping: Mapping) {
   region.swapped += mapping.swap - mapping.swap_share
 }
 
-// Returns the footprint of a worker together with the helpers that it has started. `family_size`
-// counts every process in the family, including these and the parent.
-pub fn with_helpers(take worker: Footprint, helpers: [Footprint], family_size: Size) -> Footprint {
-  require family_size > helpers.size + 1
+// Returns the footprint of a worker together with the helpers that it has started. `most_users`
+// counts every process that could share their anonymous pages, including these and the parent.
+pub fn with_helpers(take worker: Footprint, helpers: [Footprint], most_users: Size) -> Footprint {
+  require most_users > helpers.size + 1
 
   // No page is lost or counted twice, and the worker pays for all that's a helper's own.
   claim tally.fair_share(result)
@@ -150,7 +150,7 @@ pub fn with_helpers(take worker: Footprint, helpers: [Footprint], family_size: S
     tally.sums_up(result.regions.get(object), tally.views_of([worker] + helpers, object))
   }
 
-  kept = kept_among_themselves(worker, helpers, family_size)
+  kept = kept_among_themselves(worker, helpers, most_users)
   spec leader = worker
   var whole = worker
   for at, helper in helpers {
@@ -195,20 +195,20 @@ fn merge_regions(edit regions: Map<Text, Region>, others: Map<Text, Region>) {
 
 // A worker that forks makes its whole heap look shared, though each new worker will need such a
 // heap. /proc doesn't say who shares a page, so this returns the most that only the worker and its
-// helpers could be sharing. It's exact if the rest is shared by the whole family.
-fn kept_among_themselves(worker: Footprint, helpers: [Footprint], family_size: Size) -> Int {
-  require family_size > helpers.size + 1
+// helpers could be sharing. It's exact if each of the other pages has `most_users` users.
+fn kept_among_themselves(worker: Footprint, helpers: [Footprint], most_users: Size) -> Int {
+  require most_users > helpers.size + 1
 
   // Some helper uses each such page, and has as large a share of it as the worker has.
   helpers_share = helpers.sum(helper => helper.inherited_share)
   by_helpers = helpers_share + min(worker.inherited_share, helpers_share)
 
-  // No page has more than `family_size` users, so none lowers `excess`. A page that they keep among
+  // No page has more than `most_users` users, so none lowers `excess`. A page that they keep among
   // themselves raises it by at least the number of the other processes.
   share = worker.inherited_share + helpers_share
   seen = worker.inherited_seen + helpers.sum(helper => helper.inherited_seen)
-  excess = max(share * family_size - seen, 0)
-  min(by_helpers, excess.ceil_div(family_size - helpers.size - 1))
+  excess = max(share * most_users - seen, 0)
+  min(by_helpers, excess.ceil_div(most_users - helpers.size - 1))
 }
 
 // Returns a view of the same place, with nothing in it.

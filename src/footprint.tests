@@ -50,20 +50,20 @@ test "huge pages count, though they aren't in the resident size" {
 
 test "a worker can't hide its heap by forking a helper" {
   half = of_process([Mapping { private: 10, shared: 1000, share: 500 }], page_tables: 0)
-  expect with_helpers(half, [half], family_size: 3) == Footprint { resident: 2020, own: 1020 }
+  expect with_helpers(half, [half], most_users: 3) == Footprint { resident: 2020, own: 1020 }
 }
 
 test "a helper that shares nothing adds only its own memory" {
   worker = of_process([Mapping { private: 10, shared: 1000, share: 250 }], page_tables: 0)
   helper = of_process([Mapping { private: 30 }], page_tables: 0)
-  expect with_helpers(worker, [helper], family_size: 5)
+  expect with_helpers(worker, [helper], most_users: 5)
     == Footprint { ..worker, resident: 1040, own: 40 }
 }
 
 test "a worker and its helper aren't charged for what the whole family inherited" {
   // They keep 100 KiB between them, and all nine processes share 9,000.
   view = of_process([Mapping { shared: 9100, share: 1050 }], page_tables: 0)
-  expect with_helpers(view, [view], family_size: 9)
+  expect with_helpers(view, [view], most_users: 9)
     == Footprint { resident: 18_200, own: 100, inherited_share: 2000, inherited_seen: 9000 }
 }
 
@@ -82,5 +82,5 @@ test "a worker pays at least for the pages that only it and its helpers use" (pa
   })
 
   theirs = pages.count(users => users[..3].has(true) and not users[3..].has(true))
-  expect with_helpers(views[0], views[1..], family_size: 5).own >= 60 * theirs
+  expect with_helpers(views[0], views[1..], most_users: 5).own >= 60 * theirs
 }
