@@ -71,6 +71,17 @@ test "a file that the family maps is paid once, and not as a segment" {
   expect sample().shared == Shared { inherited_kib: 8000, files_kib: 600 }
 }
 
+test "a file is paid once, though each worker maps it by a link of its own" {
+  pages = filled_by([101, 102, 103], mappers: [101, 102, 103])
+  for fake in family {
+    path = "/srv/{fake.pid}/model"
+    put(fake, segment_maps([pages], fake.pid).replace("00:01 0    /dev/zero", "fe:00 7    {path}"))
+  }
+
+  expect costs() == [(101, 1000, true), (102, 1300, true), (103, 1042, true)]
+  expect sample().shared == Shared { inherited_kib: 8000, files_kib: 600 }
+}
+
 test "a worker pays for just the heap that it keeps with its helpers, even beside a hidden one" {
   Fs.files["/proc/100/task/100/children"] = copy "101 102 103 104 ".bytes
   heap: List<Run> = [
