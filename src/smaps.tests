@@ -62,6 +62,36 @@ test "a mapping's name says what's behind it" {
   expect backing("rw-s 00000000 00:01 12  [anon_shmem:cache]") == :segment
 }
 
+// Each of these numbers its inodes for itself, though two of them show the same device.
+table Store  | device: Str | prefix: Str {
+  disk       | "fe:00"     | "/srv/"
+  other_disk | "103:02"    | "/srv/"
+  shm        | "00:1a"     | "/dev/shm/"
+  memfd      | "00:01"     | "/memfd:"
+  system_v   | "00:01"     | "/SYSV"
+}
+
+fn object_at(device: Str, inode: Int, name: Str, permissions: Str = "rw-s") -> Text {
+  parse("7f00-7f20 {permissions} 00000000 {device} {inode}   {name}\n{counters}")[0].object
+}
+
+test "two mappings are of one object just if they're of one inode, whatever it's called" {
+  (one, other) = (each(Store.all), each(Store.all))
+  (inode, name) = (each(1, 11), each("a", "b", "a (deleted)"))
+  first = object_at(one.device, 1, "{one.prefix}a")
+  second = object_at(other.device, inode, "{other.prefix}{name}", each("rw-s", "r--p"))
+  expect (first == second) == (one == other and inode == 1)
+}
+
+test "a shared anonymous map is the same object in a process that has named it" {
+  expect object_at("00:01", 1, "[anon_shmem:cache]") == object_at("00:01", 1, "/dev/zero (deleted)")
+}
+
+test "files in two btrfs snapshots are two objects, though their numbers are the same" {
+  expect object_at("00:21", 257, "/snapshots/1/model")
+    != object_at("00:21", 257, "/snapshots/2/model")
+}
+
 test "a file's name may be any bytes" {
   expect parse(concat(["7f00-7f20 r--p 0 fe:00 1 /a", [0xff], ": 5 kB\n", counters])).size == 1
 }
