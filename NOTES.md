@@ -65,6 +65,9 @@
   can't be inspected. If those share less than they could, the worker is charged too much.
 - Segments are known by name: /dev/shm, /dev/hugepages, System V, memfd and shared anonymous maps.
   A file on another tmpfs counts as a file, and gets no room to fill.
+- A file or a segment is one object under all of its names. The exception is a file whose device
+  isn't a disk, as on btrfs or overlayfs, where two files can have one number. Each of its paths is
+  paid for.
 - The census never counts itself.
 - A watch takes at least five samples, even if that outlasts `--for`. A late sample puts off the
   next one.

@@ -87,10 +87,21 @@ fn parse_header(line: [u8]) -> Mapping {
   backing = backing_of(name, is_shared)
   if backing is :anonymous { return Mapping {} }
 
-  // A System V segment's inode is its id, which a memfd's may equal, so the name is needed too.
-  object = concat([device, " ", inode, " ", name]).utf8_lossy()
+  object = concat([device, " ", inode, " ", numbering_of(device, name)]).utf8_lossy()
   Mapping { backing, object, offset: parse_offset(offset), is_shared }
 }
+
+// Links and mounts give one object several names, so this returns only as much of a name as it
+// takes to tell apart objects with the same device and inode.
+fn numbering_of(device: [u8], name: [u8]) -> [u8] {
+  // A System V segment's inode is its id, which a memfd's may equal.
+  if name.starts_with("/SYSV") { return "/SYSV".bytes }
+
+  // A device that isn't a disk may stand for several trees, as it does for btrfs's snapshots.
+  if device.starts_with("00:") and not is_segment_name(name) { name } else { [] }
+}
+
+fn is_segment_name(name: [u8]) -> Bool { segment_prefixes.any(prefix => name.starts_with(prefix)) }
 
 // Reads a count of bytes in hex, and returns it in KiB. A device's may be too large for an Int, so
 // the last two digits, which are zeros in a whole number of pages, are left off.
@@ -103,7 +114,7 @@ fn parse_offset(digits: [u8]) -> Size {
 // Kernel objects such as "anon_inode:[io_uring]" have one inode for all of their users, though
 // each has pages of its own. So only a path counts as a file.
 fn backing_of(name: [u8], is_shared: Bool) -> Backing {
-  if is_shared and segment_prefixes.any(prefix => name.starts_with(prefix)) { return :segment }
+  if is_shared and is_segment_name(name) { return :segment }
   if name.starts_with("/") { :file } else { :anonymous }
 }
 
