@@ -336,3 +336,20 @@ test "a slice is paid for once if the parent maps the slices one by one, in eith
   ])
   expect segment_costs() == ([600, 600, 600], 0)
 }
+
+test "a ring buffer that a worker maps twice is paid for once" {
+  ring = filled_by([101, 101], mappers: [101])
+  map_segments([Segment { ..ring, windows: [Window { pid: 101, from: 0, until: 1 }] }])
+  expect segment_costs() == ([600, 0, 0], 0)
+}
+
+test "a worker pays for both halves of its buffer in swap, though its helper maps one of them" {
+  map_segments([
+    Segment {
+      mappers: [],
+      runs: [103, 201].map(pid => Run { size: 600, users: [pid], is_swapped: true }),
+      windows: [Window { pid: 103, from: 0, until: 1 }, Window { pid: 201, from: 1, until: 2 }],
+    },
+  ])
+  expect segment_costs() == ([0, 0, 1200], 0)
+}
