@@ -353,3 +353,30 @@ test "a worker pays for both halves of its buffer in swap, though its helper map
   ])
   expect segment_costs() == ([0, 0, 1200], 0)
 }
+
+// Which part of a buffer of two runs a map shows.
+table Reach | from: Size | until: Size {
+  front     | 0          | 1
+  back      | 1          | 2
+  whole     | 0          | 2
+}
+
+test "a buffer costs its size, however its worker and helper map it" (
+  maps: [(Bool, Reach); 4],
+  is_swapped: [Bool; 2],
+) {
+  windows = maps.map(((is_helpers, reach)) => Window {
+    pid: if is_helpers { 201 } else { 103 },
+    from: reach.from,
+    until: reach.until,
+  })
+
+  runs = List.filled_by(2, at => Run {
+    size: 600,
+    users: windows.filter(window => window.from <= at < window.until).map(window => window.pid),
+    is_swapped: is_swapped[at],
+  })
+
+  map_segments([Segment { mappers: [], runs, windows }])
+  expect segment_costs() == ([0, 0, 600 * runs.count(run => not run.users.is_empty())], 0)
+}
