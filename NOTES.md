@@ -58,6 +58,8 @@
   pay their proportional shares of what's in memory, and each pays for all the swap in its slice.
 - A process's mappings of one object are taken for one stretch of it. That's exact if they adjoin
   in order or in reverse.
+- A member's maps of the same place in an object count once, and so does one that lies inside
+  another. Two that only partly overlap are added up.
 - Whose a segment is gets decided anew in each sample. One that changes hands during a watch can be
   in both a worker's peak and what's paid once.
 - A worker with forked helpers is charged the most that they could be sharing among themselves.

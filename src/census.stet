@@ -151,12 +151,13 @@ fn survey(leader: Stat, helpers: [Stat], most_users: Size) -> Survey {
     if measure(helper, edit gaps) is some(measured) { helper_footprints.push(measured) }
   }
 
-  whole = if helpers.is_empty() {
+  var whole = if helpers.is_empty() {
     own
   } else {
     footprint.with_helpers(own, helper_footprints, most_users)
   }
 
+  whole.count_each_place_once()
   Survey { stat: leader, age, footprint: whole, gaps }
 }
 

@@ -5,6 +5,7 @@ part proofs/footprint
 import ./smaps { Backing, Mapping }
 import ./tally
 import ./units { Kib, Total }
+import ./windows { Window }
 
 // A process's view of one file or segment.
 pub data Region {
@@ -12,10 +13,11 @@ pub data Region {
   offset: Size,      // Where its first mapping of the object starts.
   below: Total = 0,  // How far below that it reaches, by mappings that adjoin one another.
   size: Total = 0,
-  lone: Total = 0,     // The object's pages that nobody else has touched so far.
-  share: Total = 0,    // Its proportional share of the pages that others use too.
-  seen: Total = 0,     // Those same pages, counted in full.
+  lone: Total = 0,  // The object's pages that nobody else has touched so far.
+  share: Total = 0,  // Its proportional share of the pages that others use too.
+  seen: Total = 0,  // Those same pages, counted in full.
   swapped: Total = 0,  // The object's pages in swap, which each of its users reports in full.
+  windows: List<Window> = [],  // The same, for each of its mappings.
 }
 
 // Returns where the process's view of the object starts.
@@ -133,6 +135,30 @@ fn Footprint.add(edit self, mapping: Mapping) {
   region.share += mapping.share
   region.seen += seen
   region.swapped += mapping.swap - mapping.swap_share
+  region.windows.push(Window {
+    offset: mapping.offset,
+    size: mapping.size,
+    lone: lone_part(mapping),
+    share: mapping.share,
+    seen,
+    swapped: mapping.swap - mapping.swap_share,
+  })
+}
+
+// Until now, a process's maps of an object have been taken for different pages, and a helper's for
+// the same ones. This goes by where they are.
+pub fn Footprint.count_each_place_once(edit self) {
+  claim tally.fair_share(self) == tally.fair_share(old self) and @own == old @own
+
+  for _, edit region in @regions {
+    places = windows.by_place(region.windows)
+    region.size = windows.count_once(places, window => window.size)
+    region.seen = windows.count_once(places, window => window.seen)
+    region.swapped = windows.count_once(places, window => window.swapped)
+
+    // A large family has a great many windows on libraries, which nothing needs again.
+    region.windows = if region.backing is :file { [] } else { places }
+  }
 }
 
 // Returns the footprint of a worker together with the helpers that it has started. `most_users`
@@ -189,7 +215,9 @@ fn merge_regions(edit regions: Map<Text, Region>, others: Map<Text, Region>) {
 
   for object, region in others {
     blank = region.blank()
-    regions.get_or_insert(object, blank).merge(region)
+    edit merged = regions.get_or_insert(object, blank)
+    merged.merge(region)
+    merged.windows.extend(region.windows)
   }
 }
 

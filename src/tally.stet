@@ -41,7 +41,7 @@ pub spec fn sums_up(region: Region?, views: [Region]) -> Bool {
 
 // It's the earlier region, if there was one, with one more view added.
 pub spec fn is_merge_of(merged: Region, earlier: Region?, view: Region) -> Bool {
-  was = earlier else return merged == view
+  was = earlier else Region { backing: view.backing, offset: view.offset }
   merged.lone == was.lone + view.lone
     and merged.share == was.share + view.share
     and merged.seen == max(was.seen, view.seen)

@@ -1,0 +1,45 @@
+// A member may map one file or segment several times, and some of those maps may show the same
+// pages. Every amount is in KiB.
+import ./units { Total }
+
+// One mapped stretch of an object. Its amounts are those of a footprint's Region.
+pub data Window { offset: Size, size: Size, lone: Total, share: Total, seen: Total, swapped: Total }
+
+pub fn Window.end(self) -> Int { @offset + @size }
+
+// Returns one window for each place, in order, with a wider one before those that lie inside it.
+pub fn by_place(all: [Window]) -> List<Window> {
+  var places = List<Window>()
+  for window in all.sorted_by(window => (window.offset, -window.size)) {
+    if places.last() is some(last) and (last.offset, last.size) == (window.offset, window.size) {
+      places[places.size - 1].merge(window)
+    } else {
+      places.push(window)
+    }
+  }
+
+  places
+}
+
+fn Window.merge(edit self, other: Window) {
+  @lone += other.lone
+  @share += other.share
+  @seen = max(@seen, other.seen)
+  @swapped = max(@swapped, other.swapped)
+}
+
+// Adds up an amount that each window reports in full. Those that lie inside another show its pages
+// again. The windows have to be as `by_place` returns them.
+pub fn count_once(places: [Window], amount: fn(Window) -> Total) -> Total {
+  var total: Total = 0, outer: Total = 0, inner: Total = 0, end = 0
+  for window in places {
+    if window.end() <= end {
+      inner += amount(window)
+    } else {
+      total += max(outer, inner)
+      (outer, inner, end) = (amount(window), 0, window.end())
+    }
+  }
+
+  total + max(outer, inner)
+}
