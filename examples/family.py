@@ -21,6 +21,7 @@ KINDS = {
     "buffers": "each worker has a full 32 MiB segment that only it and the parent map",
     "early-buffers": "the parent makes all those buffers first, so every worker maps them all",
     "sliced-buffers": "the buffers are slices of one segment, which the parent maps one by one",
+    "headed-buffers": "the same, and every worker also maps one more slice as a common header",
     "buffers-and-table": "beside its buffer, every worker reads one 64 MiB segment",
 }
 
@@ -63,11 +64,13 @@ def main():
     deadline = time.monotonic() + options.seconds
     has_buffers = "buffers" in options.kind
     inherited = filled((150 if has_buffers else 200) * MIB)
+    table = filled(64 * MIB, mmap.MAP_SHARED) if options.kind == "buffers-and-table" else None
     if options.kind == "sliced-buffers":
         buffers = slices(options.workers, 32 * MIB)
+    elif options.kind == "headed-buffers":
+        table, *buffers = slices(options.workers + 1, 32 * MIB)
     else:
         buffers = [filled(32 * MIB, mmap.MAP_SHARED) for _ in range(options.workers) if has_buffers]
-    table = filled(64 * MIB, mmap.MAP_SHARED) if options.kind == "buffers-and-table" else None
     segment = mmap.mmap(-1, 100 * MIB) if options.kind == "segment" else None
     ready_reader, ready_writer = os.pipe()
     # Nothing is written to this pipe. Reading it ends when the parent does.

@@ -380,3 +380,33 @@ test "a buffer costs its size, however its worker and helper map it" (
   map_segments([Segment { mappers: [], runs, windows }])
   expect segment_costs() == ([0, 0, 600 * runs.count(run => not run.users.is_empty())], 0)
 }
+
+test "a worker pays for its slice of a segment, though they all map its header too" {
+  var windows = List<Window>()
+  for at in 0..3 {
+    windows.push(Window { pid: 101 + at, from: 0, until: 1 })
+    windows.push(Window { pid: 101 + at, from: at + 1, until: at + 2 })
+  }
+
+  header = Run { size: 60, users: [100, 101, 102, 103] }
+  slices = [101, 102, 103].map(worker => Run { size: 600, users: [100, worker] })
+  map_segments([Segment { mappers: [100], runs: [header] + slices, windows }])
+  expect segment_costs() == ([600, 600, 600], 60)
+}
+
+test "a worker pays for its slice, though it shares a page with the next one" {
+  edge = Run { size: 4 }
+  map_segments([
+    Segment {
+      mappers: [100],
+      runs: [101, 102, 103].flat_map(worker => [Run { size: 600, users: [100, worker] }, edge]),
+      windows: List.filled_by(3, at => Window {
+        pid: 101 + at,
+        from: max(2 * at - 1, 0),
+        until: 2 * at + 2,
+      }),
+    },
+  ])
+  expect segment_costs().0 == [600, 600, 600]
+  expect sample().shared.segments_kib == 0
+}

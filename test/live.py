@@ -60,7 +60,13 @@ assert row(report, "shared memory segments") == [50 * MIB, 50 * MIB]
 assert row(report, "room for those segments to fill") == [50 * MIB, 0]
 
 # A worker adds 10 MiB and its whole 32 MiB buffer, though the parent uses that too.
-kinds = [("buffers", 0), ("early-buffers", 0), ("sliced-buffers", 0), ("buffers-and-table", 64 * MIB)]
+kinds = [
+    ("buffers", 0),
+    ("early-buffers", 0),
+    ("sliced-buffers", 0),
+    ("headed-buffers", 32 * MIB),
+    ("buffers-and-table", 64 * MIB),
+]
 for kind, once in kinds:
     report = census(kind, workers=6)
     assert 42 * MIB <= row(report, "What each worker adds")[1] <= 46 * MIB
