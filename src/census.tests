@@ -410,3 +410,43 @@ test "a worker pays for its slice, though it shares a page with the next one" {
   expect segment_costs().0 == [600, 600, 600]
   expect sample().shared.segments_kib == 0
 }
+
+// Who maps one run of a segment by itself, and uses it. What's common has a size of its own, since
+// nothing else tells it from a buffer once it's in swap.
+table Tenant  | size: Int {
+  first       | 600
+  second      | 600
+  third       | 600
+  helper      | 600
+  all_workers | 60
+}
+
+data Plot { tenant: Tenant, is_used_by_parent: Bool, is_swapped: Bool }
+
+fn Tenant.pids(self) -> List<Int> {
+  if self is :all_workers { [101, 102, 103] } else { [[101, 102, 103, 201][Int(self)]] }
+}
+
+test "each worker pays for the parts of a segment that it alone maps, and the family for the rest" (
+  drawn: [Plot; 5],
+  is_listed_in_reverse: Bool,
+  has_newborn: Bool,
+) {
+  // It takes two workers' slices to show that a segment is sliced.
+  plots = drawn + [Tenant.first, :second].map(tenant => Plot { ..drawn[0], tenant })
+  var segment = Segment { mappers: [100, 104], runs: [] }
+  for at, plot in plots {
+    users = if plot.is_used_by_parent { plot.tenant.pids() + [100] } else { plot.tenant.pids() }
+    segment.runs.push(Run { size: plot.tenant.size, users, is_swapped: plot.is_swapped })
+    for pid in plot.tenant.pids() {
+      segment.windows.push(Window { pid, from: at, until: at + 1 })
+    }
+  }
+
+  if is_listed_in_reverse { segment.windows.reverse() }
+  map_segments([segment], if has_newborn { [Fake { pid: 104, started: 50 }] } else { [] })
+  [first, second, third, helper, common] = Tenant.all.map(
+    tenant => tenant.size * plots.count(plot => plot.tenant == tenant)
+  ) else panic("there are five")
+  expect segment_costs() == ([first, second, third + helper], common)
+}
