@@ -54,12 +54,13 @@
   apart from the share that processes outside the family pay. A worker's segment is charged whole,
   even if they use it too. A library that several map is charged in full, once.
 - /proc doesn't say where in a sliced segment the pages are that only the parent has touched. The
-  workers' slices are charged as many of them as they have room for. Workers whose slices overlap
-  pay their proportional shares of what's in memory, and each pays for all the swap in its slice.
-- A process's mappings of one object are taken for one stretch of it. That's exact if they adjoin
-  in order or in reverse.
+  workers' slices are charged as many of them as they have room for. Likewise, of a map that partly
+  overlaps another worker's, the slice gets as many pages as fit in the part that doesn't. Workers
+  pay their proportional shares of the overlap, and each pays for all the swap in it.
+- Another worker's wider map doesn't stop a slice from being one, if it has touched no page, or
+  fewer than the slice holds.
 - A member's maps of the same place in an object count once, and so does one that lies inside
-  another. Two that only partly overlap are added up.
+  another, unless both are in a slice. Two that only partly overlap are added up.
 - Whose a segment is gets decided anew in each sample. One that changes hands during a watch can be
   in both a worker's peak and what's paid once.
 - A worker with forked helpers is charged the most that they could be sharing among themselves.

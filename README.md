@@ -48,7 +48,7 @@ that's being swapped out, one that can't be inspected and a newborn:
     Room for 26 to 31 more workers, which makes 30 to 35 in all.
 
 This watches a real one, and reconsiders it. In place of `steady`, try `leaking`, `helpers`,
-`segment`, `buffers`, `sliced-buffers` or `churning`.
+`segment`, `buffers`, `sliced-buffers`, `headed-buffers` or `churning`.
 
     python3 examples/family.py steady --seconds 15 &
     sleep 2
@@ -62,7 +62,8 @@ This watches a real one, and reconsiders it. In place of `steady`, try `leaking`
   touched it. The worker pays for all that's in it, in memory or in swap, even if the parent uses it
   too. But if every inspected worker maps it and no other worker has a segment of its own, it's paid
   for once, unless that worker is the only member that maps it. Where workers map separate slices
-  of one segment, each slice counts as a segment.
+  of one segment, each slice counts as a segment. A worker's slice is all that it maps and no other
+  worker does, so a common header isn't in it.
 - **The family pays once** for the parent, for pages that a fork left shared, in memory or in swap,
   and for the files and other segments that several members map. The forecast uses the sample where
   that came to most.
@@ -116,9 +117,10 @@ recording to the range. They're about calls that return, so they don't rule out 
 - A segment is a worker's own just as "The method" says, or if it's one of a set that swap hides.
   The worker then pays for all of it. Which worker gets a hidden one is only tested, though it's
   one that maps it.
-- A worker pays for all that it sees in its slice of a segment, supposing that no name in /proc has
-  a line break. That the parent's wider view gives up just as much is proved for one slice, and only
-  tested for a family.
+- If two or more workers each have maps of a segment that no other worker's overlap, each pays for
+  all that it sees in those, supposing that no name in /proc has a line break. A slice has no room
+  for a map that another worker has too. Maps that partly overlap are only tested. That the parent's
+  wider view gives up just as much is proved for one slice, and only tested for a family.
 
 **Proved of the forecast that main calls,** from the samples:
 - Each worker is listed once. Its peak, its readings, whether it has had a gap and whether it still

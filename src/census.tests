@@ -450,3 +450,25 @@ test "each worker pays for the parts of a segment that it alone maps, and the fa
   ) else panic("there are five")
   expect segment_costs() == ([first, second, third + helper], common)
 }
+
+test "a worker pays for its slice, though they all read the header through a map of the whole" {
+  header = Run { size: 60, users: [100, 101, 102, 103] }
+  slices = [101, 102, 103].map(worker => Run {
+    size: 600,
+    users: [100, worker],
+    is_swapped: each(false, true),
+  })
+
+  windows = List.filled_by(3, at => Window { pid: 101 + at, from: at + 1, until: at + 2 })
+  own_maps = Segment { mappers: [100], runs: [header] + slices, windows }
+  inherited_maps = Segment {
+    mappers: [101, 102, 103],
+    runs: [header] + slices.map(slice => Run { ..slice, users: [] }),
+  }
+
+  for fake in family {
+    put(fake, segment_maps([own_maps], fake.pid) + segment_maps([inherited_maps], fake.pid))
+  }
+
+  expect segment_costs() == ([600, 600, 600], 60)
+}

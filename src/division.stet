@@ -115,10 +115,5 @@ spec fn left_over(views: [Region]) -> [Region] {
 }
 
 spec fn others_part(view: Region) -> Region {
-  Region {
-    backing: view.backing,
-    offset: view.offset,
-    below: view.below,
-    seen: max(view.seen - view.share, 0),
-  }
+  Region { backing: view.backing, offset: view.offset, seen: max(view.seen - view.share, 0) }
 }

@@ -58,7 +58,8 @@ spec fn is_buffer_of(members: [Holder], at: Size, object: Text) -> Bool {
 spec fn charges_slices(charge: Charge, family: [Holder], at: Size) -> Bool {
   at < family.size and every object, view in family[at].footprint.regions {
     if slices.is_sliced(family, at, object) {
-      charge.private >= family[at].footprint.own + view.lone + view.seen + view.swapped
+      charge.private
+        >= family[at].footprint.own + slices.seen_apart(view.windows, family, at, object)
     }
   }
 }

@@ -10,8 +10,7 @@ import ./windows { Window }
 // A process's view of one file or segment.
 pub data Region {
   backing: Backing,
-  offset: Size,      // Where its first mapping of the object starts.
-  below: Total = 0,  // How far below that it reaches, by mappings that adjoin one another.
+  offset: Size,  // Where its first mapping of the object starts.
   size: Total = 0,
   lone: Total = 0,  // The object's pages that nobody else has touched so far.
   share: Total = 0,  // Its proportional share of the pages that others use too.
@@ -19,9 +18,6 @@ pub data Region {
   swapped: Total = 0,  // The object's pages in swap, which each of its users reports in full.
   windows: List<Window> = [],  // The same, for each of its mappings.
 }
-
-// Returns where the process's view of the object starts.
-pub fn Region.start(self) -> Int { @offset - @below }
 
 // Says whether the process has any of the object's pages in memory.
 pub fn Region.is_touched(self) -> Bool { @lone + @seen > 0 }
@@ -126,9 +122,6 @@ fn Footprint.add(edit self, mapping: Mapping) {
     offset: mapping.offset,
   })
 
-  // The kernel puts each new mapping below the last, so slices that were mapped in order are listed
-  // in reverse.
-  if mapping.offset + mapping.size == region.start() { region.below += mapping.size }
   if mapping.backing is :segment { region.backing = :segment }
   region.size += mapping.size
   region.lone += lone_part(mapping)
@@ -155,6 +148,9 @@ pub fn Footprint.count_each_place_once(edit self) {
     region.size = windows.count_once(places, window => window.size)
     region.seen = windows.count_once(places, window => window.seen)
     region.swapped = windows.count_once(places, window => window.swapped)
+
+    // Members may have mapped the same parts of a segment in different orders.
+    if region.backing is :segment { region.offset = places[0].offset }
 
     // A large family has a great many windows on libraries, which nothing needs again.
     region.windows = if region.backing is :file { [] } else { places }
@@ -240,7 +236,7 @@ fn kept_among_themselves(worker: Footprint, helpers: [Footprint], most_users: Si
 }
 
 // Returns a view of the same place, with nothing in it.
-pub fn Region.blank(self) -> Region { Region { backing: @backing, offset: @offset, below: @below } }
+pub fn Region.blank(self) -> Region { Region { backing: @backing, offset: @offset } }
 
 // Adds another process's view of the same object. Only lone pages and shares add up, since the
 // other amounts count the same pages again.
@@ -276,7 +272,6 @@ spec fn is_made_of(region: Region?, mappings: [Mapping]) -> Bool {
   found = region else return mappings.size == 0
   mappings.size > 0
     and found.offset == mappings[0].offset
-    and found.offset - found.below == start_of(mappings)
     and (found.backing is :segment) == mappings.any(mapping => mapping.backing is :segment)
     and found.size == mappings.sum(mapping => mapping.size)
     and found.lone == mappings.sum(
@@ -285,10 +280,4 @@ spec fn is_made_of(region: Region?, mappings: [Mapping]) -> Bool {
     and found.share == mappings.sum(mapping => mapping.share)
     and found.seen == mappings.sum(mapping => mapping.shared + mapping.shared_huge)
     and found.swapped == mappings.sum(mapping => mapping.swap - mapping.swap_share)
-}
-
-spec fn start_of(mappings: [Mapping]) -> Int {
-  last = mappings.last() else return 0
-  earlier = start_of(mappings[..mappings.size - 1])
-  if mappings.size == 1 or last.offset + last.size == earlier { last.offset } else { earlier }
 }

@@ -1,21 +1,29 @@
-// Where workers each map a slice of one segment, makes each slice a segment of its own.
+// Where workers each map a slice of one segment, makes each slice a segment of its own. A worker's
+// slice is all of the segment that it maps and no other worker does, in however many windows.
 part proofs/slices
 
 import ./footprint { Footprint, Region }
 import ./owners { Holder }
+import ./windows { Window }
 
 // One member's view of a segment, by the member's position in the family.
 type View { at: Size, region: read Region }
 
-// A slice, its new name, and the members whose wider views take it in.
-type Cut { object: Text, worker: Size, name: Text, onlookers: List<Size> }
+type Cut {
+  object: Text,
+  worker: Size,
+  name: Text,  // The slice's new name.
+  slice: Region,
+  rest_offset: Size?,     // Where the rest of the worker's view starts, if there's any.
+  onlookers: List<Size>,  // The members whose wider views take in the slice.
+}
 
 pub fn separate(take family: List<Holder>) -> List<Holder> {
   claim differ_only_in_regions(result, family)
 
   claim if has_plain_names(family) { total_lone(result) == total_lone(family) }
   claim if has_plain_names(family) { has_separated(result, family) }
-  claim if not has_slices(family) { identical(result, family) }
+  claim if every object: Text { is_common(family, object) } { identical(result, family) }
 
   cuts = find_cuts(family)
 
@@ -48,25 +56,32 @@ fn Cut.apply(self, edit family: [Holder]) {
     total_lone(family) == total_lone(old family)
   }
 
-  var slice = family[@worker].footprint.regions.swap_remove(@object)
-    else panic("a worker has one view of a segment")
-  spec (taken, view) = (family, slice)
+  var slice = @slice
+  edit regions = family[@worker].footprint.regions
+  edit rest = regions.get(@object) else panic("a worker has one slice of a segment")
+  take_out(edit rest, slice)
+  rest.offset = @rest_offset else rest.offset
+  if rest.size == 0 and rest.lone == 0 and rest.share == 0 { _ = regions.swap_remove(@object) }
+
   for at in @onlookers {
     invariant differ_only_in_regions(family, old family)
     invariant total_lone(family) + slice.lone == total_lone(old family)
-    invariant is_filled_from(slice, view)
+    invariant is_filled_from(slice, @slice)
     invariant every other in 0..family.size {
       every name: Text {
-        if name == @object and @onlookers.has(other) {
-          family[other].footprint.regions.has(name) == taken[other].footprint.regions.has(name)
-        } else {
-          family[other].footprint.regions.get(name) == taken[other].footprint.regions.get(name)
-        }
+        name == @object
+          or family[other].footprint.regions.get(name)
+            == (old family)[other].footprint.regions.get(name)
       }
     }
 
-    edit wider = family[at].footprint.regions.get(@object) else panic("it isn't a slice")
-    hand_over(edit wider, edit slice)
+    is_parent = family[at].role is :parent
+    edit wider = family[at].footprint.regions.get(@object) else continue
+    if is_parent { hand_over(edit wider, edit slice) }
+    narrow(edit wider, slice)
+
+    // What's left of the two views is the same pages, which are to be paid for once.
+    wider.offset = @rest_offset else wider.offset
   }
 
   family[@worker].footprint.regions[@name] = slice
@@ -126,59 +141,121 @@ fn cuts_in(object: Text, views: [View], family: [Holder]) -> List<Cut> {
     if is_sliced(family, at, object) { has_cut(result, at, object) }
   }
 
-  slices = views.filter(view => view.is_slice(views, family))
-  prove every view in views {
-    view.is_slice(views, family) == is_apart(family, view.at, object)
+  var cuts = List<Cut>()
+  for index, view in views {
+    invariant every cut in cuts {
+      cut.object == object
+        and is_cut_of(cut, family)
+        and any done in views[..index] { done.at == cut.worker }
+    }
+
+    invariant cuts.all_distinct(cut => cut.worker)
+    invariant every done in views[..index] {
+      if has_window_apart(family, done.at, object) { has_cut(cuts, done.at, object) }
+    }
+
+    if view.cut_from(object, views, family) is some(cut) { cuts.push(cut) }
   }
 
-  prove slices.all_distinct(slice => slice.at)
+  if cuts.size < 2 { [] } else { cuts }
+}
 
-  if slices.size < 2 { return [] }
-  prove slices[0].at != slices[1].at
-  prove every slice in slices { is_sliced(family, slice.at, object) }
-  cuts = slices.map(slice => slice.cut_from(object, views))
-  prove every index, cut in cuts { is_cut_of(cut, family) } by {
-    prove every view in views {
-      view.overlaps(slices[index]) == meet(family, view.at, cut.worker, object)
+fn View.cut_from(self, object: Text, views: [View], family: [Holder]) -> Cut? {
+  proved require are_views_of(views, family, family.size, object)
+  proved require segment_view(family, @at, object) == @region
+  claim if result is some(cut) {
+    cut.object == object and cut.worker == @at and is_cut_of(cut, family)
+  }
+
+  claim if has_window_apart(family, @at, object) { result is not none }
+
+  if family[@at].role is :parent { return none }
+
+  var slice = @region.blank(), sources = List<Window>(), rest_offset: Size? = none
+  for index, window in @region.windows {
+    invariant is_slice_of(slice, @region.windows[..index], family, @at, object)
+    invariant every done in @region.windows[..index] {
+      if is_apart(done, family, @at, object) { slice.size > 0 }
+    }
+
+    size = @own_size(window, views, family)
+    proof rivals_tell(window, @at, object, views, family)
+    if size < window.size and rest_offset is none { rest_offset = window.offset }
+    if size == 0 { continue }
+    add_part(edit slice, window.trimmed_to(size))
+    sources.push(window)
+  }
+
+  if slice.size == 0 { return none }
+  onlookers = views
+    .filter(other => other.at != @at and other.takes_in(sources, family))
+    .map(other => other.at)
+
+  // No name in /proc has a line break, so this can't be that of another object.
+  Cut { object, worker: @at, name: "{@at}\n{object}", slice, rest_offset, onlookers }
+}
+
+// Returns how much of one of its windows surely no other worker maps, except to look on.
+fn View.own_size(self, window: Window, views: [View], family: [Holder]) -> Size {
+  claim result <= window.size
+  claim if is_clear_of(window, @at, views, family) { result == window.size }
+  claim if has_twin_in(window, @at, views, family) { result == 0 }
+
+  var left = window.size
+  for index, other in views {
+    invariant not has_twin_in(window, @at, views[..index], family)
+
+    if other.at == @at or family[other.at].role is :parent { continue }
+    for done, rival in other.region.windows {
+      invariant every earlier in other.region.windows[..done] {
+        earlier.offset != window.offset or earlier.size != window.size
+      }
+
+      if rival.looks_on(window) { continue }
+      if window.looks_on(rival) or window.overlap(rival) >= left { return 0 }
+      left -= window.overlap(rival)
     }
   }
 
-  cuts
+  left
 }
 
-fn View.cut_from(self, object: Text, views: [View]) -> Cut {
-  claim result.object == object and result.worker == @at and is_well_named(result)
-  claim every at in result.onlookers {
-    any view in views { view.at == at and view.overlaps(self) }
-  }
-
-  claim every view in views {
-    if view.overlaps(self) { result.onlookers.has(view.at) }
-  }
-
-  onlookers = views.filter(view => view.overlaps(self)).map(view => view.at)
-
-  // No name in /proc has a line break, so this can't be that of another object.
-  Cut { object, worker: @at, name: "{@at}\n{object}", onlookers }
+fn View.takes_in(self, sources: [Window], family: [Holder]) -> Bool {
+  is_parent = family[@at].role is :parent
+  @region.windows.any(window => sources.any(source => {
+    if is_parent { window.overlap(source) > 0 } else { window.looks_on(source) }
+  }))
 }
 
-// Another worker may map it only as a newborn does, as an untouched part of something larger.
-fn View.is_slice(self, views: [View], family: [Holder]) -> Bool {
-  family[@at].role is not :parent and views.all(other => {
-    family[other.at].role is :parent
-      or not @overlaps(other)
-      or (other.region.size > @region.size and not other.region.is_touched())
-  })
+fn add_part(edit slice: Region, window: Window) {
+  slice.size += window.size
+  slice.lone += window.lone
+  slice.share += window.share
+  slice.seen += window.seen
+  slice.swapped += window.swapped
 }
 
-fn View.overlaps(self, other: View) -> Bool {
-  @at != other.at
-    and @region.start() < other.region.start() + other.region.size
-    and other.region.start() < @region.start() + @region.size
+// Takes a slice out of its own worker's view.
+fn take_out(edit view: Region, slice: Region) {
+  view.lone -= slice.lone
+  view.share -= slice.share
+
+  // Its count may have taken the pages of a wider window for the slice's, but its share hasn't.
+  view.seen = max(view.seen - slice.seen, view.share)
+  narrow(edit view, slice)
 }
 
-// Takes a slice out of a wider view. /proc doesn't say where in that view its pages are, so the
-// slice gets as many of the lone ones as it has room for.
+// A view shows a slice's size and swap, whether or not it has touched any of it.
+fn narrow(edit view: Region, slice: Region) {
+  claim view.swapped == max((old view).swapped - slice.swapped, 0)
+  claim view.size == max((old view).size - slice.size, 0)
+
+  view.swapped -= min(slice.swapped, view.swapped)
+  view.size -= min(slice.size, view.size)
+}
+
+// Takes a slice's resident pages out of the parent's view. /proc doesn't say where in that view its
+// pages are, so the slice gets as many of the lone ones as it has room for.
 fn hand_over(edit wider: Region, edit slice: Region) {
   spec whole = old wider
   spec piece = old slice
@@ -188,16 +265,12 @@ fn hand_over(edit wider: Region, edit slice: Region) {
   // The wider view gives up just what the slice will pay for.
   claim wider.share == max(whole.share - max(piece.seen - piece.share, 0), 0)
   claim wider.seen == max(whole.seen - piece.seen, 0)
-  claim wider.swapped == max(whole.swapped - piece.swapped, 0)
-  claim wider.size == max(whole.size - piece.size, 0)
 
   lone = (slice.size - slice.lone - slice.seen - slice.swapped).clamp(0, wider.lone)
   slice.lone += lone
   wider.lone -= lone
   wider.share -= (slice.seen - slice.share).clamp(0, wider.share)
   wider.seen -= min(slice.seen, wider.seen)
-  wider.swapped -= min(slice.swapped, wider.swapped)
-  wider.size -= min(slice.size, wider.size)
 }
 
 pub spec fn has_plain_names(family: [Holder]) -> Bool {
@@ -225,76 +298,110 @@ spec fn segment_view(family: [Holder], at: Int, object: Text) -> Region? {
   if view.backing is :segment { view } else { none }
 }
 
-// Two members map some of the same pages of a segment.
-spec fn meet(family: [Holder], one: Int, other: Int, object: Text) -> Bool {
-  one != other
-    and segment_view(family, one, object) is some(first)
-    and segment_view(family, other, object) is some(second)
-    and first.offset - first.below < second.offset - second.below + second.size
-    and second.offset - second.below < first.offset - first.below + first.size
+// Every window of another worker's either misses this one, or only looks on.
+spec fn is_apart(window: Window, family: [Holder], at: Int, object: Text) -> Bool {
+  window.size > 0 and every other, holder in family {
+    if other != at
+        and holder.role is not :parent
+        and segment_view(family, other, object) is some(view) {
+      every rival in view.windows { leaves_alone(rival, window) }
+    }
+  }
 }
 
-// It's a worker's view of a segment, and any other worker's that meets it is larger and untouched.
-spec fn is_apart(family: [Holder], at: Int, object: Text) -> Bool {
+spec fn leaves_alone(rival: Window, window: Window) -> Bool {
+  (from, until) = (rival.offset, rival.offset + rival.size)
+  misses = from < until and (until <= window.offset or window.offset + window.size <= from)
+  is_around =
+    from <= window.offset and window.offset + window.size <= until and rival.size > window.size
+  touched = rival.lone + rival.seen
+  misses or (is_around and (touched == 0 or touched < window.lone + window.seen + window.swapped))
+}
+
+// Another worker maps just the same place, as they all do a header.
+spec fn has_twin(window: Window, family: [Holder], at: Int, object: Text) -> Bool {
+  any other, holder in family {
+    other != at
+      and holder.role is not :parent
+      and segment_view(family, other, object) is some(view)
+      and any twin in view.windows { twin.offset == window.offset and twin.size == window.size }
+  }
+}
+
+spec fn has_window_apart(family: [Holder], at: Int, object: Text) -> Bool {
   segment_view(family, at, object) is some(view)
     and family[at].role is not :parent
-    and every other, holder in family {
-      if holder.role is not :parent and meet(family, at, other, object) {
-        segment_view(family, other, object) is some(wider)
-          and wider.size > view.size
-          and wider.lone == 0
-          and wider.seen == 0
-      }
-    }
+    and any window in view.windows { is_apart(window, family, at, object) }
 }
 
 pub spec fn is_sliced(family: [Holder], at: Int, object: Text) -> Bool {
-  is_apart(family, at, object)
-    and any other in 0..family.size { other != at and is_apart(family, other, object) }
+  has_window_apart(family, at, object)
+    and any other in 0..family.size { other != at and has_window_apart(family, other, object) }
 }
 
-spec fn has_slices(family: [Holder]) -> Bool {
-  any at in 0..family.size {
-    any object: Text { is_sliced(family, at, object) }
+// No worker has a window on it to itself.
+spec fn is_common(family: [Holder], object: Text) -> Bool {
+  every at, holder in family {
+    if holder.role is not :parent and segment_view(family, at, object) is some(view) {
+      every window in view.windows { has_twin(window, family, at, object) }
+    }
   }
 }
 
-spec fn takes_in_a_slice(family: [Holder], at: Int, object: Text) -> Bool {
-  any worker in 0..family.size {
-    is_sliced(family, worker, object) and meet(family, at, worker, object)
-  }
+// All that a worker sees in those of its windows that are apart, in memory or in swap.
+pub spec fn seen_apart(its_windows: [Window], family: [Holder], at: Int, object: Text) -> Int {
+  its_windows.sum(window => if is_apart(window, family, at, object) {
+    window.lone + window.seen + window.swapped
+  } else {
+    0
+  })
 }
 
-// The worker's view has become a segment with this name, which nobody else maps.
+// It has all of that, and no room for any window that another worker has too.
+spec fn is_slice_of(
+  slice: Region,
+  its_windows: [Window],
+  family: [Holder],
+  at: Int,
+  object: Text,
+) -> Bool {
+  slice.backing is :segment
+    and slice.lone + slice.seen + slice.swapped >= seen_apart(its_windows, family, at, object)
+    and slice.size <= its_windows.sum(window => if has_twin(window, family, at, object) {
+      0
+    } else {
+      Int(window.size)
+    })
+}
+
+// The worker's slice has become a segment with this name, which nobody else maps.
 pub spec fn has_own_slice(
   members: [Holder],
+  family: [Holder],
   worker: Size,
   object: Text,
-  view: Region,
   name: Text,
 ) -> Bool {
   worker < members.size
-    and not members[worker].footprint.regions.has(object)
+    and segment_view(family, worker, object) is some(view)
     and members[worker].footprint.regions.get(name) is some(slice)
-    and is_filled_from(slice, view)
+    and is_slice_of(slice, view.windows, family, worker, object)
     and every at, member in members { at == worker or not member.footprint.regions.has(name) }
 }
 
 // It has all that the view had, and any more lone pages fit in it.
-pub spec fn is_filled_from(slice: Region, view: Region) -> Bool {
+spec fn is_filled_from(slice: Region, view: Region) -> Bool {
   Region { ..slice, lone: view.lone } == view
     and view.lone <= slice.lone <= max(view.size - view.seen - view.swapped, view.lone)
 }
 
-// Each slice is a segment of its own, and a view that takes in no slice is left alone.
+// Each slice is a segment of its own, and a file or a common segment is left alone.
 pub spec fn has_separated(members: [Holder], family: [Holder]) -> Bool {
   members.size == family.size and every at, holder in family {
     every object, view in holder.footprint.regions {
-      if is_sliced(family, at, object) {
-        any name: Text { has_own_slice(members, at, object, view, name) }
-      } else {
-        takes_in_a_slice(family, at, object) or members[at].footprint.regions.get(object) == view
-      }
+      (not is_sliced(family, at, object)
+          or any name: Text { has_own_slice(members, family, at, object, name) })
+        and (not is_common(family, object) or members[at].footprint.regions.get(object) == view)
     }
   }
 }

@@ -7,6 +7,28 @@ pub data Window { offset: Size, size: Size, lone: Total, share: Total, seen: Tot
 
 pub fn Window.end(self) -> Int { @offset + @size }
 
+// Returns how much of the object both windows show.
+pub fn Window.overlap(self, other: Window) -> Int {
+  max(min(@end(), other.end()) - max(@offset, other.offset), 0)
+}
+
+// Says whether it takes in the other only as part of something larger, as a map does that a worker
+// has inherited. It has touched no page, or fewer in all than the other holds.
+pub fn Window.looks_on(self, other: Window) -> Bool {
+  is_around = @offset <= other.offset and other.end() <= @end() and @size > other.size
+  is_around and @lone + @seen < max(other.lone + other.seen + other.swapped, 1)
+}
+
+// /proc doesn't say where in a window its pages are, so this returns as many as fit in `size`.
+pub fn Window.trimmed_to(self, size: Size) -> Window {
+  if size >= @size { return self }
+
+  swapped = min(@swapped, size)
+  lone = min(@lone, size - swapped)
+  seen = min(@seen, size - swapped - lone)
+  Window { offset: @offset, size, lone, share: min(@share, seen), seen, swapped }
+}
+
 // Returns one window for each place, in order, with a wider one before those that lie inside it.
 pub fn by_place(all: [Window]) -> List<Window> {
   var places = List<Window>()

@@ -185,12 +185,14 @@ proof fn slices_are_charged(accounts: Accounts, members: [Holder], family: [Hold
   claim every at, charge in accounts.charges { charges_slices(charge, family, at) } by {
     prove every object, view in family[at].footprint.regions {
       if slices.is_sliced(family, at, object) {
-        charge.private >= family[at].footprint.own + view.lone + view.seen + view.swapped
+        charge.private
+          >= family[at].footprint.own + slices.seen_apart(view.windows, family, at, object)
       }
     } by {
       prove every name: Text {
-        if slices.has_own_slice(members, at, object, view, name) {
-          charge.private >= family[at].footprint.own + view.lone + view.seen + view.swapped
+        if slices.has_own_slice(members, family, at, object, name) {
+          charge.private
+            >= family[at].footprint.own + slices.seen_apart(view.windows, family, at, object)
         }
       } by {
         slice_is_charged(members, at, name)

@@ -29,9 +29,6 @@ spec fn has_added(after: Footprint, before: Footprint, mapping: Mapping) -> Bool
 spec fn has_grown(region: Region, earlier: Region?, mapping: Mapping) -> Bool {
   was = earlier else Region { backing: mapping.backing, offset: mapping.offset }
   region.offset == was.offset
-    and region.below
-      == was.below
-        + (if mapping.offset + mapping.size == was.offset - was.below { mapping.size } else { 0 })
     and (region.backing is :segment) == (was.backing is :segment or mapping.backing is :segment)
     and region.size == was.size + mapping.size
     and region.lone

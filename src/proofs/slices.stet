@@ -12,13 +12,34 @@ spec fn are_views_of(views: [View], family: [Holder], count: Int, object: Text) 
     }
 }
 
-spec fn is_cut_of(cut: Cut, family: [Holder]) -> Bool {
-  is_sliced(family, cut.worker, cut.object)
-    and is_well_named(cut)
-    and (every at in cut.onlookers { meet(family, at, cut.worker, cut.object) })
-    and every at in 0..family.size {
-      if meet(family, at, cut.worker, cut.object) { cut.onlookers.has(at) }
+spec fn is_clear_of(window: Window, at: Int, views: [View], family: [Holder]) -> Bool {
+  window.size > 0 and every other in views {
+    if other.at != at and family.get(other.at)?.role != :parent {
+      every rival in other.region.windows { leaves_alone(rival, window) }
     }
+  }
+}
+
+spec fn has_twin_in(window: Window, at: Int, views: [View], family: [Holder]) -> Bool {
+  any other in views {
+    other.at != at and family.get(other.at)?.role != :parent and any twin in other.region.windows {
+      twin.offset == window.offset and twin.size == window.size
+    }
+  }
+}
+
+proof fn rivals_tell(window: Window, at: Int, object: Text, views: [View], family: [Holder]) {
+  require are_views_of(views, family, family.size, object)
+
+  claim if is_apart(window, family, at, object) { is_clear_of(window, at, views, family) }
+  claim if has_twin(window, family, at, object) { has_twin_in(window, at, views, family) }
+}
+
+spec fn is_cut_of(cut: Cut, family: [Holder]) -> Bool {
+  is_well_named(cut)
+    and not is_common(family, cut.object)
+    and segment_view(family, cut.worker, cut.object) is some(view)
+    and is_slice_of(cut.slice, view.windows, family, cut.worker, cut.object)
 }
 
 spec fn has_cut(cuts: [Cut], worker: Int, object: Text) -> Bool {
@@ -40,15 +61,9 @@ spec fn is_cut_from(after: [Holder], before: [Holder], cut: Cut) -> Bool {
     every name: Text {
       (now, was) = (after[at].footprint.regions, before[at].footprint.regions)
       if at == cut.worker and name == cut.name {
-        now.get(name) is some(slice)
-          and was.get(cut.object) is some(view)
-          and is_filled_from(slice, view)
-      } else if at == cut.worker and name == cut.object {
-        not now.has(name)
-      } else if name == cut.object and cut.onlookers.has(at) {
-        now.has(name) == was.has(name)
+        now.get(name) is some(slice) and is_filled_from(slice, cut.slice)
       } else {
-        now.get(name) == was.get(name)
+        name == cut.object or now.get(name) == was.get(name)
       }
     }
   }
@@ -57,14 +72,11 @@ spec fn is_cut_from(after: [Holder], before: [Holder], cut: Cut) -> Bool {
 spec fn has_made(members: [Holder], family: [Holder], cuts: [Cut]) -> Bool {
   members.size == family.size
     and (every cut in cuts {
-      segment_view(family, cut.worker, cut.object) is some(view)
-        and has_own_slice(members, cut.worker, cut.object, view, cut.name)
+      has_own_slice(members, family, cut.worker, cut.object, cut.name)
     })
     and (every at, holder in family {
       every object, view in holder.footprint.regions {
-        has_cut(cuts, at, object)
-          or takes_in_a_slice(family, at, object)
-          or members[at].footprint.regions.get(object) == view
+        not is_common(family, object) or members[at].footprint.regions.get(object) == view
       }
     })
     and every at, member in members {
@@ -111,12 +123,9 @@ proof fn one_more_cut(
     names_differ(done, cut)
   }
 
-  prove not takes_in_a_slice(family, cut.worker, cut.object)
-  prove segment_view(family, cut.worker, cut.object) is some(view)
-    and has_own_slice(after, cut.worker, cut.object, view, cut.name)
+  prove has_own_slice(after, family, cut.worker, cut.object, cut.name)
   prove every done in cuts[..index] {
-    segment_view(family, done.worker, done.object) is some(view)
-      and has_own_slice(after, done.worker, done.object, view, done.name)
+    has_own_slice(after, family, done.worker, done.object, done.name)
   }
 }
 
