@@ -163,8 +163,10 @@ test "there's no sample once the parent has exited, even if its pid is in use ag
 }
 
 // Gives the family these segments, and any more processes.
-fn map_segments(segments: [Segment], more: [Fake] = []) {
-  for fake in family + more { put(fake, segment_maps(segments, fake.pid)) }
+fn map_segments(segments: [Segment], more: [Fake] = [], name: Str = "/dev/zero") {
+  for fake in family + more {
+    put(fake, segment_maps(segments, fake.pid).replace("/dev/zero", name))
+  }
 }
 
 // Returns what the segments add to each of the three workers, and to what's paid once.
@@ -172,7 +174,8 @@ fn segment_costs() -> (List<Int>, Int) {
   Sample { workers, shared, parent: server, .. } = sample()
   three = workers.filter(worker => 101 <= worker.pid <= 103)
   added = List.filled_by(3, at => three[at].private_kib - [1000, 1300, 1042][at])
-  (added, server.private_kib - parent.private + shared.segments_kib + shared.unfilled_kib)
+  pooled = shared.files_kib + shared.segments_kib + shared.unfilled_kib
+  (added, server.private_kib - parent.private + pooled)
 }
 
 const everyone: List<Int> = [100, 101, 102, 103, 201]
@@ -471,4 +474,10 @@ test "a worker pays for its slice, though they all read the header through a map
   }
 
   expect segment_costs() == ([600, 600, 600], 60)
+}
+
+test "a worker pays for a buffer that it shares with the parent through a temporary file" {
+  buffers = [101, 102, 103].map(pid => filled_by([100, pid], mappers: [100, pid]))
+  map_segments(buffers, name: "/run/shop/buffer")
+  expect segment_costs() == ([600, 600, 600], 0)
 }
