@@ -252,7 +252,8 @@ test "each worker pays for its own buffer, and the family once for its table" (p
     for edit segment in segments { segment.mappers.push(latecomer.pid) }
   }
 
-  map_segments(segments, if plan.latecomer is :absent { [] } else { [latecomer] })
+  more: List<Fake> = if plan.latecomer is :absent { [] } else { [latecomer] }
+  map_segments(segments, more, name: each("/dev/zero", "/run/shop/buffer"))
   if plan.latecomer is :denied { Fs.denied = ["/proc/10/smaps"] }
   expect segment_costs() == (List.filled(3, 2 * part_size), if plan.has_table { 6000 } else { 0 })
 }
@@ -480,4 +481,24 @@ test "a worker pays for a buffer that it shares with the parent through a tempor
   buffers = [101, 102, 103].map(pid => filled_by([100, pid], mappers: [100, pid]))
   map_segments(buffers, name: "/run/shop/buffer")
   expect segment_costs() == ([600, 600, 600], 0)
+}
+
+test "files that the workers only read are paid once, whoever has read each" {
+  for fake in family {
+    maps = segment_maps([101, 102, 103].map(pid => filled_by([pid])), fake.pid)
+    put(fake, maps.replace("/dev/zero", "/srv/index").replace("rw-s", each("r--s", "rw-p")))
+  }
+
+  expect segment_costs() == ([0, 0, 0], 1800)
+}
+
+test "files that workers write for themselves don't make a common file or segment a worker's" {
+  name = each("/dev/zero", "/srv/table")
+  for fake in family {
+    table = segment_maps([filled_by([101])], fake.pid).replace("/dev/zero", name)
+    counters = [101, 102, 103].map(pid => filled_by([pid], mappers: [pid], size: 60))
+    put(fake, table + segment_maps(counters, fake.pid).replace("/dev/zero", "/tmp/counters"))
+  }
+
+  expect segment_costs() == ([60, 60, 60], 600)
 }
