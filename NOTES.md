@@ -67,7 +67,9 @@
   That allows for forks of the same program outside the family, unless /proc hides them or they
   can't be inspected. If those share less than they could, the worker is charged too much.
 - Segments are known by name: /dev/shm, /dev/hugepages, System V, memfd and shared anonymous maps.
-  A file on another tmpfs counts as a file, and gets no room to fill.
+  A file that several members map for writing counts as one too, if any of it is in swap, or if just
+  one worker uses it and another worker has such a file. Workers' slices of it count in any case.
+  Any other file gets no room to fill, even on a tmpfs.
 - A file or a segment is one object under all of its names. The exception is a file whose device
   isn't a disk, as on btrfs or overlayfs, where two files can have one number. Each of its paths is
   paid for.

@@ -36,10 +36,13 @@ pub fn take_sample(parent: Stat, at: Duration) -> Sample? {
 
   // The parent comes last, so that if it's still there, it was there for the whole sample.
   surveys.push(survey(parent, [], family_size))
-  divided = accounts.divide(surveys.map(surveyed => Holder {
+  var holders = surveys.map(surveyed => Holder {
     role: surveyed.role(parent.pid),
     footprint: surveyed.footprint,
-  }))
+  })
+
+  owners.mark_buffer_files(edit holders)
+  divided = accounts.divide(holders)
 
   var members = List<Member>()
   for index, surveyed in surveys { members.push(surveyed.member(divided.charges[index])) }

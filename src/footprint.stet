@@ -10,7 +10,8 @@ import ./windows { Window }
 // A process's view of one file or segment.
 pub data Region {
   backing: Backing,
-  offset: Size,  // Where its first mapping of the object starts.
+  writes_through: Bool = false,  // It may write to the object itself, and not just to a copy.
+  offset: Size,                  // Where its first mapping of the object starts.
   size: Total = 0,
   lone: Total = 0,  // The object's pages that nobody else has touched so far.
   share: Total = 0,  // Its proportional share of the pages that others use too.
@@ -21,6 +22,8 @@ pub data Region {
 
 // Says whether the process has any of the object's pages in memory.
 pub fn Region.is_touched(self) -> Bool { @lone + @seen > 0 }
+
+pub fn Region.may_be_buffer(self) -> Bool { @backing is :segment or @writes_through }
 
 pub data Footprint {
   resident: Int = 0,           // What ps and top would show.
@@ -123,6 +126,7 @@ fn Footprint.add(edit self, mapping: Mapping) {
   })
 
   if mapping.backing is :segment { region.backing = :segment }
+  if mapping.is_shared and mapping.is_writable { region.writes_through = true }
   region.size += mapping.size
   region.lone += lone_part(mapping)
   region.share += mapping.share
@@ -149,11 +153,13 @@ pub fn Footprint.count_each_place_once(edit self) {
     region.seen = windows.count_once(places, window => window.seen)
     region.swapped = windows.count_once(places, window => window.swapped)
 
-    // Members may have mapped the same parts of a segment in different orders.
-    if region.backing is :segment { region.offset = places[0].offset }
-
-    // A large family has a great many windows on libraries, which nothing needs again.
-    region.windows = if region.backing is :file { [] } else { places }
+    if region.may_be_buffer() {
+      // Members may have mapped the same parts of it in different orders.
+      (region.offset, region.windows) = (places[0].offset, places)
+    } else {
+      // A large family has a great many windows on libraries, which nothing needs again.
+      region.windows = []
+    }
   }
 }
 
@@ -242,6 +248,7 @@ pub fn Region.blank(self) -> Region { Region { backing: @backing, offset: @offse
 // other amounts count the same pages again.
 pub fn Region.merge(edit self, other: Region) {
   if other.backing is :segment { @backing = :segment }
+  if other.writes_through { @writes_through = true }
   @lone += other.lone
   @share += other.share
   @size = max(@size, other.size)

@@ -1,5 +1,5 @@
 // Decides which shared memory segments are one worker's, so that each new worker will need one too.
-part proofs/owners
+part buffers, proofs/owners
 
 import ./footprint { Footprint, Region }
 import ./tally

@@ -126,7 +126,7 @@ fn views_by_segment(family: [Holder]) -> Map<Text, List<View>> {
         )
       }
 
-      if region.backing is :segment { segments.get_or_insert(object, []).push(View { at, region }) }
+      if region.may_be_buffer() { segments.get_or_insert(object, []).push(View { at, region }) }
     }
   }
 
@@ -171,7 +171,8 @@ fn View.cut_from(self, object: Text, views: [View], family: [Holder]) -> Cut? {
 
   if family[@at].role is :parent { return none }
 
-  var slice = @region.blank(), sources = List<Window>(), rest_offset: Size? = none
+  var slice = Region { backing: :segment, offset: @region.offset }
+  var sources = List<Window>(), rest_offset: Size? = none
   for index, window in @region.windows {
     invariant is_slice_of(slice, @region.windows[..index], family, @at, object)
     invariant every done in @region.windows[..index] {
@@ -295,7 +296,7 @@ pub spec fn total_lone(family: [Holder]) -> Int {
 
 spec fn segment_view(family: [Holder], at: Int, object: Text) -> Region? {
   view = try (try family.get(at)).footprint.regions.get(object)
-  if view.backing is :segment { view } else { none }
+  if view.backing is :segment or view.writes_through { view } else { none }
 }
 
 // Every window of another worker's either misses this one, or only looks on.

@@ -15,11 +15,12 @@ pub data Mapping {
   object: Text = "",        // Names the file or segment, and is the same in every process.
   offset: Size = 0,         // Where in the object the mapping starts, in KiB.
   is_shared: Bool = false,  // Writes go to the object, and not to a copy.
-  size: Size = 0,           // Address space in KiB, which may be more than any machine's memory.
-  private: Kib = 0,         // Resident, and no other process has it mapped in.
-  shared: Kib = 0,          // Resident, and some other process has it mapped in too.
-  share: Kib = 0,           // `shared`, with each page divided by the number of its users.
-  anonymous: Kib = 0,       // Resident, and no longer the object's, as after a write to a copy.
+  is_writable: Bool = false,
+  size: Size = 0,      // Address space in KiB, which may be more than any machine's memory.
+  private: Kib = 0,    // Resident, and no other process has it mapped in.
+  shared: Kib = 0,     // Resident, and some other process has it mapped in too.
+  share: Kib = 0,      // `shared`, with each page divided by the number of its users.
+  anonymous: Kib = 0,  // Resident, and no longer the object's, as after a write to a copy.
   swap: Kib = 0,
   swap_share: Kib = 0,    // The anonymous part of `swap`, divided as `share` is.
   private_huge: Kib = 0,  // Hugetlb pages, which the kernel leaves out of all the others.
@@ -88,7 +89,13 @@ fn parse_header(line: [u8]) -> Mapping {
   if backing is :anonymous { return Mapping {} }
 
   object = concat([device, " ", inode, " ", numbering_of(device, name)]).utf8_lossy()
-  Mapping { backing, object, offset: parse_offset(offset), is_shared }
+  Mapping {
+    backing,
+    object,
+    offset: parse_offset(offset),
+    is_shared,
+    is_writable: permissions.has('w'),
+  }
 }
 
 // Links and mounts give one object several names, so this returns only as much of a name as it

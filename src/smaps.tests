@@ -30,6 +30,7 @@ test "every counter of a mapping is read" {
     backing: :file,
     object: "fe:00 247026 ",
     offset: 8,
+    is_writable: true,
     size: 9000,
     private: 300,
     shared: 1200,
