@@ -93,6 +93,21 @@ test "a worker pays for just the heap that it keeps with its helpers, even besid
   expect sample().shared == Shared { inherited_kib: 8400 }
 }
 
+// The same pages, written in a private copy of a file.
+fn copy_map(runs: [Run], pid: Int) -> Text {
+  heap_map(runs, pid).replace("00:00 0", "fe:00 7    /srv/model")
+}
+
+test "a worker pays for what it has written in a copy of a file, though it has forked since" {
+  written: List<Run> = [Run { size: 600, users: [103, 201, 202] }]
+  for fake in family {
+    put(Fake { ..fake, inherited: 0 }, copy_map(written, fake.pid))
+  }
+
+  expect costs() == [(101, 1000, true), (102, 1300, true), (103, 1642, true)]
+  expect sample().shared == Shared {}
+}
+
 // The parent is a fork of 50, and so is 51. Neither is in the family.
 const relatives: List<Fake> = [Fake { pid: 50, parent: 1 }, Fake { pid: 51, parent: 50 }]
 
