@@ -108,6 +108,26 @@ test "a worker pays for what it has written in a copy of a file, though it has f
   expect sample().shared == Shared {}
 }
 
+// Each page is 60 KiB, which divides evenly among up to six processes.
+test "written pages count as a heap's do, for a worker and for the parent" (pages: [[Bool; 6]]) {
+  written = pages.map(is_user => Run { size: 60, users: pids_of(is_user) })
+  for fake in family {
+    put(Fake { ..fake, inherited: 0 }, copy_map(written, fake.pid))
+  }
+
+  theirs = pages.count(is_user => is_user[..3].has(true) and not is_user[3..].has(true))
+  not_common = pages.count(is_user => is_user[..3].has(true) and is_user.has(false))
+  expect 60 * theirs <= costs()[2].1 - 1042 <= 60 * not_common
+  expect sample().parent.private_kib + sample().parent_inherited_kib
+    == 500 + 60 * written.count(run => run.users.has(100))
+}
+
+// A worker and its helpers come first, and then the rest of the family and its relatives.
+fn pids_of(is_user: [Bool]) -> List<Int> {
+  pids = [103, 201, 202, 100, 101, 102, 50, 51]
+  List.filled_by(is_user.size, at => at).filter(at => is_user[at]).map(at => pids[at])
+}
+
 // The parent is a fork of 50, and so is 51. Neither is in the family.
 const relatives: List<Fake> = [Fake { pid: 50, parent: 1 }, Fake { pid: 51, parent: 50 }]
 
@@ -125,12 +145,8 @@ test "a worker pays for the heap that it keeps with its helpers, though the pare
 test "a worker pays for all that only it and its helpers use, whoever shares the rest" (
   pages: [[Bool; 8]],
 ) {
-  pids = [103, 201, 202, 100, 101, 102, 50, 51]
-  heap = pages.map(is_user => Run {
-    size: 840,
-    users: List.filled_by(8, at => at).filter(at => is_user[at]).map(at => pids[at]),
-  }) + [Run { size: each(0, 840_000), users: pids }]
-
+  heap = pages.map(is_user => Run { size: 840, users: pids_of(is_user) })
+    + [Run { size: each(0, 840_000), users: pids_of([true; 8]) }]
   for fake in family + relatives { put(Fake { ..fake, inherited: 0 }, heap_map(heap, fake.pid)) }
   theirs = pages.count(is_user => is_user[..3].has(true) and not is_user[3..].has(true))
   expect costs()[2].1 >= 1042 + 840 * theirs
