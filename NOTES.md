@@ -65,7 +65,8 @@
   in both a worker's peak and what's paid once.
 - A worker with forked helpers is charged the most that they could be sharing among themselves.
   That allows for forks of the same program outside the family, unless /proc hides them or they
-  can't be inspected. If those share less than they could, the worker is charged too much.
+  can't be inspected. If those share less than they could, the worker is charged too much. Pages
+  written in a private copy of a file count too, though some are missed if strangers read the file.
 - Segments are known by name: /dev/shm, /dev/hugepages, System V, memfd and shared anonymous maps.
   A file that several members map for writing counts as one too, if any of it is in swap, or if just
   one worker uses it and another worker has such a file. Workers' slices of it count in any case.

@@ -60,7 +60,11 @@ pub fn take_sample(parent: Stat, at: Duration) -> Sample? {
       unfilled_kib: to_kib(divided.unfilled),
     },
     parent: parent_member,
-    parent_inherited_kib: to_kib(parent_footprint.inherited_seen + parent_footprint.others_swap),
+    parent_inherited_kib: to_kib(
+      parent_footprint.inherited_seen
+        + parent_footprint.others_swap
+        + parent_footprint.inherited_copies
+    ),
     workers: (members + hidden).sorted_by(member => member.pid),
   }
 }
@@ -154,13 +158,7 @@ fn survey(leader: Stat, helpers: [Stat], most_users: Size) -> Survey {
     if measure(helper, edit gaps) is some(measured) { helper_footprints.push(measured) }
   }
 
-  var whole = if helpers.is_empty() {
-    own
-  } else {
-    footprint.with_helpers(own, helper_footprints, most_users)
-  }
-
-  whole.count_each_place_once()
+  whole = footprint.of_member(own, helper_footprints, most_users)
   Survey { stat: leader, age, footprint: whole, gaps }
 }
 

@@ -7,6 +7,19 @@ import ./tally
 import ./units { Kib, Total }
 import ./windows { Window }
 
+// Pages that were written in private copies of a file, and that a fork has left shared.
+pub data Copies {
+  pages: Total = 0,
+  share: Total = 0,  // These two are as in a Region, for the mappings that have such pages.
+  seen: Total = 0,
+}
+
+fn Copies.add(edit self, other: Copies) {
+  @pages += other.pages
+  @share += other.share
+  @seen += other.seen
+}
+
 // A process's view of one file or segment.
 pub data Region {
   backing: Backing,
@@ -18,6 +31,7 @@ pub data Region {
   seen: Total = 0,  // Those same pages, counted in full.
   swapped: Total = 0,  // The object's pages in swap, which each of its users reports in full.
   windows: List<Window> = [],  // The same, for each of its mappings.
+  copies: Copies = Copies {},
 }
 
 // Says whether the process has any of the object's pages in memory.
@@ -31,7 +45,8 @@ pub data Footprint {
   swapped: Total = 0,          // The part of `own` that's in swap.
   inherited_share: Total = 0,  // Anonymous pages that a fork left shared, as in a Region.
   inherited_seen: Total = 0,
-  others_swap: Total = 0,  // Other processes' shares of its anonymous pages in swap.
+  others_swap: Total = 0,       // Other processes' shares of its anonymous pages in swap.
+  inherited_copies: Total = 0,  // Its Copies' pages, and others' shares of such pages in swap.
   regions: Map<Text, Region> = Map(),
 }
 
@@ -132,6 +147,15 @@ fn Footprint.add(edit self, mapping: Mapping) {
   region.share += mapping.share
   region.seen += seen
   region.swapped += mapping.swap - mapping.swap_share
+  if not mapping.is_shared {
+    pages = max(mapping.anonymous - mapping.private, 0)
+    if pages > 0 {
+      region.copies.add(Copies { pages, share: mapping.share, seen })
+    }
+
+    @inherited_copies += pages + mapping.swap - mapping.swap_share
+  }
+
   region.windows.push(Window {
     offset: mapping.offset,
     size: mapping.size,
@@ -142,9 +166,21 @@ fn Footprint.add(edit self, mapping: Mapping) {
   })
 }
 
+// Returns the footprint of the parent, or of a worker and its helpers.
+pub fn of_member(take leader: Footprint, helpers: [Footprint], most_users: Size) -> Footprint {
+  claim tally.fair_share(result)
+    == tally.fair_share(leader) + helpers.sum(helper => tally.fair_share(helper))
+  claim result.own >= leader.own + helpers.sum(helper => helper.own)
+
+  var whole = if helpers.is_empty() { leader } else { with_helpers(leader, helpers, most_users) }
+  whole.count_each_place_once()
+  if not helpers.is_empty() { whole.keep_own_copies(helpers.size + 1, most_users) }
+  whole
+}
+
 // Until now, a process's maps of an object have been taken for different pages, and a helper's for
 // the same ones. This goes by where they are.
-pub fn Footprint.count_each_place_once(edit self) {
+fn Footprint.count_each_place_once(edit self) {
   claim tally.fair_share(self) == tally.fair_share(old self) and @own == old @own
 
   for _, edit region in @regions {
@@ -220,6 +256,7 @@ fn merge_regions(edit regions: Map<Text, Region>, others: Map<Text, Region>) {
     edit merged = regions.get_or_insert(object, blank)
     merged.merge(region)
     merged.windows.extend(region.windows)
+    merged.copies.add(region.copies)
   }
 }
 
@@ -233,12 +270,36 @@ fn kept_among_themselves(worker: Footprint, helpers: [Footprint], most_users: Si
   helpers_share = helpers.sum(helper => helper.inherited_share)
   by_helpers = helpers_share + min(worker.inherited_share, helpers_share)
 
-  // No page has more than `most_users` users, so none lowers `excess`. A page that they keep among
-  // themselves raises it by at least the number of the other processes.
   share = worker.inherited_share + helpers_share
   seen = worker.inherited_seen + helpers.sum(helper => helper.inherited_seen)
+  min(by_helpers, most_kept(share, seen, helpers.size + 1, most_users))
+}
+
+// Returns the most that a team of processes could share with nobody else, from the sums of their
+// shares and of what they see.
+fn most_kept(share: Int, seen: Int, team_size: Size, most_users: Size) -> Int {
+  require most_users > team_size
+
+  // No page has more than `most_users` users, so none lowers `excess`. A page that they keep among
+  // themselves raises it by at least the number of the other processes.
   excess = max(share * most_users - seen, 0)
-  min(by_helpers, excess.ceil_div(most_users - helpers.size - 1))
+  excess.ceil_div(most_users - team_size)
+}
+
+// A fork makes what a worker has written in its copy of a file look shared, just as it does its
+// heap.
+fn Footprint.keep_own_copies(edit self, team_size: Size, most_users: Size) {
+  require most_users > team_size
+
+  claim tally.fair_share(self) == tally.fair_share(old self) and @own >= old @own
+
+  for _, edit region in @regions {
+    Copies { pages, share, seen } = region.copies
+    kept = min(min(pages, share), most_kept(share, seen, team_size, most_users))
+    @own += kept
+    region.share -= kept
+    region.seen = max(region.seen - kept, 0)
+  }
 }
 
 // Returns a view of the same place, with nothing in it.

@@ -239,7 +239,7 @@ fn add_part(edit slice: Region, window: Window) {
 // Takes a slice out of its own worker's view.
 fn take_out(edit view: Region, slice: Region) {
   view.lone -= slice.lone
-  view.share -= slice.share
+  view.share -= min(slice.share, view.share)  // It may have kept some as its own copies.
 
   // Its count may have taken the pages of a wider window for the slice's, but its share hasn't.
   view.seen = max(view.seen - slice.seen, view.share)
