@@ -30,6 +30,10 @@ test "a leak is seen under a sawtooth" {
   expect is_climbing(minute(at => (at + phase) % period * 2000 + 500 * at))
 }
 
+test "one large request doesn't hide a leak that shows in all the other readings" {
+  expect is_climbing(minute(at => 1024 * at + if at == 20 { 200_000 } else { 0 }))
+}
+
 test "a new high is seen after a sawtooth" {
   expect is_climbing(minute(at => if at == 30 { 12_000 } else { at % 3 * 2000 }))
 }
