@@ -11,6 +11,9 @@ pub fn is_climbing(readings: [Int]) -> Bool {
 
   claim if comes_and_goes(readings) { not result }
 
+  // Whatever it holds now and then, memory is climbing if it keeps leaving its old sizes behind.
+  claim if leaves_sizes_behind(readings) and not comes_and_goes(readings) { result }
+
   // Other memory that hasn't fallen since the middle reading is climbing just if it has grown since
   // then by more than 0.2% and more than 64 KiB.
   spec middle = (readings.size - 1) / 2
@@ -120,4 +123,18 @@ pub spec fn comes_and_goes(readings: [Int]) -> Bool {
 spec fn is_at_rest(readings: [Int], at: Int) -> Bool {
   floor = readings.min() else 0
   (readings.get(at) else 0) <= floor + max(floor / 500, 64)
+}
+
+// More than half of its readings are lower than all that follow them, and its last five are all
+// more than 0.2% and 64 KiB above one of the later half.
+spec fn leaves_sizes_behind(readings: [Int]) -> Bool {
+  size = readings.size
+  2 * left_behind(readings) > size and any low in readings[(size - 1) / 2..] {
+    every late in readings[max(size - 5, 0)..] { late > low + max(low / 500, 64) }
+  }
+}
+
+spec fn left_behind(readings: [Int]) -> Int {
+  if readings.size < 2 { return 0 }
+  Int(every later in readings[1..] { readings[0] < later }) + left_behind(readings[1..])
 }

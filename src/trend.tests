@@ -34,6 +34,12 @@ test "one large request doesn't hide a leak that shows in all the other readings
   expect is_climbing(minute(at => 1024 * at + if at == 20 { 200_000 } else { 0 }))
 }
 
+test "requests of any size don't hide a leak" (requests: [u16; 10], offsets: [u8; 10]) {
+  var readings = minute(at => 50 * at)
+  for at, size in requests { readings[3 * at + offsets[at] % 3] += 1000 + 10 * Int(size) }
+  expect is_climbing(readings)
+}
+
 test "a new high is seen after a sawtooth" {
   expect is_climbing(minute(at => if at == 30 { 12_000 } else { at % 3 * 2000 }))
 }
