@@ -22,6 +22,11 @@
   Covering separate groups of workers too would count every worker's private swap twice.
 - **Are ever larger requests a leak?** By the ticket's rule, memory that keeps coming back to rest
   isn't climbing even if each peak is higher than the last. The forecast uses the highest so far.
+- **May a leak under large requests cost the answer?** The same ticket says that other memory is
+  "judged as today", and that climbing memory gets no number. The second is put first: memory that
+  leaves more than half of its readings behind is climbing, however large its falls.
+- **Is a rise after a large release a leak?** One that fills less than half of the watch, and stays
+  below the old size, looks like a garbage collector's cycle, and gets a number.
 
 ## Rules that must always hold
 1. Shared pages are never charged in full to every worker. Memory that my workers use together is

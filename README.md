@@ -75,9 +75,10 @@ This watches a real one, and reconsiders it. In place of `steady`, try `leaking`
   of the lowest. Memory comes and goes if it has been at rest, left and come back, one of its last
   five readings is at rest, and one of its last three is no higher than the one before.
 - **Other memory is climbing** if over the later half of its readings it grew by more than 0.2% and
-  64 KiB, and by more than its ups and downs explain. If any worker or the parent is climbing,
-  there's no number, and the report gives its largest rise from one judged reading to a later one.
-  A slower leak goes unseen, so watch for longer to find a smaller one.
+  64 KiB, and by more than its ups and downs explain. They explain nothing if more than half of its
+  readings are lower than all that follow, and its last five all show that growth. If any worker or
+  the parent is climbing, there's no number, and the report gives its largest rise from one judged
+  reading to a later one. A slower leak goes unseen, so watch for longer to find a smaller one.
 
 The forecast is only as good as the time that was watched, so watch under real load. /proc doesn't
 show socket buffers and most other kernel memory, GPU memory, or file pages that aren't mapped in.
@@ -139,7 +140,8 @@ recording to the range. They're about calls that return, so they don't rule out 
 - There's a number just when nobody is found climbing, a worker is settled and the parent has five
   warm readings. Memory that comes and goes is never found climbing, even a newborn's. Other memory
   that has five warm readings, and hasn't fallen since the middle one, is found climbing just if it
-  has grown since then by more than 0.2% and 64 KiB.
+  has grown since then by more than 0.2% and 64 KiB. If it has fallen, it's still found climbing
+  where "The method" says that its ups and downs explain nothing.
 
 **Also proved:**
 - The two readings that are picked as evidence of climbing make the largest rise, and of equal

@@ -23,6 +23,7 @@ pub fn is_climbing(readings: [Int]) -> Bool {
   }
 
   if returns_to_rest(readings) { return false }
+  if has_rising_floor(readings) { return true }
 
   later = readings[(readings.size - 1) / 2..]
   slack = tolerance(later[0])
@@ -63,6 +64,27 @@ pub fn returns_to_rest(readings: [Int]) -> Bool {
   }
 
   false
+}
+
+// Requests add to a reading and never take from it. So however large they are, a leak shows as
+// sizes that the memory never comes back down to. Noise alone leaves few of those.
+fn has_rising_floor(readings: [Int]) -> Bool {
+  require readings.size >= min_readings
+
+  claim result == leaves_sizes_behind(readings)
+
+  low = lowest(readings[(readings.size - 1) / 2..])
+  if lowest(readings[readings.size - 5..]) <= low + tolerance(low) { return false }
+
+  var floor = readings[readings.size - 1], count = 0
+  for at in reverse 0..readings.size - 1 {
+    invariant count == left_behind(readings[at..])
+    invariant readings[at..].has(floor) and every later in readings[at..] { floor <= later }
+
+    if readings[at] < floor { (floor, count) = (readings[at], count + 1) }
+  }
+
+  2 * count > readings.size
 }
 
 // Returns where the largest rise from one reading to a later one starts and ends.
