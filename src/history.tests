@@ -18,6 +18,15 @@ test "one climbing worker is found among steady ones, even if it has had a gap" 
   expect found == [:settled, :climbing]
 }
 
+fn with_denied_helper(member: Member) -> Member {
+  Member { ..member, gaps: [recording.Gap { pid: 99, reason: :denied }] }
+}
+
+test "a worker's own leak is seen, though one of its helpers can't be inspected" {
+  found = standings(at => [worker(1, 50_000), with_denied_helper(worker(2, 1000 + 1000 * at))])
+  expect found == [:settled, :climbing]
+}
+
 test "a newborn may grow, but not past every settled worker" {
   expect standings(at => [worker(1, 9000), worker(2, 1000 * at, age: 1s)]) == [:settled, :warming]
   expect standings(at => [worker(1, 8000), worker(2, 1000 * at, age: 1s)]) == [:settled, :climbing]
