@@ -175,6 +175,16 @@ test "whoever is called climbing is shown to have risen" (readings: [u16; 9], is
   }
 }
 
+test "a worker's growth is judged alike, with or without a denied helper" (readings: [u16; 9]) {
+  [whole, partial] = [0, 1].map(count => {
+    gaps = List.filled(count, Gap { pid: 9, reason: :denied })
+    printed = report(family(at => pair + [Member { ..worker(3, readings[at]), gaps }], count: 9))
+    printed.lines().filter(line => line.contains("went from")).join("\n")
+  }) else panic("there are two")
+
+  expect partial == whole
+}
+
 // Returns the whole numbers in a line.
 fn figures_in(line: Str) -> List<Int> {
   line.replace(",", "").words().filter_map(word => word.to_int())
