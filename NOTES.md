@@ -44,7 +44,8 @@
 - A running worker that can't be inspected is charged as a grown one. One that has exited by the
   last sample is charged nothing, but its peak and its climbing still count.
 - A helper that has exited is listed as a gap, but doesn't keep its worker out of the average. One
-  that can't be inspected does. A helper whose worker has died has left the family.
+  that can't be inspected does. If that's so in most of the worker's readings since its warm-up, the
+  rest of it can still be found climbing. A helper whose worker has died has left the family.
 - A process that calls exec while it's read is read again, up to three times in all.
 - Where /proc hides processes, the parent's hidden children are gaps, if the kernel lists children.
   Their hidden helpers go unnoticed. One that's visible just before or after is the same worker.

@@ -66,6 +66,17 @@ pub spec fn warm_readings(seen: [Member], warm_up: Duration) -> [Int] {
   seen.filter(member => is_warm(member, warm_up)).map(member => Int(member.private_kib))
 }
 
+// It's past its warm-up and was read itself, but a live helper was missed.
+pub spec fn is_partial(member: Member, warm_up: Duration) -> Bool {
+  member.age_ms >= warm_up
+    and not is_complete(member)
+    and every gap in member.gaps { gap.pid != member.pid }
+}
+
+pub spec fn partial_readings(seen: [Member], warm_up: Duration) -> [Int] {
+  seen.filter(member => is_partial(member, warm_up)).map(member => Int(member.private_kib))
+}
+
 // Even a worker that can't be inspected is alive, unless it was itself found to have exited.
 pub spec fn is_alive(member: Member) -> Bool {
   not any gap in member.gaps { gap.reason is :exited and gap.pid == member.pid }

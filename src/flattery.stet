@@ -122,6 +122,10 @@ pub proof fn private_swap_changes_nothing(
   }
 
   prove every at, worker in before.workers {
+    worker.track.partial_readings == after.workers[at].track.partial_readings
+  }
+
+  prove every at, worker in before.workers {
     (worker.standing is :settled) == (after.workers[at].standing is :settled)
   }
 

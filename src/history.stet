@@ -16,8 +16,9 @@ pub data Track {
   name: Text = "",
   peak: Kib = 0,  // The most that it was seen to add, even as a newborn or in a partial reading.
   swapped_at_peak: Kib = 0,
-  readings: List<Int> = [],       // Only the complete ones.
-  warm_readings: List<Int> = [],  // Those of them that were taken after its warm-up.
+  readings: List<Int> = [],          // Only the complete ones.
+  warm_readings: List<Int> = [],     // Those of them that were taken after its warm-up.
+  partial_readings: List<Int> = [],  // Those since its warm-up that missed only helpers.
   has_gap: Bool = false,
   is_running: Bool = false,  // As of the last sample.
 }
@@ -102,6 +103,10 @@ fn tracks_in(samples: [Sample], warm_up: Duration) -> List<Track> {
       spec was = track
       prove follows(was, evidence.sightings(seen, (member.pid, member.started)), warm_up)
       track.observe(member, member.private_kib, warm_up)
+      if member.lacks_only_helpers() and member.age_ms >= warm_up {
+        track.partial_readings.push(member.private_kib)
+      }
+
       if is_last and not member.has_exited() { track.is_running = true }
       prove follows(
         track,
@@ -122,6 +127,7 @@ pub fn parent(samples: [Sample], warm_up: Duration) -> Track {
   require samples.size > 0
 
   claim result.warm_readings == evidence.parent_readings(samples, warm_up)
+  claim result.partial_readings.size == 0
 
   var track = Track { pid: samples[0].parent.pid, started: samples[0].parent.started }
   for sample in samples {
@@ -164,21 +170,34 @@ fn Track.observe(edit self, member: Member, reading: Int, warm_up: Duration) {
 
 pub fn Track.can_be_judged(self) -> Bool { @warm_readings.size >= trend.min_readings }
 
-// Those since its warm-up, or all of them until it has enough of those.
+// Those since its warm-up, or all of them until it has enough of those. Partial ones only ever
+// count against it.
 pub fn Track.judged_readings(self) -> [Int] {
+  if @is_climbing_in_part() { return @partial_readings }
   if @can_be_judged() { @warm_readings } else { @readings }
 }
 
 pub fn Track.is_climbing(self) -> Bool {
   // A gap or an exit doesn't excuse it.
-  claim result == (@warm_readings.size >= 5 and trend.is_climbing(@warm_readings))
+  spec is_mostly_partial =
+    @partial_readings.size >= 5 and @partial_readings.size > @warm_readings.size
+  claim result
+    == ((@warm_readings.size >= 5 and trend.is_climbing(@warm_readings))
+      or (is_mostly_partial and trend.is_climbing(@partial_readings)))
 
-  @can_be_judged() and trend.is_climbing(@warm_readings)
+  (@can_be_judged() and trend.is_climbing(@warm_readings)) or @is_climbing_in_part()
+}
+
+// If a helper was missed most of the time, the rest of the worker still shows its own leak.
+fn Track.is_climbing_in_part(self) -> Bool {
+  count = @partial_readings.size
+  count >= trend.min_readings
+    and count > @warm_readings.size
+    and trend.is_climbing(@partial_readings)
 }
 
 fn Track.standing(self) -> Standing {
-  claim (result is :settled)
-    == (not @has_gap and @warm_readings.size >= 5 and not trend.is_climbing(@warm_readings))
+  claim (result is :settled) == (not @has_gap and @warm_readings.size >= 5 and not @is_climbing())
 
   if @is_climbing() { return :climbing }
   if @has_gap { return :gap }
@@ -226,6 +245,7 @@ pub spec fn follows(track: Track, seen: [Member], warm_up: Duration) -> Bool {
     and track.swapped_at_peak == evidence.swapped_at_peak(seen)
     and track.readings == evidence.readings(seen)
     and track.warm_readings == evidence.warm_readings(seen, warm_up)
+    and track.partial_readings == evidence.partial_readings(seen, warm_up)
     and track.has_gap == evidence.has_gap(seen)
     and (seen.size == 0 or track.name == seen[seen.size - 1].name)
 }

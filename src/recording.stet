@@ -59,6 +59,11 @@ pub fn Member.has_exited(self) -> Bool { @gaps.has(Gap { pid: @pid, reason: :exi
 // Says whether `private_kib` is all that the member uses.
 pub fn Member.is_measured(self) -> Bool { @gaps.all(gap => gap.is_harmless_to(@pid)) }
 
+// Says whether the member itself was read, though a live helper wasn't.
+pub fn Member.lacks_only_helpers(self) -> Bool {
+  not @is_measured() and @gaps.all(gap => gap.pid != @pid)
+}
+
 // A helper that has exited is reported as a gap too, but it holds no memory, so the rest of the
 // reading stands.
 pub fn Gap.is_harmless_to(self, member: Pid) -> Bool { @reason is :exited and @pid != member }

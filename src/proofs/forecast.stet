@@ -243,6 +243,7 @@ proof fn larger_tracks(
       and worker.track.has_gap == after[at].track.has_gap
       and are_no_lower(after[at].track.readings, worker.track.readings)
       and are_no_lower(after[at].track.warm_readings, worker.track.warm_readings)
+      and are_no_lower(after[at].track.partial_readings, worker.track.partial_readings)
   }
 
   spec (seen, larger) = (evidence.all_sightings(samples), evidence.all_sightings(heavier))
@@ -254,6 +255,7 @@ proof fn larger_tracks(
       and worker.track.has_gap == after[at].track.has_gap
       and are_no_lower(after[at].track.readings, worker.track.readings)
       and are_no_lower(after[at].track.warm_readings, worker.track.warm_readings)
+      and are_no_lower(after[at].track.partial_readings, worker.track.partial_readings)
   } by {
     spec who = evidence.roster(seen)[at]
     prove history.follows(worker.track, evidence.sightings(seen, who), warm_up)
@@ -301,6 +303,10 @@ proof fn larger_readings(seen: [Member], larger: [Member], warm_up: Duration) {
   claim evidence.has_gap(larger) == evidence.has_gap(seen)
   claim are_no_lower(evidence.readings(larger), evidence.readings(seen))
   claim are_no_lower(evidence.warm_readings(larger, warm_up), evidence.warm_readings(seen, warm_up))
+  claim are_no_lower(
+    evidence.partial_readings(larger, warm_up),
+    evidence.partial_readings(seen, warm_up),
+  )
 
   if seen.size > 0 {
     larger_readings(seen[..seen.size - 1], larger[..seen.size - 1], warm_up)
