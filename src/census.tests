@@ -533,3 +533,31 @@ test "files that workers write for themselves don't make a common file or segmen
 
   expect segment_costs() == ([60, 60, 60], 600)
 }
+
+type Place = Int where 0 <= it < 5
+
+test "no page in memory goes unpaid, however the members' windows overlap" (
+  maps: [(Place, Place, Place); 7],
+  has_touched: [[Bool; 5]; 5],
+) {
+  windows = maps.map(((who, one, other)) => Window {
+    pid: everyone[who],
+    from: min(one, other),
+    until: max(one, other) + 1,
+  })
+
+  // Each run is 420 KiB, which divides evenly among up to seven maps.
+  runs = List.filled_by(5, at => Run {
+    size: 420,
+    users: maps
+      .filter(
+        ((who, one, other)) => has_touched[who][at] and min(one, other) <= at <= max(one, other)
+      )
+      .map(((who, _, _)) => everyone[who]),
+  })
+
+  map_segments([Segment { mappers: [], runs, windows }], name: each("/dev/zero", "/run/buffers"))
+  (added, once) = segment_costs()
+  expect added.sum() + once - sample().shared.unfilled_kib
+    >= 420 * runs.count(run => not run.users.is_empty())
+}
