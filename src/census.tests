@@ -561,3 +561,10 @@ test "no page in memory goes unpaid, however the members' windows overlap" (
   expect added.sum() + once - sample().shared.unfilled_kib
     >= 420 * runs.count(run => not run.users.is_empty())
 }
+
+test "workers whose windows overlap don't each pay in full for what's in swap there" {
+  runs = [4, 4, 6000, 4, 4].map(size => Run { size, is_swapped: size > 4 })
+  windows = List.filled_by(3, at => Window { pid: 101 + at, from: at, until: at + 3 })
+  map_segments([Segment { mappers: [], runs, windows }])
+  expect segment_costs().0.all(added => 2000 <= added <= 2004)
+}
