@@ -568,3 +568,22 @@ test "workers whose windows overlap don't each pay in full for what's in swap th
   map_segments([Segment { mappers: [], runs, windows }])
   expect segment_costs().0.all(added => 2000 <= added <= 2004)
 }
+
+test "a worker pays at most half for what another maps too, in memory or in swap" (
+  is_swapped: [Bool; 7],
+) {
+  width = each(2..=5)
+  windows = List.filled_by(3, at => Window { pid: 101 + at, from: at, until: at + width })
+  runs = List.filled_by(width + 2, at => Run {
+    size: 600,
+    users: windows.filter(window => window.from <= at < window.until).map(window => window.pid),
+    is_swapped: is_swapped[at],
+  })
+
+  map_segments([Segment { mappers: [], runs, windows }])
+  (added, once) = segment_costs()
+  expect added.sum() + once >= 600 * runs.size
+
+  // The outer two have a run to themselves.
+  for at, own in [1, 0, 1] { expect added[at] <= 600 * own + 300 * (width - own) }
+}
