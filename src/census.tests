@@ -117,7 +117,9 @@ test "written pages count as a heap's do, for a worker and for the parent" (page
 
   theirs = pages.count(is_user => is_user[..3].has(true) and not is_user[3..].has(true))
   not_common = pages.count(is_user => is_user[..3].has(true) and is_user.has(false))
-  expect 60 * theirs <= costs()[2].1 - 1042 <= 60 * not_common
+
+  // A page that two of the three share gives the same sums as 4/3 of one that all three do.
+  expect 60 * theirs <= costs()[2].1 - 1042 <= 80 * not_common
   expect sample().parent.private_kib + sample().parent_inherited_kib
     == 500 + 60 * written.count(run => run.users.has(100))
 }
