@@ -62,7 +62,8 @@
 - /proc doesn't say where in a sliced segment the pages are that only the parent has touched. The
   workers' slices are charged as many of them as they have room for. Likewise, of a map that partly
   overlaps another worker's, the slice gets as many pages as fit in the part that doesn't. Workers
-  pay their proportional shares of the overlap, and each pays for all the swap in it.
+  pay their proportional shares of the overlap. Its swap is divided among all who map it, and most
+  of that is paid for once as well.
 - Another worker's wider map doesn't stop a slice from being one, if it has touched no page, or
   fewer than the slice holds.
 - A member's maps of the same place in an object count once, and so does one that lies inside

@@ -109,9 +109,14 @@ fn keep_or_pool(
     if users.get((object, region.offset)) == 1 and not segment_owners.has(object) {
       // Nobody else in the family maps this, so a new worker may well need one of its own. What is
       // left for the pool is the part that strangers pay for today.
-      charge.private += region.lone + region.share + region.swapped
-      charge.swapped += region.swapped
-      pooled.merge(Region { ..blank, seen: max(region.seen - region.share, 0) })
+      others_swap = min(region.others_swap, region.swapped)
+      charge.private += region.lone + region.share + region.swapped - others_swap
+      charge.swapped += region.swapped - others_swap
+      pooled.merge(Region {
+        ..blank,
+        seen: max(region.seen - region.share, 0),
+        swapped: others_swap,
+      })
     } else {
       pooled.merge(region)
     }

@@ -6,6 +6,7 @@ import ./owners { Holder, Role }
 import ./process { Stat }
 import ./procfs
 import ./recording { Gap, Member, Sample, Shared }
+import ./slices
 import ./units { Kib, Pid }
 
 pub data TooLarge {}
@@ -42,6 +43,7 @@ pub fn take_sample(parent: Stat, at: Duration) -> Sample? {
   })
 
   owners.mark_buffer_files(edit holders)
+  slices.share_swap(edit holders)
   divided = accounts.divide(holders)
 
   var members = List<Member>()

@@ -86,7 +86,7 @@ spec fn part_for(at: Int, object: Text, members: [Holder], segment_owners: Map<T
   }
 
   view = members.get(at)?.footprint.regions.get(object) else return 0
-  if is_alone(view, views) { view.lone + view.share + view.swapped } else { 0 }
+  if is_alone(view, views) { view.lone + view.share + swap_share(view) } else { 0 }
 }
 
 spec fn swap_for(at: Int, object: Text, members: [Holder], segment_owners: Map<Text, Size>) -> Int {
@@ -96,7 +96,7 @@ spec fn swap_for(at: Int, object: Text, members: [Holder], segment_owners: Map<T
   }
 
   view = members.get(at)?.footprint.regions.get(object) else return 0
-  if is_alone(view, views) { view.swapped } else { 0 }
+  if is_alone(view, views) { swap_share(view) } else { 0 }
 }
 
 spec fn part_once(object: Text, members: [Holder], segment_owners: Map<Text, Size>) -> Int {
@@ -115,5 +115,12 @@ spec fn left_over(views: [Region]) -> [Region] {
 }
 
 spec fn others_part(view: Region) -> Region {
-  Region { backing: view.backing, offset: view.offset, seen: max(view.seen - view.share, 0) }
+  Region {
+    backing: view.backing,
+    offset: view.offset,
+    seen: max(view.seen - view.share, 0),
+    swapped: min(view.others_swap, view.swapped),
+  }
 }
+
+spec fn swap_share(view: Region) -> Int { max(view.swapped - view.others_swap, 0) }

@@ -30,7 +30,8 @@ pub data Region {
   share: Total = 0,  // Its proportional share of the pages that others use too.
   seen: Total = 0,  // Those same pages, counted in full.
   swapped: Total = 0,  // The object's pages in swap, which each of its users reports in full.
-  windows: List<Window> = [],  // The same, for each of its mappings.
+  others_swap: Total = 0,  // Other workers' shares of those, where their windows overlap its own.
+  windows: List<Window> = [],  // One for each of its mappings.
   copies: Copies = Copies {},
 }
 

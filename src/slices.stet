@@ -4,6 +4,7 @@ part proofs/slices
 
 import ./footprint { Footprint, Region }
 import ./owners { Holder }
+import ./units { Total }
 import ./windows { Window }
 
 // One member's view of a segment, by the member's position in the family.
@@ -45,6 +46,41 @@ pub fn separate(take family: List<Holder>) -> List<Holder> {
   }
 
   members
+}
+
+// Each window reports all the swap under it. Where workers' windows overlap, this divides that
+// among them, as the kernel does the pages in memory.
+pub fn share_swap(edit family: [Holder]) {
+  var found = List<(Size, Text, Total)>()
+  for object, views in views_by_segment(family) {
+    // Those that start at the same place are paid for once anyway.
+    if views.all(view => view.region.offset == views[0].region.offset) { continue }
+    for view in views {
+      if view.region.swapped == 0 or family[view.at].role is :parent { continue }
+      amount = view.region.windows.sum(window => view.others_swap(window, views, family))
+      found.push((view.at, object, amount))
+    }
+  }
+
+  for (at, object, amount) in found {
+    edit region = family[at].footprint.regions.get(object) else panic("it has this view")
+    region.others_swap = amount
+  }
+}
+
+fn View.others_swap(self, window: Window, views: [View], family: [Holder]) -> Int {
+  rivals = views.filter(other => other.at != @at and family[other.at].role is not :parent)
+  overlaps = rivals.sum(other => other.region.windows.sum(rival => if rival.looks_on(window) {
+    0
+  } else {
+    window.overlap(rival)
+  }))
+
+  if overlaps == 0 { return 0 }
+
+  common = min(overlaps, window.size)
+  swapped = window.swapped - window.trimmed_to(window.size - common).swapped
+  swapped.mul_div(overlaps, overlaps + common, :floor) else panic("it's a part of `swapped`")
 }
 
 fn Cut.apply(self, edit family: [Holder]) {

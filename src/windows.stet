@@ -23,8 +23,8 @@ pub fn Window.looks_on(self, other: Window) -> Bool {
 pub fn Window.trimmed_to(self, size: Size) -> Window {
   if size >= @size { return self }
 
-  swapped = min(@swapped, size)
-  lone = min(@lone, size - swapped)
+  lone = min(@lone, size)
+  swapped = min(@swapped, size - lone)
   seen = min(@seen, size - swapped - lone)
   Window { offset: @offset, size, lone, share: min(@share, seen), seen, swapped }
 }

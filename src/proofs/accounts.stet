@@ -27,7 +27,11 @@ spec fn kept_cost(
   users: Users,
   segment_owners: Map<Text, Size>,
 ) -> Int {
-  if keeps(object, view, users, segment_owners) { view.lone + view.share + view.swapped } else { 0 }
+  if keeps(object, view, users, segment_owners) {
+    view.lone + view.share + swap_share(view)
+  } else {
+    0
+  }
 }
 
 spec fn kept_swap(
@@ -36,7 +40,7 @@ spec fn kept_swap(
   users: Users,
   segment_owners: Map<Text, Size>,
 ) -> Int {
-  if keeps(object, view, users, segment_owners) { view.swapped } else { 0 }
+  if keeps(object, view, users, segment_owners) { swap_share(view) } else { 0 }
 }
 
 spec fn is_kept_by(

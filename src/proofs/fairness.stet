@@ -19,7 +19,7 @@ proof fn part_is_within_whole(
 }
 
 spec fn alone_cost(view: Region, views: [Region]) -> Int {
-  if is_alone(view, views) { view.lone + view.share + view.swapped } else { 0 }
+  if is_alone(view, views) { view.lone + view.share + swap_share(view) } else { 0 }
 }
 
 spec fn paid_for(object: Text, members: [Holder], segment_owners: Map<Text, Size>) -> Int {
@@ -31,16 +31,18 @@ proof fn parts_cover_views(some_views: [Region], views: [Region]) {
   spec rest = some_views.map(view => if is_alone(view, views) { others_part(view) } else { view })
   spec kept = some_views.filter(view => is_alone(view, views))
   claim some_views.sum(view => alone_cost(view, views))
-    == kept.sum(view => view.lone) + kept.sum(view => view.share) + kept.sum(view => view.swapped)
+    == kept.sum(view => view.lone)
+      + kept.sum(view => view.share)
+      + kept.sum(view => swap_share(view))
   claim some_views.sum(view => view.lone)
     == kept.sum(view => view.lone) + rest.sum(view => view.lone)
   claim some_views.sum(view => view.share)
     == kept.sum(view => view.share) + rest.sum(view => view.share)
   claim tally.most(some_views.map(view => Int(view.swapped)))
-    <= kept.sum(view => view.swapped) + tally.most(rest.map(view => Int(view.swapped)))
+    <= kept.sum(view => swap_share(view)) + tally.most(rest.map(view => Int(view.swapped)))
   claim tally.most(some_views.map(view => Int(view.seen)))
     <= kept.sum(view => view.share) + tally.most(rest.map(view => Int(view.seen)))
-  claim kept.sum(view => view.share) >= 0 and kept.sum(view => view.swapped) >= 0
+  claim kept.sum(view => view.share) >= 0 and kept.sum(view => swap_share(view)) >= 0
 
   if some_views.size > 0 { parts_cover_views(some_views[..some_views.size - 1], views) }
   prove every at, view in some_views {
@@ -94,7 +96,8 @@ proof fn object_is_paid_once(object: Text, members: [Holder], segment_owners: Ma
 
     if views.size == 1 {
       prove left_over(views) == [others_part(views[0])]
-      prove whole_cost(left_over(views)) == max(views[0].seen - views[0].share, 0)
+      prove whole_cost(left_over(views))
+        == max(views[0].seen - views[0].share, 0) + views[0].swapped - swap_share(views[0])
       prove whole_cost(views)
         == views[0].lone + views[0].swapped + max(views[0].share, views[0].seen)
     } else {
