@@ -7,8 +7,10 @@ pub fn mark_buffer_files(edit family: [Holder]) {
   var files = written_files(family)
   files.retain((_, file) => file.mappers.size + Int(file.is_mapped_by_parent) > 1)
   files.retain((_, file) => file.has_swap or file.sole_worker() is not none)
-  workers = Set.of(files.map((_, file) => file.sole_worker()))
-  if workers.size < 2 { files.retain((_, file) => file.has_swap) }
+
+  // Swap may hide whose a file is, and then that counts as one more worker.
+  users = Set.of(files.map((_, file) => file.sole_worker()))
+  if users.size < 2 { files.retain((_, file) => file.has_swap) }
 
   for edit holder in family {
     for object, edit region in holder.footprint.regions {

@@ -179,8 +179,8 @@ pub fn of_member(take leader: Footprint, helpers: [Footprint], most_users: Size)
   whole
 }
 
-// Until now, a process's maps of an object have been taken for different pages, and a helper's for
-// the same ones. This goes by where they are.
+// `add` takes a process's maps of an object for different pages, and `merge` takes a helper's for
+// the same ones. This corrects both by where the maps lie.
 fn Footprint.count_each_place_once(edit self) {
   claim tally.fair_share(self) == tally.fair_share(old self) and @own == old @own
 

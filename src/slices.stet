@@ -69,12 +69,13 @@ pub fn share_swap(edit family: [Holder]) {
 }
 
 fn View.others_swap(self, window: Window, views: [View], family: [Holder]) -> Int {
-  rivals = views.filter(other => other.at != @at and family[other.at].role is not :parent)
-  overlaps = rivals.sum(other => other.region.windows.sum(rival => if rival.looks_on(window) {
-    0
-  } else {
-    window.overlap(rival)
-  }))
+  var overlaps = 0
+  for other in views {
+    if not @is_rival_of(other, family) { continue }
+    for rival in other.region.windows {
+      if not rival.looks_on(window) { overlaps += window.overlap(rival) }
+    }
+  }
 
   if overlaps == 0 { return 0 }
 
@@ -116,7 +117,7 @@ fn Cut.apply(self, edit family: [Holder]) {
     if is_parent { hand_over(edit wider, edit slice) }
     narrow(edit wider, slice)
 
-    // What's left of the two views is the same pages, which are to be paid for once.
+    // What's left of the two views is taken for the same pages, which are paid for once.
     wider.offset = @rest_offset else wider.offset
   }
 
@@ -242,7 +243,7 @@ fn View.own_size(self, window: Window, views: [View], family: [Holder]) -> Size 
   for index, other in views {
     invariant not has_twin_in(window, @at, views[..index], family)
 
-    if other.at == @at or family[other.at].role is :parent { continue }
+    if not @is_rival_of(other, family) { continue }
     for done, rival in other.region.windows {
       invariant every earlier in other.region.windows[..done] {
         earlier.offset != window.offset or earlier.size != window.size
@@ -255,6 +256,10 @@ fn View.own_size(self, window: Window, views: [View], family: [Holder]) -> Size 
   }
 
   left
+}
+
+fn View.is_rival_of(self, other: View, family: [Holder]) -> Bool {
+  other.at != @at and family[other.at].role is not :parent
 }
 
 fn View.takes_in(self, sources: [Window], family: [Holder]) -> Bool {
