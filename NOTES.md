@@ -15,11 +15,14 @@
   both map, the other's buffer is paid for once. That's the answer for a single worker, but it's
   better than the two would get later. A newborn's maps are evidence like any other worker's.
 - **Whose is a segment that several workers map, when all that they touched is in swap?** /proc
-  doesn't say, and rules 1 and 4 pull opposite ways. Its size decides, as README.md says.
+  doesn't say, and rules 1 and 4 pull opposite ways. Its size decides, as README.md says. So two
+  common tables of one size are charged to workers, and buffers of unequal sizes are paid for once.
+  The alternative is to give no number for such a family.
 - **How much of the swap is shared?** /proc doesn't say that either, and again rules 1 and 4 pull
   opposite ways. The family pays once for the most that any one member could be sharing. That keeps
   rule 4 so long as some member, usually the parent, uses all the shared pages that are in swap.
-  Covering separate groups of workers too would count every worker's private swap twice.
+  Covering separate groups of workers too would count every worker's private swap twice. A
+  segment's swap has the same limit, if groups of workers map different parts and nobody the whole.
 - **Are ever larger requests a leak?** By the ticket's rule, memory that keeps coming back to rest
   isn't climbing even if each peak is higher than the last. The forecast uses the highest so far.
 - **May a leak under large requests cost the answer?** The same ticket says that other memory is
@@ -27,6 +30,8 @@
   leaves more than half of its readings behind is climbing, however large its falls.
 - **Is a rise after a large release a leak?** One that fills less than half of the watch, and stays
   below the old size, looks like a garbage collector's cycle, and gets a number.
+- **Should a recording keep its warm-up?** It doesn't, so rule 7 needs the same `--warm-up` again.
+  Without it, a watch that was given ten minutes is replayed with one, and may settle newborns.
 
 ## Rules that must always hold
 1. Shared pages are never charged in full to every worker. Memory that my workers use together is
@@ -61,9 +66,9 @@
   even if they use it too. A library that several map is charged in full, once.
 - /proc doesn't say where in a sliced segment the pages are that only the parent has touched. The
   workers' slices are charged as many of them as they have room for. Likewise, of a map that partly
-  overlaps another worker's, the slice gets as many pages as fit in the part that doesn't. Workers
-  pay their proportional shares of the overlap. Its swap is divided among all who map it, and most
-  of that is paid for once as well.
+  overlaps another worker's, the slice gets as many pages as fit once each overlap is taken off.
+  Workers pay their proportional shares of the rest. Its swap is divided among all who map it, and
+  most of that is paid for once as well.
 - Another worker's wider map doesn't stop a slice from being one, if it has touched no page, or
   fewer than the slice holds.
 - A member's maps of the same place in an object count once, and so does one that lies inside

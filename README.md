@@ -63,7 +63,8 @@ This watches a real one, and reconsiders it. In place of `steady`, try `leaking`
   too. But if every inspected worker maps it and no other worker has a segment of its own, it's paid
   for once, unless that worker is the only member that maps it. Where workers map separate slices
   of one segment, each slice counts as a segment. A worker's slice is all that it maps and no other
-  worker does, so a common header isn't in it.
+  worker does, so a common header isn't in it. A file that serves as a worker's buffer, such as one
+  in /run or /tmp that it and the parent map for writing, counts as a segment too.
 - **The family pays once** for the parent, for pages that a fork left shared, in memory or in swap,
   and for the files and other segments that several members map. The forecast uses the sample where
   that came to most.
@@ -89,6 +90,8 @@ settle every family:
   parent is paid for once, and the forecast is too high. Watch at least two workers.
 - A buffer that several workers map is paid for once, too, if none of them has touched it or if two
   have. So is one segment that all the workers map whole, and each uses a part of.
+- Where workers only read a file, each one's first map of it stands for them all. So if they each
+  map a common header and a part of their own, those parts may be paid for once.
 - A common segment that only one worker has touched so far is taken for that worker's, if another
   worker doesn't map it or has a segment of its own.
 - What a newborn maps and touches counts as any worker's does, and a gap's can't be seen. So either
@@ -107,12 +110,14 @@ recording to the range. They're about calls that return, so they don't rule out 
 **Proved of how pages are divided,** taking the kernel's counts as given:
 - A process pays for its private anonymous pages, its share of anonymous swap, and every page that
   it alone has written in a copy of a file. No resident page that the kernel calls shared is in that
-  part. Adding up its mappings, and then a worker's helpers, loses no page and counts none twice.
+  part. Adding up its mappings, and then a worker's helpers, loses no private page or proportional
+  share and counts none twice. How much of an object it then sees, and in swap, is only tested.
 - Each file, segment and slice is paid for in full, and just once if all the family's users of each
   map it from the same place. "In full" is the members' shares added up, or all that one of them
   sees if that's more, and the most swap that one of them reports.
 - A member pays nothing for a file that another maps from the same place, beyond its written copies,
-  or for such a segment if two workers have touched it.
+  or for such a segment if two workers have touched it. Which files count as segments is only
+  tested.
 - What a fork left shared is paid for once: the members' shares, or all that one of them has if
   that's more. So is the most of it that one member could have in swap.
 - A segment is a worker's own just as "The method" says, or if it's one of a set that swap hides.
@@ -141,7 +146,8 @@ recording to the range. They're about calls that return, so they don't rule out 
   warm readings. Memory that comes and goes is never found climbing, even a newborn's. Other memory
   that has five warm readings, and hasn't fallen since the middle one, is found climbing just if it
   has grown since then by more than 0.2% and 64 KiB. If it has fallen, it's still found climbing
-  where "The method" says that its ups and downs explain nothing.
+  where "The method" says that its ups and downs explain nothing. Readings that missed only helpers
+  are judged in the same way, by themselves, if there are at least five and they're the majority.
 
 **Also proved:**
 - The two readings that are picked as evidence of climbing make the largest rise, and of equal
@@ -157,6 +163,8 @@ recording to the range. They're about calls that return, so they don't rule out 
 - That swapping pages out raises neither end, from /proc to the range. It's tried on drawn families
   with strangers, a newborn or a gap, where one member uses all the shared swap, no segment changes
   hands and no worker has helpers.
+- Several maps of one object, the swap where windows overlap, and the written copies that a worker
+  keeps among its helpers, on drawn families.
 - What newborns and gaps do to whose a segment is, on drawn families.
 - Telling a leak from noise or a sawtooth.
 - The schedule, signals, saving and the printed report, whose arithmetic is redone from its text.
