@@ -186,7 +186,6 @@ fn cuts_in(object: Text, views: [View], family: [Holder]) -> List<Cut> {
         and any done in views[..index] { done.at == cut.worker }
     }
 
-    invariant cuts.all_distinct(cut => cut.worker)
     invariant every done in views[..index] {
       if has_window_apart(family, done.at, object) { has_cut(cuts, done.at, object) }
     }
@@ -212,9 +211,6 @@ fn View.cut_from(self, object: Text, views: [View], family: [Holder]) -> Cut? {
   var sources = List<Window>(), rest_offset: Size? = none
   for index, window in @region.windows {
     invariant is_slice_of(slice, @region.windows[..index], family, @at, object)
-    invariant every done in @region.windows[..index] {
-      if is_apart(done, family, @at, object) { slice.size > 0 }
-    }
 
     size = @own_size(window, views, family)
     proof rivals_tell(window, @at, object, views, family)
@@ -240,9 +236,7 @@ fn View.own_size(self, window: Window, views: [View], family: [Holder]) -> Size 
   claim if has_twin_in(window, @at, views, family) { result == 0 }
 
   var left = window.size
-  for index, other in views {
-    invariant not has_twin_in(window, @at, views[..index], family)
-
+  for other in views {
     if not @is_rival_of(other, family) { continue }
     for done, rival in other.region.windows {
       invariant every earlier in other.region.windows[..done] {

@@ -55,12 +55,9 @@ proof fn one_more_mapping(
     is_made_of(after.regions.get(object), mappings_of(done + [mapping], object))
   } by {
     if mapping.backing is not :anonymous and mapping.object == object {
-      prove mappings_of(done + [mapping], object) == mappings_of(done, object) + [mapping]
       if after.regions.get(object) is some(region) {
         region_grows(before.regions.get(object), region, mappings_of(done, object), mapping)
       }
-    } else {
-      prove mappings_of(done + [mapping], object) == mappings_of(done, object)
     }
   }
 }

@@ -116,7 +116,6 @@ proof fn one_more_cut(
 
   prove is_cut_of(cut, family) and not cut.object.has('\n')
   names_differ(cut, cut)
-  prove not has_cut(cuts[..index], cut.worker, cut.object)
   prove every done in cuts[..index] {
     done.name != name and done.name.has('\n') and not done.object.has('\n')
   } by {
