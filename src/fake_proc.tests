@@ -12,6 +12,7 @@ pub data Fake {
   page_tables: Int = 0,
   is_zombie: Bool = false,
   stack: Int = 7000,
+  thread_of: Int? = none,
 }
 
 pub fn Fake.stat(self) -> Text {
@@ -42,7 +43,7 @@ pub fn Fake.files(self) -> List<(Text, Text)> {
   [
     ("/proc/{@pid}/stat", @stat()),
     ("/proc/{@pid}/smaps", @smaps()),
-    ("/proc/{@pid}/status", "VmPTE:\t {@page_tables} kB\n"),
+    ("/proc/{@pid}/status", "Tgid:\t{@thread_of else @pid}\nVmPTE:\t {@page_tables} kB\n"),
   ]
 }
 

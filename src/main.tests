@@ -141,6 +141,14 @@ test "a parent that isn't running is an error" with scenarios {
   })
 }
 
+test "a thread's id is refused" with scenarios {
+  with_family(() => {
+    put(Fake { ..family[0], pid: 504, thread_of: 500 })
+    expect run_command("watch 504 --budget 1G")
+      == CommandResult { exit_code: 1, stderr: "room: 504 is a thread of process 500\n" }
+  })
+}
+
 test "a wrong command line is refused" with scenarios {
   with_family(() => {
     result = run_command(
