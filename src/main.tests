@@ -149,6 +149,21 @@ test "a thread's id is refused" with scenarios {
   })
 }
 
+test "any member can be watched, and any other thread is refused with nothing saved"
+    with scenarios {
+  with_family(() => {
+    member = family[each(0..3)]
+    id = each(7, 5000, units.max_pid)
+    put(Fake { ..member, pid: id, thread_of: member.pid })
+    write_file("day.json", "old")
+    room = start_command("watch {id} --budget 1G --save day.json")
+    expect room.wait_for_exit(1s) == 1
+    expect room.stderr() == "room: {id} is a thread of process {member.pid}\n"
+    expect room.stdout() == "" and read_file("day.json") == "old"
+    expect run_command("watch {member.pid} --budget 1G --for 1s").stdout.contains("5 samples")
+  })
+}
+
 test "a wrong command line is refused" with scenarios {
   with_family(() => {
     result = run_command(
