@@ -9,6 +9,7 @@ import argparse
 import mmap
 import os
 import signal
+import threading
 import time
 
 MIB = 1 << 20
@@ -16,6 +17,7 @@ KINDS = {
     "steady": "the workers stay as they are",
     "leaking": "one worker grows by 2 MiB a second",
     "helpers": "each worker forks a helper, which makes its 20 MiB look shared",
+    "threaded": "the parent has a second thread",
     "segment": "one worker fills half of a 100 MiB segment that they all map",
     "churning": "short-lived workers keep coming and going beside the others",
     "buffers": "each worker has a full 32 MiB segment that only it and the parent map",
@@ -101,6 +103,8 @@ def main():
         fork(lambda: work(index))
     for _ in range(options.workers):
         os.read(ready_reader, 1)
+    if options.kind == "threaded":
+        threading.Thread(target=time.sleep, args=[options.seconds], daemon=True).start()
     print(os.getpid(), flush=True)
 
     signal.signal(signal.SIGCHLD, signal.SIG_IGN)

@@ -47,10 +47,18 @@ pub fn Stat.age(self, since_boot: Duration) -> Duration { since_boot - tick * @s
 // Returns the size of the process's page tables, which no mapping accounts for. They aren't
 // shared, and they grow with all that a process touches, even if that's shared.
 pub fn parse_page_tables(status: [u8]) -> Kib {
+  Kib.of(smaps.parse_amount(status_value(status, "VmPTE:"))) else fail Garbled {}
+}
+
+// Returns the pid of the process that a thread belongs to, which is its first thread's id.
+pub fn parse_thread_group(status: [u8]) -> Pid {
+  pid = status_value(status, "Tgid:").trim().to_int() else fail Garbled {}
+  Pid.of(pid) else fail Garbled {}
+}
+
+fn status_value(status: [u8], label: Str) -> [u8] {
   for line in status.split('\n') {
-    if line.strip_prefix("VmPTE:") is some(amount) {
-      return Kib.of(smaps.parse_amount(amount)) else fail Garbled {}
-    }
+    if line.strip_prefix(label) is some(value) { return value }
   }
 
   fail Garbled {}

@@ -35,3 +35,8 @@ test "page tables are read from the status" {
   expect parse_page_tables("Name:\tcat\nVmPTE:\t      48 kB\nVmSwap:\t 0 kB\n") == 48
   expect parse_page_tables("Name:\tkthreadd\n") fails Garbled {}
 }
+
+test "a thread's process is read from the status" {
+  expect parse_thread_group("Name:\tTgid: 1\nTgid:\t21240\nNgid:\t0\nPid:\t21244\n") == 21_240
+  expect parse_thread_group(each("Name:\tcat\n", "Tgid:\t0\n")) fails Garbled {}
+}

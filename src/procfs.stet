@@ -29,6 +29,12 @@ pub fn stat(pid: Pid) -> Stat? {
   process.parse_stat(text)
 }
 
+// /proc answers to any thread's id, though it lists only processes. Returns the pid of the thread's
+// process, or none if it has gone or can't be inspected, which a sample will then report.
+pub fn process_of(thread: Pid) -> Pid? {
+  process.parse_thread_group(io.read("/proc/{thread}/status")) catch _ { none }
+}
+
 // Lists every process that this user can see.
 pub fn all_processes() -> List<Stat> {
   var found = List<Stat>()

@@ -15,9 +15,19 @@ NoSuchParent is Shown {
   fn text(self) -> LogLine { "no running process has the pid {@pid}" }
 }
 
+pub data NotAProcess { thread: Pid, owner: Pid }
+
+NotAProcess is Shown {
+  fn text(self) -> LogLine { "{@thread} is a thread of process {@owner}" }
+}
+
 // A signal ends the census after the sample in hand, and keeps what it has seen.
 pub fn follow(pid: Pid, schedule: Schedule) -> Recording {
   parent = procfs.stat(pid) else fail NoSuchParent { pid }
+  if procfs.process_of(pid) is some(owner) and owner != pid {
+    fail NotAProcess { thread: pid, owner }
+  }
+
   var samples = List<Sample>()
   ending = sockets.receive_signals(
     [:int, :term, :hup],

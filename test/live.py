@@ -20,17 +20,21 @@ def family(kind, workers):
             parent.kill()
 
 
-def room(*arguments, expected_code=0):
+def room(*arguments, expected_code=0, expected_error=""):
     done = subprocess.run([os.environ["PROGRAM"], *arguments], capture_output=True, text=True)
     print(done.stdout[-3000:], done.stderr)
-    assert (done.returncode, done.stderr) == (expected_code, "")
+    assert (done.returncode, done.stderr) == (expected_code, expected_error)
     return done.stdout
+
+
+def watch(pid, *options, **expected):
+    schedule = ["--for", "2s", "--every", "100ms", "--warm-up", "1s"]
+    return room("watch", pid, "--budget", "2G", *schedule, *options, **expected)
 
 
 def census(kind, *options, workers=4, expected_code=0):
     with family(kind, workers) as pid:
-        schedule = ["--for", "2s", "--every", "100ms", "--warm-up", "1s"]
-        return room("watch", pid, "--budget", "1G", *schedule, *options, expected_code=expected_code)
+        return watch(pid, *options, expected_code=expected_code)
 
 
 def row(report, title):
@@ -44,7 +48,7 @@ report = census("steady", "--save", "steady.json")
 assert "4 running workers" in report
 assert 20 * MIB <= row(report, "What each worker adds")[1] <= 24 * MIB
 assert 200 * MIB <= row(report, "pages shared since a fork")[1] <= 220 * MIB
-assert room("replay", "steady.json", "--budget", "1G", "--warm-up", "1s") == report
+assert room("replay", "steady.json", "--budget", "2G", "--warm-up", "1s") == report
 
 report = census("leaking", expected_code=3)
 assert report.count("went from") == 1 and report.endswith("private memory is still climbing.\n")
@@ -73,6 +77,12 @@ for kind, once in kinds:
     assert row(report, "the parent's private memory")[1] <= 4 * MIB
     assert row(report, "shared memory segments") == [once, once]
     assert row(report, "room for those segments to fill") == [0, 0]
+
+with family("threaded", 2) as pid:
+    [thread] = set(os.listdir(f"/proc/{pid}/task")) - {pid}
+    refusal = f"room: {thread} is a thread of process {pid}\n"
+    assert watch(thread, expected_code=1, expected_error=refusal) == ""
+    assert "average peak of 2 settled workers" in watch(pid)
 
 # Here workers really do exit while they're being read.
 report = census("churning", "--every", "5ms")
