@@ -96,6 +96,16 @@ test "a worker that /proc hides for a while is one worker, with a gap" with scen
   })
 }
 
+test "a family that can't be inspected isn't just said to use nothing" with scenarios {
+  with_family(() => {
+    main_host().edit_disk(disk => { disk.denied = family.map(fake => "/proc/{fake.pid}/smaps") })
+    expect run_command("watch 500 --budget 1G").stdout.lines()[2..4].join("\n") == """
+      It was using 0.0 MiB of shared memory and 0.0 MiB of private, swap included.
+      Those totals leave out memory that couldn't be inspected.
+      """
+  })
+}
+
 test "workers younger than the warm-up give no answer" with scenarios {
   with_family(() => {
     result = run_command("watch 500 --budget 1G --warm-up 1h")
