@@ -1,8 +1,9 @@
 import ./made_up { family, missed, worker }
+import ./procfs { GapReason }
 import ./recording { Member }
 
-fn report(samples: [Sample], budget: Kib = 1_000_000) -> Text {
-  recorded = Recording { ending: :finished, samples }
+fn report(samples: [Sample], budget: Kib = 1_000_000, ending: Ending = :finished) -> Text {
+  recorded = Recording { ending, samples }
   text(recorded, forecast.of(samples, budget, warm_up: 1m), budget, warm_up: 1m)
 }
 
@@ -60,6 +61,28 @@ test "a report has the workers, the gaps, the arithmetic and the answer" {
     Room for 36 to 55 more workers, which makes 40 to 59 in all.
 
     """
+}
+
+type Missed = parent | worker | helper
+data Miss { who: Missed, reason: GapReason, is_in_last: Bool }
+
+test "the totals come with a warning just if they miss live memory" (
+  misses: [Miss],
+  ending: Ending,
+) {
+  var samples = family(_ => pair)
+  for Miss { who, reason, is_in_last } in misses {
+    edit sample = samples[if is_in_last { 9 } else { 8 }]
+    match who {
+      :parent => sample.parent.gaps.push(Gap { pid: 100, reason })
+      :worker => sample.workers[0].gaps.push(Gap { pid: 1, reason })
+      :helper => sample.workers[1].gaps.push(Gap { pid: 9, reason })
+    }
+  }
+
+  warning = "Those totals leave out memory that couldn't be inspected."
+  is_short = misses.any(miss => miss.is_in_last and miss.reason is :denied | :hidden | :unreadable)
+  expect report(samples, ending: ending).lines().find(warning) == if is_short { 3 } else { none }
 }
 
 test "a tight budget is put plainly" {
