@@ -20,6 +20,7 @@ that's being swapped out, one that can't be inspected and a newborn:
     The family of shop (pid 700): 5 samples over 60.0s.
     At the end, its resident sizes added up to 2,790.0 MiB.
     It was using 650.0 MiB of shared memory and 250.0 MiB of private, swap included.
+    Those totals leave out memory that couldn't be inspected.
 
     PID  Worker  Private peak  Of it in swap  Standing
     701  shop        90.5 MiB        0.0 MiB  settled

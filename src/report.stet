@@ -10,7 +10,7 @@ import ./units { Kib }
 pub fn text(recorded: Recording, found: Forecast, budget: Kib, warm_up: Duration) -> Text {
   samples = recorded.samples
   sections: List<Text> = [
-    overview(samples, found.parent) + ending_text(recorded.ending),
+    overview(samples, found.parent) + gap_warning(samples) + ending_text(recorded.ending),
     worker_table(found.workers),
     gap_list(samples),
     match found.answer {
@@ -37,6 +37,13 @@ fn overview(samples: [Sample], parent: Track) -> Text {
     It was using {size(shared)} of shared memory and {size(private)} of private, swap included.
 
     """
+}
+
+fn gap_warning(samples: [Sample]) -> Str {
+  last = samples[samples.size - 1]
+  gaps = last.parent.gaps + last.workers.flat_map(worker => copy worker.gaps)
+  if gaps.all(gap => gap.reason is :exited) { return "" }
+  "Those totals leave out memory that couldn't be inspected.\n"
 }
 
 table ending_text(ending: Ending) -> Str {

@@ -29,6 +29,7 @@ test "a report has the workers, the gaps, the arithmetic and the answer" {
     The family of server (pid 100): 10 samples over 18.0s.
     At the end, its resident sizes added up to 500.0 MiB.
     It was using 90.8 MiB of shared memory and 39.2 MiB of private, swap included.
+    Those totals leave out memory that couldn't be inspected.
 
     PID  Worker  Private peak  Of it in swap  Standing
       1  worker       9.8 MiB        0.0 MiB  settled
