@@ -123,6 +123,16 @@ test "the warm-up is a minute, both live and in a replay" with scenarios {
   })
 }
 
+test "a replay remembers a short warm-up" with scenarios {
+  with_family(() => {
+    for fake in family[1..] { put(Fake { ..fake, started: 11_000 }) }
+    live = run_command("watch 500 --budget 1G --for 8s --warm-up 1s --save day.json")
+    expect live.stdout.ends_with(verdict)
+    expect run_command("replay day.json --budget 1G") == live
+    expect read_file("day.json")?.starts_with(`{"ending":"finished","warm_up_ms":1000,`) == true
+  })
+}
+
 test "Ctrl-C ends the census, and it reports on what it has seen" with scenarios {
   with_family(() => {
     room = start_command("watch 500 --budget 1G")
