@@ -133,6 +133,18 @@ test "a replay remembers a short warm-up" with scenarios {
   })
 }
 
+test "a replay judges as a watch does, by the warm-up given or else the saved one" with scenarios {
+  with_family(() => {
+    put(Fake { ..family[2], started: 11_000 })
+    saved = each("0s", "10s", "10000500us", "90s", "1h")
+    live = run_command("watch 500 --budget 1G --for 8s --warm-up {saved} --save day.json")
+    expect run_command("replay day.json --budget 1G") == live
+    expect run_command("replay day.json --budget 1G --warm-up 1s").stdout.ends_with(verdict)
+    expect run_command("replay day.json --budget 1G --warm-up 60s").stdout
+      .contains("the average peak of 1 settled worker.")
+  })
+}
+
 test "Ctrl-C ends the census, and it reports on what it has seen" with scenarios {
   with_family(() => {
     room = start_command("watch 500 --budget 1G")
