@@ -30,8 +30,6 @@
   leaves more than half of its readings behind is climbing, however large its falls.
 - **Is a rise after a large release a leak?** One that fills less than half of the watch, and stays
   below the old size, looks like a garbage collector's cycle, and gets a number.
-- **Should a recording keep its warm-up?** It doesn't, so rule 7 needs the same `--warm-up` again.
-  Without it, a watch that was given ten minutes is replayed with one, and may settle newborns.
 
 ## Rules that must always hold
 1. Shared pages are never charged in full to every worker. Memory that my workers use together is
@@ -43,7 +41,8 @@
    Memory that only comes and goes from its resting size doesn't cost me my answer.
 6. A worker that exits mid-read or can't be inspected is reported as a gap, is in no average, and
    never makes the forecast look better.
-7. Saved samples give me the answer that the live census would have given for that budget.
+7. Saved samples, given only the same budget, give me the report that the live census gave. Under
+   another budget, they give the answer that it would have given.
 
 ## Other rules
 - A running worker that can't be inspected is charged as a grown one. One that has exited by the
@@ -86,6 +85,8 @@
 - A file or a segment is one object under all of its names. The exception is a file whose device
   isn't a disk, as on btrfs or overlayfs, where two files can have one number. Each of its paths is
   paid for.
+- The id of a thread other than a process's first is refused before the watch, with exit code 1.
+- If the last sample has a gap other than an exit, the report says that its totals leave memory out.
 - The census never counts itself.
 - A watch takes at least five samples, even if that outlasts `--for`. A late sample puts off the
   next one.

@@ -6,11 +6,12 @@ separates what the family pays for once from what each worker adds, and gives a 
 how many more fit in a budget. It runs on Linux, as root or as the family's user.
 
     room watch PID --budget SIZE [--for 60s] [--every 2s] [--warm-up 60s] [--save FILE]
-    room replay FILE --budget SIZE [--warm-up 60s]
+    room replay FILE --budget SIZE [--warm-up TIME]
 
 The budget is for the whole family, and 1G is 1,024M. Ctrl-C ends a watch early and keeps its
 samples. The exit code is 0 for a forecast (even "no room"), 3 if there's no answer yet, 1 for an
-error and 2 for a wrong command line.
+error and 2 for a wrong command line. A replay uses `--warm-up` if it's given, and otherwise the one
+that was saved, or 60s if the file has none.
 
 ## Try it
 `stet build` writes the program to tmp/main. This replays a made-up family, which has a worker
@@ -54,7 +55,7 @@ This watches a real one, and reconsiders it. In place of `steady`, try `leaking`
     python3 examples/family.py steady --seconds 15 &
     sleep 2
     tmp/main watch $! --budget 1G --for 10s --every 500ms --warm-up 2s --save tmp/family.json
-    tmp/main replay tmp/family.json --budget 4G --warm-up 2s
+    tmp/main replay tmp/family.json --budget 4G
 
 ## The method
 - **Each worker adds** its private pages, in memory or in swap, its page tables, its own segments,

@@ -4,7 +4,7 @@ import io
 import json
 import settings
 import ./forecast
-import ./recording { Recording }
+import ./recording { Recording, default_warm_up }
 import ./report
 import ./units { Kib, Pid }
 import ./watch { Schedule }
@@ -13,8 +13,6 @@ import ./watch { Schedule }
 type Command =
   | watch(pid: Pid, WatchOptions)          // follow the family of this parent through /proc
   | replay(file: cli.File, ReplayOptions)  // reconsider saved samples under another budget
-
-const default_warm_up = 60s
 
 data WatchOptions {
   budget: Budget,                     // memory for the whole family, such as 512M or 8G
@@ -25,11 +23,13 @@ data WatchOptions {
 }
 
 data ReplayOptions {
-  budget: Budget,                     // memory for the whole family, such as 512M or 8G
-  warm_up: WarmUp = default_warm_up,  // how old a worker must be before its readings count
+  budget: Budget,    // memory for the whole family, such as 512M or 8G
+  warm_up: WarmUp?,  // use this warm-up in place of the saved one
 }
 
+// Unlike a recording's, it's written with its unit.
 type WarmUp = Duration where it >= 0s, "can't be negative"
+
 type Interval = Duration where it > 0s, "must be more than 0s"
 type Budget { kib: Kib }
 
@@ -71,9 +71,13 @@ fn run(command: Command) -> u8 {
 }
 
 fn run_watch(pid: Pid, options: WatchOptions, save_to: Path?) -> u8 {
-  schedule = Schedule { length: options.length, interval: options.interval }
-  path =
-    save_to else return print_forecast(watch.follow(pid, schedule), options.budget, options.warm_up)
+  schedule = Schedule {
+    length: options.length,
+    interval: options.interval,
+    warm_up: options.warm_up,
+  }
+
+  path = save_to else return print_forecast(watch.follow(pid, schedule), options.budget)
 
   // The save begins before the census, so that a wrong path is found at once and not an hour
   // later. The file itself is replaced only at the end.
@@ -83,23 +87,24 @@ fn run_watch(pid: Pid, options: WatchOptions, save_to: Path?) -> u8 {
     recorded = seen
     add("{seen.encode()}\n")
   }) catch e {
-    if recorded is some(unsaved) { _ = print_forecast(unsaved, options.budget, options.warm_up) }
+    if recorded is some(unsaved) { _ = print_forecast(unsaved, options.budget) }
     fail e
   }
 
-  print_forecast(recorded else panic("the save ran the census"), options.budget, options.warm_up)
+  print_forecast(recorded else panic("the save ran the census"), options.budget)
 }
 
 fn run_replay(path: Path, options: ReplayOptions) -> u8 {
-  recorded = recording.decode(io.read(path)) catch json.Error(e) {
+  var recorded = recording.decode(io.read(path)) catch json.Error(e) {
     return io.report(exit_failed, "room: {path} isn't a file of saved samples: {e}")
   }
 
-  print_forecast(recorded, options.budget, options.warm_up)
+  recorded.warm_up_ms = options.warm_up else recorded.warm_up_ms
+  print_forecast(recorded, options.budget)
 }
 
-fn print_forecast(recorded: Recording, budget: Budget, warm_up: Duration) -> u8 {
-  found = forecast.of(recorded.samples, budget.kib, warm_up)
-  io.write_stdout(report.text(recorded, found, budget.kib, warm_up))
+fn print_forecast(recorded: Recording, budget: Budget) -> u8 {
+  found = forecast.of(recorded.samples, budget.kib, recorded.warm_up_ms)
+  io.write_stdout(report.text(recorded, found, budget.kib))
   if found.answer is :steady(_) { 0 } else { exit_no_answer }
 }

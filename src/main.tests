@@ -120,6 +120,11 @@ test "the warm-up is a minute, both live and in a replay" with scenarios {
     live = run_command("watch 500 --budget 1G --for 8s --save day.json")
     expect live.exit_code == 3 and live.stdout.ends_with("since its warm-up of 60s.\n")
     expect run_command("replay day.json --budget 1G") == live
+
+    saved = read_file("day.json") else panic("it was saved")
+    expect saved.contains(`"warm_up_ms":60000,`)
+    write_file("old.json", saved.replace(`"warm_up_ms":60000,`, ""))
+    expect run_command("replay old.json --budget 1G") == live
   })
 }
 
@@ -276,9 +281,10 @@ test "a file that isn't saved samples is refused" with scenarios {
     damaged: List<Text> = [
       saved.first_bytes(900),
       saved.replace("20000", "-1"),
+      saved.replace(`"warm_up_ms":`, `"warm_up_ms":-`),
       `{"ending":"finished","samples":[]}`,
     ]
-    write_file("day.json", damaged[each(0..3)])
+    write_file("day.json", damaged[each(0..4)])
     result = run_command("replay day.json --budget 1G")
     expect (result.exit_code, result.stdout) == (1, "")
     expect result.stderr.contains("isn't a file of saved samples")

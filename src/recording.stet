@@ -44,7 +44,12 @@ pub type Samples = List<Sample> where it.size > 0, "needs at least one sample"
 // Why the census stopped.
 pub type Ending = finished | interrupted | parent_exited
 
-pub data Recording { ending: Ending, samples: Samples }
+// How old a worker must be before its readings count.
+pub type WarmUp = time.Milliseconds where it >= 0s, "can't be negative"
+
+pub const default_warm_up = 60s
+
+pub data Recording { ending: Ending, warm_up_ms: WarmUp = default_warm_up, samples: Samples }
 
 pub Recording is Json { is_saved = true }
 

@@ -7,7 +7,7 @@ import ./recording { Ending, Gap, Recording, Sample }
 import ./trend
 import ./units { Kib }
 
-pub fn text(recorded: Recording, found: Forecast, budget: Kib, warm_up: Duration) -> Text {
+pub fn text(recorded: Recording, found: Forecast, budget: Kib) -> Text {
   samples = recorded.samples
   sections: List<Text> = [
     overview(samples, found.parent) + gap_warning(samples) + ending_text(recorded.ending),
@@ -17,7 +17,7 @@ pub fn text(recorded: Recording, found: Forecast, budget: Kib, warm_up: Duration
       :steady(range) =>
         "{arithmetic(range, found.workers, budget)}\n{verdict(range, found.workers)}"
       :climbing => climbers(found)
-      :no_settled_worker => why_none_settled(found.workers, warm_up)
+      :no_settled_worker => why_none_settled(found.workers, recorded.warm_up_ms)
       :parent_unmeasured =>
         "No answer: the parent wasn't measured {trend.min_readings} times after its warm-up, so "
           + "what the family pays once isn't known.\n"

@@ -4,7 +4,7 @@ import ./recording { Member }
 
 fn report(samples: [Sample], budget: Kib = 1_000_000, ending: Ending = :finished) -> Text {
   recorded = Recording { ending, samples }
-  text(recorded, forecast.of(samples, budget, warm_up: 1m), budget, warm_up: 1m)
+  text(recorded, forecast.of(samples, budget, warm_up: 1m), budget)
 }
 
 fn last_line(samples: [Sample], budget: Kib = 1_000_000) -> Text {

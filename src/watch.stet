@@ -3,11 +3,11 @@ import sockets
 import ./census
 import ./process { Stat }
 import ./procfs
-import ./recording { Ending, Recording, Sample }
+import ./recording { Ending, Recording, Sample, WarmUp }
 import ./trend
 import ./units { Pid }
 
-pub data Schedule { length: Duration, interval: Duration }
+pub data Schedule { length: Duration, interval: Duration, warm_up: WarmUp }
 
 pub data NoSuchParent { pid: Pid }
 
@@ -35,7 +35,7 @@ pub fn follow(pid: Pid, schedule: Schedule) -> Recording {
   )
   if samples.is_empty() { fail NoSuchParent { pid } }
   census.recognize_hidden(edit samples)
-  Recording { ending, samples }
+  Recording { ending, warm_up_ms: schedule.warm_up, samples }
 }
 
 fn take_samples(

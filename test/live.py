@@ -48,7 +48,7 @@ report = census("steady", "--save", "steady.json")
 assert "4 running workers" in report
 assert 20 * MIB <= row(report, "What each worker adds")[1] <= 24 * MIB
 assert 200 * MIB <= row(report, "pages shared since a fork")[1] <= 220 * MIB
-assert room("replay", "steady.json", "--budget", "2G", "--warm-up", "1s") == report
+assert room("replay", "steady.json", "--budget", "2G") == report
 
 report = census("leaking", expected_code=3)
 assert report.count("went from") == 1 and report.endswith("private memory is still climbing.\n")
