@@ -1,0 +1,54 @@
+// Takes families with buffers from a made-up /proc to the answer, and checks that the workers who
+// are promised would really fit.
+import unix
+import ./census
+import ./fake_proc { Fake, Run, Segment, disk_with, segment_maps }
+import ./forecast { Answer }
+import ./process
+
+const budget = 2_000_000
+const parent = Fake { pid: 100, parent: 1, name: "server", private: 150_000 }
+const heap = 10_000
+
+with Fs, Disk, FileInfo, FileControl = disk_with([parent]), Process = unix.FakeProcess.new()
+
+type State = grown | newborn | denied
+
+// The workers' pids begin at 101.
+fn answer_for(states: [State], segments: [Segment]) -> Answer {
+  for fake in [parent] + List.filled_by(states.size, at => Fake { pid: 101 + at, private: heap }) {
+    for (path, text) in fake.files() { Fs.files[path] = copy text.bytes }
+    Fs.files["/proc/{fake.pid}/smaps"] = concat([fake.smaps(), segment_maps(segments, fake.pid)])
+  }
+
+  for at, state in states {
+    if state is :denied { Fs.denied.push("/proc/{101 + at}/smaps") }
+  }
+
+  var sample =
+    census.take_sample(process.parse_stat(parent.stat()), at: 0s) else panic("it's alive")
+  sample.parent.age_ms = 1h
+  for at, state in states {
+    sample.workers[at].age_ms = if state is :newborn { 1s } else { 1h }
+  }
+
+  forecast.of(List.filled(5, sample), budget, warm_up: 1m).answer
+}
+
+// Says whether all the workers at the cautious end fit, if each has a full buffer.
+fn is_kept(answer: Answer, running: Int, buffer_size: Int) -> Bool {
+  :steady(found) = answer else return true
+  parent.private + (running + found.cautious.more) * (heap + buffer_size) <= budget
+}
+
+fn buffers(count: Size, filled: Int) -> List<Segment> {
+  List.filled_by(count, at => Segment {
+    mappers: [100, 101 + at],
+    runs: [Run { size: filled, users: [100, 101 + at] }],
+  })
+}
+
+test "a buffer isn't paid for once because only one worker can be read" {
+  states = [State.grown, :denied][..each(1, 2)]
+  expect answer_for(states, buffers(states.size, filled: 32_768)) is not :steady(_)
+}
