@@ -52,3 +52,21 @@ test "a buffer isn't paid for once because only one worker can be read" {
   states = [State.grown, :denied][..each(1, 2)]
   expect answer_for(states, buffers(states.size, filled: 32_768)) is not :steady(_)
 }
+
+type States = List<State> where 1 <= it.size <= 4
+
+test "the promised workers fit with their buffers, whoever is new or can't be read" (
+  states: States,
+  size: u16,
+  is_mapped_by_all: Bool,
+) {
+  filled = 4 * (Int(size) + 1)
+  var segments = buffers(states.size, filled)
+  if is_mapped_by_all {
+    for edit segment in segments { segment.mappers = [100, 101, 102, 103, 104] }
+  }
+
+  answer = answer_for(states, segments)
+  expect is_kept(answer, states.size, filled)
+  if states.count(state => state is :grown) >= 2 { expect answer is :steady(_) }
+}
