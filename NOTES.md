@@ -56,6 +56,7 @@
 - A newborn counts as climbing once it has passed every settled worker and is still growing,
   unless it comes and goes. It's judged by all of its readings, even if it has fewer than five.
 - A parent with fewer than five readings after its warm-up gives no answer.
+- Every other reason for no answer comes before a single worker's segments.
 - /proc doesn't say exactly which swapped pages are private, so a worker is charged its whole
   proportional share of anonymous swap, even of pages that it inherited. Those also stay in "pages
   shared since a fork", so they count twice, and so may some of one member's private swap.

@@ -88,8 +88,11 @@ show socket buffers and most other kernel memory, GPU memory, or file pages that
 
 /proc shows who maps a segment and who has its pages in memory, but not what it's for. So it can't
 settle every family:
-- **With a single worker,** or just one that can be inspected, a buffer that it shares with the
-  parent is paid for once, and the forecast is too high. Watch at least two workers.
+- **A single worker,** or just one that can be inspected, can't show whether a segment that it
+  shares with the parent is its buffer. So there's no number if no sample holds two settled workers,
+  and in some sample the segments paid for once, with their room to fill, come to more than a tenth
+  of the largest settled peak. But its buffer isn't noticed if that's an ordinary file, and then the
+  forecast is too high. Watch at least two workers.
 - A buffer that several workers map is paid for once, too, if none of them has touched it or if two
   have. So is one segment that all the workers map whole, and each uses a part of.
 - Where workers only read a file, each one's first map of it stands for them all. So if they each

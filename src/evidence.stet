@@ -114,3 +114,32 @@ pub spec fn grown_peaks(samples: [Sample], warm_up: Duration) -> [Int] {
     .filter(who => is_grown(sightings(seen, who), warm_up))
     .map(who => Int(peak(sightings(seen, who))))
 }
+
+pub spec fn is_grown_in(samples: [Sample], member: Member, warm_up: Duration) -> Bool {
+  is_grown(sightings(all_sightings(samples), (member.pid, member.started)), warm_up)
+}
+
+// Some sample holds two such workers.
+pub spec fn has_grown_pair(samples: [Sample], warm_up: Duration) -> Bool {
+  any sample in samples {
+    any one in sample.workers {
+      any other in sample.workers {
+        (one.pid, one.started) != (other.pid, other.started)
+          and is_grown_in(samples, one, warm_up)
+          and is_grown_in(samples, other, warm_up)
+      }
+    }
+  }
+}
+
+// The segments that are paid for once, with their room to fill.
+pub spec fn full_segments(sample: Sample) -> Int {
+  sample.shared.segments_kib + sample.shared.unfilled_kib
+}
+
+// No two grown workers can be compared, and those segments come to over a tenth of each one's peak.
+pub spec fn leaves_segments_in_doubt(samples: [Sample], warm_up: Duration) -> Bool {
+  not has_grown_pair(samples, warm_up) and any sample in samples {
+    every size in grown_peaks(samples, warm_up) { 10 * full_segments(sample) > size }
+  }
+}

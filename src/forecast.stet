@@ -31,20 +31,24 @@ pub type Answer =
   | climbing
   | parent_unmeasured  // So what's paid once isn't known.
   | no_settled_worker  // So what a worker adds isn't known.
+  | lone_worker        // So the segments that seem common may be its buffers.
 
 pub data Forecast { parent: Track, workers: List<Worker>, answer: Answer }
 
 pub fn of(samples: [Sample], budget: Kib, warm_up: Duration) -> Forecast {
   require samples.size > 0
 
-  // There's a number just when nobody is climbing, and the parent and some worker can vouch for it.
+  // There's a number just when nobody is climbing, the parent and some worker can vouch for it, and
+  // no large segment is in doubt.
   spec is_climbing =
     result.parent.is_climbing() or result.workers.any(worker => worker.standing is :climbing)
   claim (result.answer is :climbing) == is_climbing
-  claim (result.answer is :steady(_))
-    == (not is_climbing
-      and result.parent.warm_readings.size >= 5
-      and result.workers.any(worker => worker.standing is :settled))
+  spec is_measured = not is_climbing
+    and result.parent.warm_readings.size >= 5
+    and result.workers.any(worker => worker.standing is :settled)
+  spec is_in_doubt = evidence.leaves_segments_in_doubt(samples, warm_up)
+  claim (result.answer is :steady(_)) == (is_measured and not is_in_doubt)
+  claim (result.answer is :lone_worker) == (is_measured and is_in_doubt)
   claim (result.answer is :no_settled_worker)
     == (not is_climbing and not result.workers.any(worker => worker.standing is :settled))
   claim if result.answer is :steady(found) { found == range(samples, result.workers, budget) }
@@ -78,12 +82,36 @@ pub fn of(samples: [Sample], budget: Kib, warm_up: Duration) -> Forecast {
     :no_settled_worker
   } else if not parent.can_be_judged() {
     :parent_unmeasured
+  } else if has_large_segments(samples, workers) and not has_settled_pair(samples, workers) {
+    :lone_worker
   } else {
     :steady(range(samples, workers, budget))
   }
 
   proof figures_are_from_samples(workers, samples, warm_up)
   Forecast { parent, workers, answer }
+}
+
+// Says whether the margin could be too small, if each worker needed the segments that are paid
+// once.
+fn has_large_segments(samples: [Sample], workers: [Worker]) -> Bool {
+  largest = largest_peak(workers.filter(worker => worker.standing is :settled))
+  samples.any(sample => 10 * (sample.shared.segments_kib + sample.shared.unfilled_kib) > largest)
+}
+
+// It takes two workers at the same time to tell a buffer from a common segment.
+fn has_settled_pair(samples: [Sample], workers: [Worker]) -> Bool {
+  var settled = Set<Identity>()
+  for worker in workers {
+    if worker.standing is :settled { settled.add((worker.track.pid, worker.track.started)) }
+  }
+
+  samples.any(sample => has_two_of(sample.workers, settled))
+}
+
+fn has_two_of(members: [Member], wanted: Set<Identity>) -> Bool {
+  found = members.map(member => (member.pid, member.started)).filter(who => wanted.has(who))
+  found.any(who => who != found[0])
 }
 
 fn range(samples: [Sample], workers: [Worker], budget: Kib) -> Range {

@@ -68,6 +68,38 @@ test "there's no number without a settled worker, or without the parent" {
   expect answer_for(samples) == :parent_unmeasured
 }
 
+// Gives the family segments in just one of its samples.
+fn with_segments(take samples: List<Sample>, filled: Kib, unfilled: Kib = 0) -> List<Sample> {
+  samples[3].shared.segments_kib = filled
+  samples[3].shared.unfilled_kib = unfilled
+  samples
+}
+
+test "one settled worker gets a number just if the segments are within a tenth of its peak" {
+  others = [worker(2, 200_000, age: 1s), missed(3, :denied)][..each(0..=2)]
+  samples = family(_ => [worker(1, 102_400)] + others)
+  expect answer_for(with_segments(samples, 4096, unfilled: 6144)) is :steady(_)
+  expect answer_for(with_segments(samples, 4096, unfilled: 6145)) == :lone_worker
+}
+
+test "two settled workers show whose the segments are only if a sample holds both" {
+  var samples = family(at => [if at < 5 { pair[0] } else { pair[1] }])
+  expect answer_for(with_segments(samples, 2000)) is :steady(_)
+  expect answer_for(with_segments(samples, 2001)) == :lone_worker
+  samples[5].workers = pair
+  expect answer_for(with_segments(samples, 2001)) is :steady(_)
+}
+
+test "the other reasons for no number come before a lone worker's segments" {
+  expect answer_for(with_segments(family(at => [worker(1, 1000 + 100 * at)]), 9000)) == :climbing
+  expect answer_for(with_segments(family(_ => [worker(1, 10, age: 1s)]), 9000))
+    == :no_settled_worker
+
+  var samples = with_segments(family(_ => [worker(1, 1000)]), 9000)
+  for edit sample in samples { sample.parent = missed(100, :denied) }
+  expect answer_for(samples) == :parent_unmeasured
+}
+
 test "the largest sizes don't overflow" {
   samples = family(_ => List.filled_by(100, at => worker(Pid(at + 1), units.max_kib)))
   expect more(samples, budget: units.max_kib) == (0, 0)

@@ -18,6 +18,8 @@ pub fn text(recorded: Recording, found: Forecast, budget: Kib) -> Text {
         "{arithmetic(range, found.workers, budget)}\n{verdict(range, found.workers)}"
       :climbing => climbers(found)
       :no_settled_worker => why_none_settled(found.workers, recorded.warm_up_ms)
+      :lone_worker =>
+        "No answer: one worker can't show whose its shared segments are. Watch at least two.\n"
       :parent_unmeasured =>
         "No answer: the parent wasn't measured {trend.min_readings} times after its warm-up, so "
           + "what the family pays once isn't known.\n"

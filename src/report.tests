@@ -124,6 +124,17 @@ test "each lack of evidence has its own words" {
   expect last_line(samples).starts_with("No answer: the parent wasn't measured 5 times")
 }
 
+test "one readable worker with a large segment gets a line in place of the arithmetic" {
+  var samples = family(_ => [worker(11, 10_240), missed(12, :denied), worker(13, 1024, age: 1s)])
+  for edit sample in samples { sample.shared.segments_kib = 32_768 }
+  expect report(samples).ends_with("""
+    Gap in 10 of 10 samples: worker 12 can't be inspected: permission denied.
+
+    No answer: one worker can't show whose its shared segments are. Watch at least two.
+
+    """)
+}
+
 test "a process's name can't reach the terminal as an escape code" {
   var samples = family(at => [Member { ..worker(1, 1000 * at), name: "\u{1b}[2J" }])
   for edit sample in samples { sample.parent.name = "\u{1b}[2J" }

@@ -78,6 +78,10 @@ for kind, once in kinds:
     assert row(report, "shared memory segments") == [once, once]
     assert row(report, "room for those segments to fill") == [0, 0]
 
+report = census("buffers", workers=1, expected_code=3)
+assert report.endswith("one worker can't show whose its shared segments are. Watch at least two.\n")
+assert "Room for" in census("steady", workers=1)
+
 with family("threaded", 2) as pid:
     [thread] = set(os.listdir(f"/proc/{pid}/task")) - {pid}
     refusal = f"room: {thread} is a thread of process {pid}\n"
