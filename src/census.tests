@@ -374,6 +374,23 @@ test "a slice is paid for once if the parent maps the slices one by one, in eith
   expect segment_costs() == ([600, 600, 600], 0)
 }
 
+// The parent maps and fills a table. Beyond that, each worker has filled an eighth of its slice.
+fn table_and_slices() -> Segment {
+  Segment {
+    mappers: [],
+    runs: [Run { size: 6400, users: [100] }]
+      + [101, 102, 103].flat_map(pid => [Run { size: 400, users: [pid] }, Run { size: 2800 }]),
+    windows: [Window { pid: 100, from: 0, until: 1 }]
+      + List.filled_by(3, at => Window { pid: 101 + at, from: 2 * at + 1, until: 2 * at + 3 }),
+  }
+}
+
+test "the parent keeps a table that ends just where the first slice begins" {
+  map_segments([table_and_slices()])
+  expect segment_costs() == ([400, 400, 400], 6400)
+  expect sample().parent.private_kib == 500 + 6400
+}
+
 test "a ring buffer that a worker maps twice is paid for once" {
   ring = filled_by([101, 101], mappers: [101])
   map_segments([Segment { ..ring, windows: [Window { pid: 101, from: 0, until: 1 }] }])
