@@ -391,6 +391,13 @@ test "the parent keeps a table that ends just where the first slice begins" {
   expect sample().parent.private_kib == 500 + 6400
 }
 
+test "the parent keeps its table, though another of its maps takes in the slices" {
+  var segment = table_and_slices()
+  segment.windows.push(Window { pid: 100, from: 1, until: 7 })
+  map_segments([segment])
+  expect segment_costs() == ([400, 400, 400], 6400)
+}
+
 test "a ring buffer that a worker maps twice is paid for once" {
   ring = filled_by([101, 101], mappers: [101])
   map_segments([Segment { ..ring, windows: [Window { pid: 101, from: 0, until: 1 }] }])
