@@ -398,6 +398,34 @@ test "the parent keeps its table, though another of its maps takes in the slices
   expect segment_costs() == ([400, 400, 400], 6400)
 }
 
+// A slice has three runs, and the parent maps the first `reach` of them.
+data Lot { reach: RunCount, is_read_by_stranger: Bool, is_swapped: Bool }
+type RunCount = Int where 0 <= it <= 3
+
+fn Lot.run(self, size: Int, pid: Int) -> Run {
+  Run {
+    size,
+    users: if @is_read_by_stranger { [pid, 300] } else { [pid] },
+    is_swapped: @is_swapped,
+  }
+}
+
+test "a map that meets no slice loses nothing, whatever else the parent maps" (lots: [Lot; 4]) {
+  var pids: List<Int> = [101, 102, 103], segment = Segment { mappers: [], runs: [] }
+  pids.insert(each(0..=3), 100)
+  for at, pid in pids {
+    (lot, from) = (lots[at], segment.runs.size)
+    segment.runs += [lot.run(60, pid), lot.run(600, pid), Run { size: 1200 }]
+    segment.windows.push(Window { pid, from, until: from + 3 })
+    if pid != 100 and lot.reach > 0 {
+      segment.windows.push(Window { pid: 100, from, until: from + lot.reach })
+    }
+  }
+
+  map_segments([segment], name: each("/dev/zero", "/run/buffers"))
+  expect segment_costs() == ([660, 660, 660], 660)
+}
+
 test "a ring buffer that a worker maps twice is paid for once" {
   ring = filled_by([101, 101], mappers: [101])
   map_segments([Segment { ..ring, windows: [Window { pid: 101, from: 0, until: 1 }] }])
