@@ -65,7 +65,8 @@
   apart from the share that processes outside the family pay. A worker's segment is charged whole,
   even if they use it too. A library that several map is charged in full, once.
 - /proc doesn't say where in a sliced segment the pages are that only the parent has touched. The
-  workers' slices are charged as many of them as they have room for. Likewise, of a map that partly
+  workers' slices are charged as many of them as they have room for, but nothing from a map that
+  meets no slice. Likewise, of a map that partly
   overlaps another worker's, the slice gets as many pages as fit once each overlap is taken off.
   Workers pay their proportional shares of the rest. Its swap is divided among all who map it, and
   most of that is paid for once as well.

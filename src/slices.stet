@@ -10,6 +10,8 @@ import ./windows { Window }
 // One member's view of a segment, by the member's position in the family.
 type View { at: Size, region: read Region }
 
+const no_pages = Region { backing: :segment, offset: 0 }
+
 type Cut {
   object: Text,
   worker: Size,
@@ -17,6 +19,9 @@ type Cut {
   slice: Region,
   rest_offset: Size?,     // Where the rest of the worker's view starts, if there's any.
   onlookers: List<Size>,  // The members whose wider views take in the slice.
+  sources: List<Window>,  // The worker's windows that it's cut from.
+  // What's in those of the parent's windows that meet no worker's slice.
+  spared: Region = no_pages,
 }
 
 pub fn separate(take family: List<Holder>) -> List<Holder> {
@@ -114,8 +119,8 @@ fn Cut.apply(self, edit family: [Holder]) {
 
     is_parent = family[at].role is :parent
     edit wider = family[at].footprint.regions.get(@object) else continue
-    if is_parent { hand_over(edit wider, edit slice) }
-    narrow(edit wider, slice)
+    if is_parent { hand_over(edit wider, edit slice, @spared) }
+    narrow(edit wider, slice, if is_parent { @spared } else { no_pages })
 
     // What's left of the two views is taken for the same pages, which are paid for once.
     wider.offset = @rest_offset else wider.offset
@@ -193,7 +198,23 @@ fn cuts_in(object: Text, views: [View], family: [Holder]) -> List<Cut> {
     if view.cut_from(object, views, family) is some(cut) { cuts.push(cut) }
   }
 
-  if cuts.size < 2 { [] } else { cuts }
+  if cuts.size < 2 { return [] }
+
+  spared = spared_by(cuts, views, family)
+  for edit cut in cuts { cut.spared = spared }
+  cuts
+}
+
+fn spared_by(cuts: [Cut], views: [View], family: [Holder]) -> Region {
+  var spared = no_pages
+  for view in views {
+    if family[view.at].role is not :parent { continue }
+    for window in view.region.windows {
+      if not cuts.any(cut => window.meets_any(cut.sources)) { add_part(edit spared, window) }
+    }
+  }
+
+  spared
 }
 
 fn View.cut_from(self, object: Text, views: [View], family: [Holder]) -> Cut? {
@@ -226,7 +247,7 @@ fn View.cut_from(self, object: Text, views: [View], family: [Holder]) -> Cut? {
     .map(other => other.at)
 
   // No name in /proc has a line break, so this can't be that of another object.
-  Cut { object, worker: @at, name: "{@at}\n{object}", slice, rest_offset, onlookers }
+  Cut { object, worker: @at, name: "{@at}\n{object}", slice, rest_offset, onlookers, sources }
 }
 
 // Returns how much of one of its windows surely no other worker maps, except to look on.
@@ -278,35 +299,46 @@ fn take_out(edit view: Region, slice: Region) {
 
   // Its count may have taken the pages of a wider window for the slice's, but its share hasn't.
   view.seen = max(view.seen - slice.seen, view.share)
-  narrow(edit view, slice)
+  narrow(edit view, slice, spared: no_pages)
 }
 
 // A view shows a slice's size and swap, whether or not it has touched any of it.
-fn narrow(edit view: Region, slice: Region) {
-  claim view.swapped == max((old view).swapped - slice.swapped, 0)
-  claim view.size == max((old view).size - slice.size, 0)
+fn narrow(edit view: Region, slice: Region, spared: Region) {
+  spec whole = old view
+  claim has_lost(view.swapped, whole.swapped, slice.swapped, spared.swapped)
+  claim has_lost(view.size, whole.size, slice.size, spared.size)
 
-  view.swapped -= min(slice.swapped, view.swapped)
-  view.size -= min(slice.size, view.size)
+  give_up(edit view.swapped, slice.swapped, spared.swapped)
+  give_up(edit view.size, slice.size, spared.size)
 }
 
-// Takes a slice's resident pages out of the parent's view. /proc doesn't say where in that view its
+// Takes a slice's resident pages out of the parent's view. /proc doesn't say where in a window its
 // pages are, so the slice gets as many of the lone ones as it has room for.
-fn hand_over(edit wider: Region, edit slice: Region) {
+fn hand_over(edit wider: Region, edit slice: Region, spared: Region) {
   spec whole = old wider
   spec piece = old slice
   claim wider.lone + slice.lone == whole.lone + piece.lone and is_filled_from(slice, piece)
-  claim wider.lone == 0 or slice.lone + slice.seen + slice.swapped >= slice.size
+  claim wider.lone >= min(whole.lone, spared.lone)
+  claim wider.lone <= spared.lone or slice.lone + slice.seen + slice.swapped >= slice.size
 
   // The wider view gives up just what the slice will pay for.
-  claim wider.share == max(whole.share - max(piece.seen - piece.share, 0), 0)
-  claim wider.seen == max(whole.seen - piece.seen, 0)
+  claim has_lost(wider.share, whole.share, max(piece.seen - piece.share, 0), spared.share)
+  claim has_lost(wider.seen, whole.seen, piece.seen, spared.seen)
 
-  lone = (slice.size - slice.lone - slice.seen - slice.swapped).clamp(0, wider.lone)
-  slice.lone += lone
-  wider.lone -= lone
-  wider.share -= (slice.seen - slice.share).clamp(0, wider.share)
-  wider.seen -= min(slice.seen, wider.seen)
+  lone = wider.lone
+  give_up(edit wider.lone, slice.size - slice.lone - slice.seen - slice.swapped, spared.lone)
+  slice.lone += lone - wider.lone
+  give_up(edit wider.share, slice.seen - slice.share, spared.share)
+  give_up(edit wider.seen, slice.seen, spared.seen)
+}
+
+fn give_up(edit amount: Total, wanted: Int, spared: Total) {
+  amount -= wanted.clamp(0, max(amount - spared, 0))
+}
+
+// It has lost that much, or else all but what's spared.
+spec fn has_lost(now: Int, was: Int, lost: Int, spared: Int) -> Bool {
+  now == max(was - lost, min(was, spared))
 }
 
 pub spec fn has_plain_names(family: [Holder]) -> Bool {

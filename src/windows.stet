@@ -12,6 +12,8 @@ pub fn Window.overlap(self, other: Window) -> Int {
   max(min(@end(), other.end()) - max(@offset, other.offset), 0)
 }
 
+pub fn Window.meets_any(self, others: [Window]) -> Bool { others.any(other => @overlap(other) > 0) }
+
 // Says whether it takes in the other only as part of something larger, as a map does that a worker
 // has inherited. It has touched no page, or fewer in all than the other holds.
 pub fn Window.looks_on(self, other: Window) -> Bool {
