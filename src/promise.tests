@@ -41,10 +41,10 @@ fn is_kept(answer: Answer, running: Int, buffer_size: Int) -> Bool {
   parent.private + (running + found.cautious.more) * (heap + buffer_size) <= budget
 }
 
-fn buffers(count: Size, filled: Int) -> List<Segment> {
+fn buffers(count: Size, filled: Int, empty: Int = 0) -> List<Segment> {
   List.filled_by(count, at => Segment {
     mappers: [100, 101 + at],
-    runs: [Run { size: filled, users: [100, 101 + at] }],
+    runs: [Run { size: filled, users: [100, 101 + at] }, Run { size: empty }],
   })
 }
 
@@ -69,4 +69,9 @@ test "the promised workers fit with their buffers, whoever is new or can't be re
   answer = answer_for(states, segments)
   expect is_kept(answer, states.size, filled)
   if states.count(state => state is :grown) >= 2 { expect answer is :steady(_) }
+}
+
+test "the promised workers still fit once buffers that are an eighth full have filled" {
+  answer = answer_for(List.filled(6, State.grown), buffers(6, filled: 4096, empty: 28_672))
+  expect answer is :steady(_) and is_kept(answer, running: 6, buffer_size: 32_768)
 }
