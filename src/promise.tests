@@ -2,7 +2,7 @@
 // are promised would really fit.
 import unix
 import ./census
-import ./fake_proc { Fake, Run, Segment, disk_with, segment_maps }
+import ./fake_proc { Fake, Run, Segment, Window, disk_with, segment_maps }
 import ./forecast { Answer }
 import ./process
 
@@ -74,4 +74,54 @@ test "the promised workers fit with their buffers, whoever is new or can't be re
 test "the promised workers still fit once buffers that are an eighth full have filled" {
   answer = answer_for(List.filled(6, State.grown), buffers(6, filled: 4096, empty: 28_672))
   expect answer is :steady(_) and is_kept(answer, running: 6, buffer_size: 32_768)
+}
+
+// Who has touched the part of a buffer that's filled.
+type Filler = worker | parent | both
+type Eighths = Int where 0 <= it <= 8
+data Fill { eighths: Eighths, filler: Filler, is_swapped: Bool }
+
+fn Fill.runs(self, pid: Int) -> List<Run> {
+  users: List<Int> = match @filler {
+    :worker => [pid]
+    :parent => [100]
+    :both => [100, pid]
+  }
+
+  filled = 4096 * @eighths
+  [Run { size: filled, users, is_swapped: @is_swapped }, Run { size: 32_768 - filled }]
+}
+
+fn segment_each(fills: [Fill]) -> List<Segment> {
+  List.filled_by(fills.size, at => Segment {
+    mappers: [100, 101 + at],
+    runs: fills[at].runs(101 + at),
+  })
+}
+
+// The parent maps all of it, and has a table before the slices.
+fn slice_each(fills: [Fill], table: Run) -> Segment {
+  var whole = Segment { mappers: [100], runs: [table] }
+  for at, fill in fills {
+    whole.windows.push(Window { pid: 101 + at, from: whole.runs.size, until: whole.runs.size + 2 })
+    whole.runs += fill.runs(101 + at)
+  }
+
+  whole
+}
+
+test "the promised workers fit with full buffers, however those are laid out and filled now" (
+  states: States,
+  drawn: [Fill; 4],
+) {
+  fills = drawn[..states.size]
+  segments: List<Segment> = if each(false, true) {
+    [slice_each(fills, Run { size: 4 })]
+  } else {
+    segment_each(fills)
+  }
+
+  answer = answer_for(states, segments)
+  expect is_kept(answer, states.size, buffer_size: 32_768)
+  if states.count(state => state is :grown) >= 2 { expect answer is :steady(_) }
 }
