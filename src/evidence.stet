@@ -35,6 +35,14 @@ pub spec fn peak(seen: [Member]) -> Kib {
   max(peak(seen[..seen.size - 1]), last.private_kib)
 }
 
+// The same, with the buffers that it shares with the parent full.
+pub spec fn full_peak(seen: [Member]) -> Int {
+  claim every member in seen { member.private_kib + member.unfilled_kib <= result }
+
+  last = seen.last() else return 0
+  max(full_peak(seen[..seen.size - 1]), last.private_kib + last.unfilled_kib)
+}
+
 // How much was in swap when it was last at its peak.
 pub spec fn swapped_at_peak(seen: [Member]) -> Kib {
   last = seen.last() else return 0

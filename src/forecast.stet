@@ -56,13 +56,14 @@ pub fn of(samples: [Sample], budget: Kib, warm_up: Duration) -> Forecast {
   claim result.parent == history.parent(samples, warm_up)
 
   // The promised workers fit beside what any sample paid once, with its segments full, even if they
-  // and all the running ones grow as large as any reading of any worker.
+  // and all the running ones grow as large as any reading of any worker, with its buffers full.
   claim if result.answer is :steady(found) and found.cautious.more > 0 {
     every sample in samples {
       every member in evidence.all_sightings(samples) {
         paid_once(sample)
             + sample.shared.unfilled_kib
-            + (evidence.running_count(samples) + found.cautious.more) * member.private_kib
+            + (evidence.running_count(samples) + found.cautious.more)
+              * (member.private_kib + member.unfilled_kib)
           <= budget
       }
     }
@@ -120,13 +121,13 @@ fn range(samples: [Sample], workers: [Worker], budget: Kib) -> Range {
   claim 0 <= result.cautious.more <= result.hopeful.more
 
   // The promised workers fit beside what any sample paid once, with its segments full, even if they
-  // and all the running ones grow as large as any worker that was seen.
+  // and all the running ones grow as large as any worker that was seen, with its buffers full.
   claim every sample in samples {
     every worker in workers {
       if result.cautious.more > 0 {
         paid_once(sample)
             + sample.shared.unfilled_kib
-            + (running_count(workers) + result.cautious.more) * worker.track.peak
+            + (running_count(workers) + result.cautious.more) * worker.track.full_peak
           <= budget
       }
     }
@@ -201,11 +202,20 @@ pub fn largest_peak(workers: [Worker]) -> Kib {
   largest
 }
 
+pub fn largest_full_peak(workers: [Worker]) -> Size {
+  claim every worker in workers { worker.track.full_peak <= result }
+  claim result == 0 or any worker in workers { worker.track.full_peak == result }
+
+  var largest: Size = 0
+  for worker in workers { largest = max(largest, worker.track.full_peak) }
+  largest
+}
+
 // Both costs are at least 1 KiB, since no process is free and the room is divided by them.
 fn cautious_cost(workers: [Worker]) -> Int {
-  claim result == max(largest_peak(workers) + largest_peak(workers).ceil_div(10), 1)
+  claim result == max(largest_full_peak(workers) + largest_full_peak(workers).ceil_div(10), 1)
 
-  max((largest_peak(workers) * (100 + margin_percent)).ceil_div(100), 1)
+  max((largest_full_peak(workers) * (100 + margin_percent)).ceil_div(100), 1)
 }
 
 fn hopeful_cost(workers: [Worker]) -> Int {

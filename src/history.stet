@@ -16,12 +16,13 @@ pub data Track {
   name: Text = "",
   peak: Kib = 0,  // The most that it was seen to add, even as a newborn or in a partial reading.
   swapped_at_peak: Kib = 0,
+  full_peak: Size = 0,               // The peak, if each reading is taken with its buffers full.
   readings: List<Int> = [],          // Only the complete ones.
   warm_readings: List<Int> = [],     // Those of them that were taken after its warm-up.
   partial_readings: List<Int> = [],  // Those since its warm-up that missed only helpers.
   has_gap: Bool = false,
   is_running: Bool = false,  // As of the last sample.
-}
+} where peak <= full_peak
 
 pub data Worker { track: Track, standing: Standing }
 
@@ -148,6 +149,7 @@ fn Track.observe(edit self, member: Member, reading: Int, warm_up: Duration) {
 
   claim @has_gap == (old @has_gap or not evidence.is_complete(member))
   claim @peak == max(old @peak, member.private_kib)
+  claim @full_peak == max(old @full_peak, member.private_kib + member.unfilled_kib)
   claim @readings
     == if evidence.is_complete(member) { old @readings + [reading] } else { old @readings }
   claim @swapped_at_peak
@@ -155,6 +157,7 @@ fn Track.observe(edit self, member: Member, reading: Int, warm_up: Duration) {
   claim @name == member.name
 
   @name = member.name
+  @full_peak = max(@full_peak, member.private_kib + member.unfilled_kib)
   if member.private_kib >= @peak {
     (@peak, @swapped_at_peak) = (member.private_kib, member.swapped_kib)
   }
@@ -242,6 +245,7 @@ pub spec fn follows(track: Track, seen: [Member], warm_up: Duration) -> Bool {
   opaque
 
   track.peak == evidence.peak(seen)
+    and track.full_peak == evidence.full_peak(seen)
     and track.swapped_at_peak == evidence.swapped_at_peak(seen)
     and track.readings == evidence.readings(seen)
     and track.warm_readings == evidence.warm_readings(seen, warm_up)

@@ -15,8 +15,9 @@ pub data Member {
   started: Size,  // Tells it from another process that has had the same pid.
   name: Text,
   age_ms: time.Milliseconds,
-  private_kib: Kib,      // What it adds, as far as that could be read. It includes swap.
-  swapped_kib: Kib = 0,  // The part of that which is in swap.
+  private_kib: Kib,       // What it adds, as far as that could be read. It includes swap.
+  swapped_kib: Kib = 0,   // The part of that which is in swap.
+  unfilled_kib: Kib = 0,  // What it would add if the buffers that it shares with the parent filled.
   gaps: List<Gap> = [],
 }
 

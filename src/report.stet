@@ -111,11 +111,13 @@ fn arithmetic(range: Range, workers: [Worker], budget: Kib) -> Text {
     row(range, "/ What each worker adds", end => end.each),
     row(range, "= More workers, rounded down", end => end.more),
   ]
-  largest = forecast.largest_peak(workers).with_commas()
+  largest = forecast.largest_full_peak(workers)
+  which = if largest > forecast.largest_peak(workers) { "with its buffers full" } else { "seen" }
+  peak = "the largest peak {which}, {largest.with_commas()} KiB"
   settled = workers.count(worker => worker.standing is :settled)
   unicode.format_table(rows, [:left, :right, :right]) + """
 
-    Cautious: each adds the largest peak seen, {largest} KiB, plus {forecast.margin_percent}%.
+    Cautious: each adds {peak}, plus {forecast.margin_percent}%.
     Hopeful: each adds the average peak of {settled.with_noun("settled worker", "settled workers")}.
     A running worker is charged that much, or its own peak if that's more.
 

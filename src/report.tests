@@ -86,6 +86,34 @@ test "the totals come with a warning just if they miss live memory" (
   expect report(samples, ending: ending).lines().find(warning) == if is_short { 3 } else { none }
 }
 
+test "the cautious end takes the reading that's largest with its buffers full" {
+  printed = report(family(at => [
+    worker(1, 61_440),
+    if at == 0 {
+      Member { ..worker(2, 51_200), unfilled_kib: 20_480 }
+    } else {
+      Member { ..worker(2, 14_336), unfilled_kib: 28_672 }
+    },
+  ]))
+  expect printed.contains(
+    "\nCautious: each adds the largest peak with its buffers full, 71,680 KiB, plus 10%.\n"
+  )
+  expect column(printed, 0)[6..] == [157_696, 742_304, 78_848, 9]
+
+  as_seen =
+    report(family(at => [worker(1, 61_440), worker(2, if at == 0 { 51_200 } else { 14_336 })]))
+  expect printed.cut_text("In KiB").0 == as_seen.cut_text("In KiB").0
+  expect column(printed, 1) == column(as_seen, 1)
+}
+
+test "room that doesn't raise the largest peak changes nothing, even if it grows" {
+  samples = family(at => [
+    worker(1, 61_440),
+    Member { ..worker(2, 32_768), unfilled_kib: Kib(19_672 + 1000 * at) },
+  ])
+  expect report(samples) == report(family(_ => [worker(1, 61_440), worker(2, 32_768)]))
+}
+
 test "a tight budget is put plainly" {
   samples = family(_ => pair)
   expect last_line(samples, 100_000)
