@@ -24,6 +24,8 @@ KINDS = {
     "early-buffers": "the parent makes all those buffers first, so every worker maps them all",
     "sliced-buffers": "the buffers are slices of one segment, which the parent maps one by one",
     "headed-buffers": "the same, and every worker also maps one more slice as a common header",
+    "filling-buffers": "as with buffers, but each worker has filled only 4 MiB of its own",
+    "unshared-buffers": "the same, but the parent maps none of them",
     "buffers-and-table": "beside its buffer, every worker reads one 64 MiB segment",
 }
 
@@ -65,10 +67,13 @@ def main():
 
     deadline = time.monotonic() + options.seconds
     has_buffers = "buffers" in options.kind
+    is_filling = options.kind in ("filling-buffers", "unshared-buffers")
     inherited = filled((150 if has_buffers else 200) * MIB)
     table = filled(64 * MIB, mmap.MAP_SHARED) if options.kind == "buffers-and-table" else None
     if options.kind == "sliced-buffers":
         buffers = slices(options.workers, 32 * MIB)
+    elif is_filling:
+        buffers = [mmap.mmap(-1, 32 * MIB) for _ in range(options.workers)]
     elif options.kind == "headed-buffers":
         table, *buffers = slices(options.workers + 1, 32 * MIB)
     else:
@@ -83,7 +88,7 @@ def main():
         own = [filled((10 if has_buffers else 20) * MIB)]
         for owner, buffer in enumerate(buffers):
             if owner == index:
-                touch(buffer, len(buffer))
+                touch(buffer, 4 * MIB if is_filling else len(buffer))
             elif options.kind != "early-buffers":
                 buffer.close()
         if table is not None:
@@ -103,6 +108,9 @@ def main():
         fork(lambda: work(index))
     for _ in range(options.workers):
         os.read(ready_reader, 1)
+    if options.kind == "unshared-buffers":
+        for buffer in buffers:
+            buffer.close()
     if options.kind == "threaded":
         threading.Thread(target=time.sleep, args=[options.seconds], daemon=True).start()
     print(os.getpid(), flush=True)

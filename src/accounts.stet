@@ -2,16 +2,19 @@
 // in KiB.
 part division, fairness, proofs/accounts, proofs/fairness
 
+import ./filling
 import ./footprint { Footprint, Region }
 import ./owners { Holder }
 import ./slices
 import ./tally
+import ./units { Total }
 
 // What one member adds to the family.
 pub data Charge { private: Int, swapped: Int }
 
 pub data Accounts {
   charges: List<Charge> = [],  // One for each member, in order.
+  rooms: List<Total> = [],     // What each would add if its buffers filled.
   inherited: Int = 0,
   files: Int = 0,
   segments: Int = 0,
@@ -75,6 +78,7 @@ fn share_out(members: [Holder], segment_owners: Map<Text, Size>) -> Accounts {
     members.map(member => member.footprint.inherited_seen).max() else 0,
   )
   accounts.inherited_swap = members.map(member => member.footprint.most_shared_swap()).max() else 0
+  accounts.rooms = filling.rooms(members, segment_owners, pool)
   proof pool_is_paid(accounts, kept, pool, members, users, segment_owners)
   accounts
 }

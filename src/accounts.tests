@@ -15,7 +15,7 @@ const buffers = Mapping { backing: :segment, object: "buffers", is_shared: true,
 
 test "a file that the family maps is paid once, even if only one worker has read it" {
   accounts = accounts_of([[model], [Mapping { ..model, private: 4000 }]])
-  expect accounts == Accounts { charges: accounts.charges, files: 4000 }
+  expect accounts == Accounts { charges: accounts.charges, rooms: [0, 0], files: 4000 }
   expect privates(accounts) == [0, 0]
 }
 
@@ -28,6 +28,7 @@ test "a segment that only one worker maps is its own, in memory or in swap" {
   accounts = accounts_of([[], [Mapping { ..buffers, private: 300, swap: 700 }]])
   expect accounts == Accounts {
     charges: [Charge { private: 0, swapped: 0 }, Charge { private: 1000, swapped: 700 }],
+    rooms: [0, 0],
   }
 }
 

@@ -36,7 +36,7 @@ pub fn take_sample(parent: Stat, at: Duration) -> Sample? {
   })
 
   // The parent comes last, so that if it's still there, it was there for the whole sample.
-  surveys.push(survey(parent, [], family_size))
+  surveys.push(survey(parent, [], family_size, is_parent: true))
   var holders = surveys.map(surveyed => Holder {
     role: surveyed.role(parent.pid),
     footprint: surveyed.footprint,
@@ -47,7 +47,10 @@ pub fn take_sample(parent: Stat, at: Duration) -> Sample? {
   divided = accounts.divide(holders)
 
   var members = List<Member>()
-  for index, surveyed in surveys { members.push(surveyed.member(divided.charges[index])) }
+  for index, surveyed in surveys {
+    members.push(surveyed.member(divided.charges[index], divided.rooms[index]))
+  }
+
   parent_member = members.pop() else panic("the parent was added last")
   if parent_member.has_exited() { return none }
 
@@ -151,7 +154,7 @@ fn is_unknown(worker: Member) -> Bool {
   worker.started == 0 and worker.gaps.has(Gap { pid: worker.pid, reason: :hidden })
 }
 
-fn survey(leader: Stat, helpers: [Stat], most_users: Size) -> Survey {
+fn survey(leader: Stat, helpers: [Stat], most_users: Size, is_parent: Bool = false) -> Survey {
   // The age is taken first, so that a slow read can't make a newborn pass for warm.
   age = leader.age(since_boot: Duration.from_ms(Process.read_clock(:since_boot) / 1_000_000))
   var gaps = List<Gap>(), helper_footprints = List<Footprint>()
@@ -160,7 +163,7 @@ fn survey(leader: Stat, helpers: [Stat], most_users: Size) -> Survey {
     if measure(helper, edit gaps) is some(measured) { helper_footprints.push(measured) }
   }
 
-  whole = footprint.of_member(own, helper_footprints, most_users)
+  whole = footprint.of_member(own, helper_footprints, most_users, is_parent)
   Survey { stat: leader, age, footprint: whole, gaps }
 }
 
@@ -179,7 +182,7 @@ fn Survey.role(self, parent: Pid) -> Role {
   if @gaps.all(gap => gap.is_harmless_to(@stat.pid)) { :worker } else { :gap }
 }
 
-fn Survey.member(self, charge: Charge) -> Member {
+fn Survey.member(self, charge: Charge, room: Int) -> Member {
   Member {
     pid: @stat.pid,
     started: @stat.started,
@@ -187,6 +190,7 @@ fn Survey.member(self, charge: Charge) -> Member {
     age_ms: @age,
     private_kib: to_kib(charge.private),
     swapped_kib: to_kib(charge.swapped),
+    unfilled_kib: to_kib(room),
     gaps: @gaps,
   }
 }

@@ -343,6 +343,10 @@ test "a worker's buffer is charged as far as it's filled, and its swap is shown"
   map_segments([Segment { mappers: [100, 101], runs: runs + [Run { size: 900 }] }])
   expect segment_costs() == ([67, 0, 0], 0)
   expect sample().workers[0].swapped_kib == 7
+  expect sample().workers[0].unfilled_kib == 900
+
+  map_segments([Segment { mappers: [101], runs: [Run { size: 900 }] }])
+  expect sample().workers[0].unfilled_kib == 0
 }
 
 test "segments that are all in swap are workers' if they make a set, and otherwise paid once" {
@@ -389,6 +393,7 @@ test "the parent keeps a table that ends just where the first slice begins" {
   map_segments([table_and_slices()])
   expect segment_costs() == ([400, 400, 400], 6400)
   expect sample().parent.private_kib == 500 + 6400
+  expect sample().workers.all(worker => worker.unfilled_kib == 0)
 }
 
 test "the parent keeps its table, though another of its maps takes in the slices" {

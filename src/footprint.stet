@@ -33,6 +33,7 @@ pub data Region {
   others_swap: Total = 0,  // Other workers' shares of those, where their windows overlap its own.
   windows: List<Window> = [],  // One for each of its mappings.
   copies: Copies = Copies {},
+  is_in_parents_map: Bool = false,  // It's a slice, and the parent maps some of it too.
 }
 
 // Says whether the process has any of the object's pages in memory.
@@ -168,20 +169,25 @@ fn Footprint.add(edit self, mapping: Mapping) {
 }
 
 // Returns the footprint of the parent, or of a worker and its helpers.
-pub fn of_member(take leader: Footprint, helpers: [Footprint], most_users: Size) -> Footprint {
+pub fn of_member(
+  take leader: Footprint,
+  helpers: [Footprint],
+  most_users: Size,
+  is_parent: Bool,
+) -> Footprint {
   claim tally.fair_share(result)
     == tally.fair_share(leader) + helpers.sum(helper => tally.fair_share(helper))
   claim result.own >= leader.own + helpers.sum(helper => helper.own)
 
   var whole = if helpers.is_empty() { leader } else { with_helpers(leader, helpers, most_users) }
-  whole.count_each_place_once()
+  whole.count_each_place_once(is_parent)
   if not helpers.is_empty() { whole.keep_own_copies(helpers.size + 1, most_users) }
   whole
 }
 
 // `add` takes a process's maps of an object for different pages, and `merge` takes a helper's for
 // the same ones. This corrects both by where the maps lie.
-fn Footprint.count_each_place_once(edit self) {
+fn Footprint.count_each_place_once(edit self, is_parent: Bool) {
   claim tally.fair_share(self) == tally.fair_share(old self) and @own == old @own
 
   for _, edit region in @regions {
@@ -193,7 +199,7 @@ fn Footprint.count_each_place_once(edit self) {
     if region.may_be_buffer() {
       // Members may have mapped the same parts of it in different orders.
       (region.offset, region.windows) = (places[0].offset, places)
-    } else {
+    } else if not is_parent {
       // A large family has a great many windows on libraries, which nothing needs again.
       region.windows = []
     }

@@ -78,6 +78,15 @@ for kind, once in kinds:
     assert row(report, "shared memory segments") == [once, once]
     assert row(report, "room for those segments to fill") == [0, 0]
 
+report = census("filling-buffers", "--save", "filling.json", workers=6)
+cautious, hopeful = row(report, "What each worker adds")
+assert 46 * MIB <= cautious <= 51 * MIB and 14 * MIB <= hopeful <= 18 * MIB
+assert row(report, "room for those segments to fill") == [0, 0]
+assert room("replay", "filling.json", "--budget", "2G") == report
+
+report = census("unshared-buffers", workers=6)
+assert 15 * MIB <= row(report, "What each worker adds")[0] <= 20 * MIB
+
 report = census("buffers", workers=1, expected_code=3)
 assert report.endswith("one worker can't show whose its shared segments are. Watch at least two.\n")
 assert "Room for" in census("steady", workers=1)

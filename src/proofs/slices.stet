@@ -36,7 +36,7 @@ proof fn rivals_tell(window: Window, at: Int, object: Text, views: [View], famil
 }
 
 spec fn is_cut_of(cut: Cut, family: [Holder]) -> Bool {
-  is_well_named(cut)
+  is_well_named(cut.name, cut.worker, cut.object)
     and not is_common(family, cut.object)
     and segment_view(family, cut.worker, cut.object) is some(view)
     and is_slice_of(cut.slice, view.windows, family, cut.worker, cut.object)
@@ -86,14 +86,15 @@ spec fn has_made(members: [Holder], family: [Holder], cuts: [Cut]) -> Bool {
     }
 }
 
-spec fn is_well_named(cut: Cut) -> Bool {
+spec fn is_well_named(name: Text, worker: Size, object: Text) -> Bool {
   opaque
 
-  cut.name.bytes == signed_decimal(cut.worker) + ['\n'] + cut.object.bytes
+  name.bytes == signed_decimal(worker) + ['\n'] + object.bytes
 }
 
 proof fn names_differ(cut: Cut, other: Cut) {
-  require is_well_named(cut), is_well_named(other)
+  require is_well_named(cut.name, cut.worker, cut.object),
+    is_well_named(other.name, other.worker, other.object)
 
   claim cut.name.has('\n')
   claim if cut.name == other.name { cut.worker == other.worker and cut.object == other.object }
