@@ -5,36 +5,12 @@
   a worker, and whatever a worker starts is part of that worker's cost. So a small child that isn't
   a worker, such as a logger, raises the hopeful end, and a large one lowers the cautious end. If
   the workers come from a fork server, that's the parent to name.
-- **What does the budget cover?** It's taken to be for the whole family, with the parent and the
-  workers that already run, and not for the new workers alone.
-- **Does a worker's segment count by its size, or by what's filled?** The ticket says "whole, in
-  memory or in swap", which is taken as all that's filled, whoever filled it. As with a heap, no
-  room is left for the rest, so a worker's segment has no room to fill under "Once".
-- **Should the exception hold when other workers are gaps or newborns?** It's applied as the ticket
-  words it. So with two workers, of which one can't be inspected or hasn't touched the buffers that
-  both map, the other's buffer is paid for once. That's the answer for a single worker, but it's
-  better than the two would get later. A newborn's maps are evidence like any other worker's.
-- **Whose is a segment that several workers map, when all that they touched is in swap?** /proc
-  doesn't say, and rules 1 and 4 pull opposite ways. Its size decides, as README.md says. So two
-  common tables of one size are charged to workers, and buffers of unequal sizes are paid for once.
-  The alternative is to give no number for such a family.
-- **How much of the swap is shared?** /proc doesn't say that either, and again rules 1 and 4 pull
-  opposite ways. The family pays once for the most that any one member could be sharing. That keeps
-  rule 4 so long as some member, usually the parent, uses all the shared pages that are in swap.
-  Covering separate groups of workers too would count every worker's private swap twice. A
-  segment's swap has the same limit, if groups of workers map different parts and nobody the whole.
-- **Are ever larger requests a leak?** By the ticket's rule, memory that keeps coming back to rest
-  isn't climbing even if each peak is higher than the last. The forecast uses the highest so far.
-- **May a leak under large requests cost the answer?** The same ticket says that other memory is
-  "judged as today", and that climbing memory gets no number. The second is put first: memory that
-  leaves more than half of its readings behind is climbing, however large its falls.
-- **Is a rise after a large release a leak?** One that fills less than half of the watch, and stays
-  below the old size, looks like a garbage collector's cycle, and gets a number.
 
 ## Rules that must always hold
 1. Shared pages are never charged in full to every worker. Memory that my workers use together is
    paid for once, and memory that each new worker needs for itself is charged to each worker.
 2. The workers that I'm told will fit do fit in my budget, by the arithmetic that I'm shown.
+   Those at the cautious end still fit when the buffers that they share with the parent fill.
 3. A newborn worker never makes the forecast look better.
 4. Memory that's been swapped out never makes the forecast look better.
 5. While private memory is still climbing, I'm told that no steady answer exists, and get no number.
@@ -45,6 +21,9 @@
    another budget, they give the answer that it would have given.
 
 ## Other rules
+- A buffer's full size is what's mapped of it. If the parent maps any of it, all of it counts.
+- Memory that keeps coming back to rest isn't climbing, even if each peak is higher than the last.
+  The forecast uses the highest so far.
 - A running worker that can't be inspected is charged as a grown one. One that has exited by the
   last sample is charged nothing, but its peak and its climbing still count.
 - A helper that has exited is listed as a gap, but doesn't keep its worker out of the average. One

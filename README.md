@@ -74,6 +74,8 @@ This watches a real one, and reconsiders it. In place of `steady`, try `leaking`
   had no gap. Only settled workers are averaged. The rest are charged as if they had grown.
 - **The hopeful end** takes the settled workers' average peak. **The cautious end** takes the
   largest peak of any worker plus 10%, and leaves room for the shared segments to fill.
+  There, each reading counts at full size those of the worker's own segments and slices that the
+  parent maps too.
 - **Memory that comes and goes isn't climbing.** A reading is at rest if it's within 0.2% or 64 KiB
   of the lowest. Memory comes and goes if it has been at rest, left and come back, one of its last
   five readings is at rest, and one of its last three is no higher than the one before.
@@ -82,6 +84,8 @@ This watches a real one, and reconsiders it. In place of `steady`, try `leaking`
   readings are lower than all that follow, and its last five all show that growth. If any worker or
   the parent is climbing, there's no number, and the report gives its largest rise from one judged
   reading to a later one. A slower leak goes unseen, so watch for longer to find a smaller one.
+  So does a rise after a large release, if it fills less than half the watch and stays below the
+  old size.
 
 The forecast is only as good as the time that was watched, so watch under real load. /proc doesn't
 show socket buffers and most other kernel memory, GPU memory, or file pages that aren't mapped in.
@@ -101,9 +105,12 @@ settle every family:
   worker doesn't map it or has a segment of its own.
 - What a newborn maps and touches counts as any worker's does, and a gap's can't be seen. So either
   can change whose a segment is taken to be, for the samples that it's in.
+- If one map of the parent's takes in both the slices and a table of its own, the table's pages are
+  charged to slices that have room for them. The cautious end then leaves those pages out.
 - Swap hides who had touched a page. If several workers map a segment that's in swap, and none has a
   page of it in memory, it's taken for a worker's if another segment of the same size is a worker's
   or is hidden in the same way. Otherwise it's paid for once.
+  So two common tables of one size go to workers, and buffers of unequal sizes are paid for once.
 - Nor does /proc say which swapped pages are shared. Those that a fork left shared are paid for
   once, and the members pay their shares too. If no one member maps all the shared pages that are in
   swap, as when pairs of workers each share their own, some can still drop out of the forecast.
@@ -138,17 +145,20 @@ recording to the range. They're about calls that return, so they don't rule out 
   runs are just what the samples say. A newborn's reading, or one that missed live memory, is never
   taken for a warm one.
 - The workers promised at the cautious end fit in the budget beside what any sample paid once, even
-  if they and all the running ones grow as large as any reading. Those at the hopeful end fit if
+  if they and all the running ones grow as large as any reading, with its buffers full.
+  Those at the hopeful end fit if
   each adds the average peak of the settled workers, which have five warm readings and no gap. Each
   end is as many as its arithmetic allows, and the cautious one is never the higher.
 - Adding any number of newborns and gaps to a recording raises neither end, and gets no number where
   there was none. That's if the others' readings stay the same and no sample pays less once. What a
   newborn or a gap does to those, such as changing whose a segment is, isn't covered.
+  So if they lower the segments paid for once, a single settled worker may get a number.
 - Moving private memory into swap changes nothing in the answer. If two recordings of the same
   workers both get a range, and one is nowhere lighter than the other, neither of its ends is
   higher. That swapping shared pages out makes no sample lighter is only tested.
-- There's a number just when nobody is found climbing, a worker is settled and the parent has five
-  warm readings. Memory that comes and goes is never found climbing, even a newborn's. Other memory
+- There's a number just when nobody is found climbing, a worker is settled, the parent has five
+  warm readings, and the rule for a single worker doesn't forbid it.
+  Memory that comes and goes is never found climbing, even a newborn's. Other memory
   that has five warm readings, and hasn't fallen since the middle one, is found climbing just if it
   has grown since then by more than 0.2% and 64 KiB. If it has fallen, it's still found climbing
   where "The method" says that its ups and downs explain nothing. Readings that missed only helpers
@@ -160,6 +170,11 @@ recording to the range. They're about calls that return, so they don't rule out 
 - Saved samples decode to just what was encoded.
 
 **Only tested:**
+- How much room a worker's buffers have to fill, and that the workers promised fit with full ones,
+  from /proc to the range, on drawn families. The room is also tried on real ones.
+- That a member whose maps meet no slice loses nothing to one, and nor does any such map of the
+  parent's, on drawn families.
+- That a replay prints the live report, and that a thread's id is refused.
 - Reading /proc, finding the family, noticing gaps, and putting the charges into a sample: on
   made-up files, and on real families, one with workers that exit mid-read. Swap, huge pages and
   denied or hidden workers are tested only on made-up files.
