@@ -147,7 +147,12 @@ pub spec fn full_segments(sample: Sample) -> Int {
 
 // No two grown workers can be compared, and those segments come to over a tenth of each one's peak.
 pub spec fn leaves_segments_in_doubt(samples: [Sample], warm_up: Duration) -> Bool {
+  opaque
+
   not has_grown_pair(samples, warm_up) and any sample in samples {
-    every size in grown_peaks(samples, warm_up) { 10 * full_segments(sample) > size }
+    every who in roster(all_sightings(samples)) {
+      seen = sightings(all_sightings(samples), who)
+      not is_grown(seen, warm_up) or 10 * full_segments(sample) > peak(seen)
+    }
   }
 }

@@ -3,6 +3,7 @@ part of forecast
 
 // Adding any number of newborns and gaps to a recording gets no number where there was none, and
 // raises neither end. They may appear in any samples, in any order, and at any size.
+// The one exception is where they've shown whose a lone worker's segment is.
 pub proof fn newborns_and_gaps_never_help(
   samples: [Sample],
   with_extras: [Sample],
@@ -23,49 +24,19 @@ pub proof fn newborns_and_gaps_never_help(
   }
 
   claim if of(with_extras, budget, warm_up).answer is :steady(found) {
-    of(samples, budget, warm_up).answer is :steady(without) and is_no_better(found, without)
+    (of(samples, budget, warm_up).answer is :steady(without) and is_no_better(found, without))
+      or (of(samples, budget, warm_up).answer is :lone_worker
+        and has_smaller_segments(with_extras, samples))
   }
 
   spec (after, before) = (of(with_extras, budget, warm_up), of(samples, budget, warm_up))
   if after.answer is :steady(_) {
-    spec kept = others_than(after.workers, extras)
     same_tracks(samples, with_extras, extras, before.workers, after.workers, warm_up)
-    prove every worker in after.workers {
-      if extras.has((worker.track.pid, worker.track.started)) { worker.standing is not :settled }
-    }
-
-    prove every at, worker in before.workers {
-      (worker.standing is :settled) == (kept[at].standing is :settled)
-    }
-
-    prove every worker in before.workers {
-      after.workers.any(
-        other => other.track == worker.track
-          and (other.standing is :settled) == (worker.standing is :settled)
-      )
-    }
-
-    prove every other in after.workers {
-      if other.standing is :settled {
-        before.workers.any(worker => other.track == worker.track and worker.standing is :settled)
-      }
-    }
-
-    prove every worker in before.workers {
-      if history.is_largest_settled(worker, before.workers) {
-        any other in after.workers {
-          history.is_largest_settled(other, after.workers) and other.track.peak == worker.track.peak
-        }
-      }
-    }
-
-    prove every worker in before.workers { worker.standing is not :climbing }
-    prove before.answer is :steady(_)
-    extras_add_to_costs(after.workers, extras, cautious_cost(before.workers))
-    extras_add_to_costs(after.workers, extras, hopeful_cost(before.workers))
-    larger_workers_cost_more(before.workers, kept, cautious_cost(before.workers))
-    larger_workers_cost_more(before.workers, kept, hopeful_cost(before.workers))
-    higher_costs_never_help(samples, before.workers, with_extras, after.workers, budget)
+    extras_are_unsettled(after.workers, with_extras, extras, warm_up)
+    same_standings(samples, with_extras, extras, before.workers, after.workers, warm_up)
+    extras_settle_no_doubt(samples, before.workers, with_extras, after.workers, extras)
+    prove before.answer is :steady(_) | :lone_worker
+    extras_raise_neither_end(samples, before.workers, with_extras, after.workers, extras, budget)
   }
 }
 
@@ -138,13 +109,14 @@ pub proof fn private_swap_changes_nothing(
     (worker.standing is :climbing) == (after.workers[at].standing is :climbing)
   }
 
+  swap_settles_no_doubt(samples, before.workers, swapped, after.workers)
   prove (after.answer is :steady(_)) == (before.answer is :steady(_))
   if before.answer is :steady(_) {
     larger_workers_cost_more(before.workers, after.workers, cautious_cost(before.workers))
     larger_workers_cost_more(before.workers, after.workers, hopeful_cost(before.workers))
     larger_workers_cost_more(after.workers, before.workers, cautious_cost(before.workers))
     larger_workers_cost_more(after.workers, before.workers, hopeful_cost(before.workers))
-    prove largest_peak(before.workers) == largest_peak(after.workers)
+    prove largest_full_peak(before.workers) == largest_full_peak(after.workers)
     same_heaviest(samples, swapped, true)
     same_heaviest(samples, swapped, false)
     prove hopeful_cost(before.workers) == hopeful_cost(after.workers)
@@ -171,6 +143,12 @@ spec fn pays_as_much_once(sample: Sample, other: Sample) -> Bool {
       >= paid_once(other) + other.shared.unfilled_kib
 }
 
+spec fn has_smaller_segments(samples: [Sample], others: [Sample]) -> Bool {
+  samples.size == others.size and any at, other in others {
+    evidence.full_segments(samples[at]) < evidence.full_segments(other)
+  }
+}
+
 spec fn leaving_out(members: [Member], extras: [Identity]) -> [Member] {
   members.filter(member => not extras.has((member.pid, member.started)))
 }
@@ -178,7 +156,10 @@ spec fn leaving_out(members: [Member], extras: [Identity]) -> [Member] {
 // They're the same workers, with the same ages and gaps.
 spec fn are_no_smaller(members: [Member], others: [Member]) -> Bool {
   members.size == others.size and every at, member in members {
-    is_same_process(member, others[at]) and member.private_kib >= others[at].private_kib
+    is_same_process(member, others[at])
+      and member.private_kib >= others[at].private_kib
+      and member.private_kib + member.unfilled_kib
+        >= others[at].private_kib + others[at].unfilled_kib
   }
 }
 

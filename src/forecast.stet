@@ -49,6 +49,12 @@ pub fn of(samples: [Sample], budget: Kib, warm_up: Duration) -> Forecast {
   spec is_in_doubt = evidence.leaves_segments_in_doubt(samples, warm_up)
   claim (result.answer is :steady(_)) == (is_measured and not is_in_doubt)
   claim (result.answer is :lone_worker) == (is_measured and is_in_doubt)
+  claim if is_measured {
+    is_in_doubt
+      == (are_segments_large(samples, result.workers)
+        and not holds_settled_pair(samples, result.workers))
+  }
+
   claim (result.answer is :no_settled_worker)
     == (not is_climbing and not result.workers.any(worker => worker.standing is :settled))
   claim if result.answer is :steady(found) { found == range(samples, result.workers, budget) }
@@ -90,20 +96,34 @@ pub fn of(samples: [Sample], budget: Kib, warm_up: Duration) -> Forecast {
   }
 
   proof figures_are_from_samples(workers, samples, warm_up)
+  prove if answer is :steady(_) | :lone_worker {
+    (answer is :lone_worker) == evidence.leaves_segments_in_doubt(samples, warm_up)
+  } by {
+    doubt_is_from_samples(workers, samples, warm_up)
+  }
+
   Forecast { parent, workers, answer }
 }
 
 // Says whether the margin could be too small, if each worker needed the segments that are paid
 // once.
 fn has_large_segments(samples: [Sample], workers: [Worker]) -> Bool {
+  require workers.any(worker => worker.standing is :settled)
+
+  claim result == are_segments_large(samples, workers)
+
   largest = largest_peak(workers.filter(worker => worker.standing is :settled))
   samples.any(sample => 10 * (sample.shared.segments_kib + sample.shared.unfilled_kib) > largest)
 }
 
 // It takes two workers at the same time to tell a buffer from a common segment.
 fn has_settled_pair(samples: [Sample], workers: [Worker]) -> Bool {
+  claim result == holds_settled_pair(samples, workers)
+
   var settled = Set<Identity>()
-  for worker in workers {
+  for at, worker in workers {
+    invariant every who: Identity { settled.has(who) == is_settled(who, workers[..at]) }
+
     if worker.standing is :settled { settled.add((worker.track.pid, worker.track.started)) }
   }
 
@@ -111,8 +131,13 @@ fn has_settled_pair(samples: [Sample], workers: [Worker]) -> Bool {
 }
 
 fn has_two_of(members: [Member], wanted: Set<Identity>) -> Bool {
-  found = members.map(member => (member.pid, member.started)).filter(who => wanted.has(who))
-  found.any(who => who != found[0])
+  members.any(
+    one => wanted.has((one.pid, one.started))
+      and members.any(
+        other => (one.pid, one.started) != (other.pid, other.started)
+          and wanted.has((other.pid, other.started))
+      )
+  )
 }
 
 fn range(samples: [Sample], workers: [Worker], budget: Kib) -> Range {

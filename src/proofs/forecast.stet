@@ -6,7 +6,9 @@ proof fn figures_are_from_samples(workers: [Worker], samples: [Sample], warm_up:
 
   claim running_count(workers) == evidence.running_count(samples)
   claim every member in evidence.all_sightings(samples) {
-    any worker in workers { member.private_kib <= worker.track.peak }
+    any worker in workers {
+      member.private_kib + member.unfilled_kib <= worker.track.full_peak
+    }
   }
 
   spec peaks = evidence.grown_peaks(samples, warm_up)
@@ -29,16 +31,19 @@ proof fn figures_are_from_samples(workers: [Worker], samples: [Sample], warm_up:
 
   prove every at, worker in workers {
     worker.track.peak == evidence.peak(evidence.sightings(seen, roster[at]))
+      and worker.track.full_peak == evidence.full_peak(evidence.sightings(seen, roster[at]))
       and (not worker.track.has_gap and worker.track.warm_readings.size >= 5)
         == evidence.is_grown(evidence.sightings(seen, roster[at]), warm_up)
   }
 
   prove every member in seen {
-    any worker in workers { member.private_kib <= worker.track.peak }
+    any worker in workers {
+      member.private_kib + member.unfilled_kib <= worker.track.full_peak
+    }
   } by {
     prove evidence.sightings(seen, (member.pid, member.started)).has(member)
     if roster.find((member.pid, member.started)) is some(at) {
-      prove member.private_kib <= workers[at].track.peak
+      prove member.private_kib + member.unfilled_kib <= workers[at].track.full_peak
     }
   }
 
@@ -107,6 +112,79 @@ proof fn same_tracks(
   }
 }
 
+proof fn extras_are_unsettled(
+  workers: [Worker],
+  samples: [Sample],
+  extras: [Identity],
+  warm_up: Duration,
+) {
+  require workers == history.workers(samples, warm_up)
+  require every who in extras {
+    not evidence.is_grown(evidence.sightings(evidence.all_sightings(samples), who), warm_up)
+  }
+
+  claim every worker in workers {
+    if extras.has((worker.track.pid, worker.track.started)) { worker.standing is not :settled }
+  }
+
+  spec seen = evidence.all_sightings(samples)
+  prove every at, worker in workers {
+    evidence.roster(seen)[at] == (worker.track.pid, worker.track.started)
+      and history.follows(
+        worker.track,
+        evidence.sightings(seen, evidence.roster(seen)[at]),
+        warm_up,
+      )
+  }
+}
+
+proof fn same_standings(
+  samples: [Sample],
+  with_extras: [Sample],
+  extras: [Identity],
+  before: [Worker],
+  after: [Worker],
+  warm_up: Duration,
+) {
+  require before == history.workers(samples, warm_up),
+    after == history.workers(with_extras, warm_up)
+  require others_than(after, extras).size == before.size
+  require every at, worker in before { worker.track == others_than(after, extras)[at].track }
+  require every worker in after { worker.standing is not :climbing }
+  require every worker in after {
+    if extras.has((worker.track.pid, worker.track.started)) { worker.standing is not :settled }
+  }
+
+  spec kept = others_than(after, extras)
+  claim every at, worker in before {
+    (worker.standing is :settled) == (kept[at].standing is :settled)
+  }
+
+  claim every worker in before {
+    after.any(
+      other => other.track == worker.track
+        and (other.standing is :settled) == (worker.standing is :settled)
+    )
+  }
+
+  claim every other in after {
+    if other.standing is :settled {
+      before.any(worker => other.track == worker.track and worker.standing is :settled)
+    }
+  }
+
+  claim every worker in before {
+    if history.is_largest_settled(worker, before) {
+      any other in after {
+        history.is_largest_settled(other, after) and other.track.peak == worker.track.peak
+      }
+    }
+  }
+
+  claim every worker in before { worker.standing is not :climbing }
+  claim largest_full_peak(before) <= largest_full_peak(after)
+}
+
 proof fn sightings_leaving_out(samples: [Sample], with_extras: [Sample], extras: [Identity]) {
   require with_extras.size == samples.size
   require every at, sample in samples {
@@ -144,6 +222,39 @@ proof fn others_are_untouched(seen: [Member], extras: [Identity], who: Identity)
 
   claim evidence.sightings(leaving_out(seen, extras), who) == evidence.sightings(seen, who)
   claim evidence.is_alive_in(leaving_out(seen, extras), who) == evidence.is_alive_in(seen, who)
+}
+
+proof fn extras_raise_neither_end(
+  samples: [Sample],
+  before: [Worker],
+  with_extras: [Sample],
+  after: [Worker],
+  extras: [Identity],
+  budget: Kib,
+) {
+  require samples.size > 0, with_extras.size == samples.size
+  require every at, sample in samples { pays_as_much_once(with_extras[at], sample) }
+  require before.any(worker => worker.standing is :settled),
+    after.any(worker => worker.standing is :settled)
+  require largest_full_peak(before) <= largest_full_peak(after)
+  require others_than(after, extras).size == before.size
+  require every at, worker in before { worker.track == others_than(after, extras)[at].track }
+  require every at, worker in before {
+    (worker.standing is :settled) == (others_than(after, extras)[at].standing is :settled)
+  }
+
+  require every worker in after {
+    if extras.has((worker.track.pid, worker.track.started)) { worker.standing is not :settled }
+  }
+
+  claim is_no_better(range(with_extras, after, budget), range(samples, before, budget))
+
+  spec kept = others_than(after, extras)
+  extras_add_to_costs(after, extras, cautious_cost(before))
+  extras_add_to_costs(after, extras, hopeful_cost(before))
+  larger_workers_cost_more(before, kept, cautious_cost(before))
+  larger_workers_cost_more(before, kept, hopeful_cost(before))
+  higher_costs_never_help(samples, before, with_extras, after, budget)
 }
 
 proof fn extras_add_to_costs(workers: [Worker], extras: [Identity], each_worker: Int) {
@@ -187,7 +298,7 @@ proof fn higher_costs_never_help(
     after.any(worker => worker.standing is :settled)
   require settled_count(before) == settled_count(after),
     settled_total(before) <= settled_total(after)
-  require largest_peak(before) <= largest_peak(after)
+  require largest_full_peak(before) <= largest_full_peak(after)
   require set_aside(before, cautious_cost(before)) <= set_aside(after, cautious_cost(before))
   require set_aside(before, hopeful_cost(before)) <= set_aside(after, hopeful_cost(before))
 
@@ -240,6 +351,8 @@ proof fn larger_tracks(
   claim after.size == before.size and every at, worker in before {
     worker.track.peak <= after[at].track.peak
       and worker.track.is_running == after[at].track.is_running
+      and worker.track.full_peak <= after[at].track.full_peak
+      and (worker.track.pid, worker.track.started) == (after[at].track.pid, after[at].track.started)
       and worker.track.has_gap == after[at].track.has_gap
       and are_no_lower(after[at].track.readings, worker.track.readings)
       and are_no_lower(after[at].track.warm_readings, worker.track.warm_readings)
@@ -252,6 +365,8 @@ proof fn larger_tracks(
   prove every at, worker in before {
     worker.track.peak <= after[at].track.peak
       and worker.track.is_running == after[at].track.is_running
+      and worker.track.full_peak <= after[at].track.full_peak
+      and (worker.track.pid, worker.track.started) == (after[at].track.pid, after[at].track.started)
       and worker.track.has_gap == after[at].track.has_gap
       and are_no_lower(after[at].track.readings, worker.track.readings)
       and are_no_lower(after[at].track.warm_readings, worker.track.warm_readings)
@@ -300,6 +415,7 @@ proof fn larger_readings(seen: [Member], larger: [Member], warm_up: Duration) {
   require are_no_smaller(larger, seen)
 
   claim evidence.peak(larger) >= evidence.peak(seen)
+  claim evidence.full_peak(larger) >= evidence.full_peak(seen)
   claim evidence.has_gap(larger) == evidence.has_gap(seen)
   claim are_no_lower(evidence.readings(larger), evidence.readings(seen))
   claim are_no_lower(evidence.warm_readings(larger, warm_up), evidence.warm_readings(seen, warm_up))
@@ -320,4 +436,146 @@ proof fn same_heaviest(samples: [Sample], swapped: [Sample], fills_segments: Boo
   }
 
   claim heaviest(swapped, fills_segments) == heaviest(samples, fills_segments)
+}
+
+spec fn is_settled(who: Identity, workers: [Worker]) -> Bool {
+  any worker in workers {
+    worker.standing is :settled and (worker.track.pid, worker.track.started) == who
+  }
+}
+
+spec fn holds_settled_pair(samples: [Sample], workers: [Worker]) -> Bool {
+  opaque
+
+  any sample in samples {
+    any one in sample.workers {
+      is_settled((one.pid, one.started), workers) and any other in sample.workers {
+        (one.pid, one.started) != (other.pid, other.started)
+          and is_settled((other.pid, other.started), workers)
+      }
+    }
+  }
+}
+
+spec fn are_segments_large(samples: [Sample], workers: [Worker]) -> Bool {
+  opaque
+
+  any sample in samples {
+    every worker in workers {
+      worker.standing is not :settled or 10 * evidence.full_segments(sample) > worker.track.peak
+    }
+  }
+}
+
+proof fn doubt_is_from_samples(workers: [Worker], samples: [Sample], warm_up: Duration) {
+  require history.are_tracks_of(workers.map(worker => worker.track), samples, warm_up)
+  require every worker in workers {
+    (worker.standing is :settled)
+      == (not worker.track.has_gap and worker.track.warm_readings.size >= 5)
+  }
+
+  claim evidence.leaves_segments_in_doubt(samples, warm_up)
+    == (are_segments_large(samples, workers) and not holds_settled_pair(samples, workers))
+
+  spec seen = evidence.all_sightings(samples)
+  spec roster = evidence.roster(seen)
+  prove roster.size == workers.size
+  prove every at, worker in workers {
+    roster[at] == (worker.track.pid, worker.track.started)
+      and history.follows(worker.track, evidence.sightings(seen, roster[at]), warm_up)
+  }
+
+  prove every at, worker in workers {
+    worker.track.peak == evidence.peak(evidence.sightings(seen, roster[at]))
+      and (worker.standing is :settled)
+        == evidence.is_grown(evidence.sightings(seen, roster[at]), warm_up)
+  }
+
+  prove every who in roster {
+    is_settled(who, workers) == evidence.is_grown(evidence.sightings(seen, who), warm_up)
+  }
+
+  prove every sample in samples {
+    every member in sample.workers { seen.has(member) }
+  }
+
+  prove every sample in samples {
+    every member in sample.workers {
+      is_settled((member.pid, member.started), workers)
+        == evidence.is_grown_in(samples, member, warm_up)
+    }
+  }
+
+  prove holds_settled_pair(samples, workers) == evidence.has_grown_pair(samples, warm_up)
+}
+
+proof fn pair_stays(samples: [Sample], before: [Worker], others: [Sample], after: [Worker]) {
+  require others.size == samples.size
+  require every who: Identity {
+    if is_settled(who, before) { is_settled(who, after) }
+  }
+
+  require every at, sample in samples {
+    every one in sample.workers {
+      if is_settled((one.pid, one.started), before) {
+        any same in others[at].workers { (same.pid, same.started) == (one.pid, one.started) }
+      }
+    }
+  }
+
+  claim if holds_settled_pair(samples, before) { holds_settled_pair(others, after) }
+}
+
+proof fn extras_settle_no_doubt(
+  samples: [Sample],
+  before: [Worker],
+  with_extras: [Sample],
+  after: [Worker],
+  extras: [Identity],
+) {
+  require with_extras.size == samples.size
+  require every at, sample in samples {
+    sample.workers == leaving_out(with_extras[at].workers, extras)
+  }
+
+  require every other in after {
+    if other.standing is :settled {
+      not extras.has((other.track.pid, other.track.started))
+        and before.any(worker => other.track == worker.track and worker.standing is :settled)
+    }
+  }
+
+  claim if holds_settled_pair(with_extras, after) { holds_settled_pair(samples, before) }
+  claim if are_segments_large(samples, before) and not has_smaller_segments(with_extras, samples) {
+    are_segments_large(with_extras, after)
+  }
+
+  prove every at, sample in with_extras {
+    every one in sample.workers {
+      if not extras.has((one.pid, one.started)) { samples[at].workers.has(one) }
+    }
+  }
+
+  pair_stays(with_extras, after, samples, before)
+}
+
+proof fn swap_settles_no_doubt(
+  samples: [Sample],
+  before: [Worker],
+  swapped: [Sample],
+  after: [Worker],
+) {
+  require swapped.size == samples.size, after.size == before.size
+  require every at, sample in samples { differs_only_in_swap(swapped[at], sample) }
+  require every at, worker in before {
+    (worker.track.pid, worker.track.started) == (after[at].track.pid, after[at].track.started)
+      and worker.track.peak == after[at].track.peak
+      and (worker.standing is :settled) == (after[at].standing is :settled)
+  }
+
+  claim holds_settled_pair(swapped, after) == holds_settled_pair(samples, before)
+  claim are_segments_large(swapped, after) == are_segments_large(samples, before)
+
+  pair_stays(swapped, after, samples, before)
+  pair_stays(samples, before, swapped, after)
 }
