@@ -106,7 +106,7 @@ settle every family:
 - What a newborn maps and touches counts as any worker's does, and a gap's can't be seen. So either
   can change whose a segment is taken to be, for the samples that it's in.
 - If one map of the parent's takes in both the slices and a table of its own, the table's pages are
-  charged to slices that have room for them. The cautious end then leaves those pages out.
+  charged to slices that have room for them. The cautious end also leaves room for them once.
 - Swap hides who had touched a page. If several workers map a segment that's in swap, and none has a
   page of it in memory, it's taken for a worker's if another segment of the same size is a worker's
   or is hidden in the same way. Otherwise it's paid for once.

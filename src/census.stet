@@ -1,6 +1,7 @@
 // Finds a parent's family, and takes one sample of its memory.
 import unix
 import ./accounts { Charge }
+import ./filling
 import ./footprint { Footprint }
 import ./owners { Holder, Role }
 import ./process { Stat }
@@ -44,6 +45,7 @@ pub fn take_sample(parent: Stat, at: Duration) -> Sample? {
 
   owners.mark_buffer_files(edit holders)
   slices.share_swap(edit holders)
+  beside_slices = filling.beside_slices(holders)
   divided = accounts.divide(holders)
 
   var members = List<Member>()
@@ -62,7 +64,7 @@ pub fn take_sample(parent: Stat, at: Duration) -> Sample? {
       inherited_kib: to_kib(divided.inherited + divided.inherited_swap),
       files_kib: to_kib(divided.files),
       segments_kib: to_kib(divided.segments),
-      unfilled_kib: to_kib(divided.unfilled),
+      unfilled_kib: to_kib(divided.unfilled + beside_slices),
     },
     parent: parent_member,
     parent_inherited_kib: to_kib(

@@ -33,6 +33,36 @@ pub fn rooms(
   found
 }
 
+// Slices are charged the pages that only the parent has touched, though those may lie beside them
+// in the same window. Returns the most that could, which will still be there once the slices fill.
+pub fn beside_slices(family: [Holder]) -> Total {
+  parent = family.first_where(member => member.role is :parent) else return 0
+  var most: Total = 0
+  for object, wider in parent.footprint.regions {
+    if wider.lone == 0 or not wider.may_be_buffer() { continue }
+    var views = List<Region>()
+    for member in family {
+      if member.role is not :parent and member.footprint.regions.get(object) is some(view) {
+        views.push(view)
+      }
+    }
+
+    // What workers map from the same place is paid for once, with its room to fill.
+    if views.all(view => view.offset == views[0].offset) { continue }
+    slices = views.flat_map(view => copy view.windows)
+    for window in wider.windows {
+      met = slices.filter(
+        slice => window.overlap(slice) > 0 and not slices.any(other => slice.looks_on(other))
+      )
+      beside = window.size - met.sum(slice => window.overlap(slice))
+      taken = met.sum(slice => slice.size - slice.lone - slice.seen - slice.swapped)
+      most += min(beside, taken).clamp(0, window.lone)
+    }
+  }
+
+  most
+}
+
 // One worker's slice isn't cut out if no other has any, but it still pays for its pages there.
 fn is_only_slice(view: Region, parents: Region, object: Text, members: [Holder]) -> Bool {
   view.offset != parents.offset

@@ -125,3 +125,14 @@ test "the promised workers fit with full buffers, however those are laid out and
   expect is_kept(answer, states.size, buffer_size: 32_768)
   if states.count(state => state is :grown) >= 2 { expect answer is :steady(_) }
 }
+
+test "the promised workers fit beside a table that the parent maps together with their slices" (
+  fills: [Fill; 4],
+  table_mib: u8,
+) {
+  table = Run { size: 1024 * Int(table_mib), users: [100] }
+  :steady(found) = answer_for(List.filled(4, State.grown), [slice_each(fills, table)])
+    else panic("four have settled")
+  expect found.cautious.once.total() >= parent.private + table.size
+  expect found.cautious.each >= heap + 32_768
+}
