@@ -202,13 +202,7 @@ fn cuts_in(object: Text, views: [View], family: [Holder]) -> List<Cut> {
 
   spared = spared_by(cuts, views, family)
   parents = family.first_where(holder => holder.role is :parent)?.footprint.regions.get(object)
-  spec found = cuts
   for at in 0..cuts.size {
-    invariant cuts.size == found.size
-    invariant every index, cut in cuts {
-      cut.worker == found[index].worker and cut.object == object and is_cut_of(cut, family)
-    }
-
     edit cut = cuts[at]
     cut.spared = spared
     cut.slice.is_in_parents_map =

@@ -126,16 +126,6 @@ proof fn extras_are_unsettled(
   claim every worker in workers {
     if extras.has((worker.track.pid, worker.track.started)) { worker.standing is not :settled }
   }
-
-  spec seen = evidence.all_sightings(samples)
-  prove every at, worker in workers {
-    evidence.roster(seen)[at] == (worker.track.pid, worker.track.started)
-      and history.follows(
-        worker.track,
-        evidence.sightings(seen, evidence.roster(seen)[at]),
-        warm_up,
-      )
-  }
 }
 
 proof fn same_standings(
@@ -250,7 +240,6 @@ proof fn extras_raise_neither_end(
   claim is_no_better(range(with_extras, after, budget), range(samples, before, budget))
 
   spec kept = others_than(after, extras)
-  extras_add_to_costs(after, extras, cautious_cost(before))
   extras_add_to_costs(after, extras, hopeful_cost(before))
   larger_workers_cost_more(before, kept, cautious_cost(before))
   larger_workers_cost_more(before, kept, hopeful_cost(before))
@@ -479,7 +468,6 @@ proof fn doubt_is_from_samples(workers: [Worker], samples: [Sample], warm_up: Du
 
   spec seen = evidence.all_sightings(samples)
   spec roster = evidence.roster(seen)
-  prove roster.size == workers.size
   prove every at, worker in workers {
     roster[at] == (worker.track.pid, worker.track.started)
       and history.follows(worker.track, evidence.sightings(seen, roster[at]), warm_up)
@@ -491,39 +479,12 @@ proof fn doubt_is_from_samples(workers: [Worker], samples: [Sample], warm_up: Du
         == evidence.is_grown(evidence.sightings(seen, roster[at]), warm_up)
   }
 
-  prove every who in roster {
-    is_settled(who, workers) == evidence.is_grown(evidence.sightings(seen, who), warm_up)
-  }
-
-  prove every sample in samples {
-    every member in sample.workers { seen.has(member) }
-  }
-
   prove every sample in samples {
     every member in sample.workers {
       is_settled((member.pid, member.started), workers)
         == evidence.is_grown_in(samples, member, warm_up)
     }
   }
-
-  prove holds_settled_pair(samples, workers) == evidence.has_grown_pair(samples, warm_up)
-}
-
-proof fn pair_stays(samples: [Sample], before: [Worker], others: [Sample], after: [Worker]) {
-  require others.size == samples.size
-  require every who: Identity {
-    if is_settled(who, before) { is_settled(who, after) }
-  }
-
-  require every at, sample in samples {
-    every one in sample.workers {
-      if is_settled((one.pid, one.started), before) {
-        any same in others[at].workers { (same.pid, same.started) == (one.pid, one.started) }
-      }
-    }
-  }
-
-  claim if holds_settled_pair(samples, before) { holds_settled_pair(others, after) }
 }
 
 proof fn extras_settle_no_doubt(
@@ -549,14 +510,6 @@ proof fn extras_settle_no_doubt(
   claim if are_segments_large(samples, before) and not has_smaller_segments(with_extras, samples) {
     are_segments_large(with_extras, after)
   }
-
-  prove every at, sample in with_extras {
-    every one in sample.workers {
-      if not extras.has((one.pid, one.started)) { samples[at].workers.has(one) }
-    }
-  }
-
-  pair_stays(with_extras, after, samples, before)
 }
 
 proof fn swap_settles_no_doubt(
@@ -575,7 +528,4 @@ proof fn swap_settles_no_doubt(
 
   claim holds_settled_pair(swapped, after) == holds_settled_pair(samples, before)
   claim are_segments_large(swapped, after) == are_segments_large(samples, before)
-
-  pair_stays(swapped, after, samples, before)
-  pair_stays(samples, before, swapped, after)
 }
