@@ -1,16 +1,17 @@
 # Notes
 
 ## Open questions
-- **Which processes are the workers?** The spec names only the parent. Each direct child counts as
-  a worker, and whatever a worker starts is part of that worker's cost. So a small child that isn't
-  a worker, such as a logger, raises the hopeful end, and a large one lowers the cautious end. If
-  the workers come from a fork server, that's the parent to name.
+- **Is a file a worker's buffer if a service only reads it?** A service counts as the parent does,
+  and the parent has to map an ordinary file for writing. So such files are paid for once, and the
+  forecast is too high. Changing that for both would change reports that name no service. Segments,
+  such as those in /dev/shm, are the worker's either way.
 
 ## Rules that must always hold
 1. Shared pages are never charged in full to every worker. Memory that my workers use together is
    paid for once, and memory that each new worker needs for itself is charged to each worker.
 2. The workers that I'm told will fit do fit in my budget, by the arithmetic that I'm shown.
-   Those at the cautious end still fit when the buffers that they share with the parent fill.
+   Those at the cautious end still fit when the buffers that they share with the parent or a
+   service fill.
 3. A newborn worker never makes the forecast look better.
 4. Memory that's been swapped out never makes the forecast look better.
 5. While private memory is still climbing, I'm told that no steady answer exists, and get no number.
@@ -19,9 +20,20 @@
    never makes the forecast look better.
 7. Saved samples, given only the same budget, give me the report that the live census gave. Under
    another budget, they give the answer that it would have given.
+8. A service is paid for once, never for each worker, and never left out: the workers promised at
+   the cautious end fit beside all the services of any sample, each at its peak.
+9. A service that's newborn, missed or swapped out never makes the forecast look better, and one
+   that's climbing gets me no number.
 
 ## Other rules
-- A buffer's full size is what's mapped of it. If the parent maps any of it, all of it counts.
+- A buffer's full size is what's mapped of it. If the parent or a service maps any of it, all of it
+  counts.
+- A WHO of digits is read as a number, so 013 is pid 13, and it picks every child that has had that
+  pid. One that no pid could be just matches no child. A saved file with an empty WHO is refused.
+- A watch divides each sample's segments by the names that the children have then. All else goes by
+  their last seen names, including which services are added up as one name.
+- A sample holds a service even if it found that the service had just exited.
+- A child that /proc hides throughout has no name, so only its pid makes it a service.
 - Memory that keeps coming back to rest isn't climbing, even if each peak is higher than the last.
   The forecast uses the highest so far.
 - A running worker that can't be inspected is charged as a grown one. One that has exited by the
