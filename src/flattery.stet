@@ -31,12 +31,12 @@ pub proof fn newborns_and_gaps_never_help(
 
   spec (after, before) = (of(with_extras, budget, warm_up), of(samples, budget, warm_up))
   if after.answer is :steady(_) {
-    same_tracks(samples, with_extras, extras, before.workers, after.workers, warm_up)
-    extras_are_unsettled(after.workers, with_extras, extras, warm_up)
-    same_standings(samples, with_extras, extras, before.workers, after.workers, warm_up)
-    extras_settle_no_doubt(samples, before.workers, with_extras, after.workers, extras)
+    same_tracks(samples, with_extras, extras, before.children, after.children, warm_up)
+    extras_are_unsettled(after.children, with_extras, extras, warm_up)
+    same_standings(samples, with_extras, extras, before.children, after.children, warm_up)
+    extras_settle_no_doubt(samples, before.children, with_extras, after.children, extras)
     prove before.answer is :steady(_) | :lone_worker
-    extras_raise_neither_end(samples, before.workers, with_extras, after.workers, extras, budget)
+    extras_raise_neither_end(samples, before.children, with_extras, after.children, extras, budget)
   }
 }
 
@@ -60,10 +60,10 @@ pub proof fn more_memory_never_helps(
 
   spec (after, before) = (of(heavier, budget, warm_up), of(samples, budget, warm_up))
   if after.answer is :steady(_) and before.answer is :steady(_) {
-    larger_tracks(samples, heavier, before.workers, after.workers, warm_up)
-    larger_workers_cost_more(before.workers, after.workers, cautious_cost(before.workers))
-    larger_workers_cost_more(before.workers, after.workers, hopeful_cost(before.workers))
-    higher_costs_never_help(samples, before.workers, heavier, after.workers, budget)
+    larger_tracks(samples, heavier, before.children, after.children, warm_up)
+    larger_workers_cost_more(before.children, after.children, cautious_cost(before.children))
+    larger_workers_cost_more(before.children, after.children, hopeful_cost(before.children))
+    higher_costs_never_help(samples, before.children, heavier, after.children, budget)
   }
 }
 
@@ -82,46 +82,46 @@ pub proof fn private_swap_changes_nothing(
 
   spec (after, before) = (of(swapped, budget, warm_up), of(samples, budget, warm_up))
   same_parent_readings(samples, swapped, warm_up)
-  larger_tracks(samples, swapped, before.workers, after.workers, warm_up)
-  larger_tracks(swapped, samples, after.workers, before.workers, warm_up)
-  prove every at, worker in before.workers {
-    worker.track.readings == after.workers[at].track.readings
+  larger_tracks(samples, swapped, before.children, after.children, warm_up)
+  larger_tracks(swapped, samples, after.children, before.children, warm_up)
+  prove every at, child in before.children {
+    child.track.readings == after.children[at].track.readings
   }
 
-  prove every at, worker in before.workers {
-    worker.track.warm_readings == after.workers[at].track.warm_readings
+  prove every at, child in before.children {
+    child.track.warm_readings == after.children[at].track.warm_readings
   }
 
-  prove every at, worker in before.workers {
-    worker.track.partial_readings == after.workers[at].track.partial_readings
+  prove every at, child in before.children {
+    child.track.partial_readings == after.children[at].track.partial_readings
   }
 
-  prove every at, worker in before.workers {
-    (worker.standing is :settled) == (after.workers[at].standing is :settled)
+  prove every at, child in before.children {
+    (child.standing is :settled) == (after.children[at].standing is :settled)
   }
 
-  prove every at, worker in before.workers {
-    history.is_largest_settled(worker, before.workers)
-      == history.is_largest_settled(after.workers[at], after.workers)
+  prove every at, child in before.children {
+    history.is_largest_settled(child, before.children)
+      == history.is_largest_settled(after.children[at], after.children)
   }
 
-  prove every at, worker in before.workers {
-    (worker.standing is :climbing) == (after.workers[at].standing is :climbing)
+  prove every at, child in before.children {
+    (child.standing is :climbing) == (after.children[at].standing is :climbing)
   }
 
-  swap_settles_no_doubt(samples, before.workers, swapped, after.workers)
+  swap_settles_no_doubt(samples, before.children, swapped, after.children)
   prove (after.answer is :steady(_)) == (before.answer is :steady(_))
   if before.answer is :steady(_) {
-    larger_workers_cost_more(before.workers, after.workers, cautious_cost(before.workers))
-    larger_workers_cost_more(before.workers, after.workers, hopeful_cost(before.workers))
-    larger_workers_cost_more(after.workers, before.workers, cautious_cost(before.workers))
-    larger_workers_cost_more(after.workers, before.workers, hopeful_cost(before.workers))
-    prove largest_full_peak(before.workers) == largest_full_peak(after.workers)
+    larger_workers_cost_more(before.children, after.children, cautious_cost(before.children))
+    larger_workers_cost_more(before.children, after.children, hopeful_cost(before.children))
+    larger_workers_cost_more(after.children, before.children, cautious_cost(before.children))
+    larger_workers_cost_more(after.children, before.children, hopeful_cost(before.children))
+    prove largest_full_peak(before.children) == largest_full_peak(after.children)
     same_heaviest(samples, swapped, true)
     same_heaviest(samples, swapped, false)
-    prove hopeful_cost(before.workers) == hopeful_cost(after.workers)
+    prove hopeful_cost(before.children) == hopeful_cost(after.children)
     spec (found, other) =
-      (range(swapped, after.workers, budget), range(samples, before.workers, budget))
+      (range(swapped, after.children, budget), range(samples, before.children, budget))
     prove found.cautious.room == other.cautious.room and found.cautious.each == other.cautious.each
     prove found.hopeful.room == other.hopeful.room and found.hopeful.each == other.hopeful.each
     fewer_fit(found.cautious, other.cautious)

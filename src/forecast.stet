@@ -3,7 +3,7 @@
 part flattery, proofs/forecast
 
 import ./evidence
-import ./history { Track, Worker }
+import ./history { Track, Child }
 import ./recording { Identity, Member, Sample }
 import ./units { Kib }
 
@@ -33,7 +33,7 @@ pub type Answer =
   | no_settled_worker  // So what a worker adds isn't known.
   | lone_worker        // So the segments that seem common may be its buffers.
 
-pub data Forecast { parent: Track, workers: List<Worker>, answer: Answer }
+pub data Forecast { parent: Track, children: List<Child>, answer: Answer }
 
 pub fn of(samples: [Sample], budget: Kib, warm_up: Duration) -> Forecast {
   require samples.size > 0
@@ -41,24 +41,24 @@ pub fn of(samples: [Sample], budget: Kib, warm_up: Duration) -> Forecast {
   // There's a number just when nobody is climbing, the parent and some worker can vouch for it, and
   // no large segment is in doubt.
   spec is_climbing =
-    result.parent.is_climbing() or result.workers.any(worker => worker.standing is :climbing)
+    result.parent.is_climbing() or result.children.any(child => child.standing is :climbing)
   claim (result.answer is :climbing) == is_climbing
   spec is_measured = not is_climbing
     and result.parent.warm_readings.size >= 5
-    and result.workers.any(worker => worker.standing is :settled)
+    and result.children.any(child => child.standing is :settled)
   spec is_in_doubt = evidence.leaves_segments_in_doubt(samples, warm_up)
   claim (result.answer is :steady(_)) == (is_measured and not is_in_doubt)
   claim (result.answer is :lone_worker) == (is_measured and is_in_doubt)
   claim if is_measured {
     is_in_doubt
-      == (are_segments_large(samples, result.workers)
-        and not holds_settled_pair(samples, result.workers))
+      == (are_segments_large(samples, result.children)
+        and not holds_settled_pair(samples, result.children))
   }
 
   claim (result.answer is :no_settled_worker)
-    == (not is_climbing and not result.workers.any(worker => worker.standing is :settled))
-  claim if result.answer is :steady(found) { found == range(samples, result.workers, budget) }
-  claim result.workers == history.workers(samples, warm_up)
+    == (not is_climbing and not result.children.any(child => child.standing is :settled))
+  claim if result.answer is :steady(found) { found == range(samples, result.children, budget) }
+  claim result.children == history.children(samples, warm_up)
   claim result.parent == history.parent(samples, warm_up)
 
   // The promised workers fit beside what any sample paid once, with its segments full, even if they
@@ -82,49 +82,49 @@ pub fn of(samples: [Sample], budget: Kib, warm_up: Duration) -> Forecast {
   }
 
   parent = history.parent(samples, warm_up)
-  workers = history.workers(samples, warm_up)
-  answer: Answer = if parent.is_climbing() or workers.any(worker => worker.standing is :climbing) {
+  children = history.children(samples, warm_up)
+  answer: Answer = if parent.is_climbing() or children.any(child => child.standing is :climbing) {
     :climbing
-  } else if not workers.any(worker => worker.standing is :settled) {
+  } else if not children.any(child => child.standing is :settled) {
     :no_settled_worker
   } else if not parent.can_be_judged() {
     :parent_unmeasured
-  } else if has_large_segments(samples, workers) and not has_settled_pair(samples, workers) {
+  } else if has_large_segments(samples, children) and not has_settled_pair(samples, children) {
     :lone_worker
   } else {
-    :steady(range(samples, workers, budget))
+    :steady(range(samples, children, budget))
   }
 
-  proof figures_are_from_samples(workers, samples, warm_up)
+  proof figures_are_from_samples(children, samples, warm_up)
   prove if answer is :steady(_) | :lone_worker {
     (answer is :lone_worker) == evidence.leaves_segments_in_doubt(samples, warm_up)
   } by {
-    doubt_is_from_samples(workers, samples, warm_up)
+    doubt_is_from_samples(children, samples, warm_up)
   }
 
-  Forecast { parent, workers, answer }
+  Forecast { parent, children, answer }
 }
 
 // Says whether the margin could be too small, if each worker needed the segments that are paid
 // once.
-fn has_large_segments(samples: [Sample], workers: [Worker]) -> Bool {
-  require workers.any(worker => worker.standing is :settled)
+fn has_large_segments(samples: [Sample], children: [Child]) -> Bool {
+  require children.any(child => child.standing is :settled)
 
-  claim result == are_segments_large(samples, workers)
+  claim result == are_segments_large(samples, children)
 
-  largest = largest_peak(workers.filter(worker => worker.standing is :settled))
+  largest = largest_peak(children.filter(child => child.standing is :settled))
   samples.any(sample => 10 * (sample.shared.segments_kib + sample.shared.unfilled_kib) > largest)
 }
 
 // It takes two workers at the same time to tell a buffer from a common segment.
-fn has_settled_pair(samples: [Sample], workers: [Worker]) -> Bool {
-  claim result == holds_settled_pair(samples, workers)
+fn has_settled_pair(samples: [Sample], children: [Child]) -> Bool {
+  claim result == holds_settled_pair(samples, children)
 
   var settled = Set<Identity>()
-  for at, worker in workers {
-    invariant every who: Identity { settled.has(who) == is_settled(who, workers[..at]) }
+  for at, child in children {
+    invariant every who: Identity { settled.has(who) == is_settled(who, children[..at]) }
 
-    if worker.standing is :settled { settled.add((worker.track.pid, worker.track.started)) }
+    if child.standing is :settled { settled.add((child.track.pid, child.track.started)) }
   }
 
   samples.any(sample => has_two_of(sample.workers, settled))
@@ -140,19 +140,19 @@ fn has_two_of(members: [Member], wanted: Set<Identity>) -> Bool {
   )
 }
 
-fn range(samples: [Sample], workers: [Worker], budget: Kib) -> Range {
-  require samples.size > 0, workers.any(worker => worker.standing is :settled)
+fn range(samples: [Sample], children: [Child], budget: Kib) -> Range {
+  require samples.size > 0, children.any(child => child.standing is :settled)
 
   claim 0 <= result.cautious.more <= result.hopeful.more
 
   // The promised workers fit beside what any sample paid once, with its segments full, even if they
   // and all the running ones grow as large as any worker that was seen, with its buffers full.
   claim every sample in samples {
-    every worker in workers {
+    every child in children {
       if result.cautious.more > 0 {
         paid_once(sample)
             + sample.shared.unfilled_kib
-            + (running_count(workers) + result.cautious.more) * worker.track.full_peak
+            + (running_count(children) + result.cautious.more) * child.track.full_peak
           <= budget
       }
     }
@@ -162,23 +162,24 @@ fn range(samples: [Sample], workers: [Worker], budget: Kib) -> Range {
   claim every sample in samples {
     if result.hopeful.more > 0 {
       paid_once(sample)
-          + set_aside(workers, result.hopeful.each)
+          + set_aside(children, result.hopeful.each)
           + result.hopeful.more * result.hopeful.each
         <= budget
     }
   }
 
-  claim result.hopeful.each * settled_count(workers) >= settled_total(workers)
+  claim result.hopeful.each * settled_count(children) >= settled_total(children)
 
   claim result.cautious
-    == estimate(budget, heaviest(samples, true), cautious_cost(workers), workers)
-  claim result.hopeful == estimate(budget, heaviest(samples, false), hopeful_cost(workers), workers)
+    == estimate(budget, heaviest(samples, true), cautious_cost(children), children)
+  claim result.hopeful
+    == estimate(budget, heaviest(samples, false), hopeful_cost(children), children)
 
   with_segments_full = heaviest(samples, fills_segments: true)
   as_seen = heaviest(samples, fills_segments: false)
   Range {
-    cautious: estimate(budget, with_segments_full, cautious_cost(workers), workers),
-    hopeful: estimate(budget, as_seen, hopeful_cost(workers), workers),
+    cautious: estimate(budget, with_segments_full, cautious_cost(children), children),
+    hopeful: estimate(budget, as_seen, hopeful_cost(children), children),
   }
 }
 
@@ -218,45 +219,45 @@ fn once_in(sample: Sample, fills_segments: Bool) -> Once {
 }
 
 // Any worker can raise this, even a newborn or one that has exited, and none can lower it.
-pub fn largest_peak(workers: [Worker]) -> Kib {
-  claim every worker in workers { worker.track.peak <= result }
-  claim result == 0 or any worker in workers { worker.track.peak == result }
+pub fn largest_peak(children: [Child]) -> Kib {
+  claim every child in children { child.track.peak <= result }
+  claim result == 0 or any child in children { child.track.peak == result }
 
   var largest: Kib = 0
-  for worker in workers { largest = max(largest, worker.track.peak) }
+  for child in children { largest = max(largest, child.track.peak) }
   largest
 }
 
-pub fn largest_full_peak(workers: [Worker]) -> Size {
-  claim every worker in workers { worker.track.full_peak <= result }
-  claim result == 0 or any worker in workers { worker.track.full_peak == result }
+pub fn largest_full_peak(children: [Child]) -> Size {
+  claim every child in children { child.track.full_peak <= result }
+  claim result == 0 or any child in children { child.track.full_peak == result }
 
   var largest: Size = 0
-  for worker in workers { largest = max(largest, worker.track.full_peak) }
+  for child in children { largest = max(largest, child.track.full_peak) }
   largest
 }
 
 // Both costs are at least 1 KiB, since no process is free and the room is divided by them.
-fn cautious_cost(workers: [Worker]) -> Int {
-  claim result == max(largest_full_peak(workers) + largest_full_peak(workers).ceil_div(10), 1)
+fn cautious_cost(children: [Child]) -> Int {
+  claim result == max(largest_full_peak(children) + largest_full_peak(children).ceil_div(10), 1)
 
-  max((largest_full_peak(workers) * (100 + margin_percent)).ceil_div(100), 1)
+  max((largest_full_peak(children) * (100 + margin_percent)).ceil_div(100), 1)
 }
 
-fn hopeful_cost(workers: [Worker]) -> Int {
-  require workers.any(worker => worker.standing is :settled)
+fn hopeful_cost(children: [Child]) -> Int {
+  require children.any(child => child.standing is :settled)
 
-  claim result == max(settled_total(workers).ceil_div(settled_count(workers)), 1)
-  claim result <= max(largest_peak(workers), 1)
+  claim result == max(settled_total(children).ceil_div(settled_count(children)), 1)
+  claim result <= max(largest_peak(children), 1)
 
-  spec largest = largest_peak(workers)
+  spec largest = largest_peak(children)
   var total = 0, count = 0
-  for at, worker in workers {
-    invariant total == settled_total(workers[..at]) and count == settled_count(workers[..at])
+  for at, child in children {
+    invariant total == settled_total(children[..at]) and count == settled_count(children[..at])
     invariant total <= count * largest
 
-    if worker.standing is :settled {
-      total += worker.track.peak
+    if child.standing is :settled {
+      total += child.track.peak
       count += 1
     }
   }
@@ -264,12 +265,12 @@ fn hopeful_cost(workers: [Worker]) -> Int {
   max(total.ceil_div(count), 1)
 }
 
-fn estimate(budget: Kib, once: Once, each_worker: Int, workers: [Worker]) -> Estimate {
+fn estimate(budget: Kib, once: Once, each_worker: Int, children: [Child]) -> Estimate {
   require each_worker >= 1
 
   claim result.once == once and result.each == each_worker
-  claim result.running == set_aside(workers, each_worker)
-  claim result.running >= running_count(workers) * each_worker
+  claim result.running == set_aside(children, each_worker)
+  claim result.running >= running_count(children) * each_worker
   claim result.room == budget - once.total() - result.running
 
   // As many as fit, and no more.
@@ -278,8 +279,8 @@ fn estimate(budget: Kib, once: Once, each_worker: Int, workers: [Worker]) -> Est
 
   // A small worker may be young, idle or unreadable, so it's charged as if it had grown.
   var running = 0
-  for worker in workers {
-    if worker.track.is_running { running += max(worker.track.peak, each_worker) }
+  for child in children {
+    if child.track.is_running { running += max(child.track.peak, each_worker) }
   }
 
   room = budget - once.total() - running
@@ -289,25 +290,25 @@ fn estimate(budget: Kib, once: Once, each_worker: Int, workers: [Worker]) -> Est
 // One more worker that hasn't settled, such as a newborn or a gap, improves neither end.
 pub proof fn unsettled_worker_never_helps(
   samples: [Sample],
-  workers: [Worker],
-  with_extra: [Worker],
+  children: [Child],
+  with_extra: [Child],
   at: Size,
   budget: Kib,
 ) {
-  require samples.size > 0, workers.any(worker => worker.standing is :settled)
+  require samples.size > 0, children.any(child => child.standing is :settled)
   require at < with_extra.size, with_extra[at].standing is not :settled
-  require workers == with_extra[..at] + with_extra[at + 1..]
+  require children == with_extra[..at] + with_extra[at + 1..]
 
   claim range(samples, with_extra, budget).cautious.more
-    <= range(samples, workers, budget).cautious.more
+    <= range(samples, children, budget).cautious.more
   claim range(samples, with_extra, budget).hopeful.more
-    <= range(samples, workers, budget).hopeful.more
+    <= range(samples, children, budget).hopeful.more
 
-  prove hopeful_cost(with_extra) == hopeful_cost(workers)
-  prove cautious_cost(with_extra) >= cautious_cost(workers)
+  prove hopeful_cost(with_extra) == hopeful_cost(children)
+  prove cautious_cost(with_extra) >= cautious_cost(children)
 
-  spec (before, after) = (range(samples, workers, budget), range(samples, with_extra, budget))
-  prove set_aside(with_extra, after.hopeful.each) >= set_aside(workers, after.hopeful.each)
+  spec (before, after) = (range(samples, children, budget), range(samples, with_extra, budget))
+  prove set_aside(with_extra, after.hopeful.each) >= set_aside(children, after.hopeful.each)
   prove after.cautious.room <= before.cautious.room
 }
 
@@ -316,20 +317,16 @@ spec fn paid_once(sample: Sample) -> Int {
   sample.parent.private_kib + shared.inherited_kib + shared.files_kib + shared.segments_kib
 }
 
-spec fn running_count(workers: [Worker]) -> Int { workers.count(worker => worker.track.is_running) }
+spec fn running_count(children: [Child]) -> Int { children.count(child => child.track.is_running) }
 
-spec fn set_aside(workers: [Worker], each_worker: Int) -> Int {
-  workers.sum(worker => if worker.track.is_running {
-    max(worker.track.peak, each_worker)
-  } else {
-    0
-  })
+spec fn set_aside(children: [Child], each_worker: Int) -> Int {
+  children.sum(child => if child.track.is_running { max(child.track.peak, each_worker) } else { 0 })
 }
 
-spec fn settled_count(workers: [Worker]) -> Int {
-  workers.count(worker => worker.standing is :settled)
+spec fn settled_count(children: [Child]) -> Int {
+  children.count(child => child.standing is :settled)
 }
 
-spec fn settled_total(workers: [Worker]) -> Int {
-  workers.sum(worker => if worker.standing is :settled { Int(worker.track.peak) } else { 0 })
+spec fn settled_total(children: [Child]) -> Int {
+  children.sum(child => if child.standing is :settled { Int(child.track.peak) } else { 0 })
 }

@@ -24,46 +24,46 @@ pub data Track {
   is_running: Bool = false,  // As of the last sample.
 } where peak <= full_peak
 
-pub data Worker { track: Track, standing: Standing }
+pub data Child { track: Track, standing: Standing }
 
-// Returns every worker that was seen, in the order that they appeared.
-pub fn workers(samples: [Sample], warm_up: Duration) -> List<Worker> {
-  claim are_tracks_of(result.map(worker => worker.track), samples, warm_up)
+// Returns every child that was seen, in the order that they appeared.
+pub fn children(samples: [Sample], warm_up: Duration) -> List<Child> {
+  claim are_tracks_of(result.map(child => child.track), samples, warm_up)
 
-  claim every worker in result {
-    (worker.standing is :settled)
-      == (not worker.track.has_gap
-        and worker.track.warm_readings.size >= 5
-        and not worker.track.is_climbing())
+  claim every child in result {
+    (child.standing is :settled)
+      == (not child.track.has_gap
+        and child.track.warm_readings.size >= 5
+        and not child.track.is_climbing())
   }
 
   // Only a newborn's standing depends on the others, and then only on the settled ones.
-  claim every worker in result {
-    (worker.standing is :climbing)
-      == (worker.track.is_climbing()
+  claim every child in result {
+    (child.standing is :climbing)
+      == (child.track.is_climbing()
         or (any other in result {
-          is_largest_settled(other, result) and worker.track.is_outgrowing(other.track.peak)
+          is_largest_settled(other, result) and child.track.is_outgrowing(other.track.peak)
         }))
   }
 
-  claim every worker in result {
-    if worker.track.is_climbing() { worker.standing is :climbing }
+  claim every child in result {
+    if child.track.is_climbing() { child.standing is :climbing }
   }
 
   // No worker that comes and goes from its resting size is climbing, not even a newborn.
-  claim every worker in result {
-    if trend.comes_and_goes(worker.track.judged_readings()) { worker.standing is not :climbing }
+  claim every child in result {
+    if trend.comes_and_goes(child.track.judged_readings()) { child.standing is not :climbing }
   }
 
   all = tracks_in(samples, warm_up)
   settled_peak = all.filter(track => track.standing() is :settled).map(track => track.peak).max()
   judged = all.map(track => {
     has_outgrown = settled_peak is some(peak) and track.is_outgrowing(peak)
-    Worker { track, standing: if has_outgrown { :climbing } else { track.standing() } }
+    Child { track, standing: if has_outgrown { :climbing } else { track.standing() } }
   })
 
-  prove every at, worker in judged {
-    worker.track == all[at] and (worker.standing is :settled) == (all[at].standing() is :settled)
+  prove every at, child in judged {
+    child.track == all[at] and (child.standing is :settled) == (all[at].standing() is :settled)
   }
 
   prove every other in judged {
@@ -231,7 +231,7 @@ pub fn Track.is_outgrowing(self, settled_peak: Kib) -> Bool {
   latest - @readings[0] > trend.tolerance(@readings[0]) and not trend.returns_to_rest(@readings)
 }
 
-// There's one track for each worker in the samples, and it has just what they say of that worker.
+// There's one track for each child in the samples, and it has just what they say of that child.
 pub spec fn are_tracks_of(tracks: [Track], samples: [Sample], warm_up: Duration) -> Bool {
   seen = evidence.all_sightings(samples)
   tracks.map(track => (track.pid, track.started)) == evidence.roster(seen)
@@ -261,8 +261,8 @@ spec fn keeps_up(tracks: Map<Identity, Track>, seen: [Member], warm_up: Duration
     }
 }
 
-pub spec fn is_largest_settled(worker: Worker, workers: [Worker]) -> Bool {
-  worker.standing is :settled and every other in workers {
-    other.standing is not :settled or other.track.peak <= worker.track.peak
+pub spec fn is_largest_settled(child: Child, children: [Child]) -> Bool {
+  child.standing is :settled and every other in children {
+    other.standing is not :settled or other.track.peak <= child.track.peak
   }
 }

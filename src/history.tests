@@ -1,7 +1,7 @@
 import ./made_up { family, missed, worker }
 
 fn standings(workers_at: fn(Int) -> List<Member>) -> List<Standing> {
-  workers(family(workers_at), warm_up: 1m).map(judged => judged.standing)
+  children(family(workers_at), warm_up: 1m).map(judged => judged.standing)
 }
 
 test "a worker settles after five steady readings past its warm-up" {
@@ -45,7 +45,7 @@ test "a newborn that has only just appeared can outgrow the others too" {
 
 test "a worker with one gap isn't settled, and its missed reading isn't a zero" {
   samples = family(at => [if at == 9 { missed(1, :exited) } else { worker(1, 500) }])
-  [judged] = workers(samples, warm_up: 1m) else panic("there's one worker")
+  [judged] = children(samples, warm_up: 1m) else panic("there's one worker")
   expect judged.standing == :gap and not judged.track.is_running
   expect judged.track.warm_readings == List.filled(9, 500)
 }
@@ -54,7 +54,7 @@ test "a new process with an old pid is another worker" {
   samples = family(at => [
     if at < 5 { worker(1, 500) } else { Member { ..worker(1, 90, age: 1s), started: 2 } },
   ])
-  found = workers(samples, warm_up: 1m).map(judged => (judged.standing, judged.track.is_running))
+  found = children(samples, warm_up: 1m).map(judged => (judged.standing, judged.track.is_running))
   expect found == [(:settled, false), (:warming, true)]
 }
 

@@ -2,7 +2,7 @@
 import printf
 import unicode
 import ./forecast { Estimate, Forecast, Range }
-import ./history { Standing, Track, Worker }
+import ./history { Standing, Track, Child }
 import ./recording { Ending, Gap, Recording, Sample }
 import ./trend
 import ./units { Kib }
@@ -11,13 +11,13 @@ pub fn text(recorded: Recording, found: Forecast, budget: Kib) -> Text {
   samples = recorded.samples
   sections: List<Text> = [
     overview(samples, found.parent) + gap_warning(samples) + ending_text(recorded.ending),
-    worker_table(found.workers),
+    worker_table(found.children),
     gap_list(samples),
     match found.answer {
       :steady(range) =>
-        "{arithmetic(range, found.workers, budget)}\n{verdict(range, found.workers)}"
+        "{arithmetic(range, found.children, budget)}\n{verdict(range, found.children)}"
       :climbing => climbers(found)
-      :no_settled_worker => why_none_settled(found.workers, recorded.warm_up_ms)
+      :no_settled_worker => why_none_settled(found.children, recorded.warm_up_ms)
       :lone_worker =>
         "No answer: one worker can't show whose its shared segments are. Watch at least two.\n"
       :parent_unmeasured =>
@@ -61,11 +61,11 @@ table standing_text(standing: Standing) -> Str {
   :gap      => "gap, so not averaged"
 }
 
-fn worker_table(workers: [Worker]) -> Text {
-  if workers.is_empty() { return "" }
+fn worker_table(children: [Child]) -> Text {
+  if children.is_empty() { return "" }
 
   var rows: List<List<Text>> = [["PID", "Worker", "Private peak", "Of it in swap", "Standing"]]
-  for Worker { track, standing } in workers {
+  for Child { track, standing } in children {
     was_read = not track.readings.is_empty()
     rows.push([
       "{track.pid}",
@@ -96,8 +96,8 @@ fn describe_gap(gap: Gap, worker: Int) -> Text {
   "{who} {gap.reason.text}"
 }
 
-fn arithmetic(range: Range, workers: [Worker], budget: Kib) -> Text {
-  running = running_count(workers).with_noun("running worker", "running workers")
+fn arithmetic(range: Range, children: [Child], budget: Kib) -> Text {
+  running = running_count(children).with_noun("running worker", "running workers")
   rows: List<List<Text>> = [
     ["In KiB", "Cautious", "Hopeful"],
     row(range, "  Budget", _ => budget),
@@ -111,10 +111,10 @@ fn arithmetic(range: Range, workers: [Worker], budget: Kib) -> Text {
     row(range, "/ What each worker adds", end => end.each),
     row(range, "= More workers, rounded down", end => end.more),
   ]
-  largest = forecast.largest_full_peak(workers)
-  which = if largest > forecast.largest_peak(workers) { "with its buffers full" } else { "seen" }
+  largest = forecast.largest_full_peak(children)
+  which = if largest > forecast.largest_peak(children) { "with its buffers full" } else { "seen" }
   peak = "the largest peak {which}, {largest.with_commas()} KiB"
-  settled = workers.count(worker => worker.standing is :settled)
+  settled = children.count(child => child.standing is :settled)
   unicode.format_table(rows, [:left, :right, :right]) + """
 
     Cautious: each adds {peak}, plus {forecast.margin_percent}%.
@@ -128,7 +128,7 @@ fn row(range: Range, title: Str, amount: fn(Estimate) -> Int) -> List<Text> {
   [title, amount(range.cautious).with_commas(), amount(range.hopeful).with_commas()]
 }
 
-fn verdict(range: Range, workers: [Worker]) -> Text {
+fn verdict(range: Range, children: [Child]) -> Text {
   Range { cautious, hopeful } = range
   if hopeful.room < 0 {
     return "No room for more workers: the budget is already {size(-hopeful.room)} short.\n"
@@ -138,7 +138,7 @@ fn verdict(range: Range, workers: [Worker]) -> Text {
 
   noun = if hopeful.more == 1 { "worker" } else { "workers" }
   room = "Room for {span(cautious.more, hopeful.more)} more {noun}"
-  running = running_count(workers)
+  running = running_count(children)
   if cautious.room < 0 {
     "{room}, but at the cautious end the budget is already {size(-cautious.room)} short.\n"
   } else {
@@ -149,8 +149,8 @@ fn verdict(range: Range, workers: [Worker]) -> Text {
 fn climbers(found: Forecast) -> Text {
   var lines = ""
   if found.parent.is_climbing() { lines += growth("Parent", found.parent) }
-  for worker in found.workers {
-    if worker.standing is :climbing { lines += growth("Worker", worker.track) }
+  for child in found.children {
+    if child.standing is :climbing { lines += growth("Worker", child.track) }
   }
 
   "{lines}No steady answer exists yet: private memory is still climbing.\n"
@@ -163,9 +163,9 @@ fn growth(role: Str, track: Track) -> Text {
   "{role} {label(track)} went from {low} KiB to {high} KiB.\n"
 }
 
-fn why_none_settled(workers: [Worker], warm_up: Duration) -> Text {
-  if workers.is_empty() { return "No answer: the parent has no workers to measure.\n" }
-  if workers.all(worker => worker.standing is :gap) {
+fn why_none_settled(children: [Child], warm_up: Duration) -> Text {
+  if children.is_empty() { return "No answer: the parent has no workers to measure.\n" }
+  if children.all(child => child.standing is :gap) {
     return "No answer: no worker could be measured without a gap.\n"
   }
 
@@ -173,7 +173,7 @@ fn why_none_settled(workers: [Worker], warm_up: Duration) -> Text {
     + "warm-up of {warm_up}.\n"
 }
 
-fn running_count(workers: [Worker]) -> Int { workers.count(worker => worker.track.is_running) }
+fn running_count(children: [Child]) -> Int { children.count(child => child.track.is_running) }
 
 // A process chooses its own name, which may hold escape codes.
 fn label(track: Track) -> Text {

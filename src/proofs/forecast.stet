@@ -1,80 +1,80 @@
 // The lemmas that carry the forecast's claims from the workers' figures back to the samples.
 part of forecast
 
-proof fn figures_are_from_samples(workers: [Worker], samples: [Sample], warm_up: Duration) {
-  require history.are_tracks_of(workers.map(worker => worker.track), samples, warm_up)
+proof fn figures_are_from_samples(children: [Child], samples: [Sample], warm_up: Duration) {
+  require history.are_tracks_of(children.map(child => child.track), samples, warm_up)
 
-  claim running_count(workers) == evidence.running_count(samples)
+  claim running_count(children) == evidence.running_count(samples)
   claim every member in evidence.all_sightings(samples) {
-    any worker in workers {
-      member.private_kib + member.unfilled_kib <= worker.track.full_peak
+    any child in children {
+      member.private_kib + member.unfilled_kib <= child.track.full_peak
     }
   }
 
   spec peaks = evidence.grown_peaks(samples, warm_up)
-  spec is_steady = every worker in workers {
-    (worker.standing is :settled)
-      == (not worker.track.has_gap and worker.track.warm_readings.size >= 5)
+  spec is_steady = every child in children {
+    (child.standing is :settled)
+      == (not child.track.has_gap and child.track.warm_readings.size >= 5)
   }
 
   claim if is_steady {
-    settled_count(workers) == peaks.size and settled_total(workers) == peaks.sum()
+    settled_count(children) == peaks.size and settled_total(children) == peaks.sum()
   }
 
   spec seen = evidence.all_sightings(samples)
   spec roster = evidence.roster(seen)
-  prove roster.size == workers.size
-  prove every at, worker in workers {
-    roster[at] == (worker.track.pid, worker.track.started)
-      and history.follows(worker.track, evidence.sightings(seen, roster[at]), warm_up)
+  prove roster.size == children.size
+  prove every at, child in children {
+    roster[at] == (child.track.pid, child.track.started)
+      and history.follows(child.track, evidence.sightings(seen, roster[at]), warm_up)
   }
 
-  prove every at, worker in workers {
-    worker.track.peak == evidence.peak(evidence.sightings(seen, roster[at]))
-      and worker.track.full_peak == evidence.full_peak(evidence.sightings(seen, roster[at]))
-      and (not worker.track.has_gap and worker.track.warm_readings.size >= 5)
+  prove every at, child in children {
+    child.track.peak == evidence.peak(evidence.sightings(seen, roster[at]))
+      and child.track.full_peak == evidence.full_peak(evidence.sightings(seen, roster[at]))
+      and (not child.track.has_gap and child.track.warm_readings.size >= 5)
         == evidence.is_grown(evidence.sightings(seen, roster[at]), warm_up)
   }
 
   prove every member in seen {
-    any worker in workers {
-      member.private_kib + member.unfilled_kib <= worker.track.full_peak
+    any child in children {
+      member.private_kib + member.unfilled_kib <= child.track.full_peak
     }
   } by {
     prove evidence.sightings(seen, (member.pid, member.started)).has(member)
     if roster.find((member.pid, member.started)) is some(at) {
-      prove member.private_kib + member.unfilled_kib <= workers[at].track.full_peak
+      prove member.private_kib + member.unfilled_kib <= children[at].track.full_peak
     }
   }
 
-  if is_steady { settled_are_grown(workers, roster, seen, warm_up) }
+  if is_steady { settled_are_grown(children, roster, seen, warm_up) }
 }
 
 proof fn settled_are_grown(
-  workers: [Worker],
+  children: [Child],
   roster: [Identity],
   seen: [Member],
   warm_up: Duration,
 ) {
-  require roster.size == workers.size
-  require every at, worker in workers {
-    worker.track.peak == evidence.peak(evidence.sightings(seen, roster[at]))
-      and (worker.standing is :settled)
+  require roster.size == children.size
+  require every at, child in children {
+    child.track.peak == evidence.peak(evidence.sightings(seen, roster[at]))
+      and (child.standing is :settled)
         == evidence.is_grown(evidence.sightings(seen, roster[at]), warm_up)
   }
 
   spec peaks = roster
     .filter(who => evidence.is_grown(evidence.sightings(seen, who), warm_up))
     .map(who => Int(evidence.peak(evidence.sightings(seen, who))))
-  claim settled_count(workers) == peaks.size and settled_total(workers) == peaks.sum()
+  claim settled_count(children) == peaks.size and settled_total(children) == peaks.sum()
 
-  if workers.size > 0 {
-    settled_are_grown(workers[..workers.size - 1], roster[..workers.size - 1], seen, warm_up)
+  if children.size > 0 {
+    settled_are_grown(children[..children.size - 1], roster[..children.size - 1], seen, warm_up)
   }
 }
 
-spec fn others_than(workers: [Worker], extras: [Identity]) -> [Worker] {
-  workers.filter(worker => not extras.has((worker.track.pid, worker.track.started)))
+spec fn others_than(children: [Child], extras: [Identity]) -> [Child] {
+  children.filter(child => not extras.has((child.track.pid, child.track.started)))
 }
 
 // Leaving some workers out of the samples changes no other worker's track.
@@ -82,8 +82,8 @@ proof fn same_tracks(
   samples: [Sample],
   with_extras: [Sample],
   extras: [Identity],
-  before: [Worker],
-  after: [Worker],
+  before: [Child],
+  after: [Child],
   warm_up: Duration,
 ) {
   require samples.size > 0, with_extras.size == samples.size
@@ -91,40 +91,40 @@ proof fn same_tracks(
     sample.workers == leaving_out(with_extras[at].workers, extras)
   }
 
-  require history.are_tracks_of(before.map(worker => worker.track), samples, warm_up)
-  require history.are_tracks_of(after.map(worker => worker.track), with_extras, warm_up)
+  require history.are_tracks_of(before.map(child => child.track), samples, warm_up)
+  require history.are_tracks_of(after.map(child => child.track), with_extras, warm_up)
 
   spec kept = others_than(after, extras)
-  claim kept.size == before.size and every at, worker in before { worker.track == kept[at].track }
+  claim kept.size == before.size and every at, child in before { child.track == kept[at].track }
 
   spec (seen, all_seen) = (evidence.all_sightings(samples), evidence.all_sightings(with_extras))
   sightings_leaving_out(samples, with_extras, extras)
   roster_leaving_out(all_seen, extras)
   identities_leaving_out(after, evidence.roster(all_seen), extras)
-  prove every at, worker in before { worker.track == kept[at].track } by {
-    spec who = (worker.track.pid, worker.track.started)
+  prove every at, child in before { child.track == kept[at].track } by {
+    spec who = (child.track.pid, child.track.started)
     prove who == (kept[at].track.pid, kept[at].track.started)
     others_are_untouched(all_seen, extras, who)
     others_are_untouched(with_extras[samples.size - 1].workers, extras, who)
-    prove history.follows(worker.track, evidence.sightings(seen, who), warm_up)
+    prove history.follows(child.track, evidence.sightings(seen, who), warm_up)
     prove history.follows(kept[at].track, evidence.sightings(seen, who), warm_up)
-    prove worker.track.is_running == kept[at].track.is_running
+    prove child.track.is_running == kept[at].track.is_running
   }
 }
 
 proof fn extras_are_unsettled(
-  workers: [Worker],
+  children: [Child],
   samples: [Sample],
   extras: [Identity],
   warm_up: Duration,
 ) {
-  require workers == history.workers(samples, warm_up)
+  require children == history.children(samples, warm_up)
   require every who in extras {
     not evidence.is_grown(evidence.sightings(evidence.all_sightings(samples), who), warm_up)
   }
 
-  claim every worker in workers {
-    if extras.has((worker.track.pid, worker.track.started)) { worker.standing is not :settled }
+  claim every child in children {
+    if extras.has((child.track.pid, child.track.started)) { child.standing is not :settled }
   }
 }
 
@@ -132,46 +132,46 @@ proof fn same_standings(
   samples: [Sample],
   with_extras: [Sample],
   extras: [Identity],
-  before: [Worker],
-  after: [Worker],
+  before: [Child],
+  after: [Child],
   warm_up: Duration,
 ) {
-  require before == history.workers(samples, warm_up),
-    after == history.workers(with_extras, warm_up)
+  require before == history.children(samples, warm_up),
+    after == history.children(with_extras, warm_up)
   require others_than(after, extras).size == before.size
-  require every at, worker in before { worker.track == others_than(after, extras)[at].track }
-  require every worker in after { worker.standing is not :climbing }
-  require every worker in after {
-    if extras.has((worker.track.pid, worker.track.started)) { worker.standing is not :settled }
+  require every at, child in before { child.track == others_than(after, extras)[at].track }
+  require every child in after { child.standing is not :climbing }
+  require every child in after {
+    if extras.has((child.track.pid, child.track.started)) { child.standing is not :settled }
   }
 
   spec kept = others_than(after, extras)
-  claim every at, worker in before {
-    (worker.standing is :settled) == (kept[at].standing is :settled)
+  claim every at, child in before {
+    (child.standing is :settled) == (kept[at].standing is :settled)
   }
 
-  claim every worker in before {
+  claim every child in before {
     after.any(
-      other => other.track == worker.track
-        and (other.standing is :settled) == (worker.standing is :settled)
+      other => other.track == child.track
+        and (other.standing is :settled) == (child.standing is :settled)
     )
   }
 
   claim every other in after {
     if other.standing is :settled {
-      before.any(worker => other.track == worker.track and worker.standing is :settled)
+      before.any(child => other.track == child.track and child.standing is :settled)
     }
   }
 
-  claim every worker in before {
-    if history.is_largest_settled(worker, before) {
+  claim every child in before {
+    if history.is_largest_settled(child, before) {
       any other in after {
-        history.is_largest_settled(other, after) and other.track.peak == worker.track.peak
+        history.is_largest_settled(other, after) and other.track.peak == child.track.peak
       }
     }
   }
 
-  claim every worker in before { worker.standing is not :climbing }
+  claim every child in before { child.standing is not :climbing }
   claim largest_full_peak(before) <= largest_full_peak(after)
 }
 
@@ -195,15 +195,15 @@ proof fn roster_leaving_out(seen: [Member], extras: [Identity]) {
   if seen.size > 0 { roster_leaving_out(seen[..seen.size - 1], extras) }
 }
 
-proof fn identities_leaving_out(workers: [Worker], roster: [Identity], extras: [Identity]) {
-  require roster.size == workers.size
-  require every at, worker in workers { roster[at] == (worker.track.pid, worker.track.started) }
+proof fn identities_leaving_out(children: [Child], roster: [Identity], extras: [Identity]) {
+  require roster.size == children.size
+  require every at, child in children { roster[at] == (child.track.pid, child.track.started) }
 
-  claim others_than(workers, extras).map(worker => (worker.track.pid, worker.track.started))
+  claim others_than(children, extras).map(child => (child.track.pid, child.track.started))
     == roster.filter(who => not extras.has(who))
 
-  if workers.size > 0 {
-    identities_leaving_out(workers[..workers.size - 1], roster[..workers.size - 1], extras)
+  if children.size > 0 {
+    identities_leaving_out(children[..children.size - 1], roster[..children.size - 1], extras)
   }
 }
 
@@ -216,25 +216,25 @@ proof fn others_are_untouched(seen: [Member], extras: [Identity], who: Identity)
 
 proof fn extras_raise_neither_end(
   samples: [Sample],
-  before: [Worker],
+  before: [Child],
   with_extras: [Sample],
-  after: [Worker],
+  after: [Child],
   extras: [Identity],
   budget: Kib,
 ) {
   require samples.size > 0, with_extras.size == samples.size
   require every at, sample in samples { pays_as_much_once(with_extras[at], sample) }
-  require before.any(worker => worker.standing is :settled),
-    after.any(worker => worker.standing is :settled)
+  require before.any(child => child.standing is :settled),
+    after.any(child => child.standing is :settled)
   require largest_full_peak(before) <= largest_full_peak(after)
   require others_than(after, extras).size == before.size
-  require every at, worker in before { worker.track == others_than(after, extras)[at].track }
-  require every at, worker in before {
-    (worker.standing is :settled) == (others_than(after, extras)[at].standing is :settled)
+  require every at, child in before { child.track == others_than(after, extras)[at].track }
+  require every at, child in before {
+    (child.standing is :settled) == (others_than(after, extras)[at].standing is :settled)
   }
 
-  require every worker in after {
-    if extras.has((worker.track.pid, worker.track.started)) { worker.standing is not :settled }
+  require every child in after {
+    if extras.has((child.track.pid, child.track.started)) { child.standing is not :settled }
   }
 
   claim is_no_better(range(with_extras, after, budget), range(samples, before, budget))
@@ -246,23 +246,23 @@ proof fn extras_raise_neither_end(
   higher_costs_never_help(samples, before, with_extras, after, budget)
 }
 
-proof fn extras_add_to_costs(workers: [Worker], extras: [Identity], each_worker: Int) {
-  require every worker in workers {
-    if extras.has((worker.track.pid, worker.track.started)) { worker.standing is not :settled }
+proof fn extras_add_to_costs(children: [Child], extras: [Identity], each_worker: Int) {
+  require every child in children {
+    if extras.has((child.track.pid, child.track.started)) { child.standing is not :settled }
   }
 
-  spec kept = others_than(workers, extras)
-  claim settled_count(kept) == settled_count(workers)
-    and settled_total(kept) == settled_total(workers)
-  claim set_aside(kept, each_worker) <= set_aside(workers, each_worker)
+  spec kept = others_than(children, extras)
+  claim settled_count(kept) == settled_count(children)
+    and settled_total(kept) == settled_total(children)
+  claim set_aside(kept, each_worker) <= set_aside(children, each_worker)
 }
 
-proof fn larger_workers_cost_more(before: [Worker], after: [Worker], each_worker: Int) {
+proof fn larger_workers_cost_more(before: [Child], after: [Child], each_worker: Int) {
   require before.size == after.size
-  require every at, worker in before {
-    worker.track.peak <= after[at].track.peak
-      and worker.track.is_running == after[at].track.is_running
-      and (worker.standing is :settled) == (after[at].standing is :settled)
+  require every at, child in before {
+    child.track.peak <= after[at].track.peak
+      and child.track.is_running == after[at].track.is_running
+      and (child.standing is :settled) == (after[at].standing is :settled)
   }
 
   claim settled_count(before) == settled_count(after)
@@ -276,15 +276,15 @@ proof fn larger_workers_cost_more(before: [Worker], after: [Worker], each_worker
 
 proof fn higher_costs_never_help(
   samples: [Sample],
-  before: [Worker],
+  before: [Child],
   heavier: [Sample],
-  after: [Worker],
+  after: [Child],
   budget: Kib,
 ) {
   require samples.size > 0, heavier.size == samples.size
   require every at, sample in samples { pays_as_much_once(heavier[at], sample) }
-  require before.any(worker => worker.standing is :settled),
-    after.any(worker => worker.standing is :settled)
+  require before.any(child => child.standing is :settled),
+    after.any(child => child.standing is :settled)
   require settled_count(before) == settled_count(after),
     settled_total(before) <= settled_total(after)
   require largest_full_peak(before) <= largest_full_peak(after)
@@ -328,41 +328,41 @@ spec fn are_no_lower(readings: [Int], others: [Int]) -> Bool {
 proof fn larger_tracks(
   samples: [Sample],
   heavier: [Sample],
-  before: [Worker],
-  after: [Worker],
+  before: [Child],
+  after: [Child],
   warm_up: Duration,
 ) {
   require samples.size > 0, heavier.size == samples.size
   require every at, sample in samples { are_no_smaller(heavier[at].workers, sample.workers) }
-  require history.are_tracks_of(before.map(worker => worker.track), samples, warm_up)
-  require history.are_tracks_of(after.map(worker => worker.track), heavier, warm_up)
+  require history.are_tracks_of(before.map(child => child.track), samples, warm_up)
+  require history.are_tracks_of(after.map(child => child.track), heavier, warm_up)
 
-  claim after.size == before.size and every at, worker in before {
-    worker.track.peak <= after[at].track.peak
-      and worker.track.is_running == after[at].track.is_running
-      and worker.track.full_peak <= after[at].track.full_peak
-      and (worker.track.pid, worker.track.started) == (after[at].track.pid, after[at].track.started)
-      and worker.track.has_gap == after[at].track.has_gap
-      and are_no_lower(after[at].track.readings, worker.track.readings)
-      and are_no_lower(after[at].track.warm_readings, worker.track.warm_readings)
-      and are_no_lower(after[at].track.partial_readings, worker.track.partial_readings)
+  claim after.size == before.size and every at, child in before {
+    child.track.peak <= after[at].track.peak
+      and child.track.is_running == after[at].track.is_running
+      and child.track.full_peak <= after[at].track.full_peak
+      and (child.track.pid, child.track.started) == (after[at].track.pid, after[at].track.started)
+      and child.track.has_gap == after[at].track.has_gap
+      and are_no_lower(after[at].track.readings, child.track.readings)
+      and are_no_lower(after[at].track.warm_readings, child.track.warm_readings)
+      and are_no_lower(after[at].track.partial_readings, child.track.partial_readings)
   }
 
   spec (seen, larger) = (evidence.all_sightings(samples), evidence.all_sightings(heavier))
   larger_sightings(samples, heavier)
   same_roster(seen, larger)
-  prove every at, worker in before {
-    worker.track.peak <= after[at].track.peak
-      and worker.track.is_running == after[at].track.is_running
-      and worker.track.full_peak <= after[at].track.full_peak
-      and (worker.track.pid, worker.track.started) == (after[at].track.pid, after[at].track.started)
-      and worker.track.has_gap == after[at].track.has_gap
-      and are_no_lower(after[at].track.readings, worker.track.readings)
-      and are_no_lower(after[at].track.warm_readings, worker.track.warm_readings)
-      and are_no_lower(after[at].track.partial_readings, worker.track.partial_readings)
+  prove every at, child in before {
+    child.track.peak <= after[at].track.peak
+      and child.track.is_running == after[at].track.is_running
+      and child.track.full_peak <= after[at].track.full_peak
+      and (child.track.pid, child.track.started) == (after[at].track.pid, after[at].track.started)
+      and child.track.has_gap == after[at].track.has_gap
+      and are_no_lower(after[at].track.readings, child.track.readings)
+      and are_no_lower(after[at].track.warm_readings, child.track.warm_readings)
+      and are_no_lower(after[at].track.partial_readings, child.track.partial_readings)
   } by {
     spec who = evidence.roster(seen)[at]
-    prove history.follows(worker.track, evidence.sightings(seen, who), warm_up)
+    prove history.follows(child.track, evidence.sightings(seen, who), warm_up)
     prove history.follows(after[at].track, evidence.sightings(larger, who), warm_up)
     larger_sightings_of(seen, larger, who)
     larger_readings(evidence.sightings(seen, who), evidence.sightings(larger, who), warm_up)
@@ -427,61 +427,61 @@ proof fn same_heaviest(samples: [Sample], swapped: [Sample], fills_segments: Boo
   claim heaviest(swapped, fills_segments) == heaviest(samples, fills_segments)
 }
 
-spec fn is_settled(who: Identity, workers: [Worker]) -> Bool {
-  any worker in workers {
-    worker.standing is :settled and (worker.track.pid, worker.track.started) == who
+spec fn is_settled(who: Identity, children: [Child]) -> Bool {
+  any child in children {
+    child.standing is :settled and (child.track.pid, child.track.started) == who
   }
 }
 
-spec fn holds_settled_pair(samples: [Sample], workers: [Worker]) -> Bool {
+spec fn holds_settled_pair(samples: [Sample], children: [Child]) -> Bool {
   opaque
 
   any sample in samples {
     any one in sample.workers {
-      is_settled((one.pid, one.started), workers) and any other in sample.workers {
+      is_settled((one.pid, one.started), children) and any other in sample.workers {
         (one.pid, one.started) != (other.pid, other.started)
-          and is_settled((other.pid, other.started), workers)
+          and is_settled((other.pid, other.started), children)
       }
     }
   }
 }
 
-spec fn are_segments_large(samples: [Sample], workers: [Worker]) -> Bool {
+spec fn are_segments_large(samples: [Sample], children: [Child]) -> Bool {
   opaque
 
   any sample in samples {
-    every worker in workers {
-      worker.standing is not :settled or 10 * evidence.full_segments(sample) > worker.track.peak
+    every child in children {
+      child.standing is not :settled or 10 * evidence.full_segments(sample) > child.track.peak
     }
   }
 }
 
-proof fn doubt_is_from_samples(workers: [Worker], samples: [Sample], warm_up: Duration) {
-  require history.are_tracks_of(workers.map(worker => worker.track), samples, warm_up)
-  require every worker in workers {
-    (worker.standing is :settled)
-      == (not worker.track.has_gap and worker.track.warm_readings.size >= 5)
+proof fn doubt_is_from_samples(children: [Child], samples: [Sample], warm_up: Duration) {
+  require history.are_tracks_of(children.map(child => child.track), samples, warm_up)
+  require every child in children {
+    (child.standing is :settled)
+      == (not child.track.has_gap and child.track.warm_readings.size >= 5)
   }
 
   claim evidence.leaves_segments_in_doubt(samples, warm_up)
-    == (are_segments_large(samples, workers) and not holds_settled_pair(samples, workers))
+    == (are_segments_large(samples, children) and not holds_settled_pair(samples, children))
 
   spec seen = evidence.all_sightings(samples)
   spec roster = evidence.roster(seen)
-  prove every at, worker in workers {
-    roster[at] == (worker.track.pid, worker.track.started)
-      and history.follows(worker.track, evidence.sightings(seen, roster[at]), warm_up)
+  prove every at, child in children {
+    roster[at] == (child.track.pid, child.track.started)
+      and history.follows(child.track, evidence.sightings(seen, roster[at]), warm_up)
   }
 
-  prove every at, worker in workers {
-    worker.track.peak == evidence.peak(evidence.sightings(seen, roster[at]))
-      and (worker.standing is :settled)
+  prove every at, child in children {
+    child.track.peak == evidence.peak(evidence.sightings(seen, roster[at]))
+      and (child.standing is :settled)
         == evidence.is_grown(evidence.sightings(seen, roster[at]), warm_up)
   }
 
   prove every sample in samples {
     every member in sample.workers {
-      is_settled((member.pid, member.started), workers)
+      is_settled((member.pid, member.started), children)
         == evidence.is_grown_in(samples, member, warm_up)
     }
   }
@@ -489,9 +489,9 @@ proof fn doubt_is_from_samples(workers: [Worker], samples: [Sample], warm_up: Du
 
 proof fn extras_settle_no_doubt(
   samples: [Sample],
-  before: [Worker],
+  before: [Child],
   with_extras: [Sample],
-  after: [Worker],
+  after: [Child],
   extras: [Identity],
 ) {
   require with_extras.size == samples.size
@@ -502,7 +502,7 @@ proof fn extras_settle_no_doubt(
   require every other in after {
     if other.standing is :settled {
       not extras.has((other.track.pid, other.track.started))
-        and before.any(worker => other.track == worker.track and worker.standing is :settled)
+        and before.any(child => other.track == child.track and child.standing is :settled)
     }
   }
 
@@ -514,16 +514,16 @@ proof fn extras_settle_no_doubt(
 
 proof fn swap_settles_no_doubt(
   samples: [Sample],
-  before: [Worker],
+  before: [Child],
   swapped: [Sample],
-  after: [Worker],
+  after: [Child],
 ) {
   require swapped.size == samples.size, after.size == before.size
   require every at, sample in samples { differs_only_in_swap(swapped[at], sample) }
-  require every at, worker in before {
-    (worker.track.pid, worker.track.started) == (after[at].track.pid, after[at].track.started)
-      and worker.track.peak == after[at].track.peak
-      and (worker.standing is :settled) == (after[at].standing is :settled)
+  require every at, child in before {
+    (child.track.pid, child.track.started) == (after[at].track.pid, after[at].track.started)
+      and child.track.peak == after[at].track.peak
+      and (child.standing is :settled) == (after[at].standing is :settled)
   }
 
   claim holds_settled_pair(swapped, after) == holds_settled_pair(samples, before)
