@@ -1,5 +1,6 @@
 // Follows each member through the samples, and decides how far its readings can be trusted.
 import ./evidence
+import ./naming { Who }
 import ./recording { Identity, Member, Sample }
 import ./trend
 import ./units { Kib, Pid }
@@ -7,8 +8,12 @@ import ./units { Kib, Pid }
 pub type Standing =
   | settled  // Warm, steady and never missed. Only these go into the average.
   | climbing
-  | warming  // Too few readings since its warm-up to judge it by.
-  | gap      // It was missed at least once.
+  | warming          // Too few readings since its warm-up to judge it by.
+  | gap              // It was missed at least once.
+  | service_settled  // These four say the same of a service, which never counts as a worker.
+  | service_climbing
+  | service_warming
+  | service_gap
 
 pub data Track {
   pid: Pid,
@@ -26,44 +31,67 @@ pub data Track {
 
 pub data Child { track: Track, standing: Standing }
 
+pub fn Child.is_service(self) -> Bool {
+  @standing is :service_settled | :service_climbing | :service_warming | :service_gap
+}
+
+pub fn Child.is_climbing(self) -> Bool { @standing is :climbing | :service_climbing }
+
+pub fn Child.is_running_worker(self) -> Bool { @track.is_running and not @is_service() }
+
+// It's a running service that may yet turn out to need more than it has been seen to.
+pub fn Child.has_unknown_cost(self) -> Bool {
+  @track.is_running and @is_service() and @standing is not :service_settled
+}
+
 // Returns every child that was seen, in the order that they appeared.
-pub fn children(samples: [Sample], warm_up: Duration) -> List<Child> {
+pub fn children(samples: [Sample], warm_up: Duration, named: [Who] = []) -> List<Child> {
   claim are_tracks_of(result.map(child => child.track), samples, warm_up)
 
   claim every child in result {
-    (child.standing is :settled)
+    child.is_service() == naming.picks(named, child.track.pid, child.track.name)
+  }
+
+  claim every child in result {
+    (child.standing is :settled | :service_settled)
       == (not child.track.has_gap
         and child.track.warm_readings.size >= 5
         and not child.track.is_climbing())
   }
 
-  // Only a newborn's standing depends on the others, and then only on the settled ones.
+  // Only a newborn worker's standing depends on the others, and then only on the settled workers.
   claim every child in result {
-    (child.standing is :climbing)
+    child.is_climbing()
       == (child.track.is_climbing()
-        or (any other in result {
+        or (not child.is_service() and any other in result {
           is_largest_settled(other, result) and child.track.is_outgrowing(other.track.peak)
         }))
   }
 
   claim every child in result {
-    if child.track.is_climbing() { child.standing is :climbing }
+    if child.track.is_climbing() { child.is_climbing() }
   }
 
-  // No worker that comes and goes from its resting size is climbing, not even a newborn.
+  // No child that comes and goes from its resting size is climbing, not even a newborn.
   claim every child in result {
-    if trend.comes_and_goes(child.track.judged_readings()) { child.standing is not :climbing }
+    if trend.comes_and_goes(child.track.judged_readings()) { not child.is_climbing() }
   }
 
   all = tracks_in(samples, warm_up)
-  settled_peak = all.filter(track => track.standing() is :settled).map(track => track.peak).max()
+  settled_peak = all
+    .filter(track => not track.is_among(named) and track.standing() is :settled)
+    .map(track => track.peak)
+    .max()
   judged = all.map(track => {
+    if track.is_among(named) { return Child { track, standing: track.service_standing() } }
     has_outgrown = settled_peak is some(peak) and track.is_outgrowing(peak)
     Child { track, standing: if has_outgrown { :climbing } else { track.standing() } }
   })
 
   prove every at, child in judged {
-    child.track == all[at] and (child.standing is :settled) == (all[at].standing() is :settled)
+    child.track == all[at]
+      and (child.standing is :settled)
+        == (not all[at].is_among(named) and all[at].standing() is :settled)
   }
 
   prove every other in judged {
@@ -171,6 +199,8 @@ fn Track.observe(edit self, member: Member, reading: Int, warm_up: Duration) {
   if member.age_ms >= warm_up { @warm_readings.push(reading) }
 }
 
+pub fn Track.is_among(self, named: [Who]) -> Bool { naming.picks(named, @pid, @name) }
+
 pub fn Track.can_be_judged(self) -> Bool { @warm_readings.size >= trend.min_readings }
 
 // Those since its warm-up, or all of them until it has enough of those. Partial ones only ever
@@ -205,6 +235,12 @@ fn Track.standing(self) -> Standing {
   if @is_climbing() { return :climbing }
   if @has_gap { return :gap }
   if @can_be_judged() { :settled } else { :warming }
+}
+
+fn Track.service_standing(self) -> Standing {
+  if @is_climbing() { return :service_climbing }
+  if @has_gap { return :service_gap }
+  if @can_be_judged() { :service_settled } else { :service_warming }
 }
 
 // A newborn is expected to grow. But once it has passed every settled worker and is still growing,

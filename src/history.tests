@@ -1,7 +1,7 @@
-import ./made_up { family, missed, worker }
+import ./made_up { called, family, missed, worker }
 
 fn standings(workers_at: fn(Int) -> List<Member>) -> List<Standing> {
-  children(family(workers_at), warm_up: 1m).map(judged => judged.standing)
+  children(family(workers_at), warm_up: 1m, named: ["job"]).map(judged => judged.standing)
 }
 
 test "a worker settles after five steady readings past its warm-up" {
@@ -69,4 +69,34 @@ test "shares that jump as workers come and go aren't the parent's leak" {
   var samples = family(_ => [])
   samples[9].shared.inherited_kib += 10_000
   expect not parent(samples, warm_up: 1m).is_climbing()
+}
+
+test "a service is judged as a worker is" {
+  found = standings(
+    at => [
+      worker(1, 500),
+      worker(2, 1000 + 100 * at),
+      worker(3, 500, age: 1s),
+      missed(4, :denied),
+    ].map(member => called("job", member))
+  )
+  expect found == [:service_settled, :service_climbing, :service_warming, :service_gap]
+}
+
+test "a child's last seen name says whether it's a service" {
+  found = standings(at => [
+    called(if at < 9 { "job" } else { "web" }, worker(1, 500)),
+    called(if at < 9 { "web" } else { "job" }, worker(2, 500)),
+  ])
+  expect found == [:settled, :service_settled]
+}
+
+test "a newborn service may pass the workers, and a large one excuses no newborn worker" {
+  found = standings(at => [
+    worker(1, 8000),
+    called("job", worker(2, 90_000)),
+    worker(3, 1000 * at, age: 1s),
+    called("job", worker(4, 20_000 * at, age: 1s)),
+  ])
+  expect found == [:settled, :service_settled, :climbing, :service_warming]
 }

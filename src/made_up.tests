@@ -7,6 +7,8 @@ pub fn worker(pid: Pid, private: Int, age: Duration = 1h) -> Member {
   Member { pid, started: 1, name: "worker", age_ms: age, private_kib: Kib(private) }
 }
 
+pub fn called(name: Str, member: Member) -> Member { Member { ..member, name } }
+
 pub fn missed(pid: Pid, reason: GapReason) -> Member {
   Member { ..worker(pid, 0), gaps: [Gap { pid, reason }] }
 }

@@ -55,10 +55,14 @@ table ending_text(ending: Ending) -> Str {
 }
 
 table standing_text(standing: Standing) -> Str {
-  :settled  => "settled"
-  :climbing => "still climbing"
-  :warming  => "not warmed up, so not averaged"
-  :gap      => "gap, so not averaged"
+  :settled          => "settled"
+  :climbing         => "still climbing"
+  :warming          => "not warmed up, so not averaged"
+  :gap              => "gap, so not averaged"
+  :service_settled  => "service"
+  :service_climbing => "service, still climbing"
+  :service_warming  => "service, not warmed up"
+  :service_gap      => "service, gap"
 }
 
 fn worker_table(children: [Child]) -> Text {
