@@ -4,7 +4,9 @@ part flattery, proofs/forecast
 
 import ./evidence
 import ./history { Track, Child }
+import ./naming { Who }
 import ./recording { Identity, Member, Sample }
+import ./services
 import ./units { Kib }
 
 // Added to the largest worker, for kernel memory that /proc doesn't show and for a busier day.
@@ -18,9 +20,10 @@ pub fn Once.total(self) -> Int { @parent + @inherited + @files + @segments + @un
 // One end of the range, with every line of its arithmetic.
 pub data Estimate {
   once: Once,
-  running: Int,  // What's set aside for the workers that already run.
-  room: Int,     // What's left of the budget, which may be less than nothing.
-  each: Int,     // What one more worker adds.
+  services: Int,  // Paid once too, though not by any one sample.
+  running: Int,   // What's set aside for the workers that already run.
+  room: Int,      // What's left of the budget, which may be less than nothing.
+  each: Int,      // What one more worker adds.
   more: Int,
 }
 
@@ -31,17 +34,18 @@ pub type Answer =
   | climbing
   | parent_unmeasured  // So what's paid once isn't known.
   | no_settled_worker  // So what a worker adds isn't known.
+  | unsettled_service  // So what a running service costs isn't known.
   | lone_worker        // So the segments that seem common may be its buffers.
 
 pub data Forecast { parent: Track, children: List<Child>, answer: Answer }
 
-pub fn of(samples: [Sample], budget: Kib, warm_up: Duration) -> Forecast {
+pub fn of(samples: [Sample], budget: Kib, warm_up: Duration, named: [Who] = []) -> Forecast {
   require samples.size > 0
 
   // There's a number just when nobody is climbing, the parent and some worker can vouch for it, and
   // no large segment is in doubt.
   spec is_climbing =
-    result.parent.is_climbing() or result.children.any(child => child.standing is :climbing)
+    result.parent.is_climbing() or result.children.any(child => child.is_climbing())
   claim (result.answer is :climbing) == is_climbing
   spec is_measured = not is_climbing
     and result.parent.warm_readings.size >= 5
@@ -58,7 +62,7 @@ pub fn of(samples: [Sample], budget: Kib, warm_up: Duration) -> Forecast {
   claim (result.answer is :no_settled_worker)
     == (not is_climbing and not result.children.any(child => child.standing is :settled))
   claim if result.answer is :steady(found) { found == range(samples, result.children, budget) }
-  claim result.children == history.children(samples, warm_up)
+  claim result.children == history.children(samples, warm_up, named)
   claim result.parent == history.parent(samples, warm_up)
 
   // The promised workers fit beside what any sample paid once, with its segments full, even if they
@@ -82,13 +86,15 @@ pub fn of(samples: [Sample], budget: Kib, warm_up: Duration) -> Forecast {
   }
 
   parent = history.parent(samples, warm_up)
-  children = history.children(samples, warm_up)
-  answer: Answer = if parent.is_climbing() or children.any(child => child.standing is :climbing) {
+  children = history.children(samples, warm_up, named)
+  answer: Answer = if parent.is_climbing() or children.any(child => child.is_climbing()) {
     :climbing
   } else if not children.any(child => child.standing is :settled) {
     :no_settled_worker
   } else if not parent.can_be_judged() {
     :parent_unmeasured
+  } else if children.any(child => child.has_unknown_cost()) {
+    :unsettled_service
   } else if has_large_segments(samples, children) and not has_settled_pair(samples, children) {
     :lone_worker
   } else {
@@ -170,16 +176,34 @@ fn range(samples: [Sample], children: [Child], budget: Kib) -> Range {
 
   claim result.hopeful.each * settled_count(children) >= settled_total(children)
 
-  claim result.cautious
-    == estimate(budget, heaviest(samples, true), cautious_cost(children), children)
-  claim result.hopeful
-    == estimate(budget, heaviest(samples, false), hopeful_cost(children), children)
+  claim result.cautious == estimate(
+    budget,
+    heaviest(samples, true),
+    with_margin(services.cost(samples, children, true)),
+    cautious_cost(children),
+    children,
+  )
+  claim result.hopeful == estimate(
+    budget,
+    heaviest(samples, false),
+    services.cost(samples, children, false),
+    hopeful_cost(children),
+    children,
+  )
 
   with_segments_full = heaviest(samples, fills_segments: true)
   as_seen = heaviest(samples, fills_segments: false)
+  full_services = with_margin(services.cost(samples, children, fills_buffers: true))
+  seen_services = services.cost(samples, children, fills_buffers: false)
   Range {
-    cautious: estimate(budget, with_segments_full, cautious_cost(children), children),
-    hopeful: estimate(budget, as_seen, hopeful_cost(children), children),
+    cautious: estimate(
+      budget,
+      with_segments_full,
+      full_services,
+      cautious_cost(children),
+      children,
+    ),
+    hopeful: estimate(budget, as_seen, seen_services, hopeful_cost(children), children),
   }
 }
 
@@ -220,28 +244,44 @@ fn once_in(sample: Sample, fills_segments: Bool) -> Once {
 
 // Any worker can raise this, even a newborn or one that has exited, and none can lower it.
 pub fn largest_peak(children: [Child]) -> Kib {
-  claim every child in children { child.track.peak <= result }
-  claim result == 0 or any child in children { child.track.peak == result }
+  claim every child in children { child.is_service() or child.track.peak <= result }
+  claim result == 0
+    or any child in children { not child.is_service() and child.track.peak == result }
 
   var largest: Kib = 0
-  for child in children { largest = max(largest, child.track.peak) }
+  for child in children {
+    if not child.is_service() { largest = max(largest, child.track.peak) }
+  }
+
   largest
 }
 
 pub fn largest_full_peak(children: [Child]) -> Size {
-  claim every child in children { child.track.full_peak <= result }
-  claim result == 0 or any child in children { child.track.full_peak == result }
+  claim every child in children { child.is_service() or child.track.full_peak <= result }
+  claim result == 0
+    or any child in children { not child.is_service() and child.track.full_peak == result }
 
   var largest: Size = 0
-  for child in children { largest = max(largest, child.track.full_peak) }
+  for child in children {
+    if not child.is_service() { largest = max(largest, child.track.full_peak) }
+  }
+
   largest
+}
+
+fn with_margin(amount: Int) -> Int {
+  require amount >= 0
+
+  claim result == amount + amount.ceil_div(10)
+
+  amount + (amount * margin_percent).ceil_div(100)
 }
 
 // Both costs are at least 1 KiB, since no process is free and the room is divided by them.
 fn cautious_cost(children: [Child]) -> Int {
   claim result == max(largest_full_peak(children) + largest_full_peak(children).ceil_div(10), 1)
 
-  max((largest_full_peak(children) * (100 + margin_percent)).ceil_div(100), 1)
+  max(with_margin(largest_full_peak(children)), 1)
 }
 
 fn hopeful_cost(children: [Child]) -> Int {
@@ -265,13 +305,19 @@ fn hopeful_cost(children: [Child]) -> Int {
   max(total.ceil_div(count), 1)
 }
 
-fn estimate(budget: Kib, once: Once, each_worker: Int, children: [Child]) -> Estimate {
+fn estimate(
+  budget: Kib,
+  once: Once,
+  for_services: Int,
+  each_worker: Int,
+  children: [Child],
+) -> Estimate {
   require each_worker >= 1
 
-  claim result.once == once and result.each == each_worker
+  claim result.once == once and result.services == for_services and result.each == each_worker
   claim result.running == set_aside(children, each_worker)
   claim result.running >= running_count(children) * each_worker
-  claim result.room == budget - once.total() - result.running
+  claim result.room == budget - once.total() - for_services - result.running
 
   // As many as fit, and no more.
   claim result.more >= 0 and (result.more + 1) * each_worker > result.room
@@ -280,11 +326,18 @@ fn estimate(budget: Kib, once: Once, each_worker: Int, children: [Child]) -> Est
   // A small worker may be young, idle or unreadable, so it's charged as if it had grown.
   var running = 0
   for child in children {
-    if child.track.is_running { running += max(child.track.peak, each_worker) }
+    if child.is_running_worker() { running += max(child.track.peak, each_worker) }
   }
 
-  room = budget - once.total() - running
-  Estimate { once, running, room, each: each_worker, more: max(room, 0) / each_worker }
+  room = budget - once.total() - for_services - running
+  Estimate {
+    once,
+    services: for_services,
+    running,
+    room,
+    each: each_worker,
+    more: max(room, 0) / each_worker,
+  }
 }
 
 // One more worker that hasn't settled, such as a newborn or a gap, improves neither end.
@@ -317,10 +370,16 @@ spec fn paid_once(sample: Sample) -> Int {
   sample.parent.private_kib + shared.inherited_kib + shared.files_kib + shared.segments_kib
 }
 
-spec fn running_count(children: [Child]) -> Int { children.count(child => child.track.is_running) }
+spec fn running_count(children: [Child]) -> Int {
+  children.count(child => child.is_running_worker())
+}
 
 spec fn set_aside(children: [Child], each_worker: Int) -> Int {
-  children.sum(child => if child.track.is_running { max(child.track.peak, each_worker) } else { 0 })
+  children.sum(child => if child.is_running_worker() {
+    max(child.track.peak, each_worker)
+  } else {
+    0
+  })
 }
 
 spec fn settled_count(children: [Child]) -> Int {

@@ -1,10 +1,10 @@
 import random
-import ./made_up { family, missed, worker }
+import ./made_up { called, family, missed, worker }
 import ./recording { Member }
 import ./units { Pid }
 
 fn answer_for(samples: [Sample], budget: Kib = 1_000_000) -> Answer {
-  of(samples, budget, warm_up: 1m).answer
+  of(samples, budget, warm_up: 1m, named: ["job", "cache"]).answer
 }
 
 fn more(samples: [Sample], budget: Kib = 1_000_000) -> (Int, Int) {
@@ -17,8 +17,15 @@ const pair: List<Member> = [worker(1, 10_000), worker(2, 20_000)]
 test "both ends of the range show their arithmetic" {
   once = Once { parent: 10_000, inherited: 70_000, files: 20_000, segments: 0, unfilled: 0 }
   expect answer_for(family(_ => pair)) == :steady(Range {
-    cautious: Estimate { once, running: 44_000, room: 856_000, each: 22_000, more: 38 },
-    hopeful: Estimate { once, running: 35_000, room: 865_000, each: 15_000, more: 57 },
+    cautious: Estimate {
+      once,
+      services: 0,
+      running: 44_000,
+      room: 856_000,
+      each: 22_000,
+      more: 38,
+    },
+    hopeful: Estimate { once, services: 0, running: 35_000, room: 865_000, each: 15_000, more: 57 },
   })
 }
 
@@ -155,4 +162,69 @@ test "sixteen workers that are each busy 30% of the time nearly always get an an
   }
 
   expect refusals <= 8
+}
+
+fn range_for(samples: [Sample]) -> Range {
+  :steady(found) = answer_for(samples) else panic("expected a steady answer")
+  found
+}
+
+test "a service is paid for once, and changes nothing in what the workers cost" {
+  (peak, unfilled, full_cost) = each((300_000, 10_000, 341_000), (1001, 0, 1102))
+  job = Member { ..called("job", worker(3, peak)), unfilled_kib: Kib(unfilled) }
+  (found, without) = (range_for(family(_ => pair + [job])), range_for(family(_ => pair)))
+  expect (found.cautious.services, found.hopeful.services) == (full_cost, peak)
+  for (end, other) in [(found.cautious, without.cautious), (found.hopeful, without.hopeful)] {
+    expect (end.each, end.running, end.room)
+      == (other.each, other.running, other.room - end.services)
+  }
+}
+
+// Each has a peak in its first sample, and has gone before the last.
+data Job { is_cache: Bool, peak: u16, is_held: [Bool; 4] }
+
+test "each name is paid for as in the sample where its services come to most" (jobs: [Job; 5]) {
+  var samples = family(_ => pair)
+  for index, job in jobs {
+    for at, is_held in job.is_held {
+      member = worker(Pid(10 + index), if job.is_held.find(true) == at { job.peak } else { 0 })
+      if is_held {
+        samples[at].workers.push(called(if job.is_cache { "cache" } else { "job" }, member))
+      }
+    }
+  }
+
+  expected = [false, true].sum(is_cache => {
+    sums = List.filled_by(
+      4,
+      at => jobs.sum(job => Int(job.is_cache == is_cache and job.is_held[at]) * job.peak),
+    )
+    sums.max() else panic("there are four")
+  })
+
+  found = range_for(samples)
+  expect found.hopeful.services == expected
+  expect found.cautious.services == (expected * 11).ceil_div(10)
+}
+
+test "a climbing service gets no number, even if it has gone" {
+  until = each(7, 10)
+  samples = family(at => pair + [called("job", worker(3, 1000 + 100 * at))][..Int(at < until)])
+  expect answer_for(samples) == :climbing
+}
+
+test "an unsettled service gets no number while it runs, just before a lone worker's segments" {
+  job = called("job", each(worker(3, 10, age: 1s), missed(3, :denied), missed(3, :hidden)))
+  expect answer_for(family(at => if at < 9 { pair + [job] } else { pair })) is :steady(_)
+  expect answer_for(family(_ => [job])) == :no_settled_worker
+
+  var samples = with_segments(family(_ => [pair[0], job]), 9000)
+  expect answer_for(samples) == :unsettled_service
+  for edit sample in samples { sample.parent = missed(100, :denied) }
+  expect answer_for(samples) == :parent_unmeasured
+}
+
+test "a service is no second worker, and its size excuses no segment" {
+  samples = family(_ => [pair[0], called("job", worker(3, 400_000))])
+  expect answer_for(with_segments(samples, 1001)) == :lone_worker
 }

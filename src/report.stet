@@ -18,6 +18,7 @@ pub fn text(recorded: Recording, found: Forecast, budget: Kib) -> Text {
         "{arithmetic(range, found.children, budget)}\n{verdict(range, found.children)}"
       :climbing => climbers(found)
       :no_settled_worker => why_none_settled(found.children, recorded.warm_up_ms)
+      :unsettled_service => unsettled_service(found.children)
       :lone_worker =>
         "No answer: one worker can't show whose its shared segments are. Watch at least two.\n"
       :parent_unmeasured =>
@@ -175,6 +176,11 @@ fn why_none_settled(children: [Child], warm_up: Duration) -> Text {
 
   "No steady answer exists yet: no worker has had {trend.min_readings} readings since its "
     + "warm-up of {warm_up}.\n"
+}
+
+fn unsettled_service(children: [Child]) -> Text {
+  first = children.first_where(child => child.has_unknown_cost()) else panic("that's the answer")
+  "No answer: service {label(first.track)} isn't settled, so its cost isn't known.\n"
 }
 
 fn running_count(children: [Child]) -> Int { children.count(child => child.track.is_running) }
