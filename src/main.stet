@@ -4,6 +4,7 @@ import io
 import json
 import settings
 import ./forecast
+import ./naming { Who }
 import ./recording { Recording, default_warm_up }
 import ./report
 import ./units { Kib, Pid }
@@ -20,11 +21,13 @@ data WatchOptions {
   length: Interval = 60s,             // how long to watch
   interval: Interval = 2s,            // the time between samples
   save: cli.File?,                    // save the samples here
+  services: List<Who>,                // the name or pid of a child that isn't a worker
 }
 
 data ReplayOptions {
-  budget: Budget,    // memory for the whole family, such as 512M or 8G
-  warm_up: WarmUp?,  // use this warm-up in place of the saved one
+  budget: Budget,       // memory for the whole family, such as 512M or 8G
+  warm_up: WarmUp?,     // use this warm-up in place of the saved one
+  services: List<Who>,  // use these services in place of the saved ones
 }
 
 // Unlike a recording's, it's written with its unit.
@@ -39,8 +42,11 @@ WatchOptions is cli.Cli {
   budget as "--budget SIZE",
   length as "--for TIME",
   interval as "--every TIME",
-  warm_up as "--warm-up TIME"
+  warm_up as "--warm-up TIME",
+  services as "--service WHO"
 }
+
+ReplayOptions is cli.Cli { services as "--service WHO" }
 
 Budget is Shown {
   fn text(self) -> Text { "{@kib}KiB" }
@@ -77,21 +83,28 @@ fn run_watch(pid: Pid, options: WatchOptions, save_to: Path?) -> u8 {
     warm_up: options.warm_up,
   }
 
-  path = save_to else return print_forecast(watch.follow(pid, schedule), options.budget)
+  path = save_to else return print_forecast(
+    watch.follow(pid, schedule, options.services),
+    options.budget,
+    options.services,
+  )
 
   // The save begins before the census, so that a wrong path is found at once and not an hour
   // later. The file itself is replaced only at the end.
   var recorded: Recording? = none
   io.save_with(path, add => {
-    seen = watch.follow(pid, schedule)
+    seen = watch.follow(pid, schedule, options.services)
     recorded = seen
     add("{seen.encode()}\n")
   }) catch e {
-    if recorded is some(unsaved) { _ = print_forecast(unsaved, options.budget) }
+    if recorded is some(unsaved) {
+      _ = print_forecast(unsaved, options.budget, options.services)
+    }
+
     fail e
   }
 
-  print_forecast(recorded else panic("the save ran the census"), options.budget)
+  print_forecast(recorded else panic("the save ran the census"), options.budget, options.services)
 }
 
 fn run_replay(path: Path, options: ReplayOptions) -> u8 {
@@ -100,11 +113,12 @@ fn run_replay(path: Path, options: ReplayOptions) -> u8 {
   }
 
   recorded.warm_up_ms = options.warm_up else recorded.warm_up_ms
-  print_forecast(recorded, options.budget)
+  named = if options.services.is_empty() { recorded.services } else { options.services }
+  print_forecast(recorded, options.budget, named)
 }
 
-fn print_forecast(recorded: Recording, budget: Budget) -> u8 {
-  found = forecast.of(recorded.samples, budget.kib, recorded.warm_up_ms)
-  io.write_stdout(report.text(recorded, found, budget.kib))
+fn print_forecast(recorded: Recording, budget: Budget, named: [Who]) -> u8 {
+  found = forecast.of(recorded.samples, budget.kib, recorded.warm_up_ms, named)
+  io.write_stdout(report.text(recorded, found, budget.kib, named))
   if found.answer is :steady(_) { 0 } else { exit_no_answer }
 }

@@ -211,6 +211,7 @@ test "a wrong command line is refused" with scenarios {
         "watch 500 --budget 8",
         "watch 500 --budget 2P",
         "watch 500 --budget 1G --every 0s",
+        "watch 500 --budget 1G --service=",
       )
     )
     expect (result.exit_code, result.stdout) == (2, "")
@@ -283,8 +284,9 @@ test "a file that isn't saved samples is refused" with scenarios {
       saved.replace("20000", "-1"),
       saved.replace(`"warm_up_ms":`, `"warm_up_ms":-`),
       `{"ending":"finished","samples":[]}`,
+      saved.replace(`"services":[]`, `"services":[""]`),
     ]
-    write_file("day.json", damaged[each(0..4)])
+    write_file("day.json", damaged[each(0..5)])
     result = run_command("replay day.json --budget 1G")
     expect (result.exit_code, result.stdout) == (1, "")
     expect result.stderr.contains("isn't a file of saved samples")
@@ -297,5 +299,22 @@ test "the made-up shop gives the answer that the README shows" with scenarios {
   scenarios.run(main, autostart: false, files: [("shop.json", shop)], () => {
     expect run_command("replay shop.json --budget 4G").stdout
       .ends_with("Room for 26 to 31 more workers, which makes 30 to 35 in all.\n")
+  })
+}
+
+test "a replay uses the saved services, unless it's given others" with scenarios {
+  with_family(() => {
+    put(Fake { pid: 503, parent: 500, name: "scheduler", private: 300_000 })
+    put(Fake { pid: 600, parent: 503, name: "log", private: 1000 })
+    named = "--service log --service {each("scheduler", "503")}"
+    live = run_command("watch 500 --budget 1G {named} --save day.json")
+    expect live.stdout.contains("\nNo child matches --service log.\n")
+    expect live.stdout.contains("- Once: services                           331,100    301,000\n")
+    expect run_command("replay day.json --budget 1G") == live
+    expect run_command("replay day.json --budget 1G --service 501")
+      == run_command("watch 500 --budget 1G --service 501")
+
+    _ = run_command("watch 500 --budget 1G --save plain.json")
+    expect run_command("replay plain.json --budget 1G {named}") == live
   })
 }

@@ -1,6 +1,7 @@
 // What a census has seen. It holds no budget and no verdict, so it can be reconsidered later.
 import json { Json }
 import time
+import ./naming { Who }
 import ./procfs { GapReason }
 import ./units { Kib, Pid }
 
@@ -9,7 +10,7 @@ pub data Gap { pid: Pid, reason: GapReason }
 // A process's pid, and when it started.
 pub type Identity = (Pid, Size)
 
-// The parent, or a worker together with the helpers that it has started.
+// The parent, or a child together with the helpers that it has started.
 pub data Member {
   pid: Pid,
   started: Size,  // Tells it from another process that has had the same pid.
@@ -37,7 +38,7 @@ pub data Sample {
   shared: Shared,
   parent: Member,
   parent_inherited_kib: Kib = 0,  // The rest of its anonymous pages, which a fork has left shared.
-  workers: Workers,
+  workers: Workers,               // Every child, so the services too.
 }
 
 pub type Samples = List<Sample> where it.size > 0, "needs at least one sample"
@@ -50,7 +51,12 @@ pub type WarmUp = time.Milliseconds where it >= 0s, "can't be negative"
 
 pub const default_warm_up = 60s
 
-pub data Recording { ending: Ending, warm_up_ms: WarmUp = default_warm_up, samples: Samples }
+pub data Recording {
+  ending: Ending,
+  warm_up_ms: WarmUp = default_warm_up,
+  services: List<Who> = [],  // As they were given to the watch.
+  samples: Samples,
+}
 
 pub Recording is Json { is_saved = true }
 

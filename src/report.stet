@@ -3,16 +3,21 @@ import printf
 import unicode
 import ./forecast { Estimate, Forecast, Range }
 import ./history { Standing, Track, Child }
+import ./naming { Who }
 import ./recording { Ending, Gap, Recording, Sample }
 import ./trend
 import ./units { Kib }
 
-pub fn text(recorded: Recording, found: Forecast, budget: Kib) -> Text {
+pub fn text(recorded: Recording, found: Forecast, budget: Kib, named: [Who] = []) -> Text {
   samples = recorded.samples
   sections: List<Text> = [
-    overview(samples, found.parent) + gap_warning(samples) + ending_text(recorded.ending),
+    overview(samples, found.parent)
+      + gap_warning(samples)
+      + ending_text(recorded.ending)
+      + unmatched(named, found.children)
+      + division_warning(recorded, found.children),
     worker_table(found.children),
-    gap_list(samples),
+    gap_list(samples, found.children),
     match found.answer {
       :steady(range) =>
         "{arithmetic(range, found.children, budget)}\n{verdict(range, found.children)}"
@@ -55,6 +60,24 @@ table ending_text(ending: Ending) -> Str {
   :parent_exited => "The parent exited, so the census ended early.\n"
 }
 
+fn unmatched(named: [Who], children: [Child]) -> Text {
+  Set.of(named)
+    .filter(
+      who => not children.any(child => naming.matches(who, child.track.pid, child.track.name))
+    )
+    .map(who => "No child matches --service {printf.replace_control_chars(who)}.\n")
+    .join("")
+}
+
+fn division_warning(recorded: Recording, children: [Child]) -> Str {
+  is_as_watched =
+    children.all(child => child.is_service() == child.track.is_among(recorded.services))
+  has_segments =
+    recorded.samples.any(sample => sample.shared.segments_kib + sample.shared.unfilled_kib > 0)
+  if is_as_watched or not has_segments { return "" }
+  "Segments stay as the watch divided them. Watch again with these services to be sure.\n"
+}
+
 table standing_text(standing: Standing) -> Str {
   :settled          => "settled"
   :climbing         => "still climbing"
@@ -84,26 +107,35 @@ fn worker_table(children: [Child]) -> Text {
   unicode.format_table(rows, [:right, :left, :right, :right])
 }
 
-fn gap_list(samples: [Sample]) -> Text {
+fn gap_list(samples: [Sample], children: [Child]) -> Text {
+  services = Set.of(
+    children
+      .filter(child => child.is_service())
+      .map(child => (child.track.pid, child.track.started))
+  )
   var counts = Map<Text, Int>()
   for sample in samples {
     for gap in sample.parent.gaps { counts.increment("parent {gap.pid} {gap.reason.text}") }
     for worker in sample.workers {
-      for gap in worker.gaps { counts.increment(describe_gap(gap, worker.pid)) }
+      for gap in worker.gaps {
+        role = if services.has((worker.pid, worker.started)) { "service" } else { "worker" }
+        counts.increment(describe_gap(gap, role, worker.pid))
+      }
     }
   }
 
   counts.map((gap, count) => "Gap in {count} of {samples.size} samples: {gap}.\n").join("")
 }
 
-fn describe_gap(gap: Gap, worker: Int) -> Text {
-  who = if gap.pid == worker { "worker {worker}" } else { "helper {gap.pid} of worker {worker}" }
+fn describe_gap(gap: Gap, role: Str, child: Int) -> Text {
+  who = if gap.pid == child { "{role} {child}" } else { "helper {gap.pid} of {role} {child}" }
   "{who} {gap.reason.text}"
 }
 
 fn arithmetic(range: Range, children: [Child], budget: Kib) -> Text {
   running = running_count(children).with_noun("running worker", "running workers")
-  rows: List<List<Text>> = [
+  has_services = children.any(child => child.is_service())
+  var rows: List<List<Text>> = [
     ["In KiB", "Cautious", "Hopeful"],
     row(range, "  Budget", _ => budget),
     row(range, "- Once: the parent's private memory", end => end.once.parent),
@@ -111,6 +143,12 @@ fn arithmetic(range: Range, children: [Child], budget: Kib) -> Text {
     row(range, "- Once: programs, libraries and files", end => end.once.files),
     row(range, "- Once: shared memory segments", end => end.once.segments),
     row(range, "- Once: room for those segments to fill", end => end.once.unfilled),
+  ]
+  if has_services {
+    rows.push(row(range, "- Once: services", end => end.services))
+  }
+
+  rows += [
     row(range, "- {running}", end => end.running),
     row(range, "= Room left", end => end.room),
     row(range, "/ What each worker adds", end => end.each),
@@ -120,13 +158,16 @@ fn arithmetic(range: Range, children: [Child], budget: Kib) -> Text {
   which = if largest > forecast.largest_peak(children) { "with its buffers full" } else { "seen" }
   peak = "the largest peak {which}, {largest.with_commas()} KiB"
   settled = children.count(child => child.standing is :settled)
-  unicode.format_table(rows, [:left, :right, :right]) + """
+  shown = unicode.format_table(rows, [:left, :right, :right]) + """
 
     Cautious: each adds {peak}, plus {forecast.margin_percent}%.
     Hopeful: each adds the average peak of {settled.with_noun("settled worker", "settled workers")}.
     A running worker is charged that much, or its own peak if that's more.
 
     """
+  if not has_services { return shown }
+  "{shown}Services are charged their peaks, with full buffers and {forecast.margin_percent}% more "
+    + "at the cautious end.\n"
 }
 
 fn row(range: Range, title: Str, amount: fn(Estimate) -> Int) -> List<Text> {
@@ -155,7 +196,8 @@ fn climbers(found: Forecast) -> Text {
   var lines = ""
   if found.parent.is_climbing() { lines += growth("Parent", found.parent) }
   for child in found.children {
-    if child.standing is :climbing { lines += growth("Worker", child.track) }
+    role = if child.is_service() { "Service" } else { "Worker" }
+    if child.is_climbing() { lines += growth(role, child.track) }
   }
 
   "{lines}No steady answer exists yet: private memory is still climbing.\n"
@@ -169,8 +211,9 @@ fn growth(role: Str, track: Track) -> Text {
 }
 
 fn why_none_settled(children: [Child], warm_up: Duration) -> Text {
-  if children.is_empty() { return "No answer: the parent has no workers to measure.\n" }
-  if children.all(child => child.standing is :gap) {
+  workers = children.filter(child => not child.is_service())
+  if workers.is_empty() { return "No answer: the parent has no workers to measure.\n" }
+  if workers.all(worker => worker.standing is :gap) {
     return "No answer: no worker could be measured without a gap.\n"
   }
 
@@ -183,7 +226,7 @@ fn unsettled_service(children: [Child]) -> Text {
   "No answer: service {label(first.track)} isn't settled, so its cost isn't known.\n"
 }
 
-fn running_count(children: [Child]) -> Int { children.count(child => child.track.is_running) }
+fn running_count(children: [Child]) -> Int { children.count(child => child.is_running_worker()) }
 
 // A process chooses its own name, which may hold escape codes.
 fn label(track: Track) -> Text {

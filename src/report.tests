@@ -1,4 +1,4 @@
-import ./made_up { family, missed, worker }
+import ./made_up { called, family, missed, worker }
 import ./procfs { GapReason }
 import ./recording { Member }
 
@@ -295,4 +295,35 @@ test "the printed arithmetic works out, and gives the printed answer" (
     expect figures_in(answer.cut_text(" more ").0)
       == if more[0] == more[1] { more[..1] } else { more[..] }
   }
+}
+
+fn report_naming(named: [Who], samples: [Sample], ending: Ending = :finished) -> Text {
+  text(Recording { ending, samples }, forecast.of(samples, 1_000_000, 1m, named), 1_000_000, named)
+}
+
+test "the lines on naming end the first paragraph, and change nothing else" {
+  var samples = family(_ => pair + [missed(3, :denied)])
+  samples[2].shared.unfilled_kib = 4
+  line = "No child matches --service log.\n"
+  expect report_naming(["log", "log"], samples) == report(samples).replace("\nPID", "{line}\nPID")
+  expect not report_naming(["\u{1b}[2J"], samples).contains("\u{1b}")
+  expect report_naming(["log", "2"], samples, :interrupted).lines()[3..8].join("\n") == """
+    Those totals leave out memory that couldn't be inspected.
+    The census was interrupted, so it ended early.
+    No child matches --service log.
+    Segments stay as the watch divided them. Watch again with these services to be sure.
+
+    """
+}
+
+test "a helper's gap names its service" {
+  job = Member { ..called("job", worker(3, 0)), gaps: [Gap { pid: 9, reason: :exited }] }
+  printed = report_naming(["job"], family(_ => pair + [job]))
+  expect printed.contains("samples: helper 9 of service 3 exited before")
+  expect printed.contains("\n- Once: services ")
+}
+
+test "a service doesn't change why no worker has settled" {
+  expect report_naming(["2"], family(_ => [missed(1, :denied), worker(2, 10)]))
+    .ends_with("No answer: no worker could be measured without a gap.\n")
 }

@@ -1,6 +1,7 @@
 // Follows a family for a while, on a schedule.
 import sockets
 import ./census
+import ./naming { Who }
 import ./process { Stat }
 import ./procfs
 import ./recording { Ending, Recording, Sample, WarmUp }
@@ -22,7 +23,7 @@ NotAProcess is Shown {
 }
 
 // A signal ends the census after the sample in hand, and keeps what it has seen.
-pub fn follow(pid: Pid, schedule: Schedule) -> Recording {
+pub fn follow(pid: Pid, schedule: Schedule, services: [Who]) -> Recording {
   parent = procfs.stat(pid) else fail NoSuchParent { pid }
   if procfs.process_of(pid) is some(owner) and owner != pid {
     fail NotAProcess { thread: pid, owner }
@@ -35,7 +36,7 @@ pub fn follow(pid: Pid, schedule: Schedule) -> Recording {
   )
   if samples.is_empty() { fail NoSuchParent { pid } }
   census.recognize_hidden(edit samples)
-  Recording { ending, warm_up_ms: schedule.warm_up, samples }
+  Recording { ending, warm_up_ms: schedule.warm_up, services, samples }
 }
 
 fn take_samples(
