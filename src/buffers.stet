@@ -5,7 +5,7 @@ part of owners
 // worker uses, if other workers have theirs. Otherwise that worker may only have been the first.
 pub fn mark_buffer_files(edit family: [Holder]) {
   var files = written_files(family)
-  files.retain((_, file) => file.mappers.size + Int(file.is_mapped_by_parent) > 1)
+  files.retain((_, file) => file.mappers.size + Int(file.is_mapped_by_host) > 1)
   files.retain((_, file) => file.has_swap or file.sole_worker() is not none)
 
   // Swap may hide whose a file is, and then that counts as one more worker.

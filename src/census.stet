@@ -3,6 +3,7 @@ import unix
 import ./accounts { Charge }
 import ./filling
 import ./footprint { Footprint }
+import ./naming { Who }
 import ./owners { Holder, Role }
 import ./process { Stat }
 import ./procfs
@@ -17,11 +18,11 @@ TooLarge is Shown {
 }
 
 // A member whose maps have been read, but not yet set beside the others'.
-type Survey { stat: Stat, age: Duration, footprint: Footprint, gaps: List<Gap> }
+type Survey { stat: Stat, role: Role, age: Duration, footprint: Footprint, gaps: List<Gap> }
 
 // Returns none if the parent has exited. Its workers are orphans then, and what they shared with it
 // looks private.
-pub fn take_sample(parent: Stat, at: Duration) -> Sample? {
+pub fn take_sample(parent: Stat, at: Duration, services: [Who] = []) -> Sample? {
   named_children = procfs.children(parent.pid)
   processes = procfs.all_processes()
   children = children_by_parent(processes)
@@ -33,15 +34,15 @@ pub fn take_sample(parent: Stat, at: Duration) -> Sample? {
   outsiders = outsiders_by_image(processes, [parent] + workers + helpers.join([]))
   var surveys = List.filled_by(workers.size, index => {
     relatives = outsiders.get(workers[index].image) else 0
-    survey(workers[index], helpers[index], Size(family_size + relatives))
+    is_service = naming.picks(services, workers[index].pid, workers[index].name)
+    role: Role = if is_service { :service } else { :worker }
+    survey(workers[index], helpers[index], Size(family_size + relatives), role)
   })
 
   // The parent comes last, so that if it's still there, it was there for the whole sample.
-  surveys.push(survey(parent, [], family_size, is_parent: true))
-  var holders = surveys.map(surveyed => Holder {
-    role: surveyed.role(parent.pid),
-    footprint: surveyed.footprint,
-  })
+  surveys.push(survey(parent, [], family_size, :parent))
+  var holders =
+    surveys.map(surveyed => Holder { role: surveyed.role, footprint: surveyed.footprint })
 
   owners.mark_buffer_files(edit holders)
   slices.share_swap(edit holders)
@@ -156,7 +157,7 @@ fn is_unknown(worker: Member) -> Bool {
   worker.started == 0 and worker.gaps.has(Gap { pid: worker.pid, reason: :hidden })
 }
 
-fn survey(leader: Stat, helpers: [Stat], most_users: Size, is_parent: Bool = false) -> Survey {
+fn survey(leader: Stat, helpers: [Stat], most_users: Size, role: Role) -> Survey {
   // The age is taken first, so that a slow read can't make a newborn pass for warm.
   age = leader.age(since_boot: Duration.from_ms(Process.read_clock(:since_boot) / 1_000_000))
   var gaps = List<Gap>(), helper_footprints = List<Footprint>()
@@ -165,8 +166,9 @@ fn survey(leader: Stat, helpers: [Stat], most_users: Size, is_parent: Bool = fal
     if measure(helper, edit gaps) is some(measured) { helper_footprints.push(measured) }
   }
 
-  whole = footprint.of_member(own, helper_footprints, most_users, is_parent)
-  Survey { stat: leader, age, footprint: whole, gaps }
+  whole = footprint.of_member(own, helper_footprints, most_users, role.is_host())
+  is_gap = role is :worker and not gaps.all(gap => gap.is_harmless_to(leader.pid))
+  Survey { stat: leader, role: if is_gap { :gap } else { role }, age, footprint: whole, gaps }
 }
 
 fn measure(stat: Stat, edit gaps: List<Gap>) -> Footprint? {
@@ -177,11 +179,6 @@ fn measure(stat: Stat, edit gaps: List<Gap>) -> Footprint? {
       none
     }
   }
-}
-
-fn Survey.role(self, parent: Pid) -> Role {
-  if @stat.pid == parent { return :parent }
-  if @gaps.all(gap => gap.is_harmless_to(@stat.pid)) { :worker } else { :gap }
 }
 
 fn Survey.member(self, charge: Charge, room: Int) -> Member {

@@ -15,7 +15,9 @@ const family: List<Fake> = [
 
 with Fs, Disk, FileInfo, FileControl = disk_with(family), Process = unix.FakeProcess.new()
 
-fn try_sample() -> Sample? { take_sample(process.parse_stat(parent.stat()), at: 0s) }
+fn try_sample() -> Sample? {
+  take_sample(process.parse_stat(parent.stat()), at: 0s, services: ["logger"])
+}
 
 fn sample() -> Sample { try_sample() else panic("the parent is alive") }
 
@@ -645,4 +647,43 @@ test "a worker pays at most half for what another maps too, in memory or in swap
 
   // The outer two have a run to themselves.
   for at, own in [1, 0, 1] { expect added[at] <= 600 * own + 300 * (width - own) }
+}
+
+const logger = Fake { pid: 110, name: "logger" }
+
+// Returns what the segments add to the logger, and its room for them to fill.
+fn loggers_part() -> (Int, Int) {
+  member = sample().workers.first_where(child => child.pid == logger.pid) else panic("it's a child")
+  (member.private_kib - logger.private, member.unfilled_kib)
+}
+
+fn rooms() -> List<Int> {
+  sample().workers[..3].map(worker => Int(worker.unfilled_kib))
+}
+
+test "a buffer that one worker shares with a service is that worker's, and has room to fill" {
+  hosts = copy [110, 100][..each(1, 2)]
+  buffers = [101, 102, 103].map(pid => Segment {
+    mappers: hosts + [pid],
+    runs: [
+      Run { size: 600, users: hosts + [pid], is_swapped: each(false, true) },
+      Run { size: 900 },
+    ],
+  })
+
+  map_segments(buffers, [logger], name: each("/dev/zero", "/run/shop/buffer"))
+  expect segment_costs() == ([600, 600, 600], 0)
+  expect rooms() == [900, 900, 900] and loggers_part() == (0, 0)
+}
+
+test "a service's segment is its own, or is paid for once if the parent maps it too" {
+  map_segments([filled_by([110], [110], size: 60), filled_by([100, 110], [100, 110])], [logger])
+  expect segment_costs() == ([0, 0, 0], 600) and loggers_part() == (60, 0)
+}
+
+test "a service doesn't show that a common segment is a worker's, even if it has a gap" {
+  helper = Fake { pid: 210, parent: 110 }
+  map_segments([filled_by([101]), filled_by([110], mappers: [110])], [logger, helper])
+  if each(false, true) { Fs.denied = ["/proc/210/smaps"] }
+  expect segment_costs() == ([0, 0, 0], 600)
 }

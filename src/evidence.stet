@@ -35,7 +35,7 @@ pub spec fn peak(seen: [Member]) -> Kib {
   max(peak(seen[..seen.size - 1]), last.private_kib)
 }
 
-// The same, with the buffers that it shares with the parent full.
+// The same, with the buffers that it shares with the parent or a service full.
 pub spec fn full_peak(seen: [Member]) -> Int {
   claim every member in seen { member.private_kib + member.unfilled_kib <= result }
 

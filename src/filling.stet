@@ -1,7 +1,9 @@
-// Works out the room that a worker needs for the buffers that it shares with the parent to fill.
+// Works out the room that a worker needs for the buffers that it shares with a host to fill.
 import ./footprint { Region }
 import ./owners { Holder }
 import ./units { Total }
+
+type HostsView { region: read Region }
 
 // Returns that room for each member. Each slice has to be a segment of its own by now, and `pool`
 // has the family's merged view of each worker's segment.
@@ -11,18 +13,17 @@ pub fn rooms(
   pool: Map<Text, Region>,
 ) -> List<Total> {
   var found = List<Total>()
-  parent = members.first_where(member => member.role is :parent)
+  hosted = hosts_views(members)
   for at, member in members {
     var room: Total = 0
     for object, view in member.footprint.regions {
-      parents = parent?.footprint.regions.get(object)
+      hosts: [HostsView] = hosted.get(object) else []
       if segment_owners.get(object) is some(worker) {
-        if worker != at or (parents is none and not view.is_in_parents_map) { continue }
+        if worker != at or (hosts.is_empty() and not view.is_in_hosts_map) { continue }
         whole = pool.get(object) else panic("every object is pooled")
-        room += untouched(whole, max(whole.size, span(view, parents else view)))
-      } else if member.role is not :parent
-          and parents is some(wider)
-          and is_only_slice(view, wider, object, members) {
+        widest = hosts.map(host => span(view, host.region)).max() else span(view, view)
+        room += untouched(whole, max(whole.size, widest))
+      } else if not member.role.is_host() and is_only_slice(view, hosts, object, members) {
         room += untouched(view, view.size)
       }
     }
@@ -33,16 +34,31 @@ pub fn rooms(
   found
 }
 
-// Slices are charged the pages that only the parent has touched, though those may lie beside them
+fn hosts_views(members: [Holder]) -> Map<Text, List<HostsView>> {
+  var views = Map<Text, List<HostsView>>()
+  for member in members {
+    if not member.role.is_host() { continue }
+    for object, region in member.footprint.regions {
+      views.get_or_insert(object, []).push(HostsView { region })
+    }
+  }
+
+  views
+}
+
+// Slices are charged the pages that only one host has touched, though those may lie beside them
 // in the same window. Returns the most that could, which will still be there once the slices fill.
 pub fn beside_slices(family: [Holder]) -> Total {
-  parent = family.first_where(member => member.role is :parent) else return 0
+  family.sum(member => if member.role.is_host() { beside_slices_in(member, family) } else { 0 })
+}
+
+fn beside_slices_in(host: Holder, family: [Holder]) -> Total {
   var most: Total = 0
-  for object, wider in parent.footprint.regions {
+  for object, wider in host.footprint.regions {
     if wider.lone == 0 or not wider.may_be_buffer() { continue }
     var views = List<Region>()
     for member in family {
-      if member.role is not :parent and member.footprint.regions.get(object) is some(view) {
+      if not member.role.is_host() and member.footprint.regions.get(object) is some(view) {
         views.push(view)
       }
     }
@@ -64,10 +80,10 @@ pub fn beside_slices(family: [Holder]) -> Total {
 }
 
 // One worker's slice isn't cut out if no other has any, but it still pays for its pages there.
-fn is_only_slice(view: Region, parents: Region, object: Text, members: [Holder]) -> Bool {
-  view.offset != parents.offset
-    and overlap(view, parents) > 0
-    and members.count(member => member.footprint.regions.has(object)) == 2
+fn is_only_slice(view: Region, hosts: [HostsView], object: Text, members: [Holder]) -> Bool {
+  not view.windows.is_empty()
+    and hosts.any(host => view.offset != host.region.offset and overlap(view, host.region) > 0)
+    and members.count(member => member.footprint.regions.has(object)) == hosts.size + 1
 }
 
 fn span(view: Region, other: Region) -> Int {

@@ -33,7 +33,7 @@ pub data Region {
   others_swap: Total = 0,  // Other workers' shares of those, where their windows overlap its own.
   windows: List<Window> = [],  // One for each of its mappings.
   copies: Copies = Copies {},
-  is_in_parents_map: Bool = false,  // It's a slice, and the parent maps some of it too.
+  is_in_hosts_map: Bool = false,  // It's a slice, and the parent or a service maps some of it too.
 }
 
 // Says whether the process has any of the object's pages in memory.
@@ -168,26 +168,27 @@ fn Footprint.add(edit self, mapping: Mapping) {
   })
 }
 
-// Returns the footprint of the parent, or of a worker and its helpers.
+// Returns the footprint of the parent, or of a child and its helpers. A host is the parent
+// or a service.
 pub fn of_member(
   take leader: Footprint,
   helpers: [Footprint],
   most_users: Size,
-  is_parent: Bool,
+  is_host: Bool,
 ) -> Footprint {
   claim tally.fair_share(result)
     == tally.fair_share(leader) + helpers.sum(helper => tally.fair_share(helper))
   claim result.own >= leader.own + helpers.sum(helper => helper.own)
 
   var whole = if helpers.is_empty() { leader } else { with_helpers(leader, helpers, most_users) }
-  whole.count_each_place_once(is_parent)
+  whole.count_each_place_once(is_host)
   if not helpers.is_empty() { whole.keep_own_copies(helpers.size + 1, most_users) }
   whole
 }
 
 // `add` takes a process's maps of an object for different pages, and `merge` takes a helper's for
 // the same ones. This corrects both by where the maps lie.
-fn Footprint.count_each_place_once(edit self, is_parent: Bool) {
+fn Footprint.count_each_place_once(edit self, is_host: Bool) {
   claim tally.fair_share(self) == tally.fair_share(old self) and @own == old @own
 
   for _, edit region in @regions {
@@ -199,7 +200,7 @@ fn Footprint.count_each_place_once(edit self, is_parent: Bool) {
     if region.may_be_buffer() {
       // Members may have mapped the same parts of it in different orders.
       (region.offset, region.windows) = (places[0].offset, places)
-    } else if not is_parent {
+    } else if not is_host {
       // A large family has a great many windows on libraries, which nothing needs again.
       region.windows = []
     }

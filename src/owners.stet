@@ -6,17 +6,21 @@ import ./tally
 
 pub type Role =
   | parent
+  | service
   | worker
   | gap  // A worker that wasn't read in full, so it may map more than its footprint shows.
 
-// The parent, or a worker with its helpers.
+// The parent and the services are the hosts. Their maps never make a segment common to workers.
+pub fn Role.is_host(self) -> Bool { self is :parent | :service }
+
+// The parent, or a child with its helpers.
 pub data Holder { role: Role, footprint: Footprint }
 
 // How the family uses one segment. Workers go by their positions in the family.
 type Usage {
   size: Int = 0,
   has_swap: Bool = false,
-  is_mapped_by_parent: Bool = false,
+  is_mapped_by_host: Bool = false,
   mappers: List<Size> = [],
   inspected_mappers: Int = 0,
   touchers: List<Size> = [],  // Those with a page of it in memory.
@@ -118,7 +122,7 @@ fn has_one_owner(owners: Map<Text, Size>) -> Bool {
 
 fn Usage.looks_common(self, inspected: Int) -> Bool {
   is_mapped_by_all = @inspected_mappers == inspected
-  has_one_member = @mappers.size == 1 and not @is_mapped_by_parent
+  has_one_member = @mappers.size == 1 and not @is_mapped_by_host
   is_mapped_by_all and not has_one_member
 }
 
@@ -175,8 +179,8 @@ fn add_holder(edit usages: Map<Text, Usage>, holder: Holder, at: Size) {
 fn Usage.add(edit self, region: Region, role: Role, at: Size) {
   @size = max(@size, region.size)
   if region.swapped > 0 { @has_swap = true }
-  if role is :parent {
-    @is_mapped_by_parent = true
+  if role.is_host() {
+    @is_mapped_by_host = true
   } else {
     @mappers.push(at)
     if role is :worker { @inspected_mappers += 1 }
@@ -325,12 +329,12 @@ pub spec fn is_segment(family: [Holder], object: Text) -> Bool {
 }
 
 pub spec fn is_worker_with(holder: Holder, object: Text) -> Bool {
-  holder.role is not :parent and holder.footprint.regions.has(object)
+  not holder.role.is_host() and holder.footprint.regions.has(object)
 }
 
 // It has a page of the object in memory.
 pub spec fn is_worker_using(holder: Holder, object: Text) -> Bool {
-  holder.role is not :parent
+  not holder.role.is_host()
     and holder.footprint.regions.get(object) is some(view)
     and (view.lone > 0 or view.seen > 0)
 }

@@ -18,7 +18,7 @@ pub data Member {
   age_ms: time.Milliseconds,
   private_kib: Kib,       // What it adds, as far as that could be read. It includes swap.
   swapped_kib: Kib = 0,   // The part of that which is in swap.
-  unfilled_kib: Kib = 0,  // What it would add if the buffers that it shares with the parent filled.
+  unfilled_kib: Kib = 0,  // What it would add if its shared buffers filled.
   gaps: List<Gap> = [],
 }
 

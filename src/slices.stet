@@ -61,7 +61,7 @@ pub fn share_swap(edit family: [Holder]) {
     // Those that start at the same place are paid for once anyway.
     if views.all(view => view.region.offset == views[0].region.offset) { continue }
     for view in views {
-      if view.region.swapped == 0 or family[view.at].role is :parent { continue }
+      if view.region.swapped == 0 or family[view.at].role.is_host() { continue }
       amount = view.region.windows.sum(window => view.others_swap(window, views, family))
       found.push((view.at, object, amount))
     }
@@ -117,10 +117,10 @@ fn Cut.apply(self, edit family: [Holder]) {
       }
     }
 
-    is_parent = family[at].role is :parent
+    is_host = family[at].role.is_host()
     edit wider = family[at].footprint.regions.get(@object) else continue
-    if is_parent { hand_over(edit wider, edit slice, @spared) }
-    narrow(edit wider, slice, if is_parent { @spared } else { no_pages })
+    if is_host { hand_over(edit wider, edit slice, @spared) }
+    narrow(edit wider, slice, if is_host { @spared } else { no_pages })
 
     // What's left of the two views is taken for the same pages, which are paid for once.
     wider.offset = @rest_offset else wider.offset
@@ -201,11 +201,11 @@ fn cuts_in(object: Text, views: [View], family: [Holder]) -> List<Cut> {
   if cuts.size < 2 { return [] }
 
   spared = spared_by(cuts, views, family)
-  parents = family.first_where(holder => holder.role is :parent)?.footprint.regions.get(object)
+  parents = family.first_where(holder => holder.role.is_host())?.footprint.regions.get(object)
   for at in 0..cuts.size {
     edit cut = cuts[at]
     cut.spared = spared
-    cut.slice.is_in_parents_map =
+    cut.slice.is_in_hosts_map =
       parents is some(wider) and wider.windows.any(window => window.meets_any(cut.sources))
   }
 
@@ -215,7 +215,7 @@ fn cuts_in(object: Text, views: [View], family: [Holder]) -> List<Cut> {
 fn spared_by(cuts: [Cut], views: [View], family: [Holder]) -> Region {
   var spared = no_pages
   for view in views {
-    if family[view.at].role is not :parent { continue }
+    if not family[view.at].role.is_host() { continue }
     for window in view.region.windows {
       if not cuts.any(cut => window.meets_any(cut.sources)) { add_part(edit spared, window) }
     }
@@ -233,7 +233,7 @@ fn View.cut_from(self, object: Text, views: [View], family: [Holder]) -> Cut? {
 
   claim if has_window_apart(family, @at, object) { result is not none }
 
-  if family[@at].role is :parent { return none }
+  if family[@at].role.is_host() { return none }
 
   var slice = Region { backing: :segment, offset: @region.offset }
   var sources = List<Window>(), rest_offset: Size? = none
@@ -281,13 +281,13 @@ fn View.own_size(self, window: Window, views: [View], family: [Holder]) -> Size 
 }
 
 fn View.is_rival_of(self, other: View, family: [Holder]) -> Bool {
-  other.at != @at and family[other.at].role is not :parent
+  other.at != @at and not family[other.at].role.is_host()
 }
 
 fn View.takes_in(self, sources: [Window], family: [Holder]) -> Bool {
-  is_parent = family[@at].role is :parent
+  is_host = family[@at].role.is_host()
   @region.windows.any(window => sources.any(source => {
-    if is_parent { window.overlap(source) > 0 } else { window.looks_on(source) }
+    if is_host { window.overlap(source) > 0 } else { window.looks_on(source) }
   }))
 }
 
@@ -377,7 +377,7 @@ spec fn segment_view(family: [Holder], at: Int, object: Text) -> Region? {
 spec fn is_apart(window: Window, family: [Holder], at: Int, object: Text) -> Bool {
   window.size > 0 and every other, holder in family {
     if other != at
-        and holder.role is not :parent
+        and not holder.role.is_host()
         and segment_view(family, other, object) is some(view) {
       every rival in view.windows { leaves_alone(rival, window) }
     }
@@ -397,7 +397,7 @@ spec fn leaves_alone(rival: Window, window: Window) -> Bool {
 spec fn has_twin(window: Window, family: [Holder], at: Int, object: Text) -> Bool {
   any other, holder in family {
     other != at
-      and holder.role is not :parent
+      and not holder.role.is_host()
       and segment_view(family, other, object) is some(view)
       and any twin in view.windows { twin.offset == window.offset and twin.size == window.size }
   }
@@ -405,7 +405,7 @@ spec fn has_twin(window: Window, family: [Holder], at: Int, object: Text) -> Boo
 
 spec fn has_window_apart(family: [Holder], at: Int, object: Text) -> Bool {
   segment_view(family, at, object) is some(view)
-    and family[at].role is not :parent
+    and not family[at].role.is_host()
     and any window in view.windows { is_apart(window, family, at, object) }
 }
 
@@ -417,7 +417,7 @@ pub spec fn is_sliced(family: [Holder], at: Int, object: Text) -> Bool {
 // No worker has a window on it to itself.
 spec fn is_common(family: [Holder], object: Text) -> Bool {
   every at, holder in family {
-    if holder.role is not :parent and segment_view(family, at, object) is some(view) {
+    if not holder.role.is_host() and segment_view(family, at, object) is some(view) {
       every window in view.windows { has_twin(window, family, at, object) }
     }
   }

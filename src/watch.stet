@@ -32,7 +32,7 @@ pub fn follow(pid: Pid, schedule: Schedule, services: [Who]) -> Recording {
   var samples = List<Sample>()
   ending = sockets.receive_signals(
     [:int, :term, :hup],
-    signals => take_samples(parent, schedule, signals, edit samples),
+    signals => take_samples(parent, schedule, services, signals, edit samples),
   )
   if samples.is_empty() { fail NoSuchParent { pid } }
   census.recognize_hidden(edit samples)
@@ -42,13 +42,14 @@ pub fn follow(pid: Pid, schedule: Schedule, services: [Who]) -> Recording {
 fn take_samples(
   parent: Stat,
   schedule: Schedule,
+  services: [Who],
   signals: sockets.SignalQueue,
   edit samples: List<Sample>,
 ) -> Ending {
   began = Clock.monotonic()
   loop {
     now = Clock.monotonic()
-    samples.push(census.take_sample(parent, at: now - began) else return :parent_exited)
+    samples.push(census.take_sample(parent, now - began, services) else return :parent_exited)
 
     // A family that's slow to read still gets enough samples to be judged by.
     if now - began >= schedule.length and samples.size >= trend.min_readings { return :finished }

@@ -205,7 +205,7 @@ proof fn slices_are_charged(accounts: Accounts, members: [Holder], family: [Hold
 }
 
 proof fn slice_is_charged(members: [Holder], at: Size, name: Text) {
-  require at < members.size, members[at].role is not :parent
+  require at < members.size, not members[at].role.is_host()
   require members[at].footprint.regions.get(name)?.backing == :segment
   require every other, member in members { other == at or not member.footprint.regions.has(name) }
 

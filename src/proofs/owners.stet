@@ -20,8 +20,8 @@ spec fn describes(usage: Usage, family: [Holder], object: Text) -> Bool {
     and usage.mappers.size == family.count(holder => is_worker_with(holder, object))
     and usage.inspected_mappers
       == family.count(holder => holder.role is :worker and holder.footprint.regions.has(object))
-    and usage.is_mapped_by_parent
-      == (family.count(holder => holder.role is :parent and holder.footprint.regions.has(object))
+    and usage.is_mapped_by_host
+      == (family.count(holder => holder.role.is_host() and holder.footprint.regions.has(object))
         > 0)
     and usage.mappers.all_distinct(at => at)
     and usage.touchers.all_distinct(at => at)
@@ -39,7 +39,7 @@ spec fn has_added(usage: Usage, was: Usage, holder: Holder, at: Size, object: Te
   view = holder.footprint.regions.get(object) else return usage == was
   usage.size == max(was.size, view.size)
     and usage.has_swap == (was.has_swap or view.swapped > 0)
-    and usage.is_mapped_by_parent == (was.is_mapped_by_parent or holder.role is :parent)
+    and usage.is_mapped_by_host == (was.is_mapped_by_host or holder.role.is_host())
     and usage.inspected_mappers == was.inspected_mappers + Int(holder.role is :worker)
     and usage.mappers
       == (if is_worker_with(holder, object) { was.mappers + [at] } else { was.mappers })
@@ -100,7 +100,7 @@ proof fn usage_tells(usage: Usage, family: [Holder], object: Text) {
 proof fn counts_of_mappers(family: [Holder], object: Text) {
   claim family.count(holder => holder.footprint.regions.has(object))
     == family.count(holder => is_worker_with(holder, object))
-      + family.count(holder => holder.role is :parent and holder.footprint.regions.has(object))
+      + family.count(holder => holder.role.is_host() and holder.footprint.regions.has(object))
   claim family.count(holder => holder.role is :worker and holder.footprint.regions.has(object))
     <= family.count(holder => holder.role is :worker)
   claim (family.count(holder => holder.role is :worker and holder.footprint.regions.has(object))

@@ -14,7 +14,7 @@ spec fn are_views_of(views: [View], family: [Holder], count: Int, object: Text) 
 
 spec fn is_clear_of(window: Window, at: Int, views: [View], family: [Holder]) -> Bool {
   window.size > 0 and every other in views {
-    if other.at != at and family.get(other.at)?.role != :parent {
+    if other.at != at and family.get(other.at)?.role.is_host() != true {
       every rival in other.region.windows { leaves_alone(rival, window) }
     }
   }
@@ -22,9 +22,11 @@ spec fn is_clear_of(window: Window, at: Int, views: [View], family: [Holder]) ->
 
 spec fn has_twin_in(window: Window, at: Int, views: [View], family: [Holder]) -> Bool {
   any other in views {
-    other.at != at and family.get(other.at)?.role != :parent and any twin in other.region.windows {
-      twin.offset == window.offset and twin.size == window.size
-    }
+    other.at != at
+      and family.get(other.at)?.role.is_host() != true
+      and any twin in other.region.windows {
+        twin.offset == window.offset and twin.size == window.size
+      }
   }
 }
 
