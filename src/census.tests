@@ -687,3 +687,53 @@ test "a service doesn't show that a common segment is a worker's, even if it has
   if each(false, true) { Fs.denied = ["/proc/210/smaps"] }
   expect segment_costs() == ([0, 0, 0], 600)
 }
+
+// Which hosts have touched one half of a slice.
+data Half { by_parent: Bool, by_logger: Bool, is_swapped: Bool }
+
+// Both hosts map a header and then the three slices. Each slice has 900 KiB left to fill.
+fn hosted_slices(header: Run, halves: [[Half; 2]]) -> Segment {
+  var segment = Segment { mappers: [100, 110], runs: [header] }
+  for at, pair in halves {
+    segment.windows.push(Window { pid: 101 + at, from: 3 * at + 1, until: 3 * at + 4 })
+    for half in pair {
+      users = [101 + at] + [100][..Int(half.by_parent)] + [110][..Int(half.by_logger)]
+      segment.runs.push(Run { size: 600, users, is_swapped: half.is_swapped })
+    }
+
+    segment.runs.push(Run { size: 900 })
+  }
+
+  segment
+}
+
+test "a slice is its worker's, whichever hosts use it too" (halves: [[Half; 2]; 3]) {
+  var segment = hosted_slices(Run { size: 60, users: [100, 110, 101, 102, 103] }, halves)
+  segment.windows += [101, 102, 103].map(pid => Window { pid, from: 0, until: 1 })
+  map_segments([segment], [logger], name: each("/dev/zero", "/run/buffers"))
+  expect segment_costs() == ([1200, 1200, 1200], 60)
+  expect rooms() == [900, 900, 900] and loggers_part() == (0, 0)
+}
+
+test "each host keeps its own table beside the slices" (halves: [[Half; 2]; 3]) {
+  var segment = hosted_slices(Run { size: 6000, users: [100] }, halves)
+  segment.runs.push(Run { size: 60, users: [110] })
+  segment.mappers = []
+  segment.windows += [100, 110].map(pid => Window { pid, from: 1, until: 10 })
+  segment.windows += [
+    Window { pid: 100, from: 0, until: 1 },
+    Window { pid: 110, from: 10, until: 11 },
+  ]
+  map_segments([segment], [logger])
+  expect segment_costs() == ([1200, 1200, 1200], 6000) and loggers_part() == (60, 0)
+}
+
+test "two hosts give up no more than their shares of a slice" {
+  half = Half { by_parent: true, by_logger: true, is_swapped: false }
+  var segment = hosted_slices(Run { size: 6000, users: [100, 300] }, [[half; 2]; 3])
+  segment.mappers = [100]
+  segment.windows.push(Window { pid: 110, from: 1, until: 10 })
+  map_segments([segment], [logger])
+  expect segment_costs() == ([1200, 1200, 1200], 6000) and loggers_part() == (0, 0)
+  expect sample().parent.private_kib == 500 + 3000
+}

@@ -18,10 +18,10 @@ type Cut {
   name: Text,  // The slice's new name.
   slice: Region,
   rest_offset: Size?,     // Where the rest of the worker's view starts, if there's any.
-  onlookers: List<Size>,  // The members whose wider views take in the slice.
+  onlookers: List<Size>,  // The members whose wider views take in the slice, narrowest first.
   sources: List<Window>,  // The worker's windows that it's cut from.
-  // What's in those of the parent's windows that meet no worker's slice.
-  spared: Region = no_pages,
+  // What's in those of each host's windows that meet no worker's slice.
+  spared: Map<Size, Region> = Map(),
 }
 
 pub fn separate(take family: List<Holder>) -> List<Holder> {
@@ -105,6 +105,7 @@ fn Cut.apply(self, edit family: [Holder]) {
   rest.offset = @rest_offset else rest.offset
   if rest.size == 0 and rest.lone == 0 and rest.share == 0 { _ = regions.swap_remove(@object) }
 
+  var others_share: Total = max(slice.seen - slice.share, 0)
   for at in @onlookers {
     invariant differ_only_in_regions(family, old family)
     invariant total_lone(family) + slice.lone == total_lone(old family)
@@ -119,8 +120,9 @@ fn Cut.apply(self, edit family: [Holder]) {
 
     is_host = family[at].role.is_host()
     edit wider = family[at].footprint.regions.get(@object) else continue
-    if is_host { hand_over(edit wider, edit slice, @spared) }
-    narrow(edit wider, slice, if is_host { @spared } else { no_pages })
+    spared = @spared.get(at) else no_pages
+    if is_host { hand_over(edit wider, edit slice, edit others_share, spared) }
+    narrow(edit wider, slice, spared)
 
     // What's left of the two views is taken for the same pages, which are paid for once.
     wider.offset = @rest_offset else wider.offset
@@ -201,23 +203,30 @@ fn cuts_in(object: Text, views: [View], family: [Holder]) -> List<Cut> {
   if cuts.size < 2 { return [] }
 
   spared = spared_by(cuts, views, family)
-  parents = family.first_where(holder => holder.role.is_host())?.footprint.regions.get(object)
+  var hosts_windows = List<Window>()
+  for holder in family {
+    if holder.role.is_host() and holder.footprint.regions.get(object) is some(wider) {
+      hosts_windows.extend(wider.windows)
+    }
+  }
+
   for at in 0..cuts.size {
     edit cut = cuts[at]
     cut.spared = spared
-    cut.slice.is_in_hosts_map =
-      parents is some(wider) and wider.windows.any(window => window.meets_any(cut.sources))
+    cut.slice.is_in_hosts_map = hosts_windows.any(window => window.meets_any(cut.sources))
   }
 
   cuts
 }
 
-fn spared_by(cuts: [Cut], views: [View], family: [Holder]) -> Region {
-  var spared = no_pages
+fn spared_by(cuts: [Cut], views: [View], family: [Holder]) -> Map<Size, Region> {
+  var spared = Map<Size, Region>()
   for view in views {
     if not family[view.at].role.is_host() { continue }
     for window in view.region.windows {
-      if not cuts.any(cut => window.meets_any(cut.sources)) { add_part(edit spared, window) }
+      if not cuts.any(cut => window.meets_any(cut.sources)) {
+        add_part(edit spared.get_or_insert(view.at, no_pages), window)
+      }
     }
   }
 
@@ -249,8 +258,11 @@ fn View.cut_from(self, object: Text, views: [View], family: [Holder]) -> Cut? {
   }
 
   if slice.size == 0 { return none }
+
+  // The narrower a view is, the surer it is that its pages lie in the slices.
   onlookers = views
     .filter(other => other.at != @at and other.takes_in(sources, family))
+    .sorted_by(other => other.region.size)
     .map(other => other.at)
 
   // No name in /proc has a line break, so this can't be that of another object.
@@ -319,23 +331,25 @@ fn narrow(edit view: Region, slice: Region, spared: Region) {
   give_up(edit view.size, slice.size, spared.size)
 }
 
-// Takes a slice's resident pages out of the parent's view. /proc doesn't say where in a window its
+// Takes a slice's resident pages out of a host's view. /proc doesn't say where in a window its
 // pages are, so the slice gets as many of the lone ones as it has room for.
-fn hand_over(edit wider: Region, edit slice: Region, spared: Region) {
+fn hand_over(edit wider: Region, edit slice: Region, edit others_share: Total, spared: Region) {
   spec whole = old wider
   spec piece = old slice
   claim wider.lone + slice.lone == whole.lone + piece.lone and is_filled_from(slice, piece)
   claim wider.lone >= min(whole.lone, spared.lone)
   claim wider.lone <= spared.lone or slice.lone + slice.seen + slice.swapped >= slice.size
 
-  // The wider view gives up just what the slice will pay for.
-  claim has_lost(wider.share, whole.share, max(piece.seen - piece.share, 0), spared.share)
+  // The wider view gives up just what the slice will pay for, and no other host has given up.
+  claim has_lost(wider.share, whole.share, old others_share, spared.share)
+  claim others_share == old others_share - (whole.share - wider.share)
   claim has_lost(wider.seen, whole.seen, piece.seen, spared.seen)
 
-  lone = wider.lone
+  (lone, share) = (wider.lone, wider.share)
   give_up(edit wider.lone, slice.size - slice.lone - slice.seen - slice.swapped, spared.lone)
   slice.lone += lone - wider.lone
-  give_up(edit wider.share, slice.seen - slice.share, spared.share)
+  give_up(edit wider.share, others_share, spared.share)
+  others_share -= share - wider.share
   give_up(edit wider.seen, slice.seen, spared.seen)
 }
 
