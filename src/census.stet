@@ -46,6 +46,7 @@ pub fn take_sample(parent: Stat, at: Duration, services: [Who] = []) -> Sample? 
 
   owners.mark_buffer_files(edit holders)
   slices.share_swap(edit holders)
+  slices.gather_hosts_pages(edit holders)
   beside_slices = filling.beside_slices(holders)
   divided = accounts.divide(holders)
 

@@ -688,8 +688,8 @@ test "a service doesn't show that a common segment is a worker's, even if it has
   expect segment_costs() == ([0, 0, 0], 600)
 }
 
-// Which hosts have touched one half of a slice.
-data Half { by_parent: Bool, by_logger: Bool, is_swapped: Bool }
+// Who has touched one half of a slice. If no host has, its worker has.
+data Half { by_worker: Bool, by_parent: Bool, by_logger: Bool, is_swapped: Bool }
 
 // Both hosts map a header and then the three slices. Each slice has 900 KiB left to fill.
 fn hosted_slices(header: Run, halves: [[Half; 2]]) -> Segment {
@@ -697,7 +697,8 @@ fn hosted_slices(header: Run, halves: [[Half; 2]]) -> Segment {
   for at, pair in halves {
     segment.windows.push(Window { pid: 101 + at, from: 3 * at + 1, until: 3 * at + 4 })
     for half in pair {
-      users = [101 + at] + [100][..Int(half.by_parent)] + [110][..Int(half.by_logger)]
+      var users = [100][..Int(half.by_parent)] + [110][..Int(half.by_logger)]
+      if half.by_worker or users.is_empty() { users.push(101 + at) }
       segment.runs.push(Run { size: 600, users, is_swapped: half.is_swapped })
     }
 
@@ -707,12 +708,24 @@ fn hosted_slices(header: Run, halves: [[Half; 2]]) -> Segment {
   segment
 }
 
+// /proc doesn't say which slice holds the pages that only hosts have touched, so they go to the
+// first with room.
+fn slice_costs(halves: [[Half; 2]]) -> List<Int> {
+  var costs = halves.map(
+    pair => 600 * pair.count(
+      half => half.by_worker or half.is_swapped or not (half.by_parent or half.by_logger)
+    )
+  )
+  for at in 0..3 { costs[at] = min(costs[at] + 3600 - costs.sum(), 2100) }
+  costs
+}
+
 test "a slice is its worker's, whichever hosts use it too" (halves: [[Half; 2]; 3]) {
   var segment = hosted_slices(Run { size: 60, users: [100, 110, 101, 102, 103] }, halves)
   segment.windows += [101, 102, 103].map(pid => Window { pid, from: 0, until: 1 })
   map_segments([segment], [logger], name: each("/dev/zero", "/run/buffers"))
-  expect segment_costs() == ([1200, 1200, 1200], 60)
-  expect rooms() == [900, 900, 900] and loggers_part() == (0, 0)
+  expect segment_costs() == (slice_costs(halves), 60)
+  expect rooms() == slice_costs(halves).map(cost => 2100 - cost) and loggers_part() == (0, 0)
 }
 
 test "each host keeps its own table beside the slices" (halves: [[Half; 2]; 3]) {
@@ -725,15 +738,21 @@ test "each host keeps its own table beside the slices" (halves: [[Half; 2]; 3]) 
     Window { pid: 110, from: 10, until: 11 },
   ]
   map_segments([segment], [logger])
-  expect segment_costs() == ([1200, 1200, 1200], 6000) and loggers_part() == (60, 0)
+  expect segment_costs() == (slice_costs(halves), 6000) and loggers_part() == (60, 0)
 }
 
 test "two hosts give up no more than their shares of a slice" {
-  half = Half { by_parent: true, by_logger: true, is_swapped: false }
+  half = Half { by_worker: true, by_parent: true, by_logger: true, is_swapped: false }
   var segment = hosted_slices(Run { size: 6000, users: [100, 300] }, [[half; 2]; 3])
   segment.mappers = [100]
   segment.windows.push(Window { pid: 110, from: 1, until: 10 })
   map_segments([segment], [logger])
   expect segment_costs() == ([1200, 1200, 1200], 6000) and loggers_part() == (0, 0)
   expect sample().parent.private_kib == 500 + 3000
+}
+
+test "a table that the hosts share stays out of slices that have room for it" {
+  half = Half { by_worker: true, by_parent: each(false, true), by_logger: true, is_swapped: false }
+  map_segments([hosted_slices(Run { size: 6000, users: [100, 110] }, [[half; 2]; 3])], [logger])
+  expect segment_costs() == ([1200, 1200, 1200], 6000) and loggers_part() == (0, 0)
 }

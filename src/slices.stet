@@ -89,6 +89,48 @@ fn View.others_swap(self, window: Window, views: [View], family: [Holder]) -> In
   swapped.mul_div(overlaps, overlaps + common, :floor) else panic("it's a part of `swapped`")
 }
 
+// A page of a slice that only the parent and a service have touched looks shared, though no worker
+// has it. This turns the hosts' shares of such pages into lone ones, which slices are charged.
+pub fn gather_hosts_pages(edit family: [Holder]) {
+  if not family.any(holder => holder.role is :service) { return }
+
+  var found = List<(Text, Total, List<(Size, Region)>)>()
+  for object, views in views_by_segment(family) {
+    if not views.any(view => family[view.at].role is :service) { continue }
+    cuts = cuts_in(object, views, family)
+    spared = (cuts.first() else continue).spared
+    hosts = views
+      .filter(view => family[view.at].role.is_host())
+      .sorted_by(view => view.region.size)
+      .map(view => (view.at, spared.get(view.at) else no_pages))
+    found.push((object, unseen_by_workers(cuts, views, family), hosts))
+  }
+
+  for (object, pages, hosts) in found {
+    var left = pages
+    for (at, spared) in hosts {
+      edit region = family[at].footprint.regions.get(object) else panic("it has this view")
+      share = region.share
+      give_up(edit region.share, left, spared.share)
+      give_up(edit region.seen, pages, spared.seen)
+      region.lone += share - region.share
+      left -= share - region.share
+    }
+  }
+}
+
+// The members' shares add up to the shared pages. Returns how many of those must lie in slices
+// whose workers haven't touched them, since there's no room for them elsewhere.
+fn unseen_by_workers(cuts: [Cut], views: [View], family: [Holder]) -> Total {
+  maps = views.flat_map(view => view.region.windows.filter(window => {
+    not family[view.at].role.is_host() or cuts.any(cut => window.meets_any(cut.sources))
+  }))
+
+  size = windows.count_once(windows.by_place(maps), window => window.size)
+  elsewhere = max(size - cuts.sum(cut => cut.slice.size), 0)
+  max(maps.sum(window => window.share) - cuts.sum(cut => cut.slice.seen) - elsewhere, 0)
+}
+
 fn Cut.apply(self, edit family: [Holder]) {
   require @worker < family.size
 
