@@ -756,3 +756,14 @@ test "a table that the hosts share stays out of slices that have room for it" {
   map_segments([hosted_slices(Run { size: 6000, users: [100, 110] }, [[half; 2]; 3])], [logger])
   expect segment_costs() == ([1200, 1200, 1200], 6000) and loggers_part() == (0, 0)
 }
+
+test "a service's own slice has room to fill" {
+  var segment = table_and_slices()
+  segment.runs += [Run { size: 60, users: [110] }, Run { size: 900 }]
+  segment.windows += [
+    Window { pid: 100, from: 1, until: 9 },
+    Window { pid: 110, from: 7, until: 9 },
+  ]
+  map_segments([segment], [logger])
+  expect segment_costs() == ([400, 400, 400], 6400) and loggers_part() == (60, 900)
+}

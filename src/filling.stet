@@ -1,4 +1,4 @@
-// Works out the room that a worker needs for the buffers that it shares with a host to fill.
+// Works out the room that a child needs for the buffers that it shares with a host to fill.
 import ./footprint { Region }
 import ./owners { Holder }
 import ./units { Total }
@@ -24,6 +24,8 @@ pub fn rooms(
         widest = hosts.map(host => span(view, host.region)).max() else span(view, view)
         room += untouched(whole, max(whole.size, widest))
       } else if not member.role.is_host() and is_only_slice(view, hosts, object, members) {
+        room += untouched(view, view.size)
+      } else if member.role is :service and is_services_slice(view, hosts) {
         room += untouched(view, view.size)
       }
     }
@@ -81,9 +83,21 @@ fn beside_slices_in(host: Holder, family: [Holder]) -> Total {
 
 // One worker's slice isn't cut out if no other has any, but it still pays for its pages there.
 fn is_only_slice(view: Region, hosts: [HostsView], object: Text, members: [Holder]) -> Bool {
+  is_slice_of_any(view, hosts)
+    and members.count(member => member.footprint.regions.has(object)) == hosts.size + 1
+}
+
+// A service's slice of another host's map isn't cut out either. If they map it from the same place,
+// its room is paid for with the common segments'.
+fn is_services_slice(view: Region, hosts: [HostsView]) -> Bool {
+  view.may_be_buffer()
+    and hosts.count(host => host.region.offset == view.offset) == 1
+    and is_slice_of_any(view, hosts)
+}
+
+fn is_slice_of_any(view: Region, hosts: [HostsView]) -> Bool {
   not view.windows.is_empty()
     and hosts.any(host => view.offset != host.region.offset and overlap(view, host.region) > 0)
-    and members.count(member => member.footprint.regions.has(object)) == hosts.size + 1
 }
 
 fn span(view: Region, other: Region) -> Int {

@@ -14,9 +14,12 @@ with Fs, Disk, FileInfo, FileControl = disk_with([parent]), Process = unix.FakeP
 
 type State = grown | newborn | denied
 
+const logger = Fake { pid: 200, name: "logger", private: 300_000 }
+
 // The workers' pids begin at 101.
-fn answer_for(states: [State], segments: [Segment]) -> Answer {
-  for fake in [parent] + List.filled_by(states.size, at => Fake { pid: 101 + at, private: heap }) {
+fn answer_for(states: [State], segments: [Segment], services: [Fake] = []) -> Answer {
+  workers = List.filled_by(states.size, at => Fake { pid: 101 + at, private: heap })
+  for fake in [parent] + workers + services {
     for (path, text) in fake.files() { Fs.files[path] = copy text.bytes }
     Fs.files["/proc/{fake.pid}/smaps"] = concat([fake.smaps(), segment_maps(segments, fake.pid)])
   }
@@ -25,14 +28,14 @@ fn answer_for(states: [State], segments: [Segment]) -> Answer {
     if state is :denied { Fs.denied.push("/proc/{101 + at}/smaps") }
   }
 
-  var sample =
-    census.take_sample(process.parse_stat(parent.stat()), at: 0s) else panic("it's alive")
+  var sample = census.take_sample(process.parse_stat(parent.stat()), at: 0s, services: ["logger"])
+    else panic("it's alive")
   sample.parent.age_ms = 1h
-  for at, state in states {
-    sample.workers[at].age_ms = if state is :newborn { 1s } else { 1h }
+  for at in 0..sample.workers.size {
+    sample.workers[at].age_ms = if states.get(at) == :newborn { 1s } else { 1h }
   }
 
-  forecast.of(List.filled(5, sample), budget, warm_up: 1m).answer
+  forecast.of(List.filled(5, sample), budget, warm_up: 1m, named: ["logger"]).answer
 }
 
 // Says whether all the workers at the cautious end fit, if each has a full buffer.
@@ -135,4 +138,37 @@ test "the promised workers fit beside a table that the parent maps together with
     else panic("four have settled")
   expect found.cautious.once.total() >= parent.private + table.size
   expect found.cautious.each >= heap + 32_768
+}
+
+fn read_by_logger(take segment: Segment) -> Segment {
+  segment.mappers.push(logger.pid)
+  for edit run in segment.runs {
+    if not run.users.is_empty() { run.users.push(logger.pid) }
+  }
+
+  segment
+}
+
+test "the promised workers fit beside a service that reads their buffers, and beside any table" (
+  fills: [Fill; 4],
+  table_mib: u8,
+  is_swapped: Bool,
+) {
+  users: List<List<Int>> = [[100], [200], [100, 200]]
+  table = Run { size: 1024 * Int(table_mib), users: users[each(0..3)] }
+
+  var segments = segment_each(fills).map(segment => read_by_logger(segment))
+  segments.push(Segment { mappers: [100, 200], runs: [table] })
+  if each(false, true) {
+    segments = [read_by_logger(slice_each(fills, table))]
+    segments[0].runs[0] = table
+  }
+
+  service = if is_swapped { Fake { ..logger, private: 0, swap: logger.private } } else { logger }
+  :steady(found) =
+    answer_for(List.filled(4, State.grown), segments, [service]) else panic("four have settled")
+  once = parent.private + logger.private + table.size
+  expect once + (4 + found.cautious.more) * (heap + 32_768) <= budget
+  expect found.cautious.once.total() + found.hopeful.services >= once
+  expect found.cautious.each == ((heap + 32_768) * 11).ceil_div(10)
 }
