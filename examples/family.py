@@ -2,7 +2,7 @@
 """Runs a made-up family of workers to take a census of, and prints the parent's pid.
 
 The parent holds 200 MiB that its workers inherit, and each worker adds 20 MiB of its own.
-In the families with buffers, those are 150 MiB and 10 MiB.
+In the families with buffers, those are 150 MiB and 10 MiB, and in "services" 150 MiB and 40 MiB.
 The whole family ends by itself after --seconds, or as soon as the parent is killed.
 """
 import argparse
@@ -27,6 +27,11 @@ KINDS = {
     "filling-buffers": "as with buffers, but each worker has filled only 4 MiB of its own",
     "unshared-buffers": "the same, but the parent maps none of them",
     "buffers-and-table": "beside its buffer, every worker reads one 64 MiB segment",
+    "services": "a scheduler with 300 MiB and a logger with 1 MiB run beside workers with 40 MiB",
+    "service-segment": "a logger shares a full 64 MiB segment with the parent alone",
+    "logged-buffers": "a logger reads each worker's full buffer, and the parent maps none",
+    "logged-filling-buffers": "the same, but only 4 MiB of each is filled",
+    "logged-sliced-buffers": "full buffers are slices of a segment that logger and parent map whole",
 }
 
 
@@ -36,8 +41,8 @@ def filled(size, flags=mmap.MAP_PRIVATE):
     return memory
 
 
-def slices(count, size):
-    segment = os.memfd_create("buffers")
+def slices(count, size, segment=None):
+    segment = segment or os.memfd_create("buffers")
     os.ftruncate(segment, count * size)
     views = [mmap.mmap(segment, size, offset=index * size) for index in range(count)]
     for view in views:
@@ -48,6 +53,11 @@ def slices(count, size):
 def touch(memory, size):
     for at in range(0, size, mmap.PAGESIZE):
         memory[at] = 1
+
+
+def set_name(name):
+    with open("/proc/self/comm", "w") as comm:
+        comm.write(name)
 
 
 def fork(work):
@@ -67,11 +77,21 @@ def main():
 
     deadline = time.monotonic() + options.seconds
     has_buffers = "buffers" in options.kind
-    is_filling = options.kind in ("filling-buffers", "unshared-buffers")
-    inherited = filled((150 if has_buffers else 200) * MIB)
+    is_filling = options.kind in ("filling-buffers", "unshared-buffers", "logged-filling-buffers")
+    inherited_mib, own_mib = (150, 10) if has_buffers else (200, 20)
+    services = {"logger": 1} if options.kind.startswith(("logged", "service")) else {}
+    if options.kind == "services":
+        inherited_mib, own_mib, services["scheduler"] = 150, 40, 300
+    inherited = filled(inherited_mib * MIB)
+    hosted = filled(64 * MIB, mmap.MAP_SHARED) if options.kind == "service-segment" else None
     table = filled(64 * MIB, mmap.MAP_SHARED) if options.kind == "buffers-and-table" else None
     if options.kind == "sliced-buffers":
         buffers = slices(options.workers, 32 * MIB)
+    elif options.kind == "logged-sliced-buffers":
+        arena = os.memfd_create("buffers")
+        buffers = slices(options.workers, 32 * MIB, arena)
+        hosted = mmap.mmap(arena, 0)
+        touch(hosted, len(hosted))
     elif is_filling:
         buffers = [mmap.mmap(-1, 32 * MIB) for _ in range(options.workers)]
     elif options.kind == "headed-buffers":
@@ -83,9 +103,26 @@ def main():
     # Nothing is written to this pipe. Reading it ends when the parent does.
     life_reader, life_writer = os.pipe()
 
+    def serve(name):
+        os.close(life_writer)
+        set_name(name)
+        own = filled(services[name] * MIB)
+        if hosted is not None:
+            for buffer in buffers:
+                buffer.close()
+        for view in buffers if hosted is None else [hosted]:
+            touch(view, 4 * MIB if is_filling else len(view))
+        os.write(ready_writer, b".")
+        os.read(life_reader, 1)
+        own.close()
+
     def work(index):
         os.close(life_writer)
-        own = [filled((10 if has_buffers else 20) * MIB)]
+        if services:
+            set_name("web")
+        if hosted is not None:
+            hosted.close()
+        own = [filled(own_mib * MIB)]
         for owner, buffer in enumerate(buffers):
             if owner == index:
                 touch(buffer, 4 * MIB if is_filling else len(buffer))
@@ -106,9 +143,11 @@ def main():
 
     for index in range(options.workers):
         fork(lambda: work(index))
-    for _ in range(options.workers):
+    for name in services:
+        fork(lambda: serve(name))
+    for _ in range(options.workers + len(services)):
         os.read(ready_reader, 1)
-    if options.kind == "unshared-buffers":
+    if options.kind.startswith(("unshared", "logged")):
         for buffer in buffers:
             buffer.close()
     if options.kind == "threaded":

@@ -91,6 +91,40 @@ report = census("buffers", workers=1, expected_code=3)
 assert report.endswith("one worker can't show whose its shared segments are. Watch at least two.\n")
 assert "Room for" in census("steady", workers=1)
 
+
+def check_services(report):
+    assert 301 * MIB <= row(report, "Once: services")[1] <= 310 * MIB
+    assert 40 * MIB <= row(report, "What each worker adds")[1] <= 43 * MIB
+    assert "4 running workers" in report
+
+
+quickly = ["--for", "500ms", "--warm-up", "0s"]
+by_name = ["--service", "scheduler", "--service", "logger"]
+with family("services", 4) as pid:
+    report = watch(pid, *quickly, *by_name, "--save", "named.json")
+    check_services(report)
+    assert room("replay", "named.json", "--budget", "2G") == report
+    first, second = re.findall(r"(\d+)  (?:scheduler|logger) ", report)
+    check_services(watch(pid, *quickly, "--service", first, "--service", second))
+    assert "6 running workers" in watch(pid, *quickly, "--save", "unnamed.json")
+    check_services(room("replay", "unnamed.json", "--budget", "2G", *by_name))
+
+kinds = [("logged-buffers", 42), ("logged-filling-buffers", 14), ("logged-sliced-buffers", 42)]
+for kind, least in kinds:
+    report = census(kind, *quickly, "--service", "logger", workers=6)
+    cautious, hopeful = row(report, "What each worker adds")
+    assert 46 * MIB <= cautious <= 51 * MIB and least * MIB <= hopeful <= (least + 4) * MIB
+    assert row(report, "Once: services")[0] < 5 * MIB
+    assert row(report, "the parent's private memory")[1] <= 4 * MIB
+    assert row(report, "shared memory segments") == [0, 0]
+    assert row(report, "room for those segments to fill") == [0, 0]
+
+report = census("service-segment", *quickly, "--service", "logger", workers=2)
+assert row(report, "shared memory segments") == [64 * MIB, 64 * MIB]
+assert row(report, "Once: services")[0] < 5 * MIB
+assert row(report, "the parent's private memory")[1] <= 4 * MIB
+assert 20 * MIB <= row(report, "What each worker adds")[1] <= 24 * MIB
+
 with family("threaded", 2) as pid:
     [thread] = set(os.listdir(f"/proc/{pid}/task")) - {pid}
     refusal = f"room: {thread} is a thread of process {pid}\n"
