@@ -1,5 +1,6 @@
-// What a recording says of each worker, in plain terms. Only claims use these, and they share no
-// helper with the code that they check.
+// What a recording says of each child, in plain terms. Only claims use these, and they share no
+// helper with the code that they check, apart from what a WHO matches.
+import ./naming { Who }
 import ./recording { Identity, Member, Sample }
 import ./units { Kib }
 
@@ -106,35 +107,43 @@ pub spec fn parent_readings(samples: [Sample], warm_up: Duration) -> [Int] {
 }
 
 // The workers that were alive at the last sample.
-pub spec fn running_count(samples: [Sample]) -> Int {
-  roster(all_sightings(samples)).count(who => is_running(samples, who))
+pub spec fn running_count(samples: [Sample], named: [Who]) -> Int {
+  roster(all_sightings(samples)).count(
+    who => is_running(samples, who)
+      and not is_service(sightings(all_sightings(samples), who), named)
+  )
 }
 
-// It was never missed, and has five warm readings. If nobody is climbing, it's settled.
-pub spec fn is_grown(seen: [Member], warm_up: Duration) -> Bool {
-  not has_gap(seen) and warm_readings(seen, warm_up).size >= 5
+// It's a worker, was never missed, and has five warm readings. If nobody is climbing, it's settled.
+pub spec fn is_grown(seen: [Member], warm_up: Duration, named: [Who]) -> Bool {
+  not is_service(seen, named) and not has_gap(seen) and warm_readings(seen, warm_up).size >= 5
 }
 
 // The peak of each such worker.
-pub spec fn grown_peaks(samples: [Sample], warm_up: Duration) -> [Int] {
+pub spec fn grown_peaks(samples: [Sample], warm_up: Duration, named: [Who]) -> [Int] {
   seen = all_sightings(samples)
   roster(seen)
-    .filter(who => is_grown(sightings(seen, who), warm_up))
+    .filter(who => is_grown(sightings(seen, who), warm_up, named))
     .map(who => Int(peak(sightings(seen, who))))
 }
 
-pub spec fn is_grown_in(samples: [Sample], member: Member, warm_up: Duration) -> Bool {
-  is_grown(sightings(all_sightings(samples), (member.pid, member.started)), warm_up)
+pub spec fn is_grown_in(
+  samples: [Sample],
+  member: Member,
+  warm_up: Duration,
+  named: [Who],
+) -> Bool {
+  is_grown(sightings(all_sightings(samples), (member.pid, member.started)), warm_up, named)
 }
 
 // Some sample holds two such workers.
-pub spec fn has_grown_pair(samples: [Sample], warm_up: Duration) -> Bool {
+pub spec fn has_grown_pair(samples: [Sample], warm_up: Duration, named: [Who]) -> Bool {
   any sample in samples {
     any one in sample.workers {
       any other in sample.workers {
         (one.pid, one.started) != (other.pid, other.started)
-          and is_grown_in(samples, one, warm_up)
-          and is_grown_in(samples, other, warm_up)
+          and is_grown_in(samples, one, warm_up, named)
+          and is_grown_in(samples, other, warm_up, named)
       }
     }
   }
@@ -146,13 +155,90 @@ pub spec fn full_segments(sample: Sample) -> Int {
 }
 
 // No two grown workers can be compared, and those segments come to over a tenth of each one's peak.
-pub spec fn leaves_segments_in_doubt(samples: [Sample], warm_up: Duration) -> Bool {
+pub spec fn leaves_segments_in_doubt(samples: [Sample], warm_up: Duration, named: [Who]) -> Bool {
   opaque
 
-  not has_grown_pair(samples, warm_up) and any sample in samples {
+  not has_grown_pair(samples, warm_up, named) and any sample in samples {
     every who in roster(all_sightings(samples)) {
       seen = sightings(all_sightings(samples), who)
-      not is_grown(seen, warm_up) or 10 * full_segments(sample) > peak(seen)
+      not is_grown(seen, warm_up, named) or 10 * full_segments(sample) > peak(seen)
     }
   }
+}
+
+// These are the readings of a service.
+pub spec fn is_service(seen: [Member], named: [Who]) -> Bool {
+  seen.last() is some(last) and naming.picks(named, last.pid, last.name)
+}
+
+// A service's peak, with its buffers full if it `fills` them. It's 0 for a worker.
+pub spec fn service_peak(seen: [Member], member: Member, named: [Who], fills: Bool) -> Int {
+  claim result >= 0
+
+  own = sightings(seen, (member.pid, member.started))
+  if not is_service(own, named) { return 0 }
+  if fills { full_peak(own) } else { Int(peak(own)) }
+}
+
+pub spec fn service_peaks(seen: [Member], members: [Member], named: [Who], fills: Bool) -> Int {
+  members.sum(member => service_peak(seen, member, named, fills))
+}
+
+// That's its last seen name.
+pub spec fn is_called(seen: [Member], member: Member, name: Text) -> Bool {
+  sightings(seen, (member.pid, member.started)).last() is some(last) and last.name == name
+}
+
+pub spec fn names(seen: [Member]) -> [Text] {
+  claim result.all_distinct(name => name)
+  claim every member in seen { result.has(member.name) }
+
+  last = seen.last() else return []
+  earlier = names(seen[..seen.size - 1])
+  if earlier.has(last.name) { earlier } else { earlier + [last.name] }
+}
+
+pub spec fn billed_as(
+  seen: [Member],
+  member: Member,
+  name: Text,
+  named: [Who],
+  fills: Bool,
+) -> Int {
+  claim result >= 0 and (result == 0 or names(seen).has(name))
+
+  if is_called(seen, member, name) { service_peak(seen, member, named, fills) } else { 0 }
+}
+
+// The peaks of one sample's services of this name, added up.
+pub spec fn bill(seen: [Member], members: [Member], name: Text, named: [Who], fills: Bool) -> Int {
+  claim result >= 0 and (result == 0 or names(seen).has(name))
+
+  members.sum(member => billed_as(seen, member, name, named, fills))
+}
+
+pub spec fn largest_bill(
+  seen: [Member],
+  samples: [Sample],
+  name: Text,
+  named: [Who],
+  fills: Bool,
+) -> Int {
+  claim result >= 0 and (result == 0 or names(seen).has(name))
+  claim every sample in samples { bill(seen, sample.workers, name, named, fills) <= result }
+  claim result == 0
+    or any sample in samples { bill(seen, sample.workers, name, named, fills) == result }
+
+  last = samples.last() else return 0
+  max(
+    largest_bill(seen, samples[..samples.size - 1], name, named, fills),
+    bill(seen, last.workers, name, named, fills),
+  )
+}
+
+pub spec fn service_cost(samples: [Sample], named: [Who], fills: Bool) -> Int {
+  opaque
+
+  seen = all_sightings(samples)
+  names(seen).sum(name => largest_bill(seen, samples, name, named, fills))
 }

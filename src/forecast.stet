@@ -6,7 +6,7 @@ import ./evidence
 import ./history { Track, Child }
 import ./naming { Who }
 import ./recording { Identity, Member, Sample }
-import ./services
+import ./services { Cost }
 import ./units { Kib }
 
 // Added to the largest worker, for kernel memory that /proc doesn't show and for a busier day.
@@ -37,20 +37,28 @@ pub type Answer =
   | unsettled_service  // So what a running service costs isn't known.
   | lone_worker        // So the segments that seem common may be its buffers.
 
-pub data Forecast { parent: Track, children: List<Child>, answer: Answer }
+pub data Forecast { parent: Track, children: List<Child>, services: Cost, answer: Answer }
 
 pub fn of(samples: [Sample], budget: Kib, warm_up: Duration, named: [Who] = []) -> Forecast {
   require samples.size > 0
 
-  // There's a number just when nobody is climbing, the parent and some worker can vouch for it, and
-  // no large segment is in doubt.
+  // There's a number just when nobody is climbing, the parent and some worker can vouch for it,
+  // each running service is settled, and no large segment is in doubt.
   spec is_climbing =
     result.parent.is_climbing() or result.children.any(child => child.is_climbing())
   claim (result.answer is :climbing) == is_climbing
-  spec is_measured = not is_climbing
+  spec has_witnesses = not is_climbing
     and result.parent.warm_readings.size >= 5
     and result.children.any(child => child.standing is :settled)
-  spec is_in_doubt = evidence.leaves_segments_in_doubt(samples, warm_up)
+  spec awaits_service = any child in result.children {
+    child.is_service()
+      and child.track.is_running
+      and (child.track.has_gap or child.track.warm_readings.size < 5)
+  }
+
+  claim (result.answer is :unsettled_service) == (has_witnesses and awaits_service)
+  spec is_measured = has_witnesses and not awaits_service
+  spec is_in_doubt = evidence.leaves_segments_in_doubt(samples, warm_up, named)
   claim (result.answer is :steady(_)) == (is_measured and not is_in_doubt)
   claim (result.answer is :lone_worker) == (is_measured and is_in_doubt)
   claim if is_measured {
@@ -61,32 +69,57 @@ pub fn of(samples: [Sample], budget: Kib, warm_up: Duration, named: [Who] = []) 
 
   claim (result.answer is :no_settled_worker)
     == (not is_climbing and not result.children.any(child => child.standing is :settled))
-  claim if result.answer is :steady(found) { found == range(samples, result.children, budget) }
+  claim if result.answer is :steady(found) {
+    found == range(samples, result.children, result.services, budget)
+  }
+
   claim result.children == history.children(samples, warm_up, named)
   claim result.parent == history.parent(samples, warm_up)
 
-  // The promised workers fit beside what any sample paid once, with its segments full, even if they
-  // and all the running ones grow as large as any reading of any worker, with its buffers full.
+  claim if result.answer is :steady(found) { 0 <= found.cautious.more <= found.hopeful.more }
+
+  // The services are paid for once, name by name.
+  spec full_cost = evidence.service_cost(samples, named, true)
+  claim result.services.as_seen == evidence.service_cost(samples, named, false)
+  claim result.services.full == full_cost
+  claim if result.answer is :steady(found) {
+    found.hopeful.services == result.services.as_seen
+      and found.cautious.services == full_cost + full_cost.ceil_div(10)
+  }
+
+  // The promised workers fit beside what any sample paid once, with its segments full, and beside
+  // all the services of any sample at their peaks. That's even if they and all the running ones
+  // grow as large as any reading of any worker, and all their buffers fill.
+  spec seen = evidence.all_sightings(samples)
   claim if result.answer is :steady(found) and found.cautious.more > 0 {
     every sample in samples {
-      every member in evidence.all_sightings(samples) {
-        paid_once(sample)
-            + sample.shared.unfilled_kib
-            + (evidence.running_count(samples) + found.cautious.more)
-              * (member.private_kib + member.unfilled_kib)
-          <= budget
+      every other in samples {
+        every member in seen {
+          if not evidence.is_service(
+            evidence.sightings(seen, (member.pid, member.started)),
+            named,
+          ) {
+            paid_once(sample)
+                + sample.shared.unfilled_kib
+                + evidence.service_peaks(seen, other.workers, named, true)
+                + (evidence.running_count(samples, named) + found.cautious.more)
+                  * (member.private_kib + member.unfilled_kib)
+              <= budget
+          }
+        }
       }
     }
   }
 
   // The hopeful end takes the average peak of the workers that were warm and never missed.
-  spec peaks = evidence.grown_peaks(samples, warm_up)
+  spec peaks = evidence.grown_peaks(samples, warm_up, named)
   claim if result.answer is :steady(found) {
     peaks.size > 0 and found.hopeful.each == max(peaks.sum().ceil_div(peaks.size), 1)
   }
 
   parent = history.parent(samples, warm_up)
   children = history.children(samples, warm_up, named)
+  cost = services.cost(samples, children)
   answer: Answer = if parent.is_climbing() or children.any(child => child.is_climbing()) {
     :climbing
   } else if not children.any(child => child.standing is :settled) {
@@ -98,17 +131,41 @@ pub fn of(samples: [Sample], budget: Kib, warm_up: Duration, named: [Who] = []) 
   } else if has_large_segments(samples, children) and not has_settled_pair(samples, children) {
     :lone_worker
   } else {
-    :steady(range(samples, children, budget))
+    :steady(range(samples, children, cost, budget))
   }
 
-  proof figures_are_from_samples(children, samples, warm_up)
-  prove if answer is :steady(_) | :lone_worker {
-    (answer is :lone_worker) == evidence.leaves_segments_in_doubt(samples, warm_up)
+  proof figures_are_from_samples(children, samples, warm_up, named)
+  proof services.total_is_from_samples(children, samples, warm_up, named, false)
+  proof services.total_is_from_samples(children, samples, warm_up, named, true)
+  proof services.full_buffers_cost_more(samples, named)
+  prove every sample in samples {
+    evidence.service_peaks(seen, sample.workers, named, true) <= full_cost
   } by {
-    doubt_is_from_samples(children, samples, warm_up)
+    services.cost_covers_sample(samples, sample, named, true)
   }
 
-  Forecast { parent, children, answer }
+  prove if answer is :steady(found) and found.cautious.more > 0 {
+    every sample in samples {
+      every member in seen {
+        if not evidence.is_service(evidence.sightings(seen, (member.pid, member.started)), named) {
+          paid_once(sample)
+              + sample.shared.unfilled_kib
+              + cost.full
+              + (running_count(children) + found.cautious.more)
+                * (member.private_kib + member.unfilled_kib)
+            <= budget
+        }
+      }
+    }
+  }
+
+  prove if answer is :steady(_) | :lone_worker {
+    (answer is :lone_worker) == evidence.leaves_segments_in_doubt(samples, warm_up, named)
+  } by {
+    doubt_is_from_samples(children, samples, warm_up, named)
+  }
+
+  Forecast { parent, children, services: cost, answer }
 }
 
 // Says whether the margin could be too small, if each worker needed the segments that are paid
@@ -146,18 +203,19 @@ fn has_two_of(members: [Member], wanted: Set<Identity>) -> Bool {
   )
 }
 
-fn range(samples: [Sample], children: [Child], budget: Kib) -> Range {
+fn range(samples: [Sample], children: [Child], cost: Cost, budget: Kib) -> Range {
   require samples.size > 0, children.any(child => child.standing is :settled)
 
-  claim 0 <= result.cautious.more <= result.hopeful.more
+  claim if cost.as_seen <= cost.full { 0 <= result.cautious.more <= result.hopeful.more }
 
   // The promised workers fit beside what any sample paid once, with its segments full, even if they
   // and all the running ones grow as large as any worker that was seen, with its buffers full.
   claim every sample in samples {
     every child in children {
-      if result.cautious.more > 0 {
+      if result.cautious.more > 0 and not child.is_service() {
         paid_once(sample)
             + sample.shared.unfilled_kib
+            + cost.full
             + (running_count(children) + result.cautious.more) * child.track.full_peak
           <= budget
       }
@@ -168,6 +226,7 @@ fn range(samples: [Sample], children: [Child], budget: Kib) -> Range {
   claim every sample in samples {
     if result.hopeful.more > 0 {
       paid_once(sample)
+          + cost.as_seen
           + set_aside(children, result.hopeful.each)
           + result.hopeful.more * result.hopeful.each
         <= budget
@@ -179,22 +238,16 @@ fn range(samples: [Sample], children: [Child], budget: Kib) -> Range {
   claim result.cautious == estimate(
     budget,
     heaviest(samples, true),
-    with_margin(services.cost(samples, children, true)),
+    with_margin(cost.full),
     cautious_cost(children),
     children,
   )
-  claim result.hopeful == estimate(
-    budget,
-    heaviest(samples, false),
-    services.cost(samples, children, false),
-    hopeful_cost(children),
-    children,
-  )
+  claim result.hopeful
+    == estimate(budget, heaviest(samples, false), cost.as_seen, hopeful_cost(children), children)
 
   with_segments_full = heaviest(samples, fills_segments: true)
   as_seen = heaviest(samples, fills_segments: false)
-  full_services = with_margin(services.cost(samples, children, fills_buffers: true))
-  seen_services = services.cost(samples, children, fills_buffers: false)
+  full_services = with_margin(cost.full)
   Range {
     cautious: estimate(
       budget,
@@ -203,7 +256,7 @@ fn range(samples: [Sample], children: [Child], budget: Kib) -> Range {
       cautious_cost(children),
       children,
     ),
-    hopeful: estimate(budget, as_seen, seen_services, hopeful_cost(children), children),
+    hopeful: estimate(budget, as_seen, cost.as_seen, hopeful_cost(children), children),
   }
 }
 
@@ -346,23 +399,27 @@ pub proof fn unsettled_worker_never_helps(
   children: [Child],
   with_extra: [Child],
   at: Size,
+  cost: Cost,
   budget: Kib,
 ) {
   require samples.size > 0, children.any(child => child.standing is :settled)
   require at < with_extra.size, with_extra[at].standing is not :settled
   require children == with_extra[..at] + with_extra[at + 1..]
 
-  claim range(samples, with_extra, budget).cautious.more
-    <= range(samples, children, budget).cautious.more
-  claim range(samples, with_extra, budget).hopeful.more
-    <= range(samples, children, budget).hopeful.more
+  claim range(samples, with_extra, cost, budget).cautious.more
+    <= range(samples, children, cost, budget).cautious.more
+  claim range(samples, with_extra, cost, budget).hopeful.more
+    <= range(samples, children, cost, budget).hopeful.more
 
   prove hopeful_cost(with_extra) == hopeful_cost(children)
   prove cautious_cost(with_extra) >= cautious_cost(children)
 
-  spec (before, after) = (range(samples, children, budget), range(samples, with_extra, budget))
+  spec (before, after) =
+    (range(samples, children, cost, budget), range(samples, with_extra, cost, budget))
   prove set_aside(with_extra, after.hopeful.each) >= set_aside(children, after.hopeful.each)
   prove after.cautious.room <= before.cautious.room
+  fewer_fit(after.cautious, before.cautious)
+  fewer_fit(after.hopeful, before.hopeful)
 }
 
 spec fn paid_once(sample: Sample) -> Int {

@@ -1,20 +1,31 @@
 // The lemmas that carry the forecast's claims from the workers' figures back to the samples.
 part of forecast
 
-proof fn figures_are_from_samples(children: [Child], samples: [Sample], warm_up: Duration) {
-  require history.are_tracks_of(children.map(child => child.track), samples, warm_up)
+proof fn figures_are_from_samples(
+  children: [Child],
+  samples: [Sample],
+  warm_up: Duration,
+  named: [Who],
+) {
+  require services.are_children_of(children, samples, warm_up, named)
 
-  claim running_count(children) == evidence.running_count(samples)
+  claim running_count(children) == evidence.running_count(samples, named)
   claim every member in evidence.all_sightings(samples) {
     any child in children {
       member.private_kib + member.unfilled_kib <= child.track.full_peak
+        and child.is_service() == evidence.is_service(
+          evidence.sightings(evidence.all_sightings(samples), (member.pid, member.started)),
+          named,
+        )
     }
   }
 
-  spec peaks = evidence.grown_peaks(samples, warm_up)
+  spec peaks = evidence.grown_peaks(samples, warm_up, named)
   spec is_steady = every child in children {
     (child.standing is :settled)
-      == (not child.track.has_gap and child.track.warm_readings.size >= 5)
+      == (not child.is_service()
+        and not child.track.has_gap
+        and child.track.warm_readings.size >= 5)
   }
 
   claim if is_steady {
@@ -30,15 +41,29 @@ proof fn figures_are_from_samples(children: [Child], samples: [Sample], warm_up:
   }
 
   prove every at, child in children {
+    child.is_service() == evidence.is_service(evidence.sightings(seen, roster[at]), named)
+  } by {
+    spec own = evidence.sightings(seen, roster[at])
+    prove own.size > 0
+    prove own[own.size - 1].pid == child.track.pid and own[own.size - 1].name == child.track.name
+  }
+
+  prove every at, child in children {
     child.track.peak == evidence.peak(evidence.sightings(seen, roster[at]))
       and child.track.full_peak == evidence.full_peak(evidence.sightings(seen, roster[at]))
-      and (not child.track.has_gap and child.track.warm_readings.size >= 5)
-        == evidence.is_grown(evidence.sightings(seen, roster[at]), warm_up)
+      and (not child.is_service()
+          and not child.track.has_gap
+          and child.track.warm_readings.size >= 5)
+        == evidence.is_grown(evidence.sightings(seen, roster[at]), warm_up, named)
   }
 
   prove every member in seen {
     any child in children {
       member.private_kib + member.unfilled_kib <= child.track.full_peak
+        and child.is_service() == evidence.is_service(
+          evidence.sightings(evidence.all_sightings(samples), (member.pid, member.started)),
+          named,
+        )
     }
   } by {
     prove evidence.sightings(seen, (member.pid, member.started)).has(member)
@@ -47,7 +72,7 @@ proof fn figures_are_from_samples(children: [Child], samples: [Sample], warm_up:
     }
   }
 
-  if is_steady { settled_are_grown(children, roster, seen, warm_up) }
+  if is_steady { settled_are_grown(children, roster, seen, warm_up, named) }
 }
 
 proof fn settled_are_grown(
@@ -55,21 +80,28 @@ proof fn settled_are_grown(
   roster: [Identity],
   seen: [Member],
   warm_up: Duration,
+  named: [Who],
 ) {
   require roster.size == children.size
   require every at, child in children {
     child.track.peak == evidence.peak(evidence.sightings(seen, roster[at]))
       and (child.standing is :settled)
-        == evidence.is_grown(evidence.sightings(seen, roster[at]), warm_up)
+        == evidence.is_grown(evidence.sightings(seen, roster[at]), warm_up, named)
   }
 
   spec peaks = roster
-    .filter(who => evidence.is_grown(evidence.sightings(seen, who), warm_up))
+    .filter(who => evidence.is_grown(evidence.sightings(seen, who), warm_up, named))
     .map(who => Int(evidence.peak(evidence.sightings(seen, who))))
   claim settled_count(children) == peaks.size and settled_total(children) == peaks.sum()
 
   if children.size > 0 {
-    settled_are_grown(children[..children.size - 1], roster[..children.size - 1], seen, warm_up)
+    settled_are_grown(
+      children[..children.size - 1],
+      roster[..children.size - 1],
+      seen,
+      warm_up,
+      named,
+    )
   }
 }
 
@@ -117,10 +149,11 @@ proof fn extras_are_unsettled(
   samples: [Sample],
   extras: [Identity],
   warm_up: Duration,
+  named: [Who],
 ) {
-  require children == history.children(samples, warm_up)
+  require children == history.children(samples, warm_up, named)
   require every who in extras {
-    not evidence.is_grown(evidence.sightings(evidence.all_sightings(samples), who), warm_up)
+    not evidence.is_grown(evidence.sightings(evidence.all_sightings(samples), who), warm_up, named)
   }
 
   claim every child in children {
@@ -135,12 +168,13 @@ proof fn same_standings(
   before: [Child],
   after: [Child],
   warm_up: Duration,
+  named: [Who],
 ) {
-  require before == history.children(samples, warm_up),
-    after == history.children(with_extras, warm_up)
+  require before == history.children(samples, warm_up, named),
+    after == history.children(with_extras, warm_up, named)
   require others_than(after, extras).size == before.size
   require every at, child in before { child.track == others_than(after, extras)[at].track }
-  require every child in after { child.standing is not :climbing }
+  require every child in after { not child.is_climbing() }
   require every child in after {
     if extras.has((child.track.pid, child.track.started)) { child.standing is not :settled }
   }
@@ -148,6 +182,7 @@ proof fn same_standings(
   spec kept = others_than(after, extras)
   claim every at, child in before {
     (child.standing is :settled) == (kept[at].standing is :settled)
+      and child.is_service() == kept[at].is_service()
   }
 
   claim every child in before {
@@ -171,7 +206,7 @@ proof fn same_standings(
     }
   }
 
-  claim every child in before { child.standing is not :climbing }
+  claim every child in before { not child.is_climbing() }
   claim largest_full_peak(before) <= largest_full_peak(after)
 }
 
@@ -220,6 +255,8 @@ proof fn extras_raise_neither_end(
   with_extras: [Sample],
   after: [Child],
   extras: [Identity],
+  cost: Cost,
+  later_cost: Cost,
   budget: Kib,
 ) {
   require samples.size > 0, with_extras.size == samples.size
@@ -231,19 +268,25 @@ proof fn extras_raise_neither_end(
   require every at, child in before { child.track == others_than(after, extras)[at].track }
   require every at, child in before {
     (child.standing is :settled) == (others_than(after, extras)[at].standing is :settled)
+      and child.is_service() == others_than(after, extras)[at].is_service()
   }
 
   require every child in after {
     if extras.has((child.track.pid, child.track.started)) { child.standing is not :settled }
   }
 
-  claim is_no_better(range(with_extras, after, budget), range(samples, before, budget))
+  require is_no_cheaper(later_cost, cost)
+
+  claim is_no_better(
+    range(with_extras, after, later_cost, budget),
+    range(samples, before, cost, budget),
+  )
 
   spec kept = others_than(after, extras)
   extras_add_to_costs(after, extras, hopeful_cost(before))
   larger_workers_cost_more(before, kept, cautious_cost(before))
   larger_workers_cost_more(before, kept, hopeful_cost(before))
-  higher_costs_never_help(samples, before, with_extras, after, budget)
+  higher_costs_never_help(samples, before, with_extras, after, cost, later_cost, budget)
 }
 
 proof fn extras_add_to_costs(children: [Child], extras: [Identity], each_worker: Int) {
@@ -261,7 +304,7 @@ proof fn larger_workers_cost_more(before: [Child], after: [Child], each_worker: 
   require before.size == after.size
   require every at, child in before {
     child.track.peak <= after[at].track.peak
-      and child.track.is_running == after[at].track.is_running
+      and child.is_running_worker() == after[at].is_running_worker()
       and (child.standing is :settled) == (after[at].standing is :settled)
   }
 
@@ -279,6 +322,8 @@ proof fn higher_costs_never_help(
   before: [Child],
   heavier: [Sample],
   after: [Child],
+  cost: Cost,
+  later_cost: Cost,
   budget: Kib,
 ) {
   require samples.size > 0, heavier.size == samples.size
@@ -290,14 +335,18 @@ proof fn higher_costs_never_help(
   require largest_full_peak(before) <= largest_full_peak(after)
   require set_aside(before, cautious_cost(before)) <= set_aside(after, cautious_cost(before))
   require set_aside(before, hopeful_cost(before)) <= set_aside(after, hopeful_cost(before))
+  require is_no_cheaper(later_cost, cost)
 
-  claim is_no_better(range(heavier, after, budget), range(samples, before, budget))
+  spec found = range(heavier, after, later_cost, budget)
+  spec other = range(samples, before, cost, budget)
+  claim is_no_better(found, other)
 
   prove heaviest(heavier, false).total() >= heaviest(samples, false).total()
   prove hopeful_cost(after) >= hopeful_cost(before)
 
-  spec (found, other) = (range(heavier, after, budget), range(samples, before, budget))
+  prove found.cautious.services >= other.cautious.services
   prove set_aside(after, found.cautious.each) >= set_aside(after, other.cautious.each)
+  prove set_aside(after, found.hopeful.each) >= set_aside(after, other.hopeful.each)
   fewer_fit(found.cautious, other.cautious)
   fewer_fit(found.hopeful, other.hopeful)
 }
@@ -342,6 +391,7 @@ proof fn larger_tracks(
       and child.track.is_running == after[at].track.is_running
       and child.track.full_peak <= after[at].track.full_peak
       and (child.track.pid, child.track.started) == (after[at].track.pid, after[at].track.started)
+      and child.track.name == after[at].track.name
       and child.track.has_gap == after[at].track.has_gap
       and are_no_lower(after[at].track.readings, child.track.readings)
       and are_no_lower(after[at].track.warm_readings, child.track.warm_readings)
@@ -356,6 +406,7 @@ proof fn larger_tracks(
       and child.track.is_running == after[at].track.is_running
       and child.track.full_peak <= after[at].track.full_peak
       and (child.track.pid, child.track.started) == (after[at].track.pid, after[at].track.started)
+      and child.track.name == after[at].track.name
       and child.track.has_gap == after[at].track.has_gap
       and are_no_lower(after[at].track.readings, child.track.readings)
       and are_no_lower(after[at].track.warm_readings, child.track.warm_readings)
@@ -456,14 +507,21 @@ spec fn are_segments_large(samples: [Sample], children: [Child]) -> Bool {
   }
 }
 
-proof fn doubt_is_from_samples(children: [Child], samples: [Sample], warm_up: Duration) {
-  require history.are_tracks_of(children.map(child => child.track), samples, warm_up)
+proof fn doubt_is_from_samples(
+  children: [Child],
+  samples: [Sample],
+  warm_up: Duration,
+  named: [Who],
+) {
+  require services.are_children_of(children, samples, warm_up, named)
   require every child in children {
     (child.standing is :settled)
-      == (not child.track.has_gap and child.track.warm_readings.size >= 5)
+      == (not child.is_service()
+        and not child.track.has_gap
+        and child.track.warm_readings.size >= 5)
   }
 
-  claim evidence.leaves_segments_in_doubt(samples, warm_up)
+  claim evidence.leaves_segments_in_doubt(samples, warm_up, named)
     == (are_segments_large(samples, children) and not holds_settled_pair(samples, children))
 
   spec seen = evidence.all_sightings(samples)
@@ -474,15 +532,23 @@ proof fn doubt_is_from_samples(children: [Child], samples: [Sample], warm_up: Du
   }
 
   prove every at, child in children {
+    child.is_service() == evidence.is_service(evidence.sightings(seen, roster[at]), named)
+  } by {
+    spec own = evidence.sightings(seen, roster[at])
+    prove own.size > 0
+    prove own[own.size - 1].pid == child.track.pid and own[own.size - 1].name == child.track.name
+  }
+
+  prove every at, child in children {
     child.track.peak == evidence.peak(evidence.sightings(seen, roster[at]))
       and (child.standing is :settled)
-        == evidence.is_grown(evidence.sightings(seen, roster[at]), warm_up)
+        == evidence.is_grown(evidence.sightings(seen, roster[at]), warm_up, named)
   }
 
   prove every sample in samples {
     every member in sample.workers {
       is_settled((member.pid, member.started), children)
-        == evidence.is_grown_in(samples, member, warm_up)
+        == evidence.is_grown_in(samples, member, warm_up, named)
     }
   }
 }
@@ -528,4 +594,211 @@ proof fn swap_settles_no_doubt(
 
   claim holds_settled_pair(swapped, after) == holds_settled_pair(samples, before)
   claim are_segments_large(swapped, after) == are_segments_large(samples, before)
+}
+
+spec fn is_no_cheaper(cost: Cost, other: Cost) -> Bool {
+  cost.as_seen >= other.as_seen and cost.full >= other.full
+}
+
+proof fn extras_add_to_services(
+  samples: [Sample],
+  with_extras: [Sample],
+  extras: [Identity],
+  named: [Who],
+  fills: Bool,
+) {
+  require with_extras.size == samples.size
+  require every at, sample in samples {
+    sample.workers == leaving_out(with_extras[at].workers, extras)
+  }
+
+  claim evidence.service_cost(samples, named, fills)
+    <= evidence.service_cost(with_extras, named, fills)
+
+  spec (seen, all_seen) = (evidence.all_sightings(samples), evidence.all_sightings(with_extras))
+  sightings_leaving_out(samples, with_extras, extras)
+  prove every at, sample in samples {
+    every name: Text {
+      evidence.bill(seen, sample.workers, name, named, fills)
+        <= evidence.bill(all_seen, with_extras[at].workers, name, named, fills)
+    }
+  } by {
+    extras_add_to_bills(all_seen, with_extras[at].workers, extras, named, fills)
+  }
+
+  services.larger_bills_cost_more(samples, with_extras, named, fills, fills)
+}
+
+proof fn extras_add_to_bills(
+  seen: [Member],
+  members: [Member],
+  extras: [Identity],
+  named: [Who],
+  fills: Bool,
+) {
+  claim every name: Text {
+    evidence.bill(leaving_out(seen, extras), leaving_out(members, extras), name, named, fills)
+      <= evidence.bill(seen, members, name, named, fills)
+  }
+
+  if members.last() is some(last) {
+    extras_add_to_bills(seen, members[..members.size - 1], extras, named, fills)
+    spec who = (last.pid, last.started)
+    if not extras.has(who) { others_are_untouched(seen, extras, who) }
+  }
+}
+
+proof fn larger_services_cost_more(
+  samples: [Sample],
+  heavier: [Sample],
+  named: [Who],
+  fills: Bool,
+) {
+  require heavier.size == samples.size
+  require every at, sample in samples { are_no_smaller(heavier[at].workers, sample.workers) }
+
+  claim evidence.service_cost(samples, named, fills) <= evidence.service_cost(heavier, named, fills)
+
+  spec (seen, larger) = (evidence.all_sightings(samples), evidence.all_sightings(heavier))
+  larger_sightings(samples, heavier)
+  prove every at, sample in samples {
+    every name: Text {
+      evidence.bill(seen, sample.workers, name, named, fills)
+        <= evidence.bill(larger, heavier[at].workers, name, named, fills)
+    }
+  } by {
+    larger_bills(seen, larger, sample.workers, heavier[at].workers, named, fills)
+  }
+
+  services.larger_bills_cost_more(samples, heavier, named, fills, fills)
+}
+
+proof fn larger_bills(
+  seen: [Member],
+  larger: [Member],
+  members: [Member],
+  others: [Member],
+  named: [Who],
+  fills: Bool,
+) {
+  require are_no_smaller(larger, seen), are_no_smaller(others, members)
+
+  claim every name: Text {
+    evidence.bill(seen, members, name, named, fills)
+      <= evidence.bill(larger, others, name, named, fills)
+  }
+
+  if members.last() is some(last) {
+    spec count = members.size - 1
+    larger_bills(seen, larger, members[..count], others[..count], named, fills)
+    spec who = (last.pid, last.started)
+    larger_sightings_of(seen, larger, who)
+    larger_readings(evidence.sightings(seen, who), evidence.sightings(larger, who), 0s)
+    prove every name: Text {
+      evidence.billed_as(seen, last, name, named, fills)
+        <= evidence.billed_as(larger, others[count], name, named, fills)
+    }
+  }
+}
+
+proof fn same_services(before: [Child], after: [Child], named: [Who]) {
+  require before.size == after.size
+  require every child in before { child.is_service() == child.track.is_among(named) }
+  require every child in after { child.is_service() == child.track.is_among(named) }
+  require every at, child in before {
+    child.track.pid == after[at].track.pid
+      and child.track.name == after[at].track.name
+      and child.track.full_peak <= after[at].track.full_peak
+  }
+
+  claim every at, child in before { child.is_service() == after[at].is_service() }
+  claim largest_full_peak(before) <= largest_full_peak(after)
+}
+
+spec fn are_judged_alike(before: [Child], after: [Child]) -> Bool {
+  before.size == after.size and every at, child in before {
+    (one, other) = (child.track, after[at].track)
+    (one.pid, one.started, one.peak, one.full_peak)
+        == (other.pid, other.started, other.peak, other.full_peak)
+      and (one.is_running, one.has_gap) == (other.is_running, other.has_gap)
+      and one.warm_readings.size == other.warm_readings.size
+      and child.is_service() == after[at].is_service()
+      and child.is_climbing() == after[at].is_climbing()
+      and (child.standing is :settled) == (after[at].standing is :settled)
+  }
+}
+
+proof fn swap_changes_no_standing(
+  samples: [Sample],
+  swapped: [Sample],
+  before: [Child],
+  after: [Child],
+  warm_up: Duration,
+  named: [Who],
+) {
+  require samples.size > 0, swapped.size == samples.size
+  require every at, sample in samples { differs_only_in_swap(swapped[at], sample) }
+  require before == history.children(samples, warm_up, named),
+    after == history.children(swapped, warm_up, named)
+
+  claim are_judged_alike(before, after)
+
+  larger_tracks(samples, swapped, before, after, warm_up)
+  larger_tracks(swapped, samples, after, before, warm_up)
+  same_services(before, after, named)
+  prove every at, child in before { child.track.readings == after[at].track.readings }
+  prove every at, child in before { child.track.warm_readings == after[at].track.warm_readings }
+  prove every at, child in before {
+    child.track.partial_readings == after[at].track.partial_readings
+  }
+
+  prove every at, child in before { child.track.is_climbing() == after[at].track.is_climbing() }
+  prove every at, child in before {
+    (child.standing is :settled) == (after[at].standing is :settled)
+  }
+
+  prove every at, child in before {
+    history.is_largest_settled(child, before) == history.is_largest_settled(after[at], after)
+  }
+
+  prove every at, child in before {
+    if child.is_climbing() { after[at].is_climbing() }
+  }
+
+  prove every at, child in before {
+    if after[at].is_climbing() { child.is_climbing() }
+  }
+}
+
+proof fn same_range(
+  samples: [Sample],
+  before: [Child],
+  swapped: [Sample],
+  after: [Child],
+  cost: Cost,
+  budget: Kib,
+) {
+  require samples.size > 0, swapped.size == samples.size
+  require every at, sample in samples { differs_only_in_swap(swapped[at], sample) }
+  require are_judged_alike(before, after)
+  require before.any(child => child.standing is :settled),
+    after.any(child => child.standing is :settled)
+
+  spec (found, other) = (range(swapped, after, cost, budget), range(samples, before, cost, budget))
+  claim found == other
+
+  larger_workers_cost_more(before, after, cautious_cost(before))
+  larger_workers_cost_more(before, after, hopeful_cost(before))
+  larger_workers_cost_more(after, before, cautious_cost(before))
+  larger_workers_cost_more(after, before, hopeful_cost(before))
+  prove largest_full_peak(before) == largest_full_peak(after)
+  same_heaviest(samples, swapped, true)
+  same_heaviest(samples, swapped, false)
+  prove hopeful_cost(before) == hopeful_cost(after)
+  prove found.cautious.room == other.cautious.room and found.cautious.each == other.cautious.each
+  prove found.hopeful.room == other.hopeful.room and found.hopeful.each == other.hopeful.each
+  fewer_fit(found.cautious, other.cautious)
+  fewer_fit(other.cautious, found.cautious)
+  fewer_fit(found.hopeful, other.hopeful)
+  fewer_fit(other.hopeful, found.hopeful)
 }
