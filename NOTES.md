@@ -5,6 +5,9 @@
   and the parent has to map an ordinary file for writing. So such files are paid for once, and the
   forecast is too high. Changing that for both would change reports that name no service. Segments,
   such as those in /dev/shm, are the worker's either way.
+- **What does a service cost that has gone without ever being read?** Only a running one that isn't
+  settled costs the answer. So one that has gone is charged the most that was seen of it, which may
+  be nothing, and its gaps are listed.
 
 ## Rules that must always hold
 1. Shared pages are never charged in full to every worker. Memory that my workers use together is
@@ -44,7 +47,7 @@
 - A process that calls exec while it's read is read again, up to three times in all.
 - Where /proc hides processes, the parent's hidden children are gaps, if the kernel lists children.
   Their hidden helpers go unnoticed. One that's visible just before or after is the same worker.
-- A newborn counts as climbing once it has passed every settled worker and is still growing,
+- A newborn worker is climbing once it has passed every settled worker and is still growing,
   unless it comes and goes. It's judged by all of its readings, even if it has fewer than five.
 - A parent with fewer than five readings after its warm-up gives no answer.
 - Every other reason for no answer comes before a single worker's segments.
@@ -52,15 +55,20 @@
   proportional share of anonymous swap, even of pages that it inherited. Those also stay in "pages
   shared since a fork", so they count twice, and so may some of one member's private swap.
 - A parent's readings count all of its anonymous pages in full, in memory or in swap.
-- A file that only one member maps, or a segment that only the parent maps, is that member's own,
-  apart from the share that processes outside the family pay. A worker's segment is charged whole,
-  even if they use it too. A library that several map is charged in full, once.
+- A file that only one member maps, or a segment that only the parent or one service maps, is that
+  member's own, apart from the share that processes outside the family pay. A worker's segment is
+  charged whole, even if they use it too. A library that several map is charged in full, once.
 - /proc doesn't say where in a sliced segment the pages are that only the parent has touched. The
   workers' slices are charged as many of them as they have room for, but nothing from a map that
   meets no slice. Likewise, of a map that partly
   overlaps another worker's, the slice gets as many pages as fit once each overlap is taken off.
   Workers pay their proportional shares of the rest. Its swap is divided among all who map it, and
   most of that is paid for once as well.
+- Pages that only a service has touched go to slices as the parent's do. Those that it shares with
+  the parent or another service go to them only if they can't lie anywhere else in those maps.
+- A segment that a service shares with the parent, and no worker, is paid for once with its room to
+  fill. If the service maps only a slice, from another place, it has the room itself, and pages
+  that both have touched are paid for up to one and a half times.
 - Another worker's wider map doesn't stop a slice from being one, if it has touched no page, or
   fewer than the slice holds.
 - A member's maps of the same place in an object count once, and so does one that lies inside
@@ -74,7 +82,8 @@
 - Segments are known by name: /dev/shm, /dev/hugepages, System V, memfd and shared anonymous maps.
   A file that several members map for writing counts as one too, if any of it is in swap, or if just
   one worker uses it and another worker has such a file. Workers' slices of it count in any case.
-  Any other file gets no room to fill, even on a tmpfs.
+  The parent and its services are one member here. Any other file gets no room to fill, even on a
+  tmpfs.
 - A file or a segment is one object under all of its names. The exception is a file whose device
   isn't a disk, as on btrfs or overlayfs, where two files can have one number. Each of its paths is
   paid for.

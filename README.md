@@ -6,12 +6,19 @@ separates what the family pays for once from what each worker adds, and gives a 
 how many more fit in a budget. It runs on Linux, as root or as the family's user.
 
     room watch PID --budget SIZE [--for 60s] [--every 2s] [--warm-up 60s] [--save FILE]
-    room replay FILE --budget SIZE [--warm-up TIME]
+               [--service WHO]...
+    room replay FILE --budget SIZE [--warm-up TIME] [--service WHO]...
 
 The budget is for the whole family, and 1G is 1,024M. Ctrl-C ends a watch early and keeps its
 samples. The exit code is 0 for a forecast (even "no room"), 3 if there's no answer yet, 1 for an
 error and 2 for a wrong command line. A replay uses `--warm-up` if it's given, and otherwise the one
 that was saved, or 60s if the file has none.
+
+Each direct child of the parent is a worker, together with whatever it starts. So if the workers come
+from a fork server, that's the parent to name. Name any child that isn't a worker, such as a
+scheduler or a logger, with `--service`. WHO is a pid if it has only digits, and otherwise the
+child's whole last seen name, as the report's table shows it (the kernel keeps only 15 bytes). A
+replay uses the services that were saved, unless it's given any, which replace them all.
 
 ## Try it
 `stet build` writes the program to tmp/main. This replays a made-up family, which has a worker
@@ -50,7 +57,8 @@ that's being swapped out, one that can't be inspected and a newborn:
     Room for 26 to 31 more workers, which makes 30 to 35 in all.
 
 This watches a real one, and reconsiders it. In place of `steady`, try `leaking`, `helpers`,
-`segment`, `buffers`, `sliced-buffers`, `headed-buffers` or `churning`.
+`segment`, `buffers`, `sliced-buffers`, `headed-buffers` or `churning`. With `--service logger`, try
+`logged-buffers`, or add `--service scheduler` and try `services`.
 
     python3 examples/family.py steady --seconds 15 &
     sleep 2
@@ -75,7 +83,13 @@ This watches a real one, and reconsiders it. In place of `steady`, try `leaking`
 - **The hopeful end** takes the settled workers' average peak. **The cautious end** takes the
   largest peak of any worker plus 10%, and leaves room for the shared segments to fill.
   There, each reading counts at full size those of the worker's own segments and slices that the
-  parent maps too.
+  parent or a service maps too.
+- **Services are paid for once,** even those that have gone. Each name costs the largest sum of the
+  peaks of its services that one sample holds. The cautious end takes the peaks with full buffers,
+  and adds 10%. A service is judged as a worker is, but only by its own readings, and never counts
+  as one. There's no number if one is climbing, or is running and isn't settled.
+- **A service counts as the parent does** in deciding whose a segment, slice or buffer file is, here
+  and below. So a buffer that one worker shares with a logger is that worker's.
 - **Memory that comes and goes isn't climbing.** A reading is at rest if it's within 0.2% or 64 KiB
   of the lowest. Memory comes and goes if it has been at rest, left and come back, one of its last
   five readings is at rest, and one of its last three is no higher than the one before.
@@ -97,6 +111,14 @@ settle every family:
   and in some sample the segments paid for once, with their room to fill, come to more than a tenth
   of the largest settled peak. But its buffer isn't noticed if that's an ordinary file, and then the
   forecast is too high. Watch at least two workers.
+- **A replay can't divide segments anew.** They stay as the watch divided them, with the services
+  that it was given. If it took a logger for a worker, the buffers that the logger reads are still
+  paid for once, and the forecast is too high. The report warns if a replay's services differ and
+  any segment was paid for once. Watch again with the right services.
+- An ordinary file that a worker writes, and that the parent or a service maps only for reading, is
+  paid for once. If that's the worker's buffer, the forecast is too high.
+- If both the parent and a service map all of a sliced segment, the cautious end leaves room once
+  for its spare slices, as well as for each new worker's.
 - A buffer that several workers map is paid for once, too, if none of them has touched it or if two
   have. So is one segment that all the workers map whole, and each uses a part of.
 - Where workers only read a file, each one's first map of it stands for them all. So if they each
@@ -137,27 +159,30 @@ recording to the range. They're about calls that return, so they don't rule out 
   one that maps it.
 - If two or more workers each have maps of a segment that no other worker's overlap, each pays for
   all that it sees in those, supposing that no name in /proc has a line break. A slice has no room
-  for a map that another worker has too. Maps that partly overlap are only tested. That the parent's
-  wider view gives up just as much is proved for one slice, and only tested for a family.
+  for a map that another worker has too. Maps that partly overlap are only tested. That the wider
+  view of the parent or a service gives up just as much is proved for one slice and one view, and
+  only tested for a family.
 
 **Proved of the forecast that main calls,** from the samples:
-- Each worker is listed once. Its peak, its readings, whether it has had a gap and whether it still
+- Each child is listed once. Its peak, its readings, whether it has had a gap and whether it still
   runs are just what the samples say. A newborn's reading, or one that missed live memory, is never
   taken for a warm one.
-- The workers promised at the cautious end fit in the budget beside what any sample paid once, even
-  if they and all the running ones grow as large as any reading, with its buffers full.
-  Those at the hopeful end fit if
+- The workers promised at the cautious end fit in the budget beside what any sample paid once, and
+  all the services of any sample at their peaks. That's even if they and all the running ones grow
+  as large as any worker's reading, and all their buffers fill. Those at the hopeful end fit if
   each adds the average peak of the settled workers, which have five warm readings and no gap. Each
   end is as many as its arithmetic allows, and the cautious one is never the higher.
-- Adding any number of newborns and gaps to a recording raises neither end, and gets no number where
-  there was none. That's if the others' readings stay the same and no sample pays less once. What a
-  newborn or a gap does to those, such as changing whose a segment is, isn't covered.
+- The services cost just what "The method" says, and none is in what a worker adds or among the
+  running workers. Which children a WHO matches is only tested.
+- Adding any number of newborns, gaps and services to a recording raises neither end, and gets no
+  number where there was none. That's if the others' readings stay the same and no sample pays less
+  once. What they do to those, such as changing whose a segment is, isn't covered.
   So if they lower the segments paid for once, a single settled worker may get a number.
 - Moving private memory into swap changes nothing in the answer. If two recordings of the same
-  workers both get a range, and one is nowhere lighter than the other, neither of its ends is
+  children both get a range, and one is nowhere lighter than the other, neither of its ends is
   higher. That swapping shared pages out makes no sample lighter is only tested.
 - There's a number just when nobody is found climbing, a worker is settled, the parent has five
-  warm readings, and the rule for a single worker doesn't forbid it.
+  warm readings, each running service is settled, and the rule for a single worker doesn't forbid it.
   Memory that comes and goes is never found climbing, even a newborn's. Other memory
   that has five warm readings, and hasn't fallen since the middle one, is found climbing just if it
   has grown since then by more than 0.2% and 64 KiB. If it has fallen, it's still found climbing
@@ -174,6 +199,8 @@ recording to the range. They're about calls that return, so they don't rule out 
   from /proc to the range, on drawn families. The room is also tried on real ones.
 - That a member whose maps meet no slice loses nothing to one, and nor does any such map of the
   parent's, on drawn families.
+- How slices are divided where a service maps them too, and that the promised workers fit beside
+  it, from /proc to the range, on drawn families. Services are also tried on real ones.
 - That a replay prints the live report, and that a thread's id is refused.
 - Reading /proc, finding the family, noticing gaps, and putting the charges into a sample: on
   made-up files, and on real families, one with workers that exit mid-read. Swap, huge pages and

@@ -9,7 +9,8 @@ import ./recording { Identity, Member, Sample }
 import ./services { Cost }
 import ./units { Kib }
 
-// Added to the largest worker, for kernel memory that /proc doesn't show and for a busier day.
+// Added to the largest worker and to the services, for kernel memory that /proc doesn't show and
+// for a busier day.
 pub const margin_percent = 10
 
 // What the family pays for once, however many workers it has.
