@@ -68,7 +68,7 @@
   the parent or another service go to them only if they can't lie anywhere else in those maps.
 - A segment that a service shares with the parent, and no worker, is paid for once with its room to
   fill. If the service maps only a slice, from another place, it has the room itself, and pages
-  that both have touched are paid for up to one and a half times.
+  that both have touched are paid for one and a half times, or twice in swap.
 - Another worker's wider map doesn't stop a slice from being one, if it has touched no page, or
   fewer than the slice holds.
 - A member's maps of the same place in an object count once, and so does one that lies inside

@@ -35,9 +35,7 @@ fn services_among(children: [Child], fills_buffers: Bool) -> Services {
   claim are_services_among(result, children, fills_buffers)
 
   var services = Services()
-  for at, child in children {
-    invariant are_services_among(services, children[..at], fills_buffers)
-
+  for child in children {
     if not child.is_service() { continue }
     track = child.track
     peak = if fills_buffers { track.full_peak } else { Size(track.peak) }
@@ -53,13 +51,7 @@ fn largest_bills(samples: [Sample], services: Services) -> Bills {
   }
 
   var largest = Bills()
-  for at, sample in samples {
-    invariant every name: Text {
-      (largest.get(name) else 0) == largest_bill(samples[..at], services, name)
-    }
-
-    raise(edit largest, bills_for(sample.workers, services))
-  }
+  for sample in samples { raise(edit largest, bills_for(sample.workers, services)) }
 
   largest
 }

@@ -532,14 +532,6 @@ proof fn doubt_is_from_samples(
   }
 
   prove every at, child in children {
-    child.is_service() == evidence.is_service(evidence.sightings(seen, roster[at]), named)
-  } by {
-    spec own = evidence.sightings(seen, roster[at])
-    prove own.size > 0
-    prove own[own.size - 1].pid == child.track.pid and own[own.size - 1].name == child.track.name
-  }
-
-  prove every at, child in children {
     child.track.peak == evidence.peak(evidence.sightings(seen, roster[at]))
       and (child.standing is :settled)
         == evidence.is_grown(evidence.sightings(seen, roster[at]), warm_up, named)
@@ -745,7 +737,6 @@ proof fn swap_changes_no_standing(
 
   larger_tracks(samples, swapped, before, after, warm_up)
   larger_tracks(swapped, samples, after, before, warm_up)
-  same_services(before, after, named)
   prove every at, child in before { child.track.readings == after[at].track.readings }
   prove every at, child in before { child.track.warm_readings == after[at].track.warm_readings }
   prove every at, child in before {
@@ -787,16 +778,13 @@ proof fn same_range(
   spec (found, other) = (range(swapped, after, cost, budget), range(samples, before, cost, budget))
   claim found == other
 
-  larger_workers_cost_more(before, after, cautious_cost(before))
   larger_workers_cost_more(before, after, hopeful_cost(before))
   larger_workers_cost_more(after, before, cautious_cost(before))
-  larger_workers_cost_more(after, before, hopeful_cost(before))
   prove largest_full_peak(before) == largest_full_peak(after)
   same_heaviest(samples, swapped, true)
   same_heaviest(samples, swapped, false)
   prove hopeful_cost(before) == hopeful_cost(after)
   prove found.cautious.room == other.cautious.room and found.cautious.each == other.cautious.each
-  prove found.hopeful.room == other.hopeful.room and found.hopeful.each == other.hopeful.each
   fewer_fit(found.cautious, other.cautious)
   fewer_fit(other.cautious, found.cautious)
   fewer_fit(found.hopeful, other.hopeful)

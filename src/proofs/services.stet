@@ -77,23 +77,12 @@ proof fn services_tell(
   claim tells_of(services, member, seen, named, fills)
 
   spec who = (member.pid, member.started)
-  spec own = evidence.sightings(seen, who)
-  prove own.has(member)
-  prove own[own.size - 1].pid == member.pid
   prove every at, child in children {
     evidence.roster(seen)[at] == (child.track.pid, child.track.started)
       and history.follows(child.track, evidence.sightings(seen, evidence.roster(seen)[at]), warm_up)
   }
 
   prove any child in children { (child.track.pid, child.track.started) == who }
-  prove every child in children {
-    if (child.track.pid, child.track.started) == who {
-      child.track.name == own[own.size - 1].name
-        and child.track.peak == evidence.peak(own)
-        and child.track.full_peak == evidence.full_peak(own)
-        and child.is_service() == evidence.is_service(own, named)
-    }
-  }
 }
 
 proof fn bills_tell(
@@ -113,8 +102,6 @@ proof fn bills_tell(
 
   if samples.size > 0 {
     bills_tell(services, samples[..samples.size - 1], seen, name, named, fills)
-    spec members = samples[samples.size - 1].workers
-    prove bill_for(members, services, name) == evidence.bill(seen, members, name, named, fills)
   }
 }
 
@@ -155,8 +142,6 @@ proof fn bills_add_up(bills: Bills, samples: [Sample], named: [Who], fills: Bool
 
   spec seen = evidence.all_sightings(samples)
   spec keys = bills.entry_list().map(entry => entry.key)
-  prove bills.values().sum()
-    == keys.sum(name => evidence.largest_bill(seen, samples, name, named, fills))
   sum_within(
     keys,
     evidence.names(seen),
@@ -178,7 +163,6 @@ proof fn sum_within(names: [Text], others: [Text], amount: fn(Text) -> Int) {
 
   if names.size > 0 {
     if others.find(names[names.size - 1]) is some(at) {
-      sum_without(others, at, amount)
       sum_within(names[..names.size - 1], others.without(at), amount)
     } else {
       sum_within(names[..names.size - 1], others, amount)
@@ -195,11 +179,6 @@ pub proof fn cost_covers_sample(samples: [Sample], sample: Sample, named: [Who],
     <= evidence.service_cost(samples, named, fills)
 
   bills_cover_members(seen, sample.workers, named, fills)
-  sum_le(
-    evidence.names(seen),
-    name => evidence.bill(seen, sample.workers, name, named, fills),
-    name => evidence.largest_bill(seen, samples, name, named, fills),
-  )
 }
 
 proof fn bills_cover_members(seen: [Member], members: [Member], named: [Who], fills: Bool) {
@@ -218,12 +197,7 @@ proof fn bills_cover_members(seen: [Member], members: [Member], named: [Who], fi
 
     if evidence.sightings(seen, (last.pid, last.started)).last() is some(latest) {
       prove names.has(latest.name)
-      prove evidence.billed_as(seen, last, latest.name, named, fills)
-        <= names.sum(name => evidence.billed_as(seen, last, name, named, fills))
     }
-
-    prove evidence.service_peak(seen, last, named, fills)
-      <= names.sum(name => evidence.billed_as(seen, last, name, named, fills))
   }
 }
 
@@ -274,6 +248,4 @@ pub proof fn full_buffers_cost_more(samples: [Sample], named: [Who]) {
         <= evidence.bill(seen, sample.workers, name, named, true)
     }
   }
-
-  larger_bills_cost_more(samples, samples, named, false, true)
 }
