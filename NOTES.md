@@ -1,13 +1,7 @@
 # Notes
 
 ## Open questions
-- **Is a file a worker's buffer if a service only reads it?** A service counts as the parent does,
-  and the parent has to map an ordinary file for writing. So such files are paid for once, and the
-  forecast is too high. Changing that for both would change reports that name no service. Segments,
-  such as those in /dev/shm, are the worker's either way.
-- **What does a service cost that has gone without ever being read?** Only a running one that isn't
-  settled costs the answer. So one that has gone is charged the most that was seen of it, which may
-  be nothing, and its gaps are listed.
+None.
 
 ## Rules that must always hold
 1. Shared pages are never charged in full to every worker. Memory that my workers use together is
@@ -27,8 +21,20 @@
    the cautious end fit beside all the services of any sample, each at its peak.
 9. A service that's newborn, missed or swapped out never makes the forecast look better, and one
    that's climbing gets me no number.
+10. If I ask about more workers than are running, each figure is the smallest whole number of MiB
+    that, given as the budget, has room for at least that many in all at its end.
+11. The cautious figure is never below the hopeful one, and neither falls as I ask about more
+    workers.
 
 ## Other rules
+- A watch saves its `--workers`, and a replay uses that unless it's given another, as rule 7 needs.
+  A saved file whose count is out of range is refused.
+- A report with no answer gets no line for `--workers`. It has no arithmetic to add up, and rules 5
+  and 9 forbid a number while memory is climbing.
+- A figure for `--workers` is printed even if it's over 1P, which can't be given as a budget.
+- A service that has gone is charged the most that was seen of it, even if that's nothing.
+- A worker's ordinary file that a service only reads ought to be that worker's, but is paid for once
+  for now.
 - A buffer's full size is what's mapped of it. If the parent or a service maps any of it, all of it
   counts.
 - A WHO of digits is read as a number, so 013 is pid 13, and it picks every child that has had that
