@@ -1,13 +1,13 @@
 // Works out how many more workers fit in a budget, or why that can't be said yet. Every amount is
 // in KiB.
-part flattery, proofs/forecast
+part allowance, flattery, proofs/forecast
 
 import ./evidence
 import ./history { Track, Child }
 import ./naming { Who }
 import ./recording { Identity, Member, Sample }
 import ./services { Cost }
-import ./units { Kib }
+import ./units { Kib, WorkerCount }
 
 // Added to the largest worker and to the services, for kernel memory that /proc doesn't show and
 // for a busier day.
@@ -377,10 +377,9 @@ fn estimate(
   claim result.more >= 0 and (result.more + 1) * each_worker > result.room
   claim result.more == 0 or result.more * each_worker <= result.room
 
-  // A small worker may be young, idle or unreadable, so it's charged as if it had grown.
   var running = 0
   for child in children {
-    if child.is_running_worker() { running += max(child.track.peak, each_worker) }
+    if child.is_running_worker() { running += charge(child, each_worker) }
   }
 
   room = budget - once.total() - for_services - running
@@ -393,6 +392,9 @@ fn estimate(
     more: max(room, 0) / each_worker,
   }
 }
+
+// A small worker may be young, idle or unreadable, so it's charged as if it had grown.
+fn charge(worker: Child, each_worker: Int) -> Int { max(worker.track.peak, each_worker) }
 
 // One more worker that hasn't settled, such as a newborn or a gap, improves neither end.
 pub proof fn unsettled_worker_never_helps(

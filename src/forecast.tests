@@ -228,3 +228,93 @@ test "a service is no second worker, and its size excuses no segment" {
   samples = family(_ => [pair[0], called("job", worker(3, 400_000))])
   expect answer_for(with_segments(samples, 1001)) == :lone_worker
 }
+
+// Returns the MiB to allow at the cautious end and at the hopeful one.
+fn allow(samples: [Sample], count: Int) -> (Int, Int) {
+  found = of(samples, 1_000_000, warm_up: 1m, named: ["job", "cache"])
+  :steady(ends) = found.answer else panic("expected a steady answer")
+  (
+    ends.cautious.allowance(found.children, WorkerCount(count)),
+    ends.hopeful.allowance(found.children, WorkerCount(count)),
+  )
+}
+
+test "an allowance is rounded up only if it isn't a whole MiB" {
+  expect allow(family(_ => [worker(1, 2400)]), 1).1 == 100
+  expect allow(family(_ => [worker(1, 2401)]), 1).1 == 101
+}
+
+test "of too many running workers the dearest are paid for, and none that has gone" {
+  samples = family(at => [
+    worker(1, 20_480),
+    worker(2, 51_200),
+    worker(3, 10_240),
+    worker(4, 40_960),
+    if at < 9 { worker(5, 102_400) } else { missed(5, :exited) },
+  ])
+  expect [1, 2, 3, 4, 5].map(count => allow(samples, count))
+    == [(208, 148), (318, 188), (428, 218), (538, 248), (648, 278)]
+}
+
+test "the most workers of the largest size don't overflow" {
+  largest = Member { ..worker(1, units.max_kib), unfilled_kib: units.max_kib }
+  expect allow(family(_ => [largest]), 1_000_000) == (2_362_232_012_800_879, 1_073_741_824_000_098)
+}
+
+type Role = grown | newborn | denied | gone | service
+data Drawn { role: Role, peak: u16, unfilled: u16 }
+
+// It has two grown workers beside those that were drawn, so it always gets an answer.
+fn drawn_family(drawn: [Drawn], unfilled: Kib) -> List<Sample> {
+  samples = family(
+    count: 6,
+    workers_at: at => pair + List.filled_by(drawn.size, index => {
+      Drawn { role, peak, unfilled: room } = drawn[index]
+      member = Member { ..worker(Pid(10 + index), peak), unfilled_kib: room }
+      match role {
+        :grown => member
+        :newborn => Member { ..member, age_ms: 1s }
+        :denied => missed(member.pid, :denied)
+        :gone => if at < 5 { member } else { missed(member.pid, :exited) }
+        :service => called("job", member)
+      }
+    }),
+  )
+
+  with_segments(samples, 3000, unfilled)
+}
+
+test "an allowance pays for one worker after another, dearest first" (
+  drawn: [Drawn; 5],
+  unfilled: u16,
+) {
+  samples = drawn_family(drawn, unfilled)
+  Range { cautious, hopeful } = range_for(samples)
+  var waiting: List<Int> = [10_000, 20_000]
+  for Drawn { role, peak, .. } in drawn {
+    if role is :grown | :newborn { waiting.push(peak) }
+    if role is :denied { waiting.push(0) }
+  }
+
+  var high = 103_000 + Int(unfilled) + cautious.services, low = 103_000 + hopeful.services
+  for count in 1..=9 {
+    peak = if waiting.find_max_by(peak => peak) is some(at) { waiting.remove(at) } else { 0 }
+    high += max(peak, cautious.each)
+    low += max(peak, hopeful.each)
+    expect allow(samples, count) == ((high + 1023) / 1024, (low + 1023) / 1024)
+    expect high >= low
+  }
+}
+
+test "an allowance has room for the workers, and one MiB less hasn't" (
+  drawn: [Drawn; 5],
+  unfilled: u16,
+  beyond: u16,
+) {
+  samples = drawn_family(drawn, unfilled)
+  running = 2 + drawn.count(child => child.role is :grown | :newborn | :denied)
+  wanted = Int(beyond) + 1
+  (high, low) = allow(samples, running + wanted)
+  expect more(samples, Kib(1024 * high)).0 >= wanted > more(samples, Kib(1024 * (high - 1))).0
+  expect more(samples, Kib(1024 * low)).1 >= wanted > more(samples, Kib(1024 * (low - 1))).1
+}

@@ -13,3 +13,6 @@ pub type Kib = Int where 0 <= it <= max_kib
 
 // A sum of such amounts.
 pub type Total = Int where it >= 0
+
+// How many workers in all the user may ask about.
+pub type WorkerCount = Int where 1 <= it <= 1_000_000
