@@ -7,7 +7,7 @@ import ./forecast
 import ./naming { Who }
 import ./recording { Recording, default_warm_up }
 import ./report
-import ./units { Kib, Pid }
+import ./units { Kib, Pid, WorkerCount }
 import ./watch { Schedule }
 
 // Measures a family of worker processes, and says how many more fit in a memory budget.
@@ -22,12 +22,14 @@ data WatchOptions {
   interval: Interval = 2s,            // the time between samples
   save: cli.File?,                    // save the samples here
   services: List<Who>,                // the name or pid of a child that isn't a worker
+  workers: WorkerCount?,              // also say what budget this many workers in all need
 }
 
 data ReplayOptions {
-  budget: Budget,       // memory for the whole family, such as 512M or 8G
-  warm_up: WarmUp?,     // use this warm-up in place of the saved one
-  services: List<Who>,  // use these services in place of the saved ones
+  budget: Budget,         // memory for the whole family, such as 512M or 8G
+  warm_up: WarmUp?,       // use this warm-up in place of the saved one
+  services: List<Who>,    // use these services in place of the saved ones
+  workers: WorkerCount?,  // say what budget this many workers need, and not the saved count
 }
 
 // Unlike a recording's, it's written with its unit.
@@ -43,10 +45,11 @@ WatchOptions is cli.Cli {
   length as "--for TIME",
   interval as "--every TIME",
   warm_up as "--warm-up TIME",
-  services as "--service WHO"
+  services as "--service WHO",
+  workers as "--workers N"
 }
 
-ReplayOptions is cli.Cli { services as "--service WHO" }
+ReplayOptions is cli.Cli { services as "--service WHO", workers as "--workers N" }
 
 Budget is Shown {
   fn text(self) -> Text { "{@kib}KiB" }
@@ -84,7 +87,7 @@ fn run_watch(pid: Pid, options: WatchOptions, save_to: Path?) -> u8 {
   }
 
   path = save_to else return print_forecast(
-    watch.follow(pid, schedule, options.services),
+    watch.follow(pid, schedule, options.services, options.workers),
     options.budget,
     options.services,
   )
@@ -93,7 +96,7 @@ fn run_watch(pid: Pid, options: WatchOptions, save_to: Path?) -> u8 {
   // later. The file itself is replaced only at the end.
   var recorded: Recording? = none
   io.save_with(path, add => {
-    seen = watch.follow(pid, schedule, options.services)
+    seen = watch.follow(pid, schedule, options.services, options.workers)
     recorded = seen
     add("{seen.encode()}\n")
   }) catch e {
@@ -113,6 +116,7 @@ fn run_replay(path: Path, options: ReplayOptions) -> u8 {
   }
 
   recorded.warm_up_ms = options.warm_up else recorded.warm_up_ms
+  recorded.wanted_workers = options.workers else recorded.wanted_workers
   named = if options.services.is_empty() { recorded.services } else { options.services }
   print_forecast(recorded, options.budget, named)
 }

@@ -287,8 +287,10 @@ test "a file that isn't saved samples is refused" with scenarios {
       saved.replace(`"warm_up_ms":`, `"warm_up_ms":-`),
       `{"ending":"finished","samples":[]}`,
       saved.replace(`"services":[]`, `"services":[""]`),
+      saved.replace(`"services":[]`, `"services":[],"wanted_workers":0`),
+      saved.replace(`"services":[]`, `"services":[],"wanted_workers":1000001`),
     ]
-    write_file("day.json", damaged[each(0..5)])
+    write_file("day.json", damaged[each(0..7)])
     result = run_command("replay day.json --budget 1G")
     expect (result.exit_code, result.stdout) == (1, "")
     expect result.stderr.contains("isn't a file of saved samples")
@@ -578,4 +580,51 @@ test "a family of services has no workers" with scenarios {
 test "an empty service is a wrong command line" with scenarios {
   refusal = "room: --service: can't be empty (see --help)\n"
   check_replay(shop_with(_ => shop_pair), "--service ''", 2, "", refusal)
+}
+
+const for_1000 = "For 1,000 workers in all, allow 21,573 MiB (14,742 MiB at the hopeful end).\n"
+
+test "a count of workers adds one line, and a replay remembers it" with scenarios {
+  with_family(() => {
+    plain = run_command("watch 500 --budget 1G --save plain.json")
+    live = run_command("watch 500 --budget 1G --workers 1000 --save day.json")
+    expect live == CommandResult { exit_code: 0, stdout: plain.stdout + for_1000 }
+    expect run_command("watch 500 --budget 1G --workers 1000") == live
+    expect run_command("replay day.json --budget 1G") == live
+    expect run_command("replay day.json --budget 1M").stdout.ends_with("short.\n{for_1000}")
+    expect run_command("replay day.json --budget 1G --workers 7")
+      == run_command("watch 500 --budget 1G --workers 7")
+
+    expect run_command("replay plain.json --budget 1G --workers 1000") == live
+    expect run_command("replay plain.json --budget 1G") == plain
+    expect read_file("plain.json")?.contains("wanted_workers") == false
+  })
+}
+
+test "a watch with no answer saves its count for a replay that has one" with scenarios {
+  with_family(() => {
+    live = run_command("watch 500 --budget 1G --warm-up 1h --workers 1000 --save day.json")
+    expect live == run_command("watch 500 --budget 1G --warm-up 1h") and live.exit_code == 3
+    expect run_command("replay day.json --budget 1G --warm-up 1s").stdout.ends_with(for_1000)
+  })
+}
+
+test "the line for a count is printed even if the save fails" with scenarios {
+  with_family(() => {
+    room = start_command("watch 500 --budget 1G --workers 1000 --save day.json")
+    wait(21s)
+    set_disk_fault(:full)
+    expect room.wait_for_exit(1m) == 1 and room.stdout().ends_with(verdict + for_1000)
+    set_disk_fault(:ok)
+  })
+}
+
+test "a count that isn't a whole number from 1 to 1000000 is a wrong command line" with scenarios {
+  scenarios.run(main, autostart: false, () => {
+    command = each("watch 500", "replay s.json")
+    count =
+      each("0", "1000001", "-1", "1.5", "1e3", "1,000", "0x10", "many", "''", "", "9".repeat(20))
+    result = run_command("{command} --budget 1G --workers {count}")
+    expect (result.exit_code, result.stdout) == (2, "") and result.stderr.contains("--workers")
+  })
 }

@@ -3,7 +3,7 @@ import json { Json }
 import time
 import ./naming { Who }
 import ./procfs { GapReason }
-import ./units { Kib, Pid }
+import ./units { Kib, Pid, WorkerCount }
 
 pub data Gap { pid: Pid, reason: GapReason }
 
@@ -54,7 +54,8 @@ pub const default_warm_up = 60s
 pub data Recording {
   ending: Ending,
   warm_up_ms: WarmUp = default_warm_up,
-  services: List<Who> = [],  // As they were given to the watch.
+  services: List<Who> = [],             // As they were given to the watch.
+  wanted_workers: WorkerCount? = none,  // How many the watch was asked to find a budget for.
   samples: Samples,
 }
 

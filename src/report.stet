@@ -6,7 +6,7 @@ import ./history { Standing, Track, Child }
 import ./naming { Who }
 import ./recording { Ending, Gap, Recording, Sample }
 import ./trend
-import ./units { Kib }
+import ./units { Kib, WorkerCount }
 
 pub fn text(recorded: Recording, found: Forecast, budget: Kib, named: [Who] = []) -> Text {
   samples = recorded.samples
@@ -21,6 +21,7 @@ pub fn text(recorded: Recording, found: Forecast, budget: Kib, named: [Who] = []
     match found.answer {
       :steady(range) =>
         "{arithmetic(range, found.children, budget)}\n{verdict(range, found.children)}"
+          + allowance(range, found.children, recorded.wanted_workers)
       :climbing => climbers(found)
       :no_settled_worker => why_none_settled(found.children, recorded.warm_up_ms)
       :unsettled_service => unsettled_service(found.children)
@@ -190,6 +191,14 @@ fn verdict(range: Range, children: [Child]) -> Text {
   } else {
     "{room}, which makes {span(running + cautious.more, running + hopeful.more)} in all.\n"
   }
+}
+
+fn allowance(range: Range, children: [Child], wanted: WorkerCount?) -> Text {
+  count = wanted else return ""
+  workers = count.with_noun("worker", "workers")
+  cautious = range.cautious.allowance(children, count).with_commas()
+  hopeful = range.hopeful.allowance(children, count).with_commas()
+  "For {workers} in all, allow {cautious} MiB ({hopeful} MiB at the hopeful end).\n"
 }
 
 fn climbers(found: Forecast) -> Text {

@@ -327,3 +327,20 @@ test "a service doesn't change why no worker has settled" {
   expect report_naming(["2"], family(_ => [missed(1, :denied), worker(2, 10)]))
     .ends_with("No answer: no worker could be measured without a gap.\n")
 }
+
+test "a report with no answer gives no figure for a count of workers" {
+  var samples = match each(0..5) {
+    0 => family(at => pair + [worker(3, 1000 + 100 * at)])
+    1 => family(at => pair + [called("job", worker(3, 1000 + 100 * at))])
+    2 => family(_ => [worker(1, 10, age: 1s)])
+    3 => family(_ => pair + [called("job", missed(3, :denied))])
+    else => family(_ => [pair[0]])
+  }
+
+  samples[0].shared.segments_kib = 9000
+  found = forecast.of(samples, 1_000_000, 1m, ["job"])
+  plain = Recording { ending: :finished, services: ["job"], samples }
+  expect found.answer is not :steady(_)
+  expect text(Recording { ..plain, wanted_workers: 20 }, found, 1_000_000)
+    == text(plain, found, 1_000_000)
+}

@@ -6,7 +6,7 @@ import ./process { Stat }
 import ./procfs
 import ./recording { Ending, Recording, Sample, WarmUp }
 import ./trend
-import ./units { Pid }
+import ./units { Pid, WorkerCount }
 
 pub data Schedule { length: Duration, interval: Duration, warm_up: WarmUp }
 
@@ -23,7 +23,12 @@ NotAProcess is Shown {
 }
 
 // A signal ends the census after the sample in hand, and keeps what it has seen.
-pub fn follow(pid: Pid, schedule: Schedule, services: [Who]) -> Recording {
+pub fn follow(
+  pid: Pid,
+  schedule: Schedule,
+  services: [Who],
+  wanted_workers: WorkerCount?,
+) -> Recording {
   parent = procfs.stat(pid) else fail NoSuchParent { pid }
   if procfs.process_of(pid) is some(owner) and owner != pid {
     fail NotAProcess { thread: pid, owner }
@@ -36,7 +41,7 @@ pub fn follow(pid: Pid, schedule: Schedule, services: [Who]) -> Recording {
   )
   if samples.is_empty() { fail NoSuchParent { pid } }
   census.recognize_hidden(edit samples)
-  Recording { ending, warm_up_ms: schedule.warm_up, services, samples }
+  Recording { ending, warm_up_ms: schedule.warm_up, services, wanted_workers, samples }
 }
 
 fn take_samples(
