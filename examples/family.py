@@ -72,6 +72,7 @@ def main():
     parser = argparse.ArgumentParser(description=__doc__)
     parser.add_argument("kind", choices=KINDS, help="; ".join(f"{k}: {v}" for k, v in KINDS.items()))
     parser.add_argument("--workers", type=int, default=4)
+    parser.add_argument("--parent-mib", type=int, help="what the parent holds, in place of the kind's")
     parser.add_argument("--seconds", type=float, default=120)
     options = parser.parse_args()
 
@@ -82,7 +83,7 @@ def main():
     services = {"logger": 1} if options.kind.startswith(("logged", "service")) else {}
     if options.kind == "services":
         inherited_mib, own_mib, services["scheduler"] = 150, 40, 300
-    inherited = filled(inherited_mib * MIB)
+    inherited = filled((options.parent_mib or inherited_mib) * MIB)
     hosted = filled(64 * MIB, mmap.MAP_SHARED) if options.kind == "service-segment" else None
     table = filled(64 * MIB, mmap.MAP_SHARED) if options.kind == "buffers-and-table" else None
     if options.kind == "sliced-buffers":

@@ -11,8 +11,8 @@ MIB = 1024  # The arithmetic is in KiB.
 
 
 @contextlib.contextmanager
-def family(kind, workers):
-    command = [sys.executable, FAMILY, kind, "--workers", str(workers)]
+def family(kind, workers, *options):
+    command = [sys.executable, FAMILY, kind, "--workers", str(workers), *options]
     with subprocess.Popen(command, stdout=subprocess.PIPE, text=True) as parent:
         try:
             yield parent.stdout.readline().strip()
@@ -27,9 +27,9 @@ def room(*arguments, expected_code=0, expected_error=""):
     return done.stdout
 
 
-def watch(pid, *options, **expected):
+def watch(pid, *options, budget="2G", **expected):
     schedule = ["--for", "2s", "--every", "100ms", "--warm-up", "1s"]
-    return room("watch", pid, "--budget", "2G", *schedule, *options, **expected)
+    return room("watch", pid, "--budget", budget, *schedule, *options, **expected)
 
 
 def census(kind, *options, workers=4, expected_code=0):
@@ -124,6 +124,17 @@ assert row(report, "shared memory segments") == [64 * MIB, 64 * MIB]
 assert row(report, "Once: services")[0] < 5 * MIB
 assert row(report, "the parent's private memory")[1] <= 4 * MIB
 assert 20 * MIB <= row(report, "What each worker adds")[1] <= 24 * MIB
+
+with family("steady", 6, "--parent-mib", "150") as pid:
+    report = watch(pid, *quickly, "--workers", "80", "--save", "eighty.json", budget="1G")
+line = r"\nFor 80 workers in all, allow ([\d,]+) MiB \(([\d,]+) MiB at the hopeful end\)\.\n\Z"
+cautious, hopeful = [int(figure.replace(",", "")) for figure in re.search(line, report).groups()]
+assert 1900 <= cautious <= 2300 and 1750 <= hopeful <= 2100
+assert room("replay", "eighty.json", "--budget", "1G") == report
+for end, mib in enumerate([cautious, hopeful]):
+    for budget, more in [(mib, 74), (mib - 1, 73)]:
+        report = room("replay", "eighty.json", "--budget", f"{budget}M")
+        assert row(report, "More workers, rounded down")[end] == more
 
 with family("threaded", 2) as pid:
     [thread] = set(os.listdir(f"/proc/{pid}/task")) - {pid}
