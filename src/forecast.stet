@@ -1,6 +1,6 @@
 // Works out how many more workers fit in a budget, or why that can't be said yet. Every amount is
 // in KiB.
-part allowance, flattery, proofs/forecast
+part allowance, flattery, proofs/allowance, proofs/forecast
 
 import ./evidence
 import ./history { Track, Child }
