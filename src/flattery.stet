@@ -2,7 +2,8 @@
 part of forecast
 
 // Adding any number of newborns, gaps and services to a recording gets no number where there was
-// none, and raises neither end. They may appear in any samples, in any order, and at any size.
+// none, raises neither end, and lowers neither figure for a count of workers. They may appear in
+// any samples, in any order, and at any size.
 // The one exception is where they've shown whose a lone worker's segment is.
 pub proof fn newborns_and_gaps_never_help(
   samples: [Sample],
@@ -37,6 +38,15 @@ pub proof fn newborns_and_gaps_never_help(
 
   spec (after, before) =
     (of(with_extras, budget, warm_up, named), of(samples, budget, warm_up, named))
+  claim if after.answer is :steady(found) and before.answer is :steady(without) {
+    every count: WorkerCount {
+      found.cautious.allowance(after.children, count)
+          >= without.cautious.allowance(before.children, count)
+        and found.hopeful.allowance(after.children, count)
+          >= without.hopeful.allowance(before.children, count)
+    }
+  }
+
   if after.answer is :steady(_) {
     same_tracks(samples, with_extras, extras, before.children, after.children, warm_up)
     extras_are_unsettled(after.children, with_extras, extras, warm_up, named)
@@ -49,11 +59,16 @@ pub proof fn newborns_and_gaps_never_help(
       samples, before.children, with_extras, after.children, extras, before.services,
       after.services, budget,
     )
+    if after.answer is :steady(found) and before.answer is :steady(without) {
+      extras_add_to_excess(before.children, after.children, extras)
+      dearer_range_needs_more(without, before.children, found, after.children)
+    }
   }
 }
 
-// If no reading is lower and no sample pays less once, neither end is higher. It makes no
-// difference how much of any of it is in swap, or what the resident sizes are.
+// If no reading is lower and no sample pays less once, neither end is higher, and neither figure
+// for a count of workers is lower. It makes no difference how much of any of it is in swap, or what
+// the resident sizes are.
 pub proof fn more_memory_never_helps(
   samples: [Sample],
   heavier: [Sample],
@@ -72,7 +87,16 @@ pub proof fn more_memory_never_helps(
   }
 
   spec (after, before) = (of(heavier, budget, warm_up, named), of(samples, budget, warm_up, named))
-  if after.answer is :steady(_) and before.answer is :steady(_) {
+  claim if after.answer is :steady(found) and before.answer is :steady(other) {
+    every count: WorkerCount {
+      found.cautious.allowance(after.children, count)
+          >= other.cautious.allowance(before.children, count)
+        and found.hopeful.allowance(after.children, count)
+          >= other.hopeful.allowance(before.children, count)
+    }
+  }
+
+  if after.answer is :steady(found) and before.answer is :steady(other) {
     larger_services_cost_more(samples, heavier, named, false)
     larger_services_cost_more(samples, heavier, named, true)
     larger_tracks(samples, heavier, before.children, after.children, warm_up)
@@ -82,6 +106,8 @@ pub proof fn more_memory_never_helps(
     higher_costs_never_help(
       samples, before.children, heavier, after.children, before.services, after.services, budget,
     )
+    larger_workers_exceed_more(before.children, after.children)
+    dearer_range_needs_more(other, before.children, found, after.children)
   }
 }
 

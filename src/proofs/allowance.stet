@@ -46,6 +46,15 @@ proof fn fit_just_if_paid_for(end: Estimate, count: Int) {
   claim (end.more >= count) == (count * end.each <= end.room)
 }
 
+spec fn is_as_dear(end: Estimate, other: Estimate) -> Bool {
+  end.each >= other.each >= 0
+    and end.once.total() + end.services >= other.once.total() + other.services
+}
+
+spec fn exceeds_as_much(children: [Child], others: [Child]) -> Bool {
+  every level: Int { excess(children, level) >= excess(others, level) }
+}
+
 proof fn dearer_needs_more(
   end: Estimate,
   children: [Child],
@@ -54,9 +63,47 @@ proof fn dearer_needs_more(
   others: [Child],
   larger: WorkerCount,
 ) {
-  require count <= larger, 0 <= end.each <= dearer.each
-  require end.once.total() + end.services <= dearer.once.total() + dearer.services
-  require every level: Int { excess(children, level) <= excess(others, level) }
+  require count <= larger, is_as_dear(dearer, end), exceeds_as_much(others, children)
 
   claim end.allowance(children, count) <= dearer.allowance(others, larger)
+}
+
+proof fn dearer_range_needs_more(ends: Range, children: [Child], dearer: Range, others: [Child]) {
+  require is_as_dear(dearer.cautious, ends.cautious), is_as_dear(dearer.hopeful, ends.hopeful)
+  require exceeds_as_much(others, children)
+
+  claim every count: WorkerCount {
+    ends.cautious.allowance(children, count) <= dearer.cautious.allowance(others, count)
+      and ends.hopeful.allowance(children, count) <= dearer.hopeful.allowance(others, count)
+  } by {
+    dearer_needs_more(ends.cautious, children, count, dearer.cautious, others, count)
+    dearer_needs_more(ends.hopeful, children, count, dearer.hopeful, others, count)
+  }
+}
+
+proof fn larger_workers_exceed_more(before: [Child], after: [Child]) {
+  require before.size == after.size
+  require every at, child in before {
+    child.track.peak <= after[at].track.peak
+      and child.is_running_worker() == after[at].is_running_worker()
+  }
+
+  claim exceeds_as_much(after, before)
+
+  if before.size > 0 {
+    larger_workers_exceed_more(before[..before.size - 1], after[..before.size - 1])
+  }
+}
+
+proof fn extras_add_to_excess(before: [Child], after: [Child], extras: [Identity]) {
+  spec kept = others_than(after, extras)
+
+  require kept.size == before.size
+  require every at, child in before {
+    child.track == kept[at].track and child.is_service() == kept[at].is_service()
+  }
+
+  claim exceeds_as_much(after, before)
+
+  larger_workers_exceed_more(before, kept)
 }

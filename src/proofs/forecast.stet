@@ -277,10 +277,10 @@ proof fn extras_raise_neither_end(
 
   require is_no_cheaper(later_cost, cost)
 
-  claim is_no_better(
-    range(with_extras, after, later_cost, budget),
-    range(samples, before, cost, budget),
-  )
+  spec found = range(with_extras, after, later_cost, budget)
+  spec other = range(samples, before, cost, budget)
+  claim is_no_better(found, other)
+  claim is_as_dear(found.cautious, other.cautious) and is_as_dear(found.hopeful, other.hopeful)
 
   spec kept = others_than(after, extras)
   extras_add_to_costs(after, extras, hopeful_cost(before))
@@ -340,6 +340,7 @@ proof fn higher_costs_never_help(
   spec found = range(heavier, after, later_cost, budget)
   spec other = range(samples, before, cost, budget)
   claim is_no_better(found, other)
+  claim is_as_dear(found.cautious, other.cautious) and is_as_dear(found.hopeful, other.hopeful)
 
   prove heaviest(heavier, false).total() >= heaviest(samples, false).total()
   prove hopeful_cost(after) >= hopeful_cost(before)
