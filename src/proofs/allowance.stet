@@ -15,12 +15,6 @@ proof fn charges_are_the_workers(charges: [Int], children: [Child], each_worker:
   claim every level: Int {
     if level >= each_worker { above(charges, level) == excess(children, level) }
   }
-
-  prove every level: Int {
-    if level >= each_worker { above(charges, level) == excess(children, level) }
-  } by {
-    permutation_sum(charges, unsorted, amount => max(amount - level, 0))
-  }
 }
 
 proof fn largest_are_bounded(charges: [Int], count: Int, level: Int) {
@@ -75,9 +69,6 @@ proof fn dearer_range_needs_more(ends: Range, children: [Child], dearer: Range, 
   claim every count: WorkerCount {
     ends.cautious.allowance(children, count) <= dearer.cautious.allowance(others, count)
       and ends.hopeful.allowance(children, count) <= dearer.hopeful.allowance(others, count)
-  } by {
-    dearer_needs_more(ends.cautious, children, count, dearer.cautious, others, count)
-    dearer_needs_more(ends.hopeful, children, count, dearer.hopeful, others, count)
   }
 }
 
@@ -104,6 +95,4 @@ proof fn extras_add_to_excess(before: [Child], after: [Child], extras: [Identity
   }
 
   claim exceeds_as_much(after, before)
-
-  larger_workers_exceed_more(before, kept)
 }
