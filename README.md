@@ -6,8 +6,8 @@ separates what the family pays for once from what each worker adds, and gives a 
 how many more fit in a budget. It runs on Linux, as root or as the family's user.
 
     room watch PID --budget SIZE [--for 60s] [--every 2s] [--warm-up 60s] [--save FILE]
-               [--service WHO]...
-    room replay FILE --budget SIZE [--warm-up TIME] [--service WHO]...
+               [--service WHO]... [--workers N]
+    room replay FILE --budget SIZE [--warm-up TIME] [--service WHO]... [--workers N]
 
 The budget is for the whole family, and 1G is 1,024M. Ctrl-C ends a watch early and keeps its
 samples. The exit code is 0 for a forecast (even "no room"), 3 if there's no answer yet, 1 for an
@@ -19,6 +19,11 @@ from a fork server, that's the parent to name. Name any child that isn't a worke
 scheduler or a logger, with `--service`. WHO is a pid if it has only digits, and otherwise the
 child's whole last seen name, as the report's table shows it (the kernel keeps only 15 bytes). A
 replay uses the services that were saved, unless it's given any, which replace them all.
+
+If you know how many workers you need, `--workers N` adds a last line with the budget to allow for
+them, even if they don't fit in `--budget`. N is from 1 to 1000000, and counts the running workers
+but no services. A report with no answer has no such line. A replay uses the count that was saved,
+unless it's given another.
 
 ## Try it
 `stet build` writes the program to tmp/main. This replays a made-up family, which has a worker
@@ -56,6 +61,11 @@ that's being swapped out, one that can't be inspected and a newborn:
 
     Room for 26 to 31 more workers, which makes 30 to 35 in all.
 
+This asks what a hundred of its workers would need:
+
+    $ tmp/main replay examples/shop.json --budget 4G --workers 100 | tail -1
+    For 100 workers in all, allow 11,690 MiB (10,220 MiB at the hopeful end).
+
 This watches a real one, and reconsiders it. In place of `steady`, try `leaking`, `helpers`,
 `segment`, `buffers`, `sliced-buffers`, `headed-buffers` or `churning`. With `--service logger`, try
 `logged-buffers`, or add `--service scheduler` and try `services`.
@@ -84,6 +94,9 @@ This watches a real one, and reconsiders it. In place of `steady`, try `leaking`
   largest peak of any worker plus 10%, and leaves room for the shared segments to fill.
   There, each reading counts at full size those of the worker's own segments and slices that the
   parent or a service maps too.
+- **The budget for N workers** adds up, at each end, the "Once" rows, what each running worker is
+  charged, and what each worker adds for the rest of the N. If more than N are running, it takes the
+  N largest charges. Each sum is rounded up to a whole MiB.
 - **Services are paid for once,** even those that have gone. Each name costs the largest sum of the
   peaks of its services that one sample holds. The cautious end takes the peaks with full buffers,
   and adds 10%. A service is judged as a worker is, but only by its own readings, and never counts
@@ -116,7 +129,10 @@ settle every family:
   paid for once, and the forecast is too high. The report warns if a replay's services differ and
   any segment was paid for once. Watch again with the right services.
 - An ordinary file that a worker writes, and that the parent or a service maps only for reading, is
-  paid for once. If that's the worker's buffer, the forecast is too high.
+  paid for once. If that's the worker's buffer, it ought to be charged to the worker, so the
+  forecast is too high and the budget for N workers can be too low.
+- A service that has gone is charged the most that was seen of it, even if that's nothing because it
+  was never read. If it comes back, it may need more than was allowed for it.
 - If both the parent and a service map all of a sliced segment, the cautious end leaves room once
   for its spare slices, as well as for each new worker's.
 - A buffer that several workers map is paid for once, too, if none of them has touched it or if two
@@ -139,7 +155,7 @@ settle every family:
 
 ## How it's checked
 The proofs are in two stretches: from the mappings to what each member is charged, and from a
-recording to the range. They're about calls that return, so they don't rule out a panic.
+recording to the range and the budget for N workers. They're about calls that return, so they don't rule out a panic.
 
 **Proved of how pages are divided,** taking the kernel's counts as given:
 - A process pays for its private anonymous pages, its share of anonymous swap, and every page that
@@ -189,6 +205,14 @@ recording to the range. They're about calls that return, so they don't rule out 
   where "The method" says that its ups and downs explain nothing. Readings that missed only helpers
   are judged in the same way, by themselves, if there are at least five and they're the majority.
 
+**Proved of the budget for N workers,** wherever there's a range:
+- Each figure is the sum that "The method" gives, rounded up to a whole MiB.
+- If N is more than are running, a budget of whole MiB has room for N in all at an end just if it's
+  at least that end's figure.
+- The cautious figure is never below the hopeful one, and neither falls as N rises.
+- Neither figure is lowered by newborns, gaps or services, or in a recording that's nowhere lighter,
+  on the same terms as for the range.
+
 **Also proved:**
 - The two readings that are picked as evidence of climbing make the largest rise, and of equal
   rises the one that ends first. Printing them is only tested.
@@ -201,6 +225,8 @@ recording to the range. They're about calls that return, so they don't rule out 
   parent's, on drawn families.
 - How slices are divided where a service maps them too, and that the promised workers fit beside
   it, from /proc to the range, on drawn families. Services are also tried on real ones.
+- Reading, saving and printing the count of workers and its figures, and that there are none without
+  a range.
 - That a replay prints the live report, and that a thread's id is refused.
 - Reading /proc, finding the family, noticing gaps, and putting the charges into a sample: on
   made-up files, and on real families, one with workers that exit mid-read. Swap, huge pages and
