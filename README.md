@@ -154,64 +154,73 @@ settle every family:
   swap, as when pairs of workers each share their own, some can still drop out of the forecast.
 
 ## How it's checked
-The proofs are in two stretches: from the mappings to what each member is charged, and from a
-recording to the range and the budget for N workers. They're about calls that return, so they don't rule out a panic.
+The proofs cover two jobs: dividing the pages among the members that were read, and working out the
+answer from the samples. They don't rule out a panic. Nor do they show that a sample is true to the
+family, since finding and reading its processes is only tested. That matters most if a worker forks
+helpers that exit before they're read, or that detach. Its own heap can then pass for shared, so the
+forecast can be far too high and a leak can go unseen. REVIEWS.md has examples.
 
 **Proved of how pages are divided,** taking the kernel's counts as given:
-- A process pays for its private anonymous pages, its share of anonymous swap, and every page that
-  it alone has written in a copy of a file. No resident page that the kernel calls shared is in that
-  part. Adding up its mappings, and then a worker's helpers, loses no private page or proportional
-  share and counts none twice. How much of an object it then sees, and in swap, is only tested.
-- Each file, segment and slice is paid for in full, and just once if all the family's users of each
-  map it from the same place. "In full" is the members' shares added up, or all that one of them
-  sees if that's more, and the most swap that one of them reports.
-- A member pays nothing for a file that another maps from the same place, beyond its written copies,
-  or for such a segment if two workers have touched it. Which files count as segments is only
-  tested.
+- A process pays for its private anonymous pages, its share of anonymous swap, and the pages that it
+  alone has written in a copy of a file. That charge has no resident page that the kernel calls
+  shared.
+- Adding up a process's mappings, and then a worker's helpers, loses no private page or proportional
+  share, and counts none twice.
+- Each file, segment and slice is paid for in full: the members' shares added up, or all that one of
+  them sees if that's more, plus the most swap that one of them reports. It's paid for just once if
+  all their maps of it start at the same place.
+- No member is charged for a file that another maps from the same place, apart from pages that it
+  has written in a copy. The same goes for a segment, once two workers have touched it.
 - What a fork left shared is paid for once: the members' shares, or all that one of them has if
   that's more. So is the most of it that one member could have in swap.
-- A segment is a worker's own just as "The method" says, or if it's one of a set that swap hides.
-  The worker then pays for all of it. Which worker gets a hidden one is only tested, though it's
-  one that maps it.
-- If two or more workers each have maps of a segment that no other worker's overlap, each pays for
-  all that it sees in those, supposing that no name in /proc has a line break. A slice has no room
-  for a map that another worker has too. Maps that partly overlap are only tested. That the wider
-  view of the parent or a service gives up just as much is proved for one slice and one view, and
-  only tested for a family.
+- A segment is a worker's own just as "The method" says, or if swap hides whose it is and there's
+  another of its size. That worker is one that maps it, and pays for all that's in it.
+- If two or more workers each map a part of a segment that no other worker maps, each pays for all
+  that it sees in its part. A map that another worker has too, such as a header, isn't in a slice.
+  This supposes that no name in /proc has a line break.
 
-**Proved of the forecast that main calls,** from the samples:
+These rules start from figures that are only tested: how much of an object a member sees, in memory
+and in swap, which files count as segments, and how much of a shared heap is a worker's own. Also
+only tested are which worker gets a segment that swap hides, maps that partly overlap, and that a
+family doesn't pay for a slice again through the parent's or a service's wider map.
+
+**Proved of the forecast,** taking the samples as given:
 - Each child is listed once. Its peak, its readings, whether it has had a gap and whether it still
-  runs are just what the samples say. A newborn's reading, or one that missed live memory, is never
-  taken for a warm one.
+  runs are just what the samples say.
+- A reading is warm only if it's from after the warm-up and has no gap. Here and below, a helper
+  that exited before it was read doesn't count as a gap.
 - The workers promised at the cautious end fit in the budget beside what any sample paid once, and
   all the services of any sample at their peaks. That's even if they and all the running ones grow
-  as large as any worker's reading, and all their buffers fill. Those at the hopeful end fit if
-  each adds the average peak of the settled workers, which have five warm readings and no gap. Each
-  end is as many as its arithmetic allows, and the cautious one is never the higher.
+  to the largest reading of any worker, with its room for buffers filled. Measuring that room is
+  only tested, and a segment that a worker alone maps gets none.
+- Those at the hopeful end fit if each adds the average peak of the settled workers.
+- Each end is as many as its arithmetic allows, and the cautious one is never the higher.
 - The services cost just what "The method" says, and none is in what a worker adds or among the
   running workers. Which children a WHO matches is only tested.
-- Adding any number of newborns, gaps and services to a recording raises neither end, and gets no
-  number where there was none. That's if the others' readings stay the same and no sample pays less
-  once. What they do to those, such as changing whose a segment is, isn't covered.
-  So if they lower the segments paid for once, a single settled worker may get a number.
-- Moving private memory into swap changes nothing in the answer. If two recordings of the same
+- Adding newborns, gaps or services to a recording raises neither end, provided that the others'
+  readings stay the same and no sample pays less once. Nor does it turn a refusal into a number,
+  unless there's a single settled worker and they lower the segments paid for once.
+  In a live family they can change those figures, by changing whose a segment is. And the forecast
+  can be higher with a gap than it would have been if that worker had been read.
+- The answer doesn't depend on how much of a reading is in swap. If two recordings of the same
   children both get a range, and one is nowhere lighter than the other, neither of its ends is
-  higher. That swapping shared pages out makes no sample lighter is only tested.
+  higher. That swapping pages out makes no sample lighter is only tested.
 - There's a number just when nobody is found climbing, a worker is settled, the parent has five
   warm readings, each running service is settled, and the rule for a single worker doesn't forbid it.
-  Memory that comes and goes is never found climbing, even a newborn's. Other memory
-  that has five warm readings, and hasn't fallen since the middle one, is found climbing just if it
-  has grown since then by more than 0.2% and 64 KiB. If it has fallen, it's still found climbing
-  where "The method" says that its ups and downs explain nothing. Readings that missed only helpers
-  are judged in the same way, by themselves, if there are at least five and they're the majority.
+- Memory that comes and goes is never found climbing, even a newborn's. Other memory is judged once
+  it has five warm readings. If it hasn't fallen since the middle one, it's found climbing just if
+  it has grown since then by more than 0.2% and 64 KiB. If it has fallen, it's found climbing at
+  least where "The method" says that its ups and downs explain nothing.
+- Readings that missed only helpers are judged in the same way, by themselves, if there are at least
+  five and they outnumber the warm ones.
 
 **Proved of the budget for N workers,** wherever there's a range:
 - Each figure is the sum that "The method" gives, rounded up to a whole MiB.
-- If N is more than are running, a budget of whole MiB has room for N in all at an end just if it's
-  at least that end's figure.
+- If N is more than are running, each figure is the smallest budget, in whole MiB, that has room for
+  N in all at its end.
 - The cautious figure is never below the hopeful one, and neither falls as N rises.
-- Neither figure is lowered by newborns, gaps or services, or in a recording that's nowhere lighter,
-  on the same terms as for the range.
+- Adding newborns, gaps or services lowers neither figure, and nor do heavier readings, on the same
+  terms as for the range.
 
 **Also proved:**
 - The two readings that are picked as evidence of climbing make the largest rise, and of equal
