@@ -109,3 +109,95 @@ Too few workers are promised:
   charged 92 MiB, though it adds about 13.
 - A common 256 MiB segment that one worker has touched is charged to it, if each worker also has a
   one-page segment. That gives "2 to 19 more" under 2G, where about 140 fit.
+
+## 2027-01-07, of 1201d37
+Looked where the review above didn't. The code is the same, so its bugs still stand. Tried on real
+families: workers that restart their app, call exec, run threaded commands or fork snapshots; a file
+mapped in parts; readers outside the family; leaks under bursts of work; busy and idle pools; a Node
+cluster; transparent huge pages; 30,000 segments a worker; and a worker whose first thread has
+exited. Also tried `nohup`, stopping or killing a watch, two watches saving to one file, a folder
+removed during a save, a full stdout, and times from 1us to centuries. Swap, hugetlb and denied or
+hidden workers still weren't tried live. Three more bugs were found, numbered on from those above.
+
+### Bug 4: an app that has just been restarted passes for warmed up
+```python
+# restart.py: an app fills 200 MiB when it's 15 s old. Each worker starts its app anew after 25 s.
+import os, time
+app = "import time; time.sleep(15); cache = b'x' * (200 << 20); time.sleep(10)"
+for _ in range(4):
+    if os.fork() == 0: os.execvp("sh", ["sh", "-c", 'for _ in 1 2; do python3 -c "$0"; done', app])
+time.sleep(50)
+```
+
+    python3 restart.py & sleep 27; tmp/main watch $! --budget 2G --warm-up 20s --for 10s --workers 30
+
+- Right: no answer yet, and exit code 3. The apps are 2 to 12 s old during the watch, and the
+  warm-up is 20 s. SPEC.md and rule 3 say that newborns can't flatter the forecast, and README.md
+  counts a worker "together with whatever it starts". The same apps are refused as "not warmed up"
+  if the parent restarts them itself. Once they're warm, 8 to 9 fit in all, and 30 need 6,856 MiB.
+- Got, with no warning: four workers "settled" at 6.9 MiB, "266 to 293 in all", and "allow 243 MiB".
+- Workers that reload themselves by exec, with no shell between, do the same: "272 to 300 in all".
+
+### Bug 5: a file that all the workers read is charged to each, if they map its parts in different orders
+```python
+# parts.py TURN: each worker has 10 MiB of its own, and reads all of data.bin through eight maps.
+import mmap, os, sys, time
+data, part = open("data.bin", "rb"), 64 << 20
+for worker in range(4):
+    if os.fork() == 0:
+        heap = b"x" * (10 << 20)
+        order = [(k + worker * int(sys.argv[1])) % 8 for k in range(8)]
+        maps = [mmap.mmap(data.fileno(), part, prot=mmap.PROT_READ, offset=k * part) for k in order]
+        for one in maps: one[::4096]
+        time.sleep(30); os._exit(0)
+time.sleep(30)
+```
+
+    head -c 512M /dev/urandom > data.bin
+    python3 parts.py 1 & sleep 3; tmp/main watch $! --budget 2G --warm-up 2s --for 8s --workers 100
+
+- Right: what `parts.py 0` gets, where the workers have the same eight maps in one order. That's
+  11.9 MiB each, "115 to 127 in all", and "allow 1,839 MiB". Memory that the workers use together is
+  paid for once (rule 1), and they all use every page of this file.
+- Got: 139.9 MiB each, "10 to 11 in all", and "allow 15,791 MiB". README.md says that a worker's
+  first map of a file stands for them all, but warns only that its own parts may be paid for once.
+
+### Bug 6: a threaded helper that exits is reported as uninspectable, and can cost the answer
+```python
+# commands.py COMMAND...: four steady workers of 100 MiB each run a command over and over.
+import os, subprocess, sys, time
+end = time.time() + 66
+for _ in range(4):
+    if os.fork() == 0:
+        heap = b"x" * (100 << 20)
+        while time.time() < end: subprocess.run(sys.argv[1:])
+        os._exit(0)
+time.sleep(67)
+```
+
+    python3 commands.py java -version 2>/dev/null & sleep 3; tmp/main watch $! --budget 8G --warm-up 2s
+
+- Right: four settled workers and a range. Every process can be inspected, and NOTES.md says that a
+  helper that has exited "doesn't keep its worker out of the average". With `/bin/true`, `sleep` or
+  `python3`, which have one thread, no worker was ever left out for a gap.
+- Got, in two runs of four: all four "gap, so not averaged", and "No answer: no worker could be
+  measured without a gap". The other two left out three workers. The gaps read "helper … can't be
+  inspected: its memory map is empty or unreadable". `node -e 0` and `go version` each left out two
+  of the four in 41 samples. It depends on timing, and one such gap is enough for a worker.
+
+### For the owner to decide
+The method in README.md or NOTES.md allows each of these. Each was tried, and could hurt a user.
+
+- **A leak in steps hides behind large requests,** though SPEC.md and rule 5 forbid a number. Each
+  worker leaked 2 MiB every 5 s, and held 150 MiB more for 3 s in every 20. Its resting size went
+  from 52 to 77 MiB in the 60 s watch, and never fell. In three runs of three, all were "settled",
+  with "Room for 29 to 32 more workers" under 8G.
+- **Memory that the parent loads for each worker is paid for once.** A parent loads a 100 MiB shard
+  before each fork, and keeps it. About 20 workers fit in 2G, but it promised "972 to 1,307 in all".
+  README.md doesn't list this among the families that /proc can't settle.
+- **A reader outside the family halves a worker's own file.** Each worker fills a 100 MiB file that
+  no other member maps, and "18 to 20 in all" fit in 2G. Once an outside collector maps and reads
+  those files, it's "32 to 35", with no warning.
+- **One request in the last sample can cost the answer,** despite rule 5. Of 64 workers that leak
+  nothing and are busy 2% of the time, one was caught at work only in the last sample, and was
+  called climbing. That refused one watch of four.
