@@ -14,6 +14,9 @@ pub fn is_climbing(readings: [Int]) -> Bool {
   // Whatever it holds now and then, memory is climbing if it keeps leaving its old sizes behind.
   claim if leaves_sizes_behind(readings) and not comes_and_goes(readings) { result }
 
+  // That's so even if it rests at each of them for a while.
+  claim if climbs_in_steps(readings) { result }
+
   // Other memory that hasn't fallen since the middle reading is climbing just if it has grown since
   // then by more than 0.2% and more than 64 KiB.
   spec middle = (readings.size - 1) / 2
@@ -159,4 +162,25 @@ spec fn leaves_sizes_behind(readings: [Int]) -> Bool {
 spec fn left_behind(readings: [Int]) -> Int {
   if readings.size < 2 { return 0 }
   Int(every later in readings[1..] { readings[0] < later }) + left_behind(readings[1..])
+}
+
+// More than half of its readings are no higher than any that follows. The later half are all above
+// some reading, and the last five are all above one of the later half.
+spec fn climbs_in_steps(readings: [Int]) -> Bool {
+  later = readings[max(readings.size - 1, 0) / 2..]
+  2 * never_undercut(readings) > readings.size
+    and are_above_one_of(later, readings)
+    and are_above_one_of(readings[max(readings.size - 5, 0)..], later)
+}
+
+spec fn never_undercut(readings: [Int]) -> Int {
+  first = readings.first() else return 0
+  Int(every later in readings[1..] { first <= later + max(later / 500, 64) })
+    + never_undercut(readings[1..])
+}
+
+spec fn are_above_one_of(readings: [Int], others: [Int]) -> Bool {
+  any low in others {
+    every reading in readings { reading > low + max(low / 500, 64) }
+  }
 }

@@ -40,6 +40,22 @@ test "requests of any size don't hide a leak" (requests: [u16; 10], offsets: [u8
   expect is_climbing(readings)
 }
 
+type Tread = Int where 1 <= it <= 8
+
+// Up to a third of the readings catch a request, and the others fidget within the tolerance.
+test "requests don't hide a leak in steps, and memory that only rests between them is steady" (
+  tread: Tread,
+  step: u16,
+  requests: [u16; 10],
+  offsets: [u8; 10],
+  fidgets: [u8; 31],
+) {
+  var resting = minute(at => Int(fidgets[at]) % 64)
+  for at, size in requests { resting[3 * at + offsets[at] % 3] += 1000 + 10 * Int(size) }
+  expect not is_climbing(resting)
+  expect is_climbing(List.filled_by(31, at => resting[at] + at / tread * (1000 + Int(step))))
+}
+
 test "a new high is seen after a sawtooth" {
   expect is_climbing(minute(at => if at == 30 { 12_000 } else { at % 3 * 2000 }))
 }
