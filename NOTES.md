@@ -12,6 +12,7 @@ None.
 3. A newborn worker never makes the forecast look better.
 4. Memory that's been swapped out never makes the forecast look better.
 5. While private memory is still climbing, I'm told that no steady answer exists, and get no number.
+   That includes a leak in steps behind large requests.
    Memory that only comes and goes from its resting size doesn't cost me my answer.
 6. A worker that exits mid-read or can't be inspected is reported as a gap, is in no average, and
    never makes the forecast look better.
@@ -45,6 +46,8 @@ None.
 - A child that /proc hides throughout has no name, so only its pid makes it a service.
 - Memory that keeps coming back to rest isn't climbing, even if each peak is higher than the last.
   The forecast uses the highest so far.
+- The later half of the readings begins at the middle one, or the earlier of the middle two. The
+  0.2% that counts as no difference is of the lower reading.
 - A running worker that can't be inspected is charged as a grown one. One that has exited by the
   last sample is charged nothing, but its peak and its climbing still count.
 - A helper that has exited is listed as a gap, but doesn't keep its worker out of the average. One

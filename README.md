@@ -113,6 +113,11 @@ This watches a real one, and reconsiders it. In place of `steady`, try `leaking`
   reading to a later one. A slower leak goes unseen, so watch for longer to find a smaller one.
   So does a rise after a large release, if it fills less than half the watch and stays below the
   old size.
+- **A leak in steps is climbing too,** whatever its requests hold, if more than half of its readings,
+  counting the last, are no higher than the lowest that follows them, the lowest of the later half
+  is above the lowest of all, and the lowest of the last five is above the lowest of the later half.
+  A difference within 0.2% or 64 KiB counts as none. Steps can still hide if half the readings catch
+  a request, or if the resting size rose in only one half of the watch.
 
 The forecast is only as good as the time that was watched, so watch under real load. /proc doesn't
 show socket buffers and most other kernel memory, GPU memory, or file pages that aren't mapped in.
@@ -210,7 +215,7 @@ family doesn't pay for a slice again through the parent's or a service's wider m
 - Memory that comes and goes is never found climbing, even a newborn's. Other memory is judged once
   it has five warm readings. If it hasn't fallen since the middle one, it's found climbing just if
   it has grown since then by more than 0.2% and 64 KiB. If it has fallen, it's found climbing at
-  least where "The method" says that its ups and downs explain nothing.
+  least where "The method" says that its ups and downs explain nothing, or that it leaks in steps.
 - Readings that missed only helpers are judged in the same way, by themselves, if there are at least
   five and they outnumber the warm ones.
 

@@ -26,7 +26,7 @@ pub fn is_climbing(readings: [Int]) -> Bool {
   }
 
   if returns_to_rest(readings) { return false }
-  if has_rising_floor(readings) { return true }
+  if has_rising_floor(readings) or has_stepping_floor(readings) { return true }
 
   later = readings[(readings.size - 1) / 2..]
   slack = tolerance(later[0])
@@ -85,6 +85,30 @@ fn has_rising_floor(readings: [Int]) -> Bool {
     invariant readings[at..].has(floor) and every later in readings[at..] { floor <= later }
 
     if readings[at] < floor { (floor, count) = (readings[at], count + 1) }
+  }
+
+  2 * count > readings.size
+}
+
+// A leak in steps rests at each size for several readings, so ties have to count. Flat memory has
+// those too, so the floor must also have risen both before the later half and within it.
+fn has_stepping_floor(readings: [Int]) -> Bool {
+  require readings.size >= min_readings
+
+  claim result == climbs_in_steps(readings)
+
+  low = lowest(readings)
+  later_low = lowest(readings[(readings.size - 1) / 2..])
+  if later_low <= low + tolerance(low) { return false }
+  if lowest(readings[readings.size - 5..]) <= later_low + tolerance(later_low) { return false }
+
+  var floor = readings[readings.size - 1], count = 1
+  for at in reverse 0..readings.size - 1 {
+    invariant count == never_undercut(readings[at..])
+    invariant readings[at..].has(floor) and every later in readings[at..] { floor <= later }
+
+    if readings[at] <= floor + tolerance(floor) { count += 1 }
+    floor = min(floor, readings[at])
   }
 
   2 * count > readings.size

@@ -56,6 +56,12 @@ test "requests don't hide a leak in steps, and memory that only rests between th
   expect is_climbing(List.filled_by(31, at => resting[at] + at / tread * (1000 + Int(step))))
 }
 
+test "steps need more than half of the readings, counting the last" {
+  busy = each(15, 16)
+  readings = minute(at => at / 4 * 300 + if 1 <= at <= busy { 150_000 } else { 0 })
+  expect has_stepping_floor(readings) == (busy == 15)
+}
+
 test "a new high is seen after a sawtooth" {
   expect is_climbing(minute(at => if at == 30 { 12_000 } else { at % 3 * 2000 }))
 }
