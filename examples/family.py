@@ -9,6 +9,7 @@ import argparse
 import mmap
 import os
 import signal
+import tempfile
 import threading
 import time
 
@@ -27,10 +28,12 @@ KINDS = {
     "filling-buffers": "as with buffers, but each worker has filled only 4 MiB of its own",
     "unshared-buffers": "the same, but the parent maps none of them",
     "buffers-and-table": "beside its buffer, every worker reads one 64 MiB segment",
+    "file-buffers": "each worker writes an ordinary 32 MiB file, which the parent maps to read",
     "services": "a scheduler with 300 MiB and a logger with 1 MiB run beside workers with 40 MiB",
     "service-segment": "a logger shares a full 64 MiB segment with the parent alone",
     "logged-buffers": "a logger reads each worker's full buffer, and the parent maps none",
     "logged-filling-buffers": "the same, but only 4 MiB of each is filled",
+    "logged-file-buffers": "the buffers are ordinary files, which the logger maps to read",
     "logged-sliced-buffers": "full buffers are slices of a segment that logger and parent map whole",
 }
 
@@ -53,6 +56,10 @@ def slices(count, size, segment=None):
 def touch(memory, size):
     for at in range(0, size, mmap.PAGESIZE):
         memory[at] = 1
+
+
+def read_all(memory):
+    memory.find(b"not there")
 
 
 def set_name(name):
@@ -78,6 +85,7 @@ def main():
 
     deadline = time.monotonic() + options.seconds
     has_buffers = "buffers" in options.kind
+    has_files = "file-buffers" in options.kind
     is_filling = options.kind in ("filling-buffers", "unshared-buffers", "logged-filling-buffers")
     inherited_mib, own_mib = (150, 10) if has_buffers else (200, 20)
     services = {"logger": 1} if options.kind.startswith(("logged", "service")) else {}
@@ -93,6 +101,13 @@ def main():
         buffers = slices(options.workers, 32 * MIB, arena)
         hosted = mmap.mmap(arena, 0)
         touch(hosted, len(hosted))
+    elif has_files:
+        files = [tempfile.TemporaryFile(dir=".") for _ in range(options.workers)]
+        for file in files:
+            file.truncate(32 * MIB)
+        buffers = [mmap.mmap(file.fileno(), 0, prot=mmap.PROT_READ) for file in files]
+        for buffer in buffers:
+            read_all(buffer)
     elif is_filling:
         buffers = [mmap.mmap(-1, 32 * MIB) for _ in range(options.workers)]
     elif options.kind == "headed-buffers":
@@ -112,7 +127,10 @@ def main():
             for buffer in buffers:
                 buffer.close()
         for view in buffers if hosted is None else [hosted]:
-            touch(view, 4 * MIB if is_filling else len(view))
+            if has_files:
+                read_all(view)
+            else:
+                touch(view, 4 * MIB if is_filling else len(view))
         os.write(ready_writer, b".")
         os.read(life_reader, 1)
         own.close()
@@ -124,13 +142,16 @@ def main():
         if hosted is not None:
             hosted.close()
         own = [filled(own_mib * MIB)]
+        if has_files:
+            buffers[index].close()
+            buffers[index] = mmap.mmap(files[index].fileno(), 0)
         for owner, buffer in enumerate(buffers):
             if owner == index:
                 touch(buffer, 4 * MIB if is_filling else len(buffer))
             elif options.kind != "early-buffers":
                 buffer.close()
         if table is not None:
-            table.find(b"not there")  # Reads all of it.
+            read_all(table)
         if options.kind == "segment" and index == 0:
             touch(segment, 50 * MIB)
         if options.kind == "helpers":

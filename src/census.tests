@@ -767,3 +767,18 @@ test "a service's own slice has room to fill" {
   map_segments([segment], [logger])
   expect segment_costs() == ([400, 400, 400], 6400) and loggers_part() == (60, 900)
 }
+
+// Makes the segments ordinary files, which the parent and the logger map with these permissions.
+fn map_files(files: [Segment], hosts_permissions: Str) {
+  for fake in family + [logger] {
+    maps = segment_maps(files, fake.pid).replace("/dev/zero", "/srv/buffer")
+    is_host = fake.pid == parent.pid or fake.pid == logger.pid
+    put(fake, if is_host { maps.replace("rw-s", hosts_permissions) } else { maps })
+  }
+}
+
+test "a worker pays for a file that it writes, though the parent or a service reads it" {
+  reader = each(100, 110)
+  map_files([101, 102, 103].map(pid => filled_by([reader, pid], mappers: [reader, pid])), "r--s")
+  expect segment_costs() == ([600, 600, 600], 0) and loggers_part() == (0, 0)
+}

@@ -43,6 +43,16 @@ def row(report, title):
     return [int(figure.replace(",", "")) for figure in found.groups()]
 
 
+def peaks(report):
+    """Returns each worker's peak in MiB."""
+    return [float(mib) for mib in re.findall(r"([\d.]+) MiB +[\d.]+ MiB  (?!service)", report)]
+
+
+def in_all(report):
+    """Returns how many workers fit at the hopeful end, which is never the lower."""
+    return int(re.search(r"([\d,]+) in all\.", report)[1].replace(",", ""))
+
+
 # Each worker is resident for over 220 MiB, but adds 20 MiB and what the interpreter writes.
 report = census("steady", "--save", "steady.json")
 assert "4 running workers" in report
@@ -118,6 +128,11 @@ for kind, least in kinds:
     assert row(report, "the parent's private memory")[1] <= 4 * MIB
     assert row(report, "shared memory segments") == [0, 0]
     assert row(report, "room for those segments to fill") == [0, 0]
+
+for kind, services in [("file-buffers", []), ("logged-file-buffers", ["--service", "logger"])]:
+    report = census(kind, *quickly, *services, workers=6)
+    assert [42 <= peak <= 46 for peak in peaks(report)] == [True] * 6
+    assert in_all(report) <= 47
 
 report = census("service-segment", *quickly, "--service", "logger", workers=2)
 assert row(report, "shared memory segments") == [64 * MIB, 64 * MIB]
