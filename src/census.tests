@@ -782,3 +782,45 @@ test "a worker pays for a file that it writes, though the parent or a service re
   map_files([101, 102, 103].map(pid => filled_by([reader, pid], mappers: [reader, pid])), "r--s")
   expect segment_costs() == ([600, 600, 600], 0) and loggers_part() == (0, 0)
 }
+
+fn expect_no_matter_how_hosts_map(files: [Segment]) {
+  map_files(files, "rw-s")
+  written = sample()
+  map_files(files, each("r--s", "r--p"))
+  expect without_ages(sample()) == without_ages(written)
+}
+
+fn without_ages(take taken: Sample) -> Sample {
+  taken.parent.age_ms = 0s
+  for edit worker in taken.workers { worker.age_ms = 0s }
+  taken
+}
+
+test "workers' files cost the same whether the hosts read or write them" (
+  plan: Plan,
+  has_logger: Bool,
+) {
+  var files = [101, 102, 103].map(worker => plan.buffer_of(worker))
+  if plan.layout is :slices { files = [end_to_end(files)] }
+  if plan.has_table { files.push(filled_by(everyone, size: 6000)) }
+  for edit file in files {
+    if has_logger { file.mappers.push(logger.pid) }
+    file.runs.push(Run { size: 900 })
+  }
+
+  expect_no_matter_how_hosts_map(files)
+}
+
+test "so do slices of a file, however the hosts' windows lie" (
+  halves: [[Half; 2]; 3],
+  maps: [(Bool, Place, Place); 4],
+) {
+  var file = hosted_slices(Run { size: 60, users: [100, 110] }, halves)
+  file.mappers = []
+  for (is_loggers, one, other) in maps {
+    pid = if is_loggers { logger.pid } else { parent.pid }
+    file.windows.push(Window { pid, from: 2 * min(one, other), until: 2 * max(one, other) + 2 })
+  }
+
+  expect_no_matter_how_hosts_map([file])
+}
