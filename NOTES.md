@@ -34,8 +34,8 @@ None.
   and 9 forbid a number while memory is climbing.
 - A figure for `--workers` is printed even if it's over 1P, which can't be given as a budget.
 - A service that has gone is charged the most that was seen of it, even if that's nothing.
-- A worker's ordinary file that a service only reads ought to be that worker's, but is paid for once
-  for now.
+- If a worker maps an ordinary file for writing, any map of it by the parent or a service counts as
+  one for writing too, even a private one.
 - A buffer's full size is what's mapped of it. If the parent or a service maps any of it, all of it
   counts.
 - A WHO of digits is read as a number, so 013 is pid 13, and it picks every child that has had that

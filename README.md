@@ -84,7 +84,7 @@ This watches a real one, and reconsiders it. In place of `steady`, try `leaking`
   for once, unless that worker is the only member that maps it. Where workers map separate slices
   of one segment, each slice counts as a segment. A worker's slice is all that it maps and no other
   worker does, so a common header isn't in it. A file that serves as a worker's buffer, such as one
-  in /run or /tmp that it and the parent map for writing, counts as a segment too.
+  in /run or /tmp that it maps for writing and the parent maps at all, counts as a segment too.
 - **The family pays once** for the parent, for pages that a fork left shared, in memory or in swap,
   and for the files and other segments that several members map. The forecast uses the sample where
   that came to most.
@@ -133,9 +133,8 @@ settle every family:
   that it was given. If it took a logger for a worker, the buffers that the logger reads are still
   paid for once, and the forecast is too high. The report warns if a replay's services differ and
   any segment was paid for once. Watch again with the right services.
-- An ordinary file that a worker writes, and that the parent or a service maps only for reading, is
-  paid for once. If that's the worker's buffer, it ought to be charged to the worker, so the
-  forecast is too high and the budget for N workers can be too low.
+- An ordinary file is a worker's buffer only if the worker maps it for writing, and another worker
+  has one too. One that it fills by `write`, and only the parent or a service maps, is paid for once.
 - A service that has gone is charged the most that was seen of it, even if that's nothing because it
   was never read. If it comes back, it may need more than was allowed for it.
 - If both the parent and a service map all of a sliced segment, the cautious end leaves room once
@@ -239,6 +238,8 @@ family doesn't pay for a slice again through the parent's or a service's wider m
   parent's, on drawn families.
 - How slices are divided where a service maps them too, and that the promised workers fit beside
   it, from /proc to the range, on drawn families. Services are also tried on real ones.
+- That a worker's file costs the same whether the parent and a service read or write it, on drawn
+  families. Such files are also tried on real ones.
 - Reading, saving and printing the count of workers and its figures, and that there are none without
   a range.
 - That a replay prints the live report, and that a thread's id is refused.

@@ -786,8 +786,17 @@ test "a worker pays for a file that it writes, though the parent or a service re
 fn expect_no_matter_how_hosts_map(files: [Segment]) {
   map_files(files, "rw-s")
   written = sample()
-  map_files(files, each("r--s", "r--p"))
-  expect without_ages(sample()) == without_ages(written)
+  permissions = each("r--s", "r--p")
+  map_files(files, permissions)
+  var found = sample()
+
+  // Swap under a private map may be written copies, so the parent's readings take it in.
+  if permissions == "r--p" {
+    expect found.parent_inherited_kib >= written.parent_inherited_kib
+    found.parent_inherited_kib = written.parent_inherited_kib
+  }
+
+  expect without_ages(found) == without_ages(written)
 }
 
 fn without_ages(take taken: Sample) -> Sample {

@@ -41,6 +41,12 @@ pub fn Region.is_touched(self) -> Bool { @lone + @seen > 0 }
 
 pub fn Region.may_be_buffer(self) -> Bool { @backing is :segment or @writes_through }
 
+// Members may have mapped the same parts of a buffer in different orders.
+pub fn Region.order_windows(edit self) {
+  @windows = windows.by_place(@windows)
+  @offset = @windows[0].offset
+}
+
 pub data Footprint {
   resident: Int = 0,           // What ps and top would show.
   own: Total = 0,              // Its private pages, wherever they are, and its page tables.
@@ -198,8 +204,7 @@ fn Footprint.count_each_place_once(edit self, is_host: Bool) {
     region.swapped = windows.count_once(places, window => window.swapped)
 
     if region.may_be_buffer() {
-      // Members may have mapped the same parts of it in different orders.
-      (region.offset, region.windows) = (places[0].offset, places)
+      region.order_windows()
     } else if not is_host {
       // A large family has a great many windows on libraries, which nothing needs again.
       region.windows = []
