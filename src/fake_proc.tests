@@ -10,13 +10,14 @@ pub data Fake {
   inherited: Int = 0,  // Shared among four processes.
   swap: Int = 0,
   page_tables: Int = 0,
+  is_exiting: Bool = false,  // It's still releasing its memory.
   is_zombie: Bool = false,
   stack: Int = 7000,
   thread_of: Int? = none,
 }
 
 pub fn Fake.stat(self) -> Text {
-  (state, flags) = if @is_zombie { ("Z", 4) } else { ("S", 0) }
+  (state, flags) = if @is_zombie { ("Z", 4) } else { ("S", 4 * Int(@is_exiting)) }
   "{@pid} ({@name}) {state} {@parent} 1 1 0 -1 {flags} 0 0 0 0 0 0 0 0 20 0 1 0 {@started} "
     + "0 0 0 4000 5000 {@stack} 0\n"
 }

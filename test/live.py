@@ -1,57 +1,9 @@
 #!/usr/bin/env python3
 """Runs the built program, $PROGRAM, on real families whose memory is known."""
-import contextlib
 import os
 import re
-import subprocess
-import sys
 
-FAMILY = os.path.join(os.path.dirname(os.path.abspath(__file__)), "..", "examples", "family.py")
-MIB = 1024  # The arithmetic is in KiB.
-
-
-@contextlib.contextmanager
-def family(kind, workers, *options):
-    command = [sys.executable, FAMILY, kind, "--workers", str(workers), *options]
-    with subprocess.Popen(command, stdout=subprocess.PIPE, text=True) as parent:
-        try:
-            yield parent.stdout.readline().strip()
-        finally:
-            parent.kill()
-
-
-def room(*arguments, expected_code=0, expected_error=""):
-    done = subprocess.run([os.environ["PROGRAM"], *arguments], capture_output=True, text=True)
-    print(done.stdout[-3000:], done.stderr)
-    assert (done.returncode, done.stderr) == (expected_code, expected_error)
-    return done.stdout
-
-
-def watch(pid, *options, budget="2G", **expected):
-    schedule = ["--for", "2s", "--every", "100ms", "--warm-up", "1s"]
-    return room("watch", pid, "--budget", budget, *schedule, *options, **expected)
-
-
-def census(kind, *options, workers=4, expected_code=0):
-    with family(kind, workers) as pid:
-        return watch(pid, *options, expected_code=expected_code)
-
-
-def row(report, title):
-    """Returns the cautious and the hopeful figure on one line of the arithmetic."""
-    found = re.search(re.escape(title) + r" +([\d,]+) +([\d,]+)\n", report)
-    return [int(figure.replace(",", "")) for figure in found.groups()]
-
-
-def peaks(report):
-    """Returns each worker's peak in MiB."""
-    return [float(mib) for mib in re.findall(r"([\d.]+) MiB +[\d.]+ MiB  (?!service)", report)]
-
-
-def in_all(report):
-    """Returns how many workers fit at the hopeful end, which is never the lower."""
-    return int(re.search(r"([\d,]+) in all\.", report)[1].replace(",", ""))
-
+from harness import MIB, census, family, in_all, peaks, room, row, watch
 
 # Each worker is resident for over 220 MiB, but adds 20 MiB and what the interpreter writes.
 report = census("steady", "--save", "steady.json")
