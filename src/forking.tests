@@ -50,3 +50,74 @@ test "a worker pays for its heap, whatever becomes of its fork" {
   fork = Fork { pid: 401, worker: 101, fate: each(Fate.all) }
   expect readings(sample_with([fork], pid => heap_map([heap], pid))) == [600, 0, 0]
 }
+
+type Fates = List<Fate> where it.size <= 2
+
+// It divides evenly among up to ten processes.
+const unit = 2520
+
+fn forks_of(fates: [Fates]) -> List<Fork> {
+  var forks = List<Fork>()
+  for at, worker in workers {
+    for fate in fates[at] { forks.push(Fork { pid: 401 + forks.size, worker, fate }) }
+  }
+
+  forks
+}
+
+fn team_of(worker: Int, forks: [Fork]) -> List<Int> {
+  [worker] + forks.filter(fork => fork.worker == worker).map(fork => fork.pid)
+}
+
+// Where a worker has put what it filled itself.
+type Place = heap | swap | copy_of_file
+
+fn Place.map(self, runs: [Run], pid: Int) -> Text {
+  text = heap_map(runs.map(run => Run { ..run, is_swapped: self is :swap }), pid)
+  moved = text.replace("c000-d000", "e000-f000")
+  if self is :copy_of_file { moved.replace("00:00 0", "fe:00 7    /srv/model") } else { moved }
+}
+
+test "each worker pays for what it filled, and the family once for what they all inherited" (
+  fates: [Fates; 3],
+  sizes: [u8; 3],
+  place: Place,
+  has_parent_released: Bool,
+) {
+  forks = forks_of(fates)
+  var common = Run { size: 100 * unit, users: workers.flat_map(pid => team_of(pid, forks)) }
+  if not has_parent_released { common.users.push(parent.pid) }
+  own = List.filled_by(3, at => Run { size: unit * sizes[at], users: team_of(workers[at], forks) })
+
+  sample = sample_with(forks, pid => heap_map([common], pid) + place.map(own, pid))
+  expect sample.shared.inherited_kib + readings(sample).sum()
+    >= common.size + own.sum(run => run.size)
+  for at, reading in readings(sample) {
+    expect reading >= own[at].size
+
+    // Beside a fork that stays, a worker is charged the most that the two could be sharing.
+    if not fates[at].has(:stays) { expect reading == own[at].size }
+  }
+
+  if fates.all(drawn => not drawn.has(:stays)) { expect sample.shared.inherited_kib >= common.size }
+}
+
+// Each page lists which of the parent, the workers and their forks use it.
+test "a worker pays for its own pages in an inherited map, whoever shares the rest" (
+  is_detached: [Bool; 2],
+  pages: [[Bool; 10]],
+) {
+  fates = is_detached[..each(1, 2)].map(is_gone => if is_gone { Fate.detaches } else { Fate.stays })
+  forks = forks_of(List.filled(3, Fates(fates)))
+  pids = [parent.pid] + workers + forks.map(fork => fork.pid)
+  heap = [Run { size: each(0, 100 * unit), users: pids }] + pages.map(is_user => Run {
+    size: unit,
+    users: pids.filter(pid => is_user[pids.find(pid) else 0]),
+  })
+
+  for at, reading in readings(sample_with(forks, pid => heap_map(heap, pid))) {
+    team = team_of(workers[at], forks)
+    own = heap.filter(run => run.users.has(workers[at]) and run.users.all(pid => team.has(pid)))
+    expect reading >= own.sum(run => run.size)
+  }
+}
