@@ -6,6 +6,7 @@ None.
 ## Rules that must always hold
 1. Shared pages are never charged in full to every worker. Memory that my workers use together is
    paid for once, and memory that each new worker needs for itself is charged to each worker.
+   Forking doesn't hide a worker's own memory, whether its forks stay, exit or detach.
 2. The workers that I'm told will fit do fit in my budget, by the arithmetic that I'm shown.
    Those at the cautious end still fit when the buffers that they share with the parent or a
    service fill.
@@ -88,6 +89,14 @@ None.
   That allows for forks of the same program outside the family, unless /proc hides them or they
   can't be inspected. If those share less than they could, the worker is charged too much. Pages
   written in a private copy of a file count too, though some are missed if strangers read the file.
+- Where /proc can't show whether pages are shared with a worker's forks or with other workers, rule 1
+  goes toward fewer workers. The same holds for a service.
+- A process outside the family may be a detached fork if it has a member's image and is younger than
+  the parent, unless it's a fork of an older outsider. Any such one may be any worker's. Where a
+  worker's pages lie among inherited ones, each worker is taken to have an even part of them.
+- What a worker shares with a fork that wasn't read is in its peak even if it's in swap, but only
+  its own share shows as "in swap". If that's in swap or in a copy of a file, it can be paid for once
+  as well.
 - Segments are known by name: /dev/shm, /dev/hugepages, System V, memfd and shared anonymous maps.
   A file that several members map for writing counts as one too, if any of it is in swap, or if just
   one worker uses it and another worker has such a file. Workers' slices of it count in any case.

@@ -68,7 +68,8 @@ This asks what a hundred of its workers would need:
 
 This watches a real one, and reconsiders it. In place of `steady`, try `leaking`, `helpers`,
 `segment`, `buffers`, `sliced-buffers`, `headed-buffers` or `churning`. With `--service logger`, try
-`logged-buffers`, or add `--service scheduler` and try `services`.
+`logged-buffers`, or add `--service scheduler` and try `services`. examples/forking.py has families
+whose workers fork.
 
     python3 examples/family.py steady --seconds 15 &
     sleep 2
@@ -78,6 +79,10 @@ This watches a real one, and reconsiders it. In place of `steady`, try `leaking`
 ## The method
 - **Each worker adds** its private pages, in memory or in swap, its page tables, its own segments,
   and the same for any helpers that it has started.
+- **Forking doesn't hide a worker's heap,** whether its forks stay, exit or detach. /proc says only
+  how many processes use a page. So a worker is charged the most that it could be sharing with
+  nobody but its forks, counting those that it had while it was read and any that may have detached.
+  A detached helper's own memory isn't counted.
 - **A segment is a worker's own** if no other worker maps it, or if it's the only worker that has
   touched it. The worker pays for all that's in it, in memory or in swap, even if the parent uses it
   too. But if every inspected worker maps it and no other worker has a segment of its own, it's paid
@@ -129,6 +134,16 @@ settle every family:
   and in some sample the segments paid for once, with their room to fill, come to more than a tenth
   of the largest settled peak. But its buffer isn't noticed if that's an ordinary file, and then the
   forecast is too high. Watch at least two workers.
+- **Forks that can't be read** leave it in doubt how many processes use a page, and the doubt goes
+  against the worker. Beside short jobs or very short commands it can be charged for a part of what
+  it inherited. With only one or two workers that can be all of it, above all if the parent has
+  released its copy. The jobs' own memory comes and goes too, and in some watches passes for
+  climbing.
+- **A heap can still pass for shared** in a reading if a fork is born and gone within that one read,
+  and in part if the worker rewrote inherited pages and has more forks than it seemed to. If several
+  helpers of one program each fill a heap and lose a fork, only the largest is sure to count. A
+  helper that detaches and is adopted by the parent is taken for a worker, and their heap is paid
+  for once.
 - **A replay can't divide segments anew.** They stay as the watch divided them, with the services
   that it was given. If it took a logger for a worker, the buffers that the logger reads are still
   paid for once, and the forecast is too high. The report warns if a replay's services differ and
@@ -160,9 +175,7 @@ settle every family:
 ## How it's checked
 The proofs cover two jobs: dividing the pages among the members that were read, and working out the
 answer from the samples. They don't rule out a panic. Nor do they show that a sample is true to the
-family, since finding and reading its processes is only tested. That matters most if a worker forks
-helpers that exit before they're read, or that detach. Its own heap can then pass for shared, so the
-forecast can be far too high and a leak can go unseen. REVIEWS.md has examples.
+family, since finding and reading its processes is only tested.
 
 **Proved of how pages are divided,** taking the kernel's counts as given:
 - A process pays for its private anonymous pages, its share of anonymous swap, and the pages that it
@@ -170,6 +183,9 @@ forecast can be far too high and a leak can go unseen. REVIEWS.md has examples.
   shared.
 - Adding up a process's mappings, and then a worker's helpers, loses no private page or proportional
   share, and counts none twice.
+- A process with forks keeps the shared pages of a map that the parent lacks, if they have no more
+  users than it and its forks. By that rule it keeps nothing of a map that the parent and every
+  process of its program use. Counting the forks, and adding up what's kept, are only tested.
 - Each file, segment and slice is paid for in full: the members' shares added up, or all that one of
   them sees if that's more, plus the most swap that one of them reports. It's paid for just once if
   all their maps of it start at the same place.
@@ -251,6 +267,8 @@ family doesn't pay for a slice again through the parent's or a service's wider m
 - That swapping pages out raises neither end, from /proc to the range. It's tried on drawn families
   with strangers, a newborn or a gap, where one member uses all the shared swap, no segment changes
   hands and no worker has helpers.
+- That a worker pays for what it filled, and the family once for what they all inherited, on drawn
+  families whose forks stay, exit, detach or are born after the listing. It's also tried on real ones.
 - Several maps of one object, the swap where windows overlap, and the written copies that a worker
   keeps among its helpers, on drawn families.
 - What newborns and gaps do to whose a segment is, on drawn families.

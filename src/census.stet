@@ -9,6 +9,7 @@ import ./process { Stat }
 import ./procfs
 import ./recording { Gap, Member, Sample, Shared }
 import ./slices
+import ./teams { Kin, Team, Teammate }
 import ./units { Kib, Pid }
 
 pub data TooLarge {}
@@ -18,7 +19,14 @@ TooLarge is Shown {
 }
 
 // A member whose maps have been read, but not yet set beside the others'.
-type Survey { stat: Stat, role: Role, age: Duration, footprint: Footprint, gaps: List<Gap> }
+type Survey {
+  stat: Stat,
+  role: Role,
+  age: Duration,
+  footprint: Footprint,
+  team: Team,
+  gaps: List<Gap>,
+}
 
 // Returns none if the parent has exited. Its workers are orphans then, and what they shared with it
 // looks private.
@@ -31,9 +39,14 @@ pub fn take_sample(parent: Stat, at: Duration, services: [Who] = []) -> Sample? 
   hidden = hidden_children(parent.pid, named_children, workers)
   helpers = workers.map(worker => descendants(worker.pid, children))
   family_size = Size(1 + workers.size + hidden.size + helpers.sum(group => group.size))
-  outsiders = outsiders_by_image(processes, [parent] + workers + helpers.join([]))
+  family = Set.of(([parent] + workers + helpers.join([])).map(member => member.pid))
+  outsiders = processes.filter(other => not family.has(other.pid))
+
+  // A fork keeps its image. So an outsider with a worker's image may share its anonymous pages, as
+  // the process that forked the parent does.
+  outsiders_by_image = count_images(outsiders)
   var surveys = List.filled_by(workers.size, index => {
-    relatives = outsiders.get(workers[index].image) else 0
+    relatives = outsiders_by_image.get(workers[index].image) else 0
     is_service = naming.picks(services, workers[index].pid, workers[index].name)
     role: Role = if is_service { :service } else { :worker }
     survey(workers[index], helpers[index], Size(family_size + relatives), role)
@@ -41,6 +54,11 @@ pub fn take_sample(parent: Stat, at: Duration, services: [Who] = []) -> Sample? 
 
   // The parent comes last, so that if it's still there, it was there for the whole sample.
   surveys.push(survey(parent, [], family_size, :parent))
+  kin = kin_of(surveys, processes, outsiders)
+  for edit surveyed in surveys[..workers.size] {
+    surveyed.footprint.own_at_least(surveyed.team.filled(kin))
+  }
+
   var holders =
     surveys.map(surveyed => Holder { role: surveyed.role, footprint: surveyed.footprint })
 
@@ -104,16 +122,47 @@ fn descendants(worker: Pid, children: Map<Int, List<Stat>>) -> List<Stat> {
   found
 }
 
-// A fork keeps its image. So an outsider with a worker's image may share its anonymous pages, as
-// the process that forked the parent does.
-fn outsiders_by_image(processes: [Stat], family: [Stat]) -> Map<Text, Int> {
-  pids = Set.of(family.map(member => member.pid))
-  var counts = Map<Text, Int>()
-  for listed in processes {
-    if not pids.has(listed.pid) { counts.increment(listed.image) }
+// The parent's survey has to be the last.
+fn kin_of(surveys: [Survey], processes: [Stat], outsiders: [Stat]) -> Kin {
+  parent = surveys[surveys.size - 1]
+  var by_image = count_images(processes)
+
+  // A command that was listed just before its exec is no fork.
+  for surveyed in surveys {
+    for mate in surveyed.team.mates {
+      by_image.get_or_insert(mate.listed.image, 0) -= 1
+      by_image.increment(mate.image)
+    }
   }
 
+  Kin {
+    parents_heaps: parent.team.mates.first()?.heaps else Map(),
+    team_count: surveys.size - 1,
+    by_image,
+    detached_by_image: count_images(detached(outsiders, parent.stat)),
+  }
+}
+
+fn count_images(processes: [Stat]) -> Map<Text, Int> {
+  var counts = Map<Text, Int>()
+  for listed in processes { counts.increment(listed.image) }
   counts
+}
+
+// Returns the outsiders that may have left the family: those that are younger than the parent, and
+// aren't just forks of an older one.
+fn detached(outsiders: [Stat], parent: Stat) -> List<Stat> {
+  var unrelated = Map<Int, Text>(), found = List<Stat>()
+  for other in outsiders.sorted_by(other => (other.started, other.pid)) {
+    is_older = (other.started, other.pid) < (parent.started, parent.pid)
+    if is_older or unrelated.get(other.parent) == other.image {
+      unrelated[other.pid] = other.image
+    } else {
+      found.push(other)
+    }
+  }
+
+  found
 }
 
 // A child that the parent named both before and after the processes were listed was alive all that
@@ -162,19 +211,30 @@ fn survey(leader: Stat, helpers: [Stat], most_users: Size, role: Role) -> Survey
   // The age is taken first, so that a slow read can't make a newborn pass for warm.
   age = leader.age(since_boot: Duration.from_ms(Process.read_clock(:since_boot) / 1_000_000))
   var gaps = List<Gap>(), helper_footprints = List<Footprint>()
-  own = measure(leader, edit gaps) else Footprint {}
+  var team = Team { listed: [leader] + helpers, mates: [] }
+  own = measure(leader, edit team, edit gaps) else Footprint {}
   for helper in helpers {
-    if measure(helper, edit gaps) is some(measured) { helper_footprints.push(measured) }
+    if measure(helper, edit team, edit gaps) is some(measured) { helper_footprints.push(measured) }
   }
 
   whole = footprint.of_member(own, helper_footprints, most_users, role.is_host())
   is_gap = role is :worker and not gaps.all(gap => gap.is_harmless_to(leader.pid))
-  Survey { stat: leader, role: if is_gap { :gap } else { role }, age, footprint: whole, gaps }
+  Survey { stat: leader, role: if is_gap { :gap } else { role }, age, footprint: whole, team, gaps }
 }
 
-fn measure(stat: Stat, edit gaps: List<Gap>) -> Footprint? {
+fn measure(stat: Stat, edit team: Team, edit gaps: List<Gap>) -> Footprint? {
   match procfs.inspect(stat) {
-    :measured(measured) => measured
+    :measured(reading) => {
+      team.mates.push(Teammate {
+        listed: stat,
+        image: reading.image,
+        own: reading.footprint.own,
+        heaps: reading.heaps,
+        children: reading.children.filter(pid => pid != Process.pid()),
+      })
+
+      take reading.footprint
+    }
     :gap(reason) => {
       gaps.push(Gap { pid: stat.pid, reason })
       none

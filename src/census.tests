@@ -165,6 +165,7 @@ test "a worker that can't be inspected is a gap, and takes nothing from the shar
 
 test "a worker isn't measured if one of its helpers can't be inspected" {
   Fs.denied = ["/proc/201/smaps"]
+  replace_stat(Fake { pid: 201, parent: 103, stack: 0 })  // The kernel hides its image too.
   expect costs()[2] == (103, 1002, false)
 }
 
@@ -335,7 +336,7 @@ test "a segment that two workers have touched is paid once" {
 
 test "a lone worker pays for a segment just if the parent doesn't map it" {
   map_segments([filled_by([100, 101]), filled_by([101], mappers: [101], size: 60)])
-  for pid in [102, 103] { replace_stat(Fake { pid, parent: 1 }) }
+  for pid in [102, 103, 201, 202] { _ = Fs.files.swap_remove("/proc/{pid}/stat") }
   expect costs() == [(101, 1060, true)]
   expect sample().shared.segments_kib == 600
 }

@@ -253,6 +253,16 @@ pub fn with_helpers(take worker: Footprint, helpers: [Footprint], most_users: Si
   whole
 }
 
+// Raises what's a member's own to `least`, out of the pages that passed for inherited.
+pub fn Footprint.own_at_least(edit self, least: Int) {
+  claim @own == max(old @own, least) and tally.fair_share(self) >= tally.fair_share(old self)
+
+  pages = max(least - @own, 0)
+  @own += pages
+  @inherited_share = max(@inherited_share - pages, 0)
+  @inherited_seen = max(@inherited_seen - pages, 0)
+}
+
 fn merge_regions(edit regions: Map<Text, Region>, others: Map<Text, Region>) {
   claim tally.shares_in(regions) == tally.shares_in(old regions) + tally.shares_in(others)
   claim every object: Text {
@@ -290,7 +300,7 @@ fn kept_among_themselves(worker: Footprint, helpers: [Footprint], most_users: Si
 
 // Returns the most that a team of processes could share with nobody else, from the sums of their
 // shares and of what they see.
-fn most_kept(share: Int, seen: Int, team_size: Size, most_users: Size) -> Int {
+pub fn most_kept(share: Int, seen: Int, team_size: Size, most_users: Size) -> Int {
   require most_users > team_size
 
   // No page has more than `most_users` users, so none lowers `excess`. A page that they keep among

@@ -90,8 +90,8 @@ test "each worker pays for what it filled, and the family once for what they all
   own = List.filled_by(3, at => Run { size: unit * sizes[at], users: team_of(workers[at], forks) })
 
   sample = sample_with(forks, pid => heap_map([common], pid) + place.map(own, pid))
-  expect sample.shared.inherited_kib + readings(sample).sum()
-    >= common.size + own.sum(run => run.size)
+  once = sample.shared.inherited_kib + sample.shared.files_kib
+  expect once + readings(sample).sum() >= common.size + own.sum(run => run.size)
   for at, reading in readings(sample) {
     expect reading >= own[at].size
 
@@ -99,7 +99,7 @@ test "each worker pays for what it filled, and the family once for what they all
     if not fates[at].has(:stays) { expect reading == own[at].size }
   }
 
-  if fates.all(drawn => not drawn.has(:stays)) { expect sample.shared.inherited_kib >= common.size }
+  if fates.all(drawn => not drawn.has(:stays)) { expect once >= common.size }
 }
 
 // Each page lists which of the parent, the workers and their forks use it.
@@ -120,4 +120,31 @@ test "a worker pays for its own pages in an inherited map, whoever shares the re
     own = heap.filter(run => run.users.has(workers[at]) and run.users.all(pid => team.has(pid)))
     expect reading >= own.sum(run => run.size)
   }
+}
+
+// The parent has filled this and released it, so that only the workers have it.
+const released = Run { size: 6 * unit, users: workers }
+
+test "commands and zombies don't make what the workers share their own" {
+  for at in 0..6 {
+    put(Fake { pid: 401 + at, parent: 101, private: 0, stack: 9000, is_zombie: at < 3 }, "")
+  }
+
+  expect readings(sample_with([], pid => heap_map([released], pid))) == [0, 0, 0]
+}
+
+test "nor do the workers of another parent, if both are forks of an older process" {
+  put(Fake { pid: 50, parent: 1 }, "")
+  for pid in 200..206 {
+    put(Fake { pid, parent: if pid == 200 { 50 } else { 200 } }, "")
+  }
+
+  expect readings(sample_with([], pid => heap_map([released], pid))) == [0, 0, 0]
+}
+
+test "a worker pays for the heap of an app that it runs, though the app's fork has detached" {
+  heap = Run { size: 600, users: [401, 402] }
+  put(Fake { pid: 401, parent: 101, private: 0, stack: 9000 }, heap_map([heap], 401))
+  put(Fake { pid: 402, parent: 1, stack: 9000 }, heap_map([heap], 402))
+  expect readings(sample_with([], _ => "")) == [600, 0, 0]
 }

@@ -14,7 +14,8 @@ pub data Stat {
   parent: Int,    // 0 if the parent is the kernel, or is outside this PID namespace.
   started: Size,  // Ticks since boot. With the pid, it tells a process from a later one.
   has_exited: Bool,
-  image: Text,  // Where the code and the stack begin, which an exec changes.
+  is_zombie: Bool = false,  // It has exited, and has finished releasing its memory.
+  image: Text,              // Where the code and the stack begin, which an exec changes.
 }
 
 pub fn parse_stat(text: [u8]) -> Stat {
@@ -24,13 +25,14 @@ pub fn parse_stat(text: [u8]) -> Stat {
   fields = after_name.words().list()
 
   // A process lives on if only its first thread has exited, though its maps can't be read then.
-  is_exiting = (number(fields, 9) & exiting_flag) != 0
+  has_exited = (number(fields, 9) & exiting_flag) != 0 and number(fields, 20) <= 1
   Stat {
     pid: Pid.of(pid_digits.to_int() else fail Garbled {}) else fail Garbled {},
     name: name.utf8_lossy(),
     parent: number(fields, 4),
     started: Size.of(number(fields, 22)) else fail Garbled {},
-    has_exited: is_exiting and number(fields, 20) <= 1,
+    has_exited,
+    is_zombie: has_exited and field(fields, 3) == "Z".bytes,
     image: concat([field(fields, 26), " ", field(fields, 28)]).utf8_lossy(),
   }
 }

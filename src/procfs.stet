@@ -1,6 +1,7 @@
 // The only module that reads /proc. Any process may exit between two reads, or during one.
 import io
 import ./footprint { Footprint }
+import ./heaps { Heaps }
 import ./process { Stat }
 import ./smaps
 import ./units { Pid }
@@ -13,7 +14,14 @@ pub table GapReason | text: Str {
   unreadable        | "can't be inspected: its memory map is empty or unreadable"
 }
 
-pub type Inspection = measured(Footprint) | gap(GapReason)
+pub data Reading {
+  image: Text,
+  footprint: Footprint,
+  heaps: Heaps = Map(),
+  children: List<Pid> = [],  // Those that it had just before it was read, or just after.
+}
+
+pub type Inspection = measured(Reading) | gap(GapReason)
 
 // A helper is often caught between its fork and its exec, and then it's worth another look.
 const max_attempts = 3
@@ -66,7 +74,7 @@ fn pids_in(names: [Text]) -> List<Pid> { names.filter_map(name => Pid.of(try nam
 pub fn inspect(listed: Stat) -> Inspection {
   var before = listed
   for _ in 0..max_attempts {
-    reading = read_memory(listed.pid)
+    reading = read_memory(listed.pid, before.image)
     after = stat(listed.pid) catch e {
       return :gap(reason_for(e is io.Error { reason: :denied, .. }))
     }
@@ -80,12 +88,20 @@ pub fn inspect(listed: Stat) -> Inspection {
   :gap(:unreadable)
 }
 
-fn read_memory(pid: Pid) -> Inspection {
+fn read_memory(pid: Pid, image: Str) -> Inspection {
   {
-    mappings = smaps.parse(io.read("/proc/{pid}/smaps"))
+    earlier_children = children(pid)
+    text = io.read("/proc/{pid}/smaps")
+    later_children = children(pid)
+    mappings = smaps.parse(text)
     if mappings.is_empty() { return :gap(:unreadable) }
     page_tables = process.parse_page_tables(io.read("/proc/{pid}/status"))
-    :measured(footprint.of_process(mappings, page_tables))
+    :measured(Reading {
+      image,
+      footprint: footprint.of_process(mappings, page_tables),
+      heaps: heaps.of_process(mappings),
+      children: earlier_children + later_children,
+    })
   } catch e {
     :gap(reason_for(e is io.Error { reason: :denied, .. }))
   }

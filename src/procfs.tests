@@ -9,9 +9,12 @@ fn inspect_worker() -> Inspection { inspect(process.parse_stat(worker.stat())) }
 
 fn set_file(name: Str, text: Str) { Fs.files["/proc/101/{name}"] = copy text.bytes }
 
-test "a living process is measured" {
-  expect inspect_worker() == :measured(Footprint { resident: 1000, own: 1000 })
+fn measured_as(fake: Fake) -> Inspection {
+  image = process.parse_stat(fake.stat()).image
+  :measured(Reading { image, footprint: Footprint { resident: 1000, own: 1000 } })
 }
+
+test "a living process is measured" { expect inspect_worker() == measured_as(worker) }
 
 test "a map that reads well is thrown away if its process has exited or been replaced" {
   set_file("stat", each(Fake { ..worker, is_zombie: true }, Fake { ..worker, started: 9 }).stat())
@@ -26,7 +29,7 @@ test "a process that's gone is a gap" {
 test "a map that was cut short by an exec is read again" {
   set_file("stat", Fake { ..worker, stack: 8000 }.stat())
   Fs.read.answer_next(:ok(copy Fake { ..worker, private: 5 }.smaps().bytes))
-  expect inspect_worker() == :measured(Footprint { resident: 1000, own: 1000 })
+  expect inspect_worker() == measured_as(Fake { ..worker, stack: 8000 })
 }
 
 test "a process that keeps calling exec is read three times, and then is a gap" {
@@ -40,11 +43,7 @@ test "a process that keeps calling exec is read three times, and then is a gap" 
 
   set_file("stat", Fake { ..worker, stack: 8000 + execs }.stat())
   expect inspect_worker()
-    == if execs == 3 {
-      :gap(:unreadable)
-    } else {
-      :measured(Footprint { resident: 1000, own: 1000 })
-    }
+    == if execs == 3 { :gap(:unreadable) } else { measured_as(Fake { ..worker, stack: 8002 }) }
 }
 
 test "a map that may not be read is a gap" {

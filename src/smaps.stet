@@ -11,6 +11,7 @@ pub type Backing =
   | segment    // Shared memory, which has no disk behind it and can fill up to its size.
 
 pub data Mapping {
+  address: Size = 0,  // Where in the process it starts, in KiB.
   backing: Backing = :anonymous,
   object: Text = "",        // Names the file or segment, and is the same in every process.
   offset: Size = 0,         // Where in the object the mapping starts, in KiB.
@@ -77,7 +78,7 @@ pub fn parse_amount(text: [u8]) -> Size {
 
 // Reads a line such as "7f00-7f20 r--p 00002000 fe:00 247026    /usr/bin/cat".
 fn parse_header(line: [u8]) -> Mapping {
-  (_, some(after_range)) = line.cut(' ') else fail Garbled {}
+  (range, some(after_range)) = line.cut(' ') else fail Garbled {}
   (permissions, some(after_permissions)) = after_range.cut(' ') else fail Garbled {}
   (offset, some(after_offset)) = after_permissions.cut(' ') else fail Garbled {}
   (device, some(after_device)) = after_offset.cut(' ') else fail Garbled {}
@@ -85,11 +86,13 @@ fn parse_header(line: [u8]) -> Mapping {
   name = (padded_name else []).trim()
   is_shared = permissions.ends_with("s")
 
+  address = parse_offset(range.cut('-').0)
   backing = backing_of(name, is_shared)
-  if backing is :anonymous { return Mapping {} }
+  if backing is :anonymous { return Mapping { address } }
 
   object = concat([device, " ", inode, " ", numbering_of(device, name)]).utf8_lossy()
   Mapping {
+    address,
     backing,
     object,
     offset: parse_offset(offset),

@@ -27,6 +27,7 @@ const library = "7f00-7f20 rw-p 00002000 fe:00 247026          /usr/lib/a b.so\n
 
 test "every counter of a mapping is read" {
   expected = Mapping {
+    address: 31,
     backing: :file,
     object: "fe:00 247026 ",
     offset: 8,

@@ -14,7 +14,9 @@ const other = Fake { pid: 103 }
 
 // It's a newborn, unless a test makes it a gap.
 const latecomer = Fake { pid: 104 }
-const stranger = Fake { pid: 300, parent: 1 }
+
+// It's older than the parent, unless a test makes it a helper that has detached.
+const stranger = Fake { pid: 30, parent: 1 }
 
 const everyone: List<Fake> = [parent, large, small, other, latecomer, stranger]
 
@@ -92,6 +94,7 @@ data Plan {
   heap: Stretches,
   holder: Position,  // This member is among the users of each shared stretch that's swapped.
   is_denied: Bool,   // The latecomer is a gap, and not a newborn.
+  is_detached: Bool,
   swapped_buffers: [Bool; 3],
   is_table_swapped: Bool,
 }
@@ -141,6 +144,10 @@ fn pids_of(users: [Bool]) -> List<Int> {
 
 test "swapping pages out raises neither end, whatever the budget" (plan: Plan) {
   if plan.is_denied { Fs.denied = ["/proc/{latecomer.pid}/smaps"] }
+  if plan.is_detached {
+    Fs.files["/proc/30/stat"] = copy Fake { ..stranger, started: 5 }.stat().bytes
+  }
+
   (resident, swapped) = (plan.sample(has_swap: false), plan.sample(has_swap: true))
   for budget in 100_000..400_000 by 2000 {
     (before, after) = (more(resident, Kib(budget)), more(swapped, Kib(budget)))
