@@ -882,3 +882,43 @@ test "steps that stay within the tolerance keep their answer" with scenarios {
     budget: "8192M",
   )
 }
+
+// Makes both workers old shells, each around an app that started 2 s ago.
+fn restart_apps(private: Int = 7000) {
+  for shell in family[1..] {
+    put(Fake { ..shell, private: 200 })
+    put(Fake { pid: shell.pid + 100, parent: shell.pid, started: 11_800, private, stack: 9000 })
+  }
+}
+
+test "an app that an old shell has just restarted isn't warm, live or in a replay" with scenarios {
+  with_family(() => {
+    restart_apps()
+    live = run_command("watch 500 --budget 1G --for 10s --warm-up 20s --save day.json")
+    expect live.exit_code == 3
+    expect live.stdout.count("7.0 MiB        0.0 MiB  not warmed up, so not averaged") == 2
+    expect run_command("replay day.json --budget 1G") == live
+    expect run_command("replay day.json --budget 1G --warm-up 2s").exit_code == 0
+  })
+}
+
+test "a service's restarted app leaves its cost unknown" with scenarios {
+  with_family(() => {
+    restart_apps()
+    put(Fake { pid: 503, parent: 500 })
+    expect run_command("watch 500 --budget 1G --for 10s --service 501").stdout
+      .ends_with("service worker (pid 501) isn't settled, so its cost isn't known.\n")
+  })
+}
+
+test "a worker that calls exec during the watch has to warm up again" with scenarios {
+  with_family(() => {
+    room = start_command("watch 500 --budget 1G --for 20s --warm-up 20s --save day.json")
+    wait(3s)
+    for fake in family[1..] { put(Fake { ..fake, private: 500, stack: 9000 }) }
+    expect room.wait_for_exit(1m) == 3
+    expect room.stdout().count("not warmed up, so not averaged") == 2
+    expect run_command("replay day.json --budget 1G").stdout == room.stdout()
+    expect run_command("replay day.json --budget 1G --warm-up 12s").exit_code == 0
+  })
+}
