@@ -10,7 +10,7 @@ None.
 2. The workers that I'm told will fit do fit in my budget, by the arithmetic that I'm shown.
    Those at the cautious end still fit when the buffers that they share with the parent or a
    service fill.
-3. A newborn worker never makes the forecast look better.
+3. A newborn worker never makes the forecast look better, even under an old shell.
 4. Memory that's been swapped out never makes the forecast look better.
 5. While private memory is still climbing, I'm told that no steady answer exists, and get no number.
    That includes a leak in steps behind large requests.
@@ -59,6 +59,11 @@ None.
   Their hidden helpers go unnoticed. One that's visible just before or after is the same worker.
 - A newborn worker is climbing once it has passed every settled worker and is still growing,
   unless it comes and goes. It's judged by all of its readings, even if it has fewer than five.
+- A child's reading is saved with the age of the processes that hold most of it, so a replay can
+  judge it by any warm-up. Samples that were saved before this rule keep the child's own age.
+- Pages that an older process of the child also has are the older one's. Of the child's files and
+  segments, the youngest processes are taken to hold as much as they could. Just half isn't most.
+- An exec counts from the sample that first sees it. The parent's doesn't make it new.
 - A parent with fewer than five readings after its warm-up gives no answer.
 - Every other reason for no answer comes before a single worker's segments.
 - /proc doesn't say exactly which swapped pages are private, so a worker is charged its whole

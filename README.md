@@ -95,6 +95,10 @@ whose workers fork.
   that came to most.
 - **A worker is settled** if it has five readings from after its warm-up, isn't climbing, and has
   had no gap. Only settled workers are averaged. The rest are charged as if they had grown.
+- **A reading isn't warm** while most of it is held only by processes younger than the warm-up, as
+  when an old shell has just restarted its app. It still counts toward the peak. A process that calls
+  exec during the watch is new again. An exec from before the watch, or one with no address
+  randomization, goes unnoticed, and a shell that's read between two apps is warm.
 - **The hopeful end** takes the settled workers' average peak. **The cautious end** takes the
   largest peak of any worker plus 10%, and leaves room for the shared segments to fill.
   There, each reading counts at full size those of the worker's own segments and slices that the
@@ -245,6 +249,8 @@ family doesn't pay for a slice again through the parent's or a service's wider m
 **Also proved:**
 - The two readings that are picked as evidence of climbing make the largest rise, and of equal
   rises the one that ends first. Printing them is only tested.
+- Given how old a child's processes are and how much each holds, the reading's age is past any
+  warm-up just if some process's is, and the younger ones hold at most half of it.
 - Saved samples decode to just what was encoded.
 
 **Only tested:**
@@ -269,6 +275,8 @@ family doesn't pay for a slice again through the parent's or a service's wider m
   hands and no worker has helpers.
 - That a worker pays for what it filled, and the family once for what they all inherited, on drawn
   families whose forks stay, exit, detach or are born after the listing. It's also tried on real ones.
+- How much of a reading each process holds, on drawn families, and noticing an exec. Both are also
+  tried on real ones, by slow/families.py, which `stet test` doesn't run.
 - Several maps of one object, the swap where windows overlap, and the written copies that a worker
   keeps among its helpers, on drawn families.
 - What newborns and gaps do to whose a segment is, on drawn families.

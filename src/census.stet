@@ -1,6 +1,7 @@
 // Finds a parent's family, and takes one sample of its memory.
 import unix
 import ./accounts { Charge }
+import ./ages { Programs }
 import ./filling
 import ./footprint { Footprint }
 import ./naming { Who }
@@ -22,7 +23,7 @@ TooLarge is Shown {
 type Survey {
   stat: Stat,
   role: Role,
-  age: Duration,
+  age: Duration,  // Its first process's.
   footprint: Footprint,
   team: Team,
   gaps: List<Gap>,
@@ -30,7 +31,12 @@ type Survey {
 
 // Returns none if the parent has exited. Its workers are orphans then, and what they shared with it
 // looks private.
-pub fn take_sample(parent: Stat, at: Duration, services: [Who] = []) -> Sample? {
+pub fn take_sample(
+  parent: Stat,
+  at: Duration,
+  services: [Who],
+  edit programs: Programs,
+) -> Sample? {
   named_children = procfs.children(parent.pid)
   processes = procfs.all_processes()
   children = children_by_parent(processes)
@@ -40,6 +46,7 @@ pub fn take_sample(parent: Stat, at: Duration, services: [Who] = []) -> Sample? 
   helpers = workers.map(worker => descendants(worker.pid, children))
   family_size = Size(1 + workers.size + hidden.size + helpers.sum(group => group.size))
   family = Set.of(([parent] + workers + helpers.join([])).map(member => member.pid))
+  programs.keep_only(family)
   outsiders = processes.filter(other => not family.has(other.pid))
 
   // A fork keeps its image. So an outsider with a worker's image may share its anonymous pages, as
@@ -49,11 +56,11 @@ pub fn take_sample(parent: Stat, at: Duration, services: [Who] = []) -> Sample? 
     relatives = outsiders_by_image.get(workers[index].image) else 0
     is_service = naming.picks(services, workers[index].pid, workers[index].name)
     role: Role = if is_service { :service } else { :worker }
-    survey(workers[index], helpers[index], Size(family_size + relatives), role)
+    survey(workers[index], helpers[index], Size(family_size + relatives), role, edit programs)
   })
 
   // The parent comes last, so that if it's still there, it was there for the whole sample.
-  surveys.push(survey(parent, [], family_size, :parent))
+  surveys.push(survey(parent, [], family_size, :parent, edit programs))
   kin = kin_of(surveys, processes, outsiders)
   for edit surveyed in surveys[..workers.size] {
     surveyed.footprint.own_at_least(surveyed.team.filled(kin))
@@ -70,7 +77,7 @@ pub fn take_sample(parent: Stat, at: Duration, services: [Who] = []) -> Sample? 
 
   var members = List<Member>()
   for index, surveyed in surveys {
-    members.push(surveyed.member(divided.charges[index], divided.rooms[index]))
+    members.push(surveyed.member(divided.charges[index], divided.rooms[index], kin))
   }
 
   parent_member = members.pop() else panic("the parent was added last")
@@ -207,28 +214,52 @@ fn is_unknown(worker: Member) -> Bool {
   worker.started == 0 and worker.gaps.has(Gap { pid: worker.pid, reason: :hidden })
 }
 
-fn survey(leader: Stat, helpers: [Stat], most_users: Size, role: Role) -> Survey {
+fn survey(
+  leader: Stat,
+  helpers: [Stat],
+  most_users: Size,
+  role: Role,
+  edit programs: Programs,
+) -> Survey {
   // The age is taken first, so that a slow read can't make a newborn pass for warm.
-  age = leader.age(since_boot: Duration.from_ms(Process.read_clock(:since_boot) / 1_000_000))
+  now = Duration.from_ms(Process.read_clock(:since_boot) / 1_000_000)
   var gaps = List<Gap>(), helper_footprints = List<Footprint>()
   var team = Team { listed: [leader] + helpers, mates: [] }
-  own = measure(leader, edit team, edit gaps) else Footprint {}
+  own = measure(leader, now, edit programs, edit team, edit gaps) else Footprint {}
   for helper in helpers {
-    if measure(helper, edit team, edit gaps) is some(measured) { helper_footprints.push(measured) }
+    if measure(helper, now, edit programs, edit team, edit gaps) is some(measured) {
+      helper_footprints.push(measured)
+    }
   }
 
+  team.mates.sort_by(mate => -mate.age.micros())
   whole = footprint.of_member(own, helper_footprints, most_users, role.is_host())
   is_gap = role is :worker and not gaps.all(gap => gap.is_harmless_to(leader.pid))
-  Survey { stat: leader, role: if is_gap { :gap } else { role }, age, footprint: whole, team, gaps }
+  Survey {
+    stat: leader,
+    role: if is_gap { :gap } else { role },
+    age: leader.age(since_boot: now),
+    footprint: whole,
+    team,
+    gaps,
+  }
 }
 
-fn measure(stat: Stat, edit team: Team, edit gaps: List<Gap>) -> Footprint? {
+fn measure(
+  stat: Stat,
+  since_boot: Duration,
+  edit programs: Programs,
+  edit team: Team,
+  edit gaps: List<Gap>,
+) -> Footprint? {
   match procfs.inspect(stat) {
     :measured(reading) => {
       team.mates.push(Teammate {
         listed: stat,
         image: reading.image,
+        age: programs.age(stat, reading.image, since_boot),
         own: reading.footprint.own,
+        objects: if team.listed.size > 1 { reading.footprint.pages_by_object() } else { Map() },
         heaps: reading.heaps,
         children: reading.children.filter(pid => pid != Process.pid()),
       })
@@ -242,13 +273,15 @@ fn measure(stat: Stat, edit team: Team, edit gaps: List<Gap>) -> Footprint? {
   }
 }
 
-fn Survey.member(self, charge: Charge, room: Int) -> Member {
+fn Survey.member(self, charge: Charge, room: Int, kin: Kin) -> Member {
+  reading = to_kib(charge.private)
+  age = if @role is :parent { none } else { @team.age(kin, reading, reading - @footprint.own) }
   Member {
     pid: @stat.pid,
     started: @stat.started,
     name: @stat.name,
-    age_ms: @age,
-    private_kib: to_kib(charge.private),
+    age_ms: age else @age,
+    private_kib: reading,
     swapped_kib: to_kib(charge.swapped),
     unfilled_kib: to_kib(room),
     gaps: @gaps,

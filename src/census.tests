@@ -15,9 +15,7 @@ const family: List<Fake> = [
 
 with Fs, Disk, FileInfo, FileControl = disk_with(family), Process = unix.FakeProcess.new()
 
-fn try_sample() -> Sample? {
-  take_sample(process.parse_stat(parent.stat()), at: 0s, services: ["logger"])
-}
+fn try_sample() -> Sample? { parent.sample(services: ["logger"]) }
 
 fn sample() -> Sample { try_sample() else panic("the parent is alive") }
 

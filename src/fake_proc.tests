@@ -1,5 +1,10 @@
 // Writes the files that /proc would have for made-up processes.
 import system { FakeDisk }
+import ./ages { Programs }
+import ./census
+import ./naming { Who }
+import ./process
+import ./recording { Sample }
 
 pub data Fake {
   pid: Int,
@@ -55,6 +60,12 @@ pub fn disk_with(processes: [Fake]) -> FakeDisk {
   }
 
   disk
+}
+
+// Takes the first sample of this parent's family.
+pub fn Fake.sample(self, services: [Who] = []) -> Sample? {
+  var programs = Programs.new()
+  census.take_sample(process.parse_stat(@stat()), 0s, services, edit programs)
 }
 
 // A stretch of a segment or a heap, whose pages have all been touched by the same processes.

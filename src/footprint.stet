@@ -58,6 +58,10 @@ pub data Footprint {
   regions: Map<Text, Region> = Map(),
 }
 
+pub fn Footprint.pages_by_object(self) -> Map<Text, Int> {
+  Map.of_pairs(@regions.map((object, view) => (copy object, view.lone + view.seen + view.swapped)))
+}
+
 // /proc doesn't say which swapped pages are shared, so this returns the most that could be. Its own
 // share of one is never more than all the others' shares.
 pub fn Footprint.most_shared_swap(self) -> Int {

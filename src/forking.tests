@@ -1,8 +1,6 @@
 // Takes samples of made-up families whose workers fork.
 import unix
-import ./census
 import ./fake_proc { Fake, Run, disk_with, heap_map }
-import ./process
 import ./recording { Sample }
 
 const parent = Fake { pid: 100, parent: 1, name: "server", private: 0 }
@@ -40,7 +38,7 @@ fn sample_with(forks: [Fork], maps_of: fn(Int) -> Text) -> Sample {
     }
   }
 
-  census.take_sample(process.parse_stat(parent.stat()), at: 0s) else panic("it's alive")
+  parent.sample() else panic("it's alive")
 }
 
 fn readings(sample: Sample) -> List<Int> { sample.workers.map(worker => Int(worker.private_kib)) }

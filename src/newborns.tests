@@ -1,9 +1,7 @@
 // Takes samples of a made-up worker whose processes are of different ages.
 import sim
 import unix
-import ./census
 import ./fake_proc { Fake, Run, Segment, disk_with, heap_map, segment_maps }
-import ./process
 import ./recording { Member }
 
 const parent = Fake { pid: 100, parent: 1, name: "server" }
@@ -69,7 +67,7 @@ fn reading_of(apps: [App]) -> Member {
     put(Fake { pid: pid + 300, parent: pid, started: 360_000, private: 0, stack: fake.stack }, heap)
   }
 
-  sample = census.take_sample(process.parse_stat(parent.stat()), at: 0s) else panic("it's alive")
+  sample = parent.sample() else panic("it's alive")
   sample.workers[0]
 }
 

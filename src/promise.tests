@@ -1,10 +1,8 @@
 // Takes families with buffers from a made-up /proc to the answer, and checks that the workers who
 // are promised would really fit.
 import unix
-import ./census
 import ./fake_proc { Fake, Run, Segment, Window, disk_with, segment_maps }
 import ./forecast { Answer }
-import ./process
 
 const budget = 2_000_000
 const parent = Fake { pid: 100, parent: 1, name: "server", private: 150_000 }
@@ -28,8 +26,7 @@ fn answer_for(states: [State], segments: [Segment], services: [Fake] = []) -> An
     if state is :denied { Fs.denied.push("/proc/{101 + at}/smaps") }
   }
 
-  var sample = census.take_sample(process.parse_stat(parent.stat()), at: 0s, services: ["logger"])
-    else panic("it's alive")
+  var sample = parent.sample(services: ["logger"]) else panic("it's alive")
   sample.parent.age_ms = 1h
   for at in 0..sample.workers.size {
     sample.workers[at].age_ms = if states.get(at) == :newborn { 1s } else { 1h }

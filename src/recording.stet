@@ -15,10 +15,10 @@ pub data Member {
   pid: Pid,
   started: Size,  // Tells it from another process that has had the same pid.
   name: Text,
-  age_ms: time.Milliseconds,
-  private_kib: Kib,       // What it adds, as far as that could be read. It includes swap.
-  swapped_kib: Kib = 0,   // The part of that which is in swap.
-  unfilled_kib: Kib = 0,  // What it would add if its shared buffers filled.
+  age_ms: time.Milliseconds,  // For a child, that of the processes that hold most of it.
+  private_kib: Kib,           // What it adds, as far as that could be read. It includes swap.
+  swapped_kib: Kib = 0,       // The part of that which is in swap.
+  unfilled_kib: Kib = 0,      // What it would add if its shared buffers filled.
   gaps: List<Gap> = [],
 }
 

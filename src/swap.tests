@@ -1,9 +1,7 @@
 // Follows swapped pages all the way from a made-up /proc to the answer.
 import unix
-import ./census
 import ./fake_proc { Fake, Run, Segment, disk_with, heap_map, segment_maps }
 import ./forecast { Answer }
-import ./process
 import ./recording { Sample }
 import ./units { Kib }
 
@@ -28,8 +26,7 @@ fn sample_of(heap: [Run], segments: [Segment] = []) -> Sample {
       concat([fake.smaps(), heap_map(heap, fake.pid), segment_maps(segments, fake.pid)])
   }
 
-  var sample =
-    census.take_sample(process.parse_stat(parent.stat()), at: 0s) else panic("it's alive")
+  var sample = parent.sample() else panic("it's alive")
   sample.parent.age_ms = 1h
   for edit worker in sample.workers {
     worker.age_ms = if worker.pid == latecomer.pid { 1s } else { 1h }

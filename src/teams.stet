@@ -1,19 +1,27 @@
 // A team is a child and all that it has started. The shares of those that were read add up to their
-// heap only if no fork was missed, so this finds the forks that were, and makes up for them.
+// heap only if no fork was missed, so this makes up for the forks that were. It also finds which of
+// the team's processes hold its memory.
+import ./ages { Holding }
 import ./heaps { Heaps, Users }
 import ./process { Stat }
-import ./units { Pid }
+import ./units { Pid, Total }
 
 // A process that was read.
 pub data Teammate {
   listed: Stat,
   image: Text,  // As of the read.
+  age: Duration,
   own: Int,
+  // What it uses of each file or segment, if it isn't the only one listed.
+  objects: Map<Text, Int>,
   heaps: Heaps,
   children: List<Pid>,  // Those that it had just before the read, or just after.
 }
 
-pub data Team { listed: List<Stat>, mates: List<Teammate> }
+pub data Team {
+  listed: List<Stat>,
+  mates: List<Teammate>,  // Oldest first.
+}
 
 // What the whole sample says of who could share a team's pages. A fork keeps its image.
 pub data Kin {
@@ -24,17 +32,46 @@ pub data Kin {
 }
 
 // Returns what the team has filled for itself, as far as each process's own maps show.
-pub fn Team.filled(self, kin: Kin) -> Int {
-  var total = @mates.sum(mate => mate.own)
-  for image, forks in @mates.group_by(mate => copy mate.image) {
-    if forks.all(mate => mate.heaps.is_empty()) { continue }
-    users = @users(image, forks, kin)
+pub fn Team.filled(self, kin: Kin) -> Int { @filled_by_each(kin).sum() }
 
-    // Forks show the same pages again.
-    total += forks.map(mate => heaps.kept(mate.heaps, kin.parents_heaps, users)).max() else 0
+// Forks show the same pages again, so each is credited only with what no older one has.
+fn Team.filled_by_each(self, kin: Kin) -> List<Int> {
+  var users = Map<Text, Users>(), held = Map<Text, Int>()
+  for image, forks in @mates.group_by(mate => copy mate.image) {
+    if forks.any(mate => not mate.heaps.is_empty()) { users[image] = @users(image, forks, kin) }
   }
 
-  total
+  @mates.map(mate => {
+    its_users = users.get(mate.image) else return mate.own
+    mate.own + hold(edit held, mate.image, heaps.kept(mate.heaps, kin.parents_heaps, its_users))
+  })
+}
+
+// Returns the age of the team's reading, of which `in_objects` is in files and segments. /proc
+// doesn't say which process has those pages, so the youngest are taken to have all that they could.
+pub fn Team.age(self, kin: Kin, reading: Total, in_objects: Int) -> Duration? {
+  if @mates.is_empty() { return none }
+
+  var held = Map<Text, Int>()
+  touched =
+    @mates.map(mate => mate.objects.map((name, pages) => hold(edit held, name, pages)).sum())
+  filled = @filled_by_each(kin)
+  var holdings = List<Holding>(), left = in_objects
+  for at, mate in reverse @mates {
+    pages = min(touched[at], left)
+    left -= pages
+    holdings.push(Holding { age: mate.age, size: filled[at] + pages })
+  }
+
+  ages.of_reading(holdings, reading)
+}
+
+// Returns how many more pages that is than any earlier process had.
+fn hold(edit held: Map<Text, Int>, name: Text, pages: Int) -> Int {
+  edit most = held.get_or_insert(name, 0)
+  more = max(pages - most, 0)
+  most += more
+  more
 }
 
 fn Team.users(self, image: Text, forks: [Teammate], kin: Kin) -> Users {

@@ -1,5 +1,6 @@
 // Follows a family for a while, on a schedule.
 import sockets
+import ./ages { Programs }
 import ./census
 import ./naming { Who }
 import ./process { Stat }
@@ -52,9 +53,11 @@ fn take_samples(
   edit samples: List<Sample>,
 ) -> Ending {
   began = Clock.monotonic()
+  var programs = Programs.new()
   loop {
     now = Clock.monotonic()
-    samples.push(census.take_sample(parent, now - began, services) else return :parent_exited)
+    sample = census.take_sample(parent, now - began, services, edit programs)
+    samples.push(sample else return :parent_exited)
 
     // A family that's slow to read still gets enough samples to be judged by.
     if now - began >= schedule.length and samples.size >= trend.min_readings { return :finished }
