@@ -3,6 +3,7 @@ import server/scenarios {
   CommandResult, main_host, read_file, remove_file, run_command, set_disk_fault, start_command,
   wait, write_file,
 }
+import sim
 import ./fake_proc { Fake }
 import ./made_up { called, missed, worker }
 import ./recording { Member, Sample, Shared }
@@ -920,5 +921,22 @@ test "a worker that calls exec during the watch has to warm up again" with scena
     expect room.stdout().count("not warmed up, so not averaged") == 2
     expect run_command("replay day.json --budget 1G").stdout == room.stdout()
     expect run_command("replay day.json --budget 1G --warm-up 12s").exit_code == 0
+  })
+}
+
+test "a job that's caught exiting, and is soon replaced, leaves no dip in the readings"
+    with scenarios {
+  with_family(() => {
+    sim.set_max_delay(0ms)  // So that the job is replaced just between two looks.
+    job = Fake { pid: 601, parent: 501, private: 900, stack: 9000 }
+    put(each(Fake { ..job, is_exiting: true }, Fake { ..job, is_zombie: true }))
+    room = start_command("watch 500 --budget 1G --for 8s --save day.json")
+    wait(each(15ms, 35ms))
+    remove_file("/proc/601/stat")
+    put(Fake { ..job, pid: 602 })
+    expect room.wait_for_exit(1m) == 0
+    expect room.stdout().contains("Gap in 1 of 5 samples: helper 601 of worker 501 exited")
+    saved = recording.decode(read_file("day.json") else panic("it was saved"))
+    expect saved.samples.all(sample => sample.workers[0].private_kib == 10_900)
   })
 }
