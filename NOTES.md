@@ -55,6 +55,8 @@ None.
   that can't be inspected does. If that's so in most of the worker's readings since its warm-up, the
   rest of it can still be found climbing. A helper whose worker has died has left the family.
 - A process that calls exec while it's read is read again, up to three times in all.
+- A child whose helpers come or go while it's read is listed and read again 20 ms later, up to three
+  times in all. The last reading stands, and the exits from each look are listed as gaps.
 - Where /proc hides processes, the parent's hidden children are gaps, if the kernel lists children.
   Their hidden helpers go unnoticed. One that's visible just before or after is the same worker.
 - A newborn worker is climbing once it has passed every settled worker and is still growing,
@@ -94,8 +96,8 @@ None.
   That allows for forks of the same program outside the family, unless /proc hides them or they
   can't be inspected. If those share less than they could, the worker is charged too much. Pages
   written in a private copy of a file count too, though some are missed if strangers read the file.
-- Where /proc can't show whether pages are shared with a worker's forks or with other workers, rule 1
-  goes toward fewer workers. The same holds for a service.
+- Where /proc can't show whether pages are shared with a worker's forks or with the rest of the
+  family, they're charged to the worker. The same holds for a service.
 - A process outside the family may be a detached fork if it has a member's image and is younger than
   the parent, unless it's a fork of an older outsider. Any such one may be any worker's. Where a
   worker's pages lie among inherited ones, each worker is taken to have an even part of them.

@@ -1,4 +1,5 @@
 // Finds a parent's family, and takes one sample of its memory.
+import tasks
 import unix
 import ./accounts { Charge }
 import ./ages { Programs }
@@ -19,6 +20,9 @@ TooLarge is Shown {
   fn text(self) -> LogLine { "the family maps more than a pebibyte of memory" }
 }
 
+// Long enough for a worker to replace a job that has exited.
+const turnover = 20ms
+
 // A member whose maps have been read, but not yet set beside the others'.
 type Survey {
   stat: Stat,
@@ -26,7 +30,9 @@ type Survey {
   age: Duration,  // Its first process's.
   footprint: Footprint,
   team: Team,
+  most_users: Size,
   gaps: List<Gap>,
+  earlier_gaps: List<Gap> = [],  // Helpers that had exited at an earlier look.
 }
 
 // Returns none if the parent has exited. Its workers are orphans then, and what they shared with it
@@ -58,6 +64,8 @@ pub fn take_sample(
     role: Role = if is_service { :service } else { :worker }
     survey(workers[index], helpers[index], Size(family_size + relatives), role, edit programs)
   })
+
+  look_again(edit surveys, edit programs)
 
   // The parent comes last, so that if it's still there, it was there for the whole sample.
   surveys.push(survey(parent, [], family_size, :parent, edit programs))
@@ -241,8 +249,32 @@ fn survey(
     age: leader.age(since_boot: now),
     footprint: whole,
     team,
+    most_users,
     gaps,
   }
+}
+
+// A job's own memory would drop out of a reading that caught it exiting, and coming back would pass
+// for growth. So a team that changed while it was read is worth another look.
+fn look_again(edit surveys: [Survey], edit programs: Programs) {
+  for _ in 1..procfs.max_attempts {
+    if not surveys.any(surveyed => surveyed.has_changed()) { return }
+    _ = tasks.sleep(turnover)
+    children = children_by_parent(procfs.all_processes())
+    for edit surveyed in surveys {
+      if not surveyed.has_changed() { continue }
+      helpers = descendants(surveyed.stat.pid, children)
+      most_users = Size(surveyed.most_users - surveyed.team.listed.size + 1 + helpers.size)
+      var again = survey(surveyed.stat, helpers, most_users, surveyed.role, edit programs)
+      again.earlier_gaps = surveyed.earlier_gaps + surveyed.gaps
+      surveyed = again
+    }
+  }
+}
+
+// A helper has come or gone, and nothing else was missed.
+fn Survey.has_changed(self) -> Bool {
+  @gaps.all(gap => gap.is_harmless_to(@stat.pid)) and (not @gaps.is_empty() or @team.has_unlisted())
 }
 
 fn measure(
@@ -284,7 +316,7 @@ fn Survey.member(self, charge: Charge, room: Int, kin: Kin) -> Member {
     private_kib: reading,
     swapped_kib: to_kib(charge.swapped),
     unfilled_kib: to_kib(room),
-    gaps: @gaps,
+    gaps: Set.of(@earlier_gaps + @gaps).keys(),
   }
 }
 

@@ -24,7 +24,7 @@ pub data Reading {
 pub type Inspection = measured(Reading) | gap(GapReason)
 
 // A helper is often caught between its fork and its exec, and then it's worth another look.
-const max_attempts = 3
+pub const max_attempts = 3
 
 // Returns none if there's no such process.
 pub fn stat(pid: Pid) -> Stat? {

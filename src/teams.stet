@@ -31,6 +31,11 @@ pub data Kin {
   detached_by_image: Map<Text, Int>,
 }
 
+pub fn Team.has_unlisted(self) -> Bool {
+  pids = Set.of(@listed.map(stat => stat.pid))
+  @mates.any(mate => mate.children.any(pid => not pids.has(pid)))
+}
+
 // Returns what the team has filled for itself, as far as each process's own maps show.
 pub fn Team.filled(self, kin: Kin) -> Int { @filled_by_each(kin).sum() }
 
