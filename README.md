@@ -141,8 +141,8 @@ settle every family:
 - **Forks that can't be read** leave it in doubt how many processes use a page, and the doubt goes
   against the worker. Beside short jobs or very short commands it can be charged for a part of what
   it inherited. With only one or two workers that can be all of it, above all if the parent has
-  released its copy. The jobs' own memory comes and goes too, and in some watches passes for
-  climbing.
+  released its copy. That doubt and the jobs' own memory come and go, so in some watches they pass
+  for climbing, and they can hide a small leak.
 - **A heap can still pass for shared** in a reading if a fork is born and gone within that one read,
   and in part if the worker rewrote inherited pages and has more forks than it seemed to. If several
   helpers of one program each fill a heap and lose a fork, only the largest is sure to count. A
@@ -175,6 +175,31 @@ settle every family:
 - Nor does /proc say which swapped pages are shared. Those that a fork left shared are paid for
   once, and the members pay their shares too. If no one member maps all the shared pages that are in
   swap, as when pairs of workers each share their own, some can still drop out of the forecast.
+
+## Other known limits and bugs
+None of these gets a warning of its own. REVIEWS.md has a family for each, and for the bugs that have
+since been fixed.
+
+Too many workers can be promised:
+- A memfd that a worker writes but doesn't map isn't seen, and a segment that it alone maps gets no
+  room to fill.
+- Memory that the parent loads for each worker before it forks, and keeps, is paid for once.
+- A reader outside the family takes its share off a file that only one worker maps.
+- A newborn that reads a byte of each worker's buffer makes them all pass for common.
+- A large worker that becomes a gap drops out of the average, and of the peak if it's never read.
+- A logger that isn't named in the watch makes the buffers that it reads pass for common.
+- Workers whose peaks keep rising get a number if they come back to rest in between.
+
+Too few can be promised, or there's no answer:
+- A file that all the workers read is charged in part to each, if they map its parts in different
+  orders.
+- A worker with a forked helper is charged for some of what it inherited, if other processes of the
+  family, such as helpers that run other programs, don't share that.
+- A threaded helper, such as java, node or go, that exits while it's read can be reported as one that
+  can't be inspected. That keeps its worker out of the average.
+- A worker's one request can pass for climbing, if only the last sample catches it.
+
+A watch takes minutes where many workers each map a thousand blocks of one pool.
 
 ## How it's checked
 The proofs cover two jobs: dividing the pages among the members that were read, and working out the
