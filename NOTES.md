@@ -102,8 +102,8 @@ None.
   the parent, unless it's a fork of an older outsider. Any such one may be any worker's. Where a
   worker's pages lie among inherited ones, each worker is taken to have an even part of them.
 - What a worker shares with a fork that wasn't read is in its peak even if it's in swap, but only
-  its own share shows as "in swap". If that's in swap or in a copy of a file, it can be paid for once
-  as well.
+  its own share shows as "in swap". If that's in swap or in a copy of a file, it can be paid for
+  once as well.
 - Segments are known by name: /dev/shm, /dev/hugepages, System V, memfd and shared anonymous maps.
   A file that several members map for writing counts as one too, if any of it is in swap, or if just
   one worker uses it and another worker has such a file. Workers' slices of it count in any case.

@@ -14,8 +14,8 @@ samples. The exit code is 0 for a forecast (even "no room"), 3 if there's no ans
 error and 2 for a wrong command line. A replay uses `--warm-up` if it's given, and otherwise the one
 that was saved, or 60s if the file has none.
 
-Each direct child of the parent is a worker, together with whatever it starts. So if the workers come
-from a fork server, that's the parent to name. Name any child that isn't a worker, such as a
+Each direct child of the parent is a worker, together with whatever it starts. So if the workers
+come from a fork server, that's the parent to name. Name any child that isn't a worker, such as a
 scheduler or a logger, with `--service`. WHO is a pid if it has only digits, and otherwise the
 child's whole last seen name, as the report's table shows it (the kernel keeps only 15 bytes). A
 replay uses the services that were saved, unless it's given any, which replace them all.
@@ -96,8 +96,8 @@ whose workers fork.
 - **A worker is settled** if it has five readings from after its warm-up, isn't climbing, and has
   had no gap. Only settled workers are averaged. The rest are charged as if they had grown.
 - **A reading isn't warm** while most of it is held only by processes younger than the warm-up, as
-  when an old shell has just restarted its app. It still counts toward the peak. A process that calls
-  exec during the watch is new again. An exec from before the watch, or one with no address
+  when an old shell has just restarted its app. It still counts toward the peak. A process that
+  calls exec during the watch is new again. An exec from before the watch, or one with no address
   randomization, goes unnoticed, and a shell that's read between two apps is warm.
 - **The hopeful end** takes the settled workers' average peak. **The cautious end** takes the
   largest peak of any worker plus 10%, and leaves room for the shared segments to fill.
@@ -122,11 +122,11 @@ whose workers fork.
   reading to a later one. A slower leak goes unseen, so watch for longer to find a smaller one.
   So does a rise after a large release, if it fills less than half the watch and stays below the
   old size.
-- **A leak in steps is climbing too,** whatever its requests hold, if more than half of its readings,
-  counting the last, are no higher than the lowest that follows them, the lowest of the later half
-  is above the lowest of all, and the lowest of the last five is above the lowest of the later half.
-  A difference within 0.2% or 64 KiB counts as none. Steps can still hide if half the readings catch
-  a request, or if the resting size rose in only one half of the watch.
+- **A leak in steps is climbing too,** whatever its requests hold, if more than half of its
+  readings, counting the last, are no higher than the lowest that follows them, the lowest of the
+  later half is above the lowest of all, and the lowest of the last five is above the lowest of the
+  later half. A difference within 0.2% or 64 KiB counts as none. Steps can still hide if half the
+  readings catch a request, or if the resting size rose in only one half of the watch.
 
 The forecast is only as good as the time that was watched, so watch under real load. /proc doesn't
 show socket buffers and most other kernel memory, GPU memory, or file pages that aren't mapped in.
@@ -153,7 +153,8 @@ settle every family:
   paid for once, and the forecast is too high. The report warns if a replay's services differ and
   any segment was paid for once. Watch again with the right services.
 - An ordinary file is a worker's buffer only if the worker maps it for writing, and another worker
-  has one too. One that it fills by `write`, and only the parent or a service maps, is paid for once.
+  has one too. One that it fills by `write`, and only the parent or a service maps, is paid for
+  once.
 - A service that has gone is charged the most that was seen of it, even if that's nothing because it
   was never read. If it comes back, it may need more than was allowed for it.
 - If both the parent and a service map all of a sliced segment, the cautious end leaves room once
@@ -177,8 +178,8 @@ settle every family:
   swap, as when pairs of workers each share their own, some can still drop out of the forecast.
 
 ## Other known limits and bugs
-None of these gets a warning of its own. REVIEWS.md has a family for each, and for the bugs that have
-since been fixed.
+None of these gets a warning of its own. REVIEWS.md has a family for each, and for the bugs that
+have since been fixed.
 
 Too many workers can be promised:
 - A memfd that a worker writes but doesn't map isn't seen, and a segment that it alone maps gets no
@@ -195,8 +196,8 @@ Too few can be promised, or there's no answer:
   orders.
 - A worker with a forked helper is charged for some of what it inherited, if other processes of the
   family, such as helpers that run other programs, don't share that.
-- A threaded helper, such as java, node or go, that exits while it's read can be reported as one that
-  can't be inspected. That keeps its worker out of the average.
+- A threaded helper, such as java, node or go, that exits while it's read can be reported as one
+  that can't be inspected. That keeps its worker out of the average.
 - A worker's one request can pass for climbing, if only the last sample catches it.
 
 A watch takes minutes where many workers each map a thousand blocks of one pool.
@@ -212,9 +213,10 @@ family, since finding and reading its processes is only tested.
   shared.
 - Adding up a process's mappings, and then a worker's helpers, loses no private page or proportional
   share, and counts none twice.
-- A process with forks keeps the shared pages of a map that the parent lacks, if they have no more
-  users than it and its forks. By that rule it keeps nothing of a map that the parent and every
-  process of its program use. Counting the forks, and adding up what's kept, are only tested.
+- A process with forks keeps a map's shared anonymous pages as its own, if the parent shares none
+  there and they have no more users than it and its forks. By that rule it keeps nothing of a map
+  where the parent shares as much and every process of its program uses each page. Counting the
+  forks, and charging what's kept on top of the sum above, are only tested.
 - Each file, segment and slice is paid for in full: the members' shares added up, or all that one of
   them sees if that's more, plus the most swap that one of them reports. It's paid for just once if
   all their maps of it start at the same place.
@@ -254,8 +256,8 @@ family doesn't pay for a slice again through the parent's or a service's wider m
 - The answer doesn't depend on how much of a reading is in swap. If two recordings of the same
   children both get a range, and one is nowhere lighter than the other, neither of its ends is
   higher. That swapping pages out makes no sample lighter is only tested.
-- There's a number just when nobody is found climbing, a worker is settled, the parent has five
-  warm readings, each running service is settled, and the rule for a single worker doesn't forbid it.
+- There's a number just when nobody is found climbing, a worker is settled, the parent has five warm
+  readings, each running service is settled, and the rule for a single worker doesn't forbid it.
 - Memory that comes and goes is never found climbing, even a newborn's. Other memory is judged once
   it has five warm readings. If it hasn't fallen since the middle one, it's found climbing just if
   it has grown since then by more than 0.2% and 64 KiB. If it has fallen, it's found climbing at
@@ -287,6 +289,7 @@ family doesn't pay for a slice again through the parent's or a service's wider m
   it, from /proc to the range, on drawn families. Services are also tried on real ones.
 - That a worker's file costs the same whether the parent and a service read or write it, on drawn
   families. Such files are also tried on real ones.
+- That a child is read again when a job is replaced, on made-up files and on real families.
 - Reading, saving and printing the count of workers and its figures, and that there are none without
   a range.
 - That a replay prints the live report, and that a thread's id is refused.
@@ -299,7 +302,8 @@ family doesn't pay for a slice again through the parent's or a service's wider m
   with strangers, a newborn or a gap, where one member uses all the shared swap, no segment changes
   hands and no worker has helpers.
 - That a worker pays for what it filled, and the family once for what they all inherited, on drawn
-  families whose forks stay, exit, detach or are born after the listing. It's also tried on real ones.
+  families whose forks stay, exit, detach or are born after the listing. It's also tried on real
+  ones.
 - How much of a reading each process holds, on drawn families, and noticing an exec. Both are also
   tried on real ones, by slow/families.py, which `stet test` doesn't run.
 - Several maps of one object, the swap where windows overlap, and the written copies that a worker
