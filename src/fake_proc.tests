@@ -19,12 +19,21 @@ pub data Fake {
   is_zombie: Bool = false,
   stack: Int = 7000,
   thread_of: Int? = none,
+  has_called_exec: Bool = false,
+  is_blocked: Bool = false,
+  memory_of: Int? = none,  // The process whose memory it runs in, and whose size it shows.
 }
 
 pub fn Fake.stat(self) -> Text {
-  (state, flags) = if @is_zombie { ("Z", 4) } else { ("S", 4 * Int(@is_exiting)) }
+  state = if @is_zombie { "Z" } else if @is_blocked { "D" } else { "S" }
+  flags = 0x4 * Int(@is_zombie or @is_exiting) + 0x40 * Int(not @has_called_exec)
   "{@pid} ({@name}) {state} {@parent} 1 1 0 -1 {flags} 0 0 0 0 0 0 0 0 20 0 1 0 {@started} "
-    + "0 0 0 4000 5000 {@stack} 0\n"
+    + "0 {@memory_of else @pid} 0 4000 5000 {@stack} 0\n"
+}
+
+// Returns its child as it is between a vfork and its exec.
+pub fn Fake.vfork(self, pid: Int) -> Fake {
+  Fake { ..self, pid, parent: @pid, memory_of: @pid, has_called_exec: false, is_blocked: false }
 }
 
 pub fn Fake.smaps(self) -> Text {
