@@ -6,6 +6,8 @@ The whole family ends by itself after --seconds, or as soon as the parent is kil
 import argparse
 import os
 import select
+import shlex
+import subprocess
 import time
 
 MIB = 1 << 20
@@ -19,6 +21,8 @@ parser.add_argument("--rewrite", type=int, default=0, help="MiB of that which ea
 parser.add_argument("--detach", action="store_true", help="each worker detaches a helper")
 parser.add_argument("--jobs", type=int, default=0, help="forked jobs that each keeps running")
 parser.add_argument("--job-ms", type=int, default=20)
+parser.add_argument("--run", type=shlex.split, help="a command that each runs over and over")
+parser.add_argument("--pause-ms", type=int, default=0, help="how long it waits between runs")
 parser.add_argument("--leak", type=int, default=0, help="MiB that each worker leaks a second")
 parser.add_argument("--seconds", type=float, default=120)
 options = parser.parse_args()
@@ -51,9 +55,12 @@ def work(index):
     os.write(ready_writer, b".")
 
     began, running = time.monotonic(), 0
-    while not outlives_parent(0 if options.jobs else 0.1):
+    pause = options.pause_ms / 1000 if options.jobs or options.run else 0.1
+    while not outlives_parent(pause):
         if len(own) <= (time.monotonic() - began) * options.leak:
             own.append(b"x" * MIB)
+        if options.run:
+            subprocess.run(options.run, stdout=subprocess.DEVNULL)  # By vfork and exec.
         if options.jobs:
             fork(lambda: time.sleep(options.job_ms / 1000))
             running += 1

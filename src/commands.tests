@@ -1,4 +1,5 @@
 // Takes samples of made-up families whose workers run commands, by vfork and exec.
+import sim
 import unix
 import ./fake_proc { Fake, Run, disk_with, heap_map }
 import ./recording { Sample }
@@ -31,4 +32,43 @@ test "a command that's caught before its exec isn't a second copy of its worker"
   put_family([inherited])
   put(workers[0].vfork(401), [inherited])
   expect readings() == [1000, 1000, 1000]
+}
+
+const helpers: List<Fake> = [
+  Fake { pid: 201, parent: 101, private: 30 },
+  Fake { pid: 202, parent: 102, private: 40, stack: 9000, has_called_exec: true },
+]
+
+// Each page lists which of the parent, the workers and the first one's fork use it.
+test "a vfork changes nothing in a sample, whoever makes it and however long it takes" (
+  pages: [[Bool; 5]],
+  makes_vfork: [Bool; 6],
+  is_slow: Bool,
+) {
+  sim.set_max_delay(0ms)
+  if is_slow { Process.time_asleep = 1h }
+  family = [parent] + workers + helpers
+  heap = pages.map(is_user => Run {
+    size: unit,
+    users: List.filled_by(5, at => at).filter(at => is_user[at]).map(at => family[at].pid),
+  })
+
+  for fake in family { put(fake, heap) }
+  without = sample()
+  for at, fake in family {
+    if not makes_vfork[at] { continue }
+    put(fake.vfork(401 + at), heap)
+    Fs.files["/proc/{fake.pid}/task/{fake.pid}/stat"] = []
+    put(Fake { ..fake, is_blocked: is_slow }, heap)
+  }
+
+  expect sample() == without
+}
+
+test "a fork pays for its own memory, though it has grown to just its worker's size" {
+  Process.time_asleep = 1h
+  put_family([])
+  Fs.files["/proc/101/task/101/stat"] = []
+  put(workers[0].vfork(401))
+  expect readings() == [2000, 1000, 1000]
 }
