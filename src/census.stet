@@ -44,11 +44,12 @@ pub fn take_sample(
   edit programs: Programs,
 ) -> Sample? {
   named_children = procfs.children(parent.pid)
-  processes = procfs.all_processes()
+  visible = procfs.all_processes()
+  processes = procfs.without_vforks(visible)
   children = children_by_parent(processes)
   listed: [Stat] = children.get(parent.pid) else []
   workers = listed.sorted_by(worker => (worker.started, worker.pid))
-  hidden = hidden_children(parent.pid, named_children, workers)
+  hidden = hidden_children(parent.pid, named_children, visible)
   helpers = workers.map(worker => descendants(worker.pid, children))
   family_size = Size(1 + workers.size + hidden.size + helpers.sum(group => group.size))
   family = Set.of(([parent] + workers + helpers.join([])).map(member => member.pid))
@@ -183,7 +184,7 @@ fn detached(outsiders: [Stat], parent: Stat) -> List<Stat> {
 // A child that the parent named both before and after the processes were listed was alive all that
 // time. So if it wasn't listed, /proc is hiding it.
 fn hidden_children(parent: Pid, named_before: [Pid], listed: [Stat]) -> List<Member> {
-  unlisted = Set.of(named_before).difference(Set.of(listed.map(worker => worker.pid)))
+  unlisted = Set.of(named_before).difference(Set.of(listed.map(stat => stat.pid)))
   own_pid = Process.pid()
   pids = Set.of(procfs.children(parent)).filter(pid => unlisted.has(pid) and pid != own_pid)
   pids.map(pid => Member {
@@ -230,7 +231,7 @@ fn survey(
   edit programs: Programs,
 ) -> Survey {
   // The age is taken first, so that a slow read can't make a newborn pass for warm.
-  now = Duration.from_ms(Process.read_clock(:since_boot) / 1_000_000)
+  now = procfs.since_boot()
   var gaps = List<Gap>(), helper_footprints = List<Footprint>()
   var team = Team { listed: [leader] + helpers, mates: [] }
   own = measure(leader, now, edit programs, edit team, edit gaps) else Footprint {}
@@ -260,7 +261,7 @@ fn look_again(edit surveys: [Survey], edit programs: Programs) {
   for _ in 1..procfs.max_attempts {
     if not surveys.any(surveyed => surveyed.has_changed()) { return }
     _ = tasks.sleep(turnover)
-    children = children_by_parent(procfs.all_processes())
+    children = children_by_parent(procfs.without_vforks(procfs.all_processes()))
     for edit surveyed in surveys {
       if not surveyed.has_changed() { continue }
       helpers = descendants(surveyed.stat.pid, children)

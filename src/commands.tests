@@ -34,6 +34,13 @@ test "a command that's caught before its exec isn't a second copy of its worker"
   expect readings() == [1000, 1000, 1000]
 }
 
+test "the parent's vfork isn't a hidden worker" {
+  put_family([inherited])
+  put(parent.vfork(401), [inherited])
+  Fs.files["/proc/100/task/100/children"] = copy "101 102 103 401 ".bytes
+  expect readings() == [1000, 1000, 1000]
+}
+
 const helpers: List<Fake> = [
   Fake { pid: 201, parent: 101, private: 30 },
   Fake { pid: 202, parent: 102, private: 40, stack: 9000, has_called_exec: true },

@@ -8,6 +8,9 @@ const tick = 10ms
 // The kernel's PF_EXITING. It's set before the memory is released, and a zombie keeps it.
 const exiting_flag = 0x4
 
+// The kernel's PF_FORKNOEXEC, which a fork or a vfork sets and an exec clears.
+const no_exec_flag = 0x40
+
 pub data Stat {
   pid: Pid,
   name: Text,
@@ -16,6 +19,9 @@ pub data Stat {
   has_exited: Bool,
   is_zombie: Bool = false,  // It has exited, and has finished releasing its memory.
   image: Text,              // Where the code and the stack begin, which an exec changes.
+  has_called_exec: Bool,
+  is_blocked: Bool,  // Its state is D, as it is while it waits for a vfork's exec.
+  sizes: [Int; 2],   // Its address space in bytes, and its resident pages.
 }
 
 pub fn parse_stat(text: [u8]) -> Stat {
@@ -34,6 +40,9 @@ pub fn parse_stat(text: [u8]) -> Stat {
     has_exited,
     is_zombie: has_exited and field(fields, 3) == "Z".bytes,
     image: concat([field(fields, 26), " ", field(fields, 28)]).utf8_lossy(),
+    has_called_exec: (number(fields, 9) & no_exec_flag) == 0,
+    is_blocked: field(fields, 3) == "D".bytes,
+    sizes: [number(fields, 23), number(fields, 24)],
   }
 }
 

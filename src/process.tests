@@ -12,6 +12,9 @@ test "a stat line is read" {
     started: 5043,
     has_exited: false,
     image: "94030586150912 140735344674848",
+    has_called_exec: true,
+    is_blocked: false,
+    sizes: [3_133_440, 379],
   }
 
   expect stat.age(since_boot: 60s) == 9570ms

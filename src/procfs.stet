@@ -1,5 +1,6 @@
 // The only module that reads /proc. Any process may exit between two reads, or during one.
 import io
+import unix
 import ./footprint { Footprint }
 import ./heaps { Heaps }
 import ./process { Stat }
@@ -26,6 +27,13 @@ pub type Inspection = measured(Reading) | gap(GapReason)
 // A helper is often caught between its fork and its exec, and then it's worth another look.
 pub const max_attempts = 3
 
+// A vfork is over long before this, unless something holds up its exec.
+const usual_vfork_limit = 1s
+
+pub fn since_boot() -> Duration {
+  Duration.from_ms(Process.read_clock(:since_boot) / 1_000_000)
+}
+
 // Returns none if there's no such process.
 pub fn stat(pid: Pid) -> Stat? {
   text = io.read("/proc/{pid}/stat") catch e {
@@ -47,19 +55,77 @@ pub fn process_of(thread: Pid) -> Pid? {
 pub fn all_processes() -> List<Stat> {
   var found = List<Stat>()
   for pid in pids_in(io.list_names("/proc")) {
-    listed = stat(pid) catch io.Error { reason: :denied, .. } { none }
-    if listed is some(visible) { found.push(visible) }
+    if visible_stat(pid) is some(visible) { found.push(visible) }
   }
 
   found
+}
+
+fn visible_stat(pid: Pid) -> Stat? {
+  stat(pid) catch io.Error { reason: :denied, .. } { none }
+}
+
+// Leaves out those that are between a vfork and its exec. They have no memory, and their maps are
+// their parents' over again.
+pub fn without_vforks(processes: [Stat]) -> List<Stat> {
+  now = since_boot()
+  sizes = Map.of(processes, listed => (Int(listed.pid), listed.sizes))
+  processes.filter(listed => {
+    // Most can be cleared without another read.
+    may_be_vfork = not listed.has_called_exec
+      and (listed.age(now) < usual_vfork_limit or sizes.get(listed.parent) == listed.sizes)
+    not may_be_vfork or tie_of(listed.pid) is not :same_memory
+  })
+}
+
+// What a process has of its parent's memory.
+type Tie =
+  | same_memory  // By a vfork.
+  | own_copy     // By a fork.
+  | lost         // One of them has called exec or gone, so nothing shows what it had.
+
+// /proc doesn't say who shares an address space, but those that do show the same sizes.
+fn tie_of(pid: Pid) -> Tie {
+  var before = visible_stat(pid) else return :lost
+
+  // The parent's other threads may be changing the sizes, so one mismatch settles nothing.
+  for _ in 0..max_attempts {
+    if before.has_called_exec or before.is_zombie { return :lost }
+    if before.has_exited { return :own_copy }
+    parent = visible_stat(Pid.of(before.parent) else return :lost) else return :lost
+    after = visible_stat(pid) else return :lost
+    if after.has_called_exec or parent.image != before.image { return :lost }
+    has_same_sizes = not after.has_exited
+      and [0, 1].all(at => is_between(parent.sizes[at], before.sizes[at], after.sizes[at]))
+
+    // A fork can grow to the same sizes, but that takes time, and its parent doesn't wait for it.
+    if has_same_sizes and (after.age(since_boot()) < usual_vfork_limit or is_waiting(parent.pid)) {
+      return :same_memory
+    }
+
+    before = after
+  }
+
+  :own_copy
+}
+
+fn is_between(size: Int, one: Int, other: Int) -> Bool {
+  min(one, other) <= size <= max(one, other)
+}
+
+fn is_waiting(pid: Pid) -> Bool {
+  threads(pid).any(thread => visible_stat(thread)?.is_blocked == true)
+}
+
+fn threads(pid: Pid) -> List<Pid> {
+  pids_in(io.list_names("/proc/{pid}/task")) catch io.Error(_) { [] }
 }
 
 // Lists a process's children, even those that a /proc mounted with hidepid leaves out. The list
 // may be incomplete: it's racy, and some kernels don't have it.
 pub fn children(parent: Pid) -> List<Pid> {
   var found = List<Pid>()
-  threads = io.list_names("/proc/{parent}/task") catch io.Error(_) { return found }
-  for thread in pids_in(threads) {
+  for thread in threads(parent) {
     text = io.read_text("/proc/{parent}/task/{thread}/children") catch io.Error(_) { continue }
     found.append(pids_in(text.words().map(word => copy word)))
   }
