@@ -79,3 +79,14 @@ test "a fork pays for its own memory, though it has grown to just its worker's s
   put(workers[0].vfork(401))
   expect readings() == [2000, 1000, 1000]
 }
+
+fn name_children(pid: Int, children: [Int]) {
+  Fs.files["/proc/{pid}/task/{pid}/children"] = concat([children.map(child => "{child} ").join("")])
+}
+
+test "a command that's gone before it can be read doesn't cost its worker what it inherited" {
+  put_family([inherited])
+  put(Fake { pid: 50, parent: 1 })  // The parent is a fork of this.
+  name_children(101, [402])
+  expect readings() == [1000, 1000, 1000]
+}
