@@ -2,6 +2,7 @@
 import sim
 import unix
 import ./fake_proc { Fake, Run, disk_with, heap_map }
+import ./naming { Who }
 import ./recording { Sample }
 
 const parent = Fake { pid: 100, parent: 1, name: "server" }
@@ -89,4 +90,98 @@ test "a command that's gone before it can be read doesn't cost its worker what i
   put(Fake { pid: 50, parent: 1 })  // The parent is a fork of this.
   name_children(101, [402])
   expect readings() == [1000, 1000, 1000]
+}
+
+// Where a command has got to when the census looks for it. Its worker names it in any case.
+type Stage = before_exec | running | exiting | zombie | gone
+
+type Stages = List<Stage> where it.size <= 3
+
+data Runner { own: u8, rewritten: u8, commands: Stages, is_service: Bool }
+type Runners = List<Runner> where 1 <= it.size <= 3
+
+const command_size = 70
+
+fn start_commands(worker: Fake, stages: [Stage], heap: [Run]) {
+  pids = List.filled_by(stages.size, at => 10 * worker.pid + at)
+  name_children(worker.pid, pids)
+  for at, pid in pids {
+    command = Fake { pid, parent: worker.pid, stack: 9000 + pid, has_called_exec: true }
+    match stages[at] {
+      :before_exec => put(worker.vfork(pid), heap)
+      :running => put(Fake { ..command, private: command_size })
+      :exiting => put(Fake { ..command, is_exiting: true, stack: 0 })
+      :zombie => put(Fake { ..command, is_zombie: true, stack: 0 })
+      :gone => {}
+    }
+  }
+}
+
+test "a child pays for just its own memory and its running commands', and the family for the rest" (
+  runners: Runners,
+  is_parent_a_fork: Bool,
+  has_forking_sibling: Bool,
+) {
+  children = workers[..runners.size].map(worker => Fake { ..worker, private: 0 })
+  sibling = [Fake { pid: 110 }, Fake { pid: 210, parent: 110 }][..2 * Int(has_forking_sibling)]
+  pids = ([parent] + children + sibling).map(fake => fake.pid)
+  var heap: List<Run> = [Run { ..inherited, users: pids }]
+  for at, runner in runners {
+    pid = children[at].pid
+    heap.push(Run { size: unit * (Int(runner.own) + runner.rewritten), users: [pid] })
+    heap.push(Run { size: unit * runner.rewritten, users: pids.filter(other => other != pid) })
+  }
+
+  for fake in [parent] + children + sibling { put(fake, heap) }
+  if is_parent_a_fork { put(Fake { pid: 50, parent: 1 }) }
+  var services = List<Who>()
+  for at, runner in runners {
+    start_commands(children[at], runner.commands, heap)
+    if runner.is_service { services.push(Who("{children[at].pid}")) }
+  }
+
+  taken = parent.sample(services) else panic("it's alive")
+  for at, runner in runners {
+    running = command_size * runner.commands.count(stage => stage is :running)
+    expect taken.workers[at].private_kib == unit * (Int(runner.own) + runner.rewritten) + running
+  }
+
+  if not has_forking_sibling {
+    expect taken.shared.inherited_kib == heap.filter(run => run.users.size > 1).sum(run => run.size)
+  }
+}
+
+// How a fork that isn't read shows itself.
+type Trace = is_exiting | is_detached | shares_all_own_pages
+
+test "commands don't hide the inherited pages that a worker has rewritten and then forked with" (
+  commands: Stages,
+  trace: Trace,
+  rewritten: u8,
+  filled_since: u8,
+) {
+  team: List<Int> = [101, 201]
+  size = unit * Int(rewritten)
+  private = if trace is :shares_all_own_pages { 0 } else { unit * Int(filled_since) }
+  heap: List<Run> = [
+    Run { ..inherited, users: inherited.users + [201] },
+    Run { size, users: team },
+    Run { size, users: [100, 102, 103] },
+    Run { size: private, users: [101] },
+  ]
+
+  put_family(heap)
+  put(Fake { ..workers[0], private: 0 }, heap)
+
+  // A fork that isn't listed is left out of the program's processes, so this stands in for it.
+  put(Fake { pid: 50, parent: 1 })
+  start_commands(Fake { ..workers[0], private: 0 }, commands, heap)
+  match trace {
+    :is_exiting => put(Fake { pid: 201, parent: 101, is_exiting: true, stack: 0 })
+    :is_detached => put(Fake { pid: 201, parent: 1, started: 5 }, heap)
+    :shares_all_own_pages => {}
+  }
+
+  if trace is not :is_detached { Fs.files["/proc/101/task/101/children"].extend("201 ") }
+  expect readings()[0] >= size + private
 }
