@@ -6,14 +6,16 @@ None.
 ## Rules that must always hold
 1. Shared pages are never charged in full to every worker. Memory that my workers use together is
    paid for once, and memory that each new worker needs for itself is charged to each worker.
-   Forking doesn't hide a worker's own memory, whether its forks stay, exit or detach.
+   What they share with the parent is paid for once, though they keep running commands. Forking
+   doesn't hide a worker's own memory, even inherited pages that it has rewritten, whether its forks
+   stay, exit or detach.
 2. The workers that I'm told will fit do fit in my budget, by the arithmetic that I'm shown.
    Those at the cautious end still fit when the buffers that they share with the parent or a
    service fill.
 3. A newborn worker never makes the forecast look better, even under an old shell.
 4. Memory that's been swapped out never makes the forecast look better.
 5. While private memory is still climbing, I'm told that no steady answer exists, and get no number.
-   That includes a leak in steps behind large requests.
+   That includes a leak in steps behind large requests, or beside commands that come and go.
    Memory that only comes and goes from its resting size doesn't cost me my answer.
 6. A worker that exits mid-read or can't be inspected is reported as a gap, is in no average, and
    never makes the forecast look better.
@@ -100,6 +102,10 @@ None.
   written in a private copy of a file count too, though some are missed if strangers read the file.
 - Where /proc can't show whether pages are shared with a worker's forks or with the rest of the
   family, they're charged to the worker. The same holds for a service.
+- A child that wasn't read is taken for a command, unless its worker shows a sign of a fork: a child
+  with a copy of its memory, a fork that may have detached, or shares that exceed the parent's, map
+  by map, by more than all that it has private in memory. Even beside commands, pages that the
+  parent lacks are the worker's if those children could be their only other users.
 - A process outside the family may be a detached fork if it has a member's image and is younger than
   the parent, unless it's a fork of an older outsider. Any such one may be any worker's. Where a
   worker's pages lie among inherited ones, each worker is taken to have an even part of them.

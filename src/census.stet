@@ -292,9 +292,11 @@ fn measure(
         image: reading.image,
         age: programs.age(stat, reading.image, since_boot),
         own: reading.footprint.own,
+        swapped: reading.footprint.swapped,
         objects: if team.listed.size > 1 { reading.footprint.pages_by_object() } else { Map() },
         heaps: reading.heaps,
         children: reading.children.filter(pid => pid != Process.pid()),
+        has_fork: reading.has_fork,
       })
 
       take reading.footprint

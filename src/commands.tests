@@ -159,13 +159,14 @@ test "commands don't hide the inherited pages that a worker has rewritten and th
   trace: Trace,
   rewritten: u8,
   filled_since: u8,
+  is_swapped: Bool,
 ) {
   team: List<Int> = [101, 201]
   size = unit * Int(rewritten)
   private = if trace is :shares_all_own_pages { 0 } else { unit * Int(filled_since) }
   heap: List<Run> = [
     Run { ..inherited, users: inherited.users + [201] },
-    Run { size, users: team },
+    Run { size, users: team, is_swapped },
     Run { size, users: [100, 102, 103] },
     Run { size: private, users: [101] },
   ]

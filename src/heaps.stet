@@ -42,6 +42,18 @@ pub fn of_process(mappings: [Mapping]) -> Heaps {
   found
 }
 
+// Says whether the maps look as a new fork leaves them. It takes away nearly all of a process's
+// private pages, and they then make its share of their maps larger than the parent's.
+pub fn show_fork(its_heaps: Heaps, parents: Heaps, private: Int) -> Bool {
+  var excess = 0
+  for address, heap in its_heaps {
+    parents_share = parents.get(address)?.share else 0
+    excess += min(max(heap.share - parents_share, 0), heap.unpaid)
+  }
+
+  excess > private
+}
+
 // Returns the most that the process could be sharing with nobody but its forks.
 pub fn kept(its_heaps: Heaps, parents: Heaps, users: Users) -> Int {
   var total = 0
@@ -59,8 +71,10 @@ fn Heap.kept(self, parents: Heap, users: Users) -> Int {
     result >= min(@seen, @unpaid)
   }
 
-  // Nothing is kept of a map that the parent has too, and that the whole program uses.
+  // Nothing is kept of a map that the parent has too, if the whole program uses it or no fork was
+  // missed.
   claim if parents.seen >= @seen and @share * users.program <= @seen { result == 0 }
+  claim if parents.seen >= @seen and users.are_all_read { result == 0 }
 
   if users.most < 2 { return 0 }
   rewritten = if users.are_all_read { 0 } else { @rewritten(parents, users) }

@@ -20,6 +20,7 @@ pub data Reading {
   footprint: Footprint,
   heaps: Heaps = Map(),
   children: List<Pid> = [],  // Those that it had just before it was read, or just after.
+  has_fork: Bool = false,    // One of those was seen to have a copy of its memory.
 }
 
 pub type Inspection = measured(Reading) | gap(GapReason)
@@ -157,8 +158,10 @@ pub fn inspect(listed: Stat) -> Inspection {
 fn read_memory(pid: Pid, image: Str) -> Inspection {
   {
     earlier_children = children(pid)
+    had_fork = any_has_copy(earlier_children)
     text = io.read("/proc/{pid}/smaps")
     later_children = children(pid)
+    has_fork = had_fork or any_has_copy(later_children)
     mappings = smaps.parse(text)
     if mappings.is_empty() { return :gap(:unreadable) }
     page_tables = process.parse_page_tables(io.read("/proc/{pid}/status"))
@@ -167,11 +170,14 @@ fn read_memory(pid: Pid, image: Str) -> Inspection {
       footprint: footprint.of_process(mappings, page_tables),
       heaps: heaps.of_process(mappings),
       children: earlier_children + later_children,
+      has_fork,
     })
   } catch e {
     :gap(reason_for(e is io.Error { reason: :denied, .. }))
   }
 }
+
+fn any_has_copy(pids: [Pid]) -> Bool { pids.any(pid => tie_of(pid) is :own_copy) }
 
 fn reason_for(is_denied: Bool) -> GapReason {
   if is_denied { :denied } else { :unreadable }

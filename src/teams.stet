@@ -12,10 +12,12 @@ pub data Teammate {
   image: Text,  // As of the read.
   age: Duration,
   own: Int,
+  swapped: Int,  // The part of `own` that's in swap.
   // What it uses of each file or segment, if it isn't the only one listed.
   objects: Map<Text, Int>,
   heaps: Heaps,
   children: List<Pid>,  // Those that it had just before the read, or just after.
+  has_fork: Bool,       // One of those was seen to have a copy of its memory.
 }
 
 pub data Team {
@@ -92,11 +94,17 @@ fn Team.users(self, image: Text, forks: [Teammate], kin: Kin) -> Users {
   // have them all.
   detached = kin.detached_by_image.get(image) else 0
   most = max(listed, present.size) + detached
+
+  // A vfork copies nothing, so with no sign of a fork, any children that were missed were commands.
+  runs_only_commands = detached == 0
+    and forks is [only]
+    and not only.has_fork
+    and not heaps.show_fork(only.heaps, kin.parents_heaps, private: only.own - only.swapped)
   Users {
     likely: Size(max(listed + detached.ceil_div(kin.team_count), 2)),
     most: Size(most),
     program: Size(kin.by_image.get(image) else 0),
-    are_all_read: most == forks.count(mate => mate.listed.image == image),
+    are_all_read: runs_only_commands or most == forks.count(mate => mate.listed.image == image),
   }
 }
 
