@@ -92,6 +92,20 @@ test "a command that's gone before it can be read doesn't cost its worker what i
   expect readings() == [1000, 1000, 1000]
 }
 
+// Starts a command and its fork, which have only `size` between them.
+fn put_pipeline(command: Fake, size: Int) {
+  fork = Fake { ..command, pid: command.pid + 5, parent: command.pid, has_called_exec: false }
+  for fake in [command, fork] {
+    put(Fake { ..fake, private: 0 }, [Run { size, users: [command.pid, fork.pid] }])
+  }
+}
+
+test "a command that forks doesn't cost its worker what it inherited" {
+  put_family([inherited])
+  put_pipeline(Fake { pid: 401, parent: 101, stack: 9000, has_called_exec: true }, 600)
+  expect readings() == [1600, 1000, 1000]
+}
+
 // Where a command has got to when the census looks for it. Its worker names it in any case.
 type Stage = before_exec | running | exiting | zombie | gone
 
