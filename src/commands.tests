@@ -107,7 +107,7 @@ test "a command that forks doesn't cost its worker what it inherited" {
 }
 
 // Where a command has got to when the census looks for it. Its worker names it in any case.
-type Stage = before_exec | running | exiting | zombie | gone
+type Stage = before_exec | running | has_forked | exiting | zombie | gone
 
 type Stages = List<Stage> where it.size <= 3
 
@@ -124,6 +124,7 @@ fn start_commands(worker: Fake, stages: [Stage], heap: [Run]) {
     match stages[at] {
       :before_exec => put(worker.vfork(pid), heap)
       :running => put(Fake { ..command, private: command_size })
+      :has_forked => put_pipeline(command, command_size)
       :exiting => put(Fake { ..command, is_exiting: true, stack: 0 })
       :zombie => put(Fake { ..command, is_zombie: true, stack: 0 })
       :gone => {}
@@ -156,7 +157,7 @@ test "a child pays for just its own memory and its running commands', and the fa
 
   taken = parent.sample(services) else panic("it's alive")
   for at, runner in runners {
-    running = command_size * runner.commands.count(stage => stage is :running)
+    running = command_size * runner.commands.count(stage => stage is :running | :has_forked)
     expect taken.workers[at].private_kib == unit * (Int(runner.own) + runner.rewritten) + running
   }
 
