@@ -299,7 +299,8 @@ fn measure(
         has_fork: reading.has_fork,
       })
 
-      take reading.footprint
+      // The leader is read first.
+      Footprint { ..take reading.footprint, is_command: reading.image != team.mates[0].image }
     }
     :gap(reason) => {
       gaps.push(Gap { pid: stat.pid, reason })

@@ -56,6 +56,7 @@ pub data Footprint {
   others_swap: Total = 0,       // Other processes' shares of its anonymous pages in swap.
   inherited_copies: Total = 0,  // Its Copies' pages, and others' shares of such pages in swap.
   regions: Map<Text, Region> = Map(),
+  is_command: Bool = false,  // It's a helper that runs another program than its worker.
 }
 
 pub fn Footprint.pages_by_object(self) -> Map<Text, Int> {
@@ -293,9 +294,11 @@ fn merge_regions(edit regions: Map<Text, Region>, others: Map<Text, Region>) {
 fn kept_among_themselves(worker: Footprint, helpers: [Footprint], most_users: Size) -> Int {
   require most_users > helpers.size + 1
 
-  // Some helper uses each such page, and has as large a share of it as the worker has.
+  // Some helper uses each such page. If the worker does too, that helper is its fork, and has as
+  // large a share of the page as the worker has.
   helpers_share = helpers.sum(helper => helper.inherited_share)
-  by_helpers = helpers_share + min(worker.inherited_share, helpers_share)
+  forks_share = helpers.sum(helper => if helper.is_command { 0 } else { helper.inherited_share })
+  by_helpers = helpers_share + min(worker.inherited_share, forks_share)
 
   share = worker.inherited_share + helpers_share
   seen = worker.inherited_seen + helpers.sum(helper => helper.inherited_seen)
