@@ -106,6 +106,20 @@ test "a command that forks doesn't cost its worker what it inherited" {
   expect readings() == [1600, 1000, 1000]
 }
 
+// Turns each process's heap into pages that were written in a private copy of a file.
+fn move_heaps_to_file() {
+  for _, edit text in Fs.files {
+    text = text.replace("c000-d000 rw-p 00000000 00:00 0", "c000-d000 rw-p 0 fe:00 7 /srv/model")
+  }
+}
+
+test "a running command doesn't cost its worker what the parent wrote in a copy of a file" {
+  put_family([inherited])
+  put(Fake { pid: 401, parent: 101, private: 70, stack: 9000, has_called_exec: true })
+  move_heaps_to_file()
+  expect readings() == [1070, 1000, 1000]
+}
+
 // Where a command has got to when the census looks for it. Its worker names it in any case.
 type Stage = before_exec | running | has_forked | exiting | zombie | gone
 
