@@ -150,6 +150,7 @@ test "a child pays for just its own memory and its running commands', and the fa
   runners: Runners,
   is_parent_a_fork: Bool,
   has_forking_sibling: Bool,
+  is_in_file: Bool,
 ) {
   children = workers[..runners.size].map(worker => Fake { ..worker, private: 0 })
   sibling = [Fake { pid: 110 }, Fake { pid: 210, parent: 110 }][..2 * Int(has_forking_sibling)]
@@ -169,6 +170,7 @@ test "a child pays for just its own memory and its running commands', and the fa
     if runner.is_service { services.push(Who("{children[at].pid}")) }
   }
 
+  if is_in_file { move_heaps_to_file() }
   taken = parent.sample(services) else panic("it's alive")
   for at, runner in runners {
     running = command_size * runner.commands.count(stage => stage is :running | :has_forked)
@@ -176,7 +178,8 @@ test "a child pays for just its own memory and its running commands', and the fa
   }
 
   if not has_forking_sibling {
-    expect taken.shared.inherited_kib == heap.filter(run => run.users.size > 1).sum(run => run.size)
+    once = taken.shared.inherited_kib + taken.shared.files_kib
+    expect once == heap.filter(run => run.users.size > 1).sum(run => run.size)
   }
 }
 
