@@ -191,10 +191,23 @@ pub fn of_member(
     == tally.fair_share(leader) + helpers.sum(helper => tally.fair_share(helper))
   claim result.own >= leader.own + helpers.sum(helper => helper.own)
 
-  var whole = if helpers.is_empty() { leader } else { with_helpers(leader, helpers, most_users) }
+  var whole = leader
+  if not helpers.is_empty() {
+    if helpers.all(helper => helper.is_command) { whole.forget_copies() }
+    whole = with_helpers(whole, helpers, most_users)
+  }
+
   whole.count_each_place_once(is_host)
   if not helpers.is_empty() { whole.keep_own_copies(helpers.size + 1, most_users) }
   whole
+}
+
+// Only a fork can share what a worker has written in a copy of a file. If it has none among its
+// helpers, they keep none of those pages between them.
+fn Footprint.forget_copies(edit self) {
+  claim tally.fair_share(self) == tally.fair_share(old self) and @own == old @own
+
+  for _, edit region in @regions { region.copies = Copies {} }
 }
 
 // `add` takes a process's maps of an object for different pages, and `merge` takes a helper's for
