@@ -6,13 +6,14 @@ Run it in an empty folder.
 import contextlib
 import os
 import re
+import shlex
 import signal
 import subprocess
 import sys
 import time
 
 sys.path.append(os.path.join(os.path.dirname(os.path.abspath(__file__)), "..", "test"))
-from harness import MIB, example, in_all, peaks, room, watch
+from harness import MIB, example, in_all, peaks, room, row, watch
 
 
 @contextlib.contextmanager
@@ -42,6 +43,34 @@ reports = [watch_jobs("--jobs 2 --job-ms 100", expected_code=None) for _ in rang
 assert sum("Room for" in report for report in reports) >= 8
 for low in re.findall(r"went from ([\d,]+) KiB", "".join(reports)):
     assert int(low.replace(",", "")) >= 100 * MIB
+
+
+def watch_large_parent(options, expected_code=None):
+    with example("forking.py", "--parent-mib", "500", *shlex.split(options)) as pid:
+        schedule = ["--for", "9s", "--every", "300ms"]
+        return watch(pid, *schedule, expected_code=expected_code)
+
+
+for count, options in [
+    (4, "--run 'git --version'"),
+    (4, "--run 'sleep 0.05'"),
+    (2, "--run 'sleep 0.05'"),
+    (4, """--run "sh -c 'ls / | wc -l'" --pause-ms 50"""),
+]:
+    reports = [watch_large_parent(f"--workers {count} {options}") for _ in range(5)]
+    for report in reports:
+        assert [100 <= peak <= 110 for peak in peaks(report)] == [True] * count
+    answered = [report for report in reports if "13 to 14 in all" in report]
+    assert len(answered) >= 4
+    for report in answered:
+        assert 500 * MIB <= row(report, "pages shared since a fork")[0] <= 520 * MIB
+
+report = watch_large_parent("--run 'git --version' --leak 1", expected_code=3)
+assert report.count("MiB  still climbing") == 4
+
+for forks in ["--detach", "--jobs 1"]:
+    report = watch_large_parent("--rewrite 50 " + forks)
+    assert [peak >= 150 for peak in peaks(report)] == [True] * 4
 
 app = "import time; time.sleep(15); cache = b'x' * (200 << 20); time.sleep(10)"
 with four_of('while :; do python3 -c "$0"; done', app) as pid:
