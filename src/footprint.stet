@@ -262,7 +262,9 @@ pub fn with_helpers(take worker: Footprint, helpers: [Footprint], most_users: Si
     whole.swapped += helper.swapped
     whole.inherited_share += helper.inherited_share
     whole.others_swap = max(whole.others_swap, helper.others_swap)
+    spec before = whole.regions
     merge_regions(edit whole.regions, helper.regions)
+    proof one_more_helper(before, whole.regions, [leader] + helpers[..at], helper)
   }
 
   whole.own += kept

@@ -1,4 +1,4 @@
-// The steps from one more mapping to a whole footprint.
+// The steps from one more mapping or helper to a whole footprint.
 part of footprint
 
 spec fn has_added(after: Footprint, before: Footprint, mapping: Mapping) -> Bool {
@@ -66,4 +66,36 @@ proof fn region_grows(earlier: Region?, region: Region, done: [Mapping], mapping
   require is_made_of(earlier, done), has_grown(region, earlier, mapping)
 
   claim is_made_of(region, done + [mapping])
+}
+
+proof fn one_more_helper(
+  before: Map<Text, Region>,
+  after: Map<Text, Region>,
+  done: [Footprint],
+  helper: Footprint,
+) {
+  require every object: Text {
+    tally.sums_up(before.get(object), tally.views_of(done, object))
+  }
+
+  require every object: Text {
+    if helper.regions.get(object) is some(view) {
+      after.get(object) is some(merged) and tally.is_merge_of(merged, before.get(object), view)
+    } else {
+      after.get(object) == before.get(object)
+    }
+  }
+
+  claim every object: Text {
+    tally.sums_up(after.get(object), tally.views_of(done + [helper], object))
+  } by {
+    spec earlier = tally.views_of(done, object)
+    prove tally.sums_up(before.get(object), earlier)
+    if helper.regions.get(object) is some(view) {
+      prove tally.views_of(done + [helper], object) == earlier + [view]
+      prove tally.sums_up(after.get(object), earlier + [view])
+    } else {
+      prove tally.views_of(done + [helper], object) == earlier
+    }
+  }
 }
