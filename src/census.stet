@@ -234,9 +234,9 @@ fn survey(
   now = procfs.since_boot()
   var gaps = List<Gap>(), helper_footprints = List<Footprint>()
   var team = Team { listed: [leader] + helpers, mates: [] }
-  own = measure(leader, now, edit programs, edit team, edit gaps) else Footprint {}
+  own = measure(leader, role, now, edit programs, edit team, edit gaps) else Footprint {}
   for helper in helpers {
-    if measure(helper, now, edit programs, edit team, edit gaps) is some(measured) {
+    if measure(helper, role, now, edit programs, edit team, edit gaps) is some(measured) {
       helper_footprints.push(measured)
     }
   }
@@ -280,12 +280,13 @@ fn Survey.has_changed(self) -> Bool {
 
 fn measure(
   stat: Stat,
+  role: Role,
   since_boot: Duration,
   edit programs: Programs,
   edit team: Team,
   edit gaps: List<Gap>,
 ) -> Footprint? {
-  match procfs.inspect(stat) {
+  match procfs.inspect(stat, looks_for_fork: role is not :parent) {
     :measured(reading) => {
       team.mates.push(Teammate {
         listed: stat,

@@ -137,11 +137,12 @@ pub fn children(parent: Pid) -> List<Pid> {
 fn pids_in(names: [Text]) -> List<Pid> { names.filter_map(name => Pid.of(try name.to_int())) }
 
 // The kernel ends a memory map early, with no error, when its process exits or calls exec. So a
-// reading counts only if the same program is still running after it.
-pub fn inspect(listed: Stat) -> Inspection {
+// reading counts only if the same program is still running after it. Looking for a fork can take
+// a read for each child, so the parent does without.
+pub fn inspect(listed: Stat, looks_for_fork: Bool = true) -> Inspection {
   var before = listed
   for _ in 0..max_attempts {
-    reading = read_memory(listed.pid, before.image)
+    reading = read_memory(listed.pid, before.image, looks_for_fork)
     after = stat(listed.pid) catch e {
       return :gap(reason_for(e is io.Error { reason: :denied, .. }))
     }
@@ -155,13 +156,13 @@ pub fn inspect(listed: Stat) -> Inspection {
   :gap(:unreadable)
 }
 
-fn read_memory(pid: Pid, image: Str) -> Inspection {
+fn read_memory(pid: Pid, image: Str, looks_for_fork: Bool) -> Inspection {
   {
     earlier_children = children(pid)
-    had_fork = any_has_copy(earlier_children)
+    had_fork = looks_for_fork and any_has_copy(earlier_children)
     text = io.read("/proc/{pid}/smaps")
     later_children = children(pid)
-    has_fork = had_fork or any_has_copy(later_children)
+    has_fork = had_fork or (looks_for_fork and any_has_copy(later_children))
     mappings = smaps.parse(text)
     if mappings.is_empty() { return :gap(:unreadable) }
     page_tables = process.parse_page_tables(io.read("/proc/{pid}/status"))
