@@ -58,7 +58,7 @@ None.
   rest of it can still be found climbing. A helper whose worker has died has left the family.
 - A process that calls exec while it's read is read again, up to three times in all.
 - A process that's between a vfork and its exec is left out of the sample, and isn't a gap. It's
-  known by having its parent's sizes, and being under a second old or having a parent that's blocked.
+  known by having its parent's sizes, and being under a second old or having a blocked parent.
 - A child whose helpers come or go while it's read is listed and read again 20 ms later, up to three
   times in all. The last reading stands, and the exits from each look are listed as gaps.
 - Where /proc hides processes, the parent's hidden children are gaps, if the kernel lists children.

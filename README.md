@@ -69,7 +69,7 @@ This asks what a hundred of its workers would need:
 This watches a real one, and reconsiders it. In place of `steady`, try `leaking`, `helpers`,
 `segment`, `buffers`, `sliced-buffers`, `headed-buffers` or `churning`. With `--service logger`, try
 `logged-buffers`, or add `--service scheduler` and try `services`. examples/forking.py has families
-whose workers fork.
+whose workers fork or run commands.
 
     python3 examples/family.py steady --seconds 15 &
     sleep 2
@@ -83,6 +83,9 @@ whose workers fork.
   how many processes use a page. So a worker is charged the most that it could be sharing with
   nobody but its forks, counting those that it had while it was read and any that may have detached.
   A detached helper's own memory isn't counted.
+- **Commands add only their own memory,** however short they are, if they're started by vfork and
+  exec, as `posix_spawn` and Python's `subprocess` start them. Such a worker or service pays nothing
+  of what it shares with the parent in memory. "Where that stops for commands" has the exceptions.
 - **A segment is a worker's own** if no other worker maps it, or if it's the only worker that has
   touched it. The worker pays for all that's in it, in memory or in swap, even if the parent uses it
   too. But if every inspected worker maps it and no other worker has a segment of its own, it's paid
@@ -139,15 +142,25 @@ settle every family:
   of the largest settled peak. But its buffer isn't noticed if that's an ordinary file, and then the
   forecast is too high. Watch at least two workers.
 - **Forks that can't be read** leave it in doubt how many processes use a page, and the doubt goes
-  against the worker. Beside short jobs or very short commands it can be charged for a part of what
-  it inherited. With only one or two workers that can be all of it, above all if the parent has
-  released its copy. That doubt and the jobs' own memory come and go, so in some watches they pass
-  for climbing, and they can hide a small leak.
-- **A heap can still pass for shared** in a reading if a fork is born and gone within that one read,
-  and in part if the worker rewrote inherited pages and has more forks than it seemed to. If several
-  helpers of one program each fill a heap and lose a fork, only the largest is sure to count. A
-  helper that detaches and is adopted by the parent is taken for a worker, and their heap is paid
-  for once.
+  against the worker. Beside short jobs it can be charged for a part of what it inherited. With only
+  one or two workers that can be all of it, above all if the parent has released its copy. That
+  doubt comes and goes, as does the memory of jobs and commands, so in some watches they pass for
+  climbing, and they can hide a leak that's small beside them.
+- **Where that stops for commands:** /proc doesn't show how a child that has called exec or gone was
+  started. So the doubt above still falls on a worker that runs commands if:
+  - it starts them by a real fork, has a fork beside them, or any fork of its program has detached;
+  - one can't be started, and is caught exiting with no exec, as a fork would be;
+  - the parent has released or rewritten its copy. Those pages are charged to the worker if its
+    commands are enough to explain their users, as one is with two workers;
+  - its share of the inherited pages is above the parent's by more than all its private memory, as
+    it can be if the parent has released them, or if it's small and others fork between the reads.
+- **A heap can still pass for shared** in a reading if a fork is born and gone within that one read.
+  Inherited pages that the worker rewrote can too, if the fork calls exec within the read, or the
+  kernel doesn't list children, or the worker has more forks than it seemed to. If several helpers
+  of one program each fill a heap and lose a fork, only the largest is sure to count. A helper that
+  detaches and is adopted by the parent is taken for a worker, and their heap is paid for once.
+- **A fork that has exactly its parent's sizes** is taken for a vfork and left out, in its first
+  second or while its parent is blocked in the kernel.
 - **A replay can't divide segments anew.** They stay as the watch divided them, with the services
   that it was given. If it took a logger for a worker, the buffers that the logger reads are still
   paid for once, and the forecast is too high. The report warns if a replay's services differ and
@@ -215,8 +228,9 @@ family, since finding and reading its processes is only tested.
   share, and counts none twice.
 - A process with forks keeps a map's shared anonymous pages as its own, if the parent shares none
   there and they have no more users than it and its forks. By that rule it keeps nothing of a map
-  where the parent shares as much and every process of its program uses each page. Counting the
-  forks, and charging what's kept on top of the sum above, are only tested.
+  where the parent shares as much, if every process of its program uses each page or no fork was
+  missed. Counting the forks, telling them from commands, and charging what's kept on top of the sum
+  above, are only tested.
 - Each file, segment and slice is paid for in full: the members' shares added up, or all that one of
   them sees if that's more, plus the most swap that one of them reports. It's paid for just once if
   all their maps of it start at the same place.
@@ -304,6 +318,9 @@ family doesn't pay for a slice again through the parent's or a service's wider m
 - That a worker pays for what it filled, and the family once for what they all inherited, on drawn
   families whose forks stay, exit, detach or are born after the listing. It's also tried on real
   ones.
+- That a worker or a service pays for just its own memory and its running commands', and that
+  commands hide no rewritten page, on drawn families. Commands are also tried on real workers, and
+  slow/families.py tries them beside a leak.
 - How much of a reading each process holds, on drawn families, and noticing an exec. Both are also
   tried on real ones, by slow/families.py, which `stet test` doesn't run.
 - Several maps of one object, the swap where windows overlap, and the written copies that a worker
