@@ -28,7 +28,7 @@ check(census("--detach --parent-mib 500 --rewrite 50"), 150, 175, inherited=500)
 # Whether jobs and commands pass for growth depends on timing, so these go by the saved samples.
 def samples_of(options):
     with example("forking.py", *shlex.split(options)) as pid:
-        watch(pid, "--save", "samples.json", expected_code=None)
+        watch(pid, "--warm-up", "0s", "--save", "samples.json", expected_code=None)
     with open("samples.json") as saved:
         return json.load(saved)["samples"]
 
