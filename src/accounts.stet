@@ -25,6 +25,7 @@ pub data Accounts {
   inherited_swap: Int = 0,
 }
 
+// How many members map each object from each offset.
 type Users = Map<(Text, Size), Int>
 
 // The workers have to be in order of age, oldest first.

@@ -5,13 +5,14 @@ import ./accounts { Charge }
 import ./ages { Programs }
 import ./filling
 import ./footprint { Footprint }
+import ./forks { Kin }
 import ./naming { Who }
 import ./owners { Holder, Role }
 import ./process { Stat }
 import ./procfs
 import ./recording { Gap, Member, Sample, Shared }
 import ./slices
-import ./teams { Kin, Team, Teammate }
+import ./teams { Team, Teammate }
 import ./units { Kib, Pid }
 
 pub data TooLarge {}
@@ -72,7 +73,7 @@ pub fn take_sample(
   surveys.push(survey(parent, [], family_size, :parent, edit programs))
   kin = kin_of(surveys, processes, outsiders)
   for edit surveyed in surveys[..workers.size] {
-    surveyed.footprint.own_at_least(surveyed.team.filled(kin))
+    surveyed.footprint.own_at_least(forks.filled_by_maps(surveyed.team, kin).sum())
   }
 
   var holders =
@@ -312,7 +313,12 @@ fn measure(
 
 fn Survey.member(self, charge: Charge, room: Int, kin: Kin) -> Member {
   reading = to_kib(charge.private)
-  age = if @role is :parent { none } else { @team.age(kin, reading, reading - @footprint.own) }
+  age = if @role is :parent {
+    none
+  } else {
+    @team.age(forks.filled_by_maps(@team, kin), reading, reading - @footprint.own)
+  }
+
   Member {
     pid: @stat.pid,
     started: @stat.started,
