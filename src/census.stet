@@ -73,7 +73,7 @@ pub fn take_sample(
   surveys.push(survey(parent, [], family_size, :parent, edit programs))
   kin = kin_of(surveys, processes, outsiders)
   for edit surveyed in surveys[..workers.size] {
-    surveyed.footprint.own_at_least(forks.filled_by_maps(surveyed.team, kin).sum())
+    forks.keep(edit surveyed.footprint, surveyed.team, surveyed.most_users, kin)
   }
 
   var holders =
@@ -153,7 +153,7 @@ fn kin_of(surveys: [Survey], processes: [Stat], outsiders: [Stat]) -> Kin {
   }
 
   Kin {
-    parents_heaps: parent.team.mates.first()?.heaps else Map(),
+    parents_heaps: parent.team.leaders_reading()?.heaps else Map(),
     team_count: surveys.size - 1,
     by_image,
     detached_by_image: count_images(detached(outsiders, parent.stat)),
@@ -234,7 +234,7 @@ fn survey(
   // The age is taken first, so that a slow read can't make a newborn pass for warm.
   now = procfs.since_boot()
   var gaps = List<Gap>(), helper_footprints = List<Footprint>()
-  var team = Team { listed: [leader] + helpers, mates: [] }
+  var team = Team { leader, listed: [leader] + helpers, mates: [] }
   own = measure(leader, role, now, edit programs, edit team, edit gaps) else Footprint {}
   for helper in helpers {
     if measure(helper, role, now, edit programs, edit team, edit gaps) is some(measured) {
@@ -243,7 +243,7 @@ fn survey(
   }
 
   team.mates.sort_by(mate => -mate.age.micros())
-  whole = footprint.of_member(own, helper_footprints, most_users, role.is_host())
+  whole = footprint.of_member(own, helper_footprints, role.is_host())
   is_gap = role is :worker and not gaps.all(gap => gap.is_harmless_to(leader.pid))
   Survey {
     stat: leader,
@@ -295,14 +295,16 @@ fn measure(
         age: programs.age(stat, reading.image, since_boot),
         own: reading.footprint.own,
         swapped: reading.footprint.swapped,
+        inherited_share: reading.footprint.inherited_share,
+        inherited_seen: reading.footprint.inherited_seen,
         objects: if team.listed.size > 1 { reading.footprint.pages_by_object() } else { Map() },
         heaps: reading.heaps,
+        copies: reading.copies,
         children: reading.children.filter(pid => pid != Process.pid()),
         has_fork: reading.has_fork,
       })
 
-      // The leader is read first.
-      Footprint { ..take reading.footprint, is_command: reading.image != team.mates[0].image }
+      take reading.footprint
     }
     :gap(reason) => {
       gaps.push(Gap { pid: stat.pid, reason })

@@ -7,19 +7,6 @@ import ./tally
 import ./units { Kib, Total }
 import ./windows { Window }
 
-// Pages that were written in private copies of a file, and that a fork has left shared.
-pub data Copies {
-  pages: Total = 0,
-  share: Total = 0,  // These two are as in a Region, for the mappings that have such pages.
-  seen: Total = 0,
-}
-
-fn Copies.add(edit self, other: Copies) {
-  @pages += other.pages
-  @share += other.share
-  @seen += other.seen
-}
-
 // A process's view of one file or segment.
 pub data Region {
   backing: Backing,
@@ -32,7 +19,6 @@ pub data Region {
   swapped: Total = 0,  // The object's pages in swap, which each of its users reports in full.
   others_swap: Total = 0,  // Other workers' shares of those, where their windows overlap its own.
   windows: List<Window> = [],  // One for each of its mappings.
-  copies: Copies = Copies {},
   is_in_hosts_map: Bool = false,  // It's a slice, and the parent or a service maps some of it too.
 }
 
@@ -54,9 +40,8 @@ pub data Footprint {
   inherited_share: Total = 0,  // Anonymous pages that a fork left shared, as in a Region.
   inherited_seen: Total = 0,
   others_swap: Total = 0,       // Other processes' shares of its anonymous pages in swap.
-  inherited_copies: Total = 0,  // Its Copies' pages, and others' shares of such pages in swap.
+  inherited_copies: Total = 0,  // Shared pages written in copies of files, and others' swap there.
   regions: Map<Text, Region> = Map(),
-  is_command: Bool = false,  // It's a helper that runs another program than its worker.
 }
 
 pub fn Footprint.pages_by_object(self) -> Map<Text, Int> {
@@ -162,10 +147,6 @@ fn Footprint.add(edit self, mapping: Mapping) {
   region.swapped += mapping.swap - mapping.swap_share
   if not mapping.is_shared {
     pages = max(mapping.anonymous - mapping.private, 0)
-    if pages > 0 {
-      region.copies.add(Copies { pages, share: mapping.share, seen })
-    }
-
     @inherited_copies += pages + mapping.swap - mapping.swap_share
   }
 
@@ -179,35 +160,16 @@ fn Footprint.add(edit self, mapping: Mapping) {
   })
 }
 
-// Returns the footprint of the parent, or of a child and its helpers. A host is the parent
-// or a service.
-pub fn of_member(
-  take leader: Footprint,
-  helpers: [Footprint],
-  most_users: Size,
-  is_host: Bool,
-) -> Footprint {
+// Adds up the parent's footprint, or those of a child and its helpers. A host is the parent or a
+// service. What they share only with each other still looks inherited, until forks.stet moves it.
+pub fn of_member(take leader: Footprint, helpers: [Footprint], is_host: Bool) -> Footprint {
   claim tally.fair_share(result)
     == tally.fair_share(leader) + helpers.sum(helper => tally.fair_share(helper))
-  claim result.own >= leader.own + helpers.sum(helper => helper.own)
+  claim result.own == leader.own + helpers.sum(helper => helper.own)
 
-  var whole = leader
-  if not helpers.is_empty() {
-    if helpers.all(helper => helper.is_command) { whole.forget_copies() }
-    whole = with_helpers(whole, helpers, most_users)
-  }
-
+  var whole = with_helpers(leader, helpers)
   whole.count_each_place_once(is_host)
-  if not helpers.is_empty() { whole.keep_own_copies(helpers.size + 1, most_users) }
   whole
-}
-
-// Only a fork can share what a worker has written in a copy of a file. If it has none among its
-// helpers, they keep none of those pages between them.
-fn Footprint.forget_copies(edit self) {
-  claim tally.fair_share(self) == tally.fair_share(old self) and @own == old @own
-
-  for _, edit region in @regions { region.copies = Copies {} }
 }
 
 // `add` takes a process's maps of an object for different pages, and `merge` takes a helper's for
@@ -230,22 +192,18 @@ fn Footprint.count_each_place_once(edit self, is_host: Bool) {
   }
 }
 
-// Returns the footprint of a worker together with the helpers that it has started. `most_users`
-// counts every process that could share their anonymous pages, including these and the parent.
-pub fn with_helpers(take worker: Footprint, helpers: [Footprint], most_users: Size) -> Footprint {
-  require most_users > helpers.size + 1
-
+// Returns the footprint of a worker together with the helpers that it has started.
+fn with_helpers(take worker: Footprint, helpers: [Footprint]) -> Footprint {
   // No page is lost or counted twice, and the worker pays for all that's a helper's own.
   claim tally.fair_share(result)
     == tally.fair_share(worker) + helpers.sum(helper => tally.fair_share(helper))
-  claim result.own >= worker.own + helpers.sum(helper => helper.own)
+  claim result.own == worker.own + helpers.sum(helper => helper.own)
   claim result.swapped == worker.swapped + helpers.sum(helper => helper.swapped)
   claim every member in [worker] + helpers { result.others_swap >= member.others_swap }
   claim every object: Text {
     tally.sums_up(result.regions.get(object), tally.views_of([worker] + helpers, object))
   }
 
-  kept = kept_among_themselves(worker, helpers, most_users)
   spec leader = worker
   var whole = worker
   for at, helper in helpers {
@@ -267,20 +225,7 @@ pub fn with_helpers(take worker: Footprint, helpers: [Footprint], most_users: Si
     proof one_more_helper(before, whole.regions, [leader] + helpers[..at], helper)
   }
 
-  whole.own += kept
-  whole.inherited_share -= kept
-  whole.inherited_seen = max(whole.inherited_seen - kept, 0)
   whole
-}
-
-// Raises what's a member's own to `least`, out of the pages that passed for inherited.
-pub fn Footprint.own_at_least(edit self, least: Int) {
-  claim @own == max(old @own, least) and tally.fair_share(self) >= tally.fair_share(old self)
-
-  pages = max(least - @own, 0)
-  @own += pages
-  @inherited_share = max(@inherited_share - pages, 0)
-  @inherited_seen = max(@inherited_seen - pages, 0)
 }
 
 fn merge_regions(edit regions: Map<Text, Region>, others: Map<Text, Region>) {
@@ -299,51 +244,6 @@ fn merge_regions(edit regions: Map<Text, Region>, others: Map<Text, Region>) {
     edit merged = regions.get_or_insert(object, blank)
     merged.merge(region)
     merged.windows.extend(region.windows)
-    merged.copies.add(region.copies)
-  }
-}
-
-// A worker that forks makes its whole heap look shared, though each new worker will need such a
-// heap. /proc doesn't say who shares a page, so this returns the most that only the worker and its
-// helpers could be sharing. It's exact if each of the other pages has `most_users` users.
-fn kept_among_themselves(worker: Footprint, helpers: [Footprint], most_users: Size) -> Int {
-  require most_users > helpers.size + 1
-
-  // Some helper uses each such page. If the worker does too, that helper is its fork, and has as
-  // large a share of the page as the worker has.
-  helpers_share = helpers.sum(helper => helper.inherited_share)
-  forks_share = helpers.sum(helper => if helper.is_command { 0 } else { helper.inherited_share })
-  by_helpers = helpers_share + min(worker.inherited_share, forks_share)
-
-  share = worker.inherited_share + helpers_share
-  seen = worker.inherited_seen + helpers.sum(helper => helper.inherited_seen)
-  min(by_helpers, most_kept(share, seen, helpers.size + 1, most_users))
-}
-
-// Returns the most that a team of processes could share with nobody else, from the sums of their
-// shares and of what they see.
-pub fn most_kept(share: Int, seen: Int, team_size: Size, most_users: Size) -> Int {
-  require most_users > team_size
-
-  // No page has more than `most_users` users, so none lowers `excess`. A page that they keep among
-  // themselves raises it by at least the number of the other processes.
-  excess = max(share * most_users - seen, 0)
-  excess.ceil_div(most_users - team_size)
-}
-
-// A fork makes what a worker has written in its copy of a file look shared, just as it does its
-// heap.
-fn Footprint.keep_own_copies(edit self, team_size: Size, most_users: Size) {
-  require most_users > team_size
-
-  claim tally.fair_share(self) == tally.fair_share(old self) and @own >= old @own
-
-  for _, edit region in @regions {
-    Copies { pages, share, seen } = region.copies
-    kept = min(min(pages, share), most_kept(share, seen, team_size, most_users))
-    @own += kept
-    region.share -= kept
-    region.seen = max(region.seen - kept, 0)
   }
 }
 

@@ -47,40 +47,3 @@ test "huge pages count, though they aren't in the resident size" {
   expect footprint.own == 4096
   expect footprint.regions.get("buffers")?.seen == 2048
 }
-
-test "a worker can't hide its heap by forking a helper" {
-  half = of_process([Mapping { private: 10, shared: 1000, share: 500 }], page_tables: 0)
-  expect with_helpers(half, [half], most_users: 3) == Footprint { resident: 2020, own: 1020 }
-}
-
-test "a helper that shares nothing adds only its own memory" {
-  worker = of_process([Mapping { private: 10, shared: 1000, share: 250 }], page_tables: 0)
-  helper = of_process([Mapping { private: 30 }], page_tables: 0)
-  expect with_helpers(worker, [helper], most_users: 5)
-    == Footprint { ..worker, resident: 1040, own: 40 }
-}
-
-test "a worker and its helper aren't charged for what the whole family inherited" {
-  // They keep 100 KiB between them, and all nine processes share 9,000.
-  view = of_process([Mapping { shared: 9100, share: 1050 }], page_tables: 0)
-  expect with_helpers(view, [view], most_users: 9)
-    == Footprint { resident: 18_200, own: 100, inherited_share: 2000, inherited_seen: 9000 }
-}
-
-// Each page is 60 KiB, and lists which of five processes use it. The first three are a worker and
-// its helpers.
-test "a worker pays at least for the pages that only it and its helpers use" (pages: [[Bool; 5]]) {
-  views = List.filled_by(3, at => {
-    var heap = Mapping {}
-    for users in pages.filter(users => users[at]) {
-      count = users.count(is_user => is_user)
-      if count == 1 { heap.private += 60 } else { heap.shared += 60 }
-      if count > 1 { heap.share += 60 / count }
-    }
-
-    of_process([heap], page_tables: 0)
-  })
-
-  theirs = pages.count(users => users[..3].has(true) and not users[3..].has(true))
-  expect with_helpers(views[0], views[1..], most_users: 5).own >= 60 * theirs
-}

@@ -1,8 +1,23 @@
 // Works out what a team keeps with its forks. Every amount is in KiB.
-import ./footprint
-import ./heaps { Heap, Heaps }
+//
+// A worker that forks makes its whole heap look shared, though each new worker will need such a
+// heap. /proc says how many processes use a page, but not which. So there are two estimates of the
+// most that a team could be sharing with nobody else, and it pays the larger:
+// - By shares. The shares of the processes that were read add up to each page that only they use.
+//   That finds such a page wherever it lies, even among inherited ones in the same map. But a fork
+//   that has exited, detached or just been born takes its share out of the sum.
+// - By maps. Each process's maps are set beside the parent's, which works though no fork was read.
+//   But it has to guess how many forks there are, and it counts only the largest heap of each
+//   program, so it misses what different helpers keep with different forks.
+//
+// A command, started by vfork and exec, has none of its worker's pages. Counting it as a fork would
+// charge the worker for what it inherited, so the last section tells the two apart.
+import ./footprint { Footprint }
+import ./heaps { Copies, Heap, Heaps }
 import ./process { Stat }
+import ./tally
 import ./teams { Team, Teammate }
+import ./units { Total }
 
 // What the whole sample says of who could share a team's pages. A fork keeps its image.
 pub data Kin {
@@ -10,6 +25,108 @@ pub data Kin {
   team_count: Size,
   by_image: Map<Text, Int>,
   detached_by_image: Map<Text, Int>,
+}
+
+// Makes what the team keeps with its forks a part of what's its own. `most_users` counts every
+// process that could share its anonymous pages, including its own and the parent.
+pub fn keep(edit whole: Footprint, team: Team, most_users: Size, kin: Kin) {
+  claim whole.own >= old whole.own and tally.fair_share(whole) >= tally.fair_share(old whole)
+
+  keep_by_shares(edit whole, team, most_users)
+  keep_by_maps(edit whole, filled_by_maps(team, kin).sum())
+}
+
+// Returns the most that a team of processes could share with nobody else, from the sums of their
+// shares and of what they see. It's exact if each of the other pages has `most_users` users.
+fn most_kept(share: Int, seen: Int, team_size: Size, most_users: Size) -> Int {
+  require most_users > team_size
+
+  // No page has more than `most_users` users, so none lowers `excess`. A page that they keep among
+  // themselves raises it by at least the number of the other processes.
+  excess = max(share * most_users - seen, 0)
+  excess.ceil_div(most_users - team_size)
+}
+
+// ---- By shares ----
+
+fn keep_by_shares(edit whole: Footprint, team: Team, most_users: Size) {
+  // The team has paid for these pages by its shares, so none is lost or counted twice.
+  claim tally.fair_share(whole) == tally.fair_share(old whole) and whole.own >= old whole.own
+
+  helper_count = team.mates.count(mate => not team.is_led_by(mate))
+  if helper_count == 0 { return }
+
+  team_size = Size(helper_count + 1)
+  forks_shares = leaders_forks_shares(team)
+  keep_heap(edit whole, kept_in_heap(team, forks_shares.sum(), team_size, most_users))
+  copies = add_up_copies(team, has_leader_forked: not forks_shares.is_empty())
+  keep_copies(edit whole, copies, team_size, most_users)
+}
+
+fn kept_in_heap(team: Team, forks_share: Int, team_size: Size, most_users: Size) -> Total {
+  leaders_share = team.leaders_reading()?.inherited_share else 0
+  share = team.mates.sum(mate => mate.inherited_share)
+  seen = team.mates.sum(mate => mate.inherited_seen)
+
+  // Some helper uses each such page. If the leader does too, that helper is its fork, and has as
+  // large a share of the page as the leader has.
+  by_helpers = share - leaders_share + min(leaders_share, forks_share)
+  min(by_helpers, most_kept(share, seen, team_size, most_users))
+}
+
+fn keep_heap(edit whole: Footprint, kept: Total) {
+  claim tally.fair_share(whole) == tally.fair_share(old whole) and whole.own == old whole.own + kept
+  claim whole.swapped == old whole.swapped and whole.others_swap == old whole.others_swap
+  claim whole.regions == old whole.regions
+
+  whole.own += kept
+  whole.inherited_share -= kept
+  whole.inherited_seen = max(whole.inherited_seen - kept, 0)
+}
+
+// A fork makes what a process has written in its copy of a file look shared, just as it does its
+// heap. Only a fork can, so the leader's copies don't count if all of its helpers are commands.
+fn add_up_copies(team: Team, has_leader_forked: Bool) -> Map<Text, Copies> {
+  var total = Map<Text, Copies>()
+  for mate in team.mates {
+    if team.is_led_by(mate) and not has_leader_forked { continue }
+    for file, copies in mate.copies { total.get_or_insert(file, Copies {}).add(copies) }
+  }
+
+  total
+}
+
+fn keep_copies(
+  edit whole: Footprint,
+  copies: Map<Text, Copies>,
+  team_size: Size,
+  most_users: Size,
+) {
+  require most_users > team_size
+
+  claim tally.fair_share(whole) == tally.fair_share(old whole) and whole.own >= old whole.own
+
+  for file, edit region in whole.regions {
+    Copies { pages, share, seen } = copies.get(file) else continue
+    kept = min(min(pages, share), most_kept(share, seen, team_size, most_users))
+    whole.own += kept
+    region.share -= kept
+    region.seen = max(region.seen - kept, 0)
+  }
+}
+
+// ---- By maps ----
+
+// Raises what's the team's own to all that it has `filled`, out of the pages that passed for
+// inherited. That can be more than its shares, since it takes in those of forks that weren't read.
+fn keep_by_maps(edit whole: Footprint, filled: Int) {
+  claim whole.own == max(old whole.own, filled)
+  claim tally.fair_share(whole) >= tally.fair_share(old whole)
+
+  pages = max(filled - whole.own, 0)
+  whole.own += pages
+  whole.inherited_share = max(whole.inherited_share - pages, 0)
+  whole.inherited_seen = max(whole.inherited_seen - pages, 0)
 }
 
 // How many processes could be using a page of one of a team's programs.
@@ -113,7 +230,19 @@ fn rewritten_pages(heap: Heap, parents: Heap, sharers: Sharers) -> Int {
   everyone = sharers.program - Int(parents.seen == 0)
   team = min(sharers.likely, everyone - 1)
   if team < 2 { return 0 }
-  footprint.most_kept(team * heap.share, team * heap.seen, Size(team), Size(everyone))
+  most_kept(team * heap.share, team * heap.seen, Size(team), Size(everyone))
+}
+
+// ---- Forks and commands ----
+
+// A helper that was read is a command if it runs another program than its leader. This returns the
+// inherited share of each of the rest. If the leader wasn't read, any helper may be its fork.
+fn leaders_forks_shares(team: Team) -> List<Int> {
+  leader = team.leaders_reading()
+  team.mates.filter_map(mate => {
+    is_command = leader is some(found) and mate.image != found.image
+    if is_command or team.is_led_by(mate) { none } else { Int(mate.inherited_share) }
+  })
 }
 
 // A child that wasn't read shows nothing of how it was started. It's taken for a command unless

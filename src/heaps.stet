@@ -1,5 +1,5 @@
-// Notes, map by map, the pages of one process that a fork has left shared. forks.stet works out
-// whose they are. Every amount is in KiB.
+// Notes the pages of one process that a fork has left shared. forks.stet works out whose they are.
+// Every amount is in KiB.
 import ./smaps { Mapping }
 import ./units { Total }
 
@@ -28,6 +28,31 @@ pub fn of_process(mappings: [Mapping]) -> Heaps {
       share: mapping.share + swap_share,
       unpaid,
     }
+  }
+
+  found
+}
+
+// Pages that were written in private copies of a file, and that a fork has left shared.
+pub data Copies {
+  pages: Total = 0,
+  share: Total = 0,  // These two are as in a Region, for the mappings that have such pages.
+  seen: Total = 0,
+}
+
+pub fn Copies.add(edit self, other: Copies) {
+  @pages += other.pages
+  @share += other.share
+  @seen += other.seen
+}
+
+pub fn copies_by_file(mappings: [Mapping]) -> Map<Text, Copies> {
+  var found = Map<Text, Copies>()
+  for mapping in mappings {
+    pages = mapping.anonymous - mapping.private
+    if mapping.backing is :anonymous or mapping.is_shared or pages <= 0 { continue }
+    seen = mapping.shared + mapping.shared_huge
+    found.get_or_insert(mapping.object, Copies {}).add(Copies { pages, share: mapping.share, seen })
   }
 
   found

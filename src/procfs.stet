@@ -2,7 +2,7 @@
 import io
 import unix
 import ./footprint { Footprint }
-import ./heaps { Heaps }
+import ./heaps { Copies, Heaps }
 import ./process { Stat }
 import ./smaps
 import ./units { Pid }
@@ -19,6 +19,7 @@ pub data Reading {
   image: Text,
   footprint: Footprint,
   heaps: Heaps = Map(),
+  copies: Map<Text, Copies> = Map(),
   children: List<Pid> = [],  // Those that it had just before it was read, or just after.
   has_fork: Bool = false,    // One of those was seen to have a copy of its memory.
 }
@@ -170,6 +171,7 @@ fn read_memory(pid: Pid, image: Str, looks_for_fork: Bool) -> Inspection {
       image,
       footprint: footprint.of_process(mappings, page_tables),
       heaps: heaps.of_process(mappings),
+      copies: heaps.copies_by_file(mappings),
       children: earlier_children + later_children,
       has_fork,
     })

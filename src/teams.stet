@@ -1,6 +1,6 @@
 // A team is a child and all that it has started. This finds which of its processes hold its memory.
 import ./ages { Holding }
-import ./heaps { Heaps }
+import ./heaps { Copies, Heaps }
 import ./process { Stat }
 import ./units { Pid, Total }
 
@@ -10,18 +10,27 @@ pub data Teammate {
   image: Text,  // As of the read.
   age: Duration,
   own: Int,
-  swapped: Int,  // The part of `own` that's in swap.
+  swapped: Int,            // The part of `own` that's in swap.
+  inherited_share: Total,  // These two are as in its Footprint.
+  inherited_seen: Total,
   // What it uses of each file or segment, if it isn't the only one listed.
   objects: Map<Text, Int>,
   heaps: Heaps,
+  copies: Map<Text, Copies>,
   children: List<Pid>,  // Those that it had just before the read, or just after.
   has_fork: Bool,       // One of those was seen to have a copy of its memory.
 }
 
 pub data Team {
-  listed: List<Stat>,
+  leader: Stat,
+  listed: List<Stat>,     // The leader and its helpers.
   mates: List<Teammate>,  // Oldest first.
 }
+
+pub fn Team.is_led_by(self, mate: Teammate) -> Bool { mate.listed.pid == @leader.pid }
+
+// Returns none if the leader couldn't be read.
+pub fn Team.leaders_reading(self) -> read Teammate? { @mates.first_where(mate => @is_led_by(mate)) }
 
 pub fn Team.has_unlisted(self) -> Bool {
   pids = Set.of(@listed.map(stat => stat.pid))
