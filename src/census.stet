@@ -6,6 +6,7 @@ import ./ages { Programs }
 import ./filling
 import ./footprint { Footprint }
 import ./forks { Kin }
+import ./inspection
 import ./naming { Who }
 import ./owners { Holder, Role }
 import ./process { Stat }
@@ -14,6 +15,7 @@ import ./recording { Gap, Member, Sample, Shared }
 import ./slices
 import ./teams { Team, Teammate }
 import ./units { Kib, Pid }
+import ./vforks
 
 pub data TooLarge {}
 
@@ -23,6 +25,9 @@ TooLarge is Shown {
 
 // Long enough for a worker to replace a job that has exited.
 const turnover = 20ms
+
+// A team that keeps changing is read only this many times, and the last reading stands.
+const max_looks = 3
 
 // A member whose maps have been read, but not yet set beside the others'.
 type Survey {
@@ -46,7 +51,7 @@ pub fn take_sample(
 ) -> Sample? {
   named_children = procfs.children(parent.pid)
   visible = procfs.all_processes()
-  processes = procfs.without_vforks(visible)
+  processes = vforks.leave_out(visible)
   children = children_by_parent(processes)
   listed: [Stat] = children.get(parent.pid) else []
   workers = listed.sorted_by(worker => (worker.started, worker.pid))
@@ -259,10 +264,10 @@ fn survey(
 // A job's own memory would drop out of a reading that caught it exiting, and coming back would pass
 // for growth. So a team that changed while it was read is worth another look.
 fn look_again(edit surveys: [Survey], edit programs: Programs) {
-  for _ in 1..procfs.max_attempts {
+  for _ in 1..max_looks {
     if not surveys.any(surveyed => surveyed.has_changed()) { return }
     _ = tasks.sleep(turnover)
-    children = children_by_parent(procfs.without_vforks(procfs.all_processes()))
+    children = children_by_parent(vforks.leave_out(procfs.all_processes()))
     for edit surveyed in surveys {
       if not surveyed.has_changed() { continue }
       helpers = descendants(surveyed.stat.pid, children)
@@ -287,7 +292,7 @@ fn measure(
   edit team: Team,
   edit gaps: List<Gap>,
 ) -> Footprint? {
-  match procfs.inspect(stat, looks_for_fork: role is not :parent) {
+  match inspection.of_process(stat, looks_for_fork: role is not :parent) {
     :measured(reading) => {
       team.mates.push(Teammate {
         listed: stat,

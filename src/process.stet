@@ -11,6 +11,9 @@ const exiting_flag = 0x4
 // The kernel's PF_FORKNOEXEC, which a fork or a vfork sets and an exec clears.
 const no_exec_flag = 0x40
 
+// How large a process's address space is, and how much of it is in memory.
+pub data Sizes { mapped_bytes: Int, resident_pages: Int }
+
 pub data Stat {
   pid: Pid,
   name: Text,
@@ -21,7 +24,7 @@ pub data Stat {
   image: Text,              // Where the code and the stack begin, which an exec changes.
   has_called_exec: Bool,
   is_blocked: Bool,  // Its state is D, as it is while it waits for a vfork's exec.
-  sizes: [Int; 2],   // Its address space in bytes, and its resident pages.
+  sizes: Sizes,
 }
 
 pub fn parse_stat(text: [u8]) -> Stat {
@@ -42,7 +45,7 @@ pub fn parse_stat(text: [u8]) -> Stat {
     image: concat([field(fields, 26), " ", field(fields, 28)]).utf8_lossy(),
     has_called_exec: (number(fields, 9) & no_exec_flag) == 0,
     is_blocked: field(fields, 3) == "D".bytes,
-    sizes: [number(fields, 23), number(fields, 24)],
+    sizes: Sizes { mapped_bytes: number(fields, 23), resident_pages: number(fields, 24) },
   }
 }
 

@@ -14,7 +14,7 @@ test "a stat line is read" {
     image: "94030586150912 140735344674848",
     has_called_exec: true,
     is_blocked: false,
-    sizes: [3_133_440, 379],
+    sizes: Sizes { mapped_bytes: 3_133_440, resident_pages: 379 },
   }
 
   expect stat.age(since_boot: 60s) == 9570ms

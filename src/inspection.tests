@@ -1,0 +1,58 @@
+import unix
+import ./fake_proc { Fake, disk_with }
+
+const worker = Fake { pid: 101 }
+
+with Fs, Disk, FileInfo, FileControl = disk_with([worker]), Process = unix.FakeProcess.new()
+
+// Inspects the worker as it was listed, whatever has become of it since.
+fn inspect_worker() -> Inspection { of_process(process.parse_stat(worker.stat())) }
+
+fn set_file(name: Str, text: Str) { Fs.files["/proc/101/{name}"] = copy text.bytes }
+
+fn measured_as(fake: Fake) -> Inspection {
+  image = process.parse_stat(fake.stat()).image
+  :measured(Reading { image, footprint: Footprint { resident: 1000, own: 1000 } })
+}
+
+test "a living process is measured" { expect inspect_worker() == measured_as(worker) }
+
+test "a map that reads well is thrown away if its process has exited or been replaced" {
+  set_file("stat", each(Fake { ..worker, is_zombie: true }, Fake { ..worker, started: 9 }).stat())
+  expect inspect_worker() == :gap(:exited)
+}
+
+test "a process that's gone is a gap" {
+  _ = Fs.files.swap_remove("/proc/101/stat")
+  expect inspect_worker() == :gap(:exited)
+}
+
+test "a map that was cut short by an exec is read again" {
+  set_file("stat", Fake { ..worker, stack: 8000 }.stat())
+  Fs.read.answer_next(:ok(copy Fake { ..worker, private: 5 }.smaps().bytes))
+  expect inspect_worker() == measured_as(Fake { ..worker, stack: 8000 })
+}
+
+test "a process that keeps calling exec is read three times, and then is a gap" {
+  execs = each(2, 3)
+  for count in 1..=execs {
+    replaced = Fake { ..worker, stack: 8000 + count }
+    for text in [worker.smaps(), "VmPTE: 0 kB\n", replaced.stat()] {
+      Fs.read.answer_next(:ok(copy text.bytes))
+    }
+  }
+
+  set_file("stat", Fake { ..worker, stack: 8000 + execs }.stat())
+  expect inspect_worker()
+    == if execs == 3 { :gap(:unreadable) } else { measured_as(Fake { ..worker, stack: 8002 }) }
+}
+
+test "a map that may not be read is a gap" {
+  Fs.denied = [each("/proc/101/smaps", "/proc/101/status", "/proc/101/stat")]
+  expect inspect_worker() == :gap(:denied)
+}
+
+test "an empty or garbled map is a gap, and not a small worker" {
+  set_file("smaps", each("", worker.smaps().first_bytes(90)))
+  expect inspect_worker() == :gap(:unreadable)
+}
