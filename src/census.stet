@@ -6,6 +6,7 @@ import ./ages { Programs }
 import ./filling
 import ./footprint { Footprint }
 import ./forks { Kin }
+import ./hidden
 import ./inspection
 import ./naming { Who }
 import ./owners { Holder, Role }
@@ -55,9 +56,9 @@ pub fn take_sample(
   children = children_by_parent(processes)
   listed: [Stat] = children.get(parent.pid) else []
   workers = listed.sorted_by(worker => (worker.started, worker.pid))
-  hidden = hidden_children(parent.pid, named_children, visible)
+  hidden_pids = hidden_children(parent.pid, named_children, visible)
   helpers = workers.map(worker => descendants(worker.pid, children))
-  family_size = Size(1 + workers.size + hidden.size + helpers.sum(group => group.size))
+  family_size = Size(1 + workers.size + hidden_pids.size + helpers.sum(group => group.size))
   family = Set.of(([parent] + workers + helpers.join([])).map(member => member.pid))
   programs.keep_only(family)
   outsiders = processes.filter(other => not family.has(other.pid))
@@ -114,7 +115,7 @@ pub fn take_sample(
         + parent_footprint.others_swap
         + parent_footprint.inherited_copies
     ),
-    workers: (members + hidden).sorted_by(member => member.pid),
+    workers: (members + hidden_pids.map(pid => hidden.member(pid))).sorted_by(member => member.pid),
   }
 }
 
@@ -189,44 +190,10 @@ fn detached(outsiders: [Stat], parent: Stat) -> List<Stat> {
 
 // A child that the parent named both before and after the processes were listed was alive all that
 // time. So if it wasn't listed, /proc is hiding it.
-fn hidden_children(parent: Pid, named_before: [Pid], listed: [Stat]) -> List<Member> {
+fn hidden_children(parent: Pid, named_before: [Pid], listed: [Stat]) -> List<Pid> {
   unlisted = Set.of(named_before).difference(Set.of(listed.map(stat => stat.pid)))
   own_pid = Process.pid()
-  pids = Set.of(procfs.children(parent)).filter(pid => unlisted.has(pid) and pid != own_pid)
-  pids.map(pid => Member {
-    pid,
-    started: 0,
-    name: "?",
-    age_ms: 0s,
-    private_kib: 0,
-    gaps: [Gap { pid, reason: :hidden }],
-  })
-}
-
-// A hidden child shows only its pid, so it would pass for another worker, and its visible self for
-// one that had never been missed. It's the worker that has its pid in the sample before or after.
-pub fn recognize_hidden(edit samples: [Sample]) {
-  for at in 1..samples.size {
-    recognize_from(samples[at - 1].workers, edit samples[at].workers)
-  }
-
-  for at in reverse 1..samples.size {
-    recognize_from(samples[at].workers, edit samples[at - 1].workers)
-  }
-}
-
-fn recognize_from(neighbors: [Member], edit workers: [Member]) {
-  if not workers.any(is_unknown) { return }
-  known = Map.of(neighbors, neighbor => (neighbor.pid, (neighbor.started, copy neighbor.name)))
-  for edit worker in workers {
-    if is_unknown(worker) and known.get(worker.pid) is some((started, name)) {
-      (worker.started, worker.name) = (started, name)
-    }
-  }
-}
-
-fn is_unknown(worker: Member) -> Bool {
-  worker.started == 0 and worker.gaps.has(Gap { pid: worker.pid, reason: :hidden })
+  Set.of(procfs.children(parent)).filter(pid => unlisted.has(pid) and pid != own_pid).keys()
 }
 
 fn survey(

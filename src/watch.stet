@@ -2,6 +2,7 @@
 import sockets
 import ./ages { Programs }
 import ./census
+import ./hidden
 import ./naming { Who }
 import ./process { Stat }
 import ./procfs
@@ -41,7 +42,7 @@ pub fn follow(
     signals => take_samples(parent, schedule, services, signals, edit samples),
   )
   if samples.is_empty() { fail NoSuchParent { pid } }
-  census.recognize_hidden(edit samples)
+  hidden.identify(edit samples)
   Recording { ending, warm_up_ms: schedule.warm_up, services, wanted_workers, samples }
 }
 
