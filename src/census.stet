@@ -1,19 +1,17 @@
 // Finds a parent's family, and takes one sample of its memory.
 import tasks
 import unix
-import ./accounts { Charge }
 import ./ages { Programs }
-import ./filling
 import ./footprint { Footprint }
 import ./forks { Kin }
 import ./hidden
 import ./inspection
 import ./naming { Who }
 import ./owners { Holder, Role }
+import ./portions { Portion }
 import ./process { Stat }
 import ./procfs
 import ./recording { Gap, Member, Sample, Shared }
-import ./slices
 import ./teams { Team, Teammate }
 import ./units { Kib, Pid }
 import ./vforks
@@ -75,39 +73,30 @@ pub fn take_sample(
 
   look_again(edit surveys, edit programs)
 
-  // The parent comes last, so that if it's still there, it was there for the whole sample.
-  surveys.push(survey(parent, [], family_size, :parent, edit programs))
-  kin = kin_of(surveys, processes, outsiders)
-  for edit surveyed in surveys[..workers.size] {
+  // The parent is read last, so that if it's still there, it was there for the whole sample.
+  parents_survey = survey(parent, [], family_size, :parent, edit programs)
+  kin = kin_of(parents_survey, surveys, processes, outsiders)
+  for edit surveyed in surveys {
     forks.keep(edit surveyed.footprint, surveyed.team, surveyed.most_users, kin)
   }
 
-  var holders =
-    surveys.map(surveyed => Holder { role: surveyed.role, footprint: surveyed.footprint })
-
-  owners.mark_buffer_files(edit holders)
-  slices.share_swap(edit holders)
-  slices.gather_hosts_pages(edit holders)
-  beside_slices = filling.beside_slices(holders)
-  divided = accounts.divide(holders)
-
-  var members = List<Member>()
-  for index, surveyed in surveys {
-    members.push(surveyed.member(divided.charges[index], divided.rooms[index], kin))
-  }
-
-  parent_member = members.pop() else panic("the parent was added last")
+  divided = portions.of_family(parents_survey.holder(), surveys.map(surveyed => surveyed.holder()))
+  members =
+    List.filled_by(surveys.size, index => surveys[index].member(divided.children[index], kin))
+  parent_member = parents_survey.member(divided.parent, kin)
   if parent_member.has_exited() { return none }
 
-  parent_footprint = surveys[surveys.size - 1].footprint
+  parent_footprint = parents_survey.footprint
   Sample {
     at_ms: at,
-    resident_kib: Size(surveys.sum(surveyed => surveyed.footprint.resident)),
+    resident_kib: Size(
+      parent_footprint.resident + surveys.sum(surveyed => surveyed.footprint.resident)
+    ),
     shared: Shared {
-      inherited_kib: to_kib(divided.inherited + divided.inherited_swap),
+      inherited_kib: to_kib(divided.inherited),
       files_kib: to_kib(divided.files),
       segments_kib: to_kib(divided.segments),
-      unfilled_kib: to_kib(divided.unfilled + beside_slices),
+      unfilled_kib: to_kib(divided.unfilled),
     },
     parent: parent_member,
     parent_inherited_kib: to_kib(
@@ -145,24 +134,25 @@ fn descendants(worker: Pid, children: Map<Int, List<Stat>>) -> List<Stat> {
   found
 }
 
-// The parent's survey has to be the last.
-fn kin_of(surveys: [Survey], processes: [Stat], outsiders: [Stat]) -> Kin {
-  parent = surveys[surveys.size - 1]
+fn kin_of(parent: Survey, surveys: [Survey], processes: [Stat], outsiders: [Stat]) -> Kin {
   var by_image = count_images(processes)
 
-  // A command that was listed just before its exec is no fork.
-  for surveyed in surveys {
-    for mate in surveyed.team.mates {
-      by_image.get_or_insert(mate.listed.image, 0) -= 1
-      by_image.increment(mate.image)
-    }
-  }
+  recount(edit by_image, parent.team)
+  for surveyed in surveys { recount(edit by_image, surveyed.team) }
 
   Kin {
     parents_heaps: parent.team.leaders_reading()?.heaps else Map(),
-    team_count: surveys.size - 1,
+    team_count: surveys.size,
     by_image,
     detached_by_image: count_images(detached(outsiders, parent.stat)),
+  }
+}
+
+// A command that was listed just before its exec is no fork.
+fn recount(edit by_image: Map<Text, Int>, team: Team) {
+  for mate in team.mates {
+    by_image.get_or_insert(mate.listed.image, 0) -= 1
+    by_image.increment(mate.image)
   }
 }
 
@@ -285,8 +275,10 @@ fn measure(
   }
 }
 
-fn Survey.member(self, charge: Charge, room: Int, kin: Kin) -> Member {
-  reading = to_kib(charge.private)
+fn Survey.holder(self) -> Holder { Holder { role: @role, footprint: @footprint } }
+
+fn Survey.member(self, portion: Portion, kin: Kin) -> Member {
+  reading = to_kib(portion.private)
   age = if @role is :parent {
     none
   } else {
@@ -299,8 +291,8 @@ fn Survey.member(self, charge: Charge, room: Int, kin: Kin) -> Member {
     name: @stat.name,
     age_ms: age else @age,
     private_kib: reading,
-    swapped_kib: to_kib(charge.swapped),
-    unfilled_kib: to_kib(room),
+    swapped_kib: to_kib(portion.swapped),
+    unfilled_kib: to_kib(portion.unfilled),
     gaps: Set.of(@earlier_gaps + @gaps).keys(),
   }
 }
