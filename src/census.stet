@@ -2,6 +2,7 @@
 import tasks
 import unix
 import ./ages { Programs }
+import ./families { Branch, Tree }
 import ./footprint { Footprint }
 import ./forks { Kin }
 import ./hidden
@@ -13,8 +14,7 @@ import ./process { Stat }
 import ./procfs
 import ./recording { Gap, Member, Sample, Shared }
 import ./teams { Team, Teammate }
-import ./units { Kib, Pid }
-import ./vforks
+import ./units { Kib }
 
 pub data TooLarge {}
 
@@ -35,7 +35,6 @@ type Survey {
   age: Duration,  // Its first process's.
   footprint: Footprint,
   team: Team,
-  most_users: Size,
   gaps: List<Gap>,
   earlier_gaps: List<Gap> = [],  // Helpers that had exited at an earlier look.
 }
@@ -48,37 +47,20 @@ pub fn take_sample(
   services: [Who],
   edit programs: Programs,
 ) -> Sample? {
-  named_children = procfs.children(parent.pid)
-  visible = procfs.all_processes()
-  processes = vforks.leave_out(visible)
-  children = children_by_parent(processes)
-  listed: [Stat] = children.get(parent.pid) else []
-  workers = listed.sorted_by(worker => (worker.started, worker.pid))
-  hidden_pids = hidden_children(parent.pid, named_children, visible)
-  helpers = workers.map(worker => descendants(worker.pid, children))
-  family_size = Size(1 + workers.size + hidden_pids.size + helpers.sum(group => group.size))
-  family = Set.of(([parent] + workers + helpers.join([])).map(member => member.pid))
-  programs.keep_only(family)
-  outsiders = processes.filter(other => not family.has(other.pid))
-
-  // A fork keeps its image. So an outsider with a worker's image may share its anonymous pages, as
-  // the process that forked the parent does.
-  outsiders_by_image = count_images(outsiders)
-  var surveys = List.filled_by(workers.size, index => {
-    relatives = outsiders_by_image.get(workers[index].image) else 0
-    is_service = naming.picks(services, workers[index].pid, workers[index].name)
-    role: Role = if is_service { :service } else { :worker }
-    survey(workers[index], helpers[index], Size(family_size + relatives), role, edit programs)
+  family = families.find(parent)
+  programs.keep_only(family.visible_pids())
+  var surveys = family.branches.map(branch => {
+    is_service = naming.picks(services, branch.leader.pid, branch.leader.name)
+    survey(branch, if is_service { :service } else { :worker }, edit programs)
   })
 
   look_again(edit surveys, edit programs)
 
   // The parent is read last, so that if it's still there, it was there for the whole sample.
-  parents_survey = survey(parent, [], family_size, :parent, edit programs)
-  kin = kin_of(parents_survey, surveys, processes, outsiders)
-  for edit surveyed in surveys {
-    forks.keep(edit surveyed.footprint, surveyed.team, surveyed.most_users, kin)
-  }
+  parents_survey = survey(Branch { leader: parent }, :parent, edit programs)
+  var kin = Kin.new(family, parents_survey.team)
+  for surveyed in surveys { kin.recount(surveyed.team) }
+  for edit surveyed in surveys { forks.keep(edit surveyed.footprint, surveyed.team, kin) }
 
   divided = portions.of_family(parents_survey.holder(), surveys.map(surveyed => surveyed.holder()))
   members =
@@ -104,95 +86,15 @@ pub fn take_sample(
         + parent_footprint.others_swap
         + parent_footprint.inherited_copies
     ),
-    workers: (members + hidden_pids.map(pid => hidden.member(pid))).sorted_by(member => member.pid),
+    workers: (members + family.hidden.map(pid => hidden.member(pid))).sorted_by(
+      member => member.pid
+    ),
   }
 }
 
-// Leaves out the census itself, which is one of the family if the parent has started it.
-fn children_by_parent(processes: [Stat]) -> Map<Int, List<Stat>> {
-  own_pid = Process.pid()
-  var children = Map<Int, List<Stat>>()
-  for listed in processes {
-    if listed.pid != own_pid { children.get_or_insert(listed.parent, []).push(listed) }
-  }
+fn survey(branch: Branch, role: Role, edit programs: Programs) -> Survey {
+  Branch { leader, helpers } = branch
 
-  children
-}
-
-fn descendants(worker: Pid, children: Map<Int, List<Stat>>) -> List<Stat> {
-  var found = List<Stat>(), waiting: List<Pid> = [worker], seen = Set.of([worker])
-  while waiting.pop() is some(pid) {
-    for child in children.get(pid) else continue {
-      // The list wasn't read in one instant, so a reused pid could close a loop.
-      if seen.has(child.pid) { continue }
-      seen.add(child.pid)
-      waiting.push(child.pid)
-      found.push(child)
-    }
-  }
-
-  found
-}
-
-fn kin_of(parent: Survey, surveys: [Survey], processes: [Stat], outsiders: [Stat]) -> Kin {
-  var by_image = count_images(processes)
-
-  recount(edit by_image, parent.team)
-  for surveyed in surveys { recount(edit by_image, surveyed.team) }
-
-  Kin {
-    parents_heaps: parent.team.leaders_reading()?.heaps else Map(),
-    team_count: surveys.size,
-    by_image,
-    detached_by_image: count_images(detached(outsiders, parent.stat)),
-  }
-}
-
-// A command that was listed just before its exec is no fork.
-fn recount(edit by_image: Map<Text, Int>, team: Team) {
-  for mate in team.mates {
-    by_image.get_or_insert(mate.listed.image, 0) -= 1
-    by_image.increment(mate.image)
-  }
-}
-
-fn count_images(processes: [Stat]) -> Map<Text, Int> {
-  var counts = Map<Text, Int>()
-  for listed in processes { counts.increment(listed.image) }
-  counts
-}
-
-// Returns the outsiders that may have left the family: those that are younger than the parent, and
-// aren't just forks of an older one.
-fn detached(outsiders: [Stat], parent: Stat) -> List<Stat> {
-  var unrelated = Map<Int, Text>(), found = List<Stat>()
-  for other in outsiders.sorted_by(other => (other.started, other.pid)) {
-    is_older = (other.started, other.pid) < (parent.started, parent.pid)
-    if is_older or unrelated.get(other.parent) == other.image {
-      unrelated[other.pid] = other.image
-    } else {
-      found.push(other)
-    }
-  }
-
-  found
-}
-
-// A child that the parent named both before and after the processes were listed was alive all that
-// time. So if it wasn't listed, /proc is hiding it.
-fn hidden_children(parent: Pid, named_before: [Pid], listed: [Stat]) -> List<Pid> {
-  unlisted = Set.of(named_before).difference(Set.of(listed.map(stat => stat.pid)))
-  own_pid = Process.pid()
-  Set.of(procfs.children(parent)).filter(pid => unlisted.has(pid) and pid != own_pid).keys()
-}
-
-fn survey(
-  leader: Stat,
-  helpers: [Stat],
-  most_users: Size,
-  role: Role,
-  edit programs: Programs,
-) -> Survey {
   // The age is taken first, so that a slow read can't make a newborn pass for warm.
   now = procfs.since_boot()
   var gaps = List<Gap>(), helper_footprints = List<Footprint>()
@@ -213,7 +115,6 @@ fn survey(
     age: leader.age(since_boot: now),
     footprint: whole,
     team,
-    most_users,
     gaps,
   }
 }
@@ -224,12 +125,10 @@ fn look_again(edit surveys: [Survey], edit programs: Programs) {
   for _ in 1..max_looks {
     if not surveys.any(surveyed => surveyed.has_changed()) { return }
     _ = tasks.sleep(turnover)
-    children = children_by_parent(vforks.leave_out(procfs.all_processes()))
+    tree = Tree.now()
     for edit surveyed in surveys {
       if not surveyed.has_changed() { continue }
-      helpers = descendants(surveyed.stat.pid, children)
-      most_users = Size(surveyed.most_users - surveyed.team.listed.size + 1 + helpers.size)
-      var again = survey(surveyed.stat, helpers, most_users, surveyed.role, edit programs)
+      var again = survey(tree.branch_of(surveyed.stat), surveyed.role, edit programs)
       again.earlier_gaps = surveyed.earlier_gaps + surveyed.gaps
       surveyed = again
     }

@@ -12,27 +12,19 @@
 //
 // A command, started by vfork and exec, has none of its worker's pages. Counting it as a fork would
 // charge the worker for what it inherited, so the last section tells the two apart.
+import ./families { Family }
 import ./footprint { Footprint }
 import ./heaps { Copies, Heap, Heaps }
 import ./process { Stat }
 import ./tally
 import ./teams { Team, Teammate }
-import ./units { Total }
+import ./units { Pid, Total }
 
-// What the whole sample says of who could share a team's pages. A fork keeps its image.
-pub data Kin {
-  parents_heaps: Heaps,
-  team_count: Size,
-  by_image: Map<Text, Int>,
-  detached_by_image: Map<Text, Int>,
-}
-
-// Makes what the team keeps with its forks a part of what's its own. `most_users` counts every
-// process that could share its anonymous pages, including its own and the parent.
-pub fn keep(edit whole: Footprint, team: Team, most_users: Size, kin: Kin) {
+// Makes what the team keeps with its forks a part of what's its own.
+pub fn keep(edit whole: Footprint, team: Team, kin: Kin) {
   claim whole.own >= old whole.own and tally.fair_share(whole) >= tally.fair_share(old whole)
 
-  keep_by_shares(edit whole, team, most_users)
+  keep_by_shares(edit whole, team, kin.most_users(team))
   keep_by_maps(edit whole, filled_by_maps(team, kin).sum())
 }
 
@@ -45,6 +37,80 @@ fn most_kept(share: Int, seen: Int, team_size: Size, most_users: Size) -> Int {
   // themselves raises it by at least the number of the other processes.
   excess = max(share * most_users - seen, 0)
   excess.ceil_div(most_users - team_size)
+}
+
+// ---- Who could be sharing ----
+
+// What the whole sample says of who could share a team's pages. A fork keeps its image.
+pub type Kin {
+  parents_heaps: Heaps,
+  team_count: Size,
+  others_by_leader: Map<Pid, Size>,  // The processes outside each team that could.
+  by_image: Map<Text, Int>,
+  detached_by_image: Map<Text, Int>,
+}
+
+// Each child's team still has to be given to `recount`.
+pub fn Kin.new(family: Family, parent: Team) -> Kin {
+  // Any of the family could. So could an outsider with the leader's image, as the process that
+  // forked the parent does.
+  outsiders = family.outsiders()
+  (family_size, relatives) = (family.size(), count_images(outsiders))
+  others_by_leader = Map.of(
+    family.branches,
+    branch => (
+      branch.leader.pid,
+      Size(family_size - branch.size() + (relatives.get(branch.leader.image) else 0)),
+    ),
+  )
+
+  var kin = Kin {
+    parents_heaps: parent.leaders_reading()?.heaps else Map(),
+    team_count: family.branches.size,
+    others_by_leader,
+    by_image: count_images(family.processes),
+    detached_by_image: count_images(detached(outsiders, family.parent)),
+  }
+
+  kin.recount(parent)
+  kin
+}
+
+// Counts a team's processes by the images that they were read with. A command that was listed just
+// before its exec is no fork.
+pub fn Kin.recount(edit self, team: Team) {
+  for mate in team.mates {
+    @by_image.get_or_insert(mate.listed.image, 0) -= 1
+    @by_image.increment(mate.image)
+  }
+}
+
+// Counts every process that could share the team's anonymous pages, including its own.
+fn Kin.most_users(self, team: Team) -> Size {
+  others = @others_by_leader.get(team.leader.pid) else panic("each team is one of the family's")
+  others + team.listed.size
+}
+
+fn count_images(processes: [Stat]) -> Map<Text, Int> {
+  var counts = Map<Text, Int>()
+  for listed in processes { counts.increment(listed.image) }
+  counts
+}
+
+// Returns the outsiders that may have left the family: those that are younger than the parent, and
+// aren't just forks of an older one.
+fn detached(outsiders: [Stat], parent: Stat) -> List<Stat> {
+  var unrelated = Map<Int, Text>(), found = List<Stat>()
+  for other in outsiders.sorted_by(other => (other.started, other.pid)) {
+    is_older = (other.started, other.pid) < (parent.started, parent.pid)
+    if is_older or unrelated.get(other.parent) == other.image {
+      unrelated[other.pid] = other.image
+    } else {
+      found.push(other)
+    }
+  }
+
+  found
 }
 
 // ---- By shares ----
@@ -167,14 +233,14 @@ fn sharers_of(image: Text, mates: [Teammate], listed: [Stat], kin: Kin) -> Share
 
   // Nothing says whose a detached fork is. So each team is likely to have its part of them, and may
   // have them all.
-  detached = kin.detached_by_image.get(image) else 0
-  most = max(listed_count, present.size) + detached
+  detached_count = kin.detached_by_image.get(image) else 0
+  most = max(listed_count, present.size) + detached_count
   has_missed_some = most != mates.count(mate => mate.listed.image == image)
   Sharers {
-    likely: Size(max(listed_count + detached.ceil_div(kin.team_count), 2)),
+    likely: Size(max(listed_count + detached_count.ceil_div(kin.team_count), 2)),
     most: Size(most),
     program: Size(kin.by_image.get(image) else 0),
-    may_lack_a_fork: has_missed_some and has_sign_of_fork(mates, detached, kin.parents_heaps),
+    may_lack_a_fork: has_missed_some and has_sign_of_fork(mates, detached_count, kin.parents_heaps),
   }
 }
 
@@ -247,9 +313,9 @@ fn leaders_forks_shares(team: Team) -> List<Int> {
 
 // A child that wasn't read shows nothing of how it was started. It's taken for a command unless
 // the processes of its worker's program show some sign of a fork.
-fn has_sign_of_fork(mates: [Teammate], detached: Int, parents: Heaps) -> Bool {
+fn has_sign_of_fork(mates: [Teammate], detached_count: Int, parents: Heaps) -> Bool {
   [only] = mates else return true
-  detached > 0 or only.has_fork or looks_just_forked(only, parents)
+  detached_count > 0 or only.has_fork or looks_just_forked(only, parents)
 }
 
 // A new fork takes away nearly all of a process's private pages, and they then make its share of
