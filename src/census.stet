@@ -1,19 +1,15 @@
-// Finds a parent's family, and takes one sample of its memory.
-import tasks
-import unix
+// Takes one sample of a family's memory.
 import ./ages { Programs }
-import ./families { Branch, Tree }
+import ./families
 import ./footprint { Footprint }
 import ./forks { Kin }
 import ./hidden
-import ./inspection
 import ./naming { Who }
-import ./owners { Holder, Role }
-import ./portions { Portion }
+import ./owners { Holder }
+import ./portions { Portion, Portions }
 import ./process { Stat }
-import ./procfs
-import ./recording { Gap, Member, Sample, Shared }
-import ./teams { Team, Teammate }
+import ./recording { Member, Sample, Shared }
+import ./surveys { Survey }
 import ./units { Kib }
 
 pub data TooLarge {}
@@ -22,178 +18,78 @@ TooLarge is Shown {
   fn text(self) -> LogLine { "the family maps more than a pebibyte of memory" }
 }
 
-// Long enough for a worker to replace a job that has exited.
-const turnover = 20ms
-
-// A team that keeps changing is read only this many times, and the last reading stands.
-const max_looks = 3
-
-// A member whose maps have been read, but not yet set beside the others'.
-type Survey {
-  stat: Stat,
-  role: Role,
-  age: Duration,  // Its first process's.
-  footprint: Footprint,
-  team: Team,
-  gaps: List<Gap>,
-  earlier_gaps: List<Gap> = [],  // Helpers that had exited at an earlier look.
-}
-
-// Returns none if the parent has exited. Its workers are orphans then, and what they shared with it
-// looks private.
+// Returns none if the parent has exited. Its children are orphans then, and what they shared with
+// it looks private.
 pub fn take_sample(
-  parent: Stat,
+  listed_parent: Stat,
   at: Duration,
   services: [Who],
   edit programs: Programs,
 ) -> Sample? {
-  family = families.find(parent)
+  family = families.find(listed_parent)
   programs.keep_only(family.visible_pids())
-  var surveys = family.branches.map(branch => {
-    is_service = naming.picks(services, branch.leader.pid, branch.leader.name)
-    survey(branch, if is_service { :service } else { :worker }, edit programs)
-  })
-
-  look_again(edit surveys, edit programs)
+  var children = surveys.of_children(family, services, edit programs)
 
   // The parent is read last, so that if it's still there, it was there for the whole sample.
-  parents_survey = survey(Branch { leader: parent }, :parent, edit programs)
-  var kin = Kin.new(family, parents_survey.team)
-  for surveyed in surveys { kin.recount(surveyed.team) }
-  for edit surveyed in surveys { forks.keep(edit surveyed.footprint, surveyed.team, kin) }
+  parent = surveys.of_parent(listed_parent, edit programs)
 
-  divided = portions.of_family(parents_survey.holder(), surveys.map(surveyed => surveyed.holder()))
-  members =
-    List.filled_by(surveys.size, index => surveys[index].member(divided.children[index], kin))
-  parent_member = parents_survey.member(divided.parent, kin)
+  // What a child keeps with its forks has to be its own before the rest is divided.
+  kin = Kin.new(family, parent, children)
+  for edit child in children { forks.keep(edit child.footprint, child.team, kin) }
+  divided = portions.of_family(to_holder(parent), children.map(to_holder))
+
+  var members = family.hidden.map(hidden.member)
+  for index, child in children { members.push(to_child(child, divided.children[index], kin)) }
+  parent_member = to_member(parent, divided.parent)
   if parent_member.has_exited() { return none }
 
-  parent_footprint = parents_survey.footprint
   Sample {
     at_ms: at,
-    resident_kib: Size(
-      parent_footprint.resident + surveys.sum(surveyed => surveyed.footprint.resident)
-    ),
-    shared: Shared {
-      inherited_kib: to_kib(divided.inherited),
-      files_kib: to_kib(divided.files),
-      segments_kib: to_kib(divided.segments),
-      unfilled_kib: to_kib(divided.unfilled),
-    },
+    resident_kib: Size(parent.footprint.resident + children.sum(child => child.footprint.resident)),
+    shared: to_shared(divided),
     parent: parent_member,
-    parent_inherited_kib: to_kib(
-      parent_footprint.inherited_seen
-        + parent_footprint.others_swap
-        + parent_footprint.inherited_copies
-    ),
-    workers: (members + family.hidden.map(pid => hidden.member(pid))).sorted_by(
-      member => member.pid
-    ),
+    parent_inherited_kib: to_kib(left_shared(parent.footprint)),
+    workers: members.sorted_by(member => member.pid),
   }
 }
 
-fn survey(branch: Branch, role: Role, edit programs: Programs) -> Survey {
-  Branch { leader, helpers } = branch
+fn to_holder(survey: Survey) -> Holder { Holder { role: survey.role, footprint: survey.footprint } }
 
-  // The age is taken first, so that a slow read can't make a newborn pass for warm.
-  now = procfs.since_boot()
-  var gaps = List<Gap>(), helper_footprints = List<Footprint>()
-  var team = Team { leader, listed: [leader] + helpers, mates: [] }
-  own = measure(leader, role, now, edit programs, edit team, edit gaps) else Footprint {}
-  for helper in helpers {
-    if measure(helper, role, now, edit programs, edit team, edit gaps) is some(measured) {
-      helper_footprints.push(measured)
-    }
-  }
-
-  team.mates.sort_by(mate => -mate.age.micros())
-  whole = footprint.of_member(own, helper_footprints, role.is_host())
-  is_gap = role is :worker and not gaps.all(gap => gap.is_harmless_to(leader.pid))
-  Survey {
-    stat: leader,
-    role: if is_gap { :gap } else { role },
-    age: leader.age(since_boot: now),
-    footprint: whole,
-    team,
-    gaps,
-  }
-}
-
-// A job's own memory would drop out of a reading that caught it exiting, and coming back would pass
-// for growth. So a team that changed while it was read is worth another look.
-fn look_again(edit surveys: [Survey], edit programs: Programs) {
-  for _ in 1..max_looks {
-    if not surveys.any(surveyed => surveyed.has_changed()) { return }
-    _ = tasks.sleep(turnover)
-    tree = Tree.now()
-    for edit surveyed in surveys {
-      if not surveyed.has_changed() { continue }
-      var again = survey(tree.branch_of(surveyed.stat), surveyed.role, edit programs)
-      again.earlier_gaps = surveyed.earlier_gaps + surveyed.gaps
-      surveyed = again
-    }
-  }
-}
-
-// A helper has come or gone, and nothing else was missed.
-fn Survey.has_changed(self) -> Bool {
-  @gaps.all(gap => gap.is_harmless_to(@stat.pid)) and (not @gaps.is_empty() or @team.has_unlisted())
-}
-
-fn measure(
-  stat: Stat,
-  role: Role,
-  since_boot: Duration,
-  edit programs: Programs,
-  edit team: Team,
-  edit gaps: List<Gap>,
-) -> Footprint? {
-  match inspection.of_process(stat, looks_for_fork: role is not :parent) {
-    :measured(reading) => {
-      team.mates.push(Teammate {
-        listed: stat,
-        image: reading.image,
-        age: programs.age(stat, reading.image, since_boot),
-        own: reading.footprint.own,
-        swapped: reading.footprint.swapped,
-        inherited_share: reading.footprint.inherited_share,
-        inherited_seen: reading.footprint.inherited_seen,
-        objects: if team.listed.size > 1 { reading.footprint.pages_by_object() } else { Map() },
-        heaps: reading.heaps,
-        copies: reading.copies,
-        children: reading.children.filter(pid => pid != Process.pid()),
-        has_fork: reading.has_fork,
-      })
-
-      take reading.footprint
-    }
-    :gap(reason) => {
-      gaps.push(Gap { pid: stat.pid, reason })
-      none
-    }
-  }
-}
-
-fn Survey.holder(self) -> Holder { Holder { role: @role, footprint: @footprint } }
-
-fn Survey.member(self, portion: Portion, kin: Kin) -> Member {
-  reading = to_kib(portion.private)
-  age = if @role is :parent {
-    none
-  } else {
-    @team.age(forks.filled_by_maps(@team, kin), reading, reading - @footprint.own)
-  }
-
+fn to_member(survey: Survey, portion: Portion) -> Member {
+  leader = survey.team.leader
   Member {
-    pid: @stat.pid,
-    started: @stat.started,
-    name: @stat.name,
-    age_ms: age else @age,
-    private_kib: reading,
+    pid: leader.pid,
+    started: leader.started,
+    name: leader.name,
+    age_ms: survey.leaders_age,
+    private_kib: to_kib(portion.private),
     swapped_kib: to_kib(portion.swapped),
     unfilled_kib: to_kib(portion.unfilled),
-    gaps: Set.of(@earlier_gaps + @gaps).keys(),
+    gaps: Set.of(survey.earlier_gaps + survey.gaps).keys(),
   }
+}
+
+// A child's reading is as old as the processes that hold most of it, if any were read.
+fn to_child(survey: Survey, portion: Portion, kin: Kin) -> Member {
+  var member = to_member(survey, portion)
+  filled = forks.filled_by_maps(survey.team, kin)
+  in_objects = member.private_kib - survey.footprint.own
+  member.age_ms = survey.team.age(filled, member.private_kib, in_objects) else member.age_ms
+  member
+}
+
+fn to_shared(divided: Portions) -> Shared {
+  Shared {
+    inherited_kib: to_kib(divided.inherited),
+    files_kib: to_kib(divided.files),
+    segments_kib: to_kib(divided.segments),
+    unfilled_kib: to_kib(divided.unfilled),
+  }
+}
+
+// Returns the parent's anonymous pages that a fork has left shared, in memory or in swap.
+fn left_shared(parent: Footprint) -> Int {
+  parent.inherited_seen + parent.others_swap + parent.inherited_copies
 }
 
 fn to_kib(amount: Int) -> Kib { Kib.of(amount) else fail TooLarge {} }

@@ -1,5 +1,7 @@
 import sim
+import unix
 import ./fake_proc { Fake, Run, Segment, Window, disk_with, heap_map, segment_maps }
+import ./recording { Gap }
 import ./units { Pid }
 
 const parent = Fake { pid: 100, parent: 1, name: "server", private: 500, inherited: 8000 }

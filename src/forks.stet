@@ -16,6 +16,7 @@ import ./families { Family }
 import ./footprint { Footprint }
 import ./heaps { Copies, Heap, Heaps }
 import ./process { Stat }
+import ./surveys { Survey }
 import ./tally
 import ./teams { Team, Teammate }
 import ./units { Pid, Total }
@@ -45,15 +46,14 @@ fn most_kept(share: Int, seen: Int, team_size: Size, most_users: Size) -> Int {
 pub type Kin {
   parents_heaps: Heaps,
   team_count: Size,
-  others_by_leader: Map<Pid, Size>,  // The processes outside each team that could.
+  others_by_leader: Map<Pid, Size>,  // How many processes outside each team could.
   by_image: Map<Text, Int>,
   detached_by_image: Map<Text, Int>,
 }
 
-// Each child's team still has to be given to `recount`.
-pub fn Kin.new(family: Family, parent: Team) -> Kin {
-  // Any of the family could. So could an outsider with the leader's image, as the process that
-  // forked the parent does.
+pub fn Kin.new(family: Family, parent: Survey, children: [Survey]) -> Kin {
+  // Any of the family could share a team's pages. So could an outsider with its leader's image, as
+  // the process that forked the parent does.
   outsiders = family.outsiders()
   (family_size, relatives) = (family.size(), count_images(outsiders))
   others_by_leader = Map.of(
@@ -64,24 +64,25 @@ pub fn Kin.new(family: Family, parent: Team) -> Kin {
     ),
   )
 
-  var kin = Kin {
-    parents_heaps: parent.leaders_reading()?.heaps else Map(),
-    team_count: family.branches.size,
+  var by_image = count_images(family.processes)
+  recount(edit by_image, parent.team)
+  for child in children { recount(edit by_image, child.team) }
+
+  Kin {
+    parents_heaps: parent.team.leaders_reading()?.heaps else Map(),
+    team_count: children.size,
     others_by_leader,
-    by_image: count_images(family.processes),
+    by_image,
     detached_by_image: count_images(detached(outsiders, family.parent)),
   }
-
-  kin.recount(parent)
-  kin
 }
 
 // Counts a team's processes by the images that they were read with. A command that was listed just
 // before its exec is no fork.
-pub fn Kin.recount(edit self, team: Team) {
+fn recount(edit by_image: Map<Text, Int>, team: Team) {
   for mate in team.mates {
-    @by_image.get_or_insert(mate.listed.image, 0) -= 1
-    @by_image.increment(mate.image)
+    by_image.get_or_insert(mate.listed.image, 0) -= 1
+    by_image.increment(mate.image)
   }
 }
 

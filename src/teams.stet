@@ -1,4 +1,5 @@
-// A team is a child and all that it has started. This finds which of its processes hold its memory.
+// A team is a child, which is its leader, and all the helpers that it has started. This keeps what
+// was read of each of those processes, and finds which of them hold the team's memory.
 import ./ages { Holding }
 import ./heaps { Copies, Heaps }
 import ./process { Stat }
@@ -24,7 +25,7 @@ pub data Teammate {
 pub data Team {
   leader: Stat,
   listed: List<Stat>,     // The leader and its helpers.
-  mates: List<Teammate>,  // Oldest first.
+  mates: List<Teammate>,  // Those that were read, oldest first.
 }
 
 pub fn Team.is_led_by(self, mate: Teammate) -> Bool { mate.listed.pid == @leader.pid }
