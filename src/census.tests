@@ -1,6 +1,8 @@
 import sim
 import unix
-import ./fake_proc { Fake, Run, Segment, Window, disk_with, heap_map, segment_maps }
+import ./fake_proc {
+  Fake, Run, Segment, Window, disk_with, name_children, put, put_stat, put_with_heap, segment_maps,
+}
 import ./recording { Gap }
 import ./units { Pid }
 
@@ -22,8 +24,6 @@ fn try_sample() -> Sample? { parent.sample(services: ["logger"]) }
 
 fn sample() -> Sample { try_sample() else panic("the parent is alive") }
 
-fn replace_stat(fake: Fake) { Fs.files["/proc/{fake.pid}/stat"] = copy fake.stat().bytes }
-
 fn costs() -> List<(Pid, Kib, Bool)> {
   sample().workers.map(worker => (worker.pid, worker.private_kib, worker.is_measured()))
 }
@@ -33,11 +33,6 @@ test "each child is a worker, and pays for its descendants" {
   expect (sample().parent.private_kib, sample().parent_inherited_kib) == (500, 8000)
   expect sample().shared == Shared { inherited_kib: 8000 }
   expect sample().resident_kib == 35_542
-}
-
-fn put(fake: Fake, more_maps: Str = "") {
-  for (path, text) in fake.files() { Fs.files[path] = copy text.bytes }
-  Fs.files["/proc/{fake.pid}/smaps"] = concat([fake.smaps(), more_maps])
 }
 
 test "a worker pays for its page tables, and for helpers however many or deep" {
@@ -86,25 +81,20 @@ test "a file is paid once, though each worker maps it by a link of its own" {
 }
 
 test "a worker pays for just the heap that it keeps with its helpers, even beside a hidden one" {
-  Fs.files["/proc/100/task/100/children"] = copy "101 102 103 104 ".bytes
+  name_children(100, [101, 102, 103, 104])
   heap: List<Run> = [
     Run { size: 8400, users: [100, 101, 102, 103, 104, 201, 202] },
     Run { size: 600, users: [103, 201, 202] },
   ]
-  for fake in family { put(Fake { ..fake, inherited: 0 }, heap_map(heap, fake.pid)) }
+  for fake in family { put_with_heap(Fake { ..fake, inherited: 0 }, heap) }
   expect costs()[..3] == [(101, 1000, true), (102, 1300, true), (103, 1642, true)]
   expect sample().shared == Shared { inherited_kib: 8400 }
-}
-
-// The same pages, written in a private copy of a file.
-fn copy_map(runs: [Run], pid: Int) -> Text {
-  heap_map(runs, pid).replace("00:00 0", "fe:00 7    /srv/model")
 }
 
 test "a worker pays for what it has written in a copy of a file, though it has forked since" {
   written: List<Run> = [Run { size: 600, users: [103, 201, 202] }]
   for fake in family {
-    put(Fake { ..fake, inherited: 0 }, copy_map(written, fake.pid))
+    put_with_heap(Fake { ..fake, inherited: 0 }, written, :copy_of_file)
   }
 
   expect costs() == [(101, 1000, true), (102, 1300, true), (103, 1642, true)]
@@ -115,7 +105,7 @@ test "a worker pays for what it has written in a copy of a file, though it has f
 test "written pages count as a heap's do, for a worker and for the parent" (pages: [[Bool; 6]]) {
   written = pages.map(is_user => Run { size: 60, users: pids_of(is_user) })
   for fake in family {
-    put(Fake { ..fake, inherited: 0 }, copy_map(written, fake.pid))
+    put_with_heap(Fake { ..fake, inherited: 0 }, written, :copy_of_file)
   }
 
   theirs = pages.count(is_user => is_user[..3].has(true) and not is_user[3..].has(true))
@@ -141,7 +131,7 @@ test "a worker pays for the heap that it keeps with its helpers, though the pare
     Run { size: 84_000, users: [50, 51, 100, 101, 102, 103, 201, 202] },
     Run { size: 600, users: [103, 201, 202] },
   ]
-  for fake in family + relatives { put(Fake { ..fake, inherited: 0 }, heap_map(heap, fake.pid)) }
+  for fake in family + relatives { put_with_heap(Fake { ..fake, inherited: 0 }, heap) }
   expect costs() == [(101, 1000, true), (102, 1300, true), (103, 1642, true)]
   expect sample().shared == Shared { inherited_kib: 84_000 }
 }
@@ -152,7 +142,7 @@ test "a worker pays for all that only it and its helpers use, whoever shares the
 ) {
   heap = pages.map(is_user => Run { size: 840, users: pids_of(is_user) })
     + [Run { size: each(0, 840_000), users: pids_of([true; 8]) }]
-  for fake in family + relatives { put(Fake { ..fake, inherited: 0 }, heap_map(heap, fake.pid)) }
+  for fake in family + relatives { put_with_heap(Fake { ..fake, inherited: 0 }, heap) }
   theirs = pages.count(is_user => is_user[..3].has(true) and not is_user[3..].has(true))
   expect costs()[2].1 >= 1042 + 840 * theirs
 }
@@ -166,36 +156,36 @@ test "a worker that can't be inspected is a gap, and takes nothing from the shar
 
 test "a worker isn't measured if one of its helpers can't be inspected" {
   Fs.denied = ["/proc/201/smaps"]
-  replace_stat(Fake { pid: 201, parent: 103, stack: 0 })  // The kernel hides its image too.
+  put_stat(Fake { pid: 201, parent: 103, stack: 0 })  // The kernel hides its image too.
   expect costs()[2] == (103, 1002, false)
 }
 
 test "a helper that has exited is a gap, but its worker is still measured" {
-  replace_stat(Fake { pid: 202, parent: 201, is_zombie: true })
+  put_stat(Fake { pid: 202, parent: 201, is_zombie: true })
   expect costs()[2] == (103, 1040, true)
   expect sample().workers[2].gaps == [Gap { pid: 202, reason: :exited }]
 }
 
 test "a worker that has exited is a gap" {
-  replace_stat(Fake { pid: 101, is_zombie: true })
+  put_stat(Fake { pid: 101, is_zombie: true })
   expect costs()[0] == (101, 0, false)
   expect sample().workers[0].has_exited()
 }
 
 test "a child that /proc hides is a gap" {
-  Fs.files["/proc/100/task/100/children"] = copy "101 102 103 104 ".bytes
+  name_children(100, [101, 102, 103, 104])
   expect sample().workers.flat_map(worker => copy worker.gaps)
     == [Gap { pid: 104, reason: :hidden }]
 }
 
 test "the census doesn't count itself" {
-  replace_stat(Fake { pid: Process.pid() })
-  Fs.files["/proc/100/task/100/children"] = copy "{Process.pid()} ".bytes
+  put_stat(Fake { pid: Process.pid() })
+  name_children(100, [Process.pid()])
   expect sample().workers.size == 3
 }
 
 test "there's no sample once the parent has exited, even if its pid is in use again" {
-  replace_stat(each(Fake { ..parent, is_zombie: true }, Fake { ..parent, started: 9 }))
+  put_stat(each(Fake { ..parent, is_zombie: true }, Fake { ..parent, started: 9 }))
   expect try_sample() is none
 }
 
@@ -326,7 +316,7 @@ test "it's the worker's if another worker doesn't map it, or has a segment too" 
 
 test "a worker whose helper has exited still shows that a segment isn't common" {
   map_segments([filled_by([101], mappers: [100, 101, 102])])
-  replace_stat(Fake { pid: 202, parent: 201, is_zombie: true })
+  put_stat(Fake { pid: 202, parent: 201, is_zombie: true })
   expect costs()[0] == (101, 1600, true)
 }
 

@@ -1,7 +1,7 @@
 // Takes samples of made-up families whose workers run commands, by vfork and exec.
 import sim
 import unix
-import ./fake_proc { Fake, Run, disk_with, heap_map }
+import ./fake_proc { Fake, Run, Source, disk_with, name_children, put, put_with_heap, readings }
 import ./naming { Who }
 import ./recording { Sample }
 
@@ -15,31 +15,23 @@ const unit = 2520
 
 const inherited = Run { size: 100 * unit, users: [100, 101, 102, 103] }
 
-fn put(fake: Fake, heap: [Run] = []) {
-  for (path, text) in fake.files() { Fs.files[path] = copy text.bytes }
-  maps = heap_map(heap, fake.memory_of else fake.pid)
-  Fs.files["/proc/{fake.pid}/smaps"] = concat([fake.smaps(), maps])
-}
-
-fn put_family(heap: [Run]) {
-  for fake in [parent] + workers { put(fake, heap) }
+fn put_family(heap: [Run], source: Source = :anonymous) {
+  for fake in [parent] + workers { put_with_heap(fake, heap, source) }
 }
 
 fn sample() -> Sample { parent.sample() else panic("it's alive") }
 
-fn readings() -> List<Int> { sample().workers.map(worker => Int(worker.private_kib)) }
-
 test "a command that's caught before its exec isn't a second copy of its worker" {
   put_family([inherited])
-  put(workers[0].vfork(401), [inherited])
-  expect readings() == [1000, 1000, 1000]
+  put_with_heap(workers[0].vfork(401), [inherited])
+  expect readings(sample()) == [1000, 1000, 1000]
 }
 
 test "the parent's vfork isn't a hidden worker" {
   put_family([inherited])
-  put(parent.vfork(401), [inherited])
-  Fs.files["/proc/100/task/100/children"] = copy "101 102 103 401 ".bytes
-  expect readings() == [1000, 1000, 1000]
+  put_with_heap(parent.vfork(401), [inherited])
+  name_children(100, [101, 102, 103, 401])
+  expect readings(sample()) == [1000, 1000, 1000]
 }
 
 const helpers: List<Fake> = [
@@ -61,13 +53,13 @@ test "a vfork changes nothing in a sample, whoever makes it and however long it 
     users: List.filled_by(5, at => at).filter(at => is_user[at]).map(at => family[at].pid),
   })
 
-  for fake in family { put(fake, heap) }
+  for fake in family { put_with_heap(fake, heap) }
   without = sample()
   for at, fake in family {
     if not makes_vfork[at] { continue }
-    put(fake.vfork(401 + at), heap)
+    put_with_heap(fake.vfork(401 + at), heap)
     Fs.files["/proc/{fake.pid}/task/{fake.pid}/stat"] = []
-    put(Fake { ..fake, is_blocked: is_slow }, heap)
+    put_with_heap(Fake { ..fake, is_blocked: is_slow }, heap)
   }
 
   expect sample() == without
@@ -78,46 +70,40 @@ test "a fork pays for its own memory, though it has grown to just its worker's s
   put_family([])
   Fs.files["/proc/101/task/101/stat"] = []
   put(workers[0].vfork(401))
-  expect readings() == [2000, 1000, 1000]
-}
-
-fn name_children(pid: Int, children: [Int]) {
-  Fs.files["/proc/{pid}/task/{pid}/children"] = concat([children.map(child => "{child} ").join("")])
+  expect readings(sample()) == [2000, 1000, 1000]
 }
 
 test "a command that's gone before it can be read doesn't cost its worker what it inherited" {
   put_family([inherited])
   put(Fake { pid: 50, parent: 1 })  // The parent is a fork of this.
   name_children(101, [402])
-  expect readings() == [1000, 1000, 1000]
+  expect readings(sample()) == [1000, 1000, 1000]
 }
 
 // Starts a command and its fork, which have only `size` between them.
-fn put_pipeline(command: Fake, size: Int) {
+fn put_pipeline(command: Fake, size: Int, source: Source = :anonymous) {
   fork = Fake { ..command, pid: command.pid + 5, parent: command.pid, has_called_exec: false }
   for fake in [command, fork] {
-    put(Fake { ..fake, private: 0 }, [Run { size, users: [command.pid, fork.pid] }])
+    put_with_heap(
+      Fake { ..fake, private: 0 },
+      [Run { size, users: [command.pid, fork.pid] }],
+      source,
+    )
   }
 }
 
 test "a command that forks doesn't cost its worker what it inherited" {
-  put_family([inherited])
-  put_pipeline(Fake { pid: 401, parent: 101, stack: 9000, has_called_exec: true }, 600)
-  expect readings() == [1600, 1000, 1000]
-}
-
-// Turns each process's heap into pages that were written in a private copy of a file.
-fn move_heaps_to_file() {
-  for _, edit text in Fs.files {
-    text = text.replace("c000-d000 rw-p 00000000 00:00 0", "c000-d000 rw-p 0 fe:00 7 /srv/model")
-  }
+  source = each(Source.all)
+  put_family([inherited], source)
+  put_pipeline(Fake { pid: 401, parent: 101, stack: 9000, has_called_exec: true }, 600, source)
+  expect readings(sample()) == [1600, 1000, 1000]
 }
 
 test "a running command doesn't cost its worker what the parent wrote in a copy of a file" {
-  put_family([inherited])
-  put(Fake { pid: 401, parent: 101, private: 70, stack: 9000, has_called_exec: true })
-  move_heaps_to_file()
-  expect readings() == [1070, 1000, 1000]
+  put_family([inherited], :copy_of_file)
+  command = Fake { pid: 401, parent: 101, private: 70, stack: 9000, has_called_exec: true }
+  put_with_heap(command, [], :copy_of_file)
+  expect readings(sample()) == [1070, 1000, 1000]
 }
 
 // Where a command has got to when the census looks for it. Its worker names it in any case.
@@ -130,15 +116,22 @@ type Runners = List<Runner> where 1 <= it.size <= 3
 
 const command_size = 70
 
-fn start_commands(worker: Fake, stages: [Stage], heap: [Run]) {
+// The worker names its commands, and any `forks`.
+fn start_commands(
+  worker: Fake,
+  stages: [Stage],
+  heap: [Run],
+  source: Source = :anonymous,
+  forks: [Int] = [],
+) {
   pids = List.filled_by(stages.size, at => 10 * worker.pid + at)
-  name_children(worker.pid, pids)
+  name_children(worker.pid, pids + forks)
   for at, pid in pids {
     command = Fake { pid, parent: worker.pid, stack: 9000 + pid, has_called_exec: true }
     match stages[at] {
-      :before_exec => put(worker.vfork(pid), heap)
-      :running => put(Fake { ..command, private: command_size })
-      :has_forked => put_pipeline(command, command_size)
+      :before_exec => put_with_heap(worker.vfork(pid), heap, source)
+      :running => put_with_heap(Fake { ..command, private: command_size }, [], source)
+      :has_forked => put_pipeline(command, command_size, source)
       :exiting => put(Fake { ..command, is_exiting: true, stack: 0 })
       :zombie => put(Fake { ..command, is_zombie: true, stack: 0 })
       :gone => {}
@@ -150,7 +143,7 @@ test "a child pays for just its own memory and its running commands', and the fa
   runners: Runners,
   is_parent_a_fork: Bool,
   has_forking_sibling: Bool,
-  is_in_file: Bool,
+  source: Source,
 ) {
   children = workers[..runners.size].map(worker => Fake { ..worker, private: 0 })
   sibling = [Fake { pid: 110 }, Fake { pid: 210, parent: 110 }][..2 * Int(has_forking_sibling)]
@@ -162,15 +155,14 @@ test "a child pays for just its own memory and its running commands', and the fa
     heap.push(Run { size: unit * runner.rewritten, users: pids.filter(other => other != pid) })
   }
 
-  for fake in [parent] + children + sibling { put(fake, heap) }
+  for fake in [parent] + children + sibling { put_with_heap(fake, heap, source) }
   if is_parent_a_fork { put(Fake { pid: 50, parent: 1 }) }
   var services = List<Who>()
   for at, runner in runners {
-    start_commands(children[at], runner.commands, heap)
+    start_commands(children[at], runner.commands, heap, source)
     if runner.is_service { services.push(Who("{children[at].pid}")) }
   }
 
-  if is_in_file { move_heaps_to_file() }
   taken = parent.sample(services) else panic("it's alive")
   for at, runner in runners {
     running = command_size * runner.commands.count(stage => stage is :running | :has_forked)
@@ -204,17 +196,17 @@ test "commands don't hide the inherited pages that a worker has rewritten and th
   ]
 
   put_family(heap)
-  put(Fake { ..workers[0], private: 0 }, heap)
+  put_with_heap(Fake { ..workers[0], private: 0 }, heap)
 
   // A fork that isn't listed is left out of the program's processes, so this stands in for it.
   put(Fake { pid: 50, parent: 1 })
-  start_commands(Fake { ..workers[0], private: 0 }, commands, heap)
+  named = [201][..Int(trace is not :is_detached)]
+  start_commands(Fake { ..workers[0], private: 0 }, commands, heap, forks: named)
   match trace {
     :is_exiting => put(Fake { pid: 201, parent: 101, is_exiting: true, stack: 0 })
-    :is_detached => put(Fake { pid: 201, parent: 1, started: 5 }, heap)
+    :is_detached => put_with_heap(Fake { pid: 201, parent: 1, started: 5 }, heap)
     :shares_all_own_pages => {}
   }
 
-  if trace is not :is_detached { Fs.files["/proc/101/task/101/children"].extend("201 ") }
-  expect readings()[0] >= size + private
+  expect readings(sample())[0] >= size + private
 }

@@ -6,6 +6,9 @@ import ./naming { Who }
 import ./process
 import ./recording { Sample }
 
+// This only gives `Fs` its type here. The helpers write to the disk of the test that calls them.
+with Fs, Disk, FileInfo, FileControl = FakeDisk.new()
+
 pub data Fake {
   pid: Int,
   parent: Int = 100,
@@ -54,10 +57,11 @@ pub fn Fake.smaps(self) -> Text {
     """
 }
 
-pub fn Fake.files(self) -> List<(Text, Text)> {
+// Its smaps has `more_maps` after its own heap.
+pub fn Fake.files(self, more_maps: Str = "") -> List<(Text, Text)> {
   [
     ("/proc/{@pid}/stat", @stat()),
-    ("/proc/{@pid}/smaps", @smaps()),
+    ("/proc/{@pid}/smaps", @smaps() + more_maps),
     ("/proc/{@pid}/status", "Tgid:\t{@thread_of else @pid}\nVmPTE:\t {@page_tables} kB\n"),
   ]
 }
@@ -71,11 +75,36 @@ pub fn disk_with(processes: [Fake]) -> FakeDisk {
   disk
 }
 
+// Adds a process to /proc, or replaces it.
+pub fn put(fake: Fake, more_maps: Str = "") {
+  for (path, text) in fake.files(more_maps) { Fs.files[path] = copy text.bytes }
+}
+
+// A vfork shows its parent's part of the heap.
+pub fn put_with_heap(fake: Fake, runs: [Run], source: Source = :anonymous) {
+  put(fake, heap_map(runs, fake.memory_of else fake.pid, source))
+}
+
+// Changes who a process is, or how it's doing, and leaves its maps as they were.
+pub fn put_stat(fake: Fake) { Fs.files["/proc/{fake.pid}/stat"] = copy fake.stat().bytes }
+
+// Returns the path and the text of a thread's list of children.
+pub fn children_file(pid: Int, children: [Int], thread: Int? = none) -> (Text, Text) {
+  ("/proc/{pid}/task/{thread else pid}/children", children.map(child => "{child} ").join(""))
+}
+
+pub fn name_children(pid: Int, children: [Int], thread: Int? = none) {
+  (path, text) = children_file(pid, children, thread)
+  Fs.files[path] = copy text.bytes
+}
+
 // Takes the first sample of this parent's family.
 pub fn Fake.sample(self, services: [Who] = []) -> Sample? {
   var programs = Programs.new()
   census.take_sample(process.parse_stat(@stat()), 0s, services, edit programs)
 }
+
+pub fn readings(sample: Sample) -> List<Int> { sample.workers.map(child => Int(child.private_kib)) }
 
 // A stretch of a segment or a heap, whose pages have all been touched by the same processes.
 pub data Run { size: Int, users: List<Int> = [], is_swapped: Bool = false }
@@ -120,13 +149,19 @@ fn mapping_of(runs: [Run], inode: Int, pid: Int, offset: Int = 0) -> Text {
     """
 }
 
+// Where a heap's pages came from, and how smaps shows that.
+pub table Source | device_and_name: Str {
+  anonymous      | "00:00 0"
+  copy_of_file   | "fe:00 7    /srv/model"
+}
+
 // Returns a process's map of a heap that forks have left shared. Unlike a segment's, a page that's
 // in swap still shows only to its users, who each get a share of it.
-pub fn heap_map(runs: [Run], pid: Int) -> Text {
+pub fn heap_map(runs: [Run], pid: Int, source: Source = :anonymous, address: Int = 0xc000) -> Text {
   resident = runs.filter(run => run.users.has(pid) and not run.is_swapped)
   swapped = runs.filter(run => run.users.has(pid) and run.is_swapped)
   """
-    c000-d000 rw-p 00000000 00:00 0
+    {address.hex(4)}-{(address + 0x1000).hex(4)} rw-p 00000000 {source.device_and_name}
     Size: {runs.sum(run => run.size)} kB
     Pss: {resident.sum(run => run.size / run.users.size)} kB
     Shared_Clean: 0 kB

@@ -1,6 +1,8 @@
 // Takes samples of made-up families whose workers fork.
 import unix
-import ./fake_proc { Fake, Run, disk_with, heap_map }
+import ./fake_proc {
+  Fake, Run, Source, disk_with, heap_map, name_children, put, put_with_heap, readings,
+}
 import ./recording { Sample }
 
 const parent = Fake { pid: 100, parent: 1, name: "server", private: 0 }
@@ -14,25 +16,19 @@ type Fate = stays | exits | is_born_late | detaches
 
 data Fork { pid: Int, worker: Int, fate: Fate }
 
-fn put(fake: Fake, maps: Str) {
-  for (path, text) in fake.files() { Fs.files[path] = copy text.bytes }
-  Fs.files["/proc/{fake.pid}/smaps"] = concat([fake.smaps(), maps])
-}
-
 fn sample_with(forks: [Fork], maps_of: fn(Int) -> Text) -> Sample {
   put(parent, maps_of(parent.pid))
   for pid in workers {
     put(Fake { pid, private: 0 }, maps_of(pid))
     named = forks.filter(fork => fork.worker == pid and fork.fate is not :detaches)
-    Fs.files["/proc/{pid}/task/{pid}/children"] =
-      concat([named.map(fork => "{fork.pid} ").join("")])
+    name_children(pid, named.map(fork => fork.pid))
   }
 
   for fork in forks {
     fake = Fake { pid: fork.pid, parent: fork.worker, private: 0, started: 5 }
     match fork.fate {
       :stays => put(fake, maps_of(fork.pid))
-      :exits => put(Fake { ..fake, is_exiting: true, stack: 0 }, "")
+      :exits => put(Fake { ..fake, is_exiting: true, stack: 0 })
       :is_born_late => {}
       :detaches => put(Fake { ..fake, parent: 1 }, maps_of(fork.pid))
     }
@@ -40,8 +36,6 @@ fn sample_with(forks: [Fork], maps_of: fn(Int) -> Text) -> Sample {
 
   parent.sample() else panic("it's alive")
 }
-
-fn readings(sample: Sample) -> List<Int> { sample.workers.map(worker => Int(worker.private_kib)) }
 
 test "a worker pays for its heap, whatever becomes of its fork" {
   heap = Run { size: 600, users: [101, 401] }
@@ -71,9 +65,8 @@ fn team_of(worker: Int, forks: [Fork]) -> List<Int> {
 type Place = heap | swap | copy_of_file
 
 fn Place.map(self, runs: [Run], pid: Int) -> Text {
-  text = heap_map(runs.map(run => Run { ..run, is_swapped: self is :swap }), pid)
-  moved = text.replace("c000-d000", "e000-f000")
-  if self is :copy_of_file { moved.replace("00:00 0", "fe:00 7    /srv/model") } else { moved }
+  source: Source = if self is :copy_of_file { :copy_of_file } else { :anonymous }
+  heap_map(runs.map(run => Run { ..run, is_swapped: self is :swap }), pid, source, address: 0xe000)
 }
 
 test "each worker pays for what it filled, and the family once for what they all inherited" (
@@ -125,16 +118,16 @@ const released = Run { size: 6 * unit, users: workers }
 
 test "commands and zombies don't make what the workers share their own" {
   for at in 0..6 {
-    put(Fake { pid: 401 + at, parent: 101, private: 0, stack: 9000, is_zombie: at < 3 }, "")
+    put(Fake { pid: 401 + at, parent: 101, private: 0, stack: 9000, is_zombie: at < 3 })
   }
 
   expect readings(sample_with([], pid => heap_map([released], pid))) == [0, 0, 0]
 }
 
 test "nor do the workers of another parent, if both are forks of an older process" {
-  put(Fake { pid: 50, parent: 1 }, "")
+  put(Fake { pid: 50, parent: 1 })
   for pid in 200..206 {
-    put(Fake { pid, parent: if pid == 200 { 50 } else { 200 } }, "")
+    put(Fake { pid, parent: if pid == 200 { 50 } else { 200 } })
   }
 
   expect readings(sample_with([], pid => heap_map([released], pid))) == [0, 0, 0]
@@ -142,7 +135,7 @@ test "nor do the workers of another parent, if both are forks of an older proces
 
 test "a worker pays for the heap of an app that it runs, though the app's fork has detached" {
   heap = Run { size: 600, users: [401, 402] }
-  put(Fake { pid: 401, parent: 101, private: 0, stack: 9000 }, heap_map([heap], 401))
-  put(Fake { pid: 402, parent: 1, stack: 9000 }, heap_map([heap], 402))
+  put_with_heap(Fake { pid: 401, parent: 101, private: 0, stack: 9000 }, [heap])
+  put_with_heap(Fake { pid: 402, parent: 1, stack: 9000 }, [heap])
   expect readings(sample_with([], _ => "")) == [600, 0, 0]
 }

@@ -1,5 +1,5 @@
 import unix
-import ./fake_proc { Fake, disk_with }
+import ./fake_proc { Fake, disk_with, put_stat }
 
 const worker = Fake { pid: 101 }
 
@@ -7,8 +7,6 @@ with Fs, Disk, FileInfo, FileControl = disk_with([worker]), Process = unix.FakeP
 
 // Inspects the worker as it was listed, whatever has become of it since.
 fn inspect_worker() -> Inspection { of_process(process.parse_stat(worker.stat())) }
-
-fn set_file(name: Str, text: Str) { Fs.files["/proc/101/{name}"] = copy text.bytes }
 
 fn measured_as(fake: Fake) -> Inspection {
   image = process.parse_stat(fake.stat()).image
@@ -18,7 +16,7 @@ fn measured_as(fake: Fake) -> Inspection {
 test "a living process is measured" { expect inspect_worker() == measured_as(worker) }
 
 test "a map that reads well is thrown away if its process has exited or been replaced" {
-  set_file("stat", each(Fake { ..worker, is_zombie: true }, Fake { ..worker, started: 9 }).stat())
+  put_stat(each(Fake { ..worker, is_zombie: true }, Fake { ..worker, started: 9 }))
   expect inspect_worker() == :gap(:exited)
 }
 
@@ -28,7 +26,7 @@ test "a process that's gone is a gap" {
 }
 
 test "a map that was cut short by an exec is read again" {
-  set_file("stat", Fake { ..worker, stack: 8000 }.stat())
+  put_stat(Fake { ..worker, stack: 8000 })
   Fs.read.answer_next(:ok(copy Fake { ..worker, private: 5 }.smaps().bytes))
   expect inspect_worker() == measured_as(Fake { ..worker, stack: 8000 })
 }
@@ -42,7 +40,7 @@ test "a process that keeps calling exec is read three times, and then is a gap" 
     }
   }
 
-  set_file("stat", Fake { ..worker, stack: 8000 + execs }.stat())
+  put_stat(Fake { ..worker, stack: 8000 + execs })
   expect inspect_worker()
     == if execs == 3 { :gap(:unreadable) } else { measured_as(Fake { ..worker, stack: 8002 }) }
 }
@@ -53,6 +51,6 @@ test "a map that may not be read is a gap" {
 }
 
 test "an empty or garbled map is a gap, and not a small worker" {
-  set_file("smaps", each("", worker.smaps().first_bytes(90)))
+  Fs.files["/proc/101/smaps"] = copy each("", worker.smaps().first_bytes(90)).bytes
   expect inspect_worker() == :gap(:unreadable)
 }

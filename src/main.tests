@@ -14,13 +14,14 @@ const family: List<Fake> = [
   Fake { pid: 502, parent: 500, private: 20_000, inherited: 80_000 },
 ]
 
-fn put(fake: Fake) {
+// The machine has a disk of its own, which `put` doesn't reach.
+fn install(fake: Fake) {
   for (path, text) in fake.files() { write_file(path, text) }
 }
 
 fn with_family(scene: fn()) {
   scenarios.run(main, autostart: false, () => {
-    for fake in family { put(fake) }
+    for fake in family { install(fake) }
     wait(2m)
     scene()
   })
@@ -58,10 +59,10 @@ test "a slow sample puts off the next ones, with no burst to catch up" with scen
 
 test "a worker that's swapped out during the census still costs as much" with scenarios {
   with_family(() => {
-    put(Fake { ..family[2], private: 15_000, swap: 5000 })
+    install(Fake { ..family[2], private: 15_000, swap: 5000 })
     room = start_command("watch 500 --budget 1G")
     wait(21s)
-    put(Fake { ..family[2], private: 0, swap: 20_000 })
+    install(Fake { ..family[2], private: 0, swap: 20_000 })
     expect room.wait_for_exit(1m) == 0
     expect room.stdout().ends_with(verdict)
   })
@@ -72,7 +73,7 @@ test "a leak into swap is still a leak" with scenarios {
     room = start_command("watch 500 --budget 1G")
     for step in 1..=30 {
       wait(2s)
-      put(Fake { ..family[1], swap: 100 * step })
+      install(Fake { ..family[1], swap: 100 * step })
     }
 
     expect room.wait_for_exit(1m) == 3
@@ -84,14 +85,15 @@ test "a worker that /proc hides for a while is one worker, with a gap" with scen
   with_family(() => {
     shy = Fake { ..family[2], started: 7 }
     (from, until) = each((0s, 11s), (21s, 31s), (41s, 61s))
-    write_file("/proc/500/task/500/children", "501 502 ")
-    put(shy)
+    (path, named) = fake_proc.children_file(500, [501, 502])
+    write_file(path, named)
+    install(shy)
     if from == 0s { remove_file("/proc/502/stat") }
     room = start_command("watch 500 --budget 1G")
     wait(from)
     if from > 0s { remove_file("/proc/502/stat") }
     wait(until - from)
-    put(shy)
+    install(shy)
     expect room.wait_for_exit(1m) == 0
     expect room.stdout().lines().filter(line => line.starts_with("502"))
       == ["502  worker      19.5 MiB        0.0 MiB  gap, so not averaged"]
@@ -119,7 +121,7 @@ test "workers younger than the warm-up give no answer" with scenarios {
 
 test "the warm-up is a minute, both live and in a replay" with scenarios {
   with_family(() => {
-    for fake in family[1..] { put(Fake { ..fake, started: 11_000 }) }
+    for fake in family[1..] { install(Fake { ..fake, started: 11_000 }) }
     live = run_command("watch 500 --budget 1G --for 8s --save day.json")
     expect live.exit_code == 3 and live.stdout.ends_with("since its warm-up of 60s.\n")
     expect run_command("replay day.json --budget 1G") == live
@@ -133,7 +135,7 @@ test "the warm-up is a minute, both live and in a replay" with scenarios {
 
 test "a replay remembers a short warm-up" with scenarios {
   with_family(() => {
-    for fake in family[1..] { put(Fake { ..fake, started: 11_000 }) }
+    for fake in family[1..] { install(Fake { ..fake, started: 11_000 }) }
     live = run_command("watch 500 --budget 1G --for 8s --warm-up 1s --save day.json")
     expect live.stdout.ends_with(verdict)
     expect run_command("replay day.json --budget 1G") == live
@@ -143,7 +145,7 @@ test "a replay remembers a short warm-up" with scenarios {
 
 test "a replay judges as a watch does, by the warm-up given or else the saved one" with scenarios {
   with_family(() => {
-    put(Fake { ..family[2], started: 11_000 })
+    install(Fake { ..family[2], started: 11_000 })
     saved = each("0s", "10s", "10000500us", "90s", "1h")
     live = run_command("watch 500 --budget 1G --for 8s --warm-up {saved} --save day.json")
     expect run_command("replay day.json --budget 1G") == live
@@ -175,7 +177,7 @@ test "the census ends when the parent does" with scenarios {
 
 test "a parent that isn't running is an error" with scenarios {
   with_family(() => {
-    if each(false, true) { put(Fake { pid: 7, is_zombie: true }) }
+    if each(false, true) { install(Fake { pid: 7, is_zombie: true }) }
     expect run_command("watch 7 --budget 1G")
       == CommandResult { exit_code: 1, stderr: "room: no running process has the pid 7\n" }
   })
@@ -183,7 +185,7 @@ test "a parent that isn't running is an error" with scenarios {
 
 test "a thread's id is refused" with scenarios {
   with_family(() => {
-    put(Fake { ..family[0], pid: 504, thread_of: 500 })
+    install(Fake { ..family[0], pid: 504, thread_of: 500 })
     expect run_command("watch 504 --budget 1G")
       == CommandResult { exit_code: 1, stderr: "room: 504 is a thread of process 500\n" }
   })
@@ -194,7 +196,7 @@ test "any member can be watched, and any other thread is refused with nothing sa
   with_family(() => {
     member = family[each(0..3)]
     id = each(7, 5000, units.max_pid)
-    put(Fake { ..member, pid: id, thread_of: member.pid })
+    install(Fake { ..member, pid: id, thread_of: member.pid })
     write_file("day.json", "old")
     room = start_command("watch {id} --budget 1G --save day.json")
     expect room.wait_for_exit(1s) == 1
@@ -223,7 +225,7 @@ test "a wrong command line is refused" with scenarios {
 
 test "saved samples give the live answer for any budget, with the family gone" with scenarios {
   with_family(() => {
-    put(Fake { pid: 503, parent: 500, is_zombie: true })
+    install(Fake { pid: 503, parent: 500, is_zombie: true })
     first = run_command("watch 500 --budget 1G --save day.json")
     second = run_command("watch 500 --budget 200M")
     remove_file("/proc/500/stat")
@@ -309,8 +311,8 @@ test "the made-up shop gives the answer that the README shows" with scenarios {
 
 test "a replay uses the saved services, unless it's given others" with scenarios {
   with_family(() => {
-    put(Fake { pid: 503, parent: 500, name: "scheduler", private: 300_000 })
-    put(Fake { pid: 600, parent: 503, name: "log", private: 1000 })
+    install(Fake { pid: 503, parent: 500, name: "scheduler", private: 300_000 })
+    install(Fake { pid: 600, parent: 503, name: "log", private: 1000 })
     named = "--service log --service {each("scheduler", "503")}"
     live = run_command("watch 500 --budget 1G {named} --save day.json")
     expect live.stdout.contains("\nNo child matches --service log.\n")
@@ -887,8 +889,8 @@ test "steps that stay within the tolerance keep their answer" with scenarios {
 // Makes both workers old shells, each around an app that started 2 s ago.
 fn restart_apps(private: Int = 7000) {
   for shell in family[1..] {
-    put(Fake { ..shell, private: 200 })
-    put(Fake { pid: shell.pid + 100, parent: shell.pid, started: 11_800, private, stack: 9000 })
+    install(Fake { ..shell, private: 200 })
+    install(Fake { pid: shell.pid + 100, parent: shell.pid, started: 11_800, private, stack: 9000 })
   }
 }
 
@@ -906,7 +908,7 @@ test "an app that an old shell has just restarted isn't warm, live or in a repla
 test "a service's restarted app leaves its cost unknown" with scenarios {
   with_family(() => {
     restart_apps()
-    put(Fake { pid: 503, parent: 500 })
+    install(Fake { pid: 503, parent: 500 })
     expect run_command("watch 500 --budget 1G --for 10s --service 501").stdout
       .ends_with("service worker (pid 501) isn't settled, so its cost isn't known.\n")
   })
@@ -916,7 +918,7 @@ test "a worker that calls exec during the watch has to warm up again" with scena
   with_family(() => {
     room = start_command("watch 500 --budget 1G --for 20s --warm-up 20s --save day.json")
     wait(3s)
-    for fake in family[1..] { put(Fake { ..fake, private: 500, stack: 9000 }) }
+    for fake in family[1..] { install(Fake { ..fake, private: 500, stack: 9000 }) }
     expect room.wait_for_exit(1m) == 3
     expect room.stdout().count("not warmed up, so not averaged") == 2
     expect run_command("replay day.json --budget 1G").stdout == room.stdout()
@@ -929,11 +931,11 @@ test "a job that's caught exiting, and is soon replaced, leaves no dip in the re
   with_family(() => {
     sim.set_max_delay(0ms)  // So that the job is replaced just between two looks.
     job = Fake { pid: 601, parent: 501, private: 900, stack: 9000 }
-    put(each(Fake { ..job, is_exiting: true }, Fake { ..job, is_zombie: true }))
+    install(each(Fake { ..job, is_exiting: true }, Fake { ..job, is_zombie: true }))
     room = start_command("watch 500 --budget 1G --for 8s --save day.json")
     wait(each(15ms, 35ms))
     remove_file("/proc/601/stat")
-    put(Fake { ..job, pid: 602 })
+    install(Fake { ..job, pid: 602 })
     expect room.wait_for_exit(1m) == 0
     expect room.stdout().contains("Gap in 1 of 5 samples: helper 601 of worker 501 exited")
     saved = recording.decode(read_file("day.json") else panic("it was saved"))

@@ -1,7 +1,7 @@
 // Takes samples of a made-up worker whose processes are of different ages.
 import sim
 import unix
-import ./fake_proc { Fake, Run, Segment, disk_with, heap_map, segment_maps }
+import ./fake_proc { Fake, Run, Segment, disk_with, heap_map, put, segment_maps }
 import ./recording { Member }
 
 const parent = Fake { pid: 100, parent: 1, name: "server" }
@@ -29,11 +29,6 @@ type Apps = List<App> where 1 <= it.size <= 3
 
 fn ages_of(apps: [App]) -> List<Duration> {
   List.filled_by(apps.size, at => 1h - 1m * apps[..at + 1].sum(app => app.minutes_younger))
-}
-
-fn put(fake: Fake, maps: Str) {
-  for (path, text) in fake.files() { Fs.files[path] = copy text.bytes }
-  Fs.files["/proc/{fake.pid}/smaps"] = concat([fake.smaps(), maps])
 }
 
 // Each app has started the next, and a newborn fork. They all read one large table.

@@ -1,5 +1,5 @@
 import unix
-import ./fake_proc { Fake, disk_with }
+import ./fake_proc { Fake, disk_with, name_children }
 
 const worker = Fake { pid: 101 }
 
@@ -13,8 +13,8 @@ test "the list has each process that can be seen" {
 }
 
 test "children are listed for every thread" {
-  Fs.files["/proc/101/task/101/children"] = copy "7 8 ".bytes
-  Fs.files["/proc/101/task/105/children"] = copy "9 ".bytes
+  name_children(101, [7, 8])
+  name_children(101, [9], thread: 105)
   expect children(101) == [7, 8, 9]
   expect children(102) == []
 }

@@ -1,7 +1,7 @@
 // Takes families with buffers from a made-up /proc to the answer, and checks that the workers who
 // are promised would really fit.
 import unix
-import ./fake_proc { Fake, Run, Segment, Window, disk_with, segment_maps }
+import ./fake_proc { Fake, Run, Segment, Window, disk_with, put, segment_maps }
 import ./forecast { Answer }
 
 const budget = 2_000_000
@@ -17,11 +17,7 @@ const logger = Fake { pid: 200, name: "logger", private: 300_000 }
 // The workers' pids begin at 101.
 fn answer_for(states: [State], segments: [Segment], services: [Fake] = []) -> Answer {
   workers = List.filled_by(states.size, at => Fake { pid: 101 + at, private: heap })
-  for fake in [parent] + workers + services {
-    for (path, text) in fake.files() { Fs.files[path] = copy text.bytes }
-    Fs.files["/proc/{fake.pid}/smaps"] = concat([fake.smaps(), segment_maps(segments, fake.pid)])
-  }
-
+  for fake in [parent] + workers + services { put(fake, segment_maps(segments, fake.pid)) }
   for at, state in states {
     if state is :denied { Fs.denied.push("/proc/{101 + at}/smaps") }
   }

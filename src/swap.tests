@@ -1,6 +1,6 @@
 // Follows swapped pages all the way from a made-up /proc to the answer.
 import unix
-import ./fake_proc { Fake, Run, Segment, disk_with, heap_map, segment_maps }
+import ./fake_proc { Fake, Run, Segment, disk_with, heap_map, put, put_stat, segment_maps }
 import ./forecast { Answer }
 import ./recording { Sample }
 import ./units { Kib }
@@ -20,12 +20,12 @@ const everyone: List<Fake> = [parent, large, small, other, latecomer, stranger]
 
 with Fs, Disk, FileInfo, FileControl = disk_with(everyone), Process = unix.FakeProcess.new()
 
-fn sample_of(heap: [Run], segments: [Segment] = []) -> Sample {
+fn sample_of(heap: [Run], segments: [Segment] = [], is_detached: Bool = false) -> Sample {
   for fake in everyone {
-    Fs.files["/proc/{fake.pid}/smaps"] =
-      concat([fake.smaps(), heap_map(heap, fake.pid), segment_maps(segments, fake.pid)])
+    put(fake, heap_map(heap, fake.pid) + segment_maps(segments, fake.pid))
   }
 
+  if is_detached { put_stat(Fake { ..stranger, started: 5 }) }
   var sample = parent.sample() else panic("it's alive")
   sample.parent.age_ms = 1h
   for edit worker in sample.workers {
@@ -127,7 +127,7 @@ fn Plan.sample(self, has_swap: Bool) -> Sample {
     ],
   })
 
-  sample_of(heap, segments)
+  sample_of(heap, segments, @is_detached)
 }
 
 fn pids_of(users: [Bool]) -> List<Int> {
@@ -141,10 +141,6 @@ fn pids_of(users: [Bool]) -> List<Int> {
 
 test "swapping pages out raises neither end, whatever the budget" (plan: Plan) {
   if plan.is_denied { Fs.denied = ["/proc/{latecomer.pid}/smaps"] }
-  if plan.is_detached {
-    Fs.files["/proc/30/stat"] = copy Fake { ..stranger, started: 5 }.stat().bytes
-  }
-
   (resident, swapped) = (plan.sample(has_swap: false), plan.sample(has_swap: true))
   for budget in 100_000..400_000 by 2000 {
     (before, after) = (more(resident, Kib(budget)), more(swapped, Kib(budget)))
