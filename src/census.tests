@@ -1,6 +1,6 @@
 import sim
 import unix
-import ./fake_proc {
+import ./tests/fake_proc {
   Fake, Run, Segment, Window, disk_with, name_children, put, put_stat, put_with_heap, segment_maps,
 }
 import ./recording { Gap }

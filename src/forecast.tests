@@ -1,5 +1,5 @@
 import random
-import ./made_up { called, family, missed, worker }
+import ./tests/made_up { called, family, missed, worker }
 import ./recording { Member }
 import ./units { Pid }
 

@@ -1,4 +1,4 @@
-import ./fake_proc { Fake }
+import ./tests/fake_proc { Fake }
 import ./smaps { Mapping }
 
 // Returns a worker's footprint with those of its forks, as far as their shares show it.

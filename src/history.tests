@@ -1,4 +1,4 @@
-import ./made_up { called, family, missed, worker }
+import ./tests/made_up { called, family, missed, worker }
 
 fn standings(workers_at: fn(Int) -> List<Member>) -> List<Standing> {
   children(family(workers_at), warm_up: 1m, named: ["job"]).map(judged => judged.standing)

@@ -1,5 +1,5 @@
 import unix
-import ./fake_proc { Fake, disk_with, put_stat }
+import ./tests/fake_proc { Fake, disk_with, put_stat }
 
 const worker = Fake { pid: 101 }
 

@@ -4,8 +4,8 @@ import server/scenarios {
   wait, write_file,
 }
 import sim
-import ./fake_proc { Fake }
-import ./made_up { called, missed, worker }
+import ./tests/fake_proc { Fake }
+import ./tests/made_up { called, missed, worker }
 import ./recording { Gap, Member, Sample, Shared }
 
 const family: List<Fake> = [

@@ -1,5 +1,5 @@
 import unix
-import ./fake_proc { Fake, disk_with, name_children }
+import ./tests/fake_proc { Fake, disk_with, name_children }
 
 const worker = Fake { pid: 101 }
 

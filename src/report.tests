@@ -1,4 +1,4 @@
-import ./made_up { called, family, missed, worker }
+import ./tests/made_up { called, family, missed, worker }
 import ./procfs { GapReason }
 import ./recording { Member }
 

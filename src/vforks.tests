@@ -1,5 +1,5 @@
 import unix
-import ./fake_proc { Fake, disk_with }
+import ./tests/fake_proc { Fake, disk_with }
 
 const worker = Fake { pid: 101 }
 

@@ -1,9 +1,9 @@
 // Follows swapped pages all the way from a made-up /proc to the answer.
 import unix
-import ./fake_proc { Fake, Run, Segment, disk_with, heap_map, put, put_stat, segment_maps }
-import ./forecast { Answer }
-import ./recording { Sample }
-import ./units { Kib }
+import ../fake_proc { Fake, Run, Segment, disk_with, heap_map, put, put_stat, segment_maps }
+import ../../forecast { Answer }
+import ../../recording { Sample }
+import ../../units { Kib }
 
 const parent = Fake { pid: 100, parent: 1, name: "server" }
 const large = Fake { pid: 101, private: 20_000 }

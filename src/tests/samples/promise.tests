@@ -1,8 +1,8 @@
 // Takes families with buffers from a made-up /proc to the answer, and checks that the workers who
 // are promised would really fit.
 import unix
-import ./fake_proc { Fake, Run, Segment, Window, disk_with, put, segment_maps }
-import ./forecast { Answer }
+import ../fake_proc { Fake, Run, Segment, Window, disk_with, put, segment_maps }
+import ../../forecast { Answer }
 
 const budget = 2_000_000
 const parent = Fake { pid: 100, parent: 1, name: "server", private: 150_000 }

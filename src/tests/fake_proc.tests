@@ -1,10 +1,10 @@
 // Writes the files that /proc would have for made-up processes.
 import system { FakeDisk }
-import ./ages { Programs }
-import ./census
-import ./naming { Who }
-import ./process
-import ./recording { Sample }
+import ../ages { Programs }
+import ../census
+import ../naming { Who }
+import ../process
+import ../recording { Sample }
 
 // This only gives `Fs` its type here. The helpers write to the disk of the test that calls them.
 with Fs, Disk, FileInfo, FileControl = FakeDisk.new()

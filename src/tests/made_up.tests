@@ -1,7 +1,7 @@
 // Builds the samples of made-up families.
-import ./procfs { GapReason }
-import ./recording { Gap, Member, Sample, Shared }
-import ./units { Kib, Pid }
+import ../procfs { GapReason }
+import ../recording { Gap, Member, Sample, Shared }
+import ../units { Kib, Pid }
 
 pub fn worker(pid: Pid, private: Int, age: Duration = 1h) -> Member {
   Member { pid, started: 1, name: "worker", age_ms: age, private_kib: Kib(private) }

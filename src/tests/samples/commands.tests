@@ -1,9 +1,9 @@
 // Takes samples of made-up families whose workers run commands, by vfork and exec.
 import sim
 import unix
-import ./fake_proc { Fake, Run, Source, disk_with, name_children, put, put_with_heap, readings }
-import ./naming { Who }
-import ./recording { Sample }
+import ../fake_proc { Fake, Run, Source, disk_with, name_children, put, put_with_heap, readings }
+import ../../naming { Who }
+import ../../recording { Sample }
 
 const parent = Fake { pid: 100, parent: 1, name: "server" }
 const workers: List<Fake> = [Fake { pid: 101 }, Fake { pid: 102 }, Fake { pid: 103 }]

@@ -1,9 +1,9 @@
 // Takes samples of made-up families whose workers fork.
 import unix
-import ./fake_proc {
+import ../fake_proc {
   Fake, Run, Source, disk_with, heap_map, name_children, put, put_with_heap, readings,
 }
-import ./recording { Sample }
+import ../../recording { Sample }
 
 const parent = Fake { pid: 100, parent: 1, name: "server", private: 0 }
 const workers: List<Int> = [101, 102, 103]

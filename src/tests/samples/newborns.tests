@@ -1,8 +1,8 @@
 // Takes samples of a made-up worker whose processes are of different ages.
 import sim
 import unix
-import ./fake_proc { Fake, Run, Segment, disk_with, heap_map, put, segment_maps }
-import ./recording { Member }
+import ../fake_proc { Fake, Run, Segment, disk_with, heap_map, put, segment_maps }
+import ../../recording { Member }
 
 const parent = Fake { pid: 100, parent: 1, name: "server" }
 const sibling = Fake { pid: 102 }
