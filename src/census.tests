@@ -1,63 +1,12 @@
-import sim
 import unix
-import ./tests/fake_proc {
-  Fake, Run, Segment, Window, disk_with, name_children, put, put_stat, put_with_heap, segment_maps,
+import ./recording { Sample, Shared }
+import ./tests/fake_proc { Fake, Run, Segment, Window, disk_with, put, put_stat, segment_maps }
+import ./tests/small_family {
+  costs, everyone, family, filled_by, logger, loggers_part, map_segments, parent, sample,
+  segment_costs,
 }
-import ./recording { Gap }
-import ./units { Pid }
-
-const parent = Fake { pid: 100, parent: 1, name: "server", private: 500, inherited: 8000 }
-
-const family: List<Fake> = [
-  parent,
-  Fake { pid: 101, inherited: 8000 },
-  Fake { pid: 102, inherited: 8000, swap: 300 },
-  Fake { pid: 103, inherited: 8000 },
-  Fake { pid: 201, parent: 103, name: "helper", private: 40 },
-  Fake { pid: 202, parent: 201, name: "helper", private: 2 },
-  Fake { pid: 300, parent: 1, name: "stranger", stack: 9000 },
-]
 
 with Fs, Disk, FileInfo, FileControl = disk_with(family), Process = unix.FakeProcess.new()
-
-fn try_sample() -> Sample? { parent.sample(services: ["logger"]) }
-
-fn sample() -> Sample { try_sample() else panic("the parent is alive") }
-
-fn costs() -> List<(Pid, Kib, Bool)> {
-  sample().workers.map(worker => (worker.pid, worker.private_kib, worker.is_measured()))
-}
-
-test "each child is a worker, and pays for its descendants" {
-  expect costs() == [(101, 1000, true), (102, 1300, true), (103, 1042, true)]
-  expect (sample().parent.private_kib, sample().parent_inherited_kib) == (500, 8000)
-  expect sample().shared == Shared { inherited_kib: 8000 }
-  expect sample().resident_kib == 35_542
-}
-
-test "a worker pays for its page tables, and for helpers however many or deep" {
-  put(Fake { pid: 101, page_tables: 24 })
-  for at in 0..20 {
-    put(Fake {
-      pid: 400 + at,
-      parent: if at < 5 { 101 } else { 399 + at },
-      private: 1,
-      page_tables: 8,
-    })
-  }
-
-  expect costs()[0] == (101, 1000 + 24 + 20 * 9, true)
-}
-
-test "a member has its process's name, start time and age" {
-  sim.set_max_delay(0ms)  // So that no time passes while it reads.
-  put(Fake { pid: 101, name: "young", started: 700 })
-  Process.time_asleep = 1h
-  since_boot = Duration.from_ms(Process.read_clock(:since_boot) / 1_000_000)
-  young = sample().workers[0]
-  expect (young.name, young.started, young.age_ms) == ("young", 700, since_boot - 7s)
-  expect sample().parent.age_ms == since_boot
-}
 
 test "a file that the family maps is paid once, and not as a segment" {
   pages = filled_by([100, 101, 102, 103])
@@ -79,133 +28,6 @@ test "a file is paid once, though each worker maps it by a link of its own" {
   expect costs() == [(101, 1000, true), (102, 1300, true), (103, 1042, true)]
   expect sample().shared == Shared { inherited_kib: 8000, files_kib: 600 }
 }
-
-test "a worker pays for just the heap that it keeps with its helpers, even beside a hidden one" {
-  name_children(100, [101, 102, 103, 104])
-  heap: List<Run> = [
-    Run { size: 8400, users: [100, 101, 102, 103, 104, 201, 202] },
-    Run { size: 600, users: [103, 201, 202] },
-  ]
-  for fake in family { put_with_heap(Fake { ..fake, inherited: 0 }, heap) }
-  expect costs()[..3] == [(101, 1000, true), (102, 1300, true), (103, 1642, true)]
-  expect sample().shared == Shared { inherited_kib: 8400 }
-}
-
-test "a worker pays for what it has written in a copy of a file, though it has forked since" {
-  written: List<Run> = [Run { size: 600, users: [103, 201, 202] }]
-  for fake in family {
-    put_with_heap(Fake { ..fake, inherited: 0 }, written, :copy_of_file)
-  }
-
-  expect costs() == [(101, 1000, true), (102, 1300, true), (103, 1642, true)]
-  expect sample().shared == Shared {}
-}
-
-// Each page is 60 KiB, which divides evenly among up to six processes.
-test "written pages count as a heap's do, for a worker and for the parent" (pages: [[Bool; 6]]) {
-  written = pages.map(is_user => Run { size: 60, users: pids_of(is_user) })
-  for fake in family {
-    put_with_heap(Fake { ..fake, inherited: 0 }, written, :copy_of_file)
-  }
-
-  theirs = pages.count(is_user => is_user[..3].has(true) and not is_user[3..].has(true))
-  not_common = pages.count(is_user => is_user[..3].has(true) and is_user.has(false))
-
-  // A page that two of the three share gives the same sums as 4/3 of one that all three do.
-  expect 60 * theirs <= costs()[2].1 - 1042 <= 80 * not_common
-  expect sample().parent.private_kib + sample().parent_inherited_kib
-    == 500 + 60 * written.count(run => run.users.has(100))
-}
-
-// A worker and its helpers come first, and then the rest of the family and its relatives.
-fn pids_of(is_user: [Bool]) -> List<Int> {
-  pids = [103, 201, 202, 100, 101, 102, 50, 51]
-  List.filled_by(is_user.size, at => at).filter(at => is_user[at]).map(at => pids[at])
-}
-
-// The parent is a fork of 50, and so is 51. Neither is in the family.
-const relatives: List<Fake> = [Fake { pid: 50, parent: 1 }, Fake { pid: 51, parent: 50 }]
-
-test "a worker pays for the heap that it keeps with its helpers, though the parent is a fork" {
-  heap: List<Run> = [
-    Run { size: 84_000, users: [50, 51, 100, 101, 102, 103, 201, 202] },
-    Run { size: 600, users: [103, 201, 202] },
-  ]
-  for fake in family + relatives { put_with_heap(Fake { ..fake, inherited: 0 }, heap) }
-  expect costs() == [(101, 1000, true), (102, 1300, true), (103, 1642, true)]
-  expect sample().shared == Shared { inherited_kib: 84_000 }
-}
-
-// Each page is 840 KiB, which divides evenly among up to eight processes.
-test "a worker pays for all that only it and its helpers use, whoever shares the rest" (
-  pages: [[Bool; 8]],
-) {
-  heap = pages.map(is_user => Run { size: 840, users: pids_of(is_user) })
-    + [Run { size: each(0, 840_000), users: pids_of([true; 8]) }]
-  for fake in family + relatives { put_with_heap(Fake { ..fake, inherited: 0 }, heap) }
-  theirs = pages.count(is_user => is_user[..3].has(true) and not is_user[3..].has(true))
-  expect costs()[2].1 >= 1042 + 840 * theirs
-}
-
-test "a worker that can't be inspected is a gap, and takes nothing from the shared total" {
-  Fs.denied = ["/proc/102/smaps"]
-  expect costs() == [(101, 1000, true), (102, 0, false), (103, 1042, true)]
-  expect sample().workers[1].gaps == [Gap { pid: 102, reason: :denied }]
-  expect sample().shared == Shared { inherited_kib: 8000 }
-}
-
-test "a worker isn't measured if one of its helpers can't be inspected" {
-  Fs.denied = ["/proc/201/smaps"]
-  put_stat(Fake { pid: 201, parent: 103, stack: 0 })  // The kernel hides its image too.
-  expect costs()[2] == (103, 1002, false)
-}
-
-test "a helper that has exited is a gap, but its worker is still measured" {
-  put_stat(Fake { pid: 202, parent: 201, is_zombie: true })
-  expect costs()[2] == (103, 1040, true)
-  expect sample().workers[2].gaps == [Gap { pid: 202, reason: :exited }]
-}
-
-test "a worker that has exited is a gap" {
-  put_stat(Fake { pid: 101, is_zombie: true })
-  expect costs()[0] == (101, 0, false)
-  expect sample().workers[0].has_exited()
-}
-
-test "a child that /proc hides is a gap" {
-  name_children(100, [101, 102, 103, 104])
-  expect sample().workers.flat_map(worker => copy worker.gaps)
-    == [Gap { pid: 104, reason: :hidden }]
-}
-
-test "the census doesn't count itself" {
-  put_stat(Fake { pid: Process.pid() })
-  name_children(100, [Process.pid()])
-  expect sample().workers.size == 3
-}
-
-test "there's no sample once the parent has exited, even if its pid is in use again" {
-  put_stat(each(Fake { ..parent, is_zombie: true }, Fake { ..parent, started: 9 }))
-  expect try_sample() is none
-}
-
-// Gives the family these segments, and any more processes.
-fn map_segments(segments: [Segment], more: [Fake] = [], name: Str = "/dev/zero") {
-  for fake in family + more {
-    put(fake, segment_maps(segments, fake.pid).replace("/dev/zero", name))
-  }
-}
-
-// Returns what the segments add to each of the three workers, and to what's paid once.
-fn segment_costs() -> (List<Int>, Int) {
-  Sample { workers, shared, parent: server, .. } = sample()
-  three = workers.filter(worker => 101 <= worker.pid <= 103)
-  added = List.filled_by(3, at => three[at].private_kib - [1000, 1300, 1042][at])
-  pooled = shared.files_kib + shared.segments_kib + shared.unfilled_kib
-  (added, server.private_kib - parent.private + pooled)
-}
-
-const everyone: List<Int> = [100, 101, 102, 103, 201]
 
 // Which of the other workers map a worker's buffer, which they never touch. As `slices`, none do,
 // and the buffers lie end to end in one segment.
@@ -283,10 +105,6 @@ test "each worker pays for its own buffer, and the family once for its table" (p
   map_segments(segments, more, name: each("/dev/zero", "/run/shop/buffer"))
   if plan.latecomer is :denied { Fs.denied = ["/proc/10/smaps"] }
   expect segment_costs() == (List.filled(3, 2 * part_size), if plan.has_table { 6000 } else { 0 })
-}
-
-fn filled_by(users: List<Int>, mappers: List<Int> = everyone, size: Int = 600) -> Segment {
-  Segment { mappers, runs: [Run { size, users }] }
 }
 
 fn swapped_out(size: Int) -> Segment {
@@ -639,14 +457,6 @@ test "a worker pays at most half for what another maps too, in memory or in swap
 
   // The outer two have a run to themselves.
   for at, own in [1, 0, 1] { expect added[at] <= 600 * own + 300 * (width - own) }
-}
-
-const logger = Fake { pid: 110, name: "logger" }
-
-// Returns what the segments add to the logger, and its room for them to fill.
-fn loggers_part() -> (Int, Int) {
-  member = sample().workers.first_where(child => child.pid == logger.pid) else panic("it's a child")
-  (member.private_kib - logger.private, member.unfilled_kib)
 }
 
 fn rooms() -> List<Int> {
