@@ -1,210 +1,15 @@
-// These tests run the real main on a simulated machine, whose /proc is made up.
+// Tests the command line. src/tests/watches and src/tests/replays test what the commands do.
 import server/scenarios {
-  CommandResult, main_host, read_file, remove_file, run_command, set_disk_fault, start_command,
-  wait, write_file,
+  CommandResult, read_file, remove_file, run_command, set_disk_fault, start_command, wait,
+  write_file,
 }
-import sim
+import ./recording { Gap, Member, Sample, Shared }
 import ./tests/fake_proc { Fake }
 import ./tests/made_up { called, missed, worker }
-import ./recording { Gap, Member, Sample, Shared }
+import ./tests/watched_family { install, verdict, with_family }
 
-const family: List<Fake> = [
-  Fake { pid: 500, parent: 1, name: "server", private: 10_000, inherited: 80_000 },
-  Fake { pid: 501, parent: 500, private: 10_000, inherited: 80_000 },
-  Fake { pid: 502, parent: 500, private: 20_000, inherited: 80_000 },
-]
-
-// The machine has a disk of its own, which `put` doesn't reach.
-fn install(fake: Fake) {
-  for (path, text) in fake.files() { write_file(path, text) }
-}
-
-fn with_family(scene: fn()) {
-  scenarios.run(main, autostart: false, () => {
-    for fake in family { install(fake) }
-    wait(2m)
-    scene()
-  })
-}
-
-const verdict = "Room for 41 to 61 more workers, which makes 43 to 63 in all.\n"
-
-test "a steady family is watched for a minute, and gets a range" with scenarios {
-  with_family(() => {
-    result = run_command("watch 500 --budget 1G")
-    expect (result.exit_code, result.stderr) == (0, "")
-    expect result.stdout.starts_with("The family of server (pid 500): 31 samples over 60.0s.")
-    expect result.stdout.ends_with(verdict)
-  })
-}
-
-test "a short watch still takes five samples" with scenarios {
-  with_family(() => {
-    expect run_command("watch 500 --budget 1G --for 1s").stdout.contains("5 samples over 8.0s")
-  })
-}
-
-test "a slow sample puts off the next ones, with no burst to catch up" with scenarios {
-  with_family(() => {
-    room = start_command("watch 500 --budget 1G --for 20s --save day.json")
-    wait(3s)
-    main_host().edit_disk(disk => { _ = disk.stall("/proc/501/smaps") })
-    wait(10s)
-    main_host().edit_disk(disk => { _ = disk.stall(none) })
-    expect room.wait_for_exit(1m) == 0
-    saved = recording.decode(read_file("day.json") else panic("it was saved"))
-    expect saved.samples.map(sample => sample.at_ms.seconds()) == [0, 2, 4, 13, 15, 17, 19, 21]
-  })
-}
-
-test "a worker that's swapped out during the census still costs as much" with scenarios {
-  with_family(() => {
-    install(Fake { ..family[2], private: 15_000, swap: 5000 })
-    room = start_command("watch 500 --budget 1G")
-    wait(21s)
-    install(Fake { ..family[2], private: 0, swap: 20_000 })
-    expect room.wait_for_exit(1m) == 0
-    expect room.stdout().ends_with(verdict)
-  })
-}
-
-test "a leak into swap is still a leak" with scenarios {
-  with_family(() => {
-    room = start_command("watch 500 --budget 1G")
-    for step in 1..=30 {
-      wait(2s)
-      install(Fake { ..family[1], swap: 100 * step })
-    }
-
-    expect room.wait_for_exit(1m) == 3
-    expect room.stdout().ends_with("private memory is still climbing.\n")
-  })
-}
-
-test "a worker that /proc hides for a while is one worker, with a gap" with scenarios {
-  with_family(() => {
-    shy = Fake { ..family[2], started: 7 }
-    (from, until) = each((0s, 11s), (21s, 31s), (41s, 61s))
-    (path, named) = fake_proc.children_file(500, [501, 502])
-    write_file(path, named)
-    install(shy)
-    if from == 0s { remove_file("/proc/502/stat") }
-    room = start_command("watch 500 --budget 1G")
-    wait(from)
-    if from > 0s { remove_file("/proc/502/stat") }
-    wait(until - from)
-    install(shy)
-    expect room.wait_for_exit(1m) == 0
-    expect room.stdout().lines().filter(line => line.starts_with("502"))
-      == ["502  worker      19.5 MiB        0.0 MiB  gap, so not averaged"]
-    expect room.stdout().contains("the average peak of 1 settled worker.")
-  })
-}
-
-test "a family that can't be inspected isn't just said to use nothing" with scenarios {
-  with_family(() => {
-    main_host().edit_disk(disk => { disk.denied = family.map(fake => "/proc/{fake.pid}/smaps") })
-    expect run_command("watch 500 --budget 1G").stdout.lines()[2..4].join("\n") == """
-      It was using 0.0 MiB of shared memory and 0.0 MiB of private, swap included.
-      Those totals leave out memory that couldn't be inspected.
-      """
-  })
-}
-
-test "workers younger than the warm-up give no answer" with scenarios {
-  with_family(() => {
-    result = run_command("watch 500 --budget 1G --warm-up 1h")
-    expect result.exit_code == 3
-    expect result.stdout.contains("No steady answer exists yet")
-  })
-}
-
-test "the warm-up is a minute, both live and in a replay" with scenarios {
-  with_family(() => {
-    for fake in family[1..] { install(Fake { ..fake, started: 11_000 }) }
-    live = run_command("watch 500 --budget 1G --for 8s --save day.json")
-    expect live.exit_code == 3 and live.stdout.ends_with("since its warm-up of 60s.\n")
-    expect run_command("replay day.json --budget 1G") == live
-
-    saved = read_file("day.json") else panic("it was saved")
-    expect saved.contains(`"warm_up_ms":60000,`)
-    write_file("old.json", saved.replace(`"warm_up_ms":60000,`, ""))
-    expect run_command("replay old.json --budget 1G") == live
-  })
-}
-
-test "a replay remembers a short warm-up" with scenarios {
-  with_family(() => {
-    for fake in family[1..] { install(Fake { ..fake, started: 11_000 }) }
-    live = run_command("watch 500 --budget 1G --for 8s --warm-up 1s --save day.json")
-    expect live.stdout.ends_with(verdict)
-    expect run_command("replay day.json --budget 1G") == live
-    expect read_file("day.json")?.starts_with(`{"ending":"finished","warm_up_ms":1000,`) == true
-  })
-}
-
-test "a replay judges as a watch does, by the warm-up given or else the saved one" with scenarios {
-  with_family(() => {
-    install(Fake { ..family[2], started: 11_000 })
-    saved = each("0s", "10s", "10000500us", "90s", "1h")
-    live = run_command("watch 500 --budget 1G --for 8s --warm-up {saved} --save day.json")
-    expect run_command("replay day.json --budget 1G") == live
-    expect run_command("replay day.json --budget 1G --warm-up 1s").stdout.ends_with(verdict)
-    expect run_command("replay day.json --budget 1G --warm-up 60s").stdout
-      .contains("the average peak of 1 settled worker.")
-  })
-}
-
-test "Ctrl-C ends the census, and it reports on what it has seen" with scenarios {
-  with_family(() => {
-    room = start_command("watch 500 --budget 1G")
-    wait(21s)
-    room.signal(:int)
-    expect room.wait_for_exit(1s) == 0
-    expect room.stdout().contains("11 samples") and room.stdout().contains("was interrupted")
-  })
-}
-
-test "the census ends when the parent does" with scenarios {
-  with_family(() => {
-    room = start_command("watch 500 --budget 1G")
-    wait(5s)
-    remove_file("/proc/500/stat")
-    expect room.wait_for_exit(2s) == 3
-    expect room.stdout().contains("3 samples") and room.stdout().contains("The parent exited")
-  })
-}
-
-test "a parent that isn't running is an error" with scenarios {
-  with_family(() => {
-    if each(false, true) { install(Fake { pid: 7, is_zombie: true }) }
-    expect run_command("watch 7 --budget 1G")
-      == CommandResult { exit_code: 1, stderr: "room: no running process has the pid 7\n" }
-  })
-}
-
-test "a thread's id is refused" with scenarios {
-  with_family(() => {
-    install(Fake { ..family[0], pid: 504, thread_of: 500 })
-    expect run_command("watch 504 --budget 1G")
-      == CommandResult { exit_code: 1, stderr: "room: 504 is a thread of process 500\n" }
-  })
-}
-
-test "any member can be watched, and any other thread is refused with nothing saved"
-    with scenarios {
-  with_family(() => {
-    member = family[each(0..3)]
-    id = each(7, 5000, units.max_pid)
-    install(Fake { ..member, pid: id, thread_of: member.pid })
-    write_file("day.json", "old")
-    room = start_command("watch {id} --budget 1G --save day.json")
-    expect room.wait_for_exit(1s) == 1
-    expect room.stderr() == "room: {id} is a thread of process {member.pid}\n"
-    expect room.stdout() == "" and read_file("day.json") == "old"
-    expect run_command("watch {member.pid} --budget 1G --for 1s").stdout.contains("5 samples")
-  })
-}
+// Runs the scene on a simulated machine that has the real main installed.
+pub fn on_machine(scene: fn()) { scenarios.run(main, autostart: false, scene) }
 
 test "a wrong command line is refused" with scenarios {
   with_family(() => {
@@ -303,7 +108,8 @@ test "a file that isn't saved samples is refused" with scenarios {
 const shop: [u8] = embed "../examples/shop.json"
 
 test "the made-up shop gives the answer that the README shows" with scenarios {
-  scenarios.run(main, autostart: false, files: [("shop.json", shop)], () => {
+  on_machine(() => {
+    write_file("shop.json", shop)
     expect run_command("replay shop.json --budget 4G").stdout
       .ends_with("Room for 26 to 31 more workers, which makes 30 to 35 in all.\n")
   })
@@ -357,7 +163,7 @@ fn check_replay(
   stderr: Str = "",
   budget: Str = "1G",
 ) {
-  scenarios.run(main, autostart: false, () => {
+  on_machine(() => {
     write_file("s.json", saved.encode())
     expect run_command("replay s.json --budget {budget} {options}")
       == CommandResult { exit_code, stdout, stderr }
@@ -630,7 +436,7 @@ test "the line for a count is printed even if the save fails" with scenarios {
 }
 
 test "a count that isn't a whole number from 1 to 1000000 is a wrong command line" with scenarios {
-  scenarios.run(main, autostart: false, () => {
+  on_machine(() => {
     command = each("watch 500", "replay s.json")
     count =
       each("0", "1000001", "-1", "1.5", "1e3", "1,000", "0x10", "many", "''", "", "9".repeat(20))
@@ -641,7 +447,7 @@ test "a count that isn't a whole number from 1 to 1000000 is a wrong command lin
 
 // Checks that `--workers` adds just this line to the report.
 fn check_allowance(saved: Recording, budget: Str, count: Int, line: Str) {
-  scenarios.run(main, autostart: false, () => {
+  on_machine(() => {
     write_file("s.json", saved.encode())
     plain = run_command("replay s.json --budget {budget}")
     expect run_command("replay s.json --budget {budget} --workers {count}")
@@ -884,63 +690,6 @@ test "steps that stay within the tolerance keep their answer" with scenarios {
       """,
     budget: "8192M",
   )
-}
-
-// Makes both workers old shells, each around an app that started 2 s ago.
-fn restart_apps(private: Int = 7000) {
-  for shell in family[1..] {
-    install(Fake { ..shell, private: 200 })
-    install(Fake { pid: shell.pid + 100, parent: shell.pid, started: 11_800, private, stack: 9000 })
-  }
-}
-
-test "an app that an old shell has just restarted isn't warm, live or in a replay" with scenarios {
-  with_family(() => {
-    restart_apps()
-    live = run_command("watch 500 --budget 1G --for 10s --warm-up 20s --save day.json")
-    expect live.exit_code == 3
-    expect live.stdout.count("7.0 MiB        0.0 MiB  not warmed up, so not averaged") == 2
-    expect run_command("replay day.json --budget 1G") == live
-    expect run_command("replay day.json --budget 1G --warm-up 2s").exit_code == 0
-  })
-}
-
-test "a service's restarted app leaves its cost unknown" with scenarios {
-  with_family(() => {
-    restart_apps()
-    install(Fake { pid: 503, parent: 500 })
-    expect run_command("watch 500 --budget 1G --for 10s --service 501").stdout
-      .ends_with("service worker (pid 501) isn't settled, so its cost isn't known.\n")
-  })
-}
-
-test "a worker that calls exec during the watch has to warm up again" with scenarios {
-  with_family(() => {
-    room = start_command("watch 500 --budget 1G --for 20s --warm-up 20s --save day.json")
-    wait(3s)
-    for fake in family[1..] { install(Fake { ..fake, private: 500, stack: 9000 }) }
-    expect room.wait_for_exit(1m) == 3
-    expect room.stdout().count("not warmed up, so not averaged") == 2
-    expect run_command("replay day.json --budget 1G").stdout == room.stdout()
-    expect run_command("replay day.json --budget 1G --warm-up 12s").exit_code == 0
-  })
-}
-
-test "a job that's caught exiting, and is soon replaced, leaves no dip in the readings"
-    with scenarios {
-  with_family(() => {
-    sim.set_max_delay(0ms)  // So that the job is replaced just between two looks.
-    job = Fake { pid: 601, parent: 501, private: 900, stack: 9000 }
-    install(each(Fake { ..job, is_exiting: true }, Fake { ..job, is_zombie: true }))
-    room = start_command("watch 500 --budget 1G --for 8s --save day.json")
-    wait(each(15ms, 35ms))
-    remove_file("/proc/601/stat")
-    install(Fake { ..job, pid: 602 })
-    expect room.wait_for_exit(1m) == 0
-    expect room.stdout().contains("Gap in 1 of 5 samples: helper 601 of worker 501 exited")
-    saved = recording.decode(read_file("day.json") else panic("it was saved"))
-    expect saved.samples.all(sample => sample.workers[0].private_kib == 10_900)
-  })
 }
 
 // The shop's parent has filled 500 MiB. In one sample, each worker's command exits before it's
@@ -1305,7 +1054,7 @@ test "there's no answer if a gap leaves the parent four readings" with scenarios
 }
 
 test "a file with no samples is refused" with scenarios {
-  scenarios.run(main, autostart: false, () => {
+  on_machine(() => {
     write_file("s.json", `{"ending":"finished","samples":[]}`)
     result = run_command("replay s.json --budget 1G")
     expect (result.exit_code, result.stdout) == (1, "") and result.stderr.contains("saved samples")
