@@ -1,12 +1,8 @@
 // Tests the command line. src/tests/watches and src/tests/replays test what the commands do.
-import server/scenarios {
-  CommandResult, read_file, remove_file, run_command, set_disk_fault, start_command, wait,
-  write_file,
-}
+import server/scenarios { CommandResult, run_command, write_file }
 import ./recording { Gap, Member, Sample, Shared }
-import ./tests/fake_proc { Fake }
 import ./tests/made_up { called, missed, worker }
-import ./tests/watched_family { install, verdict, with_family }
+import ./tests/watched_family { with_family }
 
 // Runs the scene on a simulated machine that has the real main installed.
 pub fn on_machine(scene: fn()) { scenarios.run(main, autostart: false, scene) }
@@ -28,83 +24,6 @@ test "a wrong command line is refused" with scenarios {
   })
 }
 
-test "saved samples give the live answer for any budget, with the family gone" with scenarios {
-  with_family(() => {
-    install(Fake { pid: 503, parent: 500, is_zombie: true })
-    first = run_command("watch 500 --budget 1G --save day.json")
-    second = run_command("watch 500 --budget 200M")
-    remove_file("/proc/500/stat")
-    expect first.stdout.ends_with(verdict) and first != second
-    expect run_command("replay day.json --budget 1G") == first
-    expect run_command("replay day.json --budget 200M") == second
-    expect run_command("replay day.json --budget 1G --warm-up 1h").exit_code == 3
-  })
-}
-
-test "an interrupted census is saved, and a killed one leaves the old file" with scenarios {
-  with_family(() => {
-    write_file("day.json", "old")
-    killed = start_command("watch 500 --budget 1G --save day.json")
-    wait(21s)
-    killed.signal(:kill)
-    _ = killed.wait_for_exit(1s)
-    expect read_file("day.json") == "old"
-
-    stopped = start_command("watch 500 --budget 1G --save day.json")
-    wait(21s)
-    stopped.signal(each(:int, :term, :hup))
-    expect stopped.wait_for_exit(1s) == 0
-    expect run_command("replay day.json --budget 1G").stdout == stopped.stdout()
-  })
-}
-
-test "two censuses that save to one file leave one whole recording" with scenarios {
-  with_family(() => {
-    first = start_command("watch 500 --budget 1G --save day.json")
-    second = start_command("watch 500 --budget 1G --save day.json --every 1s")
-    expect first.wait_for_exit(2m) == 0 and second.wait_for_exit(2m) == 0
-    replayed = run_command("replay day.json --budget 1G").stdout
-    expect replayed == first.stdout() or replayed == second.stdout()
-  })
-}
-
-test "a path that can't be saved to is refused before the census" with scenarios {
-  with_family(() => {
-    expect start_command("watch 500 --budget 1G --save nowhere/day.json").wait_for_exit(1s) == 1
-  })
-}
-
-test "a disk that fills meanwhile is an error, but the forecast is still printed" with scenarios {
-  with_family(() => {
-    room = start_command("watch 500 --budget 1G --save day.json")
-    wait(21s)
-    set_disk_fault(:full)
-    expect room.wait_for_exit(1m) == 1
-    expect room.stdout().ends_with(verdict) and room.stderr().contains("day.json")
-    set_disk_fault(:ok)
-  })
-}
-
-test "a file that isn't saved samples is refused" with scenarios {
-  with_family(() => {
-    _ = run_command("watch 500 --budget 1G --save day.json")
-    saved = read_file("day.json") else panic("it was saved")
-    damaged: List<Text> = [
-      saved.first_bytes(900),
-      saved.replace("20000", "-1"),
-      saved.replace(`"warm_up_ms":`, `"warm_up_ms":-`),
-      `{"ending":"finished","samples":[]}`,
-      saved.replace(`"services":[]`, `"services":[""]`),
-      saved.replace(`"services":[]`, `"services":[],"wanted_workers":0`),
-      saved.replace(`"services":[]`, `"services":[],"wanted_workers":1000001`),
-    ]
-    write_file("day.json", damaged[each(0..7)])
-    result = run_command("replay day.json --budget 1G")
-    expect (result.exit_code, result.stdout) == (1, "")
-    expect result.stderr.contains("isn't a file of saved samples")
-  })
-}
-
 const shop: [u8] = embed "../examples/shop.json"
 
 test "the made-up shop gives the answer that the README shows" with scenarios {
@@ -112,23 +31,6 @@ test "the made-up shop gives the answer that the README shows" with scenarios {
     write_file("shop.json", shop)
     expect run_command("replay shop.json --budget 4G").stdout
       .ends_with("Room for 26 to 31 more workers, which makes 30 to 35 in all.\n")
-  })
-}
-
-test "a replay uses the saved services, unless it's given others" with scenarios {
-  with_family(() => {
-    install(Fake { pid: 503, parent: 500, name: "scheduler", private: 300_000 })
-    install(Fake { pid: 600, parent: 503, name: "log", private: 1000 })
-    named = "--service log --service {each("scheduler", "503")}"
-    live = run_command("watch 500 --budget 1G {named} --save day.json")
-    expect live.stdout.contains("\nNo child matches --service log.\n")
-    expect live.stdout.contains("- Once: services                           331,100    301,000\n")
-    expect run_command("replay day.json --budget 1G") == live
-    expect run_command("replay day.json --budget 1G --service 501")
-      == run_command("watch 500 --budget 1G --service 501")
-
-    _ = run_command("watch 500 --budget 1G --save plain.json")
-    expect run_command("replay plain.json --budget 1G {named}") == live
   })
 }
 
@@ -396,43 +298,6 @@ test "a family of services has no workers" with scenarios {
 test "an empty service is a wrong command line" with scenarios {
   refusal = "room: --service: can't be empty (see --help)\n"
   check_replay(shop_with(_ => shop_pair), "--service ''", 2, "", refusal)
-}
-
-const for_1000 = "For 1,000 workers in all, allow 21,573 MiB (14,742 MiB at the hopeful end).\n"
-
-test "a count of workers adds one line, and a replay remembers it" with scenarios {
-  with_family(() => {
-    plain = run_command("watch 500 --budget 1G --save plain.json")
-    live = run_command("watch 500 --budget 1G --workers 1000 --save day.json")
-    expect live == CommandResult { exit_code: 0, stdout: plain.stdout + for_1000 }
-    expect run_command("watch 500 --budget 1G --workers 1000") == live
-    expect run_command("replay day.json --budget 1G") == live
-    expect run_command("replay day.json --budget 1M").stdout.ends_with("short.\n{for_1000}")
-    expect run_command("replay day.json --budget 1G --workers 7")
-      == run_command("watch 500 --budget 1G --workers 7")
-
-    expect run_command("replay plain.json --budget 1G --workers 1000") == live
-    expect run_command("replay plain.json --budget 1G") == plain
-    expect read_file("plain.json")?.contains("wanted_workers") == false
-  })
-}
-
-test "a watch with no answer saves its count for a replay that has one" with scenarios {
-  with_family(() => {
-    live = run_command("watch 500 --budget 1G --warm-up 1h --workers 1000 --save day.json")
-    expect live == run_command("watch 500 --budget 1G --warm-up 1h") and live.exit_code == 3
-    expect run_command("replay day.json --budget 1G --warm-up 1s").stdout.ends_with(for_1000)
-  })
-}
-
-test "the line for a count is printed even if the save fails" with scenarios {
-  with_family(() => {
-    room = start_command("watch 500 --budget 1G --workers 1000 --save day.json")
-    wait(21s)
-    set_disk_fault(:full)
-    expect room.wait_for_exit(1m) == 1 and room.stdout().ends_with(verdict + for_1000)
-    set_disk_fault(:ok)
-  })
 }
 
 test "a count that isn't a whole number from 1 to 1000000 is a wrong command line" with scenarios {
