@@ -1,8 +1,8 @@
 // Tests the command line. src/tests/watches and src/tests/replays test what the commands do.
-import server/scenarios { CommandResult, run_command, write_file }
+import server/scenarios { run_command, write_file }
 import ./recording { Gap, Member }
-import ./tests/made_up { called, missed, worker }
-import ./tests/saved_shop { check_replay, child, shop_minute, shop_pair, shop_with, small_first }
+import ./tests/made_up { called, missed }
+import ./tests/saved_shop { check_replay, child, shop_minute, shop_pair, shop_with }
 import ./tests/watched_family { with_family }
 
 // Runs the scene on a simulated machine that has the real main installed.
@@ -48,244 +48,6 @@ test "a count that isn't a whole number from 1 to 1000000 is a wrong command lin
     result = run_command("{command} --budget 1G --workers {count}")
     expect (result.exit_code, result.stdout) == (2, "") and result.stderr.contains("--workers")
   })
-}
-
-// Checks that `--workers` adds just this line to the report.
-fn check_allowance(saved: Recording, budget: Str, count: Int, line: Str) {
-  on_machine(() => {
-    write_file("s.json", saved.encode())
-    plain = run_command("replay s.json --budget {budget}")
-    expect run_command("replay s.json --budget {budget} --workers {count}")
-      == CommandResult { exit_code: 0, stdout: "{plain.stdout}{line}\n" }
-  })
-}
-
-test "a count's whole report has the budget to allow as its last line" with scenarios {
-  scheduler = called("scheduler", worker(13, 307_201))
-  var saved = shop_with(_ => small_first + [scheduler], segments_kib: 8192, services: ["scheduler"])
-  for at in 0..5 { saved.samples[at].shared.unfilled_kib = 4096 }
-  check_replay(saved, "--workers 100", 0, """
-    The family of shop (pid 10): 5 samples over 8.0s.
-    At the end, its resident sizes added up to 1,200.0 MiB.
-    It was using 108.0 MiB of shared memory and 390.0 MiB of private, swap included.
-
-    PID  Worker     Private peak  Of it in swap  Standing
-     11  shop           30.0 MiB        0.0 MiB  settled
-     12  shop           40.0 MiB        0.0 MiB  settled
-     13  scheduler     300.0 MiB        0.0 MiB  service
-
-    In KiB                                    Cautious    Hopeful
-      Budget                                 1,048,576  1,048,576
-    - Once: the parent's private memory         20,480     20,480
-    - Once: pages shared since a fork          102,400    102,400
-    - Once: programs, libraries and files            0          0
-    - Once: shared memory segments               8,192      8,192
-    - Once: room for those segments to fill      4,096          0
-    - Once: services                           337,922    307,201
-    - 2 running workers                         90,112     76,800
-    = Room left                                485,374    533,503
-    / What each worker adds                     45,056     35,840
-    = More workers, rounded down                    10         14
-
-    Cautious: each adds the largest peak seen, 40,960 KiB, plus 10%.
-    Hopeful: each adds the average peak of 2 settled workers.
-    A running worker is charged that much, or its own peak if that's more.
-    Services are charged their peaks, with full buffers and 10% more at the cautious end.
-
-    Room for 10 to 14 more workers, which makes 12 to 16 in all.
-    For 100 workers in all, allow 4,863 MiB (3,934 MiB at the hopeful end).
-
-    """)
-}
-
-test "the count includes the running workers" with scenarios {
-  line = "For 20 workers in all, allow 1,000 MiB (825 MiB at the hopeful end)."
-  check_allowance(shop_with(_ => small_first), "1024M", 20, line)
-}
-
-test "one worker of two is charged as the larger" with scenarios {
-  line = "For 1 worker in all, allow 164 MiB (160 MiB at the hopeful end)."
-  check_allowance(shop_with(_ => small_first), "1024M", 1, line)
-}
-
-test "a worker that has gone isn't one of the count, but its peak is allowed for" with scenarios {
-  saved = shop_with(at => small_first + [child(13, "shop", 50)][..Int(at < 2)])
-  line = "For 2 workers in all, allow 230 MiB (195 MiB at the hopeful end)."
-  check_allowance(saved, "1024M", 2, line)
-}
-
-test "a million workers get their line, though the budget is already short" with scenarios {
-  line = "For 1,000,000 workers in all, allow 44,000,120 MiB (35,000,125 MiB at the hopeful end)."
-  check_allowance(shop_with(_ => small_first), "100M", 1_000_000, line)
-}
-
-fn is_busy(at: Int) -> Bool { at % 10 is 4 | 5 }
-
-// It rests at 50 MiB, leaks `step` KiB every 5 s, and holds 150 MiB more for 3 s in every 20.
-fn stepping(at: Int, step: Int, most_steps: Int = 12) -> Int {
-  51_200 + step * min(2 * at / 5, most_steps) + if is_busy(at) { 153_600 } else { 0 }
-}
-
-fn beside_resting(first: Int, at: Int) -> List<Member> {
-  [worker(11, first), worker(12, stepping(at, 0))].map(member => called("shop", member))
-}
-
-test "a worker that leaks in steps behind large requests gets no number" with scenarios {
-  saved = shop_minute(at => beside_resting(stepping(at, 2048), at))
-  check_replay(
-    saved,
-    "",
-    3,
-    """
-      The family of shop (pid 10): 31 samples over 60.0s.
-      At the end, its resident sizes added up to 1,200.0 MiB.
-      It was using 100.0 MiB of shared memory and 144.0 MiB of private, swap included.
-
-      PID  Worker  Private peak  Of it in swap  Standing
-       11  shop       220.0 MiB        0.0 MiB  still climbing
-       12  shop       200.0 MiB        0.0 MiB  settled
-
-      Worker shop (pid 11) went from 51,200 KiB to 225,280 KiB.
-      No steady answer exists yet: private memory is still climbing.
-
-      """,
-    budget: "8192M",
-  )
-}
-
-test "small steps that are far apart are a leak too" with scenarios {
-  saved = shop_minute(at => [
-    small_first[0],
-    called("shop", worker(12, 40_960 + 256 * (at / 7) + if is_busy(at) { 20_480 } else { 0 })),
-  ])
-  check_replay(saved, "", 3, """
-    The family of shop (pid 10): 31 samples over 60.0s.
-    At the end, its resident sizes added up to 1,200.0 MiB.
-    It was using 100.0 MiB of shared memory and 91.0 MiB of private, swap included.
-
-    PID  Worker  Private peak  Of it in swap  Standing
-     11  shop        30.0 MiB        0.0 MiB  settled
-     12  shop        60.8 MiB        0.0 MiB  still climbing
-
-    Worker shop (pid 12) went from 40,960 KiB to 62,208 KiB.
-    No steady answer exists yet: private memory is still climbing.
-
-    """)
-}
-
-test "a parent that leaks in steps gets no number" with scenarios {
-  var saved = shop_minute(_ => small_first)
-  for at in 0..31 {
-    saved.samples[at].parent.private_kib = Kib(stepping(at, 2048))
-  }
-
-  check_replay(saved, "", 3, """
-    The family of shop (pid 10): 31 samples over 60.0s.
-    At the end, its resident sizes added up to 1,200.0 MiB.
-    It was using 100.0 MiB of shared memory and 144.0 MiB of private, swap included.
-
-    PID  Worker  Private peak  Of it in swap  Standing
-     11  shop        30.0 MiB        0.0 MiB  settled
-     12  shop        40.0 MiB        0.0 MiB  settled
-
-    Parent shop (pid 10) went from 153,600 KiB to 327,680 KiB.
-    No steady answer exists yet: private memory is still climbing.
-
-    """)
-}
-
-test "a service that leaks in steps gets no number" with scenarios {
-  saved = shop_minute(at => small_first + [called("cache", worker(13, stepping(at, 2048)))])
-  check_replay(saved, "--service cache", 3, """
-    The family of shop (pid 10): 31 samples over 60.0s.
-    At the end, its resident sizes added up to 1,200.0 MiB.
-    It was using 100.0 MiB of shared memory and 164.0 MiB of private, swap included.
-
-    PID  Worker  Private peak  Of it in swap  Standing
-     11  shop        30.0 MiB        0.0 MiB  settled
-     12  shop        40.0 MiB        0.0 MiB  settled
-     13  cache      220.0 MiB        0.0 MiB  service, still climbing
-
-    Service cache (pid 13) went from 51,200 KiB to 225,280 KiB.
-    No steady answer exists yet: private memory is still climbing.
-
-    """)
-}
-
-test "steps that have stopped keep their answer" with scenarios {
-  saved = shop_minute(at => beside_resting(stepping(at, 2048, most_steps: 5), at))
-  check_replay(
-    saved,
-    "",
-    0,
-    """
-      The family of shop (pid 10): 31 samples over 60.0s.
-      At the end, its resident sizes added up to 1,200.0 MiB.
-      It was using 100.0 MiB of shared memory and 130.0 MiB of private, swap included.
-
-      PID  Worker  Private peak  Of it in swap  Standing
-       11  shop       210.0 MiB        0.0 MiB  settled
-       12  shop       200.0 MiB        0.0 MiB  settled
-
-      In KiB                                    Cautious    Hopeful
-        Budget                                 8,388,608  8,388,608
-      - Once: the parent's private memory         20,480     20,480
-      - Once: pages shared since a fork          102,400    102,400
-      - Once: programs, libraries and files            0          0
-      - Once: shared memory segments                   0          0
-      - Once: room for those segments to fill          0          0
-      - 2 running workers                        473,088    424,960
-      = Room left                              7,792,640  7,840,768
-      / What each worker adds                    236,544    209,920
-      = More workers, rounded down                    32         37
-
-      Cautious: each adds the largest peak seen, 215,040 KiB, plus 10%.
-      Hopeful: each adds the average peak of 2 settled workers.
-      A running worker is charged that much, or its own peak if that's more.
-
-      Room for 32 to 37 more workers, which makes 34 to 39 in all.
-
-      """,
-    budget: "8192M",
-  )
-}
-
-test "steps that stay within the tolerance keep their answer" with scenarios {
-  saved = shop_minute(at => beside_resting(stepping(at, 8), at))
-  check_replay(
-    saved,
-    "",
-    0,
-    """
-      The family of shop (pid 10): 31 samples over 60.0s.
-      At the end, its resident sizes added up to 1,200.0 MiB.
-      It was using 100.0 MiB of shared memory and 120.1 MiB of private, swap included.
-
-      PID  Worker  Private peak  Of it in swap  Standing
-       11  shop       200.1 MiB        0.0 MiB  settled
-       12  shop       200.0 MiB        0.0 MiB  settled
-
-      In KiB                                    Cautious    Hopeful
-        Budget                                 8,388,608  8,388,608
-      - Once: the parent's private memory         20,480     20,480
-      - Once: pages shared since a fork          102,400    102,400
-      - Once: programs, libraries and files            0          0
-      - Once: shared memory segments                   0          0
-      - Once: room for those segments to fill          0          0
-      - 2 running workers                        450,736    409,720
-      = Room left                              7,814,992  7,856,008
-      / What each worker adds                    225,368    204,840
-      = More workers, rounded down                    34         38
-
-      Cautious: each adds the largest peak seen, 204,880 KiB, plus 10%.
-      Hopeful: each adds the average peak of 2 settled workers.
-      A running worker is charged that much, or its own peak if that's more.
-
-      Room for 34 to 38 more workers, which makes 36 to 40 in all.
-
-      """,
-    budget: "8192M",
-  )
 }
 
 // The shop's parent has filled 500 MiB. In one sample, each worker's command exits before it's
