@@ -50,9 +50,9 @@ pub fn of(samples: [Sample], budget: Kib, warm_up: Duration, named: [Who] = []) 
   claim (result.answer is :climbing) == is_climbing
   spec has_witnesses = not is_climbing
     and result.parent.warm_readings.size >= 5
-    and result.children.any(child => child.standing is :settled)
+    and result.children.any(child => child.is_settled_worker())
   spec awaits_service = any child in result.children {
-    child.is_service()
+    child.is_service
       and child.track.is_running
       and (child.track.has_gap or child.track.warm_readings.size < 5)
   }
@@ -69,7 +69,7 @@ pub fn of(samples: [Sample], budget: Kib, warm_up: Duration, named: [Who] = []) 
   }
 
   claim (result.answer is :no_settled_worker)
-    == (not is_climbing and not result.children.any(child => child.standing is :settled))
+    == (not is_climbing and not result.children.any(child => child.is_settled_worker()))
   claim if result.answer is :steady(found) {
     found == range(samples, result.children, result.services, budget)
   }
@@ -123,7 +123,7 @@ pub fn of(samples: [Sample], budget: Kib, warm_up: Duration, named: [Who] = []) 
   cost = services.cost(samples, children)
   answer: Answer = if parent.is_climbing() or children.any(child => child.is_climbing()) {
     :climbing
-  } else if not children.any(child => child.standing is :settled) {
+  } else if not children.any(child => child.is_settled_worker()) {
     :no_settled_worker
   } else if not parent.can_be_judged() {
     :parent_unmeasured
@@ -172,11 +172,11 @@ pub fn of(samples: [Sample], budget: Kib, warm_up: Duration, named: [Who] = []) 
 // Says whether the margin could be too small, if each worker needed the segments that are paid
 // once.
 fn has_large_segments(samples: [Sample], children: [Child]) -> Bool {
-  require children.any(child => child.standing is :settled)
+  require children.any(child => child.is_settled_worker())
 
   claim result == are_segments_large(samples, children)
 
-  largest = largest_peak(children.filter(child => child.standing is :settled))
+  largest = largest_peak(children.filter(child => child.is_settled_worker()))
   samples.any(sample => 10 * (sample.shared.segments_kib + sample.shared.unfilled_kib) > largest)
 }
 
@@ -188,7 +188,7 @@ fn has_settled_pair(samples: [Sample], children: [Child]) -> Bool {
   for at, child in children {
     invariant every who: Identity { settled.has(who) == is_settled(who, children[..at]) }
 
-    if child.standing is :settled { settled.add((child.track.pid, child.track.started)) }
+    if child.is_settled_worker() { settled.add((child.track.pid, child.track.started)) }
   }
 
   samples.any(sample => has_two_of(sample.workers, settled))
@@ -205,7 +205,7 @@ fn has_two_of(members: [Member], wanted: Set<Identity>) -> Bool {
 }
 
 fn range(samples: [Sample], children: [Child], cost: Cost, budget: Kib) -> Range {
-  require samples.size > 0, children.any(child => child.standing is :settled)
+  require samples.size > 0, children.any(child => child.is_settled_worker())
 
   claim if cost.as_seen <= cost.full { 0 <= result.cautious.more <= result.hopeful.more }
 
@@ -213,7 +213,7 @@ fn range(samples: [Sample], children: [Child], cost: Cost, budget: Kib) -> Range
   // and all the running ones grow as large as any worker that was seen, with its buffers full.
   claim every sample in samples {
     every child in children {
-      if result.cautious.more > 0 and not child.is_service() {
+      if result.cautious.more > 0 and not child.is_service {
         paid_once(sample)
             + sample.shared.unfilled_kib
             + cost.full
@@ -298,26 +298,25 @@ fn once_in(sample: Sample, fills_segments: Bool) -> Once {
 
 // Any worker can raise this, even a newborn or one that has exited, and none can lower it.
 pub fn largest_peak(children: [Child]) -> Kib {
-  claim every child in children { child.is_service() or child.track.peak <= result }
-  claim result == 0
-    or any child in children { not child.is_service() and child.track.peak == result }
+  claim every child in children { child.is_service or child.track.peak <= result }
+  claim result == 0 or any child in children { not child.is_service and child.track.peak == result }
 
   var largest: Kib = 0
   for child in children {
-    if not child.is_service() { largest = max(largest, child.track.peak) }
+    if not child.is_service { largest = max(largest, child.track.peak) }
   }
 
   largest
 }
 
 pub fn largest_full_peak(children: [Child]) -> Size {
-  claim every child in children { child.is_service() or child.track.full_peak <= result }
+  claim every child in children { child.is_service or child.track.full_peak <= result }
   claim result == 0
-    or any child in children { not child.is_service() and child.track.full_peak == result }
+    or any child in children { not child.is_service and child.track.full_peak == result }
 
   var largest: Size = 0
   for child in children {
-    if not child.is_service() { largest = max(largest, child.track.full_peak) }
+    if not child.is_service { largest = max(largest, child.track.full_peak) }
   }
 
   largest
@@ -339,7 +338,7 @@ fn cautious_cost(children: [Child]) -> Int {
 }
 
 fn hopeful_cost(children: [Child]) -> Int {
-  require children.any(child => child.standing is :settled)
+  require children.any(child => child.is_settled_worker())
 
   claim result == max(settled_total(children).ceil_div(settled_count(children)), 1)
   claim result <= max(largest_peak(children), 1)
@@ -350,7 +349,7 @@ fn hopeful_cost(children: [Child]) -> Int {
     invariant total == settled_total(children[..at]) and count == settled_count(children[..at])
     invariant total <= count * largest
 
-    if child.standing is :settled {
+    if child.is_settled_worker() {
       total += child.track.peak
       count += 1
     }
@@ -405,8 +404,8 @@ pub proof fn unsettled_worker_never_helps(
   cost: Cost,
   budget: Kib,
 ) {
-  require samples.size > 0, children.any(child => child.standing is :settled)
-  require at < with_extra.size, with_extra[at].standing is not :settled
+  require samples.size > 0, children.any(child => child.is_settled_worker())
+  require at < with_extra.size, not with_extra[at].is_settled_worker()
   require children == with_extra[..at] + with_extra[at + 1..]
 
   claim range(samples, with_extra, cost, budget).cautious.more
@@ -443,9 +442,9 @@ spec fn set_aside(children: [Child], each_worker: Int) -> Int {
 }
 
 spec fn settled_count(children: [Child]) -> Int {
-  children.count(child => child.standing is :settled)
+  children.count(child => child.is_settled_worker())
 }
 
 spec fn settled_total(children: [Child]) -> Int {
-  children.sum(child => if child.standing is :settled { Int(child.track.peak) } else { 0 })
+  children.sum(child => if child.is_settled_worker() { Int(child.track.peak) } else { 0 })
 }

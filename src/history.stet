@@ -5,15 +5,12 @@ import ./recording { Identity, Member, Sample }
 import ./trend
 import ./units { Kib, Pid }
 
+// How far a child's readings can be trusted, whether it's a worker or a service.
 pub type Standing =
-  | settled  // Warm, steady and never missed. Only these go into the average.
+  | settled  // Warm, steady and never missed.
   | climbing
-  | warming          // Too few readings since its warm-up to judge it by.
-  | gap              // It was missed at least once.
-  | service_settled  // These four say the same of a service, which never counts as a worker.
-  | service_climbing
-  | service_warming
-  | service_gap
+  | warming  // Too few readings since its warm-up to judge it by.
+  | gap      // It was missed at least once.
 
 pub data Track {
   pid: Pid,
@@ -29,19 +26,18 @@ pub data Track {
   is_running: Bool = false,  // As of the last sample.
 } where peak <= full_peak
 
-pub data Child { track: Track, standing: Standing }
+pub data Child { track: Track, is_service: Bool, standing: Standing }
 
-pub fn Child.is_service(self) -> Bool {
-  @standing is :service_settled | :service_climbing | :service_warming | :service_gap
-}
+pub fn Child.is_climbing(self) -> Bool { @standing is :climbing }
 
-pub fn Child.is_climbing(self) -> Bool { @standing is :climbing | :service_climbing }
+// Only these go into the average.
+pub fn Child.is_settled_worker(self) -> Bool { @standing is :settled and not @is_service }
 
-pub fn Child.is_running_worker(self) -> Bool { @track.is_running and not @is_service() }
+pub fn Child.is_running_worker(self) -> Bool { @track.is_running and not @is_service }
 
 // It's a running service that may yet turn out to need more than it has been seen to.
 pub fn Child.has_unknown_cost(self) -> Bool {
-  @track.is_running and @is_service() and @standing is not :service_settled
+  @track.is_running and @is_service and @standing is not :settled
 }
 
 // Returns every child that was seen, in the order that they appeared.
@@ -49,11 +45,11 @@ pub fn children(samples: [Sample], warm_up: Duration, named: [Who] = []) -> List
   claim are_tracks_of(result.map(child => child.track), samples, warm_up)
 
   claim every child in result {
-    child.is_service() == naming.picks(named, child.track.pid, child.track.name)
+    child.is_service == naming.picks(named, child.track.pid, child.track.name)
   }
 
   claim every child in result {
-    (child.standing is :settled | :service_settled)
+    (child.standing is :settled)
       == (not child.track.has_gap
         and child.track.warm_readings.size >= 5
         and not child.track.is_climbing())
@@ -63,7 +59,7 @@ pub fn children(samples: [Sample], warm_up: Duration, named: [Who] = []) -> List
   claim every child in result {
     child.is_climbing()
       == (child.track.is_climbing()
-        or (not child.is_service() and any other in result {
+        or (not child.is_service and any other in result {
           is_largest_settled(other, result) and child.track.is_outgrowing(other.track.peak)
         }))
   }
@@ -83,23 +79,23 @@ pub fn children(samples: [Sample], warm_up: Duration, named: [Who] = []) -> List
     .map(track => track.peak)
     .max()
   judged = all.map(track => {
-    if track.is_among(named) { return Child { track, standing: track.service_standing() } }
-    has_outgrown = settled_peak is some(peak) and track.is_outgrowing(peak)
-    Child { track, standing: if has_outgrown { :climbing } else { track.standing() } }
+    is_service = track.is_among(named)
+    has_outgrown = not is_service and settled_peak is some(peak) and track.is_outgrowing(peak)
+    Child { track, is_service, standing: if has_outgrown { :climbing } else { track.standing() } }
   })
 
   prove every at, child in judged {
     child.track == all[at]
-      and (child.standing is :settled)
+      and child.is_settled_worker()
         == (not all[at].is_among(named) and all[at].standing() is :settled)
   }
 
   prove every other in judged {
-    if other.standing is :settled { settled_peak is some(peak) and other.track.peak <= peak }
+    if other.is_settled_worker() { settled_peak is some(peak) and other.track.peak <= peak }
   }
 
   prove if settled_peak is some(peak) {
-    any other in judged { other.standing is :settled and other.track.peak == peak }
+    any other in judged { other.is_settled_worker() and other.track.peak == peak }
   }
 
   judged
@@ -221,7 +217,7 @@ pub fn Track.is_climbing(self) -> Bool {
   (@can_be_judged() and trend.is_climbing(@warm_readings)) or @is_climbing_in_part()
 }
 
-// If a helper was missed most of the time, the rest of the worker still shows its own leak.
+// If a helper was missed most of the time, the rest of the child still shows its own leak.
 fn Track.is_climbing_in_part(self) -> Bool {
   count = @partial_readings.size
   count >= trend.min_readings
@@ -235,12 +231,6 @@ fn Track.standing(self) -> Standing {
   if @is_climbing() { return :climbing }
   if @has_gap { return :gap }
   if @can_be_judged() { :settled } else { :warming }
-}
-
-fn Track.service_standing(self) -> Standing {
-  if @is_climbing() { return :service_climbing }
-  if @has_gap { return :service_gap }
-  if @can_be_judged() { :service_settled } else { :service_warming }
 }
 
 // A newborn is expected to grow. But once it has passed every settled worker and is still growing,
@@ -298,7 +288,7 @@ spec fn keeps_up(tracks: Map<Identity, Track>, seen: [Member], warm_up: Duration
 }
 
 pub spec fn is_largest_settled(child: Child, children: [Child]) -> Bool {
-  child.standing is :settled and every other in children {
-    other.standing is not :settled or other.track.peak <= child.track.peak
+  child.is_settled_worker() and every other in children {
+    not other.is_settled_worker() or other.track.peak <= child.track.peak
   }
 }

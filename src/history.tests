@@ -1,7 +1,16 @@
 import ./tests/made_up { called, family, missed, worker }
 
+// Returns each child's standing, and whether it's a service.
+fn judge(children_at: fn(Int) -> List<Member>) -> List<(Standing, Bool)> {
+  found = children(family(children_at), warm_up: 1m, named: ["job"])
+  found.map(judged => (judged.standing, judged.is_service))
+}
+
+// The same, where they all have to be workers.
 fn standings(workers_at: fn(Int) -> List<Member>) -> List<Standing> {
-  children(family(workers_at), warm_up: 1m, named: ["job"]).map(judged => judged.standing)
+  judged = judge(workers_at)
+  expect judged.all(((_, is_service)) => not is_service)
+  judged.map(((standing, _)) => standing)
 }
 
 test "a worker settles after five steady readings past its warm-up" {
@@ -46,7 +55,7 @@ test "a newborn that has only just appeared can outgrow the others too" {
 test "a worker with one gap isn't settled, and its missed reading isn't a zero" {
   samples = family(at => [if at == 9 { missed(1, :exited) } else { worker(1, 500) }])
   [judged] = children(samples, warm_up: 1m) else panic("there's one worker")
-  expect judged.standing == :gap and not judged.track.is_running
+  expect judged.standing == :gap and not judged.is_service and not judged.track.is_running
   expect judged.track.warm_readings == List.filled(9, 500)
 }
 
@@ -54,8 +63,10 @@ test "a new process with an old pid is another worker" {
   samples = family(at => [
     if at < 5 { worker(1, 500) } else { Member { ..worker(1, 90, age: 1s), started: 2 } },
   ])
-  found = children(samples, warm_up: 1m).map(judged => (judged.standing, judged.track.is_running))
-  expect found == [(:settled, false), (:warming, true)]
+  found = children(samples, warm_up: 1m)
+  expect found.all(judged => not judged.is_service)
+  expect found.map(judged => (judged.standing, judged.track.is_running))
+    == [(:settled, false), (:warming, true)]
 }
 
 test "a parent's leak is seen, even if forks keep turning it into inherited memory" {
@@ -72,7 +83,7 @@ test "shares that jump as workers come and go aren't the parent's leak" {
 }
 
 test "a service is judged as a worker is" {
-  found = standings(
+  found = judge(
     at => [
       worker(1, 500),
       worker(2, 1000 + 100 * at),
@@ -80,23 +91,23 @@ test "a service is judged as a worker is" {
       missed(4, :denied),
     ].map(member => called("job", member))
   )
-  expect found == [:service_settled, :service_climbing, :service_warming, :service_gap]
+  expect found == [(:settled, true), (:climbing, true), (:warming, true), (:gap, true)]
 }
 
 test "a child's last seen name says whether it's a service" {
-  found = standings(at => [
+  found = judge(at => [
     called(if at < 9 { "job" } else { "web" }, worker(1, 500)),
     called(if at < 9 { "web" } else { "job" }, worker(2, 500)),
   ])
-  expect found == [:settled, :service_settled]
+  expect found == [(:settled, false), (:settled, true)]
 }
 
 test "a newborn service may pass the workers, and a large one excuses no newborn worker" {
-  found = standings(at => [
+  found = judge(at => [
     worker(1, 8000),
     called("job", worker(2, 90_000)),
     worker(3, 1000 * at, age: 1s),
     called("job", worker(4, 20_000 * at, age: 1s)),
   ])
-  expect found == [:settled, :service_settled, :climbing, :service_warming]
+  expect found == [(:settled, false), (:settled, true), (:climbing, false), (:warming, true)]
 }

@@ -71,37 +71,36 @@ fn unmatched(named: [Who], children: [Child]) -> Text {
 }
 
 fn division_warning(recorded: Recording, children: [Child]) -> Str {
-  is_as_watched =
-    children.all(child => child.is_service() == child.track.is_among(recorded.services))
+  is_as_watched = children.all(child => child.is_service == child.track.is_among(recorded.services))
   has_segments =
     recorded.samples.any(sample => sample.shared.segments_kib + sample.shared.unfilled_kib > 0)
   if is_as_watched or not has_segments { return "" }
   "Segments stay as the watch divided them. Watch again with these services to be sure.\n"
 }
 
-table standing_text(standing: Standing) -> Str {
-  :settled          => "settled"
-  :climbing         => "still climbing"
-  :warming          => "not warmed up, so not averaged"
-  :gap              => "gap, so not averaged"
-  :service_settled  => "service"
-  :service_climbing => "service, still climbing"
-  :service_warming  => "service, not warmed up"
-  :service_gap      => "service, gap"
+table standing_text(standing: Standing, is_service: Bool) -> Str {
+  :settled  | false => "settled"
+  :settled  | true  => "service"
+  :climbing | false => "still climbing"
+  :climbing | true  => "service, still climbing"
+  :warming  | false => "not warmed up, so not averaged"
+  :warming  | true  => "service, not warmed up"
+  :gap      | false => "gap, so not averaged"
+  :gap      | true  => "service, gap"
 }
 
 fn worker_table(children: [Child]) -> Text {
   if children.is_empty() { return "" }
 
   var rows: List<List<Text>> = [["PID", "Worker", "Private peak", "Of it in swap", "Standing"]]
-  for Child { track, standing } in children {
+  for Child { track, is_service, standing } in children {
     was_read = not track.readings.is_empty()
     rows.push([
       "{track.pid}",
       track.name,
       if was_read { size(track.peak) } else { "unknown" },
       if was_read { size(track.swapped_at_peak) } else { "unknown" },
-      "{standing_text(standing)}{if track.is_running { "" } else { " (gone)" }}",
+      "{standing_text(standing, is_service)}{if track.is_running { "" } else { " (gone)" }}",
     ])
   }
 
@@ -110,9 +109,7 @@ fn worker_table(children: [Child]) -> Text {
 
 fn gap_list(samples: [Sample], children: [Child]) -> Text {
   services = Set.of(
-    children
-      .filter(child => child.is_service())
-      .map(child => (child.track.pid, child.track.started))
+    children.filter(child => child.is_service).map(child => (child.track.pid, child.track.started))
   )
   var counts = Map<Text, Int>()
   for sample in samples {
@@ -135,7 +132,7 @@ fn describe_gap(gap: Gap, role: Str, child: Int) -> Text {
 
 fn arithmetic(range: Range, children: [Child], budget: Kib) -> Text {
   running = running_count(children).with_noun("running worker", "running workers")
-  has_services = children.any(child => child.is_service())
+  has_services = children.any(child => child.is_service)
   var rows: List<List<Text>> = [
     ["In KiB", "Cautious", "Hopeful"],
     row(range, "  Budget", _ => budget),
@@ -158,7 +155,7 @@ fn arithmetic(range: Range, children: [Child], budget: Kib) -> Text {
   largest = forecast.largest_full_peak(children)
   which = if largest > forecast.largest_peak(children) { "with its buffers full" } else { "seen" }
   peak = "the largest peak {which}, {largest.with_commas()} KiB"
-  settled = children.count(child => child.standing is :settled)
+  settled = children.count(child => child.is_settled_worker())
   shown = unicode.format_table(rows, [:left, :right, :right]) + """
 
     Cautious: each adds {peak}, plus {forecast.margin_percent}%.
@@ -205,7 +202,7 @@ fn climbers(found: Forecast) -> Text {
   var lines = ""
   if found.parent.is_climbing() { lines += growth("Parent", found.parent) }
   for child in found.children {
-    role = if child.is_service() { "Service" } else { "Worker" }
+    role = if child.is_service { "Service" } else { "Worker" }
     if child.is_climbing() { lines += growth(role, child.track) }
   }
 
@@ -220,7 +217,7 @@ fn growth(role: Str, track: Track) -> Text {
 }
 
 fn why_none_settled(children: [Child], warm_up: Duration) -> Text {
-  workers = children.filter(child => not child.is_service())
+  workers = children.filter(child => not child.is_service)
   if workers.is_empty() { return "No answer: the parent has no workers to measure.\n" }
   if workers.all(worker => worker.standing is :gap) {
     return "No answer: no worker could be measured without a gap.\n"

@@ -36,7 +36,7 @@ fn services_among(children: [Child], fills_buffers: Bool) -> Services {
 
   var services = Services()
   for child in children {
-    if not child.is_service() { continue }
+    if not child.is_service { continue }
     track = child.track
     peak = if fills_buffers { track.full_peak } else { Size(track.peak) }
     services[(track.pid, track.started)] = Service { name: track.name, peak }

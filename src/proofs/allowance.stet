@@ -91,7 +91,7 @@ proof fn extras_add_to_excess(before: [Child], after: [Child], extras: [Identity
 
   require kept.size == before.size
   require every at, child in before {
-    child.track == kept[at].track and child.is_service() == kept[at].is_service()
+    child.track == kept[at].track and child.is_service == kept[at].is_service
   }
 
   claim exceeds_as_much(after, before)

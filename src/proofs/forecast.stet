@@ -13,7 +13,7 @@ proof fn figures_are_from_samples(
   claim every member in evidence.all_sightings(samples) {
     any child in children {
       member.private_kib + member.unfilled_kib <= child.track.full_peak
-        and child.is_service() == evidence.is_service(
+        and child.is_service == evidence.is_service(
           evidence.sightings(evidence.all_sightings(samples), (member.pid, member.started)),
           named,
         )
@@ -22,10 +22,8 @@ proof fn figures_are_from_samples(
 
   spec peaks = evidence.grown_peaks(samples, warm_up, named)
   spec is_steady = every child in children {
-    (child.standing is :settled)
-      == (not child.is_service()
-        and not child.track.has_gap
-        and child.track.warm_readings.size >= 5)
+    child.is_settled_worker()
+      == (not child.is_service and not child.track.has_gap and child.track.warm_readings.size >= 5)
   }
 
   claim if is_steady {
@@ -41,7 +39,7 @@ proof fn figures_are_from_samples(
   }
 
   prove every at, child in children {
-    child.is_service() == evidence.is_service(evidence.sightings(seen, roster[at]), named)
+    child.is_service == evidence.is_service(evidence.sightings(seen, roster[at]), named)
   } by {
     spec own = evidence.sightings(seen, roster[at])
     prove own.size > 0
@@ -51,16 +49,14 @@ proof fn figures_are_from_samples(
   prove every at, child in children {
     child.track.peak == evidence.peak(evidence.sightings(seen, roster[at]))
       and child.track.full_peak == evidence.full_peak(evidence.sightings(seen, roster[at]))
-      and (not child.is_service()
-          and not child.track.has_gap
-          and child.track.warm_readings.size >= 5)
+      and (not child.is_service and not child.track.has_gap and child.track.warm_readings.size >= 5)
         == evidence.is_grown(evidence.sightings(seen, roster[at]), warm_up, named)
   }
 
   prove every member in seen {
     any child in children {
       member.private_kib + member.unfilled_kib <= child.track.full_peak
-        and child.is_service() == evidence.is_service(
+        and child.is_service == evidence.is_service(
           evidence.sightings(evidence.all_sightings(samples), (member.pid, member.started)),
           named,
         )
@@ -85,7 +81,7 @@ proof fn settled_are_grown(
   require roster.size == children.size
   require every at, child in children {
     child.track.peak == evidence.peak(evidence.sightings(seen, roster[at]))
-      and (child.standing is :settled)
+      and child.is_settled_worker()
         == evidence.is_grown(evidence.sightings(seen, roster[at]), warm_up, named)
   }
 
@@ -157,7 +153,7 @@ proof fn extras_are_unsettled(
   }
 
   claim every child in children {
-    if extras.has((child.track.pid, child.track.started)) { child.standing is not :settled }
+    if extras.has((child.track.pid, child.track.started)) { not child.is_settled_worker() }
   }
 }
 
@@ -176,25 +172,24 @@ proof fn same_standings(
   require every at, child in before { child.track == others_than(after, extras)[at].track }
   require every child in after { not child.is_climbing() }
   require every child in after {
-    if extras.has((child.track.pid, child.track.started)) { child.standing is not :settled }
+    if extras.has((child.track.pid, child.track.started)) { not child.is_settled_worker() }
   }
 
   spec kept = others_than(after, extras)
   claim every at, child in before {
-    (child.standing is :settled) == (kept[at].standing is :settled)
-      and child.is_service() == kept[at].is_service()
+    child.is_settled_worker() == kept[at].is_settled_worker()
+      and child.is_service == kept[at].is_service
   }
 
   claim every child in before {
     after.any(
-      other => other.track == child.track
-        and (other.standing is :settled) == (child.standing is :settled)
+      other => other.track == child.track and other.is_settled_worker() == child.is_settled_worker()
     )
   }
 
   claim every other in after {
-    if other.standing is :settled {
-      before.any(child => other.track == child.track and child.standing is :settled)
+    if other.is_settled_worker() {
+      before.any(child => other.track == child.track and child.is_settled_worker())
     }
   }
 
@@ -261,18 +256,18 @@ proof fn extras_raise_neither_end(
 ) {
   require samples.size > 0, with_extras.size == samples.size
   require every at, sample in samples { pays_as_much_once(with_extras[at], sample) }
-  require before.any(child => child.standing is :settled),
-    after.any(child => child.standing is :settled)
+  require before.any(child => child.is_settled_worker()),
+    after.any(child => child.is_settled_worker())
   require largest_full_peak(before) <= largest_full_peak(after)
   require others_than(after, extras).size == before.size
   require every at, child in before { child.track == others_than(after, extras)[at].track }
   require every at, child in before {
-    (child.standing is :settled) == (others_than(after, extras)[at].standing is :settled)
-      and child.is_service() == others_than(after, extras)[at].is_service()
+    child.is_settled_worker() == others_than(after, extras)[at].is_settled_worker()
+      and child.is_service == others_than(after, extras)[at].is_service
   }
 
   require every child in after {
-    if extras.has((child.track.pid, child.track.started)) { child.standing is not :settled }
+    if extras.has((child.track.pid, child.track.started)) { not child.is_settled_worker() }
   }
 
   require is_no_cheaper(later_cost, cost)
@@ -291,7 +286,7 @@ proof fn extras_raise_neither_end(
 
 proof fn extras_add_to_costs(children: [Child], extras: [Identity], each_worker: Int) {
   require every child in children {
-    if extras.has((child.track.pid, child.track.started)) { child.standing is not :settled }
+    if extras.has((child.track.pid, child.track.started)) { not child.is_settled_worker() }
   }
 
   spec kept = others_than(children, extras)
@@ -305,7 +300,7 @@ proof fn larger_workers_cost_more(before: [Child], after: [Child], each_worker: 
   require every at, child in before {
     child.track.peak <= after[at].track.peak
       and child.is_running_worker() == after[at].is_running_worker()
-      and (child.standing is :settled) == (after[at].standing is :settled)
+      and child.is_settled_worker() == after[at].is_settled_worker()
   }
 
   claim settled_count(before) == settled_count(after)
@@ -328,8 +323,8 @@ proof fn higher_costs_never_help(
 ) {
   require samples.size > 0, heavier.size == samples.size
   require every at, sample in samples { pays_as_much_once(heavier[at], sample) }
-  require before.any(child => child.standing is :settled),
-    after.any(child => child.standing is :settled)
+  require before.any(child => child.is_settled_worker()),
+    after.any(child => child.is_settled_worker())
   require settled_count(before) == settled_count(after),
     settled_total(before) <= settled_total(after)
   require largest_full_peak(before) <= largest_full_peak(after)
@@ -481,7 +476,7 @@ proof fn same_heaviest(samples: [Sample], swapped: [Sample], fills_segments: Boo
 
 spec fn is_settled(who: Identity, children: [Child]) -> Bool {
   any child in children {
-    child.standing is :settled and (child.track.pid, child.track.started) == who
+    child.is_settled_worker() and (child.track.pid, child.track.started) == who
   }
 }
 
@@ -503,7 +498,7 @@ spec fn are_segments_large(samples: [Sample], children: [Child]) -> Bool {
 
   any sample in samples {
     every child in children {
-      child.standing is not :settled or 10 * evidence.full_segments(sample) > child.track.peak
+      not child.is_settled_worker() or 10 * evidence.full_segments(sample) > child.track.peak
     }
   }
 }
@@ -516,10 +511,8 @@ proof fn doubt_is_from_samples(
 ) {
   require services.are_children_of(children, samples, warm_up, named)
   require every child in children {
-    (child.standing is :settled)
-      == (not child.is_service()
-        and not child.track.has_gap
-        and child.track.warm_readings.size >= 5)
+    child.is_settled_worker()
+      == (not child.is_service and not child.track.has_gap and child.track.warm_readings.size >= 5)
   }
 
   claim evidence.leaves_segments_in_doubt(samples, warm_up, named)
@@ -534,7 +527,7 @@ proof fn doubt_is_from_samples(
 
   prove every at, child in children {
     child.track.peak == evidence.peak(evidence.sightings(seen, roster[at]))
-      and (child.standing is :settled)
+      and child.is_settled_worker()
         == evidence.is_grown(evidence.sightings(seen, roster[at]), warm_up, named)
   }
 
@@ -559,9 +552,9 @@ proof fn extras_settle_no_doubt(
   }
 
   require every other in after {
-    if other.standing is :settled {
+    if other.is_settled_worker() {
       not extras.has((other.track.pid, other.track.started))
-        and before.any(child => other.track == child.track and child.standing is :settled)
+        and before.any(child => other.track == child.track and child.is_settled_worker())
     }
   }
 
@@ -582,7 +575,7 @@ proof fn swap_settles_no_doubt(
   require every at, child in before {
     (child.track.pid, child.track.started) == (after[at].track.pid, after[at].track.started)
       and child.track.peak == after[at].track.peak
-      and (child.standing is :settled) == (after[at].standing is :settled)
+      and child.is_settled_worker() == after[at].is_settled_worker()
   }
 
   claim holds_settled_pair(swapped, after) == holds_settled_pair(samples, before)
@@ -696,15 +689,15 @@ proof fn larger_bills(
 
 proof fn same_services(before: [Child], after: [Child], named: [Who]) {
   require before.size == after.size
-  require every child in before { child.is_service() == child.track.is_among(named) }
-  require every child in after { child.is_service() == child.track.is_among(named) }
+  require every child in before { child.is_service == child.track.is_among(named) }
+  require every child in after { child.is_service == child.track.is_among(named) }
   require every at, child in before {
     child.track.pid == after[at].track.pid
       and child.track.name == after[at].track.name
       and child.track.full_peak <= after[at].track.full_peak
   }
 
-  claim every at, child in before { child.is_service() == after[at].is_service() }
+  claim every at, child in before { child.is_service == after[at].is_service }
   claim largest_full_peak(before) <= largest_full_peak(after)
 }
 
@@ -715,9 +708,9 @@ spec fn are_judged_alike(before: [Child], after: [Child]) -> Bool {
         == (other.pid, other.started, other.peak, other.full_peak)
       and (one.is_running, one.has_gap) == (other.is_running, other.has_gap)
       and one.warm_readings.size == other.warm_readings.size
-      and child.is_service() == after[at].is_service()
+      and child.is_service == after[at].is_service
       and child.is_climbing() == after[at].is_climbing()
-      and (child.standing is :settled) == (after[at].standing is :settled)
+      and child.is_settled_worker() == after[at].is_settled_worker()
   }
 }
 
@@ -745,9 +738,7 @@ proof fn swap_changes_no_standing(
   }
 
   prove every at, child in before { child.track.is_climbing() == after[at].track.is_climbing() }
-  prove every at, child in before {
-    (child.standing is :settled) == (after[at].standing is :settled)
-  }
+  prove every at, child in before { child.is_settled_worker() == after[at].is_settled_worker() }
 
   prove every at, child in before {
     history.is_largest_settled(child, before) == history.is_largest_settled(after[at], after)
@@ -773,8 +764,8 @@ proof fn same_range(
   require samples.size > 0, swapped.size == samples.size
   require every at, sample in samples { differs_only_in_swap(swapped[at], sample) }
   require are_judged_alike(before, after)
-  require before.any(child => child.standing is :settled),
-    after.any(child => child.standing is :settled)
+  require before.any(child => child.is_settled_worker()),
+    after.any(child => child.is_settled_worker())
 
   spec (found, other) = (range(swapped, after, cost, budget), range(samples, before, cost, budget))
   claim found == other

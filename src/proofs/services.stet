@@ -22,11 +22,11 @@ spec fn largest_bill(samples: [Sample], services: Services, name: Text) -> Int {
 
 spec fn are_services_among(services: Services, children: [Child], fills_buffers: Bool) -> Bool {
   (every child in children {
-    if child.is_service() { services.has((child.track.pid, child.track.started)) }
+    if child.is_service { services.has((child.track.pid, child.track.started)) }
   })
     and every who, service in services {
       any child in children {
-        child.is_service()
+        child.is_service
           and (child.track.pid, child.track.started) == who
           and service.name == child.track.name
           and service.peak
@@ -42,7 +42,7 @@ pub spec fn are_children_of(
   named: [Who],
 ) -> Bool {
   history.are_tracks_of(children.map(child => child.track), samples, warm_up)
-    and every child in children { child.is_service() == child.track.is_among(named) }
+    and every child in children { child.is_service == child.track.is_among(named) }
 }
 
 spec fn tells_of(
