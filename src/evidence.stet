@@ -4,17 +4,17 @@ import ./naming { Who }
 import ./recording { Identity, Member, Sample }
 import ./units { Kib }
 
-// Every reading of every worker, oldest first.
+// Every reading of every child, oldest first. A sample's `workers` are its services too.
 pub spec fn all_sightings(samples: [Sample]) -> [Member] {
   samples.flat_map(sample => sample.workers)
 }
 
-// The readings of one worker. Another process with the same pid is another worker.
+// The readings of one child. Another process with the same pid is another child.
 pub spec fn sightings(seen: [Member], who: Identity) -> [Member] {
   seen.filter(member => (member.pid, member.started) == who)
 }
 
-// Each worker that was seen, once, in the order that they appeared.
+// Each child that was seen, once, in the order that they appeared.
 pub spec fn roster(seen: [Member]) -> [Identity] {
   claim every member in seen { result.has((member.pid, member.started)) }
   claim every who in result {
@@ -86,7 +86,7 @@ pub spec fn partial_readings(seen: [Member], warm_up: Duration) -> [Int] {
   seen.filter(member => is_partial(member, warm_up)).map(member => Int(member.private_kib))
 }
 
-// Even a worker that can't be inspected is alive, unless it was itself found to have exited.
+// Even a child that can't be inspected is alive, unless it was itself found to have exited.
 pub spec fn is_alive(member: Member) -> Bool {
   not any gap in member.gaps { gap.reason is :exited and gap.pid == member.pid }
 }

@@ -16,7 +16,7 @@ pub fn text(recorded: Recording, found: Forecast, budget: Kib, named: [Who] = []
       + ending_text(recorded.ending)
       + unmatched(named, found.children)
       + division_warning(recorded, found.children),
-    worker_table(found.children),
+    child_table(found.children),
     gap_list(samples, found.children),
     match found.answer {
       :steady(range) =>
@@ -38,7 +38,7 @@ pub fn text(recorded: Recording, found: Forecast, budget: Kib, named: [Who] = []
 fn overview(samples: [Sample], parent: Track) -> Text {
   last = samples[samples.size - 1]
   shared = last.shared.inherited_kib + last.shared.files_kib + last.shared.segments_kib
-  private = last.parent.private_kib + last.workers.sum(worker => worker.private_kib)
+  private = last.parent.private_kib + last.workers.sum(child => child.private_kib)
   count = samples.size.with_noun("sample", "samples")
   """
     The family of {label(parent)}: {count} over {last.at_ms.float_seconds().to_fixed(1)}s.
@@ -50,7 +50,7 @@ fn overview(samples: [Sample], parent: Track) -> Text {
 
 fn gap_warning(samples: [Sample]) -> Str {
   last = samples[samples.size - 1]
-  gaps = last.parent.gaps + last.workers.flat_map(worker => copy worker.gaps)
+  gaps = last.parent.gaps + last.workers.flat_map(child => copy child.gaps)
   if gaps.all(gap => gap.reason is :exited) { return "" }
   "Those totals leave out memory that couldn't be inspected.\n"
 }
@@ -89,7 +89,7 @@ table standing_text(standing: Standing, is_service: Bool) -> Str {
   :gap      | true  => "service, gap"
 }
 
-fn worker_table(children: [Child]) -> Text {
+fn child_table(children: [Child]) -> Text {
   if children.is_empty() { return "" }
 
   var rows: List<List<Text>> = [["PID", "Worker", "Private peak", "Of it in swap", "Standing"]]
@@ -114,10 +114,10 @@ fn gap_list(samples: [Sample], children: [Child]) -> Text {
   var counts = Map<Text, Int>()
   for sample in samples {
     for gap in sample.parent.gaps { counts.increment("parent {gap.pid} {gap.reason.text}") }
-    for worker in sample.workers {
-      for gap in worker.gaps {
-        role = if services.has((worker.pid, worker.started)) { "service" } else { "worker" }
-        counts.increment(describe_gap(gap, role, worker.pid))
+    for child in sample.workers {
+      for gap in child.gaps {
+        role = if services.has((child.pid, child.started)) { "service" } else { "worker" }
+        counts.increment(describe_gap(gap, role, child.pid))
       }
     }
   }

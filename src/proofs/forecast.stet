@@ -1,4 +1,4 @@
-// The lemmas that carry the forecast's claims from the workers' figures back to the samples.
+// The lemmas that carry the forecast's claims from the children's figures back to the samples.
 part of forecast
 
 proof fn figures_are_from_samples(
@@ -105,7 +105,7 @@ spec fn others_than(children: [Child], extras: [Identity]) -> [Child] {
   children.filter(child => not extras.has((child.track.pid, child.track.started)))
 }
 
-// Leaving some workers out of the samples changes no other worker's track.
+// Leaving some children out of the samples changes no other child's track.
 proof fn same_tracks(
   samples: [Sample],
   with_extras: [Sample],
