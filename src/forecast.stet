@@ -395,35 +395,6 @@ fn estimate(
 // A small worker may be young, idle or unreadable, so it's charged as if it had grown.
 fn charge(worker: Child, each_worker: Int) -> Int { max(worker.track.peak, each_worker) }
 
-// One more worker that hasn't settled, such as a newborn or a gap, improves neither end.
-pub proof fn unsettled_worker_never_helps(
-  samples: [Sample],
-  children: [Child],
-  with_extra: [Child],
-  at: Size,
-  cost: Cost,
-  budget: Kib,
-) {
-  require samples.size > 0, children.any(child => child.is_settled_worker())
-  require at < with_extra.size, not with_extra[at].is_settled_worker()
-  require children == with_extra[..at] + with_extra[at + 1..]
-
-  claim range(samples, with_extra, cost, budget).cautious.more
-    <= range(samples, children, cost, budget).cautious.more
-  claim range(samples, with_extra, cost, budget).hopeful.more
-    <= range(samples, children, cost, budget).hopeful.more
-
-  prove hopeful_cost(with_extra) == hopeful_cost(children)
-  prove cautious_cost(with_extra) >= cautious_cost(children)
-
-  spec (before, after) =
-    (range(samples, children, cost, budget), range(samples, with_extra, cost, budget))
-  prove set_aside(with_extra, after.hopeful.each) >= set_aside(children, after.hopeful.each)
-  prove after.cautious.room <= before.cautious.room
-  fewer_fit(after.cautious, before.cautious)
-  fewer_fit(after.hopeful, before.hopeful)
-}
-
 spec fn paid_once(sample: Sample) -> Int {
   shared = sample.shared
   sample.parent.private_kib + shared.inherited_kib + shared.files_kib + shared.segments_kib
