@@ -1,6 +1,6 @@
 // Works out the room that a child needs for the buffers that it shares with a host to fill.
 import ./footprint { Region }
-import ./owners { Holder }
+import ./owners { Holder, Role }
 import ./units { Total }
 
 type HostsView { region: read Region }
@@ -19,13 +19,8 @@ pub fn rooms(
     for object, view in member.footprint.regions {
       hosts: [HostsView] = hosted.get(object) else []
       if segment_owners.get(object) is some(worker) {
-        if worker != at or (hosts.is_empty() and not view.is_in_hosts_map) { continue }
-        whole = pool.get(object) else panic("every object is pooled")
-        widest = hosts.map(host => span(view, host.region)).max() else span(view, view)
-        room += untouched(whole, max(whole.size, widest))
-      } else if not member.role.is_host() and is_only_slice(view, hosts, object, members) {
-        room += untouched(view, view.size)
-      } else if member.role is :service and is_services_slice(view, hosts) {
+        if worker == at { room += room_in_own_segment(view, hosts, object, pool) }
+      } else if is_uncut_slice(member.role, view, hosts, object, members) {
         room += untouched(view, view.size)
       }
     }
@@ -34,6 +29,19 @@ pub fn rooms(
   }
 
   found
+}
+
+// A worker's segment gets room only if a host maps it too.
+fn room_in_own_segment(
+  view: Region,
+  hosts: [HostsView],
+  object: Text,
+  pool: Map<Text, Region>,
+) -> Total {
+  if hosts.is_empty() and not view.is_in_hosts_map { return 0 }
+  whole = pool.get(object) else panic("every object is pooled")
+  widest = hosts.map(host => span(view, host.region)).max() else span(view, view)
+  untouched(whole, max(whole.size, widest))
 }
 
 fn hosts_views(members: [Holder]) -> Map<Text, List<HostsView>> {
@@ -79,6 +87,21 @@ fn beside_slices_in(host: Holder, family: [Holder]) -> Total {
   }
 
   most
+}
+
+// Says whether it's a child's slice of a host's map that hasn't been made a segment of its own.
+fn is_uncut_slice(
+  role: Role,
+  view: Region,
+  hosts: [HostsView],
+  object: Text,
+  members: [Holder],
+) -> Bool {
+  match role {
+    :worker | :gap => is_only_slice(view, hosts, object, members)
+    :service => is_services_slice(view, hosts)
+    :parent => false
+  }
 }
 
 // One worker's slice isn't cut out if no other has any, but it still pays for its pages there.
