@@ -1,4 +1,5 @@
-// Works out what a team keeps with its forks. Every amount is in KiB.
+// Works out what a team, which is a child and its helpers, keeps with its forks. Every amount is in
+// KiB.
 //
 // A worker that forks makes its whole heap look shared, though each new worker will need such a
 // heap. /proc says how many processes use a page, but not which. So there are two estimates of the
