@@ -35,11 +35,18 @@ pub fn take_sample(
 
   // What a child keeps with its forks has to be its own before the rest is divided.
   kin = Kin.new(family, parent, children)
-  for edit child in children { forks.keep(edit child.footprint, child.team, kin) }
+  var filled = List<List<Int>>()
+  for edit child in children {
+    filled.push(forks.keep(edit child.footprint, child.team, kin))
+  }
+
   divided = portions.of_family(to_holder(parent), children.map(to_holder))
 
   var members = family.hidden.map(hidden.member)
-  for index, child in children { members.push(to_child(child, divided.children[index], kin)) }
+  for index, child in children {
+    members.push(to_child(child, divided.children[index], filled[index]))
+  }
+
   parent_member = to_member(parent, divided.parent)
   if parent_member.has_exited() { return none }
 
@@ -70,9 +77,8 @@ fn to_member(survey: Survey, portion: Portion) -> Member {
 }
 
 // A child's reading is as old as the processes that hold most of it, if any were read.
-fn to_child(survey: Survey, portion: Portion, kin: Kin) -> Member {
+fn to_child(survey: Survey, portion: Portion, filled: [Int]) -> Member {
   var member = to_member(survey, portion)
-  filled = forks.filled_by_maps(survey.team, kin)
   in_objects = member.private_kib - survey.footprint.own
   member.age_ms = survey.team.age(filled, member.private_kib, in_objects) else member.age_ms
   member

@@ -22,12 +22,15 @@ import ./tally
 import ./teams { Team, Teammate }
 import ./units { Pid, Total }
 
-// Makes what the team keeps with its forks a part of what's its own.
-pub fn keep(edit whole: Footprint, team: Team, kin: Kin) {
+// Makes what the team keeps with its forks a part of what's its own. Returns what each of its
+// processes has filled for itself, which is needed to date its reading.
+pub fn keep(edit whole: Footprint, team: Team, kin: Kin) -> List<Int> {
   claim whole.own >= old whole.own and tally.fair_share(whole) >= tally.fair_share(old whole)
 
   keep_by_shares(edit whole, team, kin.most_users(team))
-  keep_by_maps(edit whole, filled_by_maps(team, kin).sum())
+  filled = filled_by_maps(team, kin)
+  keep_by_maps(edit whole, filled.sum())
+  filled
 }
 
 // Returns the most that a team of processes could share with nobody else, from the sums of their
@@ -207,9 +210,9 @@ data Sharers {
 
 // Returns what each of the team's processes has filled for itself, as far as its own maps show.
 // Forks show the same pages again, so each is credited only with what no older one has.
-pub fn filled_by_maps(team: Team, kin: Kin) -> List<Int> {
+fn filled_by_maps(team: Team, kin: Kin) -> List<Int> {
   var by_image = Map<Text, Sharers>(), held = Map<Text, Int>()
-  for image, mates in team.mates.group_by(mate => copy mate.image) {
+  for image, mates in team.mates_by_image() {
     if mates.any(mate => not mate.heaps.is_empty()) {
       by_image[image] = sharers_of(image, mates, team.listed, kin)
     }
@@ -224,7 +227,7 @@ pub fn filled_by_maps(team: Team, kin: Kin) -> List<Int> {
 
 // `mates` are the team's processes that were read with this image, and `listed` are all that it
 // had, with any image.
-fn sharers_of(image: Text, mates: [Teammate], listed: [Stat], kin: Kin) -> Sharers {
+fn sharers_of(image: Text, mates: [read Teammate], listed: [Stat], kin: Kin) -> Sharers {
   listed_count = listed.count(stat => may_be_fork(stat, image))
 
   // Those that were there during the reads may not be the ones that were listed.
@@ -315,7 +318,7 @@ fn leaders_forks_shares(team: Team) -> List<Int> {
 
 // A child that wasn't read shows nothing of how it was started. It's taken for a command unless
 // the processes of its worker's program show some sign of a fork.
-fn has_sign_of_fork(mates: [Teammate], detached_count: Int, parents: Heaps) -> Bool {
+fn has_sign_of_fork(mates: [read Teammate], detached_count: Int, parents: Heaps) -> Bool {
   [only] = mates else return true
   detached_count > 0 or only.has_fork or looks_just_forked(only, parents)
 }

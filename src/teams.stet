@@ -33,6 +33,12 @@ pub fn Team.is_led_by(self, mate: Teammate) -> Bool { mate.listed.pid == @leader
 // Returns none if the leader couldn't be read.
 pub fn Team.leaders_reading(self) -> read Teammate? { @mates.first_where(mate => @is_led_by(mate)) }
 
+pub fn Team.mates_by_image(self) -> Map<Text, List<read Teammate>> {
+  var groups = Map<Text, List<read Teammate>>()
+  for mate in @mates { groups.get_or_insert(mate.image, []).push(mate) }
+  groups
+}
+
 pub fn Team.has_unlisted(self) -> Bool {
   pids = Set.of(@listed.map(stat => stat.pid))
   @mates.any(mate => mate.children.any(pid => not pids.has(pid)))
